@@ -48,3 +48,12 @@ Accounts is tables.OfMember {
 pub fn accounts(supervisor: Staff<Text>) -> sql.Writable<Accounts, sql.Everyone> {
   Accounts.whole().for_staff(supervisor)
 }
+
+// ## The catalog
+
+pub type Tasks {}
+Tasks is tables.Shared { name = "task" }
+
+pub fn tasks() -> sql.Rows<Tasks> { Tasks.rows().read_only() }
+
+pub fn editable_tasks(_: Staff<Text>) -> sql.Writable<Tasks, sql.Everyone> { Tasks.rows() }

@@ -1,6 +1,10 @@
 // The tables, and the rules that the database itself keeps.
+import sql
 import server/db
+import server/db_rules
 import server/idempotency_sql
+
+const first_tasks: Sql = embed "first_tasks.sql"
 
 pub type Migrations {}
 
@@ -23,5 +27,19 @@ pub Migrations is db.Schema {
         insert into account (name, role) values ('admin', 'supervisor')
         """,
     ),
+    db.step(
+      "create_task",
+      """
+        create table task (
+          code text primary key,
+          name text not null,
+          work text not null,
+          dimension text not null,
+          parts jsonb not null,
+          unique (work, code))
+        """,
+    ),
+    db_rules.on_update("task_is_final", "task", "false"),
+    db.step("add_first_tasks", first_tasks),
   ]
 }

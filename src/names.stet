@@ -1,0 +1,14 @@
+// The kinds of text that callers send.
+
+// Lines are matched by the codes of their area and task. A code has only one spelling, so "Attic"
+// and "attic " can't become two rooms.
+pub type Code = Text where is_code(it), "must be 1 to 60 of a-z, 0-9 and -"
+
+pub type Name = Text where 1 <= it.char_count() <= 200
+
+fn is_code(text: Str) -> Bool {
+  1 <= text.size <= 60 and text.bytes.all(byte => byte is 'a'..='z' | '0'..='9' | '-')
+}
+
+expect is_code("slope-2")
+expect not is_code(each("", "Attic", "attic ", "a/b", "a".repeat(61)))
