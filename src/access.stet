@@ -1,12 +1,16 @@
 // Who is calling, and which rows they may reach. A statement takes each table from one of these
 // functions, so a handler can't forget the rule.
 
+import error
 import json { Json }
 import keys
 import sql { Row }
 import server/auth
-import server/http { Staff }
+import server/db { Tx }
+import server/http { SignedIn, Staff }
 import server/tables
+import server/verbs
+import ./side { Side }
 
 // ## Callers
 
@@ -18,7 +22,7 @@ pub Role is Row
 // The first migration adds this account, which is a supervisor.
 const admin_id: Str = "1"
 
-data TokenOwner is Row { id: Int, role: Role }
+data AccountRole is Row { id: Int, role: Role }
 
 // The admin's token is a setting. Every other is stored, as its hash.
 pub fn sign_in(request: http.SignInRequest, admin_token: keys.Key) -> auth.SignIn<Text> {
@@ -31,9 +35,57 @@ pub fn sign_in(request: http.SignInRequest, admin_token: keys.Key) -> auth.SignI
   }
 
   auth.by_hash(request.bearer(), hash => {
-    owner = Accounts.whole().find_by_token<TokenOwner>("token_hash", hash) else return :unknown
+    owner = Accounts.whole().find_by_token<AccountRole>("token_hash", hash) else return :unknown
     :found("{owner.id}", Int(owner.role))
   })
+}
+
+fn account_id(caller: SignedIn<Text>) -> Int {
+  caller.id.to_int() else panic("sign_in only returns the ids of accounts")
+}
+
+pub check Adjuster { pub readonly id: Int }
+
+pub Adjuster is verbs.Caller<Text> {
+  checks = ["adjuster"]
+  fn admit(take by: SignedIn<Text>, _given: (), edit _tx: verbs.NoDatabase) -> Adjuster {
+    if by.role != Int(Role.adjuster) { fail error.forbidden("only an adjuster may do that") }
+    Adjuster { id: account_id(by) }
+  }
+}
+
+pub data InClaim { claim_id: Int }
+data Assigned is Row { id: Int, adjuster_id: Int, contractor_id: Int }
+
+// Someone who may read the claim in the path. Anyone else gets 404, as if it didn't exist.
+pub check Viewer { pub readonly claim_id: Int, side: Side? }
+
+pub Viewer is verbs.Caller<Text> {
+  checks = ["sees the claim"]
+  may_write = false
+  fn admit(take by: SignedIn<Text>, given: InClaim, edit tx: Tx) -> Viewer {
+    admit_viewer(by, given.claim_id, edit tx)
+  }
+}
+
+fn admit_viewer(caller: SignedIn<Text>, claim_id: Int, edit tx: Tx) -> Viewer {
+  assigned = error.found(tx.find<Assigned>(visible_claims(caller), claim_id))
+  me = account_id(caller)
+  if me == assigned.contractor_id { return Viewer { claim_id, side: :contractor } }
+  if me == assigned.adjuster_id { return Viewer { claim_id, side: :insurer } }
+  Viewer { claim_id, side: none }
+}
+
+// The claim's contractor or its adjuster. Their side comes from the claim, never from a request.
+pub check Party { pub readonly viewer: Viewer, pub readonly side: Side }
+
+pub Party is verbs.Caller<Text> {
+  checks = ["sees the claim", "is one of its sides"]
+  fn admit(take by: SignedIn<Text>, given: InClaim, edit tx: Tx) -> Party {
+    viewer = admit_viewer(by, given.claim_id, edit tx)
+    side = viewer.side else fail error.forbidden("only the claim's two sides may do that")
+    Party { viewer, side }
+  }
 }
 
 // ## Accounts
@@ -49,6 +101,11 @@ pub fn accounts(supervisor: Staff<Text>) -> sql.Writable<Accounts, sql.Everyone>
   Accounts.whole().for_staff(supervisor)
 }
 
+pub fn is_contractor(edit tx: Tx, id: Int) -> Bool {
+  contractors = Accounts.whole().any_owner_read<AccountRole>("role = 'contractor'")
+  tx.find<AccountRole>(contractors, id) is not none
+}
+
 // ## The catalog
 
 pub type Tasks {}
@@ -57,3 +114,38 @@ Tasks is tables.Shared { name = "task" }
 pub fn tasks() -> sql.Rows<Tasks> { Tasks.rows().read_only() }
 
 pub fn editable_tasks(_: Staff<Text>) -> sql.Writable<Tasks, sql.Everyone> { Tasks.rows() }
+
+// ## Claims
+
+pub type Claims {}
+Claims is tables.Shared { name = "claim" }
+
+// A supervisor sees every claim, and anyone else only those that they're a side of.
+pub fn visible_claims(caller: SignedIn<Text>) -> sql.Rows<Claims> {
+  if caller.role == Int(Role.supervisor) { return Claims.rows().read_only() }
+  me = account_id(caller)
+  Claims.rows().where_any(["adjuster_id = {me}", "contractor_id = {me}"]).read_only()
+}
+
+pub fn Adjuster.claims(self) -> sql.Writable<Claims, sql.Everyone> {
+  Claims.rows().restrict_to("adjuster_id = {@id}")
+}
+
+pub fn Viewer.claims(self) -> sql.Rows<Claims> {
+  Claims.rows().where("id = {@claim_id}").read_only()
+}
+
+pub type Areas {}
+Areas is tables.Shared { name = "area" }
+
+pub fn Adjuster.areas(self) -> sql.Writable<Areas, sql.Everyone> {
+  Areas.rows().restrict_to("claim_id in (select id from {@claims()})")
+}
+
+pub fn Viewer.areas(self) -> sql.Rows<Areas> {
+  Areas.rows().where("claim_id = {@claim_id}").read_only()
+}
+
+pub fn Party.areas(self) -> sql.Writable<Areas, sql.Everyone> {
+  Areas.rows().restrict_to("claim_id = {@viewer.claim_id}")
+}

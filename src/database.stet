@@ -41,5 +41,25 @@ pub Migrations is db.Schema {
     ),
     db_rules.on_update("task_is_final", "task", "false"),
     db.step("add_first_tasks", first_tasks),
+    db.step(
+      "create_claim",
+      """
+        create table claim (
+          id bigserial primary key,
+          number text not null unique,
+          address text not null,
+          adjuster_id bigint not null references account,
+          contractor_id bigint not null references account,
+          opened_at timestamptz not null default now(),
+          check (adjuster_id <> contractor_id));
+        create index claim_by_adjuster on claim (adjuster_id, id);
+        create index claim_by_contractor on claim (contractor_id, id);
+        create table area (
+          claim_id bigint not null references claim,
+          code text not null,
+          name text not null,
+          primary key (claim_id, code))
+        """,
+    ),
   ]
 }

@@ -1,6 +1,6 @@
 // Helpers for the tests that run the real server beside an empty database, on a simulated network
 // and clock.
-import json
+import json { Json }
 import keys { FakeKeys }
 import server/db { Schema }
 import server/scenarios { TestClient, as_user }
@@ -31,4 +31,26 @@ pub fn add_person(name: Str, role: Role) -> Person {
   id = supervisor().post("/accounts", body).int_at("id")
   token = supervisor().post("/accounts/{id}/token", "").text_at("token")
   Person { id, client: with_token(name, token) }
+}
+
+// A claim with two roof slopes and a kitchen, and its two sides.
+pub data Job { path: Text, contractor: TestClient, adjuster: TestClient }
+
+pub fn claim_body(number: Str, contractor_id: Int) -> Text {
+  areas = ["north", "south", "kitchen"].map(code => Area { code, name: "The {code} of {number}" })
+  json.object()
+    .put("number", number)
+    .put("address", "12 {number} Street")
+    .put("contractor_id", contractor_id)
+    .put("areas", areas)
+    .finish()
+}
+
+data Area is Json { code: Text, name: Text }
+
+pub fn open_job(name: Str = "gulf") -> Job {
+  contractor = add_person("{name}-contractor", :contractor)
+  adjuster = add_person("{name}-adjuster", :adjuster).client
+  id = adjuster.post("/claims", claim_body(name, contractor.id)).int_at("id")
+  Job { path: "/claims/{id}", contractor: contractor.client, adjuster }
 }

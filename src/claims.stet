@@ -1,0 +1,96 @@
+// Insurance claims, and the areas of each: the rooms and roof slopes that its estimates refer to.
+import error
+import format
+import json { Json }
+import sql { Row }
+import server/db { Page, Tx }
+import server/http { Created, SignedIn }
+import server/owned
+import server/verbs { Verbs }
+import ./access { Adjuster, Party, Viewer }
+import ./names { Code, Name }
+
+pub fn add_routes(edit router: http.Router<Text>) {
+  router.change("POST /claims", open_claim)
+  router.read("GET /claims", list_claims)
+  router.query("GET /claims/:claim_id", show_claim)
+  router.change("POST /claims/:claim_id/areas", add_area)
+}
+
+const max_areas = 500
+
+data Claim is Json, Row {
+  id: Int,
+  number: Text,
+  address: Text,
+  adjuster_id: Int,
+  contractor_id: Int,
+  opened_at: Moment,
+}
+
+data Area is Json { code: Code, name: Name }
+data AreaRow is Row { claim_id: Int, code: Code, name: Name }
+
+type Areas = List<Area> where it.size <= max_areas
+
+data NewClaim is Json { number: Name, address: Name, contractor_id: Int, areas: Areas = [] }
+data Opened is Json, Row { id: Int }
+
+fn open_claim(adjuster: Adjuster, edit tx: Tx, new: NewClaim) -> Created<Opened> {
+  if not access.is_contractor(edit tx, new.contractor_id) {
+    fail error.with_field(error.bad_request("must be a contractor's account"), "contractor_id")
+  }
+
+  if Set.of(new.areas.map(area => area.code)).size < new.areas.size {
+    fail error.with_field(error.bad_request("must each have a code of their own"), "areas")
+  }
+
+  opened = tx.execute_one<Opened>("""
+    insert into {adjuster.claims()} (number, address, adjuster_id, contractor_id)
+    values ({new.number}, {new.address}, {adjuster.id}, {new.contractor_id})
+    on conflict (number) do nothing returning id
+    """)
+    else fail error.conflict("a claim already has that number", code: "claim_exists")
+
+  rows = new.areas.map(area => AreaRow { claim_id: opened.id, code: area.code, name: area.name })
+  _ = tx.insert_all(adjuster.areas(), rows)
+  Created(opened)
+}
+
+fn list_claims(caller: SignedIn<Text>, paging: owned.Wanted<100>) -> Page<Claim> {
+  db.page<Claim>(access.visible_claims(caller), "id", paging.page())
+}
+
+Area is Row
+data ClaimView is Json { details: format.Flat<Claim>, areas: List<Area> }
+
+fn show_claim(viewer: Viewer, edit tx: Tx) -> ClaimView {
+  ClaimView {
+    details: format.Flat(error.found(tx.one<Claim>("select * from {viewer.claims()}"))),
+    areas: tx.all<Area>("select code, name from {viewer.areas()} order by code"),
+  }
+}
+
+pub fn area_codes(edit tx: Tx, viewer: Viewer) -> Set<Text> {
+  Set.of(tx.all<Text>("select code from {viewer.areas()}"))
+}
+
+// Either side may add one, as when hidden damage turns up in the attic.
+fn add_area(party: Party, edit tx: Tx, new: Area) -> http.Response {
+  codes = area_codes(edit tx, party.viewer)
+  if codes.has(new.code) {
+    fail error.conflict("the claim already has that area", code: "area_exists")
+  }
+
+  if codes.size >= max_areas {
+    fail error.conflict("a claim can have {max_areas} areas", code: "too_many_areas")
+  }
+
+  tx.insert(party.areas(), AreaRow {
+    claim_id: party.viewer.claim_id,
+    code: new.code,
+    name: new.name,
+  })
+
+  http.empty(201)
+}

@@ -1,0 +1,50 @@
+import keys
+import server/scenarios
+import ./scene { add_person, claim_body, open_job, supervisor, with_server }
+
+with scenarios, keys.Keys, KeyChecks = scene.server_keys()
+
+test "an adjuster opens a claim once, with a contractor as its other side" {
+  with_server(() => {
+    (ann, cal) = (add_person("ann", :adjuster), add_person("cal", :contractor))
+    body = claim_body("HU-1", cal.id)
+    expect cal.client.post("/claims", body).status() == 403
+    expect supervisor().post("/claims", body).status() == 403
+    for id in [ann.id, 1, 99] {
+      expect ann.client.post("/claims", claim_body("HU-1", id)).text_at("field") == "contractor_id"
+    }
+
+    expect ann.client.post("/claims", body.replace(`"south"`, `"north"`)).text_at("field")
+      == "areas"
+    expect ann.client.post("/claims", body).status() == 201
+    expect ann.client.post("/claims", body).text_at("code") == "claim_exists"
+  })
+}
+
+test "only its two sides and supervisors see a claim" {
+  with_server(() => {
+    (job, other) = (open_job("gulf"), open_job("bay"))
+    for client in [job.contractor, job.adjuster, supervisor()] {
+      expect client.get(job.path).text_at("number") == "gulf"
+    }
+
+    for client in [other.contractor, other.adjuster] {
+      expect client.get(job.path).status() == 404
+      expect client.get("/claims").int_at("items.size") == 1
+    }
+
+    expect supervisor().get("/claims").int_at("items.size") == 2
+  })
+}
+
+test "either side adds an area, once" {
+  with_server(() => {
+    job = open_job()
+    attic = `{"code":"attic","name":"Attic"}`
+    expect supervisor().post("{job.path}/areas", attic).status() == 403
+    expect job.contractor.post("{job.path}/areas", attic).status() == 201
+    expect job.adjuster.post("{job.path}/areas", attic).text_at("code") == "area_exists"
+    expect job.adjuster.post("{job.path}/areas", `{"code":"Attic","name":"Attic"}`).status() == 400
+    expect job.adjuster.get(job.path).int_at("areas.size") == 4
+  })
+}
