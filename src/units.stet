@@ -8,16 +8,16 @@ pub type Quantity = Decimal(2)
 // `size` is in the smallest unit of the same dimension, so that converting never rounds. A square
 // (sq) is a roofer's 100 square feet, and a lump sum (ls) has no measurement at all.
 pub table Unit | dimension: Dimension? | size: u8 {
-  sf  | :area   | 1
-  sy  | :area   | 9
-  sq  | :area   | 100
-  lf  | :length | 1
-  cf  | :volume | 1
-  cy  | :volume | 27
-  ea  | :count  | 1
-  hr  | :time   | 1
-  day | :time   | 24
-  ls  | none    | 1
+  sf           | :area                 | 1
+  sy           | :area                 | 9
+  sq           | :area                 | 100
+  lf           | :length               | 1
+  cf           | :volume               | 1
+  cy           | :volume               | 27
+  ea           | :count                | 1
+  hr           | :time                 | 1
+  day          | :time                 | 24
+  ls           | none                  | 1
 }
 
 pub Unit is Json
