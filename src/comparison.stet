@@ -3,7 +3,7 @@ import json { Json }
 import sql { Row }
 import ./line { Exact }
 import ./money { Usd }
-import ./units { Quantity }
+import ./units { Measured }
 
 // What the two sides ask for a task, a group or a whole claim, and why they differ. A difference is
 // positive if the contractor's amount is the higher one.
@@ -47,8 +47,6 @@ pub fn total(parts: [Comparison]) -> Comparison {
   for part in parts { sum = sum.plus(part) }
   sum
 }
-
-pub type Measured = Quantity where it > 0
 
 // All that one side lists for one basic task in one area.
 pub data Tally {

@@ -1,3 +1,5 @@
+import ./units { Quantity }
+
 type Hundredths = Int where 1 <= it <= 10_000_000
 type Cents = Int where 0 <= it <= 100_000
 

@@ -3,7 +3,7 @@ import ./money { LineAmount, Usd, max_line_amount }
 import ./names { Code }
 import ./side { Side }
 import ./task { Task }
-import ./units { Quantity, Unit }
+import ./units { Measured, Quantity, Unit }
 
 pub type LineQuantity = Quantity where 0 < it <= 1_000_000
 
@@ -37,7 +37,7 @@ pub fn Line.amount(self) -> LineAmount {
 pub data Share {
   side: Side,
   task: Code,
-  quantity: Quantity?,  // In the base unit. A lump sum has none.
+  quantity: Measured?,  // In the base unit. A lump sum has none.
   exact: Exact,
   amount: Usd,
 }

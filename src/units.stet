@@ -4,6 +4,7 @@ import sql { Row }
 import ./task { Dimension }
 
 pub type Quantity = Decimal(2)
+pub type Measured = Quantity where it > 0
 
 // `size` is in the smallest unit of the same dimension, so that converting never rounds. A square
 // (sq) is a roofer's 100 square feet, and a lump sum (ls) has no measurement at all.

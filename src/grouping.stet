@@ -1,0 +1,124 @@
+// Puts both sides' lines into comparison groups, and compares a group task by task.
+import ./comparison { Comparison, Tally }
+import ./line { Line, Share }
+import ./side { Side }
+
+// A group is one kind of work in one area. That doesn't depend on any other line, so no supplement
+// can merge or split the groups that have been agreed.
+pub data GroupKey { area: Text, work: Text }
+
+pub fn key_of(line: Line) -> GroupKey {
+  claim result.area == line.area and result.work == line.task.work
+
+  GroupKey { area: line.area, work: line.task.work }
+}
+
+// What each side lists for one basic task.
+pub data Listing { contractor: Tally? = none, insurer: Tally? = none }
+
+pub fn Listing.compare(self) -> Comparison { comparison.compare(@contractor, @insurer) }
+
+fn with_share(tally: Tally?, share: Share) -> Tally {
+  claim result.amount == (tally?.amount else 0) + share.amount
+
+  before = tally
+    else return Tally { quantity: share.quantity, exact: share.exact, amount: share.amount }
+  Tally {
+    quantity: if before.quantity is some(a) and share.quantity is some(b) {
+      some(a + b)
+    } else {
+      none
+    },
+    exact: before.exact + share.exact,
+    amount: before.amount + share.amount,
+  }
+}
+
+spec fn cents_listed(listings: Map<Text, Listing>, side: Side) -> Int {
+  match side {
+    :contractor => listings.values().sum(listing => (listing.contractor?.amount else 0).units)
+    :insurer => listings.values().sum(listing => (listing.insurer?.amount else 0).units)
+  }
+}
+
+spec fn cents_for(line: Line, side: Side) -> Int {
+  if line.side == side { line.amount().units } else { 0 }
+}
+
+// The total of one side's estimate, straight from its lines.
+pub spec fn cents_estimated(lines: [Line], side: Side) -> Int {
+  lines.sum(line => cents_for(line, side))
+}
+
+fn add_line(edit listings: Map<Text, Listing>, line: Line) {
+  claim every side: Side {
+    cents_listed(listings, side) == cents_listed(old listings, side) + cents_for(line, side)
+  }
+
+  shares = line.shares()
+  for at, share in shares {
+    invariant every side: Side {
+      cents_listed(listings, side)
+        == cents_listed(old listings, side)
+          + if line.side == side { shares[..at].sum(done => done.amount.units) } else { 0 }
+    }
+
+    edit listing = listings.get_or_insert(share.task, Listing {})
+    match share.side {
+      :contractor => listing.contractor = with_share(listing.contractor, share)
+      :insurer => listing.insurer = with_share(listing.insurer, share)
+    }
+  }
+}
+
+// Returns what a group's lines list, by the code of each basic task.
+pub fn listings_of(lines: [Line]) -> Map<Text, Listing> {
+  claim every side: Side { cents_listed(result, side) == cents_estimated(lines, side) }
+
+  var listings = Map<Text, Listing>()
+  for line in lines { add_line(edit listings, line) }
+  listings
+}
+
+pub fn compare_group(lines: [Line]) -> Comparison {
+  claim result.contractor.units == cents_estimated(lines, :contractor)
+  claim result.insurer.units == cents_estimated(lines, :insurer)
+
+  comparison.total(listings_of(lines).values().map(listing => listing.compare()))
+}
+
+pub data Group { lines: List<Line>, comparison: Comparison }
+
+// Compares all the lines of a claim's two estimates.
+pub fn group(lines: [Line]) -> Map<GroupKey, Group> {
+  // Each line has a group, and a group has just its own lines, as often as they were listed.
+  claim every line in lines { result.has(key_of(line)) }
+  claim every key, found in result {
+    identical(found.lines, lines.filter(line => key_of(line) == key))
+  }
+
+  // Over all the groups, the three kinds of difference add up to the gap between the estimates.
+  claim result.values().sum(found => cents_explained(found.comparison))
+    == cents_estimated(lines, :contractor) - cents_estimated(lines, :insurer)
+
+  members = lines.group_by(line => key_of(line))
+  proof sum_by_groups(lines, line => key_of(line), members, line => cents_for(line, :contractor))
+  proof sum_by_groups(lines, line => key_of(line), members, line => cents_for(line, :insurer))
+
+  var groups = Map<GroupKey, Group>()
+  entries = members.entry_list()
+  for at, entry in entries {
+    invariant every later in at..entries.size { not groups.has(entries[later].key) }
+    invariant groups.values().sum(found => cents_explained(found.comparison))
+      == entries[..at].sum(done => done.value.sum(line => cents_for(line, :contractor)))
+        - entries[..at].sum(done => done.value.sum(line => cents_for(line, :insurer)))
+
+    groups[entry.key] = Group { lines: entry.value, comparison: compare_group(entry.value) }
+  }
+
+  groups
+}
+
+spec fn cents_explained(compared: Comparison) -> Int {
+  compared.scope.units + compared.quantity.units + compared.price.units
+}
