@@ -149,3 +149,39 @@ pub fn Viewer.areas(self) -> sql.Rows<Areas> {
 pub fn Party.areas(self) -> sql.Writable<Areas, sql.Everyone> {
   Areas.rows().restrict_to("claim_id = {@viewer.claim_id}")
 }
+
+// ## Estimates
+
+pub type Groups {}
+
+Groups is tables.Shared {
+  name = "comparison_group"
+  fixed = ["claim_id", "area", "work"]
+}
+
+pub fn Viewer.groups(self) -> sql.Rows<Groups> {
+  Groups.rows().where("claim_id = {@claim_id}").read_only()
+}
+
+pub fn Party.groups(self) -> sql.Writable<Groups, sql.Everyone> {
+  Groups.rows().restrict_to("claim_id = {@viewer.claim_id}")
+}
+
+pub type Submissions {}
+Submissions is tables.Shared { name = "submission" }
+
+// A side can only write its own submissions and lines.
+pub fn Party.submissions(self) -> sql.Writable<Submissions, sql.Everyone> {
+  Submissions.rows().restrict_to("claim_id = {@viewer.claim_id} and side = {@side}")
+}
+
+pub type Lines {}
+Lines is tables.Shared { name = "line" }
+
+pub fn Viewer.lines(self) -> sql.Rows<Lines> {
+  Lines.rows().where("claim_id = {@claim_id}").read_only()
+}
+
+pub fn Party.lines(self) -> sql.Writable<Lines, sql.Everyone> {
+  Lines.rows().restrict_to("claim_id = {@viewer.claim_id} and side = {@side}")
+}

@@ -9,6 +9,7 @@ import server/owned
 import server/verbs { Verbs }
 import ./access
 import ./names { Code, Name }
+import ./refusals { bad_field }
 import ./task { Dimension, Part, Parts, Task }
 
 pub fn add_routes(edit router: http.Router<Text>) {
@@ -70,12 +71,9 @@ fn check_parts(edit tx: Tx, bundle: Task) {
   var unused = find(edit tx, bundle.parts.map(part => part.task))
   for at, part in bundle.parts {
     if unused.swap_remove(part.task) is some(found) and bundle.can_include(found) { continue }
-    fail error.with_field(
-      error.bad_request(
-        "must be a basic task of the same work and dimension, listed once",
-        code: "bad_part",
-      ),
+    fail bad_field(
       "parts[{at}].task",
+      "must be a basic task of the same work and dimension, listed once",
     )
   }
 }

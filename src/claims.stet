@@ -9,6 +9,7 @@ import server/owned
 import server/verbs { Verbs }
 import ./access { Adjuster, Party, Viewer }
 import ./names { Code, Name }
+import ./refusals { bad_field }
 
 pub fn add_routes(edit router: http.Router<Text>) {
   router.change("POST /claims", open_claim)
@@ -38,11 +39,11 @@ data Opened is Json, Row { id: Int }
 
 fn open_claim(adjuster: Adjuster, edit tx: Tx, new: NewClaim) -> Created<Opened> {
   if not access.is_contractor(edit tx, new.contractor_id) {
-    fail error.with_field(error.bad_request("must be a contractor's account"), "contractor_id")
+    fail bad_field("contractor_id", "must be a contractor's account")
   }
 
   if Set.of(new.areas.map(area => area.code)).size < new.areas.size {
-    fail error.with_field(error.bad_request("must each have a code of their own"), "areas")
+    fail bad_field("areas", "must each have a code of their own")
   }
 
   opened = tx.execute_one<Opened>("""

@@ -61,5 +61,59 @@ pub Migrations is db.Schema {
           primary key (claim_id, code))
         """,
     ),
+    db.step(
+      "create_estimates",
+      """
+        create domain usd as numeric(17, 2);
+        create domain side as text check (value in ('contractor', 'insurer'));
+        create table comparison_group (
+          id bigserial primary key,
+          claim_id bigint not null,
+          area text not null,
+          work text not null,
+          contractor usd not null,
+          insurer usd not null,
+          gap usd not null,
+          scope usd not null,
+          quantity usd not null,
+          price usd not null,
+          unique (claim_id, area, work),
+          foreign key (claim_id, area) references area,
+          constraint gap_adds_up check (gap = contractor - insurer and gap = scope + quantity + price));
+        create table submission (
+          id bigserial primary key,
+          claim_id bigint not null references claim,
+          side side not null,
+          number bigint not null,
+          submitted_at timestamptz not null default now(),
+          contractor usd not null,
+          insurer usd not null,
+          gap usd not null,
+          scope usd not null,
+          quantity usd not null,
+          price usd not null,
+          unique (claim_id, side, number));
+        create table line (
+          id bigserial primary key,
+          claim_id bigint not null,
+          side side not null,
+          ref text not null,
+          area text not null,
+          work text not null,
+          task text not null,
+          quantity numeric(9, 2) not null,
+          unit text not null,
+          unit_price usd not null,
+          description text not null,
+          amount usd not null check (amount = round(quantity * unit_price, 2)),
+          added_in bigint not null,
+          constraint in_one_group foreign key (claim_id, area, work)
+            references comparison_group (claim_id, area, work),
+          foreign key (work, task) references task (work, code),
+          foreign key (claim_id, side, added_in) references submission (claim_id, side, number));
+        create unique index line_by_ref on line (claim_id, side, ref);
+        create index line_by_group on line (claim_id, area, work)
+        """,
+    ),
   ]
 }

@@ -1,6 +1,6 @@
 // A line of an estimate, and how it divides among the basic tasks that it prices.
 import ./money { LineAmount, Usd, max_line_amount }
-import ./names { Code }
+import ./names { Code, Description, Ref }
 import ./side { Side }
 import ./task { Task }
 import ./units { Measured, Quantity, Unit }
@@ -13,13 +13,13 @@ pub type Exact = Decimal(6)
 
 pub data Line {
   side: Side,
-  ref: Text,  // The side's own name for the line, by which a supplement revises it.
+  ref: Ref,  // The side's own name for the line, by which a supplement revises it.
   area: Code,
   task: Task,
   quantity: LineQuantity,
   unit: Unit,
   unit_price: LineAmount,
-  description: Text = "",
+  description: Description = "",
 } where is_within_limit(quantity, unit_price)
 
 pub fn is_within_limit(quantity: LineQuantity, unit_price: LineAmount) -> Bool {

@@ -5,6 +5,8 @@
 pub type Code = Text where is_code(it), "must be 1 to 60 of a-z, 0-9 and -"
 
 pub type Name = Text where 1 <= it.char_count() <= 200
+pub type Ref = Text where 1 <= it.char_count() <= 60
+pub type Description = Text where it.char_count() <= 500
 
 fn is_code(text: Str) -> Bool {
   1 <= text.size <= 60 and text.bytes.all(byte => byte is 'a'..='z' | '0'..='9' | '-')

@@ -3,11 +3,12 @@
 import json { Json }
 import keys { FakeKeys }
 import server/db { Schema }
-import server/scenarios { TestClient, as_user }
+import server/scenarios { Reply, TestClient, as_user }
 import server/test_db
 import ./access { Role }
 import ./database
 import ./main
+import ./side { Side }
 
 const admin_token: Str = "the admin's token for tests"
 
@@ -53,4 +54,31 @@ pub fn open_job(name: Str = "gulf") -> Job {
   adjuster = add_person("{name}-adjuster", :adjuster).client
   id = adjuster.post("/claims", claim_body(name, contractor.id)).int_at("id")
   Job { path: "/claims/{id}", contractor: contractor.client, adjuster }
+}
+
+// Makes a line's JSON from words such as "A1 north shingles 12 sq 300".
+fn line_json(words: Str) -> Text {
+  [ref, area, task, quantity, unit, price] = words.words().list() else panic("a line has six words")
+  texts =
+    json.object().put("ref", ref).put("area", area).put("task", task).put("unit", unit).finish()
+  texts.trim_suffix("}") + ",\"quantity\":{quantity},\"unit_price\":{price}}"
+}
+
+fn lines_json(lines: [Str]) -> Text { "[" + lines.map(words => line_json(words)).join(",") + "]" }
+
+pub fn Job.client(self, side: Side) -> TestClient {
+  match side {
+    :contractor => @contractor
+    :insurer => @adjuster
+  }
+}
+
+pub fn Job.estimate(self, side: Side, lines: [Str]) -> Reply {
+  @client(side).post("{@path}/estimate", "\{\"lines\":{lines_json(lines)}}")
+}
+
+// A comparison in a reply, as "gap = scope + quantity + price".
+pub fn parts(reply: Reply, path: Str) -> Text {
+  at = ["gap", "scope", "quantity", "price"].map(name => reply.json_at("{path}.{name}"))
+  "{at[0]} = {at[1]} + {at[2]} + {at[3]}"
 }

@@ -1,0 +1,103 @@
+// Lines as callers send them, and as they're stored.
+import json { Json }
+import sql { Row }
+import server/db { Tx }
+import ./access { Party, Viewer }
+import ./catalog
+import ./claims
+import ./line { Line, LineQuantity }
+import ./money { LineAmount, Usd }
+import ./names { Code, Description, Ref }
+import ./refusals { bad_field }
+import ./side { Side }
+import ./task { Task }
+import ./units { Unit }
+
+pub data SentLine is Json, Row {
+  ref: Ref,
+  area: Code,
+  task: Code,
+  quantity: LineQuantity,
+  unit: Unit,
+  unit_price: LineAmount,
+  description: Description = "",
+}
+
+// Checks each line against the catalog and the claim's areas.
+pub fn read_sent(edit tx: Tx, party: Party, sent: [SentLine]) -> List<Line> {
+  areas = claims.area_codes(edit tx, party.viewer)
+  tasks = catalog.find(edit tx, sent.map(given => given.task))
+  var lines = List<Line>(), refs = Set<Text>()
+  for at, given in sent {
+    if refs.has(given.ref) { fail bad_field("lines[{at}].ref", "is listed twice") }
+    refs.add(given.ref)
+    if not areas.has(given.area) {
+      fail bad_field("lines[{at}].area", "isn't an area of the claim")
+    }
+
+    task = tasks.get(given.task) else fail bad_field("lines[{at}].task", "isn't in the catalog")
+    if not given.unit.can_measure(task.dimension) {
+      fail bad_field("lines[{at}].unit", "must be a unit of {task.dimension}, or ls")
+    }
+
+    if not line.is_within_limit(given.quantity, given.unit_price) {
+      fail bad_field("lines[{at}].unit_price", "makes the line more than {money.max_line_amount}")
+    }
+
+    lines.push(given.line(party.side, task))
+  }
+
+  lines
+}
+
+fn SentLine.line(self, side: Side, task: Task) -> Line {
+  Line {
+    side,
+    ref: @ref,
+    area: @area,
+    task,
+    quantity: @quantity,
+    unit: @unit,
+    unit_price: @unit_price,
+    description: @description,
+  }
+}
+
+data LineRow is Row {
+  claim_id: Int,
+  side: Side,
+  sent: SentLine,
+  work: Text,
+  amount: Usd,
+  added_in: Int,  // The number of the submission that had it.
+}
+
+// Returns the lines that both estimates have now.
+pub fn load(edit tx: Tx, viewer: Viewer) -> List<Line> {
+  rows = tx.all<LineRow>("select * from {viewer.lines()} order by id")
+  tasks = catalog.find(edit tx, rows.map(row => row.sent.task))
+  rows.map(row => {
+    row.sent.line(row.side, tasks.get(row.sent.task) else panic("a foreign key keeps its task"))
+  })
+}
+
+pub fn add(edit tx: Tx, party: Party, lines: [Line], submission: Int) {
+  rows = lines.map(added => LineRow {
+    claim_id: party.viewer.claim_id,
+    side: added.side,
+    sent: SentLine {
+      ref: added.ref,
+      area: added.area,
+      task: added.task.code,
+      quantity: added.quantity,
+      unit: added.unit,
+      unit_price: added.unit_price,
+      description: added.description,
+    },
+    work: added.task.work,
+    amount: added.amount(),
+    added_in: submission,
+  })
+
+  _ = tx.insert_all(party.lines(), rows)
+}
