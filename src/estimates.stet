@@ -41,7 +41,7 @@ fn submit_estimate(party: Party, edit tx: Tx, estimate: Estimate) -> Created<Sub
     claim_id: party.viewer.claim_id,
     side: party.side,
     number: 0,
-    totals: comparison.total(groups.load(edit tx, party.viewer).map(row => row.comparison)),
+    totals: groups.totals(groups.load(edit tx, party.viewer)),
   }
 
   tx.insert(party.submissions(), submission)

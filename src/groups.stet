@@ -19,6 +19,12 @@ pub fn load(edit tx: Tx, viewer: Viewer) -> List<GroupRow> {
   tx.all<GroupRow>("select * from {viewer.groups()} order by area, work")
 }
 
+pub fn find(edit tx: Tx, viewer: Viewer, id: Int) -> GroupRow {
+  error.found(tx.find<GroupRow>(viewer.groups(), id))
+}
+
+pub fn totals(rows: [GroupRow]) -> Comparison { comparison.total(rows.map(row => row.comparison)) }
+
 // Brings the claim's groups up to date with its lines.
 pub fn regroup(edit tx: Tx, party: Party, lines: [Line]) {
   stored = load(edit tx, party.viewer)

@@ -5,6 +5,7 @@ import server/db { Tx }
 import ./access { Party, Viewer }
 import ./catalog
 import ./claims
+import ./grouping { GroupKey }
 import ./line { Line, LineQuantity }
 import ./money { LineAmount, Usd }
 import ./names { Code, Description, Ref }
@@ -63,6 +64,18 @@ fn SentLine.line(self, side: Side, task: Task) -> Line {
   }
 }
 
+pub fn SentLine.of(known: Line) -> SentLine {
+  SentLine {
+    ref: known.ref,
+    area: known.area,
+    task: known.task.code,
+    quantity: known.quantity,
+    unit: known.unit,
+    unit_price: known.unit_price,
+    description: known.description,
+  }
+}
+
 data LineRow is Row {
   claim_id: Int,
   side: Side,
@@ -73,8 +86,14 @@ data LineRow is Row {
 }
 
 // Returns the lines that both estimates have now.
-pub fn load(edit tx: Tx, viewer: Viewer) -> List<Line> {
-  rows = tx.all<LineRow>("select * from {viewer.lines()} order by id")
+pub fn load(edit tx: Tx, viewer: Viewer) -> List<Line> { load_rows(edit tx, viewer.lines()) }
+
+pub fn load_group(edit tx: Tx, viewer: Viewer, key: GroupKey) -> List<Line> {
+  load_rows(edit tx, viewer.lines().where("area = {key.area} and work = {key.work}"))
+}
+
+fn load_rows(edit tx: Tx, wanted: sql.Rows<access.Lines>) -> List<Line> {
+  rows = tx.all<LineRow>("select * from {wanted} order by side, id")
   tasks = catalog.find(edit tx, rows.map(row => row.sent.task))
   rows.map(row => {
     row.sent.line(row.side, tasks.get(row.sent.task) else panic("a foreign key keeps its task"))
@@ -85,15 +104,7 @@ pub fn add(edit tx: Tx, party: Party, lines: [Line], submission: Int) {
   rows = lines.map(added => LineRow {
     claim_id: party.viewer.claim_id,
     side: added.side,
-    sent: SentLine {
-      ref: added.ref,
-      area: added.area,
-      task: added.task.code,
-      quantity: added.quantity,
-      unit: added.unit,
-      unit_price: added.unit_price,
-      description: added.description,
-    },
+    sent: SentLine.of(added),
     work: added.task.work,
     amount: added.amount(),
     added_in: submission,

@@ -82,3 +82,35 @@ pub fn parts(reply: Reply, path: Str) -> Text {
   at = ["gap", "scope", "quantity", "price"].map(name => reply.json_at("{path}.{name}"))
   "{at[0]} = {at[1]} + {at[2]} + {at[3]}"
 }
+
+pub fn Job.comparison(self) -> Reply { @adjuster.get("{@path}/comparison") }
+
+// The path of the group for this area and work.
+pub fn Job.group_path(self, area: Str, work: Str = "roofing") -> Text {
+  listed = json.decode<List<Listed>>(@comparison().json_at("groups"))
+  found = listed.first_where(each => each.area == area and each.work == work)
+    else panic("there's no such group")
+  "{@path}/groups/{found.id}"
+}
+
+data Listed is Json { id: Int, area: Text, work: Text }
+
+pub fn Job.group(self, area: Str, work: Str = "roofing") -> Reply {
+  @adjuster.get(@group_path(area, work))
+}
+
+// Each side prices the north slope its own way, and only the contractor has the kitchen.
+pub fn estimated_job(name: Str = "gulf") -> Job {
+  job = open_job(name)
+  expect job.estimate(:contractor, [
+    "C1 north roof-replacement 12 sq 500",
+    "C2 south shingles 8 sq 300",
+    "C3 kitchen paint 400 sf 1.25",
+  ]).status() == 201
+  expect job.estimate(:insurer, [
+    "A1 north tear-off 1100 sf 0.90",
+    "A2 north shingles 11 sq 320",
+    "A3 south shingles 800 sf 3.10",
+  ]).status() == 201
+  job
+}

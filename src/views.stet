@@ -1,0 +1,76 @@
+// Shows a claim's comparison, and explains one of its groups.
+import format { Flat }
+import json { Json }
+import server/db { Tx }
+import server/http
+import server/verbs { Verbs }
+import ./access { Viewer }
+import ./catalog
+import ./comparison { Comparison }
+import ./explanation
+import ./grouping
+import ./groups { GroupRow }
+import ./line { Line }
+import ./line_rows { SentLine }
+import ./money { Usd }
+import ./side { Side }
+import ./units { Measured, Unit }
+
+pub fn add_routes(edit router: http.Router<Text>) {
+  router.query("GET /claims/:claim_id/comparison", show_comparison)
+  router.query("GET /claims/:claim_id/groups/:group_id", show_group)
+}
+
+data GroupSummary is Json { id: Int, area: Text, work: Text, comparison: Comparison }
+
+fn summary(row: GroupRow) -> GroupSummary {
+  GroupSummary { id: row.id, area: row.area, work: row.work, comparison: row.comparison }
+}
+
+data ComparisonView is Json { totals: Comparison, groups: List<GroupSummary> }
+
+fn show_comparison(viewer: Viewer, edit tx: Tx) -> ComparisonView {
+  rows = groups.load(edit tx, viewer)
+  ComparisonView { totals: groups.totals(rows), groups: rows.map(row => summary(row)) }
+}
+
+data TaskView is Json {
+  task: Text,
+  unit: Unit,
+  contractor_quantity: Measured?,
+  insurer_quantity: Measured?,
+  comparison: Comparison,
+  explanation: List<Text>,
+}
+
+data LineView is Json { side: Side, sent: Flat<SentLine>, amount: Usd }
+data GroupView is Json { summary: Flat<GroupSummary>, tasks: List<TaskView>, lines: List<LineView> }
+
+fn show_group(viewer: Viewer, edit tx: Tx, group_id: Int) -> GroupView {
+  row = groups.find(edit tx, viewer, group_id)
+  lines = line_rows.load_group(edit tx, viewer, row.key())
+  GroupView {
+    summary: Flat(summary(row)),
+    tasks: explain_tasks(edit tx, lines),
+    lines: lines.map(shown => {
+      LineView { side: shown.side, sent: Flat(SentLine.of(shown)), amount: shown.amount() }
+    }),
+  }
+}
+
+fn explain_tasks(edit tx: Tx, lines: [Line]) -> List<TaskView> {
+  listings = grouping.listings_of(lines)
+  tasks = catalog.find(edit tx, listings.keys())
+  listings.map((code, listing) => {
+    task = tasks.get(code) else panic("a bundle's parts are in the catalog")
+    unit = units.base_unit(task.dimension)
+    TaskView {
+      task: code,
+      unit,
+      contractor_quantity: listing.contractor?.quantity,
+      insurer_quantity: listing.insurer?.quantity,
+      comparison: listing.compare(),
+      explanation: explanation.explain(listing, unit),
+    }
+  })
+}

@@ -1,0 +1,44 @@
+import keys
+import server/scenarios
+import ./scene { estimated_job, open_job, parts, supervisor, with_server }
+
+with scenarios, keys.Keys, KeyChecks = scene.server_keys()
+
+test "a claim's comparison has a group for each area and kind of work" {
+  with_server(() => {
+    job = estimated_job()
+    shown = job.comparison()
+    expect shown.json_at("totals.contractor") == "8900.00"
+    expect shown.json_at("totals.insurer") == "6990.00"
+    expect parts(shown, "totals") == "1910.00 = 1100.00 + 450.00 + 360.00"
+    expect shown.int_at("groups.size") == 3
+    expect parts(shown, "groups.0.comparison") == "500.00 = 500.00 + 0.00 + 0.00"
+    expect parts(shown, "groups.1.comparison") == "1490.00 = 600.00 + 450.00 + 440.00"
+    expect parts(shown, "groups.2.comparison") == "-80.00 = 0.00 + 0.00 + -80.00"
+    for client in [job.contractor, supervisor()] {
+      expect client.get("{job.path}/comparison").body == shown.body
+    }
+  })
+}
+
+test "a group shows both sides' lines, and explains each task" {
+  with_server(() => {
+    north = estimated_job().group("north")
+    expect [0, 1, 2].map(at => north.text_at("lines.{at}.ref")) == ["C1", "A1", "A2"]
+    expect north.int_at("lines.size") == 3 and north.json_at("lines.1.amount") == "990.00"
+    expect north.text_at("tasks.0.task") == "tear-off" and north.text_at("tasks.0.unit") == "sf"
+    expect north.json_at("tasks.0.contractor_quantity") == "1200.00"
+    expect north.json_at("tasks.0.insurer_quantity") == "1100.00"
+    expect parts(north, "tasks.0.comparison") == "210.00 = 0.00 + 100.00 + 110.00"
+    expect north.text_at("tasks.1.explanation.0") == "Scope: only the contractor lists it."
+  })
+}
+
+test "a group can't be reached through another claim" {
+  with_server(() => {
+    (job, other) = (estimated_job("gulf"), open_job("bay"))
+    north = job.group_path("north")
+    expect other.adjuster.get(north).status() == 404
+    expect other.adjuster.get(north.replace(job.path, other.path)).status() == 404
+  })
+}
