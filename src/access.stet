@@ -185,3 +185,16 @@ pub fn Viewer.lines(self) -> sql.Rows<Lines> {
 pub fn Party.lines(self) -> sql.Writable<Lines, sql.Everyone> {
   Lines.rows().restrict_to("claim_id = {@viewer.claim_id} and side = {@side}")
 }
+
+// ## Agreements
+
+pub type Agreements {}
+Agreements is tables.Shared { name = "agreement" }
+
+pub fn Viewer.agreements(self) -> sql.Rows<Agreements> {
+  Agreements.rows().where("claim_id = {@claim_id}").read_only()
+}
+
+pub fn Party.agreements(self) -> sql.Writable<Agreements, sql.Everyone> {
+  Agreements.rows().restrict_to("claim_id = {@viewer.claim_id}")
+}

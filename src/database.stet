@@ -115,5 +115,35 @@ pub Migrations is db.Schema {
         create index line_by_group on line (claim_id, area, work)
         """,
     ),
+    db.step(
+      "add_offers",
+      """
+        alter table comparison_group
+          add version bigint not null default 1,
+          add contractor_offer usd,
+          add insurer_offer usd,
+          add last_agreed usd,
+          add agreed usd generated always as
+            (case when contractor_offer = insurer_offer then insurer_offer end) stored;
+        create table agreement (
+          claim_id bigint not null references claim,
+          group_id bigint not null references comparison_group,
+          version bigint not null,
+          amount usd not null,
+          agreed_at timestamptz not null default now(),
+          primary key (group_id, version))
+        """,
+    ),
+    db_rules.on_update(
+      "only_a_revision_reopens",
+      "comparison_group",
+      """
+        case when new.version = old.version
+          then new.contractor = old.contractor and new.insurer = old.insurer
+            and (old.agreed is null or new.agreed = old.agreed)
+          else new.version > old.version and new.contractor_offer is null and new.insurer_offer is null
+        end
+        """,
+    ),
   ]
 }

@@ -36,7 +36,8 @@ fn submit_estimate(party: Party, edit tx: Tx, estimate: Estimate) -> Created<Sub
   }
 
   listed = line_rows.read_sent(edit tx, party, estimate.lines)
-  groups.regroup(edit tx, party, line_rows.load(edit tx, party.viewer) + listed)
+  before = line_rows.load(edit tx, party.viewer)
+  groups.regroup(edit tx, party, before, before + listed)
   submission = Submission {
     claim_id: party.viewer.claim_id,
     side: party.side,

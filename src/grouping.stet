@@ -80,6 +80,21 @@ pub fn listings_of(lines: [Line]) -> Map<Text, Listing> {
   listings
 }
 
+// Whether each side has the same quantity and amount of every basic task, in two sets of lines.
+pub fn list_the_same(before: [Line], after: [Line]) -> Bool {
+  claim if identical(before, after) { result }
+  claim every side: Side {
+    if result {
+      cents_estimated(before, side) == cents_estimated(after, side)
+    }
+  }
+
+  (earlier, later) = (listings_of(before), listings_of(after))
+  if earlier != later { return false }
+  proof permutation_of_equal_maps(earlier, later)
+  true
+}
+
 pub fn compare_group(lines: [Line]) -> Comparison {
   claim result.contractor.units == cents_estimated(lines, :contractor)
   claim result.insurer.units == cents_estimated(lines, :insurer)
@@ -88,6 +103,8 @@ pub fn compare_group(lines: [Line]) -> Comparison {
 }
 
 pub data Group { lines: List<Line>, comparison: Comparison }
+
+pub fn Group.empty() -> Group { Group { lines: [], comparison: Comparison.zero() } }
 
 // Compares all the lines of a claim's two estimates.
 pub fn group(lines: [Line]) -> Map<GroupKey, Group> {

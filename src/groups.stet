@@ -5,13 +5,27 @@ import sql { Row }
 import server/db { Tx }
 import ./access { Party, Viewer }
 import ./comparison { Comparison }
-import ./grouping { GroupKey }
+import ./grouping { Group, GroupKey }
 import ./line { Line }
+import ./standing { Standing }
 
 const max_groups = 5000
 
-pub data GroupRow is Row { id: Int, area: Text, work: Text, comparison: Comparison }
-data NewGroup is Row { claim_id: Int, area: Text, work: Text, comparison: Comparison }
+pub data GroupRow is Row {
+  id: Int,
+  area: Text,
+  work: Text,
+  comparison: Comparison,
+  standing: Standing,
+}
+
+data NewGroup is Row {
+  claim_id: Int,
+  area: Text,
+  work: Text,
+  comparison: Comparison,
+  standing: Standing,
+}
 
 pub fn GroupRow.key(self) -> GroupKey { GroupKey { area: @area, work: @work } }
 
@@ -25,13 +39,16 @@ pub fn find(edit tx: Tx, viewer: Viewer, id: Int) -> GroupRow {
 
 pub fn totals(rows: [GroupRow]) -> Comparison { comparison.total(rows.map(row => row.comparison)) }
 
-// Brings the claim's groups up to date with its lines.
-pub fn regroup(edit tx: Tx, party: Party, lines: [Line]) {
+// Brings the claim's groups up to date with a change to its lines.
+pub fn regroup(edit tx: Tx, party: Party, before: [Line], after: [Line]) {
   stored = load(edit tx, party.viewer)
-  var unsaved = grouping.group(lines)
+  earlier = grouping.group(before)
+  var unsaved = grouping.group(after)
   for row in stored {
-    compared = unsaved.swap_remove(row.key())?.comparison else Comparison.zero()
-    tx.save(party.groups(), row, GroupRow { ..row, comparison: compared })
+    now = unsaved.swap_remove(row.key()) else Group.empty()
+    var standing = row.standing
+    standing.revise(earlier.get(row.key())?.lines else [], now.lines)
+    tx.save(party.groups(), row, GroupRow { ..row, comparison: now.comparison, standing })
   }
 
   if stored.size + unsaved.size > max_groups {
@@ -42,7 +59,13 @@ pub fn regroup(edit tx: Tx, party: Party, lines: [Line]) {
   _ = tx.insert_all(
     party.groups(),
     unsaved.map((key, new) => {
-      NewGroup { claim_id, area: key.area, work: key.work, comparison: new.comparison }
+      NewGroup {
+        claim_id,
+        area: key.area,
+        work: key.work,
+        comparison: new.comparison,
+        standing: Standing.new(),
+      }
     }),
   )
 }

@@ -12,6 +12,7 @@ import server/http
 import ./access { Role }
 import ./accounts
 import ./database
+import ./offers
 import ./views
 import ./estimates
 import ./claims
@@ -23,6 +24,7 @@ fn add_routes(edit router: http.Router<Text>) {
   claims.add_routes(edit router)
   estimates.add_routes(edit router)
   views.add_routes(edit router)
+  offers.add_routes(edit router)
   router.health("/healthz", () => true)
 }
 

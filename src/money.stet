@@ -5,3 +5,6 @@ pub type Usd = Decimal(2)
 pub const max_line_amount: Usd = 100_000_000
 
 pub type LineAmount = Usd where 0 <= it <= max_line_amount
+
+// This is enough for a group that has all the lines of two full estimates.
+pub type GroupAmount = Usd where 0 <= it <= 400_000_000_000

@@ -1,6 +1,17 @@
+// The replies to requests that are refused.
 import error
+import ./standing { Refusal }
 
 // A 400 that names the field at fault, as the library's own do.
 pub fn bad_field(field: Str, take reason: error.Sentence) -> error.Error {
   error.with_field(error.bad_request(reason), field)
+}
+
+pub fn conflict(refusal: Refusal) -> error.Error {
+  match refusal {
+    :stale_version =>
+      error.conflict("that isn't the group's current version", code: "stale_version")
+    :already_agreed =>
+      error.conflict("the group is agreed, until a supplement changes it", code: "already_agreed")
+  }
 }

@@ -8,6 +8,7 @@ import server/test_db
 import ./access { Role }
 import ./database
 import ./main
+import ./money { Usd }
 import ./side { Side }
 
 const admin_token: Str = "the admin's token for tests"
@@ -113,4 +114,24 @@ pub fn estimated_job(name: Str = "gulf") -> Job {
     "A3 south shingles 800 sf 3.10",
   ]).status() == 201
   job
+}
+
+pub fn offer_body(version: Int, amount: Usd) -> Text {
+  json.object().put("version", version).put("amount", amount).finish()
+}
+
+// Offers an amount for a group as it is now.
+pub fn Job.offer(self, side: Side, area: Str, amount: Usd, work: Str = "roofing") -> Reply {
+  path = @group_path(area, work)
+  version = @client(side).get(path).int_at("standing.version")
+  @client(side).post("{path}/offers", offer_body(version, amount))
+}
+
+pub fn Job.agree(self, area: Str, amount: Usd, work: Str = "roofing") {
+  expect @offer(:contractor, area, amount, work).status() == 200
+  expect @offer(:insurer, area, amount, work).text_at("status") == "agreed"
+}
+
+pub fn Job.status(self, area: Str, work: Str = "roofing") -> Text {
+  @group(area, work).text_at("standing.status")
 }

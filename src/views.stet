@@ -14,6 +14,7 @@ import ./line { Line }
 import ./line_rows { SentLine }
 import ./money { Usd }
 import ./side { Side }
+import ./standing { Standing, Status }
 import ./units { Measured, Unit }
 
 pub fn add_routes(edit router: http.Router<Text>) {
@@ -21,10 +22,42 @@ pub fn add_routes(edit router: http.Router<Text>) {
   router.query("GET /claims/:claim_id/groups/:group_id", show_group)
 }
 
-data GroupSummary is Json { id: Int, area: Text, work: Text, comparison: Comparison }
+pub data StandingView is Json {
+  status: Status,
+  version: Int,
+  contractor_offer: Usd?,
+  insurer_offer: Usd?,
+  agreed: Usd?,
+  last_agreed: Usd?,
+}
+
+pub fn StandingView.of(standing: Standing) -> StandingView {
+  StandingView {
+    status: standing.status(),
+    version: standing.version,
+    contractor_offer: standing.contractor_offer,
+    insurer_offer: standing.insurer_offer,
+    agreed: standing.agreed(),
+    last_agreed: standing.last_agreed,
+  }
+}
+
+data GroupSummary is Json {
+  id: Int,
+  area: Text,
+  work: Text,
+  comparison: Comparison,
+  standing: StandingView,
+}
 
 fn summary(row: GroupRow) -> GroupSummary {
-  GroupSummary { id: row.id, area: row.area, work: row.work, comparison: row.comparison }
+  GroupSummary {
+    id: row.id,
+    area: row.area,
+    work: row.work,
+    comparison: row.comparison,
+    standing: StandingView.of(row.standing),
+  }
 }
 
 data ComparisonView is Json { totals: Comparison, groups: List<GroupSummary> }

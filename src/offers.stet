@@ -1,0 +1,51 @@
+// The two sides agree on a group by offering the same amount for it.
+import json { Json }
+import sql { Row }
+import server/db { Tx }
+import server/http
+import server/verbs { Verbs }
+import ./access { Party, Viewer }
+import ./groups { GroupRow }
+import ./money { GroupAmount, Usd }
+import ./refusals
+import ./views { StandingView }
+
+pub fn add_routes(edit router: http.Router<Text>) {
+  router.change("POST /claims/:claim_id/groups/:group_id/offers", make_offer)
+  router.query("GET /claims/:claim_id/groups/:group_id/agreements", list_agreements)
+}
+
+data Offer is Json { version: Int, amount: GroupAmount }
+data NewAgreement is Row { claim_id: Int, group_id: Int, version: Int, amount: Usd }
+
+fn make_offer(party: Party, edit tx: Tx, group_id: Int, offer: Offer) -> StandingView {
+  row = groups.find(edit tx, party.viewer, group_id)
+  var standing = row.standing
+  standing.offer(party.side, offer.version, offer.amount) catch e { fail refusals.conflict(e) }
+  tx.save(party.groups(), row, GroupRow { ..row, standing })
+
+  if row.standing.agreed() is none and standing.agreed() is some(amount) {
+    claim_id = party.viewer.claim_id
+    tx.insert(party.agreements(), NewAgreement {
+      claim_id,
+      group_id,
+      version: offer.version,
+      amount,
+    })
+  }
+
+  StandingView.of(standing)
+}
+
+data Agreement is Json, Row { version: Int, amount: Usd, agreed_at: Moment }
+data Agreements is Json { items: List<Agreement> }
+
+// Each is for the whole group, and replaced the one before it. A version has at most one.
+fn list_agreements(viewer: Viewer, edit tx: Tx, group_id: Int) -> Agreements {
+  row = groups.find(edit tx, viewer, group_id)
+  Agreements {
+    items: tx.all<Agreement>(
+      "select * from {viewer.agreements()} where group_id = {row.id} order by version"
+    ),
+  }
+}
