@@ -145,5 +145,31 @@ pub Migrations is db.Schema {
         end
         """,
     ),
+    db.step(
+      "add_supplements",
+      """
+        alter table submission
+          add changed_groups bigint[] not null,
+          add reopened_groups bigint[] not null;
+        alter table line
+          add removed_in bigint check (removed_in > added_in),
+          add foreign key (claim_id, side, removed_in) references submission (claim_id, side, number);
+        drop index line_by_ref, line_by_group;
+        create unique index line_by_ref on line (claim_id, side, ref) where removed_in is null;
+        create index line_by_group on line (claim_id, area, work) where removed_in is null
+        """,
+    ),
+    db_rules.always(
+      "group_matches_its_lines",
+      "comparison_group",
+      """
+        exists (
+          select 1 from line
+          where line.claim_id = comparison_group.claim_id and line.area = comparison_group.area
+            and line.work = comparison_group.work and line.removed_in is null
+          having comparison_group.contractor = coalesce(sum(amount) filter (where side = 'contractor'), 0)
+            and comparison_group.insurer = coalesce(sum(amount) filter (where side = 'insurer'), 0))
+        """,
+    ),
   ]
 }

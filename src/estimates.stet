@@ -1,4 +1,4 @@
-// Each side submits its estimate.
+// Each side submits its estimate, and then supplements to it.
 import error
 import json { Json }
 import sql { Row }
@@ -8,44 +8,101 @@ import server/verbs { Verbs }
 import ./access { Party }
 import ./comparison { Comparison }
 import ./groups
+import ./line { Line }
 import ./line_rows { SentLine }
+import ./names { Ref }
+import ./refusals { bad_field }
 import ./side { Side }
+import ./supplement
 
 pub fn add_routes(edit router: http.Router<Text>) {
   router.with(http.Options { max_body: 8_000_000, cpu: 2s }, large => {
     large.change("POST /claims/:claim_id/estimate", submit_estimate)
+    large.change("POST /claims/:claim_id/supplements", submit_supplement)
   })
 }
 
-const max_lines = 2000  // in one side's estimate
+const max_lines = 2000       // in one side's estimate
+const max_supplements = 500  // from one side
 
 type SentLines = List<SentLine> where it.size <= max_lines
+type Refs = List<Ref> where it.size <= max_lines
+type SupplementNumber = Int where 1 <= it <= max_supplements
 
 data Estimate is Json { lines: SentLines }
+
+// The number keeps a supplement that's sent late, or twice, from undoing a newer one.
+data Supplement is Json { number: SupplementNumber, lines: SentLines = [], withdraw: Refs = [] }
 
 data Submission is Json, Row {
   claim_id: Int,
   side: Side,
   number: Int,         // A side's estimate is its submission 0.
   totals: Comparison,  // The whole claim, as this left it.
+  changed_groups: List<Int>,
+  reopened_groups: List<Int>,  // Those of the changed groups that had been agreed.
+}
+
+fn last_number(edit tx: Tx, party: Party) -> Int? {
+  tx.one<Int>("select number from {party.submissions()} order by number desc limit 1")
 }
 
 fn submit_estimate(party: Party, edit tx: Tx, estimate: Estimate) -> Created<Submission> {
-  if tx.one<Int>("select max(number) from {party.submissions()} having count(*) > 0") is not none {
-    fail error.conflict("your side has already submitted its estimate", code: "estimate_exists")
+  if last_number(edit tx, party) is not none {
+    fail error.conflict("your side has its estimate, so send a supplement", code: "estimate_exists")
   }
 
-  listed = line_rows.read_sent(edit tx, party, estimate.lines)
+  Created(submit(edit tx, party, 0, estimate.lines, []))
+}
+
+fn submit_supplement(party: Party, edit tx: Tx, sent: Supplement) -> Created<Submission> {
+  last = last_number(edit tx, party)
+    else fail error.conflict("your side has no estimate to supplement", code: "no_estimate")
+  if sent.number != last + 1 {
+    fail error.conflict("your side's next supplement is number {last + 1}", code: "wrong_number")
+  }
+
+  Created(submit(edit tx, party, sent.number, sent.lines, sent.withdraw))
+}
+
+fn submit(edit tx: Tx, party: Party, number: Int, sent: [SentLine], withdraw: [Ref]) -> Submission {
+  listed = line_rows.read_sent(edit tx, party, sent)
   before = line_rows.load(edit tx, party.viewer)
-  groups.regroup(edit tx, party, before, before + listed)
+  withdrawn = read_withdrawn(withdraw, lines_of(party.side, before), listed)
+  after = supplement.apply(before, party.side, listed, withdrawn)
+  if after.count(each => each.side == party.side) > max_lines {
+    fail error.conflict("an estimate can have {max_lines} lines", code: "too_many_lines")
+  }
+
+  regrouped = groups.regroup(edit tx, party, before, after)
   submission = Submission {
     claim_id: party.viewer.claim_id,
     side: party.side,
-    number: 0,
-    totals: groups.totals(groups.load(edit tx, party.viewer)),
+    number,
+    totals: regrouped.totals,
+    changed_groups: regrouped.changed,
+    reopened_groups: regrouped.reopened,
   }
 
   tx.insert(party.submissions(), submission)
-  line_rows.add(edit tx, party, listed, submission.number)
-  Created(submission)
+  line_rows.save(edit tx, party, number, lines_of(party.side, before), lines_of(party.side, after))
+  submission
 }
+
+fn lines_of(side: Side, lines: [Line]) -> List<Line> { lines.filter(each => each.side == side) }
+
+// A misspelled ref is refused, since the line that was meant would stay in the estimate unnoticed.
+fn read_withdrawn(refs: [Ref], own: [Line], listed: [Line]) -> Set<Text> {
+  (known, relisted) = (refs_of(own), refs_of(listed))
+  for at, ref in refs {
+    if not known.has(ref) {
+      fail bad_field("withdraw[{at}]", "isn't a line of your estimate")
+    }
+
+    if relisted.has(ref) { fail bad_field("withdraw[{at}]", "is also among the lines") }
+  }
+
+  Set.of(refs.map(ref => Text(ref)))
+}
+
+fn refs_of(lines: [Line]) -> Set<Text> { Set.of(lines.map(each => Text(each.ref))) }

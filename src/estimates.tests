@@ -1,6 +1,7 @@
 import keys
+import tasks
 import server/scenarios
-import ./scene { open_job, parts, supervisor, with_server }
+import ./scene { Job, estimated_job, offer_body, open_job, parts, supervisor, with_server }
 
 with scenarios, keys.Keys, KeyChecks = scene.server_keys()
 
@@ -35,5 +36,102 @@ test "an estimate with a bad line is refused whole, and the field is named" {
     }
 
     expect job.estimate(:contractor, []).json_at("totals.contractor") == "0.00"
+  })
+}
+
+fn agreed_job() -> Job {
+  job = estimated_job()
+  job.agree("north", 5500)
+  job.agree("south", 2400)
+  job
+}
+
+test "a supplement reopens only the groups that it changes" {
+  with_server(() => {
+    job = agreed_job()
+    reply =
+      job.supplement(:contractor, 1, ["C2 south shingles 9 sq 300", "C4 north decking 64 sf 3"])
+    (south, decking) = (job.group("south").int_at("id"), job.group("north", "decking").int_at("id"))
+    expect reply.json_at("changed_groups") == "[{decking},{south}]"
+    expect reply.json_at("reopened_groups") == "[{south}]"
+    expect parts(reply, "totals") == "2402.00 = 1292.00 + 750.00 + 360.00"
+    expect job.status("north") == "agreed" and job.status("south") == "reopened"
+    expect job.status("north", "decking") == "open"
+    expect job.group("south").json_at("standing.last_agreed") == "2400.00"
+  })
+}
+
+test "restating an estimate, even in other units or under other refs, changes nothing" {
+  with_server(() => {
+    job = agreed_job()
+    before = job.comparison().body
+    restated = ["C1 north roof-replacement 12 sq 500", "C9 south shingles 800 sf 3"]
+    expect job.supplement(:contractor, 1, restated, withdraw: ["C2"]).json_at("changed_groups")
+      == "[]"
+    expect job.comparison().body == before
+    expect job.group("south").text_at("lines.0.ref") == "C9"
+  })
+}
+
+test "a change that leaves the total as it was still reopens its group" {
+  with_server(() => {
+    job = agreed_job()
+    _ = job.supplement(:contractor, 1, ["C2 south shingles 6 sq 400"])
+    expect job.status("south") == "reopened"
+  })
+}
+
+test "moving a line reopens the group that it leaves and the one that it joins" {
+  with_server(() => {
+    job = agreed_job()
+    reply = job.supplement(:insurer, 1, ["A1 south tear-off 1100 sf 0.90"])
+    expect reply.int_at("reopened_groups.size") == 2
+    expect job.group("north").int_at("lines.size") == 2
+      and job.group("south").int_at("lines.size") == 3
+  })
+}
+
+test "a side withdraws only its own lines, and an emptied group stays" {
+  with_server(() => {
+    job = agreed_job()
+    expect job.supplement(:insurer, 1, [], withdraw: ["C3"]).text_at("field") == "withdraw[0]"
+    expect job.supplement(:contractor, 1, ["C3 kitchen paint 1 sf 1"], withdraw: ["C3"]).status()
+      == 400
+    expect job.supplement(:contractor, 1, [], withdraw: ["C3"]).status() == 201
+    kitchen = job.group("kitchen", "painting")
+    expect kitchen.int_at("lines.size") == 0 and kitchen.json_at("comparison.gap") == "0.00"
+  })
+}
+
+test "supplements follow an estimate, in order, and each is taken once" {
+  with_server(() => {
+    job = open_job()
+    expect job.supplement(:contractor, 1, []).text_at("code") == "no_estimate"
+    _ = job.estimate(:contractor, [])
+    expect job.supplement(:contractor, 2, []).text_at("code") == "wrong_number"
+    statuses = tasks.map_index(
+      3,
+      i => job.supplement(:contractor, 1, ["{i} north shingles 1 sq 300"]).status(),
+    )
+    expect statuses.sorted() == [201, 409, 409]
+    expect job.comparison().json_at("totals.contractor") == "300.00"
+  })
+}
+
+test "an offer that races a supplement never agrees to the changed group" {
+  with_server(() => {
+    job = estimated_job()
+    _ = job.offer(:contractor, "south", 2400)
+    offers = "{job.group_path("south")}/offers"
+    _ = simulate(only: [], () => tasks.map_index(2, i => {
+      if i == 0 {
+        return job.adjuster.post(offers, offer_body(2, 2400)).status()
+      }
+
+      job.supplement(:contractor, 1, ["C2 south shingles 9 sq 300"]).status()
+    }))
+
+    expect job.group("south").int_at("standing.version") == 3
+    expect job.status("south") != "agreed"
   })
 }

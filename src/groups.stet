@@ -39,33 +39,45 @@ pub fn find(edit tx: Tx, viewer: Viewer, id: Int) -> GroupRow {
 
 pub fn totals(rows: [GroupRow]) -> Comparison { comparison.total(rows.map(row => row.comparison)) }
 
+// The ids are in the order of `load`.
+pub data Regrouped { totals: Comparison, changed: List<Int>, reopened: List<Int> }
+
 // Brings the claim's groups up to date with a change to its lines.
-pub fn regroup(edit tx: Tx, party: Party, before: [Line], after: [Line]) {
+pub fn regroup(edit tx: Tx, party: Party, before: [Line], after: [Line]) -> Regrouped {
   stored = load(edit tx, party.viewer)
   earlier = grouping.group(before)
   var unsaved = grouping.group(after)
+  var unchanged = Set<Int>(), reopened = List<Int>()
   for row in stored {
     now = unsaved.swap_remove(row.key()) else Group.empty()
     var standing = row.standing
     standing.revise(earlier.get(row.key())?.lines else [], now.lines)
     tx.save(party.groups(), row, GroupRow { ..row, comparison: now.comparison, standing })
+    if standing.version == row.standing.version {
+      unchanged.add(row.id)
+    } else if row.standing.agreed() is not none {
+      reopened.push(row.id)
+    }
   }
 
   if stored.size + unsaved.size > max_groups {
     fail error.conflict("a claim can have {max_groups} groups", code: "too_many_groups")
   }
 
-  claim_id = party.viewer.claim_id
-  _ = tx.insert_all(
-    party.groups(),
-    unsaved.map((key, new) => {
-      NewGroup {
-        claim_id,
-        area: key.area,
-        work: key.work,
-        comparison: new.comparison,
-        standing: Standing.new(),
-      }
-    }),
-  )
+  add(edit tx, party, unsaved)
+  saved = load(edit tx, party.viewer)
+  changed = saved.map(row => row.id).filter(id => not unchanged.has(id))
+  Regrouped { totals: totals(saved), changed, reopened }
+}
+
+fn add(edit tx: Tx, party: Party, new: Map<GroupKey, Group>) {
+  rows = new.map((key, group) => NewGroup {
+    claim_id: party.viewer.claim_id,
+    area: key.area,
+    work: key.work,
+    comparison: group.comparison,
+    standing: Standing.new(),
+  })
+
+  _ = tx.insert_all(party.groups(), rows)
 }

@@ -93,14 +93,30 @@ pub fn load_group(edit tx: Tx, viewer: Viewer, key: GroupKey) -> List<Line> {
 }
 
 fn load_rows(edit tx: Tx, wanted: sql.Rows<access.Lines>) -> List<Line> {
-  rows = tx.all<LineRow>("select * from {wanted} order by side, id")
+  rows = tx.all<LineRow>("select * from {wanted} where removed_in is null order by side, id")
   tasks = catalog.find(edit tx, rows.map(row => row.sent.task))
   rows.map(row => {
     row.sent.line(row.side, tasks.get(row.sent.task) else panic("a foreign key keeps its task"))
   })
 }
 
-pub fn add(edit tx: Tx, party: Party, lines: [Line], submission: Int) {
+// Stores the difference between a side's lines before a submission and after it. A line that's
+// revised or withdrawn is kept as history.
+pub fn save(edit tx: Tx, party: Party, submission: Int, before: [Line], after: [Line]) {
+  removed = missing_from(after, before).map(each => Text(each.ref))
+  tx.execute("""
+    update {party.lines()} set removed_in = {submission}
+    where removed_in is null and ref = any({removed})
+    """)
+  add(edit tx, party, missing_from(before, after), submission)
+}
+
+fn missing_from(others: [Line], lines: [Line]) -> List<Line> {
+  present = Set.of(others.map(each => SentLine.of(each)))
+  lines.filter(each => not present.has(SentLine.of(each)))
+}
+
+fn add(edit tx: Tx, party: Party, lines: [Line], submission: Int) {
   rows = lines.map(added => LineRow {
     claim_id: party.viewer.claim_id,
     side: added.side,

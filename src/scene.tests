@@ -78,6 +78,11 @@ pub fn Job.estimate(self, side: Side, lines: [Str]) -> Reply {
   @client(side).post("{@path}/estimate", "\{\"lines\":{lines_json(lines)}}")
 }
 
+pub fn Job.supplement(self, side: Side, number: Int, lines: [Str], withdraw: [Str] = []) -> Reply {
+  rest = json.object().put("number", number).put("withdraw", withdraw).finish().trim_suffix("}")
+  @client(side).post("{@path}/supplements", rest + ",\"lines\":{lines_json(lines)}}")
+}
+
 // A comparison in a reply, as "gap = scope + quantity + price".
 pub fn parts(reply: Reply, path: Str) -> Text {
   at = ["gap", "scope", "quantity", "price"].map(name => reply.json_at("{path}.{name}"))

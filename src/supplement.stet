@@ -1,0 +1,28 @@
+// What a supplement does to the lines of a claim.
+import ./line { Line }
+import ./side { Side }
+
+// A listed line takes the place of its side's line with the same ref, if there is one. So a side
+// may send its whole estimate again, or only what's new.
+pub fn apply(lines: [Line], side: Side, listed: [Line], withdrawn: Set<Text>) -> List<Line> {
+  claim every each in listed { result.has(each) }
+
+  // The other side's lines stay, and so do those that the supplement doesn't name.
+  claim every each in lines {
+    if each.side != side or not is_named(each.ref, listed, withdrawn) { result.has(each) }
+  }
+
+  // A line isn't kept beside its replacement, and nothing else is added.
+  claim every each in result {
+    listed.has(each)
+      or (lines.has(each) and (each.side != side or not is_named(each.ref, listed, withdrawn)))
+  }
+
+  replaced = Set.of(listed.map(each => Text(each.ref)))
+  lines.filter(each => each.side != side or not (replaced.has(each.ref) or withdrawn.has(each.ref)))
+    + listed
+}
+
+spec fn is_named(ref: Str, listed: [Line], withdrawn: Set<Text>) -> Bool {
+  withdrawn.has(ref) or any each in listed { each.ref == ref }
+}
