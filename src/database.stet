@@ -171,5 +171,9 @@ pub Migrations is db.Schema {
             and comparison_group.insurer = coalesce(sum(amount) filter (where side = 'insurer'), 0))
         """,
     ),
+    db.step(
+      "add_agreed_tasks",
+      "alter table comparison_group add agreed_tasks text[] not null default array[]::text[]",
+    ),
   ]
 }

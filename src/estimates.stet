@@ -13,6 +13,7 @@ import ./line_rows { SentLine }
 import ./names { Ref }
 import ./refusals { bad_field }
 import ./side { Side }
+import ./standing { RepeatedWork }
 import ./supplement
 
 pub fn add_routes(edit router: http.Router<Text>) {
@@ -74,7 +75,12 @@ fn submit(edit tx: Tx, party: Party, number: Int, sent: [SentLine], withdraw: [R
     fail error.conflict("an estimate can have {max_lines} lines", code: "too_many_lines")
   }
 
-  regrouped = groups.regroup(edit tx, party, before, after)
+  regrouped = groups.regroup(edit tx, party, before, after) catch RepeatedWork(e) {
+    fail refusals.repeated_work(
+      sent.find_where(each => each.ref == e.ref) else panic("only a sent line is new")
+    )
+  }
+
   submission = Submission {
     claim_id: party.viewer.claim_id,
     side: party.side,

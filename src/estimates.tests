@@ -135,3 +135,56 @@ test "an offer that races a supplement never agrees to the changed group" {
     expect job.status("south") != "agreed"
   })
 }
+
+test "a supplement can't add agreed work again, under a new ref or inside a bundle" {
+  with_server(() => {
+    job = agreed_job()
+    before = job.comparison().body
+    for (side, words) in [
+      (Side.contractor, "C9 south shingles 8 sq 300"),
+      (:contractor, "C9 south roof-replacement 8 sq 500"),
+      (:contractor, "C9 north underlayment 1 ls 600"),
+      (:contractor, "C3 north tear-off 12 sq 100"),
+      (:insurer, "A9 north roof-replacement 11 sq 450"),
+    ] {
+      refusal = job.supplement(side, 1, ["N1 kitchen carpet 20 sy 40", words])
+      expect refusal.status() == 409 and refusal.text_at("code") == "repeats_agreed_work"
+      expect refusal.text_at("field") == "lines[1]"
+    }
+
+    expect job.comparison().body == before
+  })
+}
+
+test "reopening a group doesn't let its agreed work be added again" {
+  with_server(() => {
+    job = agreed_job()
+    expect job.supplement(:contractor, 1, ["C4 south tear-off 8 sq 90"]).status() == 201
+    expect job.supplement(:contractor, 2, ["C5 south shingles 8 sq 300"]).status() == 409
+    expect job.supplement(:contractor, 2, ["C5 south tear-off 1 sq 90"]).status() == 201
+  })
+}
+
+test "an agreed bundle can be itemized, and the other side can take up agreed work" {
+  with_server(() => {
+    job = agreed_job()
+    itemized = [
+      "T north tear-off 12 sq 100",
+      "U north underlayment 12 sq 50",
+      "S north shingles 12 sq 350",
+    ]
+    expect job.supplement(:contractor, 1, itemized, withdraw: ["C1"]).json_at("changed_groups")
+      == "[]"
+    expect job.supplement(:insurer, 1, ["A4 north underlayment 11 sq 50"]).status() == 201
+  })
+}
+
+test "a new agreement replaces the last one, and isn't added to it" {
+  with_server(() => {
+    job = agreed_job()
+    _ = job.supplement(:contractor, 1, ["C2 south shingles 9 sq 300"])
+    job.agree("south", 2700)
+    expect job.group("south").json_at("standing.agreed") == "2700.00"
+    expect job.adjuster.get("{job.group_path("south")}/agreements").int_at("items.size") == 2
+  })
+}

@@ -33,6 +33,11 @@ pub fn Line.amount(self) -> LineAmount {
   Usd.units((@quantity.units * @unit_price.units + 50) / 100)
 }
 
+// Whether this is one of the side's lines, and prices the basic task, alone or in a bundle.
+pub fn Line.lists(self, side: Side, task: Str) -> Bool {
+  @side == side and @task.parts.any(part => part.task == task)
+}
+
 // What one line says about one basic task.
 pub data Share {
   side: Side,

@@ -6,6 +6,7 @@ import server/http
 import server/verbs { Verbs }
 import ./access { Party, Viewer }
 import ./groups { GroupRow }
+import ./line_rows
 import ./money { GroupAmount, Usd }
 import ./refusals
 import ./views { StandingView }
@@ -20,8 +21,12 @@ data NewAgreement is Row { claim_id: Int, group_id: Int, version: Int, amount: U
 
 fn make_offer(party: Party, edit tx: Tx, group_id: Int, offer: Offer) -> StandingView {
   row = groups.find(edit tx, party.viewer, group_id)
+  lines = line_rows.load_group(edit tx, party.viewer, row.key())
   var standing = row.standing
-  standing.offer(party.side, offer.version, offer.amount) catch e { fail refusals.conflict(e) }
+  standing.offer(party.side, offer.version, offer.amount, lines) catch e {
+    fail refusals.conflict(e)
+  }
+
   tx.save(party.groups(), row, GroupRow { ..row, standing })
 
   if row.standing.agreed() is none and standing.agreed() is some(amount) {

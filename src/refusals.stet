@@ -15,3 +15,14 @@ pub fn conflict(refusal: Refusal) -> error.Error {
       error.conflict("the group is agreed, until a supplement changes it", code: "already_agreed")
   }
 }
+
+// `at` is the line's position in the request.
+pub fn repeated_work(at: Int) -> error.Error {
+  error.with_field(
+    error.conflict(
+      "repeats agreed work, so revise or withdraw the line that has it",
+      code: "repeats_agreed_work",
+    ),
+    "lines[{at}]",
+  )
+}

@@ -14,6 +14,8 @@ pub type Standing {
   pub readonly contractor_offer: Usd? = none,
   pub readonly insurer_offer: Usd? = none,
 
+  // The basic tasks that either side listed when the group was last agreed.
+  pub readonly agreed_tasks: List<Text> = [],
   pub readonly last_agreed: Usd? = none,  // This stays when the group is reopened, as a record.
 }
 
@@ -50,8 +52,9 @@ pub fn Standing.status(self) -> Status {
   if @agreed() is not none { :agreed } else if @last_agreed is none { :open } else { :reopened }
 }
 
-// Records one side's offer. `version` is the one that the side was looking at.
-pub fn Standing.offer(edit self, side: Side, version: Int, amount: Usd) {
+// Records one side's offer. `version` is the one that the side was looking at, and `lines` are the
+// group's.
+pub fn Standing.offer(edit self, side: Side, version: Int, amount: Usd, lines: [Line]) {
   claim succeeds == (version == old @version and ((old self).agreed() else amount) == amount)
   claim if succeeds { @offer_of(side) == some(amount) } else { self == old self }
   claim @version == old @version
@@ -63,6 +66,15 @@ pub fn Standing.offer(edit self, side: Side, version: Int, amount: Usd) {
 
   claim if (old self).agreed() is some(agreed) { @agreed() == some(agreed) }
 
+  // An agreement covers every task in the group, and nothing else alters what's covered.
+  claim if succeeds and @agreed() is not none {
+    every line in lines {
+      every part in line.task.parts { @agreed_tasks.has(part.task) }
+    }
+  } else {
+    @agreed_tasks == old @agreed_tasks
+  }
+
   if version != @version { fail Refusal.stale_version }
   if @agreed() is some(agreed) and agreed != amount { fail Refusal.already_agreed }
   match side {
@@ -70,13 +82,59 @@ pub fn Standing.offer(edit self, side: Side, version: Int, amount: Usd) {
     :insurer => @insurer_offer = amount
   }
 
-  if @agreed() is not none { @last_agreed = amount }
+  if @agreed() is none { return }
+  @last_agreed = amount
+  @agreed_tasks = tasks_in(lines)
+}
+
+fn tasks_in(lines: [Line]) -> List<Text> {
+  claim every line in lines {
+    every part in line.task.parts { result.has(part.task) }
+  }
+
+  Set.of(lines.flat_map(line => line.task.parts.map(part => Text(part.task)))).keys()
+}
+
+// A side would list an agreed task once more than it did. `ref` is the line that does that.
+pub data RepeatedWork { ref: Text }
+
+// Fails if a side gains a line for an agreed task that it already lists, alone or in a bundle. More
+// of such work is asked for by revising its line, which the other side sees as a change.
+fn refuse_repeats(agreed_tasks: [Text], side: Side, before: [Line], after: [Line]) {
+  claim succeeds == every task in agreed_tasks {
+    times_listed(after, side, task) <= max(times_listed(before, side, task), 1)
+  }
+
+  for task in agreed_tasks {
+    if count_listed(after, side, task) <= max(count_listed(before, side, task), 1) { continue }
+    known = before.filter(line => line.lists(side, task)).map(line => Text(line.ref))
+    extra = after.last_where(line => line.lists(side, task) and not known.has(line.ref))
+      else panic("a side's lines have different refs")
+    fail RepeatedWork { ref: extra.ref }
+  }
+}
+
+fn count_listed(lines: [Line], side: Side, task: Str) -> Int {
+  claim result == times_listed(lines, side, task)
+
+  lines.count(line => line.lists(side, task))
+}
+
+spec fn times_listed(lines: [Line], side: Side, task: Str) -> Int {
+  lines.count(line => line.side == side and line.task.parts.any(part => part.task == task))
 }
 
 // Takes account of a submission, given the group's lines before it and after it. The group only
 // changes if some task's quantity or amount does, so rewording a line doesn't reopen it.
 pub fn Standing.revise(edit self, before: [Line], after: [Line]) {
-  claim if list_the_same(before, after) {
+  // It's refused if, and only if, a side would list agreed work a second time.
+  claim succeeds == every task in old @agreed_tasks {
+    times_listed(after, :contractor, task) <= max(times_listed(before, :contractor, task), 1)
+      and times_listed(after, :insurer, task) <= max(times_listed(before, :insurer, task), 1)
+  }
+
+  claim @agreed_tasks == old @agreed_tasks
+  claim if fails or list_the_same(before, after) {
     self == old self
   } else {
     @version > old @version and @contractor_offer is none and @insurer_offer is none
@@ -86,11 +144,14 @@ pub fn Standing.revise(edit self, before: [Line], after: [Line]) {
   // either side asks for the group.
   claim if identical(before, after) { self == old self }
   claim every side: Side {
-    if grouping.cents_estimated(before, side) != grouping.cents_estimated(after, side) {
+    if succeeds
+        and grouping.cents_estimated(before, side) != grouping.cents_estimated(after, side) {
       @contractor_offer is none and @insurer_offer is none
     }
   }
 
+  refuse_repeats(@agreed_tasks, :contractor, before, after)
+  refuse_repeats(@agreed_tasks, :insurer, before, after)
   if list_the_same(before, after) { return }
   @version += 1
   @contractor_offer = none
