@@ -88,6 +88,20 @@ pub Party is verbs.Caller<Text> {
   }
 }
 
+pub check Contractor { pub readonly party: Party }
+
+pub Contractor is verbs.Caller<Text> {
+  checks = ["sees the claim", "is its contractor"]
+  fn admit(take by: SignedIn<Text>, given: InClaim, edit tx: Tx) -> Contractor {
+    viewer = admit_viewer(by, given.claim_id, edit tx)
+    if viewer.side != some(:contractor) {
+      fail error.forbidden("only the claim's contractor may do that")
+    }
+
+    Contractor { party: Party { viewer, side: :contractor } }
+  }
+}
+
 // ## Accounts
 
 pub type Accounts {}
@@ -197,4 +211,28 @@ pub fn Viewer.agreements(self) -> sql.Rows<Agreements> {
 
 pub fn Party.agreements(self) -> sql.Writable<Agreements, sql.Everyone> {
   Agreements.rows().restrict_to("claim_id = {@viewer.claim_id}")
+}
+
+// ## Invoices
+
+pub type Invoices {}
+Invoices is tables.Shared { name = "invoice" }
+
+pub fn Viewer.invoices(self) -> sql.Rows<Invoices> {
+  Invoices.rows().where("claim_id = {@claim_id}").read_only()
+}
+
+pub fn Contractor.invoices(self) -> sql.Writable<Invoices, sql.Everyone> {
+  Invoices.rows().restrict_to("claim_id = {@party.viewer.claim_id}")
+}
+
+pub type InvoiceItems {}
+InvoiceItems is tables.Shared { name = "invoice_item" }
+
+pub fn Viewer.invoice_items(self) -> sql.Rows<InvoiceItems> {
+  InvoiceItems.rows().where("claim_id = {@claim_id}").read_only()
+}
+
+pub fn Contractor.invoice_items(self) -> sql.Writable<InvoiceItems, sql.Everyone> {
+  InvoiceItems.rows().restrict_to("claim_id = {@party.viewer.claim_id}")
 }

@@ -175,5 +175,35 @@ pub Migrations is db.Schema {
       "add_agreed_tasks",
       "alter table comparison_group add agreed_tasks text[] not null default array[]::text[]",
     ),
+    db.step(
+      "create_invoices",
+      """
+        alter table comparison_group add invoiced usd not null default 0 check (invoiced >= 0);
+        create table invoice (
+          id bigserial primary key,
+          claim_id bigint not null references claim,
+          number text not null,
+          total numeric(18, 2) not null,
+          issued_at timestamptz not null default now(),
+          unique (claim_id, number));
+        create table invoice_item (
+          claim_id bigint not null references claim,
+          invoice_id bigint not null references invoice,
+          group_id bigint not null references comparison_group,
+          amount usd not null,
+          primary key (invoice_id, group_id));
+        create index invoice_item_by_group on invoice_item (group_id)
+        """,
+    ),
+    db_rules.always(
+      "invoiced_matches_its_items",
+      "comparison_group",
+      "invoiced = (select coalesce(sum(amount), 0) from invoice_item where group_id = comparison_group.id)",
+    ),
+    db_rules.on_update(
+      "only_agreed_work_is_invoiced",
+      "comparison_group",
+      "new.invoiced <= old.invoiced or new.invoiced <= new.agreed",
+    ),
   ]
 }

@@ -1,7 +1,7 @@
 import keys
 import tasks
 import server/scenarios
-import ./scene { Job, estimated_job, offer_body, open_job, parts, supervisor, with_server }
+import ./scene { agreed_job, estimated_job, offer_body, open_job, parts, supervisor, with_server }
 
 with scenarios, keys.Keys, KeyChecks = scene.server_keys()
 
@@ -37,13 +37,6 @@ test "an estimate with a bad line is refused whole, and the field is named" {
 
     expect job.estimate(:contractor, []).json_at("totals.contractor") == "0.00"
   })
-}
-
-fn agreed_job() -> Job {
-  job = estimated_job()
-  job.agree("north", 5500)
-  job.agree("south", 2400)
-  job
 }
 
 test "a supplement reopens only the groups that it changes" {

@@ -9,7 +9,7 @@ import ./grouping { Group, GroupKey }
 import ./line { Line }
 import ./standing { Standing }
 
-const max_groups = 5000
+pub const max_groups = 5000
 
 pub data GroupRow is Row {
   id: Int,

@@ -12,6 +12,7 @@ import server/http
 import ./access { Role }
 import ./accounts
 import ./database
+import ./invoices
 import ./offers
 import ./views
 import ./estimates
@@ -25,6 +26,7 @@ fn add_routes(edit router: http.Router<Text>) {
   estimates.add_routes(edit router)
   views.add_routes(edit router)
   offers.add_routes(edit router)
+  invoices.add_routes(edit router)
   router.health("/healthz", () => true)
 }
 

@@ -7,4 +7,6 @@ pub const max_line_amount: Usd = 100_000_000
 pub type LineAmount = Usd where 0 <= it <= max_line_amount
 
 // This is enough for a group that has all the lines of two full estimates.
-pub type GroupAmount = Usd where 0 <= it <= 400_000_000_000
+pub const max_group_amount: Usd = 400_000_000_000
+
+pub type GroupAmount = Usd where 0 <= it <= max_group_amount

@@ -13,6 +13,9 @@ pub fn conflict(refusal: Refusal) -> error.Error {
       error.conflict("that isn't the group's current version", code: "stale_version")
     :already_agreed =>
       error.conflict("the group is agreed, until a supplement changes it", code: "already_agreed")
+    :not_agreed => error.conflict("is for a group that isn't agreed", code: "not_agreed")
+    :beyond_balance =>
+      error.conflict("must be between zero and the group's balance", code: "beyond_balance")
   }
 }
 

@@ -140,3 +140,21 @@ pub fn Job.agree(self, area: Str, amount: Usd, work: Str = "roofing") {
 pub fn Job.status(self, area: Str, work: Str = "roofing") -> Text {
   @group(area, work).text_at("standing.status")
 }
+
+pub fn agreed_job() -> Job {
+  job = estimated_job()
+  job.agree("north", 5500)
+  job.agree("south", 2400)
+  job
+}
+
+data Item is Json { group_id: Int, amount: Usd }
+
+// Invoices the roofing of some areas.
+pub fn Job.invoice(self, number: Str, amounts: [(Str, Usd)]) -> Reply {
+  items = amounts.map(((area, amount)) => Item { group_id: @group(area).int_at("id"), amount })
+  @contractor.post(
+    "{@path}/invoices",
+    json.object().put("number", number).put("items", items).finish(),
+  )
+}

@@ -17,17 +17,18 @@ pub type Standing {
   // The basic tasks that either side listed when the group was last agreed.
   pub readonly agreed_tasks: List<Text> = [],
   pub readonly last_agreed: Usd? = none,  // This stays when the group is reopened, as a record.
+  pub readonly invoiced: Usd = 0,  // All that has been invoiced, at any version, less credits.
 }
 
 pub Standing is Row
 
 pub fn Standing.new() -> Standing {
-  claim result.contractor_offer is none and result.insurer_offer is none
+  claim result.contractor_offer is none and result.insurer_offer is none and result.invoiced == 0
 
   Standing {}
 }
 
-pub type Refusal = stale_version | already_agreed
+pub type Refusal = stale_version | already_agreed | not_agreed | beyond_balance
 
 pub fn Standing.offer_of(self, side: Side) -> Usd? {
   match side {
@@ -57,7 +58,7 @@ pub fn Standing.status(self) -> Status {
 pub fn Standing.offer(edit self, side: Side, version: Int, amount: Usd, lines: [Line]) {
   claim succeeds == (version == old @version and ((old self).agreed() else amount) == amount)
   claim if succeeds { @offer_of(side) == some(amount) } else { self == old self }
-  claim @version == old @version
+  claim @version == old @version and @invoiced == old @invoiced
 
   // Nobody makes an offer for the other side, or backs out of an agreement.
   claim every other: Side {
@@ -133,7 +134,7 @@ pub fn Standing.revise(edit self, before: [Line], after: [Line]) {
       and times_listed(after, :insurer, task) <= max(times_listed(before, :insurer, task), 1)
   }
 
-  claim @agreed_tasks == old @agreed_tasks
+  claim @agreed_tasks == old @agreed_tasks and @invoiced == old @invoiced
   claim if fails or list_the_same(before, after) {
     self == old self
   } else {
@@ -156,4 +157,27 @@ pub fn Standing.revise(edit self, before: [Line], after: [Line]) {
   @version += 1
   @contractor_offer = none
   @insurer_offer = none
+}
+
+// What's agreed and not yet invoiced. It's negative if a credit is due, because the group was
+// reopened and then agreed for less than had been invoiced.
+pub fn Standing.balance(self) -> Usd? { (try @agreed()) - @invoiced }
+
+// Records an amount that's invoiced, or a credit if it's negative. Either has to move the balance
+// toward zero, and not past it.
+pub fn Standing.invoice(edit self, amount: Usd) {
+  claim succeeds
+    == ((old self).agreed() is some(agreed)
+      and min(agreed, old @invoiced) <= old @invoiced + amount <= max(agreed, old @invoiced))
+  claim self
+    == if succeeds { Standing { ..old self, invoiced: old @invoiced + amount } } else { old self }
+
+  // Nobody is charged more than both sides have offered, counting every earlier invoice.
+  claim if @invoiced > old @invoiced {
+    every side: Side { @offer_of(side) is some(offered) and @invoiced <= offered }
+  }
+
+  balance = @balance() else fail Refusal.not_agreed
+  if amount < min(balance, 0) or amount > max(balance, 0) { fail Refusal.beyond_balance }
+  @invoiced += amount
 }

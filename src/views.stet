@@ -29,6 +29,8 @@ pub data StandingView is Json {
   insurer_offer: Usd?,
   agreed: Usd?,
   last_agreed: Usd?,
+  invoiced: Usd,
+  balance: Usd?,
 }
 
 pub fn StandingView.of(standing: Standing) -> StandingView {
@@ -39,6 +41,8 @@ pub fn StandingView.of(standing: Standing) -> StandingView {
     insurer_offer: standing.insurer_offer,
     agreed: standing.agreed(),
     last_agreed: standing.last_agreed,
+    invoiced: standing.invoiced,
+    balance: standing.balance(),
   }
 }
 
@@ -60,11 +64,35 @@ fn summary(row: GroupRow) -> GroupSummary {
   }
 }
 
-data ComparisonView is Json { totals: Comparison, groups: List<GroupSummary> }
+// A credit that's due on one group isn't set against what's uninvoiced on another.
+data Progress is Json {
+  open_groups: Int,
+  agreed: Usd,
+  invoiced: Usd,
+  uninvoiced: Usd,
+  credit_due: Usd,
+}
+
+fn progress(standings: [Standing]) -> Progress {
+  balances = standings.filter_map(standing => standing.balance())
+  Progress {
+    open_groups: standings.count(standing => standing.agreed() is none),
+    agreed: standings.filter_map(standing => standing.agreed()).sum(),
+    invoiced: standings.sum(standing => standing.invoiced),
+    uninvoiced: balances.filter(balance => balance > 0).sum(),
+    credit_due: -balances.filter(balance => balance < 0).sum(),
+  }
+}
+
+data ComparisonView is Json { totals: Comparison, progress: Progress, groups: List<GroupSummary> }
 
 fn show_comparison(viewer: Viewer, edit tx: Tx) -> ComparisonView {
   rows = groups.load(edit tx, viewer)
-  ComparisonView { totals: groups.totals(rows), groups: rows.map(row => summary(row)) }
+  ComparisonView {
+    totals: groups.totals(rows),
+    progress: progress(rows.map(row => row.standing)),
+    groups: rows.map(row => summary(row)),
+  }
 }
 
 data TaskView is Json {

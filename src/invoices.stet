@@ -1,0 +1,80 @@
+// The contractor invoices agreed groups, all at once or as the work goes on.
+import error
+import format { Flat }
+import json { Json }
+import sql { Row }
+import server/db { Page, Tx }
+import server/http { Created }
+import server/owned
+import server/verbs { Verbs }
+import ./access { Contractor, Viewer }
+import ./groups { GroupRow, max_groups }
+import ./money { Usd, max_group_amount }
+import ./names { Ref }
+import ./refusals { bad_field }
+
+pub fn add_routes(edit router: http.Router<Text>) {
+  router.with(http.Options { max_body: 1_000_000, cpu: 2s }, large => {
+    large.change("POST /claims/:claim_id/invoices", add_invoice)
+  })
+
+  router.query("GET /claims/:claim_id/invoices", list_invoices)
+  router.query("GET /claims/:claim_id/invoices/:invoice_id", show_invoice)
+}
+
+// A negative amount is a credit.
+type ItemAmount = Usd where it != 0 and -max_group_amount <= it <= max_group_amount
+
+data Item is Json, Row { group_id: Int, amount: ItemAmount }
+data ItemRow is Row { claim_id: Int, invoice_id: Int, item: Item }
+
+type Items = List<Item> where 1 <= it.size <= max_groups
+
+// The number is the contractor's own, and keeps an invoice from being recorded twice.
+data NewInvoice is Json { number: Ref, items: Items }
+data Added is Json, Row { id: Int, total: Usd }
+
+fn add_invoice(contractor: Contractor, edit tx: Tx, new: NewInvoice) -> Created<Added> {
+  claim_id = contractor.party.viewer.claim_id
+  added = tx.execute_one<Added>("""
+    insert into {contractor.invoices()} (claim_id, number, total)
+    values ({claim_id}, {new.number}, {new.items.sum(item => Usd(item.amount))})
+    on conflict (claim_id, number) do nothing returning id, total
+    """)
+    else fail error.conflict(
+      "the claim already has an invoice with that number",
+      code: "invoice_exists",
+    )
+
+  var unbilled = Map.of(groups.load(edit tx, contractor.party.viewer), group => (group.id, group))
+  for at, item in new.items {
+    group = unbilled.swap_remove(item.group_id)
+      else fail bad_field("items[{at}].group_id", "must be a group of the claim, listed once")
+    var standing = group.standing
+    standing.invoice(item.amount) catch e {
+      fail error.with_field(refusals.conflict(e), "items[{at}]")
+    }
+
+    tx.save(contractor.party.groups(), group, GroupRow { ..group, standing })
+  }
+
+  rows = new.items.map(item => ItemRow { claim_id, invoice_id: added.id, item })
+  _ = tx.insert_all(contractor.invoice_items(), rows)
+  Created(added)
+}
+
+data Invoice is Json, Row { id: Int, number: Text, total: Usd, issued_at: Moment }
+data InvoiceView is Json { invoice: Flat<Invoice>, items: List<Item> }
+
+fn list_invoices(viewer: Viewer, edit tx: Tx, paging: owned.Wanted<100>) -> Page<Invoice> {
+  tx.page<Invoice>(viewer.invoices(), "id", paging.page())
+}
+
+fn show_invoice(viewer: Viewer, edit tx: Tx, invoice_id: Int) -> InvoiceView {
+  InvoiceView {
+    invoice: Flat(error.found(tx.find<Invoice>(viewer.invoices(), invoice_id))),
+    items: tx.all<Item>(
+      "select * from {viewer.invoice_items()} where invoice_id = {invoice_id} order by group_id"
+    ),
+  }
+}
