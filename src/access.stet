@@ -236,3 +236,8 @@ pub fn Viewer.invoice_items(self) -> sql.Rows<InvoiceItems> {
 pub fn Contractor.invoice_items(self) -> sql.Writable<InvoiceItems, sql.Everyone> {
   InvoiceItems.rows().restrict_to("claim_id = {@party.viewer.claim_id}")
 }
+
+// ## Reports
+
+pub fn all_claims(_: Staff<Text>) -> sql.Rows<Claims> { Claims.rows().read_only() }
+pub fn all_groups(_: Staff<Text>) -> sql.Rows<Groups> { Groups.rows().read_only() }

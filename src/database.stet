@@ -205,5 +205,16 @@ pub Migrations is db.Schema {
       "comparison_group",
       "new.invoiced <= old.invoiced or new.invoiced <= new.agreed",
     ),
+    db.step(
+      "index_reports",
+      """
+        alter table comparison_group
+          add gap_size usd not null generated always as (abs(gap)) stored,
+          add balance usd generated always as
+            (case when contractor_offer = insurer_offer then insurer_offer - invoiced end) stored;
+        create index open_by_gap on comparison_group (gap_size, id) where agreed is null;
+        create index uninvoiced_by_balance on comparison_group (balance, id) where balance > 0
+        """,
+    ),
   ]
 }

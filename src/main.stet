@@ -12,6 +12,7 @@ import server/http
 import ./access { Role }
 import ./accounts
 import ./database
+import ./reports
 import ./invoices
 import ./offers
 import ./views
@@ -27,6 +28,7 @@ fn add_routes(edit router: http.Router<Text>) {
   views.add_routes(edit router)
   offers.add_routes(edit router)
   invoices.add_routes(edit router)
+  reports.add_routes(edit router)
   router.health("/healthz", () => true)
 }
 

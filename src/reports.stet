@@ -1,0 +1,60 @@
+// What a supervisor sees across all claims, largest first.
+import json { Json }
+import sql { Row }
+import server/db { Page }
+import server/http { Staff }
+import server/owned
+import server/verbs { Verbs }
+import ./access
+import ./comparison { Comparison }
+import ./money { Usd }
+
+pub fn add_routes(edit router: http.Router<Text>) {
+  router.read("GET /reports/open-differences", open_differences)
+  router.read("GET /reports/uninvoiced", uninvoiced)
+}
+
+type Paging = owned.Wanted<100>
+
+data OpenDifference is Json, Row {
+  claim_id: Int,
+  claim_number: Text,
+  group_id: Int,
+  area: Text,
+  work: Text,
+  gap_size: Usd,  // The gap, whichever side is the higher.
+  comparison: Comparison,
+  contractor_offer: Usd?,
+  insurer_offer: Usd?,
+  last_agreed: Usd?,
+}
+
+fn open_differences(supervisor: Staff<Text>, paging: Paging) -> Page<OpenDifference> {
+  rows: sql.Rows<OpenDifference> = """
+    select g.*, g.id as group_id, c.number as claim_number
+    from {access.all_groups(supervisor)} g join {access.all_claims(supervisor)} c on c.id = g.claim_id
+    where g.agreed is null
+    """
+  db.page<OpenDifference>(rows, "gap_size desc, group_id desc", paging.page())
+}
+
+data Uninvoiced is Json, Row {
+  claim_id: Int,
+  claim_number: Text,
+  contractor_id: Int,
+  group_id: Int,
+  area: Text,
+  work: Text,
+  agreed: Usd,
+  invoiced: Usd,
+  balance: Usd,
+}
+
+fn uninvoiced(supervisor: Staff<Text>, paging: Paging) -> Page<Uninvoiced> {
+  rows: sql.Rows<Uninvoiced> = """
+    select g.*, g.id as group_id, c.number as claim_number, c.contractor_id
+    from {access.all_groups(supervisor)} g join {access.all_claims(supervisor)} c on c.id = g.claim_id
+    where g.agreed is not null and g.balance > 0
+    """
+  db.page<Uninvoiced>(rows, "balance desc, group_id desc", paging.page())
+}
