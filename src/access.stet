@@ -184,6 +184,10 @@ pub fn Party.groups(self) -> sql.Writable<Groups, sql.Everyone> {
 pub type Submissions {}
 Submissions is tables.Shared { name = "submission" }
 
+pub fn Viewer.submissions(self) -> sql.Rows<Submissions> {
+  Submissions.rows().where("claim_id = {@claim_id}").read_only()
+}
+
 // A side can only write its own submissions and lines.
 pub fn Party.submissions(self) -> sql.Writable<Submissions, sql.Everyone> {
   Submissions.rows().restrict_to("claim_id = {@viewer.claim_id} and side = {@side}")

@@ -216,5 +216,12 @@ pub Migrations is db.Schema {
         create index uninvoiced_by_balance on comparison_group (balance, id) where balance > 0
         """,
     ),
+    db.step(
+      "index_history",
+      """
+        create index line_by_addition on line (claim_id, side, added_in);
+        create index line_by_removal on line (claim_id, side, removed_in) where removed_in is not null
+        """,
+    ),
   ]
 }

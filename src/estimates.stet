@@ -35,7 +35,7 @@ data Estimate is Json { lines: SentLines }
 // The number keeps a supplement that's sent late, or twice, from undoing a newer one.
 data Supplement is Json { number: SupplementNumber, lines: SentLines = [], withdraw: Refs = [] }
 
-data Submission is Json, Row {
+pub data Submission is Json, Row {
   claim_id: Int,
   side: Side,
   number: Int,         // A side's estimate is its submission 0.

@@ -12,6 +12,7 @@ import server/http
 import ./access { Role }
 import ./accounts
 import ./database
+import ./history
 import ./reports
 import ./invoices
 import ./offers
@@ -29,6 +30,7 @@ fn add_routes(edit router: http.Router<Text>) {
   offers.add_routes(edit router)
   invoices.add_routes(edit router)
   reports.add_routes(edit router)
+  history.add_routes(edit router)
   router.health("/healthz", () => true)
 }
 
