@@ -93,7 +93,8 @@ pub fn Job.comparison(self) -> Reply { @adjuster.get("{@path}/comparison") }
 
 // The path of the group for this area and work.
 pub fn Job.group_path(self, area: Str, work: Str = "roofing") -> Text {
-  listed = json.decode<List<Listed>>(@comparison().json_at("groups"))
+  listed =
+    json.try_decode<List<Listed>>(@comparison().json_at("groups")) else panic("those aren't groups")
   found = listed.first_where(each => each.area == area and each.work == work)
     else panic("there's no such group")
   "{@path}/groups/{found.id}"
