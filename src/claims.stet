@@ -12,7 +12,10 @@ import ./names { Code, Name }
 import ./refusals { bad_field }
 
 pub fn add_routes(edit router: http.Router<Text>) {
-  router.change("POST /claims", open_claim)
+  router.with(http.Options { max_body: 1_000_000 }, large => {
+    large.change("POST /claims", open_claim)
+  })
+
   router.read("GET /claims", list_claims)
   router.query("GET /claims/:claim_id", show_claim)
   router.change("POST /claims/:claim_id/areas", add_area)

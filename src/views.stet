@@ -19,7 +19,9 @@ import ./units { Measured, Unit }
 
 pub fn add_routes(edit router: http.Router<Text>) {
   router.query("GET /claims/:claim_id/comparison", show_comparison)
-  router.query("GET /claims/:claim_id/groups/:group_id", show_group)
+  router.with(http.Options { cpu: 2s }, large => {
+    large.query("GET /claims/:claim_id/groups/:group_id", show_group)
+  })
 }
 
 pub data StandingView is Json {
