@@ -55,37 +55,47 @@ pub Adjuster is verbs.Caller<Text> {
 }
 
 pub data InClaim { claim_id: Int }
-data Assigned is Row { id: Int, adjuster_id: Int, contractor_id: Int }
+data Assigned is Row { id: Int, contractor_id: Int }
 
 // Someone who may read the claim in the path. Anyone else gets 404, as if it didn't exist.
-pub check Viewer { pub readonly claim_id: Int, side: Side? }
+pub check Viewer { pub readonly claim_id: Int }
 
 pub Viewer is verbs.Caller<Text> {
   checks = ["sees the claim"]
   may_write = false
   fn admit(take by: SignedIn<Text>, given: InClaim, edit tx: Tx) -> Viewer {
-    admit_viewer(by, given.claim_id, edit tx)
+    Viewer { claim_id: error.found(tx.find<Assigned>(visible_claims(by), given.claim_id)).id }
   }
 }
 
-fn admit_viewer(caller: SignedIn<Text>, claim_id: Int, edit tx: Tx) -> Viewer {
-  assigned = error.found(tx.find<Assigned>(visible_claims(caller), claim_id))
-  me = account_id(caller)
-  if me == assigned.contractor_id { return Viewer { claim_id, side: :contractor } }
-  if me == assigned.adjuster_id { return Viewer { claim_id, side: :insurer } }
-  Viewer { claim_id, side: none }
-}
-
 // The claim's contractor or its adjuster. Their side comes from the claim, never from a request.
-pub check Party { pub readonly viewer: Viewer, pub readonly side: Side }
+pub check Party { viewer: Viewer, side: Side }
 
 pub Party is verbs.Caller<Text> {
   checks = ["sees the claim", "is one of its sides"]
   fn admit(take by: SignedIn<Text>, given: InClaim, edit tx: Tx) -> Party {
-    viewer = admit_viewer(by, given.claim_id, edit tx)
-    side = viewer.side else fail error.forbidden("only the claim's two sides may do that")
-    Party { viewer, side }
+    admit_party(by, given.claim_id, edit tx)
   }
+}
+
+fn admit_party(caller: SignedIn<Text>, claim_id: Int, edit tx: Tx) -> Party {
+  if caller.role == Int(Role.supervisor) {
+    fail error.forbidden("only the claim's two sides may do that")
+  }
+
+  me = account_id(caller)
+  assigned = error.found(tx.find<Assigned>(claims_of(me), claim_id))
+  side: Side = if me == assigned.contractor_id { :contractor } else { :insurer }
+  Party { viewer: Viewer { claim_id }, side }
+}
+
+// A side that has locked its claim, which is the only way to change the claim's groups or lines. So
+// the writes to one claim take turns, and what a handler reads is still true when it commits.
+pub check Writer { pub readonly viewer: Viewer, pub readonly side: Side }
+
+pub fn Party.lock(self, edit tx: Tx) -> Writer {
+  _ = error.found(tx.find_for_update<Assigned>(Claims.rows(), @viewer.claim_id))
+  Writer { viewer: @viewer, side: @side }
 }
 
 pub check Contractor { pub readonly party: Party }
@@ -93,12 +103,12 @@ pub check Contractor { pub readonly party: Party }
 pub Contractor is verbs.Caller<Text> {
   checks = ["sees the claim", "is its contractor"]
   fn admit(take by: SignedIn<Text>, given: InClaim, edit tx: Tx) -> Contractor {
-    viewer = admit_viewer(by, given.claim_id, edit tx)
-    if viewer.side != some(:contractor) {
+    party = admit_party(by, given.claim_id, edit tx)
+    if party.side != :contractor {
       fail error.forbidden("only the claim's contractor may do that")
     }
 
-    Contractor { party: Party { viewer, side: :contractor } }
+    Contractor { party }
   }
 }
 
@@ -137,8 +147,11 @@ Claims is tables.Shared { name = "claim" }
 // A supervisor sees every claim, and anyone else only those that they're a side of.
 pub fn visible_claims(caller: SignedIn<Text>) -> sql.Rows<Claims> {
   if caller.role == Int(Role.supervisor) { return Claims.rows().read_only() }
-  me = account_id(caller)
-  Claims.rows().where_any(["adjuster_id = {me}", "contractor_id = {me}"]).read_only()
+  claims_of(account_id(caller)).read_only()
+}
+
+fn claims_of(account: Int) -> sql.Writable<Claims, sql.Everyone> {
+  Claims.rows().where_any(["adjuster_id = {account}", "contractor_id = {account}"])
 }
 
 pub fn Adjuster.claims(self) -> sql.Writable<Claims, sql.Everyone> {
@@ -160,7 +173,7 @@ pub fn Viewer.areas(self) -> sql.Rows<Areas> {
   Areas.rows().where("claim_id = {@claim_id}").read_only()
 }
 
-pub fn Party.areas(self) -> sql.Writable<Areas, sql.Everyone> {
+pub fn Writer.areas(self) -> sql.Writable<Areas, sql.Everyone> {
   Areas.rows().restrict_to("claim_id = {@viewer.claim_id}")
 }
 
@@ -177,7 +190,7 @@ pub fn Viewer.groups(self) -> sql.Rows<Groups> {
   Groups.rows().where("claim_id = {@claim_id}").read_only()
 }
 
-pub fn Party.groups(self) -> sql.Writable<Groups, sql.Everyone> {
+pub fn Writer.groups(self) -> sql.Writable<Groups, sql.Everyone> {
   Groups.rows().restrict_to("claim_id = {@viewer.claim_id}")
 }
 
@@ -189,7 +202,7 @@ pub fn Viewer.submissions(self) -> sql.Rows<Submissions> {
 }
 
 // A side can only write its own submissions and lines.
-pub fn Party.submissions(self) -> sql.Writable<Submissions, sql.Everyone> {
+pub fn Writer.submissions(self) -> sql.Writable<Submissions, sql.Everyone> {
   Submissions.rows().restrict_to("claim_id = {@viewer.claim_id} and side = {@side}")
 }
 
@@ -200,7 +213,7 @@ pub fn Viewer.lines(self) -> sql.Rows<Lines> {
   Lines.rows().where("claim_id = {@claim_id}").read_only()
 }
 
-pub fn Party.lines(self) -> sql.Writable<Lines, sql.Everyone> {
+pub fn Writer.lines(self) -> sql.Writable<Lines, sql.Everyone> {
   Lines.rows().restrict_to("claim_id = {@viewer.claim_id} and side = {@side}")
 }
 
@@ -213,7 +226,7 @@ pub fn Viewer.agreements(self) -> sql.Rows<Agreements> {
   Agreements.rows().where("claim_id = {@claim_id}").read_only()
 }
 
-pub fn Party.agreements(self) -> sql.Writable<Agreements, sql.Everyone> {
+pub fn Writer.agreements(self) -> sql.Writable<Agreements, sql.Everyone> {
   Agreements.rows().restrict_to("claim_id = {@viewer.claim_id}")
 }
 

@@ -81,7 +81,8 @@ pub fn area_codes(edit tx: Tx, viewer: Viewer) -> Set<Text> {
 
 // Either side may add one, as when hidden damage turns up in the attic.
 fn add_area(party: Party, edit tx: Tx, new: Area) -> http.Response {
-  codes = area_codes(edit tx, party.viewer)
+  writer = party.lock(edit tx)
+  codes = area_codes(edit tx, writer.viewer)
   if codes.has(new.code) {
     fail error.conflict("the claim already has that area", code: "area_exists")
   }
@@ -90,8 +91,8 @@ fn add_area(party: Party, edit tx: Tx, new: Area) -> http.Response {
     fail error.conflict("a claim can have {max_areas} areas", code: "too_many_areas")
   }
 
-  tx.insert(party.areas(), AreaRow {
-    claim_id: party.viewer.claim_id,
+  tx.insert(writer.areas(), AreaRow {
+    claim_id: writer.viewer.claim_id,
     code: new.code,
     name: new.name,
   })

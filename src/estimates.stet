@@ -5,7 +5,7 @@ import sql { Row }
 import server/db { Tx }
 import server/http { Created }
 import server/verbs { Verbs }
-import ./access { Party }
+import ./access { Party, Writer }
 import ./comparison { Comparison }
 import ./groups
 import ./line { Line }
@@ -44,54 +44,68 @@ pub data Submission is Json, Row {
   reopened_groups: List<Int>,  // Those of the changed groups that had been agreed.
 }
 
-fn last_number(edit tx: Tx, party: Party) -> Int? {
-  tx.one<Int>("select number from {party.submissions()} order by number desc limit 1")
+fn last_number(edit tx: Tx, writer: Writer) -> Int? {
+  tx.one<Int>("select number from {writer.submissions()} order by number desc limit 1")
 }
 
 fn submit_estimate(party: Party, edit tx: Tx, estimate: Estimate) -> Created<Submission> {
-  if last_number(edit tx, party) is not none {
+  writer = party.lock(edit tx)
+  if last_number(edit tx, writer) is not none {
     fail error.conflict("your side has its estimate, so send a supplement", code: "estimate_exists")
   }
 
-  Created(submit(edit tx, party, 0, estimate.lines, []))
+  Created(submit(edit tx, writer, 0, estimate.lines, []))
 }
 
 fn submit_supplement(party: Party, edit tx: Tx, sent: Supplement) -> Created<Submission> {
-  last = last_number(edit tx, party)
+  writer = party.lock(edit tx)
+  last = last_number(edit tx, writer)
     else fail error.conflict("your side has no estimate to supplement", code: "no_estimate")
   if sent.number != last + 1 {
     fail error.conflict("your side's next supplement is number {last + 1}", code: "wrong_number")
   }
 
-  Created(submit(edit tx, party, sent.number, sent.lines, sent.withdraw))
+  Created(submit(edit tx, writer, sent.number, sent.lines, sent.withdraw))
 }
 
-fn submit(edit tx: Tx, party: Party, number: Int, sent: [SentLine], withdraw: [Ref]) -> Submission {
-  listed = line_rows.read_sent(edit tx, party, sent)
-  before = line_rows.load(edit tx, party.viewer)
-  withdrawn = read_withdrawn(withdraw, lines_of(party.side, before), listed)
-  after = supplement.apply(before, party.side, listed, withdrawn)
-  if after.count(each => each.side == party.side) > max_lines {
+fn submit(
+  edit tx: Tx,
+  writer: Writer,
+  number: Int,
+  sent: [SentLine],
+  withdraw: [Ref],
+) -> Submission {
+  listed = line_rows.read_sent(edit tx, writer, sent)
+  before = line_rows.load(edit tx, writer.viewer)
+  withdrawn = read_withdrawn(withdraw, lines_of(writer.side, before), listed)
+  after = supplement.apply(before, writer.side, listed, withdrawn)
+  if after.count(each => each.side == writer.side) > max_lines {
     fail error.conflict("an estimate can have {max_lines} lines", code: "too_many_lines")
   }
 
-  regrouped = groups.regroup(edit tx, party, before, after) catch RepeatedWork(e) {
+  regrouped = groups.regroup(edit tx, writer, before, after) catch RepeatedWork(e) {
     fail refusals.repeated_work(
       sent.find_where(each => each.ref == e.ref) else panic("only a sent line is new")
     )
   }
 
   submission = Submission {
-    claim_id: party.viewer.claim_id,
-    side: party.side,
+    claim_id: writer.viewer.claim_id,
+    side: writer.side,
     number,
     totals: regrouped.totals,
     changed_groups: regrouped.changed,
     reopened_groups: regrouped.reopened,
   }
 
-  tx.insert(party.submissions(), submission)
-  line_rows.save(edit tx, party, number, lines_of(party.side, before), lines_of(party.side, after))
+  tx.insert(writer.submissions(), submission)
+  line_rows.save(
+    edit tx,
+    writer,
+    number,
+    lines_of(writer.side, before),
+    lines_of(writer.side, after),
+  )
   submission
 }
 

@@ -3,7 +3,7 @@
 import error
 import sql { Row }
 import server/db { Tx }
-import ./access { Party, Viewer }
+import ./access { Viewer, Writer }
 import ./comparison { Comparison }
 import ./grouping { Group, GroupKey }
 import ./line { Line }
@@ -43,8 +43,8 @@ pub fn totals(rows: [GroupRow]) -> Comparison { comparison.total(rows.map(row =>
 pub data Regrouped { totals: Comparison, changed: List<Int>, reopened: List<Int> }
 
 // Brings the claim's groups up to date with a change to its lines.
-pub fn regroup(edit tx: Tx, party: Party, before: [Line], after: [Line]) -> Regrouped {
-  stored = load(edit tx, party.viewer)
+pub fn regroup(edit tx: Tx, writer: Writer, before: [Line], after: [Line]) -> Regrouped {
+  stored = load(edit tx, writer.viewer)
   earlier = grouping.group(before)
   var unsaved = grouping.group(after)
   var unchanged = Set<Int>(), reopened = List<Int>()
@@ -52,7 +52,7 @@ pub fn regroup(edit tx: Tx, party: Party, before: [Line], after: [Line]) -> Regr
     now = unsaved.swap_remove(row.key()) else Group.empty()
     var standing = row.standing
     standing.revise(earlier.get(row.key())?.lines else [], now.lines)
-    tx.save(party.groups(), row, GroupRow { ..row, comparison: now.comparison, standing })
+    tx.save(writer.groups(), row, GroupRow { ..row, comparison: now.comparison, standing })
     if standing.version == row.standing.version {
       unchanged.add(row.id)
     } else if row.standing.agreed() is not none {
@@ -64,20 +64,20 @@ pub fn regroup(edit tx: Tx, party: Party, before: [Line], after: [Line]) -> Regr
     fail error.conflict("a claim can have {max_groups} groups", code: "too_many_groups")
   }
 
-  add(edit tx, party, unsaved)
-  saved = load(edit tx, party.viewer)
+  add(edit tx, writer, unsaved)
+  saved = load(edit tx, writer.viewer)
   changed = saved.map(row => row.id).filter(id => not unchanged.has(id))
   Regrouped { totals: totals(saved), changed, reopened }
 }
 
-fn add(edit tx: Tx, party: Party, new: Map<GroupKey, Group>) {
+fn add(edit tx: Tx, writer: Writer, new: Map<GroupKey, Group>) {
   rows = new.map((key, group) => NewGroup {
-    claim_id: party.viewer.claim_id,
+    claim_id: writer.viewer.claim_id,
     area: key.area,
     work: key.work,
     comparison: group.comparison,
     standing: Standing.new(),
   })
 
-  _ = tx.insert_all(party.groups(), rows)
+  _ = tx.insert_all(writer.groups(), rows)
 }

@@ -35,7 +35,8 @@ data NewInvoice is Json { number: Ref, items: Items }
 data Added is Json, Row { id: Int, total: Usd }
 
 fn add_invoice(contractor: Contractor, edit tx: Tx, new: NewInvoice) -> Created<Added> {
-  claim_id = contractor.party.viewer.claim_id
+  writer = contractor.party.lock(edit tx)
+  claim_id = writer.viewer.claim_id
   added = tx.execute_one<Added>("""
     insert into {contractor.invoices()} (claim_id, number, total)
     values ({claim_id}, {new.number}, {new.items.sum(item => Usd(item.amount))})
@@ -46,7 +47,7 @@ fn add_invoice(contractor: Contractor, edit tx: Tx, new: NewInvoice) -> Created<
       code: "invoice_exists",
     )
 
-  var unbilled = Map.of(groups.load(edit tx, contractor.party.viewer), group => (group.id, group))
+  var unbilled = Map.of(groups.load(edit tx, writer.viewer), group => (group.id, group))
   for at, item in new.items {
     group = unbilled.swap_remove(item.group_id)
       else fail bad_field("items[{at}].group_id", "must be a group of the claim, listed once")
@@ -55,7 +56,7 @@ fn add_invoice(contractor: Contractor, edit tx: Tx, new: NewInvoice) -> Created<
       fail error.with_field(refusals.conflict(e), "items[{at}]")
     }
 
-    tx.save(contractor.party.groups(), group, GroupRow { ..group, standing })
+    tx.save(writer.groups(), group, GroupRow { ..group, standing })
   }
 
   rows = new.items.map(item => ItemRow { claim_id, invoice_id: added.id, item })

@@ -2,7 +2,7 @@
 import json { Json }
 import sql { Row }
 import server/db { Tx }
-import ./access { Party, Viewer }
+import ./access { Viewer, Writer }
 import ./catalog
 import ./claims
 import ./grouping { GroupKey }
@@ -25,8 +25,8 @@ pub data SentLine is Json, Row {
 }
 
 // Checks each line against the catalog and the claim's areas.
-pub fn read_sent(edit tx: Tx, party: Party, sent: [SentLine]) -> List<Line> {
-  areas = claims.area_codes(edit tx, party.viewer)
+pub fn read_sent(edit tx: Tx, writer: Writer, sent: [SentLine]) -> List<Line> {
+  areas = claims.area_codes(edit tx, writer.viewer)
   tasks = catalog.find(edit tx, sent.map(given => given.task))
   var lines = List<Line>(), refs = Set<Text>()
   for at, given in sent {
@@ -45,7 +45,7 @@ pub fn read_sent(edit tx: Tx, party: Party, sent: [SentLine]) -> List<Line> {
       fail bad_field("lines[{at}].unit_price", "makes the line more than {money.max_line_amount}")
     }
 
-    lines.push(given.line(party.side, task))
+    lines.push(given.line(writer.side, task))
   }
 
   lines
@@ -102,13 +102,13 @@ fn load_rows(edit tx: Tx, wanted: sql.Rows<access.Lines>) -> List<Line> {
 
 // Stores the difference between a side's lines before a submission and after it. A line that's
 // revised or withdrawn is kept as history.
-pub fn save(edit tx: Tx, party: Party, submission: Int, before: [Line], after: [Line]) {
+pub fn save(edit tx: Tx, writer: Writer, submission: Int, before: [Line], after: [Line]) {
   removed = missing_from(after, before).map(each => Text(each.ref))
   tx.execute("""
-    update {party.lines()} set removed_in = {submission}
+    update {writer.lines()} set removed_in = {submission}
     where removed_in is null and ref = any({removed})
     """)
-  add(edit tx, party, missing_from(before, after), submission)
+  add(edit tx, writer, missing_from(before, after), submission)
 }
 
 fn missing_from(others: [Line], lines: [Line]) -> List<Line> {
@@ -116,9 +116,9 @@ fn missing_from(others: [Line], lines: [Line]) -> List<Line> {
   lines.filter(each => not present.has(SentLine.of(each)))
 }
 
-fn add(edit tx: Tx, party: Party, lines: [Line], submission: Int) {
+fn add(edit tx: Tx, writer: Writer, lines: [Line], submission: Int) {
   rows = lines.map(added => LineRow {
-    claim_id: party.viewer.claim_id,
+    claim_id: writer.viewer.claim_id,
     side: added.side,
     sent: SentLine.of(added),
     work: added.task.work,
@@ -126,5 +126,5 @@ fn add(edit tx: Tx, party: Party, lines: [Line], submission: Int) {
     added_in: submission,
   })
 
-  _ = tx.insert_all(party.lines(), rows)
+  _ = tx.insert_all(writer.lines(), rows)
 }

@@ -20,18 +20,19 @@ data Offer is Json { version: Int, amount: GroupAmount }
 data NewAgreement is Row { claim_id: Int, group_id: Int, version: Int, amount: Usd }
 
 fn make_offer(party: Party, edit tx: Tx, group_id: Int, offer: Offer) -> StandingView {
-  row = groups.find(edit tx, party.viewer, group_id)
-  lines = line_rows.load_group(edit tx, party.viewer, row.key())
+  writer = party.lock(edit tx)
+  row = groups.find(edit tx, writer.viewer, group_id)
+  lines = line_rows.load_group(edit tx, writer.viewer, row.key())
   var standing = row.standing
-  standing.offer(party.side, offer.version, offer.amount, lines) catch e {
+  standing.offer(writer.side, offer.version, offer.amount, lines) catch e {
     fail refusals.conflict(e)
   }
 
-  tx.save(party.groups(), row, GroupRow { ..row, standing })
+  tx.save(writer.groups(), row, GroupRow { ..row, standing })
 
   if row.standing.agreed() is none and standing.agreed() is some(amount) {
-    claim_id = party.viewer.claim_id
-    tx.insert(party.agreements(), NewAgreement {
+    claim_id = writer.viewer.claim_id
+    tx.insert(writer.agreements(), NewAgreement {
       claim_id,
       group_id,
       version: offer.version,
