@@ -27,6 +27,12 @@ fn set_up_claim(name: Str) -> Customer {
   _ = job.adjuster.get("{job.path}/submissions/{submission}")
   _ = job.adjuster.get("{job.group_path("north")}/agreements")
   _ = scene.supervisor().post("/tasks", overlay.replace("overlay", "{name}-overlay"))
+  for dimension in ["length", "volume", "count", "time"] {
+    named =
+      json.object().put("code", "{name}-{dimension}").put("name", "Other").put("work", "other")
+    _ = scene.supervisor().post("/tasks", named.put("dimension", dimension).finish())
+  }
+
   Customer {
     people: [job.adjuster, job.contractor],
     staff: [scene.supervisor()],
