@@ -4,11 +4,12 @@
 SPEC.md is a brief, so each of these was decided here. The owner may want another answer.
 
 1. **How is a one-line roof compared with separate tasks?** The catalog gives each part of such a bundle a percentage of its price, and every part covers the bundle's whole measurement. The built-in percentages are placeholders, which an estimator should look at. They move money between scope, quantity and price, and never change a gap.
-2. **Can one line cover several slopes or rooms?** No, since a line belongs to exactly one group. If a contractor won't price by slope, both sides have to use one area for the whole roof. The service can't tell that two areas overlap.
+2. **Can one line cover several slopes or rooms?** No, since a line belongs to exactly one group. If a contractor won't price by slope, both sides have to use one area for the whole roof. The service can't tell that two areas overlap, so it takes the same task in another area to be other work.
 3. **At whose price is a difference in measurement valued?** At that of the side that measured more. The difference in price then applies only to the quantity that both sides list.
 4. **Does an agreement stand while its group is reopened?** No. What was invoiced stays invoiced, and nothing more can be until both sides agree again. If they then agree on less than was invoiced, a credit is due.
 5. **Are there taxes, overhead and profit, depreciation or deductibles?** No. A supervisor can add a task for a charge that should be compared.
-6. **Can a claim be handed to another adjuster or contractor?** Not yet.
+6. **Can a claim be handed to another adjuster or contractor?** No. A supervisor can only replace an account's token.
+7. **Should supervisors be able to act for a side?** They can't with their own token. But they hand out every token, so they have to be trusted.
 
 ## Rules that must always hold
 1. Every line of either estimate is in exactly one comparison group.
@@ -16,5 +17,22 @@ SPEC.md is a brief, so each of these was decided here. The owner may want anothe
 3. A group is agreed only when both sides have offered the same amount for it as it now stands.
 4. A supplement reopens the groups that it changes, and no others.
 5. A supplement never adds work that's already agreed a second time.
-6. Nobody is invoiced for more than was agreed, or twice for the same work.
+6. A group is never invoiced for more than both sides have agreed, counting all of its earlier invoices.
 7. Only a claim's contractor, its adjuster and supervisors see it, and each side speaks only for itself.
+
+## Other rules
+- A line's amount is rounded to the nearest cent, and up from half a cent. A bundle's spare cents go to the parts that lost the most in rounding.
+- If the quantities are equal, any cent that comes from rounding counts as price.
+- If any of a side's lines for a task is a lump sum, that task has no difference in quantity.
+- A day is 24 hours, as for drying equipment.
+- A side may have several lines for one task in an area, until that task is agreed. After that it can't gain one, unless it had none, even while the group is reopened.
+- Agreeing on a group covers every task that either side lists in it.
+- A group changes when a side's quantity or amount for one of its basic tasks does. A new ref, description or unit alone isn't a change.
+- A change also clears the offers on a group that wasn't agreed yet.
+- A side's first estimate changes groups as a supplement does. Until it comes, all of the other side's work is a difference in scope.
+- An offer needn't lie between the two estimates, and matching estimates still need both offers.
+- An agreement can't be withdrawn, except by a supplement that changes its group.
+- A group whose lines are all withdrawn stays, and is open until it's agreed, as at zero.
+- An invoice can't be changed or deleted. A credit is only taken when one is due.
+- A task can't be changed or deleted, and nor can an area.
+- The report of open differences has every group that isn't agreed, newest first among equal gaps. The report of uninvoiced work leaves out reopened groups, and credits that are due.

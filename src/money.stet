@@ -1,7 +1,7 @@
 pub type Usd = Decimal(2)
 
-// No one line, or one price, is over this. It keeps every total within 15 digits, which a client
-// that reads JSON's numbers as floats still gets exactly.
+// No one line, or one price, is over this. It keeps an estimate's total within 15 digits, which a
+// client that reads JSON's numbers as floats still gets exactly.
 pub const max_line_amount: Usd = 100_000_000
 
 pub type LineAmount = Usd where 0 <= it <= max_line_amount
