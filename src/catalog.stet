@@ -49,6 +49,7 @@ data NewTask is Json {
 }
 
 fn add_task(supervisor: Staff<Text>, edit tx: Tx, new: NewTask) -> http.Response {
+  // allow(slow-guard): it adds up at most 100 numbers.
   parts: Parts = new.parts else [Part { task: new.code, percent: 100 }]
   row = TaskRow {
     code: new.code,
