@@ -181,3 +181,28 @@ test "a new agreement replaces the last one, and isn't added to it" {
     expect job.adjuster.get("{job.group_path("south")}/agreements").int_at("items.size") == 2
   })
 }
+
+test "a task is priced only in the units of its own dimension, or as a lump sum" {
+  with_server(() => {
+    job = open_job()
+    _ = job.estimate(:contractor, [])
+    var number = 1
+    for (task, fitting) in [
+      ("paint", "sf sy sq ls"),
+      ("baseboard", "lf ls"),
+      ("debris", "cf cy ls"),
+      ("window", "ea ls"),
+      ("dehumidifier", "hr day ls"),
+    ] {
+      for unit in "sf sy sq lf cf cy ea hr day ls".words() {
+        reply = job.supplement(:contractor, number, ["1 kitchen {task} 1 {unit} 1"])
+        if fitting.words().has(unit) {
+          expect reply.status() == 201
+          number += 1
+        } else {
+          expect reply.status() == 400 and reply.text_at("field") == "lines[0].unit"
+        }
+      }
+    }
+  })
+}

@@ -52,6 +52,16 @@ pub fn Line.shares(self) -> List<Share> {
   claim result.sum(share => share.amount.units) == @amount().units
   claim every share in result { share.side == @side }
 
+  // Each part has the line's whole measurement, and its percentage of the amount, within a cent.
+  claim result.size == @task.parts.size
+  claim every at, part in @task.parts {
+    result[at].task == part.task
+      and result[at].quantity?.units
+        == if @unit is :ls { none } else { some(@quantity.units * @unit.size) }
+      and result[at].exact.units == @quantity.units * @unit_price.units * part.percent
+      and -100 < result[at].amount.units * 100 - @amount().units * part.percent < 100
+  }
+
   amounts = Usd(@amount()).split_by_weights(@task.parts.map(part => Int(part.percent)))
     else panic("a task's percentages add up to 100")
 

@@ -19,3 +19,32 @@ test "quantities are converted to the base unit, and a lump sum has none" {
   expect priced(:insurer, :shingles, 10.01, :sy, 1).shares()[0].quantity == some(90.09)
   expect priced(:insurer, :shingles, 1, :ls, 5000).shares()[0].quantity is none
 }
+
+fn in_base_unit(quantity: LineQuantity, unit: Unit) -> Measured? {
+  priced(:insurer, :shingles, quantity, unit, 1).shares()[0].quantity
+}
+
+test in_base_unit {
+  2.5, :sf  => 2.5
+  2.5, :sy  => 22.5
+  2.5, :sq  => 250
+  2.5, :lf  => 2.5
+  2.5, :cf  => 2.5
+  2.5, :cy  => 67.5
+  2.5, :ea  => 2.5
+  2.5, :hr  => 2.5
+  2.5, :day => 60
+  2.5, :ls  => none
+}
+
+fn roof_shares(price: LineAmount) -> List<Usd> {
+  priced(:insurer, :roof, 1, :ls, price).shares().map(share => share.amount)
+}
+
+// The parts are 20, 10 and 70 percent.
+test "a bundle's spare cents go to the parts that lost the most, or to the earlier of two" {
+  expect roof_shares(0.01) == [0, 0, 0.01]
+  expect roof_shares(0.03) == [0.01, 0, 0.02]
+  expect roof_shares(0.05) == [0.01, 0.01, 0.03]
+  expect roof_shares(0.09) == [0.02, 0.01, 0.06]
+}

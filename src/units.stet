@@ -21,10 +21,28 @@ pub table Unit | dimension: Dimension? | size: u8 {
   ls           | none                  | 1
 }
 
+// The sizes again, from how each unit is defined, with a yard of 3 feet.
+claim every unit: Unit {
+  match unit {
+    :sf => unit.dimension == some(:area) and unit.size == 1
+    :sy => unit.dimension == some(:area) and unit.size == 3 * 3
+    :sq => unit.dimension == some(:area) and unit.size == 10 * 10
+    :lf => unit.dimension == some(:length) and unit.size == 1
+    :cf => unit.dimension == some(:volume) and unit.size == 1
+    :cy => unit.dimension == some(:volume) and unit.size == 3 * 3 * 3
+    :ea => unit.dimension == some(:count) and unit.size == 1
+    :hr => unit.dimension == some(:time) and unit.size == 1
+    :day => unit.dimension == some(:time) and unit.size == 24
+    :ls => unit.dimension is none
+  }
+}
+
 pub Unit is Json
 pub Unit is Row
 
 pub fn Unit.can_measure(self, dimension: Dimension) -> Bool {
+  claim result == (self is :ls or @dimension == base_unit(dimension).dimension)
+
   @dimension is none or @dimension == some(dimension)
 }
 

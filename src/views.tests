@@ -42,3 +42,31 @@ test "a group can't be reached through another claim" {
     expect other.adjuster.get(north.replace(job.path, other.path)).status() == 404
   })
 }
+
+test "volumes, times, lengths and counts are each compared in their base unit" {
+  with_server(() => {
+    job = open_job()
+    _ = job.estimate(:contractor, [
+      "1 kitchen debris 2 cy 54",
+      "2 kitchen dehumidifier 3 day 48",
+      "3 kitchen baseboard 30 lf 4",
+      "4 kitchen window 2 ea 600",
+    ])
+    _ = job.estimate(:insurer, [
+      "1 kitchen debris 50 cf 2",
+      "2 kitchen dehumidifier 70 hr 2",
+      "3 kitchen baseboard 28 lf 4",
+      "4 kitchen window 1 ea 600",
+    ])
+    for (work, measures, difference) in [
+      ("cleanup", "54 cf and the insurer 50 cf", "8.00"),
+      ("drying", "72 hr and the insurer 70 hr", "4.00"),
+      ("flooring", "30 lf and the insurer 28 lf", "8.00"),
+      ("windows", "2 ea and the insurer 1 ea", "600.00"),
+    ] {
+      shown = job.group("kitchen", work)
+      expect parts(shown, "comparison") == "{difference} = 0.00 + {difference} + 0.00"
+      expect shown.text_at("tasks.0.explanation.0").contains(measures)
+    }
+  })
+}
