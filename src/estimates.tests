@@ -66,6 +66,18 @@ test "restating an estimate, even in other units or under other refs, changes no
   })
 }
 
+// Both lines are 25 square feet for 75.50, though the first is 75.4975 before it's rounded.
+test "a restatement that differs by less than a cent changes nothing" {
+  with_server(() => {
+    job = open_job()
+    _ = job.estimate(:contractor, ["1 north shingles 0.25 sq 301.99"])
+    job.agree("north", 75.5)
+    expect job.supplement(:contractor, 1, ["1 north shingles 25 sf 3.02"]).json_at("changed_groups")
+      == "[]"
+    expect job.status("north") == "agreed"
+  })
+}
+
 test "a change that leaves the total as it was still reopens its group" {
   with_server(() => {
     job = agreed_job()

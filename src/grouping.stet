@@ -1,7 +1,9 @@
 // Puts both sides' lines into comparison groups, and compares a group task by task.
 import ./comparison { Comparison, Tally }
 import ./line { Line, Share }
+import ./money { Usd }
 import ./side { Side }
+import ./units { Measured }
 
 // A group is one kind of work in one area. That doesn't depend on any other line, so no supplement
 // can merge or split the groups that have been agreed.
@@ -80,6 +82,28 @@ pub fn listings_of(lines: [Line]) -> Map<Text, Listing> {
   listings
 }
 
+// What a side asks for a basic task. It leaves out the fractions of a cent that a Tally has, since
+// nobody is billed those.
+data Ask { quantity: Measured?, amount: Usd }
+data Asks { contractor: Ask?, insurer: Ask? }
+
+fn ask_of(tally: Tally?) -> Ask? {
+  tally.map(listed => Ask { quantity: listed.quantity, amount: listed.amount })
+}
+
+fn Listing.asks(self) -> Asks {
+  Asks { contractor: ask_of(@contractor), insurer: ask_of(@insurer) }
+}
+
+fn asks_of(lines: [Line]) -> Map<Text, Asks> {
+  claim result.values().sum(asks => (asks.contractor?.amount else 0).units)
+    == cents_estimated(lines, :contractor)
+  claim result.values().sum(asks => (asks.insurer?.amount else 0).units)
+    == cents_estimated(lines, :insurer)
+
+  Map.of(listings_of(lines).entry_list(), entry => (entry.key, entry.value.asks()))
+}
+
 // Whether each side has the same quantity and amount of every basic task, in two sets of lines.
 pub fn list_the_same(before: [Line], after: [Line]) -> Bool {
   claim if identical(before, after) { result }
@@ -89,7 +113,7 @@ pub fn list_the_same(before: [Line], after: [Line]) -> Bool {
     }
   }
 
-  (earlier, later) = (listings_of(before), listings_of(after))
+  (earlier, later) = (asks_of(before), asks_of(after))
   if earlier != later { return false }
   proof permutation_of_equal_maps(earlier, later)
   true
