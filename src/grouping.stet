@@ -1,4 +1,5 @@
 // Puts both sides' lines into comparison groups, and compares a group task by task.
+import ./asked
 import ./comparison { Comparison, Tally }
 import ./line { Line, Share }
 import ./money { Usd }
@@ -52,13 +53,78 @@ pub spec fn cents_estimated(lines: [Line], side: Side) -> Int {
   lines.sum(line => cents_for(line, side))
 }
 
+spec fn tally_in(listings: Map<Text, Listing>, side: Side, task: Str) -> Tally? {
+  listing = try listings.get(task)
+  match side {
+    :contractor => listing.contractor
+    :insurer => listing.insurer
+  }
+}
+
+spec fn is_lump_sum(tally: Tally?) -> Bool { tally is some(found) and found.quantity is none }
+
+// Whether `after` is a side's tally for a task once the shares are added to `before`.
+spec fn adds(before: Tally?, after: Tally?, shares: [Share], side: Side, task: Str) -> Bool {
+  (after is not none)
+      == (before is not none or shares.any(share => asked.is_for(share, side, task)))
+    and is_lump_sum(after) == (is_lump_sum(before) or asked.lump_sum_in(shares, side, task))
+    and (is_lump_sum(after)
+      or (after?.quantity?.units else 0)
+        == (before?.quantity?.units else 0) + asked.quantity_in(shares, side, task))
+    and (after?.amount.units else 0)
+      == (before?.amount.units else 0) + asked.amount_in(shares, side, task)
+    and (after?.exact.units else 0)
+      == (before?.exact.units else 0) + asked.exact_in(shares, side, task)
+}
+
+// Whether this is all that the side's lines list for the task, and nothing else.
+spec fn tallies(tally: Tally?, lines: [Line], side: Side, task: Str) -> Bool {
+  (tally is not none) == asked.is_listed(lines, side, task)
+    and is_lump_sum(tally) == asked.has_lump_sum(lines, side, task)
+    and (tally?.quantity?.units else 0) == asked.quantity(lines, side, task)
+    and (tally?.amount.units else 0) == asked.amount(lines, side, task)
+    and (tally?.exact.units else 0) == asked.exact(lines, side, task)
+}
+
+spec fn has_no_blank(listings: Map<Text, Listing>) -> Bool {
+  every _, listing in listings {
+    listing.contractor is not none or listing.insurer is not none
+  }
+}
+
 fn add_line(edit listings: Map<Text, Listing>, line: Line) {
+  claim every side: Side {
+    every task: Text {
+      adds(
+        tally_in(old listings, side, task),
+        tally_in(listings, side, task),
+        line.shares(),
+        side,
+        task,
+      )
+    }
+  }
+
+  claim if has_no_blank(old listings) { has_no_blank(listings) }
   claim every side: Side {
     cents_listed(listings, side) == cents_listed(old listings, side) + cents_for(line, side)
   }
 
   shares = line.shares()
   for at, share in shares {
+    invariant every side: Side {
+      every task: Text {
+        adds(
+          tally_in(old listings, side, task),
+          tally_in(listings, side, task),
+          shares[..at],
+          side,
+          task,
+        )
+      }
+    }
+
+    invariant if has_no_blank(old listings) { has_no_blank(listings) }
     invariant every side: Side {
       cents_listed(listings, side)
         == cents_listed(old listings, side)
@@ -76,9 +142,25 @@ fn add_line(edit listings: Map<Text, Listing>, line: Line) {
 // Returns what a group's lines list, by the code of each basic task.
 pub fn listings_of(lines: [Line]) -> Map<Text, Listing> {
   claim every side: Side { cents_listed(result, side) == cents_estimated(lines, side) }
+  claim every side: Side {
+    every task: Text { tallies(tally_in(result, side, task), lines, side, task) }
+  }
+
+  claim has_no_blank(result)
 
   var listings = Map<Text, Listing>()
-  for line in lines { add_line(edit listings, line) }
+  for at, line in lines {
+    invariant every side: Side {
+      every task: Text {
+        tallies(tally_in(listings, side, task), lines[..at], side, task)
+      }
+    }
+
+    invariant has_no_blank(listings)
+
+    add_line(edit listings, line)
+  }
+
   listings
 }
 
@@ -100,12 +182,16 @@ fn asks_of(lines: [Line]) -> Map<Text, Asks> {
     == cents_estimated(lines, :contractor)
   claim result.values().sum(asks => (asks.insurer?.amount else 0).units)
     == cents_estimated(lines, :insurer)
+  claim every task: Text {
+    result.get(task) == listings_of(lines).get(task).map(listing => listing.asks())
+  }
 
   Map.of(listings_of(lines).entry_list(), entry => (entry.key, entry.value.asks()))
 }
 
 // Whether each side has the same quantity and amount of every basic task, in two sets of lines.
 pub fn list_the_same(before: [Line], after: [Line]) -> Bool {
+  claim result == not asked.changes(before, after)
   claim if identical(before, after) { result }
   claim every side: Side {
     if result {
@@ -114,6 +200,12 @@ pub fn list_the_same(before: [Line], after: [Line]) -> Bool {
   }
 
   (earlier, later) = (asks_of(before), asks_of(after))
+  prove every task: Text {
+    (earlier.get(task) == later.get(task))
+      == not (asked.changes_for(before, after, :contractor, task)
+        or asked.changes_for(before, after, :insurer, task))
+  }
+
   if earlier != later { return false }
   proof permutation_of_equal_maps(earlier, later)
   true

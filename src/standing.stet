@@ -1,6 +1,7 @@
 // Where the two sides stand on one group. The fields can only change through the methods here.
 import json { Json }
 import sql { Row }
+import ./asked
 import ./grouping { list_the_same }
 import ./line { Line }
 import ./money { Usd }
@@ -135,7 +136,7 @@ pub fn Standing.revise(edit self, before: [Line], after: [Line]) {
   }
 
   claim @agreed_tasks == old @agreed_tasks and @invoiced == old @invoiced
-  claim if fails or list_the_same(before, after) {
+  claim if fails or not asked.changes(before, after) {
     self == old self
   } else {
     @version > old @version and @contractor_offer is none and @insurer_offer is none
