@@ -59,6 +59,7 @@ pub data Tally {
 pub fn compare(contractor: Tally?, insurer: Tally?) -> Comparison {
   claim result.contractor == (contractor?.amount else 0)
   claim result.insurer == (insurer?.amount else 0)
+  claim result.price.units == cents_of_price(contractor, insurer)
 
   // Work that only one side lists is all scope, and work that both list has none.
   claim if contractor is none or insurer is none {
@@ -73,6 +74,14 @@ pub fn compare(contractor: Tally?, insurer: Tally?) -> Comparison {
       if ours.exact.units * b.units == theirs.exact.units * a.units { result.price == 0 }
     } else {
       result.quantity == 0
+    }
+  }
+
+  // Otherwise the price is what the two average prices make of the quantity that both sides list,
+  // to the nearest cent.
+  claim if contractor is some(ours) and insurer is some(theirs) {
+    if ours.quantity is some(a) and theirs.quantity is some(b) and a != b {
+      is_price_difference(result.price, ours.exact.units, a.units, theirs.exact.units, b.units)
     }
   }
 
@@ -93,14 +102,54 @@ pub fn compare(contractor: Tally?, insurer: Tally?) -> Comparison {
   Comparison { ..unexplained, scope: 0, quantity: gap - price, price }
 }
 
+// The difference in price for one basic task, for claims that add it up over a group.
+pub spec fn cents_of_price(contractor: Tally?, insurer: Tally?) -> Int {
+  ours = contractor else return 0
+  theirs = insurer else return 0
+  if ours.quantity is some(a) and theirs.quantity is some(b) and a != b {
+    common = min(a.units, b.units)
+    millionths = (ours.exact.units * common).floor_div(a.units)
+      - (theirs.exact.units * common).floor_div(b.units)
+    return if millionths < 0 {
+      -((5000 - millionths) / 10_000)
+    } else {
+      (5000 + millionths) / 10_000
+    }
+  }
+
+  ours.amount.units - theirs.amount.units
+}
+
+// Whether `price` is `min(a, b) * (ours / a - theirs / b)`, to within half a cent and a millionth
+// of a dollar. `ours` and `theirs` are in millionths, and both sides are multiplied by `a * b`.
+spec fn is_price_difference(price: Usd, ours: Int, a: Int, theirs: Int, b: Int) -> Bool {
+  error = price.units * 10_000 * a * b - min(a, b) * (ours * b - theirs * a)
+  -5001 * a * b < error < 5001 * a * b
+}
+
 // What the two unit prices make of the quantity that both sides list. That leaves the extra
 // quantity to be valued at the price of the side that lists it. A lump sum has no measurement to
 // dispute, so it differs only in price.
 fn price_difference(contractor: Tally, insurer: Tally) -> Usd {
+  claim result.units == cents_of_price(contractor, insurer)
+  claim if contractor.quantity is some(a) and insurer.quantity is some(b) and a != b {
+    is_price_difference(result, contractor.exact.units, a.units, insurer.exact.units, b.units)
+  }
+
   if contractor.quantity is some(ours) and insurer.quantity is some(theirs) and ours != theirs {
     common = min(ours, theirs)
     exact = part_of(contractor.exact, common, ours) - part_of(insurer.exact, common, theirs)
-    return Usd.from_decimal(exact, :half_up) else panic("fewer places always fit")
+    price = Usd.from_decimal(exact, :half_up) else panic("fewer places always fit")
+    proof rounds_to_price(
+      price,
+      contractor.exact.units,
+      ours.units,
+      insurer.exact.units,
+      theirs.units,
+      part_of(contractor.exact, common, ours).units,
+      part_of(insurer.exact, common, theirs).units,
+    )
+    return price
   }
 
   contractor.amount - insurer.amount
@@ -108,9 +157,23 @@ fn price_difference(contractor: Tally, insurer: Tally) -> Usd {
 
 fn part_of(value: Exact, part: Measured, whole: Measured) -> Exact {
   require part <= whole
+  claim result.units == (value.units * part.units).floor_div(whole.units)
+  claim 0 <= value.units * part.units - result.units * whole.units < whole.units
   claim every exact: Int {
     if exact * whole.units == value.units * part.units { result.units == exact }
   }
 
   value.mul_div(part.units, whole.units, :floor) else panic("a part is no more than the whole")
+}
+
+// `x` and `y` are each side's amount for the common quantity, rounded down.
+proof fn rounds_to_price(price: Usd, ours: Int, a: Int, theirs: Int, b: Int, x: Int, y: Int) {
+  require a > 0 and b > 0
+  require 0 <= ours * min(a, b) - x * a < a and 0 <= theirs * min(a, b) - y * b < b
+  require -5000 <= price.units * 10_000 - (x - y) <= 5000
+  claim is_price_difference(price, ours, a, theirs, b)
+
+  prove 0 <= (ours * min(a, b) - x * a) * b < a * b
+  prove 0 <= (theirs * min(a, b) - y * b) * a < a * b
+  prove -5000 * (a * b) <= (price.units * 10_000 - (x - y)) * (a * b) <= 5000 * (a * b)
 }

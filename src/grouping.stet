@@ -215,12 +215,27 @@ pub fn compare_group(lines: [Line]) -> Comparison {
   claim result.contractor.units == cents_estimated(lines, :contractor)
   claim result.insurer.units == cents_estimated(lines, :insurer)
 
+  // Its scope is the tasks that only one side lists, and its price is that of its tasks together.
+  claim result.scope.units == listings_of(lines).values().sum(listing => cents_one_sided(listing))
+  claim result.price.units == listings_of(lines)
+    .values()
+    .sum(listing => comparison.cents_of_price(listing.contractor, listing.insurer))
+
   comparison.total(listings_of(lines).values().map(listing => listing.compare()))
+}
+
+spec fn cents_one_sided(listing: Listing) -> Int {
+  if listing.contractor is not none and listing.insurer is not none { return 0 }
+  (listing.contractor?.amount.units else 0) - (listing.insurer?.amount.units else 0)
 }
 
 pub data Group { lines: List<Line>, comparison: Comparison }
 
 pub fn Group.empty() -> Group { Group { lines: [], comparison: Comparison.zero() } }
+
+pub spec fn lines_in(lines: [Line], key: GroupKey) -> [Line] {
+  lines.filter(line => key_of(line) == key)
+}
 
 // Compares all the lines of a claim's two estimates.
 pub fn group(lines: [Line]) -> Map<GroupKey, Group> {
@@ -228,6 +243,16 @@ pub fn group(lines: [Line]) -> Map<GroupKey, Group> {
   claim every line in lines { result.has(key_of(line)) }
   claim every key, found in result {
     identical(found.lines, lines.filter(line => key_of(line) == key))
+  }
+
+  // A group's figures come from its own lines alone, and no group is empty.
+  claim every _, found in result {
+    found.comparison == compare_group(found.lines) and not found.lines.is_empty()
+  }
+
+  claim every key, found in result {
+    found.comparison.contractor.units == cents_estimated(lines_in(lines, key), :contractor)
+      and found.comparison.insurer.units == cents_estimated(lines_in(lines, key), :insurer)
   }
 
   // Over all the groups, the three kinds of difference add up to the gap between the estimates.
