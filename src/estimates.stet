@@ -7,11 +7,11 @@ import server/http { Created }
 import server/verbs { Verbs }
 import ./access { Party, Writer }
 import ./comparison { Comparison }
-import ./groups
 import ./line { Line }
 import ./line_rows { SentLine }
 import ./names { Ref }
 import ./refusals { bad_field }
+import ./regrouping
 import ./side { Side }
 import ./standing { RepeatedWork }
 import ./supplement
@@ -83,7 +83,7 @@ fn submit(
     fail error.conflict("an estimate can have {max_lines} lines", code: "too_many_lines")
   }
 
-  regrouped = groups.regroup(edit tx, writer, before, after) catch RepeatedWork(e) {
+  regrouped = regrouping.regroup(edit tx, writer, before, after) catch RepeatedWork(e) {
     fail refusals.repeated_work(
       sent.find_where(each => each.ref == e.ref) else panic("only a sent line is new")
     )

@@ -231,8 +231,6 @@ spec fn cents_one_sided(listing: Listing) -> Int {
 
 pub data Group { lines: List<Line>, comparison: Comparison }
 
-pub fn Group.empty() -> Group { Group { lines: [], comparison: Comparison.zero() } }
-
 pub spec fn lines_in(lines: [Line], key: GroupKey) -> [Line] {
   lines.filter(line => key_of(line) == key)
 }

@@ -126,14 +126,19 @@ spec fn times_listed(lines: [Line], side: Side, task: Str) -> Int {
   lines.count(line => line.side == side and line.task.parts.any(part => part.task == task))
 }
 
+// Whether a side has more lines for an agreed task than it had, and more than one.
+pub spec fn repeats_agreed_work(agreed_tasks: [Text], before: [Line], after: [Line]) -> Bool {
+  any task in agreed_tasks {
+    times_listed(after, :contractor, task) > max(times_listed(before, :contractor, task), 1)
+      or times_listed(after, :insurer, task) > max(times_listed(before, :insurer, task), 1)
+  }
+}
+
 // Takes account of a submission, given the group's lines before it and after it. The group only
 // changes if some task's quantity or amount does, so rewording a line doesn't reopen it.
 pub fn Standing.revise(edit self, before: [Line], after: [Line]) {
   // It's refused if, and only if, a side would list agreed work a second time.
-  claim succeeds == every task in old @agreed_tasks {
-    times_listed(after, :contractor, task) <= max(times_listed(before, :contractor, task), 1)
-      and times_listed(after, :insurer, task) <= max(times_listed(before, :insurer, task), 1)
-  }
+  claim fails == repeats_agreed_work(old @agreed_tasks, before, after)
 
   claim @agreed_tasks == old @agreed_tasks and @invoiced == old @invoiced
   claim if fails or not asked.changes(before, after) {

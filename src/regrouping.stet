@@ -1,0 +1,159 @@
+// What a submission does to a claim's stored groups. `revise` decides, and `regroup` saves that.
+import error
+import sql { Row }
+import server/db { Tx }
+import ./access { Writer }
+import ./asked
+import ./comparison { Comparison }
+import ./grouping { Group, GroupKey, compare_group, key_of, lines_in }
+import ./groups { GroupRow, max_groups }
+import ./line { Line }
+import ./standing { Standing, repeats_agreed_work }
+
+data Revision {
+  rows: List<GroupRow>,         // What each stored group becomes, in the same order.
+  added: Map<GroupKey, Group>,  // The groups that weren't stored.
+  unchanged: Set<Int>,
+  reopened: List<Int>,
+}
+
+spec fn is_changed(row: GroupRow, before: [Line], after: [Line]) -> Bool {
+  asked.changes(lines_in(before, row.key()), lines_in(after, row.key()))
+}
+
+// Whether `now` is what a stored group has to become. A change to its own lines clears its offers,
+// and nothing else touches its standing.
+spec fn is_revised(now: GroupRow, row: GroupRow, before: [Line], after: [Line]) -> Bool {
+  now.id == row.id
+    and now.area == row.area
+    and now.work == row.work
+    and now.comparison == compare_group(lines_in(after, row.key()))
+    and if is_changed(row, before, after) {
+      now.standing.version > row.standing.version
+        and now.standing.contractor_offer is none
+        and now.standing.insurer_offer is none
+        and now.standing.invoiced == row.standing.invoiced
+        and now.standing.agreed_tasks == row.standing.agreed_tasks
+    } else {
+      now.standing == row.standing
+    }
+}
+
+spec fn is_repeated(row: GroupRow, before: [Line], after: [Line]) -> Bool {
+  repeats_agreed_work(
+    row.standing.agreed_tasks,
+    lines_in(before, row.key()),
+    lines_in(after, row.key()),
+  )
+}
+
+// `before` and `after` are all the lines of both estimates.
+fn revise(stored: [GroupRow], before: [Line], after: [Line]) -> Revision {
+  claim fails == any row in stored { is_repeated(row, before, after) }
+  claim if succeeds {
+    result.rows.size == stored.size
+      and every at, row in stored { is_revised(result.rows[at], row, before, after) }
+  }
+
+  // Each line's group is either stored or added, and never both. An added one has just its lines.
+  claim if succeeds {
+    every line in after {
+      result.added.has(key_of(line)) != stored.any(row => row.key() == key_of(line))
+    }
+  }
+
+  claim if succeeds {
+    every key, group in result.added {
+      not lines_in(after, key).is_empty()
+        and group.comparison == compare_group(lines_in(after, key))
+    }
+  }
+
+  // What's reported is what happened.
+  claim if succeeds {
+    every id: Int {
+      result.unchanged.has(id)
+        == stored.any(row => row.id == id and not is_changed(row, before, after))
+    }
+  }
+
+  claim if succeeds {
+    result.reopened
+      == stored
+        .filter(row => row.standing.agreed() is not none and is_changed(row, before, after))
+        .map(row => row.id)
+  }
+
+  earlier = grouping.group(before)
+  var later = grouping.group(after)
+  var rows = List<GroupRow>(), unchanged = Set<Int>(), reopened = List<Int>()
+  for at, row in stored {
+    invariant rows.size == at
+    invariant every done in 0..at { is_revised(rows[done], stored[done], before, after) }
+    invariant every done in stored[..at] { not is_repeated(done, before, after) }
+    invariant every id: Int {
+      unchanged.has(id)
+        == stored[..at].any(done => done.id == id and not is_changed(done, before, after))
+    }
+
+    invariant reopened
+      == stored[..at]
+        .filter(done => done.standing.agreed() is not none and is_changed(done, before, after))
+        .map(done => done.id)
+
+    now: read Group? = later.get(row.key())
+    var standing = row.standing
+    prove identical(earlier.get(row.key())?.lines else [], lines_in(before, row.key()))
+    prove identical(now?.lines else [], lines_in(after, row.key()))
+    standing.revise(earlier.get(row.key())?.lines else [], now?.lines else [])
+    if standing.version == row.standing.version {
+      unchanged.add(row.id)
+    } else if row.standing.agreed() is not none {
+      reopened.push(row.id)
+    }
+
+    rows.push(GroupRow { ..row, comparison: now?.comparison else compare_group([]), standing })
+  }
+
+  known = Set.of(stored.map(row => row.key()))
+  later.retain((key, _) => not known.has(key))
+  Revision { rows, added: later, unchanged, reopened }
+}
+
+// The ids are in the order of `groups.load`.
+pub data Regrouped { totals: Comparison, changed: List<Int>, reopened: List<Int> }
+
+// Brings the claim's groups up to date with a change to its lines.
+pub fn regroup(edit tx: Tx, writer: Writer, before: [Line], after: [Line]) -> Regrouped {
+  stored = groups.load(edit tx, writer.viewer)
+  revision = revise(stored, before, after)
+  if stored.size + revision.added.size > max_groups {
+    fail error.conflict("a claim can have {max_groups} groups", code: "too_many_groups")
+  }
+
+  for at, row in stored { tx.save(writer.groups(), row, revision.rows[at]) }
+  add(edit tx, writer, revision.added)
+  saved = groups.load(edit tx, writer.viewer)
+  changed = saved.map(row => row.id).filter(id => not revision.unchanged.has(id))
+  Regrouped { totals: groups.totals(saved), changed, reopened: revision.reopened }
+}
+
+data NewGroup is Row {
+  claim_id: Int,
+  area: Text,
+  work: Text,
+  comparison: Comparison,
+  standing: Standing,
+}
+
+fn add(edit tx: Tx, writer: Writer, new: Map<GroupKey, Group>) {
+  rows = new.map((key, group) => NewGroup {
+    claim_id: writer.viewer.claim_id,
+    area: key.area,
+    work: key.work,
+    comparison: group.comparison,
+    standing: Standing.new(),
+  })
+
+  _ = tx.insert_all(writer.groups(), rows)
+}
