@@ -32,6 +32,9 @@ pub fn Standing.new() -> Standing {
 pub type Refusal = stale_version | already_agreed | not_agreed | beyond_balance
 
 pub fn Standing.offer_of(self, side: Side) -> Usd? {
+  // The other claims go through this, so they'd all still hold if it mixed the sides up.
+  claim result == if side is :contractor { @contractor_offer } else { @insurer_offer }
+
   match side {
     :contractor => @contractor_offer
     :insurer => @insurer_offer
@@ -51,6 +54,10 @@ pub type Status = open | agreed | reopened
 pub Status is Json
 
 pub fn Standing.status(self) -> Status {
+  claim (result is :agreed)
+    == (@contractor_offer is some(amount) and @insurer_offer == some(amount))
+  claim (result is :reopened) == (result is not :agreed and @last_agreed is not none)
+
   if @agreed() is not none { :agreed } else if @last_agreed is none { :open } else { :reopened }
 }
 
@@ -77,6 +84,14 @@ pub fn Standing.offer(edit self, side: Side, version: Int, amount: Usd, lines: [
     @agreed_tasks == old @agreed_tasks
   }
 
+  // It covers no other task, whose lines would then be refused as repeats.
+  claim if succeeds and @agreed() is not none {
+    every task in @agreed_tasks { is_in(lines, task) }
+  }
+
+  claim @last_agreed
+    == if succeeds and @agreed() is not none { some(amount) } else { old @last_agreed }
+
   if version != @version { fail Refusal.stale_version }
   if @agreed() is some(agreed) and agreed != amount { fail Refusal.already_agreed }
   match side {
@@ -94,7 +109,13 @@ fn tasks_in(lines: [Line]) -> List<Text> {
     every part in line.task.parts { result.has(part.task) }
   }
 
+  claim every task in result { is_in(lines, task) }
+
   Set.of(lines.flat_map(line => line.task.parts.map(part => Text(part.task)))).keys()
+}
+
+spec fn is_in(lines: [Line], task: Str) -> Bool {
+  lines.any(line => line.task.parts.any(part => part.task == task))
 }
 
 // A side would list an agreed task once more than it did. `ref` is the line that does that.
@@ -141,6 +162,7 @@ pub fn Standing.revise(edit self, before: [Line], after: [Line]) {
   claim fails == repeats_agreed_work(old @agreed_tasks, before, after)
 
   claim @agreed_tasks == old @agreed_tasks and @invoiced == old @invoiced
+  claim @last_agreed == old @last_agreed
   claim if fails or not asked.changes(before, after) {
     self == old self
   } else {

@@ -1,4 +1,5 @@
 // What a supplement does to the lines of a claim.
+import ./grouping { GroupKey, key_of, lines_in }
 import ./line { Line }
 import ./side { Side }
 
@@ -17,12 +18,45 @@ pub fn apply(lines: [Line], side: Side, listed: [Line], withdrawn: Set<Text>) ->
 
   claim result.size == listed.size + lines.count(each => stays(each, side, listed, withdrawn))
 
+  // A group that gets no line, and has none replaced or withdrawn, has just the lines that it had.
+  claim every key: GroupKey {
+    if lines_in(listed, key).is_empty()
+        and every each in lines { key_of(each) != key or stays(each, side, listed, withdrawn) } {
+      identical(lines_in(result, key), lines_in(lines, key))
+    }
+  }
+
   replaced = Set.of(listed.map(each => Text(each.ref)))
-  lines.filter(each => each.side != side or not (replaced.has(each.ref) or withdrawn.has(each.ref)))
-    + listed
+  kept = lines.filter(
+    each => each.side != side or not (replaced.has(each.ref) or withdrawn.has(each.ref))
+  )
+  prove identical(kept, lines.filter(each => stays(each, side, listed, withdrawn)))
+  prove every key: GroupKey {
+    if every each in lines { key_of(each) != key or stays(each, side, listed, withdrawn) } {
+      identical(lines_in(kept, key), lines_in(lines, key))
+    }
+  } by {
+    keeps_group(lines, side, listed, withdrawn, key)
+  }
+
+  kept + listed
 }
 
 // The other side's lines stay, and so do those that the supplement doesn't name.
 spec fn stays(line: Line, side: Side, listed: [Line], withdrawn: Set<Text>) -> Bool {
   line.side != side or not (withdrawn.has(line.ref) or any each in listed { each.ref == line.ref })
+}
+
+proof fn keeps_group(
+  lines: [Line],
+  side: Side,
+  listed: [Line],
+  withdrawn: Set<Text>,
+  key: GroupKey,
+) {
+  require every each in lines { key_of(each) != key or stays(each, side, listed, withdrawn) }
+  claim identical(
+    lines_in(lines.filter(each => stays(each, side, listed, withdrawn)), key),
+    lines_in(lines, key),
+  )
 }
