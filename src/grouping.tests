@@ -1,4 +1,8 @@
+import json
+import ./plain_lines { Draft, Figures, Item, Who, basic_tasks, figures }
 import ./samples { priced }
+import ./task { Task }
+import ./units { Quantity, Unit }
 
 fn parts(lines: [Line]) -> Text {
   compared = compare_group(lines)
@@ -46,3 +50,63 @@ test "a side's lines for one task are added together" {
 }
 
 expect parts([]) == "0.00 = 0.00 + 0.00 + 0.00"
+
+// The program's line for one of the model's. Grouping doesn't look at a task's dimension.
+fn line_of(item: Item) -> Line {
+  listed = [0, 1, 2, 3, 4].filter(at => item.task.percents[at] > 0)
+  Line {
+    side: if item.who is :contractor { :contractor } else { :insurer },
+    ref: item.ref,
+    area: item.slope.name,
+    task: Task {
+      code: item.task.code,
+      name: "A task",
+      work: item.task.work,
+      dimension: :area,
+      parts: listed.map(at => task.Part { task: basic_tasks[at], percent: item.task.percents[at] }),
+    },
+    quantity: Quantity.units(item.hundredths),
+    unit: Unit.from_name(item.unit) else panic("the model has no other units"),
+    unit_price: Usd.units(item.cents_each),
+  }
+}
+
+fn items_of(drafts: [(Who, Draft)]) -> List<Item> {
+  drafts.map(((who, draft)) => draft.item(who, "1"))
+}
+
+test "each group's figures are the plain model's" (drafts: List<(Who, Draft)>) {
+  items = items_of(drafts)
+  groups = group(items.map(item => line_of(item)))
+  expect groups.values().sum(found => found.lines.size) == items.size
+  for key, found in groups {
+    own = items.filter(item => item.slope.name == key.area and item.task.work == key.work)
+    expect json.encode(found.comparison) == json.encode(figures(own))
+  }
+}
+
+test "a group changes when the plain model's does" (
+  kept: List<(Who, Draft)>,
+  who: Who,
+  draft: Draft,
+  other: Draft,
+) {
+  item = draft.item(who, "1")
+  before = items_of(kept) + [item]
+  replacements: List<List<Item>> = [
+    [item.restated()],
+    [Item { ..item, cents_each: item.cents_each + 1 }],
+    [Item { ..item, hundredths: item.hundredths + 1 }],
+    [Item { ..item, hundredths: item.hundredths * 2, cents_each: item.cents_each / 2 }],
+    [Item { ..item, who: Who.all[1 - Int(who)] }],
+    [other.item(who, "2")],
+    [item, item],
+    [],
+  ]
+
+  for replacement in replacements {
+    after = replacement + items_of(kept).reversed()
+    expect list_the_same(before.map(each => line_of(each)), after.map(each => line_of(each)))
+      == not plain_lines.is_change(before, after)
+  }
+}
