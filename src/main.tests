@@ -1,155 +1,183 @@
-// Runs generated steps on the server and on a plain model, which calls none of the server's code.
-// The model has only roofing, in whole squares and whole dollars.
+// Runs generated steps on the server and on the plain model in plain_claim.tests, and compares all
+// that the server shows after each.
+import json { Json }
 import keys
 import server/scenarios { Reply, kill, start }
 import ./money { Usd }
-import ./scene { Job, open_job, parts, with_server }
+import ./plain_claim { Deal, Model, Summary }
+import ./plain_lines { Dollars, Draft, Few, Item, Who, figures }
+import ./scene { Job, offer_body, open_job, with_server }
 import ./side { Side }
 
 with scenarios, keys.Keys, KeyChecks = scene.server_keys()
 
-type Few = Int where 1 <= it <= 3
-type Slope = north | south
+// A line is named by its ref, and a group by its position among those that there are.
+type Pick = Int where 0 <= it <= 5
+type Edit = list(Few, Draft) | restate(Few) | rename(Few, Few) | withdraw(Few)
+type Edits = List<Edit> where it.size <= 3
 
-// What each task is worth of 100 dollars of the line's price.
-table Work | code: Str          | tear_off: Int | underlayment: Int | shingles: Int {
-  roof     | "roof-replacement" | 20            | 10                | 70
-  removal  | "tear-off"         | 100           | 0                 | 0
-  covering | "shingles"         | 0             | 0                 | 100
+table Offer | amount: Dollars {
+  low       | 200
+  middle    | 400.01
+  high      | 599.99
+  nothing   | 0
 }
 
-fn Work.worth(self, task: Int) -> Int { [@tear_off, @underlayment, @shingles][task] }
-
-data Item { side: Side, ref: Few, slope: Slope, work: Work, squares: Few, hundreds: Few }
+// How much of a group's balance is invoiced. A credit is due if the balance is negative.
+type Portion = all | half | cent_too_far | cent_backward
+type Bills = List<(Pick, Portion)> where it.size <= 2
 
 type Step =
-  | list(Item, Bool)  // It's sent in square feet if that's true.
-  | withdraw(Side, Few)
-  | offer(Side, Slope, Few)
-  | agree(Slope, Few)
-  | invoice(Slope, Few)
-  | credit(Slope, Few)
+  | list(Who, Few, Draft)
+  | submit(Who, Edits)  // It's the side's estimate if that has none yet, and else a supplement.
+  | submit_out_of_turn(Who)
+  | offer(Who, Pick, Offer, is_stale: Bool)
+  | agree(Pick, Offer)
+  | agree_on_all(Offer)
+  | invoice(Pick, Portion)
+  | invoice_several(Pick, Portion, Bills)
   | crash
 
-type Steps = List<Step> where it.size <= 24
+// One claim, on the server and in the model.
+data Pair { job: Job, model: Model = Model {}, invoices: Int = 0 }
 
-data Deal { offers: [Int?; 2] = [none, none], covered: List<Int> = [], invoiced: Int = 0 }
-
-fn Deal.agreed(self) -> Int? {
-  if @offers[0] == @offers[1] { @offers[0] } else { none }
+fn side_of(who: Who) -> Side {
+  if who is :contractor { :contractor } else { :insurer }
 }
 
-data Model { items: List<Item>, deals: [Deal; 2], supplements: [Int; 2] = [0, 0] }
-
-// How many lines one side has for a task, and their squares and dollars.
-fn listed(items: [Item], side: Side, slope: Slope, task: Int) -> (Int, Int, Int) {
-  own = items.filter(
-    item => item.side == side and item.slope == slope and item.work.worth(task) > 0
-  )
-  (
-    own.size,
-    own.sum(item => item.squares),
-    own.sum(item => item.squares * item.hundreds * item.work.worth(task)),
-  )
+fn words(item: Item) -> Text {
+  amounts = "{Dollars.units(item.hundredths)} {item.unit} {Dollars.units(item.cents_each)}"
+  "{item.ref} {item.slope.name} {item.task.code} {amounts}"
 }
 
-// Returns false if the supplement has to be refused.
-fn Model.supplement(edit self, side: Side, ref: Few, new: [Item]) -> Bool {
-  after = @items.filter(item => item.side != side or item.ref != ref) + new
-  var deals = copy @deals
-  for slope in Slope.all {
-    for task in 0..3 {
-      (was, now) = (listed(@items, side, slope, task), listed(after, side, slope, task))
-      if deals[Int(slope)].covered.has(task) and now.0 > 1 and now.0 > was.0 { return false }
-      if was.1 != now.1 or was.2 != now.2 { deals[Int(slope)].offers = [none, none] }
-    }
+fn outcome(reply: Reply) -> Text {
+  match reply.status() {
+    200 | 201 => "ok"
+    400 => reply.text_at("field")
+    409 => reply.text_at("code")
+    else => reply.body
   }
-
-  @items = after
-  @deals = deals
-  @supplements[Int(side)] += 1
-  true
 }
 
-fn Model.offer(edit self, side: Side, slope: Slope, dollars: Int) -> Bool {
-  present = [0, 1, 2].filter(task => Side.all.any(each => listed(@items, each, slope, task).0 > 0))
-  edit deal = @deals[Int(slope)]
-  if deal.agreed() is some(agreed) { return agreed == dollars }
-  deal.offers[Int(side)] = dollars
-  if deal.agreed() is not none { deal.covered = present }
-  true
+fn read<T: Json + Owned>(reply: Reply, path: Str) -> T {
+  json.try_decode<T>(reply.json_at(path)) else panic("the reply has another shape")
 }
 
-fn Model.invoice(edit self, slope: Slope, dollars: Int) -> Bool {
-  edit deal = @deals[Int(slope)]
-  agreed = deal.agreed() else return false
-  after = deal.invoiced + dollars
-  if (dollars > 0 and after > agreed) or (dollars < 0 and after < agreed) { return false }
-  deal.invoiced = after
-  true
-}
-
-// The price difference is that of the two average prices, on the squares that both sides list.
-fn Model.parts(self, slope: Slope) -> Text {
-  var gap: Usd = 0, scope: Usd = 0, price: Usd = 0
-  for task in 0..3 {
-    (_, our_squares, ours) = listed(@items, :contractor, slope, task)
-    (_, their_squares, theirs) = listed(@items, :insurer, slope, task)
-    gap += Usd(ours - theirs)
-    if our_squares == 0 or their_squares == 0 {
-      scope += Usd(ours - theirs)
-      continue
-    }
-
-    spread = (ours * their_squares - theirs * our_squares) * min(our_squares, their_squares)
-    price += Usd(spread).div(our_squares * their_squares, :half_up)
-  }
-
-  "{gap} = {scope} + {gap - scope - price} + {price}"
-}
-
-fn words(item: Item, in_feet: Bool) -> Text {
-  amounts = if in_feet {
-    "{item.squares * 100} sf {item.hundreds}"
-  } else {
-    "{item.squares} sq {item.hundreds * 100}"
-  }
-
-  "{item.ref} {item.slope.name} {item.work.code} {amounts}"
-}
-
-fn expect_outcome(reply: Reply, is_allowed: Bool) {
-  expect if is_allowed { reply.status() is 200 | 201 } else { reply.status() == 409 }
-}
-
-fn take_step(job: Job, edit model: Model, step: Step, at: Int) {
-  match step {
-    :list(item, in_feet) => {
-      reply =
-        job.supplement(item.side, model.supplements[Int(item.side)] + 1, [words(item, in_feet)])
-      expect_outcome(reply, model.supplement(item.side, item.ref, [item]))
-    }
-    :withdraw(side, ref) => {
-      reply = job.supplement(side, model.supplements[Int(side)] + 1, [], withdraw: ["{ref}"])
-      if model.items.any(item => item.side == side and item.ref == ref) {
-        expect_outcome(reply, model.supplement(side, ref, []))
-      } else {
-        expect reply.status() == 400
+fn Pair.submit(edit self, who: Who, edits: [Edit]) {
+  var listed = List<Item>(), withdrawn = List<Text>()
+  for each in edits {
+    match each {
+      :list(ref, draft) => listed.push(draft.item(who, "{ref}"))
+      :restate(ref) => if @model.find(who, "{ref}") is some(item) { listed.push(item.restated()) }
+      :rename(ref, new) => if @model.find(who, "{ref}") is some(item) {
+        listed.push(Item { ..item, ref: "{new}" })
+        withdrawn.push("{ref}")
       }
+      :withdraw(ref) => if @model.submissions[Int(who)] > 0 { withdrawn.push("{ref}") }
     }
-    :offer(side, slope, n) =>
-      expect_outcome(job.offer(side, slope.name, Usd(n * 200)), model.offer(side, slope, n * 200))
-    :agree(slope, n) => for side in Side.all {
-      expect_outcome(job.offer(side, slope.name, Usd(n * 200)), model.offer(side, slope, n * 200))
+  }
+
+  (number, lines) = (@model.submissions[Int(who)], listed.map(item => words(item)))
+  reply = if number == 0 {
+    @job.estimate(side_of(who), lines.map(each => each[..]))
+  } else {
+    @job.supplement(
+      side_of(who),
+      number,
+      lines.map(each => each[..]),
+      withdrawn.map(ref => ref[..]),
+    )
+  }
+
+  before = copy @model.deals
+  expect outcome(reply) == @model.submit(who, listed, withdrawn)
+  if reply.status() != 201 { return }
+  for edit deal in @model.deals {
+    if deal.id == 0 {
+      deal.id = @job.group(deal.slope.name, deal.work).int_at("id")
     }
-    :invoice(slope, n) => expect_outcome(
-      job.invoice("{at}", [(slope.name, Usd(n * 200))]),
-      model.invoice(slope, n * 200),
-    )
-    :credit(slope, n) => expect_outcome(
-      job.invoice("{at}", [(slope.name, Usd(n * -200))]),
-      model.invoice(slope, n * -200),
-    )
+  }
+
+  changed = @model.deals.filter(
+    deal => not before.any(was => was.id == deal.id and was.version == deal.version)
+  )
+  reopened =
+    changed.filter(deal => before.any(was => was.id == deal.id and was.agreed() is not none))
+  expect read<List<Int>>(reply, "changed_groups") == changed.map(deal => deal.id)
+  expect read<List<Int>>(reply, "reopened_groups") == reopened.map(deal => deal.id)
+  expect reply.json_at("totals") == json.encode(figures(@model.items))
+  for deal in @model.deals { @expect_lines(deal) }
+}
+
+data Shown is Json { side: Who, ref: Text, amount: Dollars }
+
+fn Pair.expect_lines(self, deal: Deal) {
+  shown = read<List<Shown>>(@job.adjuster.get("{@job.path}/groups/{deal.id}"), "lines")
+  expect shown.map(line => "{line.side} {line.ref} {line.amount.units}").sorted()
+    == deal.own(@model.items).map(item => "{item.who} {item.ref} {item.cents()}").sorted()
+}
+
+fn Pair.submit_out_of_turn(self, who: Who) {
+  (side, next) = (side_of(who), @model.submissions[Int(who)])
+  expect outcome(@job.supplement(side, next + 1, []))
+    == if next == 0 { "no_estimate" } else { "wrong_number" }
+  if next > 0 { expect outcome(@job.estimate(side, [])) == "estimate_exists" }
+}
+
+fn Pair.offer(edit self, who: Who, pick: Int, amount: Dollars, is_stale: Bool = false) {
+  at = pick % @model.deals.size
+  (id, version) = (@model.deals[at].id, @model.deals[at].version - if is_stale { 1 } else { 0 })
+  reply = @job.client(side_of(who))
+    .post("{@job.path}/groups/{id}/offers", offer_body(version, Usd.units(amount.units)))
+  expect outcome(reply) == @model.offer(who, at, version, amount)
+  if reply.status() == 200 {
+    expect reply.body == json.encode(@model.deals[at].standing())
+  }
+}
+
+// A group that was reopened is tried at the balance that it last had.
+fn amount_of(portion: Portion, deal: Deal) -> Dollars {
+  balance = ((deal.last_agreed else 200) - deal.invoiced).units
+  cent = if balance < 0 { -1 } else { 1 }
+  cents = match portion {
+    :all => balance
+    :half => balance / 2
+    :cent_too_far => balance + cent
+    :cent_backward => -cent
+  }
+
+  Dollars.units(if cents == 0 { cent } else { cents })
+}
+
+data Billed is Json { group_id: Int, amount: Dollars }
+
+fn Pair.invoice(edit self, bills: [(Pick, Portion)]) {
+  items = bills.map(((pick, portion)) => {
+    at = pick % @model.deals.size
+    (at, amount_of(portion, @model.deals[at]))
+  })
+
+  billed = items.map(((at, amount)) => Billed { group_id: @model.deals[at].id, amount })
+  body = json.object().put("number", "{@invoices}").put("items", billed).finish()
+  reply = @job.contractor.post("{@job.path}/invoices", body)
+  expect outcome(reply) == @model.invoice(items)
+  if reply.status() != 201 { return }
+  expect read<Dollars>(reply, "total") == billed.sum(item => item.amount)
+  @invoices += 1
+}
+
+fn Pair.take_step(edit self, step: Step) {
+  match step {
+    :list(who, ref, draft) => @submit(who, [:list(ref, draft)])
+    :submit(who, edits) => @submit(who, edits)
+    :submit_out_of_turn(who) => @submit_out_of_turn(who)
+    :offer(who, pick, offer, is_stale) => @offer(who, pick, offer.amount, is_stale)
+    :agree(pick, offer) => for who in Who.all { @offer(who, pick, offer.amount) }
+    :agree_on_all(offer) => for at in 0..@model.deals.size {
+      for who in Who.all { @offer(who, at, offer.amount) }
+    }
+    :invoice(pick, portion) => @invoice([(pick, portion)])
+    :invoice_several(pick, portion, more) => @invoice([(pick, portion)] + more)
     :crash => {
       kill()
       start([])
@@ -157,23 +185,45 @@ fn take_step(job: Job, edit model: Model, step: Step, at: Int) {
   }
 }
 
-test "the server agrees with a plain model" (steps: Steps) {
-  set_time_limit(5m)
+fn Pair.expect_comparison(self) {
+  shown = @job.comparison()
+  expect read<List<Summary>>(shown, "groups") == @model.deals.map(deal => @model.summary(deal))
+  expect shown.json_at("totals") == json.encode(figures(@model.items))
+}
+
+const roof = Draft { slope: :north, task: :roof, quantity: 3, unit: 0, price: 2 }
+
+// One side has its estimate, and the other's comes when a step sends it.
+fn begin(name: Str, first: Who) -> Pair {
+  var pair = Pair { job: open_job(name) }
+  pair.submit(first, [:list(1, roof), :list(2, Draft { ..roof, slope: :south, task: :covering })])
+  pair
+}
+
+fn compare_with_model(first: Who, steps: [Step]) {
   with_server(() => {
-    job = open_job()
-    first = Item { side: :contractor, ref: 1, slope: :north, work: :roof, squares: 2, hundreds: 2 }
-    second = Item { ..first, side: :insurer, slope: :south, work: :covering }
-    for item in [first, second] { _ = job.estimate(item.side, [words(item, false)]) }
-    var model = Model { items: [first, second], deals: [Deal {}, Deal {}] }
-    for at, step in steps {
-      take_step(job, edit model, step, at)
-      for slope in Slope.all {
-        (shown, deal) = (job.group(slope.name), model.deals[Int(slope)])
-        expect parts(shown, "comparison") == model.parts(slope)
-        expect shown.int_at("lines.size") == model.items.count(item => item.slope == slope)
-        expect (shown.text_at("standing.status") == "agreed") == (deal.agreed() is not none)
-        expect shown.json_at("standing.invoiced") == "{Usd(deal.invoiced)}"
-      }
+    var pair = begin("gulf", first)
+    for step in steps {
+      pair.take_step(step)
+      pair.expect_comparison()
     }
   })
+}
+
+type Steps = List<Step> where it.size <= 24
+
+test "the server agrees with a plain model" (first: Who, steps: Steps) {
+  set_time_limit(5m)
+  compare_with_model(first, steps)
+}
+
+// Short runs seldom get as far as a second agreement or a credit.
+type ManySteps = List<Step> where 60 <= it.size <= 80
+
+test "the server agrees with a plain model through a long negotiation" (
+  first: Who,
+  steps: ManySteps,
+) {
+  set_time_limit(10m)
+  compare_with_model(first, steps)
 }

@@ -1,0 +1,150 @@
+// A plain model of one claim, written from NOTES.md and README.md. It calls none of the program's
+// code. Each action returns "ok", the code of a conflict, or the field at fault in a bad request.
+import json { Json }
+import ./plain_lines { Dollars, Figures, Item, Slope, Who, asked, basic_tasks, figures, is_change }
+
+pub data Deal {
+  id: Int = 0,  // The server chooses this.
+  slope: Slope,
+  work: Text,
+  version: Int = 1,
+  offers: [Dollars?; 2] = [none, none],
+  last_agreed: Dollars? = none,
+  covered: List<Int> = [],
+  invoiced: Dollars = 0,
+}
+
+pub fn Deal.agreed(self) -> Dollars? {
+  if @offers[0] == @offers[1] { @offers[0] } else { none }
+}
+
+pub fn Deal.balance(self) -> Dollars? { (try @agreed()) - @invoiced }
+
+pub fn Deal.own(self, items: [Item]) -> List<Item> {
+  items.filter(item => item.slope == @slope and item.task.work == @work)
+}
+
+pub data Model {
+  items: List<Item> = [],
+  deals: List<Deal> = [],  // By area, and then by work.
+  submissions: [Int; 2] = [0, 0],
+}
+
+pub fn Model.find(self, who: Who, ref: Str) -> Item? {
+  @items.first_where(item => item.who == who and item.ref == ref)
+}
+
+pub fn Model.submit(edit self, who: Who, listed: [Item], withdrawn: [Text]) -> Text {
+  refs = listed.map(item => item.ref)
+  for at, ref in refs {
+    if refs[..at].has(ref) { return "lines[{at}].ref" }
+  }
+
+  for at, ref in withdrawn {
+    if @find(who, ref) is none or refs.has(ref) { return "withdraw[{at}]" }
+  }
+
+  after = @items.filter(item => item.who != who or not (refs + withdrawn).has(item.ref)) + listed
+  for deal in @deals {
+    for task in deal.covered {
+      (was, now) = (asked(deal.own(@items), who, task), asked(deal.own(after), who, task))
+      if now.lines > 1 and now.lines > was.lines { return "repeats_agreed_work" }
+    }
+  }
+
+  for edit deal in @deals {
+    if not is_change(deal.own(@items), deal.own(after)) { continue }
+    deal.version += 1
+    deal.offers = [none, none]
+  }
+
+  for item in listed {
+    if @deals.all(deal => deal.own([item]).is_empty()) {
+      @deals.push(Deal { slope: item.slope, work: item.task.work })
+    }
+  }
+
+  @deals.sort_by(deal => (Int(deal.slope), deal.work[..]))
+  @items = after
+  @submissions[Int(who)] += 1
+  "ok"
+}
+
+pub fn Model.offer(edit self, who: Who, at: Int, version: Int, amount: Dollars) -> Text {
+  own = @deals[at].own(@items)
+  edit deal = @deals[at]
+  if version != deal.version { return "stale_version" }
+  if deal.agreed() is some(agreed) and agreed != amount { return "already_agreed" }
+  deal.offers[Int(who)] = amount
+  if deal.agreed() is not none {
+    deal.last_agreed = amount
+    deal.covered = [0, 1, 2, 3, 4].filter(task => own.any(item => item.task.percents[task] > 0))
+  }
+
+  "ok"
+}
+
+// Each item is a position in `deals`, and an amount that isn't zero.
+pub fn Model.invoice(edit self, items: [(Int, Dollars)]) -> Text {
+  for index, (at, amount) in items {
+    if items[..index].any(earlier => earlier.0 == at) { return "items[{index}].group_id" }
+    agreed = @deals[at].agreed() else return "not_agreed"
+    after = @deals[at].invoiced + amount
+    if (amount > 0 and after > agreed) or (amount < 0 and after < agreed) {
+      return "beyond_balance"
+    }
+  }
+
+  for (at, amount) in items { @deals[at].invoiced += amount }
+  "ok"
+}
+
+// ## What the server should show
+
+pub data Standing is Json {
+  status: Text,
+  version: Int,
+  contractor_offer: Dollars?,
+  insurer_offer: Dollars?,
+  agreed: Dollars?,
+  last_agreed: Dollars?,
+  invoiced: Dollars,
+  balance: Dollars?,
+}
+
+pub fn Deal.standing(self) -> Standing {
+  Standing {
+    status: if @agreed() is not none {
+      "agreed"
+    } else if @last_agreed is none {
+      "open"
+    } else {
+      "reopened"
+    },
+    version: @version,
+    contractor_offer: @offers[0],
+    insurer_offer: @offers[1],
+    agreed: @agreed(),
+    last_agreed: @last_agreed,
+    invoiced: @invoiced,
+    balance: @balance(),
+  }
+}
+
+pub data Summary is Json {
+  id: Int,
+  area: Text,
+  work: Text,
+  comparison: Figures,
+  standing: Standing,
+}
+
+pub fn Model.summary(self, deal: Deal) -> Summary {
+  Summary {
+    id: deal.id,
+    area: deal.slope.name,
+    work: deal.work,
+    comparison: figures(deal.own(@items)),
+    standing: deal.standing(),
+  }
+}
