@@ -4,9 +4,9 @@ import json { Json }
 import keys
 import server/scenarios { Reply, kill, start }
 import ./money { Usd }
-import ./plain_claim { Deal, Model, Summary }
+import ./plain_claim { Agreement, Deal, Model, OpenDifference, Summary, Uninvoiced }
 import ./plain_lines { Dollars, Draft, Few, Item, Who, figures }
-import ./scene { Job, offer_body, open_job, with_server }
+import ./scene { Job, offer_body, open_job, supervisor, with_server }
 import ./side { Side }
 
 with scenarios, keys.Keys, KeyChecks = scene.server_keys()
@@ -39,7 +39,7 @@ type Step =
   | crash
 
 // One claim, on the server and in the model.
-data Pair { job: Job, model: Model = Model {}, invoices: Int = 0 }
+data Pair { job: Job, model: Model, invoices: Int = 0 }
 
 fn side_of(who: Who) -> Side {
   if who is :contractor { :contractor } else { :insurer }
@@ -189,23 +189,59 @@ fn Pair.expect_comparison(self) {
   shown = @job.comparison()
   expect read<List<Summary>>(shown, "groups") == @model.deals.map(deal => @model.summary(deal))
   expect shown.json_at("totals") == json.encode(figures(@model.items))
+  expect shown.json_at("progress") == json.encode(@model.progress())
+}
+
+fn Pair.expect_records(self) {
+  expect @job.adjuster.get("{@job.path}/invoices").int_at("items.size") == @invoices
+  for deal in @model.deals {
+    shown = @job.contractor.get("{@job.path}/groups/{deal.id}/agreements")
+    expect read<List<Agreement>>(shown, "items") == deal.agreements
+  }
+}
+
+// Reads a whole report in small pages, so that some of them end between equal amounts.
+fn report<T: Json + Owned>(name: Str) -> List<T> {
+  var rows = List<T>(), after = ""
+  loop {
+    page = supervisor().get("/reports/{name}?limit=4&after={after}")
+    rows.append(read<List<T>>(page, "items"))
+    after = json.parse(page.body).at("next").opt_text() else return rows
+  }
+}
+
+fn expect_reports(claims: [Model]) {
+  expect report<OpenDifference>("open-differences") == plain_claim.open_differences(claims)
+  expect report<Uninvoiced>("uninvoiced") == plain_claim.uninvoiced(claims)
 }
 
 const roof = Draft { slope: :north, task: :roof, quantity: 3, unit: 0, price: 2 }
 
 // One side has its estimate, and the other's comes when a step sends it.
 fn begin(name: Str, first: Who) -> Pair {
-  var pair = Pair { job: open_job(name) }
+  var pair = Pair { job: open_job(name), model: Model { number: name } }
   pair.submit(first, [:list(1, roof), :list(2, Draft { ..roof, slope: :south, task: :covering })])
   pair
 }
 
 fn compare_with_model(first: Who, steps: [Step]) {
   with_server(() => {
+    // The steps mustn't touch this other claim, which has the same areas and refs, and a row in
+    // each report.
+    var other = begin("bay", :contractor)
+    other.take_step(:agree(1, :middle))
+
     var pair = begin("gulf", first)
     for step in steps {
       pair.take_step(step)
       pair.expect_comparison()
+      expect_reports([other.model, pair.model])
+    }
+
+    for each in [other, pair] {
+      each.expect_comparison()
+      each.expect_records()
+      for deal in each.model.deals { each.expect_lines(deal) }
     }
   })
 }
@@ -226,4 +262,20 @@ test "the server agrees with a plain model through a long negotiation" (
 ) {
   set_time_limit(10m)
   compare_with_model(first, steps)
+}
+
+test "the server agrees with a plain model when a credit falls due" {
+  compare_with_model(:contractor, [
+    :agree_on_all(:high),
+    :invoice_several(0, :all, [(1, :half)]),
+    :list(:insurer, 1, Draft { ..roof, task: :removal, unit: 3 }),
+    :invoice(0, :cent_backward),
+    :agree(0, :low),
+    :invoice(0, :cent_too_far),
+    :invoice(0, :cent_backward),
+    :invoice_several(0, :half, [(1, :all)]),
+    :submit(:contractor, [:withdraw(1)]),
+    :agree(0, :nothing),
+    :invoice(0, :all),
+  ])
 }

@@ -12,7 +12,10 @@ pub data Deal {
   last_agreed: Dollars? = none,
   covered: List<Int> = [],
   invoiced: Dollars = 0,
+  agreements: List<Agreement> = [],
 }
+
+pub data Agreement is Json { version: Int, amount: Dollars }
 
 pub fn Deal.agreed(self) -> Dollars? {
   if @offers[0] == @offers[1] { @offers[0] } else { none }
@@ -25,6 +28,7 @@ pub fn Deal.own(self, items: [Item]) -> List<Item> {
 }
 
 pub data Model {
+  number: Text,
   items: List<Item> = [],
   deals: List<Deal> = [],  // By area, and then by work.
   submissions: [Int; 2] = [0, 0],
@@ -78,6 +82,7 @@ pub fn Model.offer(edit self, who: Who, at: Int, version: Int, amount: Dollars) 
   deal.offers[Int(who)] = amount
   if deal.agreed() is not none {
     deal.last_agreed = amount
+    deal.agreements.push_unique(Agreement { version, amount })
     deal.covered = [0, 1, 2, 3, 4].filter(task => own.any(item => item.task.percents[task] > 0))
   }
 
@@ -147,4 +152,96 @@ pub fn Model.summary(self, deal: Deal) -> Summary {
     comparison: figures(deal.own(@items)),
     standing: deal.standing(),
   }
+}
+
+pub data Progress is Json {
+  open_groups: Int = 0,
+  agreed: Dollars = 0,
+  invoiced: Dollars = 0,
+  uninvoiced: Dollars = 0,
+  credit_due: Dollars = 0,
+}
+
+pub fn Model.progress(self) -> Progress {
+  var progress = Progress {}
+  for deal in @deals {
+    progress.invoiced += deal.invoiced
+    if deal.agreed() is some(agreed) {
+      progress.agreed += agreed
+      progress.uninvoiced += max(agreed - deal.invoiced, 0)
+      progress.credit_due += max(deal.invoiced - agreed, 0)
+    } else {
+      progress.open_groups += 1
+    }
+  }
+
+  progress
+}
+
+pub data OpenDifference is Json {
+  claim_number: Text,
+  group_id: Int,
+  area: Text,
+  work: Text,
+  gap_size: Dollars,
+  comparison: Figures,
+  contractor_offer: Dollars?,
+  insurer_offer: Dollars?,
+  last_agreed: Dollars?,
+}
+
+// Every group that isn't agreed, with the largest gap first, and then the newest.
+pub fn open_differences(claims: [Model]) -> List<OpenDifference> {
+  var rows = List<OpenDifference>()
+  for model in claims {
+    for deal in model.deals {
+      if deal.agreed() is not none { continue }
+      comparison = figures(deal.own(model.items))
+      rows.push(OpenDifference {
+        claim_number: model.number,
+        group_id: deal.id,
+        area: deal.slope.name,
+        work: deal.work,
+        gap_size: comparison.gap.abs(),
+        comparison,
+        contractor_offer: deal.offers[0],
+        insurer_offer: deal.offers[1],
+        last_agreed: deal.last_agreed,
+      })
+    }
+  }
+
+  rows.sorted_by(row => (-row.gap_size.units, -row.group_id))
+}
+
+pub data Uninvoiced is Json {
+  claim_number: Text,
+  group_id: Int,
+  area: Text,
+  work: Text,
+  agreed: Dollars,
+  invoiced: Dollars,
+  balance: Dollars,
+}
+
+// Every agreed group that has something left to invoice, with the most first, and then the newest.
+pub fn uninvoiced(claims: [Model]) -> List<Uninvoiced> {
+  var rows = List<Uninvoiced>()
+  for model in claims {
+    for deal in model.deals {
+      agreed = deal.agreed() else continue
+      if agreed <= deal.invoiced { continue }
+      rows.push(Uninvoiced {
+        claim_number: model.number,
+        group_id: deal.id,
+        area: deal.slope.name,
+        work: deal.work,
+        agreed,
+        invoiced: deal.invoiced,
+        balance: agreed - deal.invoiced,
+      })
+    }
+  }
+
+  rows.sorted_by(row => (-row.balance.units, -row.group_id))
 }
