@@ -1,0 +1,116 @@
+// Two different writes to one claim at the same time. The replies and what's saved have to be those
+// of one write and then the other.
+import keys
+import tasks
+import server/scenarios { Reply }
+import ./scene { Job, offer_body, open_job, parts, with_server }
+import ./side { Side }
+
+with scenarios, keys.Keys, KeyChecks = scene.server_keys()
+
+// The simulation varies which write comes first, and how the two overlap.
+fn race(first: concurrent fn() -> Reply, second: concurrent fn() -> Reply) -> List<Reply> {
+  simulate(only: [], () => tasks.map_index(2, i => if i == 0 { first() } else { second() }))
+}
+
+// It has one group, at version 2, whose id is 1. The setup is short, so that many orders are tried.
+fn small_job() -> Job {
+  job = open_job()
+  _ = job.estimate(:contractor, ["C1 north shingles 8 sq 300"])
+  _ = job.estimate(:insurer, ["A1 north shingles 8 sq 280"])
+  job
+}
+
+fn Job.offer_2400(self, side: Side) -> Reply {
+  @client(side).post("{@path}/groups/1/offers", offer_body(2, 2400))
+}
+
+fn small_agreed_job() -> Job {
+  job = small_job()
+  for side in Side.all { expect job.offer_2400(side).status() == 200 }
+  job
+}
+
+test "an invoice that races a supplement is taken before its group reopens, or not at all" {
+  with_server(() => {
+    job = small_agreed_job()
+    body = `{"number":"1","items":[{"group_id":1,"amount":2400}]}`
+    [invoice, supplement] = race(
+      () => job.contractor.post("{job.path}/invoices", body),
+      () => job.supplement(:insurer, 1, ["A1 north shingles 7 sq 280"]),
+    ) else panic("there are two replies")
+
+    expect supplement.status() == 201 and supplement.json_at("reopened_groups") == "[1]"
+    is_taken = invoice.status() == 201
+    expect is_taken or (invoice.status() == 409 and invoice.text_at("code") == "not_agreed")
+    shown = job.comparison()
+    expect shown.text_at("groups.0.standing.status") == "reopened"
+    expect shown.json_at("progress.invoiced") == if is_taken { "2400.00" } else { "0.00" }
+    expect job.adjuster.get("{job.path}/invoices").int_at("items.size")
+      == if is_taken { 1 } else { 0 }
+  })
+}
+
+test "when the two sides' supplements race, both count, and only the first reopens the group" {
+  with_server(() => {
+    job = small_agreed_job()
+    replies = race(
+      () => job.supplement(:contractor, 1, [
+        "C1 north shingles 9 sq 300",
+        "C2 north decking 64 sf 3",
+      ]),
+      () => job.supplement(:insurer, 1, ["A1 north shingles 8 sq 290", "A2 north decking 32 sf 3"]),
+    )
+
+    expect replies.all(
+      reply => reply.status() == 201 and reply.json_at("changed_groups") == "[2,1]"
+    )
+    reopened = replies.map(reply => reply.json_at("reopened_groups"))
+    totals = replies.map(reply => parts(reply, "totals"))
+    both = "476.00 = 0.00 + 396.00 + 80.00"
+    if reopened[0] == "[1]" {
+      expect reopened[1] == "[]" and totals == ["652.00 = 192.00 + 300.00 + 160.00", both]
+    } else {
+      expect reopened == ["[]", "[1]"] and totals == [both, "-16.00 = -96.00 + 0.00 + 80.00"]
+    }
+
+    shown = job.comparison()
+    expect parts(shown, "totals") == both
+    expect [0, 1].map(at => shown.int_at("groups.{at}.standing.version")) == [2, 4]
+  })
+}
+
+test "when the two sides' estimates race, their lines meet in one group" {
+  with_server(() => {
+    job = open_job()
+    replies = race(
+      () => job.estimate(:contractor, ["1 north shingles 9 sq 300"]),
+      () => job.estimate(:insurer, ["1 north shingles 8 sq 280"]),
+    )
+
+    expect replies.all(reply => reply.status() == 201 and reply.json_at("changed_groups") == "[1]")
+    shown = job.comparison()
+    expect shown.int_at("groups.size") == 1 and shown.int_at("groups.0.standing.version") == 2
+    expect parts(shown, "totals") == "460.00 = 0.00 + 300.00 + 160.00"
+  })
+}
+
+test "a second line for a task can't slip in as that task is being agreed" {
+  with_server(() => {
+    job = small_job()
+    _ = job.offer_2400(:contractor)
+    [offer, supplement] = race(
+      () => job.offer_2400(:insurer),
+      () => job.supplement(:contractor, 1, ["C2 north shingles 8 sq 300"]),
+    ) else panic("there are two replies")
+
+    shown = job.adjuster.get("{job.path}/groups/1")
+    if offer.status() == 200 {
+      expect supplement.text_at("code") == "repeats_agreed_work"
+      expect shown.text_at("standing.status") == "agreed" and shown.int_at("lines.size") == 2
+    } else {
+      expect offer.text_at("code") == "stale_version" and supplement.status() == 201
+      expect shown.text_at("standing.status") == "open" and shown.int_at("lines.size") == 3
+    }
+  })
+}
