@@ -223,5 +223,22 @@ pub Migrations is db.Schema {
         create index line_by_removal on line (claim_id, side, removed_in) where removed_in is not null
         """,
     ),
+
+    // No route changes or deletes these rows, and one that's added later can't either.
+    db_rules.on_update("invoice_is_final", "invoice", "false"),
+    db_rules.on_delete("invoice_is_kept", "invoice", "false"),
+    db_rules.on_update("invoice_item_is_final", "invoice_item", "false"),
+    db_rules.on_delete("invoice_item_is_kept", "invoice_item", "false"),
+    db_rules.on_update("agreement_is_final", "agreement", "false"),
+    db_rules.on_delete("agreement_is_kept", "agreement", "false"),
+    db_rules.on_update("area_is_final", "area", "false"),
+    db_rules.on_delete("area_is_kept", "area", "false"),
+    db_rules.on_delete("task_is_kept", "task", "false"),
+    db_rules.on_delete("group_is_kept", "comparison_group", "false"),
+    db_rules.always(
+      "invoice_adds_up",
+      "invoice",
+      "total = (select coalesce(sum(amount), 0) from invoice_item where invoice_id = invoice.id)",
+    ),
   ]
 }

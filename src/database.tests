@@ -6,37 +6,101 @@ import ./scene { agreed_job, with_server }
 
 with scenarios, keys.Keys, KeyChecks = scene.server_keys()
 
-fn is_refused(statements: [Sql]) -> Bool {
+// Returns why the transaction was refused, so that a test can't pass on a typo or on another rule.
+fn refusal(statements: [Sql]) -> Text? {
   with db.Pool = db.new_pool(), db.Db = test_db.of_scene() {
     db.transaction(
       tx => for statement in statements { tx.execute(db.unchecked(statement)) }
-    ) catch _ {
-      return true
+    ) catch e {
+      return "{e.detail()}"
     }
   }
 
-  false
+  none
+}
+
+fn expect_broken(rule: Str, statements: [Sql]) {
+  expect (refusal(statements) else "it was accepted").contains(rule)
+}
+
+test "the database refuses a write that would break a rule about groups" {
+  with_server(() => {
+    _ = agreed_job()
+    expect_broken("gap_adds_up", ["update comparison_group set price = price + 0.01"])
+    expect_broken("in_one_group", ["update line set area = 'kitchen' where ref = 'C2'"])
+    expect_broken("group_matches_its_lines", ["update line set area = 'north' where ref = 'C2'"])
+    expect_broken("group_matches_its_lines", ["delete from line where ref = 'C3'"])
+    expect_broken("only_a_revision_reopens", ["update comparison_group set insurer_offer = null"])
+    expect_broken("only_a_revision_reopens", ["update comparison_group set version = version + 1"])
+  })
 }
 
 const bill_north: Sql = "update comparison_group set invoiced = 100 where area = 'north'"
 
-test "the database refuses a write that would break a rule" {
+// These add a second invoice, for all that the north slope's `invoiced` has risen by.
+const add_invoice: Sql = """
+  insert into invoice (claim_id, number, total)
+  select claim_id, 'I-2', invoiced - 50 from comparison_group where area = 'north'
+  """
+
+const add_item: Sql = """
+  insert into invoice_item (claim_id, invoice_id, group_id, amount)
+  select g.claim_id, i.id, g.id, g.invoiced - 50 from comparison_group g, invoice i
+  where g.area = 'north' and i.number = 'I-2'
+  """
+
+test "the database refuses an invoice that doesn't add up, or goes past the agreement" {
+  with_server(() => {
+    _ = agreed_job().invoice("I-1", [("north", 50)])
+    expect_broken("invoiced_matches_its_items", [bill_north])
+    expect_broken("invoice_adds_up", [
+      "insert into invoice (claim_id, number, total) values (1, 'I-2', 1)",
+    ])
+    expect_broken("only_agreed_work_is_invoiced", [
+      "update comparison_group set invoiced = 5500.01 where area = 'north'",
+      add_invoice,
+      add_item,
+    ])
+
+    expect_broken("only_agreed_work_is_invoiced", [
+      "update comparison_group set version = 3, contractor_offer = null, insurer_offer = null where area = 'north'",
+      bill_north,
+      add_invoice,
+      add_item,
+    ])
+
+    expect refusal([bill_north, add_invoice, add_item]) is none
+  })
+}
+
+test "the database keeps invoices, agreements, groups, areas and tasks as they were" {
   with_server(() => {
     job = agreed_job()
     _ = job.invoice("I-1", [("north", 50)])
-    expect is_refused(["update comparison_group set price = price + 0.01"])
-    expect is_refused(["update line set area = 'kitchen' where ref = 'C2'"])
-    expect is_refused(["update line set area = 'north' where ref = 'C2'"])
-    expect is_refused(["delete from line where ref = 'C3'"])
-    expect is_refused(["update comparison_group set insurer_offer = null"])
-    expect is_refused(["update comparison_group set version = version + 1"])
-    expect is_refused(["update task set name = 'Other'"])
-    expect is_refused([bill_north])
-    expect is_refused([
-      "update comparison_group set invoiced = 5500.01 where area = 'north'",
-      "update invoice_item set amount = 5500.01",
+    _ = job.supplement(:contractor, 1, [], withdraw: ["C3"])
+    _ = job.contractor.post("{job.path}/areas", `{"code":"attic","name":"Attic"}`)
+    expect_broken("invoice_is_final", ["update invoice set number = 'I-9'"])
+    expect_broken("invoice_is_kept", [
+      "insert into invoice (claim_id, number, total) values (1, 'I-2', 0)",
+      "delete from invoice where number = 'I-2'",
     ])
 
-    expect not is_refused([bill_north, "update invoice_item set amount = 100"])
+    expect_broken("invoice_item_is_final", ["update invoice_item set amount = 100", bill_north])
+    expect_broken("invoice_item_is_kept", [
+      "insert into invoice_item select 1, 1, id, 0 from comparison_group where area = 'south'",
+      "delete from invoice_item where amount = 0",
+    ])
+
+    expect_broken("agreement_is_final", ["update agreement set amount = 1"])
+    expect_broken("agreement_is_kept", ["delete from agreement"])
+    expect_broken("group_is_kept", [
+      "delete from line where ref = 'C3'",
+      "delete from comparison_group where area = 'kitchen'",
+    ])
+
+    expect_broken("area_is_final", ["update area set name = 'Other'"])
+    expect_broken("area_is_kept", ["delete from area where code = 'attic'"])
+    expect_broken("task_is_final", ["update task set name = 'Other'"])
+    expect_broken("task_is_kept", ["delete from task where code = 'underlayment'"])
   })
 }
