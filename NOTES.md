@@ -10,6 +10,7 @@ SPEC.md is a brief, so each of these was decided here. The owner may want anothe
 5. **Are there taxes, overhead and profit, depreciation or deductibles?** No. A supervisor can add a task for a charge that should be compared.
 6. **Can a claim be handed to another adjuster or contractor?** No. A supervisor can only replace an account's token.
 7. **Should supervisors be able to act for a side?** They can't with their own token. But they hand out every token, so they have to be trusted.
+8. **May people learn that other claims exist?** Only this much. An adjuster who opens a claim is told if its number is taken, and ids count up across all claims, so their gaps show how many claims, groups, submissions and invoices there are.
 
 ## Rules that must always hold
 1. Every line of either estimate is in exactly one comparison group.
@@ -21,7 +22,8 @@ SPEC.md is a brief, so each of these was decided here. The owner may want anothe
 7. Only a claim's contractor, its adjuster and supervisors see it, and each side speaks only for itself.
 
 ## Other rules
-- A line's amount is rounded to the nearest cent, and up from half a cent. A bundle's spare cents go to the parts that lost the most in rounding.
+- A line's amount is rounded to the nearest cent, and up from half a cent. A bundle's spare cents go to the parts that lost the most in rounding, or to the earlier of two that lost the same.
+- A task's difference in price is worked out to a millionth of a dollar, and then rounded to the cent, away from zero at half a cent.
 - If the quantities are equal, any cent that comes from rounding counts as price.
 - If any of a side's lines for a task is a lump sum, that task has no difference in quantity.
 - A day is 24 hours, as for drying equipment.

@@ -48,3 +48,22 @@ test "either side adds an area, once" {
     expect job.adjuster.get(job.path).int_at("areas.size") == 4
   })
 }
+
+test "working with someone on one claim doesn't open their other claims" {
+  with_server(() => {
+    (ann, abe) = (add_person("ann", :adjuster), add_person("abe", :adjuster))
+    (cal, cy) = (add_person("cal", :contractor), add_person("cy", :contractor))
+    path = "/claims/{ann.client.post("/claims", claim_body("HU-1", cal.id)).int_at("id")}"
+    expect ann.client.post("/claims", claim_body("HU-2", cy.id)).status() == 201
+    expect abe.client.post("/claims", claim_body("HU-3", cal.id)).status() == 201
+    for client in [cy.client, abe.client] {
+      expect client.get(path).status() == 404
+      expect client.post("{path}/estimate", `{"lines":[]}`).status() == 404
+      expect client.get("/claims").int_at("items.size") == 1
+    }
+
+    for client in [ann.client, cal.client] {
+      expect client.get("/claims").int_at("items.size") == 2
+    }
+  })
+}
