@@ -172,8 +172,4 @@ proof fn rounds_to_price(price: Usd, ours: Int, a: Int, theirs: Int, b: Int, x: 
   require 0 <= ours * min(a, b) - x * a < a and 0 <= theirs * min(a, b) - y * b < b
   require -5000 <= price.units * 10_000 - (x - y) <= 5000
   claim is_price_difference(price, ours, a, theirs, b)
-
-  prove 0 <= (ours * min(a, b) - x * a) * b < a * b
-  prove 0 <= (theirs * min(a, b) - y * b) * a < a * b
-  prove -5000 * (a * b) <= (price.units * 10_000 - (x - y)) * (a * b) <= 5000 * (a * b)
 }
