@@ -18,7 +18,12 @@ pub data GroupRow is Row {
   standing: Standing,
 }
 
-pub fn GroupRow.key(self) -> GroupKey { GroupKey { area: @area, work: @work } }
+pub fn GroupRow.key(self) -> GroupKey {
+  // The claims in regrouping.stet find a row's lines by this, as the code does.
+  claim result.area == @area and result.work == @work
+
+  GroupKey { area: @area, work: @work }
+}
 
 pub fn load(edit tx: Tx, viewer: Viewer) -> List<GroupRow> {
   tx.all<GroupRow>("select * from {viewer.groups()} order by area, work")

@@ -32,6 +32,7 @@ spec fn is_revised(now: GroupRow, row: GroupRow, before: [Line], after: [Line]) 
       now.standing.version > row.standing.version
         and now.standing.contractor_offer is none
         and now.standing.insurer_offer is none
+        and now.standing.last_agreed == row.standing.last_agreed
         and now.standing.invoiced == row.standing.invoiced
         and now.standing.agreed_tasks == row.standing.agreed_tasks
     } else {
