@@ -29,7 +29,7 @@ SPEC.md is a brief, so each of these was decided here. The owner may want anothe
 - A day is 24 hours, as for drying equipment.
 - A side may have several lines for one task in an area, until that task is agreed. After that it can't gain one, unless it had none, even while the group is reopened.
 - Agreeing on a group covers every task that either side lists in it.
-- A group changes when a side's quantity or amount for one of its basic tasks does. A new ref, description or unit alone isn't a change, and nor is a new price that comes to the same cents, though that can move a cent between quantity and price. A task with a lump sum has no quantity to change.
+- A group changes when a side's quantity or amount for one of its basic tasks does, or a side gains or loses one, even if it's free. A new ref, description or unit alone isn't a change, and nor is a new price that comes to the same cents, though that can move a cent between quantity and price. A task with a lump sum has no quantity to change.
 - A change also clears the offers on a group that wasn't agreed yet.
 - A side's first estimate changes groups as a supplement does. Until it comes, all of the other side's work is a difference in scope.
 - An offer needn't lie between the two estimates, and matching estimates still need both offers.

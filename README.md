@@ -89,17 +89,40 @@ A list that has a `next` goes on at `?after=` that value. A write may have an `I
 A claim may have 500 areas and 5,000 groups. Each side may have 2,000 lines and 500 supplements. A line may have a quantity of up to 1,000,000, with two decimal places, and an amount of up to $100,000,000.
 
 ## What's proved, and what's only tested
+### Proved
 The proofs are about the functions that decide these things, for every call that returns.
 
-- Grouping puts each line in the group for its area and work, and in no other.
+Lines:
+- Each unit has its usual size, such as 27 cubic feet to a cubic yard and 24 hours to a day, and fits only its own dimension. A lump sum fits any.
+- A line's amount is its quantity times its price, to the nearest cent.
+- Each part of a bundle gets the line's whole measurement, and its percentage of the amount to within a cent. The parts add up to the line. Which parts get the spare cents is only tested.
+
+Groups:
+- Grouping puts each line in the group for its area and work, and in no other. A group's figures come from its own lines alone.
 - Scope, quantity and price add up to the gap, to the cent, for each task and group. Over all the groups, they add up to the difference between the two sides' lines.
-- A task that only one side lists is all scope. Equal quantities give no difference in quantity. Different quantities at equal unit prices give no difference in price.
-- A group is agreed exactly when both sides' offers are equal. An offer for another version is refused, and no offer changes the other side's or undoes an agreement.
-- A supplement keeps the other side's lines and those that it doesn't name, and doesn't keep a line beside its replacement.
-- A group whose lines stay the same keeps its agreement. One where either side's total changes loses both offers.
-- A change to a group is refused if a side would end up with more lines for an agreed task than it had, and more than one.
-- An invoice never takes a group's total past what both sides have offered.
+- A task that only one side lists is all scope, and nothing else is. Equal quantities, or a lump sum, give no difference in quantity. Otherwise the difference in price is that of the two average prices on the quantity that both sides list, to within half a cent and a millionth of a dollar, and is zero if those prices are equal.
 
-On every write, the database checks that each line has its one group, that a group's figures add up and match its lines' totals, that only a new version reopens a group, and that what's invoiced matches the invoices and doesn't rise past the agreement.
+Supplements:
+- A supplement keeps the other side's lines and those that it doesn't name, and doesn't keep a line beside its replacement. A group that it neither adds to nor takes from has just the lines that it had.
+- A stored group loses its offers and gets a new version exactly when a side gains or loses one of its basic tasks, or its quantity or amount for one changes. Any other group's standing stays as it was. The groups that are reported as reopened are exactly those that were agreed and are changed.
+- Each stored group gets the figures of the lines that it now has. A group is added exactly where a line has no stored one.
+- A submission is refused as a repeat exactly when a side would end up with more lines for a group's agreed task than it had, and more than one.
 
-The rest is only tested. That includes converting units, a bundle's shares, the exact split between quantity and price, reopening a group whose totals stay the same, the explanations and the reports. It also includes the routes: that they load the right rows for those functions and save the answers, who may see and do what, and what happens in a race, a crash or a retry. src/main.tests compares the server with a plain model, and test/largest.py runs the largest claims through two copies of it.
+Agreements and invoices:
+- A group is agreed exactly when both sides' offers are equal. An offer for another version is refused, and no offer changes the other side's or undoes an agreement. Any other offer is taken.
+- An agreement covers the tasks that either side lists in the group, and no others.
+- An amount is taken for an invoice exactly when its group is agreed and it moves the balance toward zero, and not past it. So it never takes a group's total up past what both sides have offered.
+
+The proofs stop at the database and at HTTP. They don't show that a route loads the right rows for those functions, passes them the caller's side, saves their answers or sends them.
+
+### Checked by the database on every write
+- Each line has its one group, and a group's figures add up and match its lines' totals.
+- Only a new version reopens a group, and a new version has no offers.
+- An invoice's total and a group's invoiced amount match their items, and what's invoiced doesn't rise past the agreement.
+- No invoice, agreement, area or task is changed or deleted, and no group is deleted.
+
+### Only tested
+- **The routes.** src/main.tests runs generated estimates, supplements, offers, invoices and crashes on the server and on a plain model. It compares the refusals, each group's lines, figures and standing, `changed_groups`, `reopened_groups`, a claim's `progress` and both reports. The model has cents, one bundle, lump sums, areas, volumes and times, and a side with no estimate yet.
+- **Who may see and do what.** src/access.tests tries each route as another claim's people. src/privacy.tests checks that what they're sent doesn't depend on a claim, apart from its number being taken and the counting of ids (NOTES.md, question 8). It doesn't compare timing.
+- **Races and retries.** src/races.tests races a supplement against an invoice, an agreement and the other side's supplement, in about ten orders each. Other tests race offers and invoices, and retry an invoice after a crash or a lost reply.
+- **The rest,** by examples: the checks on what's sent, the catalog, the explanations and the history. test/largest.py runs the largest claims through two copies of the built server.
