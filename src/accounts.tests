@@ -24,3 +24,13 @@ test "a new token ends the last one" {
     expect sue.client.post("/accounts", `{"name":"ann","role":"adjuster"}`).status() == 401
   })
 }
+
+// No request can end the token in ADMIN_TOKEN, so none may seem to.
+test "the first supervisor's token isn't replaced by a request" {
+  with_server(() => {
+    for client in [supervisor(), add_person("sue", :supervisor).client] {
+      refusal = client.post("/accounts/1/token", "")
+      expect refusal.status() == 409 and refusal.text_at("code") == "token_is_a_setting"
+    }
+  })
+}
