@@ -65,7 +65,7 @@ Send a token as `Authorization: Bearer …`. A claim is seen by its two sides an
 | Route | Who | Body, or what it shows |
 |-|-|-|
 | `POST /accounts` | supervisor | `name`, and a `role` of `contractor`, `adjuster` or `supervisor` |
-| `POST /accounts/:id/token` | supervisor | A new token, which ends the account's last one |
+| `POST /accounts/:id/token` | supervisor | A new token, which ends the account's last one. It's refused for account 1, whose token is ADMIN_TOKEN: change that, and restart every copy |
 | `GET /tasks` | any account | The catalog, which starts with some common tasks |
 | `POST /tasks` | supervisor | `code`, `name`, `work`, `dimension`, and for a bundle `parts`, each with a `task` and a `percent` |
 | `POST /claims` | adjuster | `number`, `address`, `contractor_id`, `areas` |
@@ -120,6 +120,7 @@ The proofs stop at the database and at HTTP. They don't show that a route loads 
 - Only a new version reopens a group, and a new version has no offers.
 - An invoice's total and a group's invoiced amount match their items, and what's invoiced doesn't rise past the agreement.
 - No invoice, agreement, area or task is changed or deleted, and no group is deleted.
+- Account 1 has no token besides ADMIN_TOKEN.
 
 ### Only tested
 - **The routes.** src/main.tests runs generated estimates, supplements, offers, invoices and crashes on the server and on a plain model. It compares the refusals, each group's lines, figures and standing, `changed_groups`, `reopened_groups`, a claim's `progress` and both reports. The model has cents, one bundle, lump sums, areas, volumes and times, and a side with no estimate yet.

@@ -1,4 +1,5 @@
 // Supervisors add accounts, and hand out their tokens.
+import error
 import json { Json }
 import sql { Row }
 import server/auth
@@ -28,6 +29,13 @@ fn add_account(supervisor: Staff<Text>, edit tx: Tx, new: NewAccount) -> Created
 
 // The account's last token stops working. `must_change` fails with 404 if no row matches.
 fn replace_token(supervisor: Staff<Text>, edit tx: Tx, id: Int) -> http.Response {
+  if id == access.admin_id {
+    fail error.conflict(
+      "that account's token is ADMIN_TOKEN, so change that and restart every server",
+      code: "token_is_a_setting",
+    )
+  }
+
   token = auth.new_token()
   tx.must_change(
     "update {access.accounts(supervisor)} set token_hash = {token.hash} where id = {id}"

@@ -240,5 +240,14 @@ pub Migrations is db.Schema {
       "invoice",
       "total = (select coalesce(sum(amount), 0) from invoice_item where invoice_id = invoice.id)",
     ),
+
+    // The first account's token is ADMIN_TOKEN. A stored one would outlast a change to that.
+    db.step(
+      "admin_has_no_stored_token",
+      """
+        update account set token_hash = null where id = 1;
+        alter table account add constraint admin_has_no_stored_token check (id <> 1 or token_hash is null)
+        """,
+    ),
   ]
 }

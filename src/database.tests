@@ -2,6 +2,7 @@
 import keys
 import server/scenarios
 import server/test_db
+import ./main
 import ./scene { agreed_job, with_server }
 
 with scenarios, keys.Keys, KeyChecks = scene.server_keys()
@@ -102,5 +103,15 @@ test "the database keeps invoices, agreements, groups, areas and tasks as they w
     expect_broken("area_is_kept", ["delete from area where code = 'attic'"])
     expect_broken("task_is_final", ["update task set name = 'Other'"])
     expect_broken("task_is_kept", ["delete from task where code = 'underlayment'"])
+  })
+}
+
+test "the database keeps no token for the first supervisor, even one from before that rule" {
+  steps_before_rule = 29
+  inserts: [Sql] = ["update account set token_hash = sha256('an old token')"]
+  test_db.run(main.main, Migrations.steps[..steps_before_rule], inserts: inserts, () => {
+    expect scene.with_token("admin", "an old token").get("/claims").status() == 401
+    expect scene.supervisor().get("/claims").status() == 200
+    expect_broken("admin_has_no_stored_token", inserts)
   })
 }
