@@ -118,6 +118,23 @@ def one_huge_group():
     assert len(ok(ADMIN, f"{claim.path}/submissions/{last['id']}")["removed"]) == LINES
 
 
+def supplement_beside_a_huge_agreement():
+    """An agreed group of twenty large bundles doesn't keep a room from being painted."""
+    task = {"name": "Task", "work": "varied", "dimension": "area"}
+    for i in range(2000):
+        ok(ADMIN, "/tasks", {**task, "code": f"piece-{i:04}"})
+    for i in range(20):
+        parts = [{"task": f"piece-{i:02}{at:02}", "percent": 1} for at in range(100)]
+        ok(ADMIN, "/tasks", {**task, "code": f"set-{i}", "parts": parts})
+
+    claim = Claim("twenty bundles")
+    lines = [line(i, 0, f"set-{i % 20}", 1, "sq", 1) for i in range(LINES - 1)]
+    [group] = claim.estimate(lines, lines)
+    claim.agree(group, 5)
+    paint = {"number": 1, "lines": [line(LINES, 1, "paint", 1, "sf", 1)]}
+    assert ok(claim.contractor, f"{claim.path}/supplements", paint)["reopened_groups"] == []
+
+
 def many_groups():
     """Every line has a group of its own, and a supplement moves enough to reach the limit."""
     def lines(tasks):
@@ -183,6 +200,7 @@ try:
         wait_until_up(index)
     many_claims_at_once()
     one_huge_group()
+    supplement_beside_a_huge_agreement()
     many_groups()
 except BaseException:
     with open("server.log") as log:
