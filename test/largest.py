@@ -83,17 +83,32 @@ class Claim:
         assert standing["status"] == "agreed"
 
 
-def one_huge_group():
-    """Every line is in one group, and is a bundle of as many parts as there can be."""
-    task = {"name": "Task", "work": "huge", "dimension": "area"}
-    for i in range(100):
-        ok(ADMIN, "/tasks", {**task, "code": f"part-{i}"})
-    parts = [{"task": f"part-{i}", "percent": 1} for i in range(100)]
-    ok(ADMIN, "/tasks", {**task, "code": "bundle", "parts": parts})
+def basic(number):
+    return str(number).rjust(60, "t")
 
-    claim = Claim("one group")
-    ours = [line(i, 0, "bundle", 1_000_000, "sq", 100) for i in range(LINES)]
-    theirs = [line(i, 0, "bundle", "0.01", "sf", 100_000_000) for i in range(LINES)]
+
+def bundle(number):
+    return str(number).rjust(60, "b")
+
+
+def fill_catalog():
+    """Adds a basic task and a bundle for every line of a claim, each as large as it can be."""
+    def add(code, **more):
+        ok(ADMIN, "/tasks", {"code": code, "name": "🌀" * 200, "work": "w" * 60, "dimension": "area", **more})
+
+    def parts(i):
+        return [{"task": basic((100 * i + at) % (2 * LINES)), "percent": 1} for at in range(100)]
+
+    with ThreadPoolExecutor(8) as pool:
+        list(pool.map(lambda i: add(basic(i)), range(2 * LINES)))
+        list(pool.map(lambda i: add(bundle(i), parts=parts(i)), range(2 * LINES)))
+
+
+def one_huge_group(name, task_of):
+    """Every line is in one group, and no route is too costly for it. `task_of` takes a line's position."""
+    claim = Claim(name)
+    ours = [line(i, 0, task_of(i), 1_000_000, "sq", 100) for i in range(LINES)]
+    theirs = [line(i, 0, task_of(LINES + i), "0.01", "sf", 100_000_000) for i in range(LINES)]
     [group] = claim.estimate(ours, theirs)
     assert len(ok(claim.adjuster, f"{claim.path}/groups/{group['id']}")["lines"]) == 2 * LINES
     claim.agree(group, worth(ours))
@@ -108,7 +123,7 @@ def one_huge_group():
 
     supplements = f"{claim.path}/supplements"
     assert ok(claim.contractor, supplements, {"number": 1, "lines": ours})["changed_groups"] == []
-    ours = [line(i, 0, "bundle", "999999.99", "sy", "99.99") for i in range(LINES)]
+    ours = [line(i, 0, task_of(i), "999999.99", "sy", "99.99") for i in range(LINES)]
     revised = ok(claim.contractor, supplements, {"number": 2, "lines": ours})
     assert revised["reopened_groups"] == [group["id"]]
     check_totals(revised["totals"], ours, theirs)
@@ -147,7 +162,7 @@ def many_groups():
     supplements = f"{claim.path}/supplements"
     ours = lines(["dehumidifier", "drywall-replacement", "carpet", "window"])
     check_totals(ok(claim.contractor, supplements, {"number": 1, "lines": ours})["totals"], ours, theirs)
-    extra = [line(0, 0, "bundle", 1, "sf", 1)]
+    extra = [line(0, 0, bundle(0), 1, "sf", 1)]
     assert refusal(claim.contractor, supplements, {"number": 2, "lines": extra}) == "too_many_groups"
 
     groups = ok(claim.adjuster, f"{claim.path}/comparison")["groups"]
@@ -199,7 +214,10 @@ try:
     for index in range(len(PORTS)):
         wait_until_up(index)
     many_claims_at_once()
-    one_huge_group()
+    fill_catalog()
+    one_huge_group("one bundle", lambda i: bundle(0))
+    one_huge_group("a bundle for each line", bundle)
+    one_huge_group("a basic task for each line", basic)
     supplement_beside_a_huge_agreement()
     many_groups()
 except BaseException:
