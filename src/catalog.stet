@@ -30,9 +30,9 @@ fn TaskRow.task(self) -> Task {
 }
 
 // Returns the tasks that have these codes, and leaves out any that the catalog lacks.
-pub fn find(edit tx: Tx, codes: [Text]) -> Map<Text, Task> {
+pub fn find(edit tx: Tx, codes: [Text]) -> Map<Text, Frozen<Task>> {
   rows = tx.all<TaskRow>("select * from {access.tasks()} where code = any({codes})")
-  Map.of(rows, row => (row.code, row.task()))
+  Map.of(rows, row => (row.code, Frozen.of(row.task())))
 }
 
 fn list_tasks(_: SignedIn<Text>, paging: owned.Wanted<500>) -> Page<Task> {

@@ -58,13 +58,13 @@ fn line_of(item: Item) -> Line {
     side: if item.who is :contractor { :contractor } else { :insurer },
     ref: item.ref,
     area: item.slope.name,
-    task: Task {
+    task: Frozen.of(Task {
       code: item.task.code,
       name: "A task",
       work: item.task.work,
       dimension: :area,
       parts: listed.map(at => task.Part { task: basic_tasks[at], percent: item.task.percents[at] }),
-    },
+    }),
     quantity: Quantity.units(item.hundredths),
     unit: Unit.from_name(item.unit) else panic("the model has no other units"),
     unit_price: Usd.units(item.cents_each),

@@ -15,7 +15,7 @@ pub data Line {
   side: Side,
   ref: Ref,  // The side's own name for the line, by which a supplement revises it.
   area: Code,
-  task: Task,
+  task: Frozen<Task>,  // Lines share it, since a bundle is far larger than the rest of a line.
   quantity: LineQuantity,
   unit: Unit,
   unit_price: LineAmount,

@@ -51,7 +51,7 @@ pub fn read_sent(edit tx: Tx, writer: Writer, sent: [SentLine]) -> List<Line> {
   lines
 }
 
-fn SentLine.line(self, side: Side, task: Task) -> Line {
+fn SentLine.line(self, side: Side, task: Frozen<Task>) -> Line {
   Line {
     side,
     ref: @ref,

@@ -12,7 +12,10 @@ import ./refusals
 import ./views { StandingView }
 
 pub fn add_routes(edit router: http.Router<Text>) {
-  router.change("POST /claims/:claim_id/groups/:group_id/offers", make_offer)
+  router.with(http.Options { cpu: 2s }, large => {
+    large.change("POST /claims/:claim_id/groups/:group_id/offers", make_offer)
+  })
+
   router.query("GET /claims/:claim_id/groups/:group_id/agreements", list_agreements)
 }
 

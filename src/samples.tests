@@ -37,5 +37,6 @@ pub fn priced(
   unit_price: LineAmount,
   area: Code = "north",
 ) -> Line {
-  Line { side, ref: "{area} {sample}", area, task: sample.task(), quantity, unit, unit_price }
+  task = Frozen.of(sample.task())
+  Line { side, ref: "{area} {sample}", area, task, quantity, unit, unit_price }
 }

@@ -128,8 +128,9 @@ fn refuse_repeats(agreed_tasks: [Text], side: Side, before: [Line], after: [Line
     times_listed(after, side, task) <= max(times_listed(before, side, task), 1)
   }
 
+  (had, has) = (count_listed(before, side), count_listed(after, side))
   for task in agreed_tasks {
-    if count_listed(after, side, task) <= max(count_listed(before, side, task), 1) { continue }
+    if (has.get(task) else 0) <= max(had.get(task) else 0, 1) { continue }
     known = before.filter(line => line.lists(side, task)).map(line => Text(line.ref))
     extra = after.last_where(line => line.lists(side, task) and not known.has(line.ref))
       else panic("a side's lines have different refs")
@@ -137,10 +138,45 @@ fn refuse_repeats(agreed_tasks: [Text], side: Side, before: [Line], after: [Line
   }
 }
 
-fn count_listed(lines: [Line], side: Side, task: Str) -> Int {
-  claim result == times_listed(lines, side, task)
+// Returns how many of the side's lines price each basic task. A group can have thousands of both,
+// so this counts them all in one pass.
+fn count_listed(lines: [Line], side: Side) -> Map<Text, Int> {
+  claim every task: Text { (result.get(task) else 0) == times_listed(lines, side, task) }
 
-  lines.count(line => line.lists(side, task))
+  var counts = Map<Text, Int>()
+  for at, line in lines {
+    invariant every task: Text {
+      (counts.get(task) else 0) == times_listed(lines[..at], side, task)
+    }
+
+    if line.side == side { count_line(edit counts, line) }
+  }
+
+  counts
+}
+
+fn count_line(edit counts: Map<Text, Int>, line: Line) {
+  claim every task: Text {
+    (counts.get(task) else 0)
+      == ((old counts).get(task) else 0)
+        + if line.task.parts.any(part => part.task == task) { 1 } else { 0 }
+  }
+
+  var seen = Set<Text>()
+  for at, part in line.task.parts {
+    invariant every task: Text {
+      seen.has(task) == line.task.parts[..at].any(done => done.task == task)
+    }
+
+    invariant every task: Text {
+      (counts.get(task) else 0)
+        == ((old counts).get(task) else 0) + if seen.has(task) { 1 } else { 0 }
+    }
+
+    if seen.has(part.task) { continue }
+    seen.add(part.task)
+    counts.get_or_insert(part.task, 0) += 1
+  }
 }
 
 spec fn times_listed(lines: [Line], side: Side, task: Str) -> Int {
