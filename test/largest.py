@@ -135,15 +135,8 @@ def one_huge_group(name, task_of):
 
 def supplement_beside_a_huge_agreement():
     """An agreed group of twenty large bundles doesn't keep a room from being painted."""
-    task = {"name": "Task", "work": "varied", "dimension": "area"}
-    for i in range(2000):
-        ok(ADMIN, "/tasks", {**task, "code": f"piece-{i:04}"})
-    for i in range(20):
-        parts = [{"task": f"piece-{i:02}{at:02}", "percent": 1} for at in range(100)]
-        ok(ADMIN, "/tasks", {**task, "code": f"set-{i}", "parts": parts})
-
     claim = Claim("twenty bundles")
-    lines = [line(i, 0, f"set-{i % 20}", 1, "sq", 1) for i in range(LINES - 1)]
+    lines = [line(i, 0, bundle(i % 20), 1, "sq", 1) for i in range(LINES - 1)]
     [group] = claim.estimate(lines, lines)
     claim.agree(group, 5)
     paint = {"number": 1, "lines": [line(LINES, 1, "paint", 1, "sf", 1)]}
@@ -162,7 +155,8 @@ def many_groups():
     supplements = f"{claim.path}/supplements"
     ours = lines(["dehumidifier", "drywall-replacement", "carpet", "window"])
     check_totals(ok(claim.contractor, supplements, {"number": 1, "lines": ours})["totals"], ours, theirs)
-    extra = [line(0, 0, bundle(0), 1, "sf", 1)]
+    ok(ADMIN, "/tasks", {"code": "siding", "name": "Siding", "work": "siding", "dimension": "area"})
+    extra = [line(0, 0, "siding", 1, "sf", 1)]
     assert refusal(claim.contractor, supplements, {"number": 2, "lines": extra}) == "too_many_groups"
 
     groups = ok(claim.adjuster, f"{claim.path}/comparison")["groups"]
@@ -214,12 +208,12 @@ try:
     for index in range(len(PORTS)):
         wait_until_up(index)
     many_claims_at_once()
+    many_groups()
     fill_catalog()
     one_huge_group("one bundle", lambda i: bundle(0))
     one_huge_group("a bundle for each line", bundle)
     one_huge_group("a basic task for each line", basic)
     supplement_beside_a_huge_agreement()
-    many_groups()
 except BaseException:
     with open("server.log") as log:
         print("".join([entry for entry in log if "audit" not in entry][-20:]))
