@@ -36,3 +36,22 @@ test "there's nothing to explain if the sides only differ in units" {
     priced(:insurer, :shingles, 100, :sy, 27),
   ]).is_empty()
 }
+
+test "measured work isn't called a lump sum because it has one beside it" {
+  expect shingles([
+    priced(:contractor, :shingles, 20, :sq, 300),
+    priced(:contractor, :shingles, 1, :ls, 50),
+    priced(:insurer, :shingles, 10, :sq, 300),
+  ])
+    == [
+      "Price: the contractor asks $6,050.00 (including a lump sum of $50.00) and the insurer allows $3.00/sf, which puts the contractor $3,050.00 higher.",
+    ]
+}
+
+// Each of the insurer's lines is 1,753.445, which is rounded up.
+test "a cent from rounding isn't blamed on two equal prices" {
+  half = priced(:insurer, :shingles, 6.1, :sq, 287.45)
+  expect shingles([priced(:contractor, :shingles, 12.2, :sq, 287.45), half, half]) == [
+    "Price: the contractor asks $2.8745/sf and the insurer allows $2.8745/sf, but fractions of a cent put the contractor $0.01 lower.",
+  ]
+}
