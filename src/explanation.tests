@@ -1,5 +1,7 @@
-import ./line { Line }
-import ./samples { priced }
+import ./line { Line, LineQuantity }
+import ./money { LineAmount }
+import ./samples { Sample, priced }
+import ./side { Side }
 
 fn shingles(lines: [Line]) -> List<Text> { explain(grouping.listings_of(lines)["shingles"], :sf) }
 
@@ -54,4 +56,74 @@ test "a cent from rounding isn't blamed on two equal prices" {
   expect shingles([priced(:contractor, :shingles, 12.2, :sq, 287.45), half, half]) == [
     "Price: the contractor asks $2.8745/sf and the insurer allows $2.8745/sf, but fractions of a cent put the contractor $0.01 lower.",
   ]
+}
+
+// There are few values, so that they often meet, and most leave a fraction of a cent.
+type Choice = Int where 0 <= it <= 3
+data Draft { is_bundle: Bool, quantity: Choice, unit: Choice, price: Choice }
+type Drafts = List<Draft> where 1 <= it.size <= 3
+
+fn Draft.line(self, side: Side) -> Line {
+  quantities: [LineQuantity] = [0.01, 0.5, 6.1, 12.2]
+  units: [Unit] = [:sq, :sq, :sf, :ls]
+  prices: [LineAmount] = [287.45, 287.45, 410.64, 0.05]
+  sample: Sample = if @is_bundle { :roof } else { :shingles }
+  priced(side, sample, quantities[@quantity], units[@unit], prices[@price])
+}
+
+// The first number after some words, in ten-thousandths.
+fn figure_after(words: Str, text: Str) -> Int? {
+  word = try (try text.cut_text(words).1).words().first()
+  (try Rate.read(word.cut('/').0.trim_chars(ascii_set("$).")).replace(",", ""))).units
+}
+
+fn lump_sums(lines: [Line]) -> Int? {
+  lumps = lines.filter(line => line.unit is :ls).flat_map(line => line.shares())
+  if lumps.is_empty() { return none }
+  100 * lumps.filter(share => share.task == "shingles").sum(share => share.amount.units)
+}
+
+// Checks what a sentence says of a difference. `lead` is how far the first of its two figures is
+// above the second, if they can be compared.
+fn expect_effect(sentence: Str, difference: Usd, lead: Int?) {
+  size = figure_after("put the contractor", sentence.replace("puts", "put"))
+  expect size == some(100 * difference.abs().units)
+  expect sentence.ends_with("lower.") == (difference < 0)
+  is_due_to_figures =
+    difference == 0 or (lead else difference.units).sign() == difference.units.sign()
+  expect sentence.contains("which puts") == is_due_to_figures
+
+  // Rounding gives at most a cent and a half on each of six lines, and a hundredth of a cent on
+  // each of 3,660 square feet.
+  expect is_due_to_figures or difference.abs() <= 0.46
+}
+
+fn lead(ours: Int?, theirs: Int?) -> Int? { (try ours) - (try theirs) }
+
+test "each difference is explained, in words that are true of the lines" (
+  our_drafts: Drafts,
+  their_drafts: Drafts,
+) {
+  ours = our_drafts.map(draft => draft.line(:contractor))
+  theirs = their_drafts.map(draft => draft.line(:insurer))
+  compared = grouping.listings_of(ours + theirs)["shingles"].compare()
+  sentences = shingles(ours + theirs)
+
+  if sentences.first_where(each => each.starts_with("Quantity:")) is some(said) {
+    measured = lead(figure_after("measures", said), figure_after("the insurer", said))
+    expect measured is not none
+    expect_effect(said, compared.quantity, measured)
+  } else {
+    expect compared.quantity == 0
+  }
+
+  if sentences.first_where(each => each.starts_with("Price:")) is some(said) {
+    [asks, allows] = said.split_text(" and ") else panic("it names both sides")
+    expect figure_after("lump sum of", asks) == lump_sums(ours)
+    expect figure_after("lump sum of", allows) == lump_sums(theirs)
+    rates = lead(figure_after("asks", asks), figure_after("allows", allows))
+    expect_effect(said, compared.price, if said.contains("lump sum") { none } else { rates })
+  } else {
+    expect compared.price == 0
+  }
 }
