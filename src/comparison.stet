@@ -53,6 +53,7 @@ pub data Tally {
   quantity: Measured?,  // There's none if any of it is a lump sum.
   exact: Exact,
   amount: Usd,
+  lump_sums: Usd = 0,  // The part of the amount that isn't measured.
 }
 
 // Compares one basic task. A side's tally is none if it doesn't list the task.
@@ -68,7 +69,8 @@ pub fn compare(contractor: Tally?, insurer: Tally?) -> Comparison {
     result.scope == 0
   }
 
-  // Sides aren't told that they disagree on a measurement or on a unit price that they agree on.
+  // Equal measurements give no difference in quantity, so any cent from rounding is then price.
+  // With unequal ones, equal unit prices give no difference in price.
   claim if contractor is some(ours) and insurer is some(theirs) {
     if ours.quantity is some(a) and theirs.quantity is some(b) and a != b {
       if ours.exact.units * b.units == theirs.exact.units * a.units { result.price == 0 }

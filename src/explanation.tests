@@ -74,7 +74,7 @@ fn Draft.line(self, side: Side) -> Line {
 // The first number after some words, in ten-thousandths.
 fn figure_after(words: Str, text: Str) -> Int? {
   word = try (try text.cut_text(words).1).words().first()
-  (try Rate.read(word.cut('/').0.trim_chars(ascii_set("$).")).replace(",", ""))).units
+  (try Rate.read(word.cut('/').0.trim_chars(ascii_set("$),.")).replace(",", ""))).units
 }
 
 fn lump_sums(lines: [Line]) -> Int? {

@@ -24,8 +24,14 @@ pub fn Listing.compare(self) -> Comparison { comparison.compare(@contractor, @in
 fn with_share(tally: Tally?, share: Share) -> Tally {
   claim result.amount == (tally?.amount else 0) + share.amount
 
-  before = tally
-    else return Tally { quantity: share.quantity, exact: share.exact, amount: share.amount }
+  lump_sums: Usd = if share.quantity is none { share.amount } else { 0 }
+  before = tally else return Tally {
+    quantity: share.quantity,
+    exact: share.exact,
+    amount: share.amount,
+    lump_sums,
+  }
+
   Tally {
     quantity: if before.quantity is some(a) and share.quantity is some(b) {
       some(a + b)
@@ -34,6 +40,7 @@ fn with_share(tally: Tally?, share: Share) -> Tally {
     },
     exact: before.exact + share.exact,
     amount: before.amount + share.amount,
+    lump_sums: before.lump_sums + lump_sums,
   }
 }
 
