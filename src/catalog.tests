@@ -1,4 +1,5 @@
 import keys
+import tasks
 import server/scenarios { Reply, anonymous }
 import ./scene { add_person, supervisor, with_server }
 
@@ -46,5 +47,14 @@ test "a bundle is made of basic tasks of its own work, whose shares add up" {
     }
 
     expect add_bundle([("shingles", 90), ("underlayment", 10)]).status() == 201
+  })
+}
+
+test "a task that's added twice at once is refused as one that exists" {
+  with_server(() => {
+    body = `{"code":"gutter","name":"Replace gutter","work":"gutters","dimension":"length"}`
+    replies = simulate(only: [], () => tasks.map_index(2, _ => supervisor().post("/tasks", body)))
+    expect replies.count(reply => reply.status() == 201) == 1
+    expect replies.count(reply => reply.contains("task_exists")) == 1
   })
 }
