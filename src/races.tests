@@ -1,8 +1,8 @@
-// Two different writes to one claim at the same time. The replies and what's saved have to be those
-// of one write and then the other.
+// Two writes at the same time. The replies and what's saved have to be those of one write and then
+// the other.
 import keys
 import tasks
-import server/scenarios { Reply }
+import server/scenarios { Reply, TestClient }
 import ./scene { Job, offer_body, open_job, parts, with_server }
 import ./side { Side }
 
@@ -113,4 +113,39 @@ test "a second line for a task can't slip in as that task is being agreed" {
       expect shown.text_at("standing.status") == "open" and shown.int_at("lines.size") == 3
     }
   })
+}
+
+// Sends a write that can only be made once. It's refused in the same words in a race as afterward.
+fn race_with_itself(client: TestClient, path: Str, body: Str) {
+  replies = race(() => client.post(path, body), () => client.post(path, body))
+  [taken, refused] = replies.sorted_by(reply => reply.status()) else panic("there are two replies")
+  expect taken.status() == 201 and refused.status() == 409
+  expect refused.body == client.post(path, body).body
+}
+
+test "a task races with itself" {
+  body = `{"code":"gutter","name":"Replace gutter","work":"gutters","dimension":"length"}`
+  with_server(() => race_with_itself(scene.supervisor(), "/tasks", body))
+}
+
+test "a claim races with itself" {
+  with_server(() => race_with_itself(open_job().adjuster, "/claims", scene.claim_body("bay", 2)))
+}
+
+test "an area races with itself" {
+  body = `{"code":"attic","name":"Attic"}`
+  with_server(() => race_with_itself(open_job().adjuster, "/claims/1/areas", body))
+}
+
+test "an estimate races with itself" {
+  with_server(() => race_with_itself(open_job().adjuster, "/claims/1/estimate", `{"lines":[]}`))
+}
+
+test "a supplement races with itself" {
+  with_server(() => race_with_itself(small_job().adjuster, "/claims/1/supplements", `{"number":1}`))
+}
+
+test "an invoice races with itself" {
+  body = `{"number":"1","items":[{"group_id":1,"amount":1}]}`
+  with_server(() => race_with_itself(small_agreed_job().contractor, "/claims/1/invoices", body))
 }
