@@ -60,11 +60,10 @@ fn add_task(supervisor: Staff<Text>, edit tx: Tx, new: NewTask) -> http.Response
   }
 
   if new.parts is not none { check_parts(edit tx, row.task()) }
-  if not find(edit tx, [new.code]).is_empty() {
+  if tx.insert_all(access.editable_tasks(supervisor), [row], on_conflict: "do nothing") == 0 {
     fail error.conflict("the catalog already has that task", code: "task_exists")
   }
 
-  tx.insert(access.editable_tasks(supervisor), row)
   http.empty(201)
 }
 
