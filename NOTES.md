@@ -11,6 +11,12 @@ SPEC.md is a brief, so each of these was decided here. The owner may want anothe
 6. **Can a claim be handed to another adjuster or contractor?** No. A supervisor can only replace an account's token.
 7. **Should supervisors be able to act for a side?** They can't with their own token. But they hand out every token, so they have to be trusted.
 8. **May people learn that other claims exist?** Only this much. An adjuster who opens a claim is told if its number is taken, and ids count up across all claims, so their gaps show how many claims, groups, submissions and invoices there are.
+9. **Should invoiced work that's moved to another area be invoiced again?** It can be, once the adjuster agrees to it there. If a supplement moves an invoiced $3,000 line from one slope to another, $6,000 can be invoiced on a $3,000 estimate. No credit is due until both sides agree on the emptied group, whose gap of zero puts it last in the report. The other way is to refuse such a move until it's credited, or to hold the claim's invoices while a reopened group has been invoiced for more than either side now asks.
+10. **Should a supervisor's reports show money that's owed back?** They don't. A group that was invoiced for $3,000 and is then agreed at $300 is in neither, and only its own claim shows the credit. Only the contractor can record one. The other way is a third report, of credits that are due and of reopened groups that have been invoiced.
+11. **Should a small lump sum hide a task's measurement?** It does. If 20 sq at $300 and a lump sum of $50 face 10 sq at $300, all $3,050 is price, and revising the line to 10 sq at $600 doesn't reopen the group. The other way is to compare the measured lines by themselves, which would give $3,000 of quantity and $50 of price.
+12. **Is counting lines the right test of a repeat?** It's all that the service goes by. So a side may double an agreed line's quantity, or swap a small line for a copy of a large one, which reopens the group. And if a group is agreed before a side has listed one of its tasks, that side can't list it as two lines, even in its first estimate. The other way is to limit only the tasks that the side itself listed when they agreed.
+13. **Are `HU-1`, `hu-1` and `HU-1 ` one claim number?** No. Claim numbers, invoice numbers and refs are compared exactly, so one loss can be opened twice. The other way is to ignore case and spaces.
+14. **Does each side need a quota of its own?** It has none. One side can use all 500 of a claim's areas, which can't be deleted, so that the other can't add a room. Nothing limits claims or invoices, and a side's 500 supplements can store about 2 GB of lines. That trusts everyone whom a supervisor lets in.
 
 ## Rules that must always hold
 1. Every line of either estimate is in exactly one comparison group.
@@ -26,6 +32,7 @@ SPEC.md is a brief, so each of these was decided here. The owner may want anothe
 - A task's difference in price is worked out to a millionth of a dollar, and then rounded to the cent, away from zero at half a cent.
 - If the quantities are equal, any cent that comes from rounding counts as price.
 - If any of a side's lines for a task is a lump sum, that task has no difference in quantity.
+- An explanation gives a unit price to four places. If its figures don't account for which side is higher, it says that fractions of a cent do.
 - A day is 24 hours, as for drying equipment.
 - A side may have several lines for one task in an area, until that task is agreed. After that it can't gain one, unless it had none, even while the group is reopened.
 - Agreeing on a group covers every task that either side lists in it.

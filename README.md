@@ -86,7 +86,7 @@ Send a token as `Authorization: Bearer …`. A claim is seen by its two sides an
 
 A list that has a `next` goes on at `?after=` that value. A write may have an `Idempotency-Key` header, so that a retry gets the first reply. A refusal has an `error`, and often a `code` or the `field` at fault.
 
-A claim may have 500 areas and 5,000 groups. Each side may have 2,000 lines and 500 supplements. A line may have a quantity of up to 1,000,000, with two decimal places, and an amount of up to $100,000,000.
+A claim may have 500 areas and 5,000 groups. Each side may have 2,000 lines and 500 supplements. A line may have a quantity of up to 1,000,000, with two decimal places, and an amount of up to $100,000,000. An estimate or a supplement may be 8 MB of JSON.
 
 ## What's proved, and what's only tested
 ### Proved
@@ -106,12 +106,12 @@ Supplements:
 - A supplement keeps the other side's lines and those that it doesn't name, and doesn't keep a line beside its replacement. A group that it neither adds to nor takes from has just the lines that it had.
 - A stored group loses its offers and gets a new version exactly when a side gains or loses one of its basic tasks, or its quantity or amount for one changes. Any other group's standing stays as it was. The groups that are reported as reopened are exactly those that were agreed and are changed.
 - Each stored group gets the figures of the lines that it now has. A group is added exactly where a line has no stored one.
-- A submission is refused as a repeat exactly when a side would end up with more lines for a group's agreed task than it had, and more than one.
+- A submission is refused as a repeat exactly when a side would end up with more lines for a group's agreed task than it had, and more than one. That only counts lines in one group, so a larger quantity, or the same work in another area, isn't a repeat (NOTES.md, questions 9 and 12).
 
 Agreements and invoices:
 - A group is agreed exactly when both sides' offers are equal. An offer for another version is refused, and no offer changes the other side's or undoes an agreement. Any other offer is taken.
 - An agreement covers the tasks that either side lists in the group, and no others.
-- An amount is taken for an invoice exactly when its group is agreed and it moves the balance toward zero, and not past it. So it never takes a group's total up past what both sides have offered.
+- An amount is taken for an invoice exactly when its group is agreed and it moves the balance toward zero, and not past it. So it never takes a group's total up past what both sides have offered. What's already invoiced can still be more than a later agreement.
 
 The proofs stop at the database and at HTTP. They don't show that a route loads the right rows for those functions, passes them the caller's side, saves their answers or sends them.
 
@@ -124,6 +124,7 @@ The proofs stop at the database and at HTTP. They don't show that a route loads 
 
 ### Only tested
 - **The routes.** src/main.tests runs generated estimates, supplements, offers, invoices and crashes on the server and on a plain model. It compares the refusals, each group's lines, figures and standing, `changed_groups`, `reopened_groups`, a claim's `progress` and both reports. The model has cents, one bundle, lump sums, areas, volumes and times, and a side with no estimate yet.
-- **Who may see and do what.** src/access.tests tries each route as another claim's people. src/privacy.tests checks that what they're sent doesn't depend on a claim, apart from its number being taken and the counting of ids (NOTES.md, question 8). It doesn't compare timing.
-- **Races and retries.** src/races.tests races a supplement against an invoice, an agreement and the other side's supplement, in about ten orders each. Other tests race offers and invoices, and retry an invoice after a crash or a lost reply.
-- **The rest,** by examples: the checks on what's sent, the catalog, the explanations and the history. test/largest.py runs the largest claims through two copies of the built server.
+- **Who may see and do what.** src/access.tests tries each route as another claim's people. src/privacy.tests checks that what they're sent doesn't depend on a claim, apart from its number being taken and the counting of ids (NOTES.md, question 8). It doesn't compare timing. src/accounts.tests checks that only an account's newest token signs in.
+- **Races and retries.** src/races.tests races a supplement against an invoice, an agreement and the other side's supplement, in about ten orders each. It also races each write that can only be made once with itself. Other tests race offers and invoices, and retry an invoice after a crash or a lost reply.
+- **The explanations.** src/explanation.tests checks their words against generated lines.
+- **The rest,** by examples: the checks on what's sent, the catalog and the history. test/largest.py runs the largest claims through two copies of the built server, with a catalog of 4,000 basic tasks and 4,000 bundles. Nothing limits the catalog, and a group that covers more basic tasks than that isn't tested.
