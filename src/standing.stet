@@ -144,11 +144,7 @@ fn count_listed(lines: [Line], side: Side) -> Map<Text, Int> {
   claim every task: Text { (result.get(task) else 0) == times_listed(lines, side, task) }
 
   var counts = Map<Text, Int>()
-  for at, line in lines {
-    invariant every task: Text {
-      (counts.get(task) else 0) == times_listed(lines[..at], side, task)
-    }
-
+  for line in lines {
     if line.side == side { count_line(edit counts, line) }
   }
 
