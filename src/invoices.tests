@@ -1,7 +1,8 @@
 import keys
 import tasks
-import server/scenarios
-import ./scene { agreed_job, estimated_job, supervisor, with_server }
+import server/scenarios { Reply }
+import ./scene { agreed_job, estimated_job, extended_job, moved_job, supervisor, with_server }
+import ./side { Side }
 
 with scenarios, keys.Keys, KeyChecks = scene.server_keys()
 
@@ -92,5 +93,65 @@ test "an invoice that's sent again after a crash or a lost reply is recorded onc
     _ = simulate(() => retrying.post("{job.path}/invoices", body))
     expect retrying.post("{job.path}/invoices", body).status() == 201
     expect job.comparison().json_at("progress.invoiced") == "100.00"
+  })
+}
+
+fn expect_overbilled(reply: Reply, by: Str) {
+  expect reply.status() == 409 and reply.text_at("code") == "claim_overbilled"
+  expect reply.text_at("error").contains(" {by} ")
+}
+
+test "invoiced work that's moved to another area isn't invoiced again" {
+  movers: List<Side> = if each(true, false) { [:contractor, :insurer] } else { [:contractor] }
+  with_server(() => {
+    job = moved_job(movers)
+    before = job.comparison().body
+    expect_overbilled(job.invoice("I-2", [("south", 3000)]), "$3000.00")
+    expect_overbilled(job.invoice("I-2", [("south", 0.01)]), "$0.01")
+    expect job.comparison().body == before
+    expect job.adjuster.get("{job.path}/invoices").int_at("items.size") == 1
+  })
+}
+
+test "moved work is invoiced along with its credit, in either order" {
+  items: List<(Str, Usd)> = [("south", 3000), ("north", -3000)]
+  ordered = if each(true, false) { items } else { items.reversed() }
+  with_server(() => {
+    job = moved_job(Side.all)
+    job.agree("north", 0)
+    expect_overbilled(job.invoice("I-2", [("south", 3000)]), "$3000.00")
+    taken = job.invoice("I-2", ordered)
+    expect taken.status() == 201 and taken.json_at("total") == "0.00"
+  })
+}
+
+test "a reopened group that now asks for less holds back that much of the claim" {
+  with_server(() => {
+    job = extended_job()
+    expect job.supplement(:contractor, 2, ["1 north shingles 10 sq 295"]).status() == 201
+    expect job.invoice("I-2", [("south", 2000.01)]).text_at("code") == "beyond_balance"
+    expect_overbilled(job.invoice("I-2", [("south", 1950.01)]), "$0.01")
+    expect job.invoice("I-2", [("south", 1950)]).status() == 201
+  })
+}
+
+test "a reopened group that now asks for more holds nothing back" {
+  with_server(() => {
+    job = extended_job()
+    expect job.supplement(:contractor, 2, ["1 north shingles 11 sq 300"]).status() == 201
+    expect job.invoice("I-2", [("south", 2000)]).status() == 201
+  })
+}
+
+test "an overbilled claim takes an invoice that doesn't raise its total, and no other" {
+  with_server(() => {
+    job = extended_job()
+    expect job.supplement(:contractor, 2, [], withdraw: ["1"]).status() == 201
+    job.agree("north", 0)
+    expect job.invoice("I-1", [("south", 100)]).text_at("code") == "invoice_exists"
+    expect job.invoice("I-2", [("south", 100), ("south", 100)]).status() == 400
+    expect_overbilled(job.invoice("I-2", [("north", -100), ("south", 100.01)]), "$1000.01")
+    expect job.invoice("I-2", [("north", -100), ("south", 100)]).status() == 201
+    expect job.invoice("I-3", [("north", -100)]).status() == 201
   })
 }

@@ -159,3 +159,31 @@ pub fn Job.invoice(self, number: Str, amounts: [(Str, Usd)]) -> Reply {
     json.object().put("number", number).put("items", items).finish(),
   )
 }
+
+// Both sides list 10 squares at $300 on the north slope, agree on $3,000, and it's all invoiced.
+pub fn billed_job(name: Str = "gulf") -> Job {
+  job = open_job(name)
+  for side in Side.all { expect job.estimate(side, ["1 north shingles 10 sq 300"]).status() == 201 }
+  job.agree("north", 3000)
+  expect job.invoice("I-1", [("north", 3000)]).status() == 201
+  job
+}
+
+// These sides then move their line to the south slope, and $3,000 is agreed there.
+pub fn moved_job(movers: [Side]) -> Job {
+  job = billed_job()
+  for side in movers {
+    expect job.supplement(side, 1, ["1 south shingles 10 sq 300"]).status() == 201
+  }
+
+  job.agree("south", 3000)
+  job
+}
+
+// The north slope is billed, and $2,000 is agreed for more work on the south one.
+pub fn extended_job() -> Job {
+  job = billed_job()
+  expect job.supplement(:contractor, 1, ["2 south shingles 10 sq 200"]).status() == 201
+  job.agree("south", 2000)
+  job
+}
