@@ -249,5 +249,16 @@ pub Migrations is db.Schema {
         alter table account add constraint admin_has_no_stored_token check (id <> 1 or token_hash is null)
         """,
     ),
+
+    // This is only asked of a new invoice, since a supplement or an offer may leave less support.
+    db_rules.on_insert(
+      "invoice_is_supported",
+      "invoice",
+      """
+        new.total <= 0 or (
+          select sum(invoiced) <= sum(coalesce(agreed, least(invoiced, contractor)))
+          from comparison_group where claim_id = new.claim_id)
+        """,
+    ),
   ]
 }

@@ -74,6 +74,24 @@ test "the database refuses an invoice that doesn't add up, or goes past the agre
   })
 }
 
+const bill_south: [Sql] = [
+  "insert into invoice (id, claim_id, number, total) values (9, 1, 'I-2', 1950.01)",
+  "insert into invoice_item (claim_id, invoice_id, group_id, amount) values (1, 9, 2, 1950.01)",
+  "update comparison_group set invoiced = 1950.01 where id = 2",
+]
+
+test "the database refuses an invoice that takes a claim past what its groups support" {
+  with_server(() => {
+    job = scene.extended_job()
+    _ = job.supplement(:contractor, 2, ["1 north shingles 10 sq 295"])
+    expect_broken("invoice_is_supported", bill_south)
+    job.agree("north", 2950)
+    expect_broken("invoice_is_supported", bill_south)
+    _ = job.supplement(:contractor, 3, ["1 north shingles 1 ls 2950.01"])
+    expect refusal(bill_south) is none
+  })
+}
+
 test "the database keeps invoices, agreements, groups, areas and tasks as they were" {
   with_server(() => {
     job = agreed_job()

@@ -13,7 +13,7 @@ with scenarios, keys.Keys, KeyChecks = scene.server_keys()
 
 // A line is named by its ref, and a group by its position among those that there are.
 type Pick = Int where 0 <= it <= 5
-type Edit = list(Few, Draft) | restate(Few) | rename(Few, Few) | withdraw(Few)
+type Edit = list(Few, Draft) | restate(Few) | rename(Few, Few) | move(Few) | withdraw(Few)
 type Edits = List<Edit> where it.size <= 3
 
 table Offer | amount: Dollars {
@@ -23,8 +23,9 @@ table Offer | amount: Dollars {
   nothing   | 0
 }
 
-// How much of a group's balance is invoiced. A credit is due if the balance is negative.
-type Portion = all | half | cent_too_far | cent_backward
+// How much of a group's balance is invoiced, or of the room that its claim has left. A credit is
+// due if the balance is negative.
+type Portion = all | half | cent_too_far | cent_backward | all_room | cent_past_room
 type Bills = List<(Pick, Portion)> where it.size <= 2
 
 type Step =
@@ -72,6 +73,9 @@ fn Pair.submit(edit self, who: Who, edits: [Edit]) {
       :rename(ref, new) => if @model.find(who, "{ref}") is some(item) {
         listed.push(Item { ..item, ref: "{new}" })
         withdrawn.push("{ref}")
+      }
+      :move(ref) => if @model.find(who, "{ref}") is some(item) {
+        listed.push(Item { ..item, slope: if item.slope is :north { :south } else { :north } })
       }
       :withdraw(ref) => if @model.submissions[Int(who)] > 0 { withdrawn.push("{ref}") }
     }
@@ -136,7 +140,7 @@ fn Pair.offer(edit self, who: Who, pick: Int, amount: Dollars, is_stale: Bool = 
 }
 
 // A group that was reopened is tried at the balance that it last had.
-fn amount_of(portion: Portion, deal: Deal) -> Dollars {
+fn amount_of(portion: Portion, deal: Deal, room: Dollars) -> Dollars {
   balance = ((deal.last_agreed else 200) - deal.invoiced).units
   cent = if balance < 0 { -1 } else { 1 }
   cents = match portion {
@@ -144,6 +148,8 @@ fn amount_of(portion: Portion, deal: Deal) -> Dollars {
     :half => balance / 2
     :cent_too_far => balance + cent
     :cent_backward => -cent
+    :all_room => room.units
+    :cent_past_room => room.units + 1
   }
 
   Dollars.units(if cents == 0 { cent } else { cents })
@@ -154,7 +160,7 @@ data Billed is Json { group_id: Int, amount: Dollars }
 fn Pair.invoice(edit self, bills: [(Pick, Portion)]) {
   items = bills.map(((pick, portion)) => {
     at = pick % @model.deals.size
-    (at, amount_of(portion, @model.deals[at]))
+    (at, amount_of(portion, @model.deals[at], @model.room()))
   })
 
   billed = items.map(((at, amount)) => Billed { group_id: @model.deals[at].id, amount })
@@ -264,6 +270,38 @@ test "the server agrees with a plain model through a long negotiation" (
   compare_with_model(first, steps)
 }
 
+// What becomes of the north slope's roof once 400.01 has been invoiced for it.
+table fate_of_roof(fate: Fate) -> Edit {
+  :moved     => :move(1)
+  :withdrawn => :withdraw(1)
+  :shrunk    => :list(1, Draft { ..roof, quantity: 0 })
+  :grown     => :list(1, Draft { ..roof, quantity: 7 })
+}
+
+type Fate = moved | withdrawn | shrunk | grown
+
+// Generated steps seldom change an invoiced group and then invoice another, so these begin that
+// way.
+test "the server agrees with a plain model when invoiced work changes" (
+  fate: Fate,
+  agreed_again: Offer?,
+  portion: Portion,
+  more: Bills,
+) {
+  set_time_limit(5m)
+  var steps: List<Step> = [:agree_on_all(:middle), :invoice(0, :all)]
+  steps.push(:submit(:contractor, [fate_of_roof(fate)]))
+  if agreed_again is some(offer) { steps.push(:agree(0, offer)) }
+  steps.append([
+    :agree(1, :middle),
+    :invoice(1, :cent_past_room),
+    :invoice_several(1, portion, more),
+    :invoice(1, :all_room),
+  ])
+
+  compare_with_model(:contractor, steps)
+}
+
 test "the server agrees with a plain model when a credit falls due" {
   compare_with_model(:contractor, [
     :agree_on_all(:high),
@@ -274,6 +312,7 @@ test "the server agrees with a plain model when a credit falls due" {
     :invoice(0, :cent_too_far),
     :invoice(0, :cent_backward),
     :invoice_several(0, :half, [(1, :all)]),
+    :invoice_several(0, :half, [(1, :half)]),
     :submit(:contractor, [:withdraw(1)]),
     :agree(0, :nothing),
     :invoice(0, :all),

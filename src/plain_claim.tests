@@ -27,6 +27,10 @@ pub fn Deal.own(self, items: [Item]) -> List<Item> {
   items.filter(item => item.slope == @slope and item.task.work == @work)
 }
 
+pub fn Deal.supports(self, items: [Item]) -> Dollars {
+  @agreed() else min(@invoiced, figures(@own(items)).contractor)
+}
+
 pub data Model {
   number: Text,
   items: List<Item> = [],
@@ -89,6 +93,11 @@ pub fn Model.offer(edit self, who: Who, at: Int, version: Int, amount: Dollars) 
   "ok"
 }
 
+// How much more the claim can be invoiced for. It's negative if that's already too much.
+pub fn Model.room(self) -> Dollars {
+  @deals.sum(deal => deal.supports(@items)) - @deals.sum(deal => deal.invoiced)
+}
+
 // Each item is a position in `deals`, and an amount that isn't zero.
 pub fn Model.invoice(edit self, items: [(Int, Dollars)]) -> Text {
   for index, (at, amount) in items {
@@ -100,6 +109,8 @@ pub fn Model.invoice(edit self, items: [(Int, Dollars)]) -> Text {
     }
   }
 
+  total = items.sum(item => item.1)
+  if total > 0 and total > @room() { return "claim_overbilled" }
   for (at, amount) in items { @deals[at].invoiced += amount }
   "ok"
 }

@@ -51,6 +51,27 @@ test "an invoice that races a supplement is taken before its group reopens, or n
   })
 }
 
+// The invoice is for group 2, and the supplement takes $50 off the invoiced group 1.
+test "an invoice that races a supplement to another group is taken before it, or not at all" {
+  with_server(() => {
+    job = scene.extended_job()
+    body = `{"number":"I-2","items":[{"group_id":2,"amount":2000}]}`
+    [invoice, after_supplement] = race(
+      () => job.contractor.post("{job.path}/invoices", body),
+      () => {
+        expect job.supplement(:contractor, 2, ["1 north shingles 10 sq 295"]).status() == 201
+        job.comparison()
+      },
+    ) else panic("there are two replies")
+
+    is_taken = invoice.status() == 201
+    expect is_taken or (invoice.status() == 409 and invoice.text_at("code") == "claim_overbilled")
+    for shown in [after_supplement, job.comparison()] {
+      expect shown.json_at("progress.invoiced") == if is_taken { "5000.00" } else { "3000.00" }
+    }
+  })
+}
+
 test "when the two sides' supplements race, both count, and only the first reopens the group" {
   with_server(() => {
     job = small_agreed_job()
@@ -112,6 +133,24 @@ test "a second line for a task can't slip in as that task is being agreed" {
       expect offer.text_at("code") == "stale_version" and supplement.status() == 201
       expect shown.text_at("standing.status") == "open" and shown.int_at("lines.size") == 3
     }
+  })
+}
+
+test "two invoices for different groups can't both use what the claim has left" {
+  with_server(() => {
+    job = scene.extended_job()
+    _ = job.supplement(:contractor, 2, ["1 kitchen shingles 10 sq 300"])
+    job.agree("kitchen", 3000)
+    replies = race(
+      () => job.invoice("I-2", [("south", 2000)]),
+      () => job.invoice("I-3", [("kitchen", 2000)]),
+    )
+
+    [taken, refused] =
+      replies.sorted_by(reply => reply.status()) else panic("there are two replies")
+    expect taken.status() == 201 and refused.status() == 409
+    expect refused.text_at("code") == "claim_overbilled"
+    expect job.comparison().json_at("progress.invoiced") == "5000.00"
   })
 }
 
