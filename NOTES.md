@@ -11,7 +11,6 @@ SPEC.md is a brief, so each of these was decided here. The owner may want anothe
 6. **Can a claim be handed to another adjuster or contractor?** No. A supervisor can only replace an account's token.
 7. **Should supervisors be able to act for a side?** They can't with their own token. But they hand out every token, so they have to be trusted.
 8. **May people learn that other claims exist?** Only this much. An adjuster who opens a claim is told if its number is taken, and ids count up across all claims, so their gaps show how many claims, groups, submissions and invoices there are.
-9. **Should invoiced work that's moved to another area be invoiced again?** It can be, once the adjuster agrees to it there. If a supplement moves an invoiced $3,000 line from one slope to another, $6,000 can be invoiced on a $3,000 estimate. No credit is due until both sides agree on the emptied group, whose gap of zero puts it last in the report. The other way is to refuse such a move until it's credited, or to hold the claim's invoices while a reopened group has been invoiced for more than either side now asks.
 10. **Should a supervisor's reports show money that's owed back?** They don't. A group that was invoiced for $3,000 and is then agreed at $300 is in neither, and only its own claim shows the credit. Only the contractor can record one. The other way is a third report, of credits that are due and of reopened groups that have been invoiced.
 11. **Should a small lump sum hide a task's measurement?** It does. If 20 sq at $300 and a lump sum of $50 face 10 sq at $300, all $3,050 is price, and revising the line to 10 sq at $600 doesn't reopen the group. The other way is to compare the measured lines by themselves, which would give $3,000 of quantity and $50 of price.
 12. **Is counting lines the right test of a repeat?** It's all that the service goes by. So a side may double an agreed line's quantity, or swap a small line for a copy of a large one, which reopens the group. And if a group is agreed before a side has listed one of its tasks, that side can't list it as two lines, even in its first estimate. The other way is to limit only the tasks that the side itself listed when they agreed.
@@ -26,6 +25,7 @@ SPEC.md is a brief, so each of these was decided here. The owner may want anothe
 5. A supplement never adds work that's already agreed a second time.
 6. A group is never invoiced for more than both sides have agreed, counting all of its earlier invoices.
 7. Only a claim's contractor, its adjuster and supervisors see it, and each side speaks only for itself.
+8. No invoice raises a claim's total past what its groups support, even when it races a supplement.
 
 ## Other rules
 - A line's amount is rounded to the nearest cent, and up from half a cent. A bundle's spare cents go to the parts that lost the most in rounding, or to the earlier of two that lost the same.
@@ -43,5 +43,7 @@ SPEC.md is a brief, so each of these was decided here. The owner may want anothe
 - An agreement can't be withdrawn, except by a supplement that changes its group.
 - A group whose lines are all withdrawn stays, and is open until it's agreed, as at zero.
 - An invoice can't be changed or deleted. A credit is only taken when one is due.
+- An invoice is only refused as `claim_overbilled` if there's no other reason to refuse it, and its number stays free.
+- Supplements and offers are never refused because of an excess, so they can leave a claim invoiced for more than its groups support.
 - A task can't be changed or deleted, and nor can an area.
 - The report of open differences has every group that isn't agreed, newest first among equal gaps. The report of uninvoiced work leaves out reopened groups, and credits that are due.

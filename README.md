@@ -59,6 +59,11 @@ Each line names one of the claim's *areas* and a *task* from the catalog. A task
 
 Amounts are in dollars, and a difference is positive if the contractor is higher. The units are `sf`, `sy` and `sq` for area, `lf` for length, `cf` and `cy` for volume, `ea` for a count, `hr` and `day` for time, and `ls` for a lump sum.
 
+## What may be invoiced
+A group can be invoiced while it's agreed, up to its agreed amount. The claim as a whole has a limit too, so that work which moves to another area isn't paid for twice.
+
+An agreed group *supports* its agreed amount. Any other supports the lesser of what's invoiced for it and what the contractor's estimate now asks for it. A group's *excess* is what's invoiced for it beyond what it supports. An invoice whose total is above zero is refused (409 `claim_overbilled`) if the claim's invoices, less credits, would then come to more than all its groups support. To clear an excess, the sides agree on that group and the contractor credits it, which can be on the same invoice as the new work.
+
 ## Routes
 Send a token as `Authorization: Bearer …`. A claim is seen by its two sides and by supervisors.
 
@@ -106,12 +111,13 @@ Supplements:
 - A supplement keeps the other side's lines and those that it doesn't name, and doesn't keep a line beside its replacement. A group that it neither adds to nor takes from has just the lines that it had.
 - A stored group loses its offers and gets a new version exactly when a side gains or loses one of its basic tasks, or its quantity or amount for one changes. Any other group's standing stays as it was. The groups that are reported as reopened are exactly those that were agreed and are changed.
 - Each stored group gets the figures of the lines that it now has. A group is added exactly where a line has no stored one.
-- A submission is refused as a repeat exactly when a side would end up with more lines for a group's agreed task than it had, and more than one. That only counts lines in one group, so a larger quantity, or the same work in another area, isn't a repeat (NOTES.md, questions 9 and 12).
+- A submission is refused as a repeat exactly when a side would end up with more lines for a group's agreed task than it had, and more than one. That only counts lines in one group, so a larger quantity, or the same work in another area, isn't a repeat (NOTES.md, question 12).
 
 Agreements and invoices:
 - A group is agreed exactly when both sides' offers are equal. An offer for another version is refused, and no offer changes the other side's or undoes an agreement. Any other offer is taken.
 - An agreement covers the tasks that either side lists in the group, and no others.
-- An amount is taken for an invoice exactly when its group is agreed and it moves the balance toward zero, and not past it. So it never takes a group's total up past what both sides have offered. What's already invoiced can still be more than a later agreement.
+- A group takes an invoice's amount exactly when it's agreed and the amount moves its balance toward zero, and not past it. So no invoice takes a group's total up past what both sides have offered. What's already invoiced can still be more than a later agreement.
+- An invoice that's taken moves its claim's total by just the sum of its items, and never raises it past what the groups support. Only one that would is refused as overbilled, and the amount in that refusal is how far past it would go. A later supplement or agreement can still leave the total above what's supported.
 
 The proofs stop at the database and at HTTP. They don't show that a route loads the right rows for those functions, passes them the caller's side, saves their answers or sends them.
 
@@ -119,12 +125,13 @@ The proofs stop at the database and at HTTP. They don't show that a route loads 
 - Each line has its one group, and a group's figures add up and match its lines' totals.
 - Only a new version reopens a group, and a new version has no offers.
 - An invoice's total and a group's invoiced amount match their items, and what's invoiced doesn't rise past the agreement.
+- No invoice raises its claim's total past what the groups support.
 - No invoice, agreement, area or task is changed or deleted, and no group is deleted.
 - Account 1 has no token besides ADMIN_TOKEN.
 
 ### Only tested
 - **The routes.** src/main.tests runs generated estimates, supplements, offers, invoices and crashes on the server and on a plain model. It compares the refusals, each group's lines, figures and standing, `changed_groups`, `reopened_groups`, a claim's `progress` and both reports. The model has cents, one bundle, lump sums, areas, volumes and times, and a side with no estimate yet.
 - **Who may see and do what.** src/access.tests tries each route as another claim's people. src/privacy.tests checks that what they're sent doesn't depend on a claim, apart from its number being taken and the counting of ids (NOTES.md, question 8). It doesn't compare timing. src/accounts.tests checks that only an account's newest token signs in.
-- **Races and retries.** src/races.tests races a supplement against an invoice, an agreement and the other side's supplement, in about ten orders each. It also races each write that can only be made once with itself. Other tests race offers and invoices, and retry an invoice after a crash or a lost reply.
+- **Races and retries.** src/races.tests races a supplement against an invoice, an agreement and the other side's supplement, in about ten orders each. It races an invoice against a supplement or an invoice for another group of its claim. It also races each write that can only be made once with itself. Other tests race offers and invoices, and retry an invoice after a crash or a lost reply.
 - **The explanations.** src/explanation.tests checks their words against generated lines.
 - **The rest,** by examples: the checks on what's sent, the catalog and the history. test/largest.py runs the largest claims through two copies of the built server, with a catalog of 4,000 basic tasks and 4,000 bundles. Nothing limits the catalog, and a group that covers more basic tasks than that isn't tested.

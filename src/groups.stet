@@ -6,6 +6,7 @@ import server/db { Tx }
 import ./access { Viewer }
 import ./comparison { Comparison }
 import ./grouping { GroupKey }
+import ./money { Usd }
 import ./standing { Standing }
 
 pub const max_groups = 5000
@@ -23,6 +24,12 @@ pub fn GroupRow.key(self) -> GroupKey {
   claim result.area == @area and result.work == @work
 
   GroupKey { area: @area, work: @work }
+}
+
+// How much of its claim's invoices the group justifies. What was invoiced for a reopened group
+// still counts, but only as far as the contractor still asks for it.
+pub fn GroupRow.supports(self) -> Usd {
+  @standing.agreed() else min(@standing.invoiced, @comparison.contractor)
 }
 
 pub fn load(edit tx: Tx, viewer: Viewer) -> List<GroupRow> {

@@ -47,21 +47,67 @@ fn add_invoice(contractor: Contractor, edit tx: Tx, new: NewInvoice) -> Created<
       code: "invoice_exists",
     )
 
-  var unbilled = Map.of(groups.load(edit tx, writer.viewer), group => (group.id, group))
-  for at, item in new.items {
-    group = unbilled.swap_remove(item.group_id)
-      else fail bad_field("items[{at}].group_id", "must be a group of the claim, listed once")
-    var standing = group.standing
-    standing.invoice(item.amount) catch e {
-      fail error.with_field(refusals.conflict(e), "items[{at}]")
-    }
-
-    tx.save(writer.groups(), group, GroupRow { ..group, standing })
-  }
+  stored = groups.load(edit tx, writer.viewer)
+  billed = bill(stored, new.items) catch Overbilled(e) { fail refusals.overbilled(e.by) }
+  for at, group in stored { tx.save(writer.groups(), group, billed[at]) }
 
   rows = new.items.map(item => ItemRow { claim_id, invoice_id: added.id, item })
   _ = tx.insert_all(contractor.invoice_items(), rows)
   Created(added)
+}
+
+data Overbilled { by: Usd }
+
+// Returns what each of a claim's groups becomes, in the same order, once the items are invoiced.
+fn bill(stored: [GroupRow], items: [Item]) -> List<GroupRow> {
+  claim if succeeds {
+    cents_invoiced(result) == cents_invoiced(stored) + cents_billed(items)
+  }
+
+  // No invoice raises the claim's total past what its groups support.
+  claim if succeeds and cents_billed(items) > 0 {
+    cents_invoiced(result) <= cents_supported(stored)
+  }
+
+  // Only one that would is refused for that, and it's told by how much.
+  claim if fails Overbilled(e) {
+    cents_billed(items) > 0
+      and e.by > 0
+      and e.by.units == cents_invoiced(stored) + cents_billed(items) - cents_supported(stored)
+  }
+
+  // Nobody is billed, over the whole claim, for work that's neither agreed nor in the estimate.
+  claim if succeeds and cents_invoiced(result) > cents_invoiced(stored) {
+    cents_invoiced(result)
+      <= stored.sum(row => (row.standing.agreed() else row.comparison.contractor).units)
+  }
+
+  var rows = copy stored
+  var unbilled = Map.of_pairs(List.filled_by(stored.size, at => (stored[at].id, at)))
+  for at, item in items {
+    position = unbilled.swap_remove(item.group_id)
+      else fail bad_field("items[{at}].group_id", "must be a group of the claim, listed once")
+    rows[position].standing.invoice(item.amount) catch e {
+      fail error.with_field(refusals.conflict(e), "items[{at}]")
+    }
+  }
+
+  by = rows.sum(row => row.standing.invoiced) - stored.sum(row => row.supports())
+  if by > 0 and items.sum(item => Usd(item.amount)) > 0 { fail Overbilled { by } }
+  rows
+}
+
+spec fn cents_billed(items: [Item]) -> Int { items.sum(item => item.amount.units) }
+spec fn cents_invoiced(rows: [GroupRow]) -> Int { rows.sum(row => row.standing.invoiced.units) }
+
+spec fn cents_supported(rows: [GroupRow]) -> Int {
+  rows.sum(row => {
+    if row.standing.contractor_offer is some(offer) and row.standing.insurer_offer == some(offer) {
+      offer.units
+    } else {
+      min(row.standing.invoiced.units, row.comparison.contractor.units)
+    }
+  })
 }
 
 data Invoice is Json, Row { id: Int, number: Text, total: Usd, issued_at: Moment }

@@ -1,5 +1,6 @@
 // The replies to requests that are refused.
 import error
+import ./money { Usd }
 import ./standing { Refusal }
 
 // A 400 that names the field at fault, as the library's own do.
@@ -17,6 +18,13 @@ pub fn conflict(refusal: Refusal) -> error.Error {
     :beyond_balance =>
       error.conflict("must be between zero and the group's balance", code: "beyond_balance")
   }
+}
+
+pub fn overbilled(by: Usd) -> error.Error {
+  error.conflict(
+    "the claim's invoices would come to ${by} more than its groups support",
+    code: "claim_overbilled",
+  )
 }
 
 // `at` is the line's position in the request.

@@ -163,7 +163,10 @@ pub fn Job.invoice(self, number: Str, amounts: [(Str, Usd)]) -> Reply {
 // Both sides list 10 squares at $300 on the north slope, agree on $3,000, and it's all invoiced.
 pub fn billed_job(name: Str = "gulf") -> Job {
   job = open_job(name)
-  for side in Side.all { expect job.estimate(side, ["1 north shingles 10 sq 300"]).status() == 201 }
+  for side in Side.all {
+    expect job.estimate(side, ["1 north shingles 10 sq 300"]).status() == 201
+  }
+
   job.agree("north", 3000)
   expect job.invoice("I-1", [("north", 3000)]).status() == 201
   job
