@@ -11,7 +11,6 @@ SPEC.md is a brief, so each of these was decided here. The owner may want anothe
 6. **Can a claim be handed to another adjuster or contractor?** No. A supervisor can only replace an account's token.
 7. **Should supervisors be able to act for a side?** They can't with their own token. But they hand out every token, so they have to be trusted.
 8. **May people learn that other claims exist?** Only this much. An adjuster who opens a claim is told if its number is taken, and ids count up across all claims, so their gaps show how many claims, groups, submissions and invoices there are.
-10. **Should a supervisor's reports show money that's owed back?** They don't. A group that was invoiced for $3,000 and is then agreed at $300 is in neither, and only its own claim shows the credit. Only the contractor can record one. The other way is a third report, of credits that are due and of reopened groups that have been invoiced.
 11. **Should a small lump sum hide a task's measurement?** It does. If 20 sq at $300 and a lump sum of $50 face 10 sq at $300, all $3,050 is price, and revising the line to 10 sq at $600 doesn't reopen the group. The other way is to compare the measured lines by themselves, which would give $3,000 of quantity and $50 of price.
 12. **Is counting lines the right test of a repeat?** It's all that the service goes by. So a side may double an agreed line's quantity, or swap a small line for a copy of a large one, which reopens the group. And if a group is agreed before a side has listed one of its tasks, that side can't list it as two lines, even in its first estimate. The other way is to limit only the tasks that the side itself listed when they agreed.
 13. **Are `HU-1`, `hu-1` and `HU-1 ` one claim number?** No. Claim numbers, invoice numbers and refs are compared exactly, so one loss can be opened twice. The other way is to ignore case and spaces.
@@ -46,4 +45,4 @@ SPEC.md is a brief, so each of these was decided here. The owner may want anothe
 - An invoice is only refused as `claim_overbilled` if there's no other reason to refuse it, and its number stays free.
 - Supplements and offers are never refused because of an excess, so they can leave a claim invoiced for more than its groups support.
 - A task can't be changed or deleted, and nor can an area.
-- The report of open differences has every group that isn't agreed, newest first among equal gaps. The report of uninvoiced work leaves out reopened groups, and credits that are due.
+- The report of open differences has every group that isn't agreed, newest first among equal gaps. The report of uninvoiced work leaves out reopened groups, and credits that are due. The report of overbilling goes by each group's own excess, even if the claim's other groups make up for it.

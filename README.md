@@ -1,6 +1,6 @@
 # Two Storm Repair Estimates
 
-An HTTP service that aligns a contractor's repair estimate with the insurer's. It groups both sides' lines by room or roof slope and kind of work, and separates each gap into scope, quantity and price. The sides agree group by group, through any supplements. A supervisor sees the largest open differences, and agreed work that isn't invoiced yet. NOTES.md has the rules, and the questions that SPEC.md leaves open.
+An HTTP service that aligns a contractor's repair estimate with the insurer's. It groups both sides' lines by room or roof slope and kind of work, and separates each gap into scope, quantity and price. The sides agree group by group, through any supplements. A supervisor sees the largest open differences, agreed work that isn't invoiced yet, and work that's overbilled. NOTES.md has the rules, and the questions that SPEC.md leaves open.
 
 ## Running it
 `stet build` writes the program to tmp/main. It needs Postgres 14 or later, and makes its own tables. Several copies can share a database.
@@ -87,6 +87,7 @@ Send a token as `Authorization: Bearer …`. A claim is seen by its two sides an
 | `GET /claims/:id/invoices`, `…/:id` | who sees it | The invoices, or one with its items |
 | `GET /reports/open-differences` | supervisor | Groups that aren't agreed, largest gap first |
 | `GET /reports/uninvoiced` | supervisor | Agreed groups, largest balance first |
+| `GET /reports/overbilled` | supervisor | Groups that have an excess, largest first, and newest first among equals |
 | `GET /healthz` | anyone | Whether the server is ready |
 
 A list that has a `next` goes on at `?after=` that value. A write may have an `Idempotency-Key` header, so that a retry gets the first reply. A refusal has an `error`, and often a `code` or the `field` at fault.
@@ -130,7 +131,7 @@ The proofs stop at the database and at HTTP. They don't show that a route loads 
 - Account 1 has no token besides ADMIN_TOKEN.
 
 ### Only tested
-- **The routes.** src/main.tests runs generated estimates, supplements, offers, invoices and crashes on the server and on a plain model. It compares the refusals, each group's lines, figures and standing, `changed_groups`, `reopened_groups`, a claim's `progress` and both reports. The model has cents, one bundle, lump sums, areas, volumes and times, and a side with no estimate yet.
+- **The routes.** src/main.tests runs generated estimates, supplements, offers, invoices and crashes on the server and on a plain model. It compares the refusals, each group's lines, figures and standing, `changed_groups`, `reopened_groups`, a claim's `progress` and the three reports. The model has cents, one bundle, lump sums, areas, volumes and times, and a side with no estimate yet.
 - **Who may see and do what.** src/access.tests tries each route as another claim's people. src/privacy.tests checks that what they're sent doesn't depend on a claim, apart from its number being taken and the counting of ids (NOTES.md, question 8). It doesn't compare timing. src/accounts.tests checks that only an account's newest token signs in.
 - **Races and retries.** src/races.tests races a supplement against an invoice, an agreement and the other side's supplement, in about ten orders each. It races an invoice against a supplement or an invoice for another group of its claim. It also races each write that can only be made once with itself. Other tests race offers and invoices, and retry an invoice after a crash or a lost reply.
 - **The explanations.** src/explanation.tests checks their words against generated lines.

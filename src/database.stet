@@ -260,5 +260,15 @@ pub Migrations is db.Schema {
           from comparison_group where claim_id = new.claim_id)
         """,
     ),
+
+    // A generated column would rewrite the table, which an older copy may still be using.
+    db.step(
+      "index_excess",
+      """
+        create index concurrently if not exists overbilled_by_excess
+        on comparison_group ((invoiced - coalesce(agreed, contractor)), id)
+        where invoiced > coalesce(agreed, contractor)
+        """,
+    ),
   ]
 }

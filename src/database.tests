@@ -133,3 +133,35 @@ test "the database keeps no token for the first supervisor, even one from before
     expect_broken("admin_has_no_stored_token", inserts)
   })
 }
+
+// The north slope's line has moved to the south one, and both were invoiced.
+const billed_twice: Sql = """
+  with accounts as (
+    insert into account (id, name, role) values (2, 'Cal', 'contractor'), (3, 'Ann', 'adjuster')
+  ), claims as (
+    insert into claim (id, number, address, adjuster_id, contractor_id) values (1, 'HU-1', '', 3, 2)
+  ), areas as (
+    insert into area values (1, 'north', 'North'), (1, 'south', 'South')
+  ), groups as (
+    insert into comparison_group (id, claim_id, area, work, contractor, insurer, gap, scope,
+      quantity, price, contractor_offer, insurer_offer, last_agreed, invoiced)
+    values (1, 1, 'north', 'roofing', 0, 0, 0, 0, 0, 0, null, null, 3000, 3000),
+      (2, 1, 'south', 'roofing', 3000, 0, 3000, 3000, 0, 0, 3000, 3000, 3000, 3000)
+  ), submissions as (
+    insert into submission values (1, 1, 'contractor', 0, now(), 3000, 0, 3000, 3000, 0, 0, array[2], array[1])
+  ), lines as (
+    insert into line values (1, 1, 'contractor', '1', 'south', 'roofing', 'shingles', 10, 'sq', 300, '', 3000, 0)
+  ), invoices as (
+    insert into invoice (id, claim_id, number, total) values (1, 1, 'I-1', 3000), (2, 1, 'I-2', 3000)
+  )
+  insert into invoice_item values (1, 1, 1, 3000), (1, 2, 2, 3000)
+  """
+
+test "a claim that was overbilled before that was refused still opens, and is reported" {
+  steps_before_rule = 30
+  test_db.run(main.main, Migrations.steps[..steps_before_rule], inserts: [billed_twice], () => {
+    report = scene.supervisor().get("/reports/overbilled")
+    expect report.int_at("items.size") == 1 and report.text_at("items.0.area") == "north"
+    expect report.json_at("items.0.excess") == "3000.00"
+  })
+}

@@ -140,6 +140,7 @@ test "a reopened group that now asks for more holds nothing back" {
     job = extended_job()
     expect job.supplement(:contractor, 2, ["1 north shingles 11 sq 300"]).status() == 201
     expect job.invoice("I-2", [("south", 2000)]).status() == 201
+    expect supervisor().get("/reports/overbilled").int_at("items.size") == 0
   })
 }
 

@@ -4,7 +4,7 @@ import json { Json }
 import keys
 import server/scenarios { Reply, kill, start }
 import ./money { Usd }
-import ./plain_claim { Agreement, Deal, Model, OpenDifference, Summary, Uninvoiced }
+import ./plain_claim { Agreement, Deal, Model, OpenDifference, Overbilled, Summary, Uninvoiced }
 import ./plain_lines { Dollars, Draft, Few, Item, Who, figures }
 import ./scene { Job, offer_body, open_job, supervisor, with_server }
 import ./side { Side }
@@ -219,6 +219,7 @@ fn report<T: Json + Owned>(name: Str) -> List<T> {
 fn expect_reports(claims: [Model]) {
   expect report<OpenDifference>("open-differences") == plain_claim.open_differences(claims)
   expect report<Uninvoiced>("uninvoiced") == plain_claim.uninvoiced(claims)
+  expect report<Overbilled>("overbilled") == plain_claim.overbilled(claims)
 }
 
 const roof = Draft { slope: :north, task: :roof, quantity: 3, unit: 0, price: 2 }
@@ -233,9 +234,11 @@ fn begin(name: Str, first: Who) -> Pair {
 fn compare_with_model(first: Who, steps: [Step]) {
   with_server(() => {
     // The steps mustn't touch this other claim, which has the same areas and refs, and a row in
-    // each report.
+    // each report. Its excess mustn't hold up their invoices.
     var other = begin("bay", :contractor)
-    other.take_step(:agree(1, :middle))
+    other.take_step(:agree_on_all(:middle))
+    other.take_step(:invoice(0, :all))
+    other.take_step(:submit(:contractor, [fate_of_roof(:shrunk)]))
 
     var pair = begin("gulf", first)
     for step in steps {

@@ -256,3 +256,35 @@ pub fn uninvoiced(claims: [Model]) -> List<Uninvoiced> {
 
   rows.sorted_by(row => (-row.balance.units, -row.group_id))
 }
+
+pub data Overbilled is Json {
+  claim_number: Text,
+  group_id: Int,
+  area: Text,
+  work: Text,
+  status: Text,
+  invoiced: Dollars,
+  excess: Dollars,
+}
+
+// Every group that's invoiced beyond what it supports, with the most first, and then the newest.
+pub fn overbilled(claims: [Model]) -> List<Overbilled> {
+  var rows = List<Overbilled>()
+  for model in claims {
+    for deal in model.deals {
+      excess = deal.invoiced - deal.supports(model.items)
+      if excess <= 0 { continue }
+      rows.push(Overbilled {
+        claim_number: model.number,
+        group_id: deal.id,
+        area: deal.slope.name,
+        work: deal.work,
+        status: deal.standing().status,
+        invoiced: deal.invoiced,
+        excess,
+      })
+    }
+  }
+
+  rows.sorted_by(row => (-row.excess.units, -row.group_id))
+}

@@ -8,10 +8,12 @@ import server/verbs { Verbs }
 import ./access
 import ./comparison { Comparison }
 import ./money { Usd }
+import ./standing { Status }
 
 pub fn add_routes(edit router: http.Router<Text>) {
   router.read("GET /reports/open-differences", open_differences)
   router.read("GET /reports/uninvoiced", uninvoiced)
+  router.read("GET /reports/overbilled", overbilled)
 }
 
 type Paging = owned.Wanted<100>
@@ -57,4 +59,29 @@ fn uninvoiced(supervisor: Staff<Text>, paging: Paging) -> Page<Uninvoiced> {
     where g.agreed is not null and g.balance > 0
     """
   db.page<Uninvoiced>(rows, "balance desc, group_id desc", paging.page())
+}
+
+data Overbilled is Json, Row {
+  claim_id: Int,
+  claim_number: Text,
+  contractor_id: Int,
+  group_id: Int,
+  area: Text,
+  work: Text,
+  status: Status,
+  invoiced: Usd,
+  excess: Usd,
+}
+
+// A group that has been invoiced was once agreed, so it can't be open. The excess and the condition
+// have to be written as they are in the index overbilled_by_excess, or that isn't used.
+fn overbilled(supervisor: Staff<Text>, paging: Paging) -> Page<Overbilled> {
+  rows: sql.Rows<Overbilled> = """
+    select g.*, g.id as group_id, c.number as claim_number, c.contractor_id,
+      case when g.agreed is null then 'reopened' else 'agreed' end as status,
+      g.invoiced - coalesce(g.agreed, g.contractor) as excess
+    from {access.all_groups(supervisor)} g join {access.all_claims(supervisor)} c on c.id = g.claim_id
+    where g.invoiced > coalesce(g.agreed, g.contractor)
+    """
+  db.page<Overbilled>(rows, "excess desc, group_id desc", paging.page())
 }

@@ -1,6 +1,7 @@
 import keys
 import server/scenarios
-import ./scene { agreed_job, estimated_job, open_job, supervisor, with_server }
+import ./scene { agreed_job, billed_job, estimated_job, open_job, supervisor, with_server }
+import ./side { Side }
 
 with scenarios, keys.Keys, KeyChecks = scene.server_keys()
 
@@ -50,12 +51,71 @@ test "agreed work is listed until it's invoiced or reopened" {
   })
 }
 
+// Each row of the report on overbilling, as its area, status, invoiced amount and excess.
+fn excesses() -> List<Text> {
+  page = supervisor().get("/reports/overbilled")
+  List.filled_by(page.int_at("items.size"), at => {
+    texts = ["area", "status"].map(name => page.text_at("items.{at}.{name}"))
+    amounts = ["invoiced", "excess"].map(name => page.json_at("items.{at}.{name}"))
+    (texts + amounts).join(" ")
+  })
+}
+
+test "invoiced work that has moved is listed as an excess until it's credited" {
+  movers: List<Side> = if each(true, false) { [:contractor, :insurer] } else { [:contractor] }
+  with_server(() => {
+    job = scene.moved_job(movers)
+    expect supervisor().get("/reports/overbilled").json_at("items")
+      == `[{"claim_id":1,"claim_number":"gulf","contractor_id":2,"group_id":1,"area":"north","work":"roofing","status":"reopened","invoiced":3000.00,"excess":3000.00}]`
+    job.agree("north", 0)
+    expect excesses() == ["north agreed 3000.00 3000.00"]
+    expect job.invoice("I-2", [("south", 3000), ("north", -3000)]).status() == 201
+    expect excesses().is_empty()
+  })
+}
+
+test "a reopened group has an excess only while the contractor asks for less than was invoiced" {
+  with_server(() => {
+    job = scene.extended_job()
+    _ = job.supplement(:contractor, 2, ["1 north shingles 10 sq 295"])
+    expect job.invoice("I-2", [("south", 1950)]).status() == 201
+    expect excesses() == ["north reopened 3000.00 50.00"]
+    _ = job.supplement(:contractor, 3, ["1 north shingles 11 sq 300"])
+    _ = job.supplement(:insurer, 1, [], withdraw: ["1"])
+    expect job.invoice("I-3", [("south", 50)]).status() == 201
+    expect excesses().is_empty()
+  })
+}
+
+test "a credit that's due is listed as an excess, which falls as it's credited" {
+  with_server(() => {
+    job = billed_job()
+    _ = job.supplement(:contractor, 1, ["1 north shingles 1 sq 300"])
+    job.agree("north", 300)
+    expect excesses() == ["north agreed 3000.00 2700.00"]
+    expect job.invoice("I-2", [("north", -700)]).status() == 201
+    expect excesses() == ["north agreed 2300.00 2000.00"]
+  })
+}
+
+test "excesses are listed largest first, and then newest first" {
+  with_server(() => {
+    for (name, squares) in [("gulf", 8), ("bay", 9), ("cape", 1), ("dune", 8), ("reef", 10)] {
+      _ = billed_job(name).supplement(:contractor, 1, ["1 north shingles {squares} sq 300"])
+    }
+
+    expect report("overbilled", "excess")
+      == ["cape north 2700.00", "dune north 600.00", "gulf north 600.00", "bay north 300.00"]
+  })
+}
+
 test "only a supervisor sees the reports" {
   with_server(() => {
     job = open_job()
     for client in [job.contractor, job.adjuster] {
       expect client.get("/reports/open-differences").status() == 403
       expect client.get("/reports/uninvoiced").status() == 403
+      expect client.get("/reports/overbilled").status() == 403
     }
   })
 }

@@ -52,6 +52,7 @@ pub fn Standing.agreed(self) -> Usd? {
 
 pub type Status = open | agreed | reopened
 pub Status is Json
+pub Status is Row
 
 pub fn Standing.status(self) -> Status {
   claim (result is :agreed)
