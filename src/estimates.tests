@@ -218,3 +218,28 @@ test "a task is priced only in the units of its own dimension, or as a lump sum"
     }
   })
 }
+
+test "a lump sum beside a measured line hides neither its quantity nor a change to that" {
+  with_server(() => {
+    job = open_job()
+    _ = job.estimate(:contractor, ["1 north shingles 20 sq 300", "2 north shingles 1 ls 50"])
+    compared = job.estimate(:insurer, ["1 north shingles 10 sq 300"])
+    job.agree("north", 4500)
+    revised = job.supplement(:contractor, 1, ["1 north shingles 10 sq 600"])
+    expect job.status("north") == "reopened"
+    expect parts(compared, "totals") == "3050.00 = 0.00 + 3000.00 + 50.00"
+    expect parts(revised, "totals") == "3050.00 = 0.00 + 0.00 + 3050.00"
+  })
+}
+
+test "money that moves between a measured line and a lump sum reopens its group" {
+  with_server(() => {
+    job = open_job()
+    _ = job.estimate(:contractor, ["1 north shingles 10 sq 300", "2 north shingles 1 ls 50"])
+    job.agree("north", 3050)
+    restated = ["1 north shingles 1000 sf 3", "2 north shingles 2 ls 25"]
+    expect job.supplement(:contractor, 1, restated).json_at("changed_groups") == "[]"
+    _ = job.supplement(:contractor, 2, ["1 north shingles 10 sq 290", "2 north shingles 1 ls 150"])
+    expect job.status("north") == "reopened"
+  })
+}

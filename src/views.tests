@@ -70,3 +70,37 @@ test "volumes, times, lengths and counts are each compared in their base unit" {
     }
   })
 }
+
+test "a bundle's lump sum counts in the price of its parts, whose measurements are still compared" {
+  with_server(() => {
+    job = open_job()
+    _ = job.estimate(:contractor, [
+      "1 north roof-replacement 12 sq 500",
+      "2 north roof-replacement 1 ls 200",
+    ])
+    _ = job.estimate(:insurer, [
+      "1 north tear-off 1100 sf 0.90",
+      "2 north shingles 11 sq 320",
+      "3 north shingles 1 ls 75",
+    ])
+    north = job.group("north")
+    expect parts(north, "comparison") == "1615.00 = 620.00 + 450.00 + 545.00"
+    expect [0, 2].map(at => north.text_at("tasks.{at}.task")) == ["tear-off", "shingles"]
+    expect parts(north, "tasks.0.comparison") == "250.00 = 0.00 + 100.00 + 150.00"
+    expect parts(north, "tasks.2.comparison") == "745.00 = 0.00 + 350.00 + 395.00"
+    expect north.json_at("tasks.2.contractor_quantity") == "1200.00"
+    expect north.json_at("tasks.2.insurer_quantity") == "1100.00"
+  })
+}
+
+test "it's all price if a side has only lump sums for a task" {
+  with_server(() => {
+    job = open_job()
+    _ = job.estimate(:contractor, ["1 north shingles 1 ls 6000"])
+    _ = job.estimate(:insurer, ["1 north shingles 10 sq 300", "2 north shingles 1 ls 50"])
+    north = job.group("north")
+    expect parts(north, "comparison") == "2950.00 = 0.00 + 0.00 + 2950.00"
+    expect north.text_at("tasks.0.explanation.0")
+      == "Price: the contractor asks a lump sum of $6,000.00 and the insurer allows $3,050.00 (including a lump sum of $50.00), which puts the contractor $2,950.00 higher."
+  })
+}
