@@ -68,16 +68,14 @@ spec fn tally_in(listings: Map<Text, Listing>, side: Side, task: Str) -> Tally? 
   }
 }
 
-spec fn is_lump_sum(tally: Tally?) -> Bool { tally is some(found) and found.quantity is none }
-
 // Whether `after` is a side's tally for a task once the shares are added to `before`.
 spec fn adds(before: Tally?, after: Tally?, shares: [Share], side: Side, task: Str) -> Bool {
   (after is not none)
       == (before is not none or shares.any(share => asked.is_for(share, side, task)))
-    and is_lump_sum(after) == (is_lump_sum(before) or asked.lump_sum_in(shares, side, task))
-    and (is_lump_sum(after)
-      or (after?.quantity?.units else 0)
-        == (before?.quantity?.units else 0) + asked.quantity_in(shares, side, task))
+    and (after?.quantity?.units else 0)
+      == (before?.quantity?.units else 0) + asked.quantity_in(shares, side, task)
+    and (after?.lump_sums.units else 0)
+      == (before?.lump_sums.units else 0) + asked.lump_sums_in(shares, side, task)
     and (after?.amount.units else 0)
       == (before?.amount.units else 0) + asked.amount_in(shares, side, task)
     and (after?.exact.units else 0)
@@ -87,8 +85,8 @@ spec fn adds(before: Tally?, after: Tally?, shares: [Share], side: Side, task: S
 // Whether this is all that the side's lines list for the task, and nothing else.
 spec fn tallies(tally: Tally?, lines: [Line], side: Side, task: Str) -> Bool {
   (tally is not none) == asked.is_listed(lines, side, task)
-    and is_lump_sum(tally) == asked.has_lump_sum(lines, side, task)
     and (tally?.quantity?.units else 0) == asked.quantity(lines, side, task)
+    and (tally?.lump_sums.units else 0) == asked.lump_sums(lines, side, task)
     and (tally?.amount.units else 0) == asked.amount(lines, side, task)
     and (tally?.exact.units else 0) == asked.exact(lines, side, task)
 }

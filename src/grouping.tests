@@ -1,5 +1,5 @@
 import json
-import ./plain_lines { Draft, Figures, Item, Who, basic_tasks, figures }
+import ./plain_lines { Draft, Figures, Item, Priced, Who, basic_tasks, figures }
 import ./samples { priced }
 import ./task { Task }
 import ./units { Quantity, Unit }
@@ -71,13 +71,15 @@ fn line_of(item: Item) -> Line {
   }
 }
 
+fn lines_of(items: [Item]) -> List<Line> { items.map(item => line_of(item)) }
+
 fn items_of(drafts: [(Who, Draft)]) -> List<Item> {
   drafts.map(((who, draft)) => draft.item(who, "1"))
 }
 
 test "each group's figures are the plain model's" (drafts: List<(Who, Draft)>) {
   items = items_of(drafts)
-  groups = group(items.map(item => line_of(item)))
+  groups = group(lines_of(items))
   expect groups.values().sum(found => found.lines.size) == items.size
   for key, found in groups {
     own = items.filter(item => item.slope.name == key.area and item.task.work == key.work)
@@ -106,7 +108,30 @@ test "a group changes when the plain model's does" (
 
   for replacement in replacements {
     after = replacement + items_of(kept).reversed()
-    expect list_the_same(before.map(each => line_of(each)), after.map(each => line_of(each)))
+    expect list_the_same(lines_of(before), lines_of(after))
       == not plain_lines.is_change(before, after)
   }
+}
+
+// Generated lines seldom meet on one task, so these are all for the north slope's roofing.
+fn roofing(who: Who, draft: Draft, is_lump_sum: Bool) -> Item {
+  task: Priced = if draft.task.work == "roofing" { draft.task } else { :covering }
+  unit = if is_lump_sum { 3 } else { draft.unit % 3 }
+  Draft { ..draft, slope: :north, task, unit }.item(who, "1")
+}
+
+test "lump sums hide neither a difference in quantity nor a change in a measurement" (
+  ours: Draft,
+  theirs: Draft,
+  lumps: List<(Who, Draft)>,
+) {
+  (first, second) = (roofing(:contractor, ours, false), roofing(:insurer, theirs, false))
+  beside = lumps.map(((who, draft)) => roofing(who, draft, true))
+  items = beside + [first, second]
+  compared = compare_group(lines_of(items))
+  expect compared.quantity == compare_group(lines_of([first, second])).quantity
+  expect json.encode(compared) == json.encode(figures(items))
+
+  remeasured = Item { ..first, hundredths: first.hundredths * 2, cents_each: first.cents_each / 2 }
+  expect not list_the_same(lines_of(items), lines_of(beside + [remeasured, second]))
 }

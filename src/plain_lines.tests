@@ -86,30 +86,28 @@ fn Item.shares(self) -> List<Int> {
   shares
 }
 
-// What one side asks for one basic task. It has no quantity if any of it is a lump sum.
-pub data Asked { lines: Int, hundredths: Int?, cents: Int, millionths: Int }
+// What one side asks for one basic task. The hundredths, cents and millionths are of its measured
+// lines, and `lump_cents` is of the others.
+pub data Asked { lines: Int, hundredths: Int, cents: Int, millionths: Int, lump_cents: Int }
 
 pub fn asked(items: [Item], who: Who, task: Int) -> Asked {
   own = items.filter(item => item.who == who and item.task.percents[task] > 0)
-  is_measured = own.all(item => item.unit != "ls")
+  measured = own.filter(item => item.unit != "ls")
   Asked {
     lines: own.size,
-    hundredths: if is_measured {
-      some(own.sum(item => item.hundredths * size_of(item.unit)))
-    } else {
-      none
-    },
-    cents: own.sum(item => item.shares()[task]),
-    millionths: own.sum(item => item.hundredths * item.cents_each * item.task.percents[task]),
+    hundredths: measured.sum(item => item.hundredths * size_of(item.unit)),
+    cents: measured.sum(item => item.shares()[task]),
+    millionths: measured.sum(item => item.hundredths * item.cents_each * item.task.percents[task]),
+    lump_cents: own.filter(item => item.unit == "ls").sum(item => item.shares()[task]),
   }
 }
 
-// Whether a side's quantity or amount for some basic task differs, between two lists of a group's
-// lines.
+// Whether what a side asks for some basic task differs, between two lists of a group's lines.
 pub fn is_change(before: [Item], after: [Item]) -> Bool {
   for who in Who.all {
     for task in 0..basic_tasks.size {
       (was, now) = (asked(before, who, task), asked(after, who, task))
+      if (was.lines == 0) != (now.lines == 0) or was.lump_cents != now.lump_cents { return true }
       if was.hundredths != now.hundredths or was.cents != now.cents { return true }
     }
   }
@@ -141,16 +139,18 @@ pub fn figures(items: [Item]) -> Figures {
     here = items.filter(item => item.slope == slope)
     for task in 0..basic_tasks.size {
       (ours, theirs) = (asked(here, :contractor, task), asked(here, :insurer, task))
-      gap = Dollars.units(ours.cents - theirs.cents)
+      measured = Dollars.units(ours.cents - theirs.cents)
+      lump_sums = Dollars.units(ours.lump_cents - theirs.lump_cents)
+      (a, b) = (ours.hundredths, theirs.hundredths)
       if ours.lines == 0 or theirs.lines == 0 {
-        sum.scope += gap
-      } else if ours.hundredths is some(a) and theirs.hundredths is some(b) and a != b {
+        sum.scope += measured + lump_sums
+      } else if a > 0 and b > 0 and a != b {
         millionths = ours.millionths * min(a, b) / a - theirs.millionths * min(a, b) / b
         price = Dollars.units(millionths.sign() * ((millionths.abs() + 5000) / 10_000))
-        sum.price += price
-        sum.quantity += gap - price
+        sum.price += price + lump_sums
+        sum.quantity += measured - price
       } else {
-        sum.price += gap
+        sum.price += measured + lump_sums
       }
     }
   }

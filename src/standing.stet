@@ -212,6 +212,15 @@ pub fn Standing.revise(edit self, before: [Line], after: [Line]) {
     }
   }
 
+  // Nobody is held to an agreement once a measurement has changed, whatever else is listed.
+  claim every side: Side {
+    every task: Text {
+      if succeeds and asked.quantity(before, side, task) != asked.quantity(after, side, task) {
+        @agreed() is none
+      }
+    }
+  }
+
   refuse_repeats(@agreed_tasks, :contractor, before, after)
   refuse_repeats(@agreed_tasks, :insurer, before, after)
   if list_the_same(before, after) { return }
