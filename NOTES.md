@@ -11,7 +11,6 @@ SPEC.md is a brief, so each of these was decided here. The owner may want anothe
 6. **Can a claim be handed to another adjuster or contractor?** No. A supervisor can only replace an account's token.
 7. **Should supervisors be able to act for a side?** They can't with their own token. But they hand out every token, so they have to be trusted.
 8. **May people learn that other claims exist?** Only this much. An adjuster who opens a claim is told if its number is taken, and ids count up across all claims, so their gaps show how many claims, groups, submissions and invoices there are.
-11. **Should a small lump sum hide a task's measurement?** It does. If 20 sq at $300 and a lump sum of $50 face 10 sq at $300, all $3,050 is price, and revising the line to 10 sq at $600 doesn't reopen the group. The other way is to compare the measured lines by themselves, which would give $3,000 of quantity and $50 of price.
 12. **Is counting lines the right test of a repeat?** It's all that the service goes by. So a side may double an agreed line's quantity, or swap a small line for a copy of a large one, which reopens the group. And if a group is agreed before a side has listed one of its tasks, that side can't list it as two lines, even in its first estimate. The other way is to limit only the tasks that the side itself listed when they agreed.
 13. **Are `HU-1`, `hu-1` and `HU-1 ` one claim number?** No. Claim numbers, invoice numbers and refs are compared exactly, so one loss can be opened twice. The other way is to ignore case and spaces.
 14. **Does each side need a quota of its own?** It has none. One side can use all 500 of a claim's areas, which can't be deleted, so that the other can't add a room. Nothing limits claims or invoices, and a side's 500 supplements can store about 2 GB of lines. That trusts everyone whom a supervisor lets in.
@@ -25,17 +24,19 @@ SPEC.md is a brief, so each of these was decided here. The owner may want anothe
 6. A group is never invoiced for more than both sides have agreed, counting all of its earlier invoices.
 7. Only a claim's contractor, its adjuster and supervisors see it, and each side speaks only for itself.
 8. No invoice raises a claim's total past what its groups support, even when it races a supplement.
+9. A supplement that changes a measured quantity reopens its group, whatever lump sums stand beside it.
 
 ## Other rules
 - A line's amount is rounded to the nearest cent, and up from half a cent. A bundle's spare cents go to the parts that lost the most in rounding, or to the earlier of two that lost the same.
 - A task's difference in price is worked out to a millionth of a dollar, and then rounded to the cent, away from zero at half a cent.
 - If the quantities are equal, any cent that comes from rounding counts as price.
-- If any of a side's lines for a task is a lump sum, that task has no difference in quantity.
+- A task's `contractor_quantity` and `insurer_quantity` are those of the measured lines, and are left out for a side that has none.
+- Where both sides have measured lines, an explanation has one sentence for their unit prices and another for their lump sums, even if the two cancel out.
 - An explanation gives a unit price to four places. If its figures don't account for which side is higher, it says that fractions of a cent do.
 - A day is 24 hours, as for drying equipment.
 - A side may have several lines for one task in an area, until that task is agreed. After that it can't gain one, unless it had none, even while the group is reopened.
 - Agreeing on a group covers every task that either side lists in it.
-- A group changes when a side's quantity or amount for one of its basic tasks does, or a side gains or loses one, even if it's free. A new ref, description or unit alone isn't a change, and nor is a new price that comes to the same cents, though that can move a cent between quantity and price. A task with a lump sum has no quantity to change.
+- A group changes when a side's measured quantity, its measured amount or the total of its lump sums for a basic task does, or a side gains or loses one, even if it's free. A new ref, description or unit alone isn't a change, and nor is a new price that comes to the same cents, though that can move a cent between quantity and price. Nor is a lump sum of $0 for a task that the side already lists.
 - A change also clears the offers on a group that wasn't agreed yet.
 - A side's first estimate changes groups as a supplement does. Until it comes, all of the other side's work is a difference in scope.
 - An offer needn't lie between the two estimates, and matching estimates still need both offers.

@@ -57,6 +57,10 @@ Each line names one of the claim's *areas* and a *task* from the catalog. A task
 - **Price** is the difference in unit prices, on the quantity that both sides list.
 - **Quantity** is the rest: the extra measurement, at the price of the side that lists it.
 
+Where both sides have measured lines for a task, those are compared by themselves, and the difference between the sides' lump sums is added to price. A bundle's lump sum counts in its parts. Where a side has only lump sums for the task, it's all price.
+
+A group that an earlier version stored may count as price what's now quantity, if it has a lump sum beside measured lines. It keeps that split, in its claim's totals and in the report of open differences too, until the claim's next submission, which corrects it without reopening it. Its `tasks` show the new split at once, and past submissions keep the totals that they had.
+
 Amounts are in dollars, and a difference is positive if the contractor is higher. The units are `sf`, `sy` and `sq` for area, `lf` for length, `cf` and `cy` for volume, `ea` for a count, `hr` and `day` for time, and `ls` for a lump sum.
 
 ## What may be invoiced
@@ -106,11 +110,11 @@ Lines:
 Groups:
 - Grouping puts each line in the group for its area and work, and in no other. A group's figures come from its own lines alone.
 - Scope, quantity and price add up to the gap, to the cent, for each task and group. Over all the groups, they add up to the difference between the two sides' lines.
-- A task that only one side lists is all scope, and nothing else is. Equal quantities, or a lump sum, give no difference in quantity. Otherwise the difference in price is that of the two average prices on the quantity that both sides list, to within half a cent and a millionth of a dollar, and is zero if those prices are equal.
+- A task that only one side lists is all scope, and nothing else is. There's no difference in quantity if the measured quantities are equal, or a side has only lump sums. Otherwise the difference in price is that of the measured lines' two average prices on the quantity that both sides list, to within half a cent and a millionth of a dollar, plus that of the lump sums. It's just that of the lump sums if those prices are equal.
 
 Supplements:
 - A supplement keeps the other side's lines and those that it doesn't name, and doesn't keep a line beside its replacement. A group that it neither adds to nor takes from has just the lines that it had.
-- A stored group loses its offers and gets a new version exactly when a side gains or loses one of its basic tasks, or its quantity or amount for one changes. Any other group's standing stays as it was. The groups that are reported as reopened are exactly those that were agreed and are changed.
+- A stored group loses its offers and gets a new version exactly when a side gains or loses one of its basic tasks, or its measured quantity, measured amount or total of lump sums for one changes. So no agreement outlasts a change in a task's measured quantity, whatever lump sums stand beside it. Any other group's standing stays as it was. The groups that are reported as reopened are exactly those that were agreed and are changed.
 - Each stored group gets the figures of the lines that it now has. A group is added exactly where a line has no stored one.
 - A submission is refused as a repeat exactly when a side would end up with more lines for a group's agreed task than it had, and more than one. That only counts lines in one group, so a larger quantity, or the same work in another area, isn't a repeat (NOTES.md, question 12).
 

@@ -18,11 +18,19 @@ pub spec fn amount_in(shares: [Share], side: Side, task: Str) -> Int {
 
 // This is of the measured shares alone.
 pub spec fn exact_in(shares: [Share], side: Side, task: Str) -> Int {
-  shares.sum(share => if is_for(share, side, task) and share.quantity is not none { share.exact.units } else { 0 })
+  shares.sum(share => if is_for(share, side, task) and share.quantity is not none {
+    share.exact.units
+  } else {
+    0
+  })
 }
 
 pub spec fn lump_sums_in(shares: [Share], side: Side, task: Str) -> Int {
-  shares.sum(share => if is_for(share, side, task) and share.quantity is none { share.amount.units } else { 0 })
+  shares.sum(share => if is_for(share, side, task) and share.quantity is none {
+    share.amount.units
+  } else {
+    0
+  })
 }
 
 pub spec fn is_listed(lines: [Line], side: Side, task: Str) -> Bool {
@@ -50,8 +58,8 @@ spec fn measured_amount(lines: [Line], side: Side, task: Str) -> Int {
   amount(lines, side, task) - lump_sums(lines, side, task)
 }
 
-// A group changes when a side's measured quantity, measured amount or lump sums for one of its basic
-// tasks do, or when a side gains or loses a task, even one that's free.
+// A group changes when a side's measured quantity, measured amount or lump sums for one of its
+// basic tasks do, or when a side gains or loses a task, even one that's free.
 pub spec fn changes(before: [Line], after: [Line]) -> Bool {
   any side: Side {
     any task: Text { changes_for(before, after, side, task) }

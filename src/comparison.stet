@@ -50,8 +50,8 @@ pub fn total(parts: [Comparison]) -> Comparison {
 
 // All that one side lists for one basic task in one area.
 pub data Tally {
-  quantity: Measured?,  // There's none if any of it is a lump sum.
-  exact: Exact,
+  quantity: Measured?,  // There's none if it's all lump sums.
+  exact: Exact,         // What that quantity costs, before any rounding.
   amount: Usd,
   lump_sums: Usd = 0,  // The part of the amount that isn't measured.
 }
@@ -70,20 +70,28 @@ pub fn compare(contractor: Tally?, insurer: Tally?) -> Comparison {
   }
 
   // Equal measurements give no difference in quantity, so any cent from rounding is then price.
-  // With unequal ones, equal unit prices give no difference in price.
+  // With unequal ones, equal unit prices leave only the lump sums to differ in price.
   claim if contractor is some(ours) and insurer is some(theirs) {
     if ours.quantity is some(a) and theirs.quantity is some(b) and a != b {
-      if ours.exact.units * b.units == theirs.exact.units * a.units { result.price == 0 }
+      if ours.exact.units * b.units == theirs.exact.units * a.units {
+        result.price == ours.lump_sums - theirs.lump_sums
+      }
     } else {
       result.quantity == 0
     }
   }
 
   // Otherwise the price is what the two average prices make of the quantity that both sides list,
-  // to the nearest cent.
+  // to the nearest cent, and the difference in lump sums.
   claim if contractor is some(ours) and insurer is some(theirs) {
     if ours.quantity is some(a) and theirs.quantity is some(b) and a != b {
-      is_price_difference(result.price, ours.exact.units, a.units, theirs.exact.units, b.units)
+      is_price_difference(
+        result.price.units - (ours.lump_sums.units - theirs.lump_sums.units),
+        ours.exact.units,
+        a.units,
+        theirs.exact.units,
+        b.units,
+      )
     }
   }
 
@@ -112,20 +120,22 @@ pub spec fn cents_of_price(contractor: Tally?, insurer: Tally?) -> Int {
     common = min(a.units, b.units)
     millionths = (ours.exact.units * common).floor_div(a.units)
       - (theirs.exact.units * common).floor_div(b.units)
-    return if millionths < 0 {
+    measured = if millionths < 0 {
       -((5000 - millionths) / 10_000)
     } else {
       (5000 + millionths) / 10_000
     }
+
+    return measured + ours.lump_sums.units - theirs.lump_sums.units
   }
 
   ours.amount.units - theirs.amount.units
 }
 
-// Whether `price` is `min(a, b) * (ours / a - theirs / b)`, to within half a cent and a millionth
+// Whether `cents` is `min(a, b) * (ours / a - theirs / b)`, to within half a cent and a millionth
 // of a dollar. `ours` and `theirs` are in millionths, and both sides are multiplied by `a * b`.
-spec fn is_price_difference(price: Usd, ours: Int, a: Int, theirs: Int, b: Int) -> Bool {
-  error = price.units * 10_000 * a * b - min(a, b) * (ours * b - theirs * a)
+spec fn is_price_difference(cents: Int, ours: Int, a: Int, theirs: Int, b: Int) -> Bool {
+  error = cents * 10_000 * a * b - min(a, b) * (ours * b - theirs * a)
   -5001 * a * b < error < 5001 * a * b
 }
 
@@ -135,7 +145,13 @@ spec fn is_price_difference(price: Usd, ours: Int, a: Int, theirs: Int, b: Int) 
 fn price_difference(contractor: Tally, insurer: Tally) -> Usd {
   claim result.units == cents_of_price(contractor, insurer)
   claim if contractor.quantity is some(a) and insurer.quantity is some(b) and a != b {
-    is_price_difference(result, contractor.exact.units, a.units, insurer.exact.units, b.units)
+    is_price_difference(
+      result.units - (contractor.lump_sums.units - insurer.lump_sums.units),
+      contractor.exact.units,
+      a.units,
+      insurer.exact.units,
+      b.units,
+    )
   }
 
   if contractor.quantity is some(ours) and insurer.quantity is some(theirs) and ours != theirs {
@@ -151,7 +167,7 @@ fn price_difference(contractor: Tally, insurer: Tally) -> Usd {
       part_of(contractor.exact, common, ours).units,
       part_of(insurer.exact, common, theirs).units,
     )
-    return price
+    return price + contractor.lump_sums - insurer.lump_sums
   }
 
   contractor.amount - insurer.amount
@@ -173,5 +189,5 @@ proof fn rounds_to_price(price: Usd, ours: Int, a: Int, theirs: Int, b: Int, x: 
   require a > 0 and b > 0
   require 0 <= ours * min(a, b) - x * a < a and 0 <= theirs * min(a, b) - y * b < b
   require -5000 <= price.units * 10_000 - (x - y) <= 5000
-  claim is_price_difference(price, ours, a, theirs, b)
+  claim is_price_difference(price.units, ours, a, theirs, b)
 }

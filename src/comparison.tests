@@ -28,7 +28,7 @@ test "rounding a line doesn't show up as a difference in price" {
 }
 
 test "a lump sum differs only in price" {
-  lump_sum = Tally { quantity: none, exact: 400, amount: 400, lump_sums: 400 }
+  lump_sum = Tally { quantity: none, exact: 0, amount: 400, lump_sums: 400 }
   expect compare(lump_sum, tally(100_00, 2_50)).parts() == "0.00 0.00 150.00"
 }
 

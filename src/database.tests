@@ -165,3 +165,17 @@ test "a claim that was overbilled before that was refused still opens, and is re
     expect report.json_at("items.0.excess") == "3000.00"
   })
 }
+
+test "a group that was stored as all price gets its split at the next submission, and stays agreed" {
+  with_server(() => {
+    job = scene.open_job()
+    _ = job.estimate(:contractor, ["1 north shingles 20 sq 300", "2 north shingles 1 ls 50"])
+    _ = job.estimate(:insurer, ["1 north shingles 10 sq 300"])
+    job.agree("north", 4500)
+    expect refusal(["update comparison_group set quantity = 0, price = 3050"]) is none
+
+    reply = job.supplement(:insurer, 1, ["2 kitchen paint 100 sf 1"])
+    expect reply.json_at("changed_groups") == "[2]" and job.status("north") == "agreed"
+    expect scene.parts(job.group("north"), "comparison") == "3050.00 = 0.00 + 3000.00 + 50.00"
+  })
+}

@@ -9,24 +9,39 @@ pub fn explain(listing: Listing, unit: Unit) -> List<Text> {
   ours = listing.contractor else return ["Scope: only the insurer lists it."]
   theirs = listing.insurer else return ["Scope: only the contractor lists it."]
   compared = listing.compare()
-  var sentences = List<Text>()
-  if ours.quantity is some(a) and theirs.quantity is some(b) and a != b {
-    measures = "the contractor measures {measure(a, unit)} and the insurer {measure(b, unit)}"
-    sentences.push("Quantity: {measures}, {effect(compared.quantity, (a - b).units)}.")
-  }
-
-  if compared.price != 0 {
-    prices = "the contractor asks {price(ours, unit)} and the insurer allows {price(theirs, unit)}"
-    lead = if rate(ours) is some(a) and rate(theirs) is some(b) {
-      (a - b).units
-    } else {
-      compared.gap.units
+  if ours.quantity is some(a) and theirs.quantity is some(b) {
+    var sentences = List<Text>()
+    if a != b {
+      measures = "the contractor measures {measure(a, unit)} and the insurer {measure(b, unit)}"
+      sentences.push("Quantity: {measures}, {effect(compared.quantity, (a - b).units)}.")
     }
 
-    sentences.push("Price: {prices}, {effect(compared.price, lead)}.")
+    lump_sums = ours.lump_sums - theirs.lump_sums
+    if compared.price != lump_sums {
+      (asked, allowed) = (rate(ours, a), rate(theirs, b))
+      sentences.push(
+        prices(
+          per_unit(asked, unit),
+          per_unit(allowed, unit),
+          compared.price - lump_sums,
+          (asked - allowed).units,
+        )
+      )
+    }
+
+    if lump_sums != 0 {
+      sentences.push(prices(lump_sum(ours), lump_sum(theirs), lump_sums, lump_sums.units))
+    }
+
+    return sentences
   }
 
-  sentences
+  if compared.price == 0 { return [] }
+  [prices(whole_price(ours, unit), whole_price(theirs, unit), compared.price, compared.gap.units)]
+}
+
+fn prices(asked: Str, allowed: Str, difference: Usd, lead: Int) -> Text {
+  "Price: the contractor asks {asked} and the insurer allows {allowed}, {effect(difference, lead)}."
 }
 
 fn measure(quantity: Measured, unit: Unit) -> Text {
@@ -36,20 +51,27 @@ fn measure(quantity: Measured, unit: Unit) -> Text {
 // A price by the square has four places when it's by the square foot.
 type Rate = Decimal(4)
 
-fn rate(tally: Tally) -> Rate? {
-  Rate.units(tally.exact.div((try tally.quantity).units, :half_up).units)
+fn rate(tally: Tally, quantity: Measured) -> Rate {
+  Rate.units(tally.exact.div(quantity.units, :half_up).units)
 }
 
-fn price(tally: Tally, unit: Unit) -> Text {
-  if rate(tally) is some(each) {
-    return "${each.text().trim_suffix("00").with_commas()}/{unit.name}"
-  }
+fn per_unit(price: Rate, unit: Unit) -> Text {
+  "${price.text().trim_suffix("00").with_commas()}/{unit.name}"
+}
 
-  lump_sum = "a lump sum of {dollars(tally.lump_sums)}"
-  if tally.lump_sums == tally.amount {
-    lump_sum
+fn lump_sum(tally: Tally) -> Text {
+  if tally.quantity is not none and tally.lump_sums == 0 { return "no lump sum" }
+  "a lump sum of {dollars(tally.lump_sums)}"
+}
+
+// All that a side asks, for when one of them has no measurement.
+fn whole_price(tally: Tally, unit: Unit) -> Text {
+  if tally.quantity is some(quantity) and tally.lump_sums == 0 {
+    per_unit(rate(tally, quantity), unit)
+  } else if tally.lump_sums == tally.amount {
+    lump_sum(tally)
   } else {
-    "{dollars(tally.amount)} (including {lump_sum})"
+    "{dollars(tally.amount)} (including {lump_sum(tally)})"
   }
 }
 

@@ -46,7 +46,21 @@ test "measured work isn't called a lump sum because it has one beside it" {
     priced(:insurer, :shingles, 10, :sq, 300),
   ])
     == [
-      "Price: the contractor asks $6,050.00 (including a lump sum of $50.00) and the insurer allows $3.00/sf, which puts the contractor $3,050.00 higher.",
+      "Quantity: the contractor measures 2,000 sf and the insurer 1,000 sf, which puts the contractor $3,000.00 higher.",
+      "Price: the contractor asks a lump sum of $50.00 and the insurer allows no lump sum, which puts the contractor $50.00 higher.",
+    ]
+}
+
+test "unit prices and lump sums are both given, even if they cancel out" {
+  expect shingles([
+    priced(:contractor, :shingles, 10, :sq, 310),
+    priced(:contractor, :shingles, 1, :ls, 50),
+    priced(:insurer, :shingles, 10, :sq, 300),
+    priced(:insurer, :shingles, 1, :ls, 150),
+  ])
+    == [
+      "Price: the contractor asks $3.10/sf and the insurer allows $3.00/sf, which puts the contractor $100.00 higher.",
+      "Price: the contractor asks a lump sum of $50.00 and the insurer allows a lump sum of $150.00, which puts the contractor $100.00 lower.",
     ]
 }
 
@@ -77,10 +91,13 @@ fn figure_after(words: Str, text: Str) -> Int? {
   (try Rate.read(word.cut('/').0.trim_chars(ascii_set("$),.")).replace(",", ""))).units
 }
 
+fn measured(lines: [Line]) -> List<Line> { lines.filter(line => line.unit is not :ls) }
+
+// In ten-thousandths. Beside measured lines, lump sums that come to nothing aren't given.
 fn lump_sums(lines: [Line]) -> Int? {
   lumps = lines.filter(line => line.unit is :ls).flat_map(line => line.shares())
-  if lumps.is_empty() { return none }
-  100 * lumps.filter(share => share.task == "shingles").sum(share => share.amount.units)
+  cents = lumps.filter(share => share.task == "shingles").sum(share => share.amount.units)
+  if cents == 0 and not measured(lines).is_empty() { none } else { 100 * cents }
 }
 
 // Checks what a sentence says of a difference. `lead` is how far the first of its two figures is
@@ -100,30 +117,50 @@ fn expect_effect(sentence: Str, difference: Usd, lead: Int?) {
 
 fn lead(ours: Int?, theirs: Int?) -> Int? { (try ours) - (try theirs) }
 
+fn expect_explained(ours: [Line], theirs: [Line]) {
+  compared = grouping.listings_of(ours + theirs)["shingles"].compare()
+  sentences = shingles(ours + theirs)
+
+  if sentences.first_where(each => each.starts_with("Quantity:")) is some(said) {
+    measures = lead(figure_after("measures", said), figure_after("the insurer", said))
+    expect measures is not none
+    expect_effect(said, compared.quantity, measures)
+  } else {
+    expect compared.quantity == 0
+  }
+
+  if sentences.first_where(each => each.starts_with("Price:")) is some(said) {
+    expect_price(said, ours, theirs, compared.price)
+  } else {
+    expect compared.price == 0
+  }
+}
+
+fn expect_price(said: Str, ours: [Line], theirs: [Line], difference: Usd) {
+  [asks, allows] = said.split_text(" and ") else panic("it names both sides")
+  expect figure_after("lump sum of", asks) == lump_sums(ours)
+  expect figure_after("lump sum of", allows) == lump_sums(theirs)
+  rates = lead(figure_after("asks", asks), figure_after("allows", allows))
+  expect_effect(said, difference, if said.contains("lump sum") { none } else { rates })
+}
+
 test "each difference is explained, in words that are true of the lines" (
   our_drafts: Drafts,
   their_drafts: Drafts,
 ) {
   ours = our_drafts.map(draft => draft.line(:contractor))
   theirs = their_drafts.map(draft => draft.line(:insurer))
-  compared = grouping.listings_of(ours + theirs)["shingles"].compare()
-  sentences = shingles(ours + theirs)
-
-  if sentences.first_where(each => each.starts_with("Quantity:")) is some(said) {
-    measured = lead(figure_after("measures", said), figure_after("the insurer", said))
-    expect measured is not none
-    expect_effect(said, compared.quantity, measured)
-  } else {
-    expect compared.quantity == 0
+  if measured(ours).is_empty() or measured(theirs).is_empty() {
+    return expect_explained(ours, theirs)
   }
 
-  if sentences.first_where(each => each.starts_with("Price:")) is some(said) {
-    [asks, allows] = said.split_text(" and ") else panic("it names both sides")
-    expect figure_after("lump sum of", asks) == lump_sums(ours)
-    expect figure_after("lump sum of", allows) == lump_sums(theirs)
-    rates = lead(figure_after("asks", asks), figure_after("allows", allows))
-    expect_effect(said, compared.price, if said.contains("lump sum") { none } else { rates })
-  } else {
-    expect compared.price == 0
+  // Measured lines are explained as they would be alone, and then any difference in lump sums.
+  expect_explained(measured(ours), measured(theirs))
+  var sentences = shingles(ours + theirs)
+  difference = Usd.units(((lump_sums(ours) else 0) - (lump_sums(theirs) else 0)) / 100)
+  if difference != 0 {
+    expect_price(sentences.pop() else "", ours, theirs, difference)
   }
+
+  expect sentences == shingles(measured(ours + theirs))
 }

@@ -24,24 +24,16 @@ pub fn Listing.compare(self) -> Comparison { comparison.compare(@contractor, @in
 fn with_share(tally: Tally?, share: Share) -> Tally {
   claim result.amount == (tally?.amount else 0) + share.amount
 
-  lump_sums: Usd = if share.quantity is none { share.amount } else { 0 }
-  before = tally else return Tally {
-    quantity: share.quantity,
-    exact: share.exact,
-    amount: share.amount,
-    lump_sums,
+  var sum = tally else Tally { quantity: none, exact: 0, amount: 0 }
+  sum.amount += share.amount
+  if share.quantity is some(more) {
+    sum.quantity = if sum.quantity is some(earlier) { earlier + more } else { more }
+    sum.exact += share.exact
+  } else {
+    sum.lump_sums += share.amount
   }
 
-  Tally {
-    quantity: if before.quantity is some(a) and share.quantity is some(b) {
-      some(a + b)
-    } else {
-      none
-    },
-    exact: before.exact + share.exact,
-    amount: before.amount + share.amount,
-    lump_sums: before.lump_sums + lump_sums,
-  }
+  sum
 }
 
 spec fn cents_listed(listings: Map<Text, Listing>, side: Side) -> Int {
@@ -171,11 +163,15 @@ pub fn listings_of(lines: [Line]) -> Map<Text, Listing> {
 
 // What a side asks for a basic task. It leaves out the fractions of a cent that a Tally has, since
 // nobody is billed those.
-data Ask { quantity: Measured?, amount: Usd }
+data Ask { quantity: Measured?, amount: Usd, lump_sums: Usd }
 data Asks { contractor: Ask?, insurer: Ask? }
 
 fn ask_of(tally: Tally?) -> Ask? {
-  tally.map(listed => Ask { quantity: listed.quantity, amount: listed.amount })
+  tally.map(listed => Ask {
+    quantity: listed.quantity,
+    amount: listed.amount,
+    lump_sums: listed.lump_sums,
+  })
 }
 
 fn Listing.asks(self) -> Asks {
@@ -194,7 +190,8 @@ fn asks_of(lines: [Line]) -> Map<Text, Asks> {
   Map.of(listings_of(lines).entry_list(), entry => (entry.key, entry.value.asks()))
 }
 
-// Whether each side has the same quantity and amount of every basic task, in two sets of lines.
+// Whether each side has the same quantity, amount and lump sums for every basic task, in two sets
+// of lines.
 pub fn list_the_same(before: [Line], after: [Line]) -> Bool {
   claim result == not asked.changes(before, after)
   claim if identical(before, after) { result }

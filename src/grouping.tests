@@ -46,7 +46,7 @@ test "a side's lines for one task are added together" {
   expect parts([first, priced(:contractor, :shingles, 600, :sf, 3), theirs])
     == "300.00 = 0.00 + 300.00 + 0.00"
   expect parts([first, priced(:contractor, :shingles, 1, :ls, 1800), theirs])
-    == "300.00 = 0.00 + 0.00 + 300.00"
+    == "300.00 = 0.00 + -1500.00 + 1800.00"
 }
 
 expect parts([]) == "0.00 = 0.00 + 0.00 + 0.00"

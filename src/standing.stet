@@ -189,7 +189,7 @@ pub spec fn repeats_agreed_work(agreed_tasks: [Text], before: [Line], after: [Li
 }
 
 // Takes account of a submission, given the group's lines before it and after it. The group only
-// changes if some task's quantity or amount does, so rewording a line doesn't reopen it.
+// changes if some task's quantity, amount or lump sums do, so rewording a line doesn't reopen it.
 pub fn Standing.revise(edit self, before: [Line], after: [Line]) {
   // It's refused if, and only if, a side would list agreed work a second time.
   claim fails == repeats_agreed_work(old @agreed_tasks, before, after)
