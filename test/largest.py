@@ -43,6 +43,14 @@ def refusal(token, path, body):
     return reply.get("code", status)
 
 
+def report(name):
+    rows, after = [], ""
+    while after is not None:
+        page = ok(ADMIN, f"/reports/{name}?after={after}")
+        rows, after = rows + page["items"], page.get("next")
+    return rows
+
+
 def person(role):
     account = ok(ADMIN, "/accounts", {"name": role, "role": role})["id"]
     return account, ok(ADMIN, f"/accounts/{account}/token", {})["token"]
@@ -143,6 +151,18 @@ def supplement_beside_a_huge_agreement():
     assert ok(claim.contractor, f"{claim.path}/supplements", paint)["reopened_groups"] == []
 
 
+def lump_sums_beside_every_task():
+    """Each of the catalog's tasks differs in its measurement, its unit price and its lump sums."""
+    def lines(quantity, price):
+        return [line(i, 0, bundle(i // 2), quantity, ["sq", "ls"][i % 2], price) for i in range(LINES)]
+
+    claim = Claim("lump sums")
+    [group] = claim.estimate(lines(2, 400), lines(1, 300))
+    assert (group["comparison"]["quantity"], group["comparison"]["price"]) == (400 * LINES // 2, 600 * LINES // 2)
+    tasks = ok(claim.adjuster, f"{claim.path}/groups/{group['id']}")["tasks"]
+    assert [len(task["explanation"]) for task in tasks] == [3] * 2 * LINES
+
+
 def many_groups():
     """Every line has a group of its own, and a supplement moves enough to reach the limit."""
     def lines(tasks):
@@ -168,6 +188,15 @@ def many_groups():
     items = [{"group_id": group["id"], "amount": 10} for group in groups]
     assert ok(claim.contractor, f"{claim.path}/invoices", {"number": "all", "items": items})["total"] == 10 * GROUPS
     assert ok(ADMIN, f"{claim.path}/comparison")["progress"]["uninvoiced"] == 0
+
+    # The contractor withdraws every line but one, which is agreed again for more.
+    rest = {"number": 2, "lines": [{**ours[0], "quantity": 2}], "withdraw": [each["ref"] for each in ours[1:]]}
+    ok(claim.contractor, supplements, rest)
+    [kept] = [group for group in ok(ADMIN, f"{claim.path}/comparison")["groups"] if group["comparison"]["contractor"]]
+    claim.agree(kept, 20)
+    more = {"number": "more", "items": [{"group_id": kept["id"], "amount": 10}]}
+    assert refusal(claim.contractor, f"{claim.path}/invoices", more) == "claim_overbilled"
+    assert [row["excess"] for row in report("overbilled")] == [10] * (LINES - 1)
 
 
 def many_claims_at_once():
@@ -214,6 +243,7 @@ try:
     one_huge_group("a bundle for each line", bundle)
     one_huge_group("a basic task for each line", basic)
     supplement_beside_a_huge_agreement()
+    lump_sums_beside_every_task()
 except BaseException:
     with open("server.log") as log:
         print("".join([entry for entry in log if "audit" not in entry][-20:]))
