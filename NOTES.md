@@ -1,19 +1,7 @@
 # Notes
 
 ## Open questions
-SPEC.md is a brief, so each of these was decided here. The owner may want another answer.
-
-1. **How is a one-line roof compared with separate tasks?** The catalog gives each part of such a bundle a percentage of its price, and every part covers the bundle's whole measurement. The built-in percentages are placeholders, which an estimator should look at. They move money between scope, quantity and price, and never change a gap.
-2. **Can one line cover several slopes or rooms?** No, since a line belongs to exactly one group. If a contractor won't price by slope, both sides have to use one area for the whole roof. The service can't tell that two areas overlap, so it takes the same task in another area to be other work.
-3. **At whose price is a difference in measurement valued?** At that of the side that measured more. The difference in price then applies only to the quantity that both sides list.
-4. **Does an agreement stand while its group is reopened?** No. What was invoiced stays invoiced, and nothing more can be until both sides agree again. If they then agree on less than was invoiced, a credit is due.
-5. **Are there taxes, overhead and profit, depreciation or deductibles?** No. A supervisor can add a task for a charge that should be compared.
-6. **Can a claim be handed to another adjuster or contractor?** No. A supervisor can only replace an account's token.
-7. **Should supervisors be able to act for a side?** They can't with their own token. But they hand out every token, so they have to be trusted.
-8. **May people learn that other claims exist?** Only this much. An adjuster who opens a claim is told if its number is taken, and ids count up across all claims, so their gaps show how many claims, groups, submissions and invoices there are.
-12. **Is counting lines the right test of a repeat?** It's all that the service goes by. So a side may double an agreed line's quantity, or swap a small line for a copy of a large one, which reopens the group. And if a group is agreed before a side has listed one of its tasks, that side can't list it as two lines, even in its first estimate. The other way is to limit only the tasks that the side itself listed when they agreed.
-13. **Are `HU-1`, `hu-1` and `HU-1 ` one claim number?** No. Claim numbers, invoice numbers and refs are compared exactly, so one loss can be opened twice. The other way is to ignore case and spaces.
-14. **Does each side need a quota of its own?** It has none. One side can use all 500 of a claim's areas, which can't be deleted, so that the other can't add a room. Nothing limits claims or invoices, and a side's 500 supplements can store about 2 GB of lines. That trusts everyone whom a supervisor lets in.
+1. **Should the contractor alone be able to restore a reopened group's support?** It can, since that support goes by its own estimate. After moving an invoiced $3,000 line, it can list the line on the old slope again, invoice the new slope, and withdraw the line once more. Then $6,000 is invoiced on a $3,000 estimate, though the report shows the excess. The other way is to count the lesser of the two sides' estimates, which would let the adjuster alone hold up invoices.
 
 ## Rules that must always hold
 1. Every line of either estimate is in exactly one comparison group.
@@ -27,7 +15,10 @@ SPEC.md is a brief, so each of these was decided here. The owner may want anothe
 9. A supplement that changes a measured quantity reopens its group, whatever lump sums stand beside it.
 
 ## Other rules
+- The catalog gives each part of a bundle a percentage of its price, and every part covers the bundle's whole measurement. The built-in percentages are placeholders. They move money between scope, quantity and price, and never change a gap.
+- A line can't cover several slopes or rooms. If a contractor won't price by slope, both sides have to use one area for the whole roof. The same task in another area is taken to be other work, even if the areas overlap.
 - A line's amount is rounded to the nearest cent, and up from half a cent. A bundle's spare cents go to the parts that lost the most in rounding, or to the earlier of two that lost the same.
+- A difference in measurement is valued at the price of the side that measured more, so the difference in price applies only to the quantity that both sides list.
 - A task's difference in price is worked out to a millionth of a dollar, and then rounded to the cent, away from zero at half a cent.
 - If the quantities are equal, any cent that comes from rounding counts as price.
 - A task's `contractor_quantity` and `insurer_quantity` are those of the measured lines, and are left out for a side that has none.
@@ -35,15 +26,24 @@ SPEC.md is a brief, so each of these was decided here. The owner may want anothe
 - An explanation gives a unit price to four places. If its figures don't account for which side is higher, it says that fractions of a cent do.
 - A day is 24 hours, as for drying equipment.
 - A side may have several lines for one task in an area, until that task is agreed. After that it can't gain one, unless it had none, even while the group is reopened.
+- A repeat is found only by counting lines. So a side may double an agreed line's quantity, or swap a small line for a copy of a large one, which reopens the group. And if a group is agreed before a side has listed one of its tasks, that side can't list it as two lines, even in its first estimate.
 - Agreeing on a group covers every task that either side lists in it.
 - A group changes when a side's measured quantity, its measured amount or the total of its lump sums for a basic task does, or a side gains or loses one, even if it's free. A new ref, description or unit alone isn't a change, and nor is a new price that comes to the same cents, though that can move a cent between quantity and price. Nor is a lump sum of $0 for a task that the side already lists.
 - A change also clears the offers on a group that wasn't agreed yet.
 - A side's first estimate changes groups as a supplement does. Until it comes, all of the other side's work is a difference in scope.
 - An offer needn't lie between the two estimates, and matching estimates still need both offers.
 - An agreement can't be withdrawn, except by a supplement that changes its group.
+- An agreement doesn't stand while its group is reopened. What was invoiced stays invoiced, and nothing more can be until both sides agree again. If they then agree on less than was invoiced, a credit is due.
 - A group whose lines are all withdrawn stays, and is open until it's agreed, as at zero.
 - An invoice can't be changed or deleted. A credit is only taken when one is due.
 - An invoice is only refused as `claim_overbilled` if there's no other reason to refuse it, and its number stays free.
+- The limit is on the claim's total, so agreed work that isn't invoiced yet can make up for another group's excess. It's then a later invoice that's refused.
 - Supplements and offers are never refused because of an excess, so they can leave a claim invoiced for more than its groups support.
 - A task can't be changed or deleted, and nor can an area.
 - The report of open differences has every group that isn't agreed, newest first among equal gaps. The report of uninvoiced work leaves out reopened groups, and credits that are due. The report of overbilling goes by each group's own excess, even if the claim's other groups make up for it.
+- There are no taxes, overhead and profit, depreciation or deductibles. A supervisor can add a task for a charge that should be compared.
+- A claim can't be handed to another adjuster or contractor. A supervisor can only replace an account's token.
+- A supervisor can't act for a side with their own token. But they hand out every token, so they have to be trusted.
+- People learn only this much of other claims. An adjuster who opens a claim is told if its number is taken, and ids count up across all claims, so their gaps show how many claims, groups, submissions and invoices there are.
+- Claim numbers, invoice numbers and refs are compared exactly. So `HU-1` and `hu-1` are different claims, and one loss can be opened twice.
+- A side has no quota of its own. One can use all 500 of a claim's areas, so that the other can't add a room. Nothing limits claims or invoices, and a side's 500 supplements can store about 2 GB of lines.

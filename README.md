@@ -1,6 +1,6 @@
 # Two Storm Repair Estimates
 
-An HTTP service that aligns a contractor's repair estimate with the insurer's. It groups both sides' lines by room or roof slope and kind of work, and separates each gap into scope, quantity and price. The sides agree group by group, through any supplements. A supervisor sees the largest open differences, agreed work that isn't invoiced yet, and work that's overbilled. NOTES.md has the rules, and the questions that SPEC.md leaves open.
+An HTTP service that aligns a contractor's repair estimate with the insurer's. It groups both sides' lines by room or roof slope and kind of work, and separates each gap into scope, quantity and price. The sides agree group by group, through any supplements. A supervisor sees the largest open differences, agreed work that isn't invoiced yet, and work that's overbilled. NOTES.md has the rules, and any open question.
 
 ## Running it
 `stet build` writes the program to tmp/main. It needs Postgres 14 or later, and makes its own tables. Several copies can share a database.
@@ -64,7 +64,7 @@ A group that an earlier version stored may count as price what's now quantity, i
 Amounts are in dollars, and a difference is positive if the contractor is higher. The units are `sf`, `sy` and `sq` for area, `lf` for length, `cf` and `cy` for volume, `ea` for a count, `hr` and `day` for time, and `ls` for a lump sum.
 
 ## What may be invoiced
-A group can be invoiced while it's agreed, up to its agreed amount. The claim as a whole has a limit too, so that work which moves to another area isn't paid for twice.
+A group can be invoiced while it's agreed, up to its agreed amount. The claim as a whole has a limit too, which counts what was invoiced for work that has since been moved or withdrawn.
 
 An agreed group *supports* its agreed amount. Any other supports the lesser of what's invoiced for it and what the contractor's estimate now asks for it. A group's *excess* is what's invoiced for it beyond what it supports. An invoice whose total is above zero is refused (409 `claim_overbilled`) if the claim's invoices, less credits, would then come to more than all its groups support. To clear an excess, the sides agree on that group and the contractor credits it, which can be on the same invoice as the new work.
 
@@ -116,7 +116,7 @@ Supplements:
 - A supplement keeps the other side's lines and those that it doesn't name, and doesn't keep a line beside its replacement. A group that it neither adds to nor takes from has just the lines that it had.
 - A stored group loses its offers and gets a new version exactly when a side gains or loses one of its basic tasks, or its measured quantity, measured amount or total of lump sums for one changes. So no agreement outlasts a change in a task's measured quantity, whatever lump sums stand beside it. Any other group's standing stays as it was. The groups that are reported as reopened are exactly those that were agreed and are changed.
 - Each stored group gets the figures of the lines that it now has. A group is added exactly where a line has no stored one.
-- A submission is refused as a repeat exactly when a side would end up with more lines for a group's agreed task than it had, and more than one. That only counts lines in one group, so a larger quantity, or the same work in another area, isn't a repeat (NOTES.md, question 12).
+- A submission is refused as a repeat exactly when a side would end up with more lines for a group's agreed task than it had, and more than one. That only counts lines in one group, so a larger quantity, or the same work in another area, isn't a repeat.
 
 Agreements and invoices:
 - A group is agreed exactly when both sides' offers are equal. An offer for another version is refused, and no offer changes the other side's or undoes an agreement. Any other offer is taken.
@@ -136,7 +136,7 @@ The proofs stop at the database and at HTTP. They don't show that a route loads 
 
 ### Only tested
 - **The routes.** src/main.tests runs generated estimates, supplements, offers, invoices and crashes on the server and on a plain model. It compares the refusals, each group's lines, figures and standing, `changed_groups`, `reopened_groups`, a claim's `progress` and the three reports. The model has cents, one bundle, lump sums, areas, volumes and times, and a side with no estimate yet.
-- **Who may see and do what.** src/access.tests tries each route as another claim's people. src/privacy.tests checks that what they're sent doesn't depend on a claim, apart from its number being taken and the counting of ids (NOTES.md, question 8). It doesn't compare timing. src/accounts.tests checks that only an account's newest token signs in.
+- **Who may see and do what.** src/access.tests tries each route as another claim's people. src/privacy.tests checks that what they're sent doesn't depend on a claim, apart from its number being taken and the counting of ids. It doesn't compare timing. src/accounts.tests checks that only an account's newest token signs in.
 - **Races and retries.** src/races.tests races a supplement against an invoice, an agreement and the other side's supplement, in about ten orders each. It races an invoice against a supplement or an invoice for another group of its claim. It also races each write that can only be made once with itself. Other tests race offers and invoices, and retry an invoice after a crash or a lost reply.
 - **The explanations.** src/explanation.tests checks their words against generated lines.
 - **The rest,** by examples: the checks on what's sent, the catalog and the history. test/largest.py runs the largest claims through two copies of the built server, with a catalog of 4,000 basic tasks and 4,000 bundles. Nothing limits the catalog, and a group that covers more basic tasks than that isn't tested.
