@@ -17,16 +17,11 @@ pub fn explain(listing: Listing, unit: Unit) -> List<Text> {
     }
 
     lump_sums = ours.lump_sums - theirs.lump_sums
-    if compared.price != lump_sums {
+    from_rates = compared.price - lump_sums
+    if from_rates != 0 {
       (asked, allowed) = (rate(ours, a), rate(theirs, b))
-      sentences.push(
-        prices(
-          per_unit(asked, unit),
-          per_unit(allowed, unit),
-          compared.price - lump_sums,
-          (asked - allowed).units,
-        )
-      )
+      lead = (asked - allowed).units
+      sentences.push(prices(per_unit(asked, unit), per_unit(allowed, unit), from_rates, lead))
     }
 
     if lump_sums != 0 {
