@@ -1,22 +1,28 @@
 # Notes
 
 ## Open questions
-1. **Should the contractor alone be able to restore a reopened group's support?** It can, since that support goes by its own estimate. After moving an invoiced $3,000 line, it can list the line on the old slope again, invoice the new slope, and withdraw the line once more. Then $6,000 is invoiced on a $3,000 estimate, though the report shows the excess. The other way is to count the lesser of the two sides' estimates, which would let the adjuster alone hold up invoices.
+1. **Should work split once its whole's group is credited back to zero?** It doesn't. Only the submission that removes the whole's last line can split it, so work that stayed gathered then is still gathered after the credit. A side can split it by listing a line on the whole and withdrawing that. The other way is to split at the credit or the next submission, which would undo an agreement that no supplement had changed.
 
 ## Rules that must always hold
 1. Every line of either estimate is in exactly one comparison group.
 2. The scope, quantity and price differences add up to the gap between the estimates, to the cent.
 3. A group is agreed only when both sides have offered the same amount for it as it now stands.
 4. A supplement reopens the groups that it changes, and no others.
-5. A supplement never adds work that's already agreed a second time.
+5. A supplement never adds work that's already agreed a second time, even through a whole or a part.
 6. A group is never invoiced for more than both sides have agreed, counting all of its earlier invoices.
 7. Only a claim's contractor, its adjuster and supervisors see it, and each side speaks only for itself.
 8. No invoice raises a claim's total past what its groups support, even when it races a supplement.
 9. A supplement that changes a measured quantity reopens its group, whatever lump sums stand beside it.
+10. Gathering and splitting never change a claim's invoiced total, and nothing invoiced for a part can be invoiced again for its whole, even in a race.
 
 ## Other rules
 - The catalog gives each part of a bundle a percentage of its price, and every part covers the bundle's whole measurement. The built-in percentages are placeholders. They move money between scope, quantity and price, and never change a gap.
-- A line can't cover several slopes or rooms. If a contractor won't price by slope, both sides have to use one area for the whole roof. The same task in another area is taken to be other work, even if the areas overlap.
+- A line covers several slopes or rooms only by being on a whole. The same task in any other area is taken to be other work, even if the areas overlap.
+- An empty `covers` is refused, and a null one is taken as none. A claim shows a whole's parts in the order that they were sent, and no `covers` for another area.
+- Gathering makes no group for a part that had none, and doesn't change one that's already replaced. After a split, a part's group stays replaced until it has a line.
+- A gathered group goes by its totals, so moving a quantity between its parts, or between them and the whole, isn't a change.
+- A replaced group keeps its `last_agreed`, and counts toward the claim's 5,000 groups. When it gets lines again it's in `changed_groups`, but not in `reopened_groups`.
+- An explanation names parts by their codes, in its last sentences, with one for each side.
 - A line's amount is rounded to the nearest cent, and up from half a cent. A bundle's spare cents go to the parts that lost the most in rounding, or to the earlier of two that lost the same.
 - A difference in measurement is valued at the price of the side that measured more, so the difference in price applies only to the quantity that both sides list.
 - A task's difference in price is worked out to a millionth of a dollar, and then rounded to the cent, away from zero at half a cent.
@@ -25,22 +31,23 @@
 - Where both sides have measured lines, an explanation has one sentence for their unit prices and another for their lump sums, even if the two cancel out.
 - An explanation gives a unit price to four places. If its figures don't account for which side is higher, it says that fractions of a cent do.
 - A day is 24 hours, as for drying equipment.
-- A side may have several lines for one task in an area, until that task is agreed. After that it can't gain one, unless it had none, even while the group is reopened.
+- A side may have several lines for one task in an area, until that task is agreed there. After that it can't gain one, unless it had none, even while the group is reopened or replaced. A line on a whole counts as one in each part.
 - A repeat is found only by counting lines. So a side may double an agreed line's quantity, or swap a small line for a copy of a large one, which reopens the group. And if a group is agreed before a side has listed one of its tasks, that side can't list it as two lines, even in its first estimate.
-- Agreeing on a group covers every task that either side lists in it.
+- Agreeing on a group covers every task that either side lists in it. For a whole's group that's in each part, even one with no lines, and in place of any earlier agreement there. If a part is agreed by itself after a split, that takes the whole's place in that part alone.
 - A group changes when a side's measured quantity, its measured amount or the total of its lump sums for a basic task does, or a side gains or loses one, even if it's free. A new ref, description or unit alone isn't a change, and nor is a new price that comes to the same cents, though that can move a cent between quantity and price. Nor is a lump sum of $0 for a task that the side already lists.
 - A change also clears the offers on a group that wasn't agreed yet.
 - A side's first estimate changes groups as a supplement does. Until it comes, all of the other side's work is a difference in scope.
 - An offer needn't lie between the two estimates, and matching estimates still need both offers.
 - An agreement can't be withdrawn, except by a supplement that changes its group.
 - An agreement doesn't stand while its group is reopened. What was invoiced stays invoiced, and nothing more can be until both sides agree again. If they then agree on less than was invoiced, a credit is due.
-- A group whose lines are all withdrawn stays, and is open until it's agreed, as at zero.
+- A group whose lines are all withdrawn stays, and is open until it's agreed, as at zero, unless gathering or a split replaces it.
 - An invoice can't be changed or deleted. A credit is only taken when one is due.
 - An invoice is only refused as `claim_overbilled` if there's no other reason to refuse it, and its number stays free.
 - The limit is on the claim's total, so agreed work that isn't invoiced yet can make up for another group's excess. It's then a later invoice that's refused.
+- The contractor alone can restore a reopened group's support, since that goes by its own estimate. After moving an invoiced $3,000 line, it can list the line on the old slope again, invoice the new slope, and withdraw the line once more. Then $6,000 is invoiced on a $3,000 estimate, and the report shows the excess.
 - Supplements and offers are never refused because of an excess, so they can leave a claim invoiced for more than its groups support.
 - A task can't be changed or deleted, and nor can an area.
-- The report of open differences has every group that isn't agreed, newest first among equal gaps. The report of uninvoiced work leaves out reopened groups, and credits that are due. The report of overbilling goes by each group's own excess, even if the claim's other groups make up for it.
+- The report of open differences has every group that's open or reopened, newest first among equal gaps. The report of uninvoiced work leaves out reopened groups, and credits that are due. The report of overbilling goes by each group's own excess, even if the claim's other groups make up for it.
 - There are no taxes, overhead and profit, depreciation or deductibles. A supervisor can add a task for a charge that should be compared.
 - A claim can't be handed to another adjuster or contractor. A supervisor can only replace an account's token.
 - A supervisor can't act for a side with their own token. But they hand out every token, so they have to be trusted.
