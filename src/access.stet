@@ -177,6 +177,21 @@ pub fn Writer.areas(self) -> sql.Writable<Areas, sql.Everyone> {
   Areas.rows().restrict_to("claim_id = {@viewer.claim_id}")
 }
 
+pub type AreaParts {}
+AreaParts is tables.Shared { name = "area_part" }
+
+pub fn Adjuster.area_parts(self) -> sql.Writable<AreaParts, sql.Everyone> {
+  AreaParts.rows().restrict_to("claim_id in (select id from {@claims()})")
+}
+
+pub fn Viewer.area_parts(self) -> sql.Rows<AreaParts> {
+  AreaParts.rows().where("claim_id = {@claim_id}").read_only()
+}
+
+pub fn Writer.area_parts(self) -> sql.Writable<AreaParts, sql.Everyone> {
+  AreaParts.rows().restrict_to("claim_id = {@viewer.claim_id}")
+}
+
 // ## Estimates
 
 pub type Groups {}

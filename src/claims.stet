@@ -10,6 +10,7 @@ import server/verbs { Verbs }
 import ./access { Adjuster, Party, Viewer }
 import ./names { Code, Name }
 import ./refusals { bad_field }
+import ./wholes { Wholes }
 
 pub fn add_routes(edit router: http.Router<Text>) {
   router.with(http.Options { max_body: 1_000_000 }, large => {
@@ -32,8 +33,33 @@ data Claim is Json, Row {
   opened_at: Moment,
 }
 
-data Area is Json { code: Code, name: Name }
+// Only a whole has `covers`, which are the codes of its parts.
+data Area is Json { code: Code, name: Name, covers: List<Text>? = none }
 data AreaRow is Row { claim_id: Int, code: Code, name: Name }
+data PartRow is Row { claim_id: Int, whole: Text, part: Text, position: Int }
+
+// Takes a new whole's parts out of `free`, the areas that are neither a whole nor a part.
+fn Area.take_parts(self, edit free: Set<Text>, field: Str) {
+  parts = @covers else return
+  if parts.size < 2 { fail bad_field(field, "must have two or more areas") }
+  for part in parts {
+    if free.swap_remove(part) { continue }
+    fail bad_field(
+      field,
+      "must be other areas of the claim, listed once, and neither wholes nor parts of one",
+    )
+  }
+}
+
+fn Area.part_rows(self, claim_id: Int) -> List<PartRow> {
+  parts = @covers else return []
+  List.filled_by(parts.size, at => PartRow {
+    claim_id,
+    whole: @code,
+    part: parts[at],
+    position: at,
+  })
+}
 
 type Areas = List<Area> where it.size <= max_areas
 
@@ -49,6 +75,9 @@ fn open_claim(adjuster: Adjuster, edit tx: Tx, new: NewClaim) -> Created<Opened>
     fail bad_field("areas", "must each have a code of their own")
   }
 
+  var free = Set.of(new.areas.filter(area => area.covers is none).map(area => Text(area.code)))
+  for at, area in new.areas { area.take_parts(edit free, "areas[{at}].covers") }
+
   opened = tx.execute_one<Opened>("""
     insert into {adjuster.claims()} (number, address, adjuster_id, contractor_id)
     values ({new.number}, {new.address}, {adjuster.id}, {new.contractor_id})
@@ -58,6 +87,7 @@ fn open_claim(adjuster: Adjuster, edit tx: Tx, new: NewClaim) -> Created<Opened>
 
   rows = new.areas.map(area => AreaRow { claim_id: opened.id, code: area.code, name: area.name })
   _ = tx.insert_all(adjuster.areas(), rows)
+  _ = tx.insert_all(adjuster.area_parts(), new.areas.flat_map(area => area.part_rows(opened.id)))
   Created(opened)
 }
 
@@ -65,18 +95,27 @@ fn list_claims(caller: SignedIn<Text>, paging: owned.Wanted<100>) -> Page<Claim>
   db.page<Claim>(access.visible_claims(caller), "id", paging.page())
 }
 
-Area is Row
 data ClaimView is Json { details: format.Flat<Claim>, areas: List<Area> }
 
 fn show_claim(viewer: Viewer, edit tx: Tx) -> ClaimView {
+  wholes = load_wholes(edit tx, viewer)
   ClaimView {
     details: format.Flat(error.found(tx.one<Claim>("select * from {viewer.claims()}"))),
-    areas: tx.all<Area>("select code, name from {viewer.areas()} order by code"),
+    areas: tx.all<AreaRow>("select * from {viewer.areas()} order by code").map(row => Area {
+      code: row.code,
+      name: row.name,
+      covers: if wholes.is_whole(row.code) { some(wholes.parts_of(row.code)) } else { none },
+    }),
   }
 }
 
 pub fn area_codes(edit tx: Tx, viewer: Viewer) -> Set<Text> {
   Set.of(tx.all<Text>("select code from {viewer.areas()}"))
+}
+
+pub fn load_wholes(edit tx: Tx, viewer: Viewer) -> Wholes {
+  rows = tx.all<PartRow>("select * from {viewer.area_parts()} order by whole, position")
+  Wholes { whole_of: Map.of(rows, row => (row.part, row.whole)) }
 }
 
 // Either side may add one, as when hidden damage turns up in the attic.
@@ -91,11 +130,16 @@ fn add_area(party: Party, edit tx: Tx, new: Area) -> http.Response {
     fail error.conflict("a claim can have {max_areas} areas", code: "too_many_areas")
   }
 
+  wholes = load_wholes(edit tx, writer.viewer)
+  var free = codes.difference(Set.of(wholes.whole_of.keys() + wholes.whole_of.values()))
+  new.take_parts(edit free, "covers")
+
   tx.insert(writer.areas(), AreaRow {
     claim_id: writer.viewer.claim_id,
     code: new.code,
     name: new.name,
   })
 
+  _ = tx.insert_all(writer.area_parts(), new.part_rows(writer.viewer.claim_id))
   http.empty(201)
 }

@@ -67,3 +67,55 @@ test "working with someone on one claim doesn't open their other claims" {
     }
   })
 }
+
+const roofed: [Str] = ["roof south north", "north", "south", "porch", "shed"]
+
+const bad_wholes: [Str] = [
+  "yard porch",
+  "yard porch porch",
+  "yard porch barn",
+  "yard porch yard",
+  "yard porch roof",
+  "yard porch north",
+]
+
+test "a whole that's added covers two or more areas, which are neither wholes nor parts" {
+  with_server(() => {
+    job = open_job(areas: roofed)
+    before = job.adjuster.get(job.path).body
+    empty = job.adjuster.post("{job.path}/areas", `{"code":"yard","name":"Yard","covers":[]}`)
+    for refusal in bad_wholes.map(words => job.add_area(words)) + [empty] {
+      expect refusal.status() == 400 and refusal.text_at("field") == "covers"
+    }
+
+    expect job.adjuster.get(job.path).body == before
+    expect job.add_area("yard porch shed").status() == 201
+    shown = job.adjuster.get(job.path)
+    expect shown.json_at("areas.0") == `{"code":"north","name":"The north of gulf"}`
+    expect shown.json_at("areas.2.covers") == `["south","north"]`
+    expect shown.json_at("areas.5.covers") == `["porch","shed"]`
+  })
+}
+
+test "a new claim's wholes are held to the same rule, wherever they are in its list" {
+  with_server(() => {
+    (ann, cal) = (add_person("ann", :adjuster), add_person("cal", :contractor))
+    for words in bad_wholes {
+      refusal = ann.client.post("/claims", claim_body("HU-1", cal.id, roofed + [words]))
+      expect refusal.status() == 400 and refusal.text_at("field") == "areas[5].covers"
+    }
+
+    nested = claim_body("HU-1", cal.id, ["yard porch roof"] + roofed)
+    expect ann.client.post("/claims", nested).text_at("field") == "areas[0].covers"
+    expect ann.client.get("/claims").int_at("items.size") == 0
+  })
+}
+
+test "adding a whole changes no group" {
+  with_server(() => {
+    job = scene.billed_job()
+    before = job.comparison().body
+    expect job.add_area("roof north south").status() == 201
+    expect job.comparison().body == before
+  })
+}

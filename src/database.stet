@@ -270,5 +270,32 @@ pub Migrations is db.Schema {
         where invoiced > coalesce(agreed, contractor)
         """,
     ),
+
+    // An older build would take a whole for an area like any other, so it must not start.
+    db.step(
+      "create_area_part",
+      """
+        create table area_part (
+          claim_id bigint not null,
+          whole text not null,
+          part text not null,
+          position bigint not null,
+          constraint in_one_whole primary key (claim_id, part),
+          unique (claim_id, whole, position),
+          foreign key (claim_id, whole) references area,
+          foreign key (claim_id, part) references area)
+        """,
+    ).block_rollback(),
+    db_rules.always(
+      "part_is_no_whole",
+      "area_part",
+      """
+        not exists (
+          select 1 from area_part other
+          where other.claim_id = area_part.claim_id and other.whole = area_part.part)
+        """,
+    ),
+    db_rules.on_update("part_is_final", "area_part", "false"),
+    db_rules.on_delete("part_is_kept", "area_part", "false"),
   ]
 }

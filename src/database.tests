@@ -124,6 +124,17 @@ test "the database keeps invoices, agreements, groups, areas and tasks as they w
   })
 }
 
+test "the database keeps each part in its one whole, and doesn't let it be a whole" {
+  with_server(() => {
+    _ = scene.open_job(areas: ["north", "south", "roof north south", "shed"])
+    expect_broken("in_one_whole", ["insert into area_part values (1, 'shed', 'north', 0)"])
+    expect_broken("part_is_no_whole", ["insert into area_part values (1, 'shed', 'roof', 0)"])
+    expect_broken("part_is_no_whole", ["insert into area_part values (1, 'north', 'shed', 0)"])
+    expect_broken("part_is_final", ["update area_part set whole = 'shed'"])
+    expect_broken("part_is_kept", ["delete from area_part"])
+  })
+}
+
 test "the database keeps no token for the first supervisor, even one from before that rule" {
   steps_before_rule = 29
   inserts: [Sql] = ["update account set token_hash = sha256('an old token')"]

@@ -154,6 +154,17 @@ test "two invoices for different groups can't both use what the claim has left" 
   })
 }
 
+test "two wholes can't both take one part" {
+  with_server(() => {
+    job = open_job()
+    replies = race(() => job.add_area("roof north south"), () => job.add_area("back kitchen south"))
+    [taken, refused] =
+      replies.sorted_by(reply => reply.status()) else panic("there are two replies")
+    expect taken.status() == 201 and refused.status() == 400
+    expect job.adjuster.get(job.path).int_at("areas.size") == 4
+  })
+}
+
 // Sends a write that can only be made once. It's refused in the same words in a race as afterward.
 fn race_with_itself(client: TestClient, path: Str, body: Str) {
   replies = race(() => client.post(path, body), () => client.post(path, body))

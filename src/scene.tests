@@ -35,26 +35,41 @@ pub fn add_person(name: Str, role: Role) -> Person {
   Person { id, client: with_token(name, token) }
 }
 
-// A claim with two roof slopes and a kitchen, and its two sides.
+// A claim and its two sides. It usually has two roof slopes and a kitchen.
 pub data Job { path: Text, contractor: TestClient, adjuster: TestClient }
 
-pub fn claim_body(number: Str, contractor_id: Int) -> Text {
-  areas = ["north", "south", "kitchen"].map(code => Area { code, name: "The {code} of {number}" })
+// An area is given as its code, and then the codes of any that it covers, as in "roof north south".
+fn area_of(words: Str, claim_number: Str) -> Area {
+  codes = words.words().map(code => Text(code))
+  Area {
+    code: codes[0],
+    name: "The {codes[0]} of {claim_number}",
+    covers: if codes.size > 1 { some(copy codes[1..]) } else { none },
+  }
+}
+
+data Area is Json { code: Text, name: Text, covers: List<Text>? }
+
+const usual_areas: [Str] = ["north", "south", "kitchen"]
+
+pub fn claim_body(number: Str, contractor_id: Int, areas: [Str] = usual_areas) -> Text {
   json.object()
     .put("number", number)
     .put("address", "12 {number} Street")
     .put("contractor_id", contractor_id)
-    .put("areas", areas)
+    .put("areas", areas.map(words => area_of(words, number)))
     .finish()
 }
 
-data Area is Json { code: Text, name: Text }
-
-pub fn open_job(name: Str = "gulf") -> Job {
+pub fn open_job(name: Str = "gulf", areas: [Str] = usual_areas) -> Job {
   contractor = add_person("{name}-contractor", :contractor)
   adjuster = add_person("{name}-adjuster", :adjuster).client
-  id = adjuster.post("/claims", claim_body(name, contractor.id)).int_at("id")
+  id = adjuster.post("/claims", claim_body(name, contractor.id, areas)).int_at("id")
   Job { path: "/claims/{id}", contractor: contractor.client, adjuster }
+}
+
+pub fn Job.add_area(self, words: Str) -> Reply {
+  @contractor.post("{@path}/areas", json.encode(area_of(words, @path)))
 }
 
 // Makes a line's JSON from words such as "A1 north shingles 12 sq 300".
@@ -107,8 +122,8 @@ pub fn Job.group(self, area: Str, work: Str = "roofing") -> Reply {
 }
 
 // Each side prices the north slope its own way, and only the contractor has the kitchen.
-pub fn estimated_job(name: Str = "gulf") -> Job {
-  job = open_job(name)
+pub fn estimated_job(name: Str = "gulf", areas: [Str] = usual_areas) -> Job {
+  job = open_job(name, areas)
   expect job.estimate(:contractor, [
     "C1 north roof-replacement 12 sq 500",
     "C2 south shingles 8 sq 300",

@@ -1,0 +1,20 @@
+// A whole is an area that covers others, its parts, as a roof does its slopes.
+
+// One claim's wholes, by the code of each part. No part is itself a whole.
+pub data Wholes { whole_of: Map<Text, Text> = Map() }
+  where whole_of.all((_, whole) => not whole_of.has(whole))
+
+pub fn Wholes.is_whole(self, area: Str) -> Bool {
+  claim result == any _, whole in @whole_of { whole == area }
+
+  @whole_of.any((_, whole) => whole == area)
+}
+
+// Only a whole has any.
+pub fn Wholes.parts_of(self, area: Str) -> List<Text> {
+  claim every part: Text {
+    result.has(part) == (@whole_of.get(part) is some(whole) and whole == area)
+  }
+
+  @whole_of.entry_list().filter(entry => entry.value == area).map(entry => entry.key)
+}
