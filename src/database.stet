@@ -297,5 +297,9 @@ pub Migrations is db.Schema {
     ),
     db_rules.on_update("part_is_final", "area_part", "false"),
     db_rules.on_delete("part_is_kept", "area_part", "false"),
+    db.step(
+      "add_superseded",
+      "alter table comparison_group add is_superseded boolean not null default false",
+    ),
   ]
 }

@@ -12,8 +12,8 @@ import ./line_rows { SentLine }
 import ./names { Ref }
 import ./refusals { bad_field }
 import ./regrouping
+import ./repeats { RepeatedWork }
 import ./side { Side }
-import ./standing { RepeatedWork }
 import ./supplement
 
 pub fn add_routes(edit router: http.Router<Text>) {

@@ -41,3 +41,11 @@ pub fn find(edit tx: Tx, viewer: Viewer, id: Int) -> GroupRow {
 }
 
 pub fn totals(rows: [GroupRow]) -> Comparison { comparison.total(rows.map(row => row.comparison)) }
+
+// Returns the groups that a whole's parts have for the same work. Any other area has none.
+pub fn load_parts(edit tx: Tx, viewer: Viewer, whole: GroupKey) -> List<GroupRow> {
+  tx.all<GroupRow>("""
+    select * from {viewer.groups()} where work = {whole.work}
+      and area in (select part from {viewer.area_parts()} where whole = {whole.area})
+    """)
+}

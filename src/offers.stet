@@ -41,6 +41,12 @@ fn make_offer(party: Party, edit tx: Tx, group_id: Int, offer: Offer) -> Standin
       version: offer.version,
       amount,
     })
+
+    for part in groups.load_parts(edit tx, writer.viewer, row.key()) {
+      var superseded = part.standing
+      superseded.supersede()
+      tx.save(writer.groups(), part, GroupRow { ..part, standing: superseded })
+    }
   }
 
   StandingView.of(standing)

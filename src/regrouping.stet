@@ -4,11 +4,14 @@ import sql { Row }
 import server/db { Tx }
 import ./access { Writer }
 import ./asked
+import ./claims
 import ./comparison { Comparison }
 import ./grouping { Group, GroupKey, compare_group, key_of, lines_in }
 import ./groups { GroupRow, max_groups }
 import ./line { Line }
-import ./standing { Standing, repeats_agreed_work }
+import ./repeats { repeats_agreed_work }
+import ./standing { Standing }
+import ./wholes { Wholes }
 
 data Revision {
   rows: List<GroupRow>,         // What each stored group becomes, in the same order.
@@ -35,22 +38,15 @@ spec fn is_revised(now: GroupRow, row: GroupRow, before: [Line], after: [Line]) 
         and now.standing.last_agreed == row.standing.last_agreed
         and now.standing.invoiced == row.standing.invoiced
         and now.standing.agreed_tasks == row.standing.agreed_tasks
+        and now.standing.is_superseded == row.standing.is_superseded
     } else {
       now.standing == row.standing
     }
 }
 
-spec fn is_repeated(row: GroupRow, before: [Line], after: [Line]) -> Bool {
-  repeats_agreed_work(
-    row.standing.agreed_tasks,
-    lines_in(before, row.key()),
-    lines_in(after, row.key()),
-  )
-}
-
 // `before` and `after` are all the lines of both estimates.
-fn revise(stored: [GroupRow], before: [Line], after: [Line]) -> Revision {
-  claim fails == any row in stored { is_repeated(row, before, after) }
+fn revise(stored: [GroupRow], wholes: Wholes, before: [Line], after: [Line]) -> Revision {
+  claim fails == repeats_agreed_work(stored, wholes, before, after)
   claim if succeeds {
     result.rows.size == stored.size
       and every at, row in stored { is_revised(result.rows[at], row, before, after) }
@@ -85,13 +81,13 @@ fn revise(stored: [GroupRow], before: [Line], after: [Line]) -> Revision {
         .map(row => row.id)
   }
 
+  repeats.refuse(stored, wholes, before, after)
   earlier = grouping.group(before)
   var later = grouping.group(after)
   var rows = List<GroupRow>(), unchanged = Set<Int>(), reopened = List<Int>()
   for at, row in stored {
     invariant rows.size == at
     invariant every done in 0..at { is_revised(rows[done], stored[done], before, after) }
-    invariant every done in stored[..at] { not is_repeated(done, before, after) }
     invariant every id: Int {
       unchanged.has(id)
         == stored[..at].any(done => done.id == id and not is_changed(done, before, after))
@@ -127,7 +123,7 @@ pub data Regrouped { totals: Comparison, changed: List<Int>, reopened: List<Int>
 // Brings the claim's groups up to date with a change to its lines.
 pub fn regroup(edit tx: Tx, writer: Writer, before: [Line], after: [Line]) -> Regrouped {
   stored = groups.load(edit tx, writer.viewer)
-  revision = revise(stored, before, after)
+  revision = revise(stored, claims.load_wholes(edit tx, writer.viewer), before, after)
   if stored.size + revision.added.size > max_groups {
     fail error.conflict("a claim can have {max_groups} groups", code: "too_many_groups")
   }

@@ -205,3 +205,24 @@ pub fn extended_job() -> Job {
   job.agree("south", 2000)
   job
 }
+
+pub const roofed_areas: [Str] = ["north", "south", "roof north south"]
+
+// Both sides list a new roof on the north slope, agree on $6,000, and it's all invoiced.
+pub fn billed_slope() -> Job {
+  job = open_job(areas: roofed_areas)
+  for side in Side.all {
+    expect job.estimate(side, ["N north roof-replacement 12 sq 500"]).status() == 201
+  }
+
+  job.agree("north", 6000)
+  expect job.invoice("I-1", [("north", 6000)]).status() == 201
+  job
+}
+
+pub const whole_line: Str = "W roof roof-replacement 24 sq 500"
+
+pub const slope_lines: [Str] = [
+  "N north roof-replacement 12 sq 500",
+  "S south roof-replacement 12 sq 500",
+]

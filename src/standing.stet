@@ -17,6 +17,7 @@ pub type Standing {
 
   // The basic tasks that either side listed when the group was last agreed.
   pub readonly agreed_tasks: List<Text> = [],
+  pub readonly is_superseded: Bool = false,  // Whether its whole has been agreed since then.
   pub readonly last_agreed: Usd? = none,  // This stays when the group is reopened, as a record.
   pub readonly invoiced: Usd = 0,  // All that has been invoiced, at any version, less credits.
 }
@@ -90,6 +91,7 @@ pub fn Standing.offer(edit self, side: Side, version: Int, amount: Usd, lines: [
     every task in @agreed_tasks { is_in(lines, task) }
   }
 
+  claim @is_superseded == (old @is_superseded and not (succeeds and @agreed() is not none))
   claim @last_agreed
     == if succeeds and @agreed() is not none { some(amount) } else { old @last_agreed }
 
@@ -103,6 +105,7 @@ pub fn Standing.offer(edit self, side: Side, version: Int, amount: Usd, lines: [
   if @agreed() is none { return }
   @last_agreed = amount
   @agreed_tasks = tasks_in(lines)
+  @is_superseded = false
 }
 
 fn tasks_in(lines: [Line]) -> List<Text> {
@@ -119,84 +122,19 @@ spec fn is_in(lines: [Line], task: Str) -> Bool {
   lines.any(line => line.task.parts.any(part => part.task == task))
 }
 
-// A side would list an agreed task once more than it did. `ref` is the line that does that.
-pub data RepeatedWork { ref: Text }
+// Takes account of an agreement on the group's whole, which covers its own tasks here instead.
+pub fn Standing.supersede(edit self) {
+  claim self == Standing { ..old self, is_superseded: true }
 
-// Fails if a side gains a line for an agreed task that it already lists, alone or in a bundle. More
-// of such work is asked for by revising its line, which the other side sees as a change.
-fn refuse_repeats(agreed_tasks: [Text], side: Side, before: [Line], after: [Line]) {
-  claim succeeds == every task in agreed_tasks {
-    times_listed(after, side, task) <= max(times_listed(before, side, task), 1)
-  }
-
-  (had, has) = (count_listed(before, side), count_listed(after, side))
-  for task in agreed_tasks {
-    if (has.get(task) else 0) <= max(had.get(task) else 0, 1) { continue }
-    known = before.filter(line => line.lists(side, task)).map(line => Text(line.ref))
-    extra = after.last_where(line => line.lists(side, task) and not known.has(line.ref))
-      else panic("a side's lines have different refs")
-    fail RepeatedWork { ref: extra.ref }
-  }
-}
-
-// Returns how many of the side's lines price each basic task. A group can have thousands of both,
-// so this counts them all in one pass.
-fn count_listed(lines: [Line], side: Side) -> Map<Text, Int> {
-  claim every task: Text { (result.get(task) else 0) == times_listed(lines, side, task) }
-
-  var counts = Map<Text, Int>()
-  for line in lines {
-    if line.side == side { count_line(edit counts, line) }
-  }
-
-  counts
-}
-
-fn count_line(edit counts: Map<Text, Int>, line: Line) {
-  claim every task: Text {
-    (counts.get(task) else 0)
-      == ((old counts).get(task) else 0)
-        + if line.task.parts.any(part => part.task == task) { 1 } else { 0 }
-  }
-
-  var seen = Set<Text>()
-  for at, part in line.task.parts {
-    invariant every task: Text {
-      seen.has(task) == line.task.parts[..at].any(done => done.task == task)
-    }
-
-    invariant every task: Text {
-      (counts.get(task) else 0)
-        == ((old counts).get(task) else 0) + if seen.has(task) { 1 } else { 0 }
-    }
-
-    if seen.has(part.task) { continue }
-    seen.add(part.task)
-    counts.get_or_insert(part.task, 0) += 1
-  }
-}
-
-spec fn times_listed(lines: [Line], side: Side, task: Str) -> Int {
-  lines.count(line => line.side == side and line.task.parts.any(part => part.task == task))
-}
-
-// Whether a side has more lines for an agreed task than it had, and more than one.
-pub spec fn repeats_agreed_work(agreed_tasks: [Text], before: [Line], after: [Line]) -> Bool {
-  any task in agreed_tasks {
-    times_listed(after, :contractor, task) > max(times_listed(before, :contractor, task), 1)
-      or times_listed(after, :insurer, task) > max(times_listed(before, :insurer, task), 1)
-  }
+  @is_superseded = true
 }
 
 // Takes account of a submission, given the group's lines before it and after it. The group only
 // changes if some task's quantity, amount or lump sums do, so rewording a line doesn't reopen it.
 pub fn Standing.revise(edit self, before: [Line], after: [Line]) {
-  // It's refused if, and only if, a side would list agreed work a second time.
-  claim fails == repeats_agreed_work(old @agreed_tasks, before, after)
-
   claim @agreed_tasks == old @agreed_tasks and @invoiced == old @invoiced
-  claim @last_agreed == old @last_agreed
-  claim if fails or not asked.changes(before, after) {
+  claim @last_agreed == old @last_agreed and @is_superseded == old @is_superseded
+  claim if not asked.changes(before, after) {
     self == old self
   } else {
     @version > old @version and @contractor_offer is none and @insurer_offer is none
@@ -206,8 +144,7 @@ pub fn Standing.revise(edit self, before: [Line], after: [Line]) {
   // either side asks for the group.
   claim if identical(before, after) { self == old self }
   claim every side: Side {
-    if succeeds
-        and grouping.cents_estimated(before, side) != grouping.cents_estimated(after, side) {
+    if grouping.cents_estimated(before, side) != grouping.cents_estimated(after, side) {
       @contractor_offer is none and @insurer_offer is none
     }
   }
@@ -215,14 +152,12 @@ pub fn Standing.revise(edit self, before: [Line], after: [Line]) {
   // Nobody is held to an agreement once a measurement has changed, whatever else is listed.
   claim every side: Side {
     every task: Text {
-      if succeeds and asked.quantity(before, side, task) != asked.quantity(after, side, task) {
+      if asked.quantity(before, side, task) != asked.quantity(after, side, task) {
         @agreed() is none
       }
     }
   }
 
-  refuse_repeats(@agreed_tasks, :contractor, before, after)
-  refuse_repeats(@agreed_tasks, :insurer, before, after)
   if list_the_same(before, after) { return }
   @version += 1
   @contractor_offer = none

@@ -18,3 +18,8 @@ pub fn Wholes.parts_of(self, area: Str) -> List<Text> {
 
   @whole_of.entry_list().filter(entry => entry.value == area).map(entry => entry.key)
 }
+
+// Whether a line that's listed on one area is for the other. A line on a whole is for every part.
+pub fn Wholes.reaches(self, listed_on: Str, area: Str) -> Bool {
+  listed_on == area or (@whole_of.get(area) is some(whole) and whole == listed_on)
+}

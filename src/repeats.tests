@@ -1,0 +1,72 @@
+import keys
+import server/scenarios { Reply }
+import ./scene { Job, billed_slope, open_job, roofed_areas, slope_lines, whole_line, with_server }
+
+with scenarios, keys.Keys, KeyChecks = scene.server_keys()
+
+fn expect_repeat(reply: Reply, field: Str = "lines[0]") {
+  expect reply.status() == 409 and reply.text_at("code") == "repeats_agreed_work"
+  expect reply.text_at("field") == field
+}
+
+fn agreed_roof() -> Job {
+  job = open_job(areas: roofed_areas)
+  expect job.estimate(:contractor, [whole_line]).status() == 201
+  job.agree("roof", 12_000)
+  job
+}
+
+test "a whole roof can take an agreed slope's place, but can't go on top of it" {
+  with_server(() => {
+    job = billed_slope()
+    expect_repeat(job.supplement(:contractor, 1, [whole_line, "S south shingles 1 sq 1"]))
+    expect job.status("north") == "agreed"
+    expect job.supplement(:contractor, 1, [whole_line], withdraw: ["N"]).status() == 201
+    expect_repeat(job.supplement(:contractor, 2, ["T north tear-off 12 sq 100"]))
+  })
+}
+
+test "slopes can take an agreed roof's place, but can't go on top of it" {
+  with_server(() => {
+    job = agreed_roof()
+    expect_repeat(
+      job.supplement(:contractor, 1, ["D south decking 1 sf 3", slope_lines[1]]),
+      "lines[1]",
+    )
+    expect job.supplement(:contractor, 1, slope_lines, withdraw: ["W"]).status() == 201
+    expect_repeat(job.supplement(:contractor, 2, [whole_line]))
+    expect_repeat(job.supplement(:contractor, 2, [whole_line], withdraw: ["N"]))
+    expect_repeat(job.supplement(:contractor, 2, ["T south shingles 1 sq 350"]))
+  })
+}
+
+test "a line that's moved to the whole is a repeat if another part has the work" {
+  with_server(() => {
+    job = open_job(areas: roofed_areas)
+    _ = job.estimate(:contractor, slope_lines)
+    job.agree("south", 6000)
+    expect_repeat(job.supplement(:contractor, 1, ["N roof roof-replacement 24 sq 500"]))
+  })
+}
+
+test "in each part, only the latest agreement says what's covered" {
+  with_server(() => {
+    job = open_job(areas: roofed_areas)
+    _ = job.estimate(:contractor, ["1 north tear-off 12 sq 90"])
+    job.agree("north", 1000)
+    _ = job.supplement(:contractor, 1, ["1 roof shingles 24 sq 300"])
+    job.agree("roof", 7000)
+
+    // The roof's agreement has taken the place of the one on the tear-off.
+    twice = ["1 north tear-off 6 sq 90", "2 north tear-off 6 sq 90", "3 south shingles 12 sq 300"]
+    expect job.supplement(:contractor, 2, twice).status() == 201
+    shingles = ["4 north shingles 6 sq 300", "5 north shingles 6 sq 300"]
+    expect_repeat(job.supplement(:contractor, 3, shingles), "lines[1]")
+
+    // The north slope's next one takes the roof's place there, and not on the south slope.
+    job.agree("north", 1000)
+    expect job.supplement(:contractor, 3, shingles).status() == 201
+    expect_repeat(job.supplement(:contractor, 4, ["6 north tear-off 1 sq 90"]))
+    expect_repeat(job.supplement(:contractor, 4, ["6 south shingles 1 sq 300"]))
+  })
+}
