@@ -115,7 +115,14 @@ pub fn area_codes(edit tx: Tx, viewer: Viewer) -> Set<Text> {
 
 pub fn load_wholes(edit tx: Tx, viewer: Viewer) -> Wholes {
   rows = tx.all<PartRow>("select * from {viewer.area_parts()} order by whole, position")
+
+  // allow(slow-guard): it looks at each of at most 500 parts once.
   Wholes { whole_of: Map.of(rows, row => (row.part, row.whole)) }
+}
+
+// Only a whole has any.
+pub fn parts_of(edit tx: Tx, viewer: Viewer, area: Str) -> List<Text> {
+  tx.all<Text>("select part from {viewer.area_parts()} where whole = {area} order by position")
 }
 
 // Either side may add one, as when hidden damage turns up in the attic.

@@ -301,5 +301,54 @@ pub Migrations is db.Schema {
       "add_superseded",
       "alter table comparison_group add is_superseded boolean not null default false",
     ),
+    db.step(
+      "add_replaced",
+      """
+        alter table comparison_group
+          add is_replaced boolean not null default false,
+          add constraint replaced_is_blank check (not is_replaced or (
+            contractor = 0 and insurer = 0 and scope = 0 and quantity = 0
+              and contractor_offer is null and insurer_offer is null))
+        """,
+    ),
+
+    // A line's group is now its whole's, if that has one that isn't replaced, and otherwise its own
+    // area's. A foreign key can't say that. This sets a claim's lines against its groups in one
+    // pass, since each mention of a table in a rule slows every write to it.
+    db_rules.always(
+      "lines_match_one_group",
+      "claim",
+      """
+        not exists (
+          select 1 from (
+            select e.is_group, e.work, e.contractor, e.insurer,
+              case when bool_or(e.is_group and e.area = p.top) over (partition by p.top, e.work)
+                then p.top else e.area end as home
+            from (
+              select true as is_group, g.area, g.work, g.contractor, g.insurer
+              from comparison_group g where g.claim_id = claim.id and not g.is_replaced
+              union all
+              select false, line.area, line.work,
+                case when line.side = 'contractor' then -line.amount else 0 end,
+                case when line.side = 'insurer' then -line.amount else 0 end
+              from line where line.claim_id = claim.id and line.removed_in is null
+            ) e cross join lateral (
+              select coalesce(max(a.whole), e.area) as top from area_part a
+              where a.claim_id = claim.id and a.part = e.area) p) placed
+          group by placed.home, placed.work
+          having count(*) filter (where placed.is_group) <> 1
+            or sum(placed.contractor) <> 0 or sum(placed.insurer) <> 0)
+        """,
+    ),
+    db.step(
+      "line_needs_only_its_area",
+      """
+        alter table line
+          drop constraint in_one_group,
+          add constraint in_an_area foreign key (claim_id, area) references area not valid
+        """,
+    ),
+    db.step("validate_in_an_area", "alter table line validate constraint in_an_area"),
+    db_rules.drop("group_matches_its_lines"),
   ]
 }

@@ -28,9 +28,9 @@ test "the database refuses a write that would break a rule about groups" {
   with_server(() => {
     _ = agreed_job()
     expect_broken("gap_adds_up", ["update comparison_group set price = price + 0.01"])
-    expect_broken("in_one_group", ["update line set area = 'kitchen' where ref = 'C2'"])
-    expect_broken("group_matches_its_lines", ["update line set area = 'north' where ref = 'C2'"])
-    expect_broken("group_matches_its_lines", ["delete from line where ref = 'C3'"])
+    expect_broken("lines_match_one_group", ["update line set area = 'kitchen' where ref = 'C2'"])
+    expect_broken("lines_match_one_group", ["update line set area = 'north' where ref = 'C2'"])
+    expect_broken("lines_match_one_group", ["delete from line where ref = 'C3'"])
     expect_broken("only_a_revision_reopens", ["update comparison_group set insurer_offer = null"])
     expect_broken("only_a_revision_reopens", ["update comparison_group set version = version + 1"])
   })
@@ -132,6 +132,25 @@ test "the database keeps each part in its one whole, and doesn't let it be a who
     expect_broken("part_is_no_whole", ["insert into area_part values (1, 'north', 'shed', 0)"])
     expect_broken("part_is_final", ["update area_part set whole = 'shed'"])
     expect_broken("part_is_kept", ["delete from area_part"])
+  })
+}
+
+test "the database keeps a part's line in just one group, its own or its whole's" {
+  with_server(() => {
+    job = scene.open_job(areas: scene.roofed_areas)
+    _ = job.estimate(:insurer, ["1 north shingles 1 sq 0"])
+    _ = job.estimate(:contractor, ["1 roof shingles 2 sq 0", "2 south shingles 1 sq 0"])
+    expect_broken("lines_match_one_group", [
+      "update comparison_group set is_replaced = false, version = 9",
+    ])
+    expect_broken("lines_match_one_group", [
+      "update comparison_group set is_replaced = true, version = 9",
+    ])
+    expect_broken("in_an_area", ["update line set area = 'attic'"])
+    expect_broken("replaced_is_blank", ["update comparison_group set insurer_offer = 1"])
+    expect_broken("lines_match_one_group", [
+      "update line set unit_price = 1, amount = 1 where area = 'south'",
+    ])
   })
 }
 

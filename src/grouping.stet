@@ -1,20 +1,11 @@
 // Puts both sides' lines into comparison groups, and compares a group task by task.
 import ./asked
 import ./comparison { Comparison, Tally }
+import ./layout { GroupKey, Layout }
 import ./line { Line, Share }
 import ./money { Usd }
 import ./side { Side }
 import ./units { Measured }
-
-// A group is one kind of work in one area. That doesn't depend on any other line, so no supplement
-// can merge or split the groups that have been agreed.
-pub data GroupKey { area: Text, work: Text }
-
-pub fn key_of(line: Line) -> GroupKey {
-  claim result.area == line.area and result.work == line.task.work
-
-  GroupKey { area: line.area, work: line.task.work }
-}
 
 // What each side lists for one basic task.
 pub data Listing { contractor: Tally? = none, insurer: Tally? = none }
@@ -233,16 +224,16 @@ spec fn cents_one_sided(listing: Listing) -> Int {
 
 pub data Group { lines: List<Line>, comparison: Comparison }
 
-pub spec fn lines_in(lines: [Line], key: GroupKey) -> [Line] {
-  lines.filter(line => key_of(line) == key)
+pub spec fn lines_in(lines: [Line], layout: Layout, key: GroupKey) -> [Line] {
+  lines.filter(line => layout.group_of(line) == key)
 }
 
 // Compares all the lines of a claim's two estimates.
-pub fn group(lines: [Line]) -> Map<GroupKey, Group> {
+pub fn group(lines: [Line], layout: Layout) -> Map<GroupKey, Group> {
   // Each line has a group, and a group has just its own lines, as often as they were listed.
-  claim every line in lines { result.has(key_of(line)) }
+  claim every line in lines { result.has(layout.group_of(line)) }
   claim every key, found in result {
-    identical(found.lines, lines.filter(line => key_of(line) == key))
+    identical(found.lines, lines.filter(line => layout.group_of(line) == key))
   }
 
   // A group's figures come from its own lines alone, and no group is empty.
@@ -251,17 +242,27 @@ pub fn group(lines: [Line]) -> Map<GroupKey, Group> {
   }
 
   claim every key, found in result {
-    found.comparison.contractor.units == cents_estimated(lines_in(lines, key), :contractor)
-      and found.comparison.insurer.units == cents_estimated(lines_in(lines, key), :insurer)
+    found.comparison.contractor.units == cents_estimated(lines_in(lines, layout, key), :contractor)
+      and found.comparison.insurer.units == cents_estimated(lines_in(lines, layout, key), :insurer)
   }
 
   // Over all the groups, the three kinds of difference add up to the gap between the estimates.
   claim result.values().sum(found => cents_explained(found.comparison))
     == cents_estimated(lines, :contractor) - cents_estimated(lines, :insurer)
 
-  members = lines.group_by(line => key_of(line))
-  proof sum_by_groups(lines, line => key_of(line), members, line => cents_for(line, :contractor))
-  proof sum_by_groups(lines, line => key_of(line), members, line => cents_for(line, :insurer))
+  members = lines.group_by(line => layout.group_of(line))
+  proof sum_by_groups(
+    lines,
+    line => layout.group_of(line),
+    members,
+    line => cents_for(line, :contractor),
+  )
+  proof sum_by_groups(
+    lines,
+    line => layout.group_of(line),
+    members,
+    line => cents_for(line, :insurer),
+  )
 
   var groups = Map<GroupKey, Group>()
   entries = members.entry_list()

@@ -10,12 +10,15 @@ fn parts(lines: [Line]) -> Text {
 }
 
 test "lines are grouped by area and kind of work" {
-  groups = group([
-    priced(:contractor, :roof, 12, :sq, 500),
-    priced(:contractor, :roof, 8, :sq, 500, "south"),
-    priced(:contractor, :decking, 64, :sf, 3),
-    priced(:insurer, :tear_off, 1100, :sf, 0.9),
-  ])
+  groups = group(
+    [
+      priced(:contractor, :roof, 12, :sq, 500),
+      priced(:contractor, :roof, 8, :sq, 500, "south"),
+      priced(:contractor, :decking, 64, :sf, 3),
+      priced(:insurer, :tear_off, 1100, :sf, 0.9),
+    ],
+    Layout {},
+  )
 
   expect groups.map((key, found) => "{key.area} {key.work} {found.lines.size}")
     == ["north roofing 2", "south roofing 1", "north decking 1"]
@@ -79,7 +82,7 @@ fn items_of(drafts: [(Who, Draft)]) -> List<Item> {
 
 test "each group's figures are the plain model's" (drafts: List<(Who, Draft)>) {
   items = items_of(drafts)
-  groups = group(lines_of(items))
+  groups = group(lines_of(items), Layout {})
   expect groups.values().sum(found => found.lines.size) == items.size
   for key, found in groups {
     own = items.filter(item => item.slope.name == key.area and item.task.work == key.work)

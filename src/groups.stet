@@ -5,7 +5,7 @@ import sql { Row }
 import server/db { Tx }
 import ./access { Viewer }
 import ./comparison { Comparison }
-import ./grouping { GroupKey }
+import ./layout { GroupKey }
 import ./money { Usd }
 import ./standing { Standing }
 
@@ -42,10 +42,8 @@ pub fn find(edit tx: Tx, viewer: Viewer, id: Int) -> GroupRow {
 
 pub fn totals(rows: [GroupRow]) -> Comparison { comparison.total(rows.map(row => row.comparison)) }
 
-// Returns the groups that a whole's parts have for the same work. Any other area has none.
-pub fn load_parts(edit tx: Tx, viewer: Viewer, whole: GroupKey) -> List<GroupRow> {
-  tx.all<GroupRow>("""
-    select * from {viewer.groups()} where work = {whole.work}
-      and area in (select part from {viewer.area_parts()} where whole = {whole.area})
-    """)
+// Returns the groups that these areas have for a kind of work.
+pub fn load_in(edit tx: Tx, viewer: Viewer, areas: [Text], work: Str) -> List<GroupRow> {
+  if areas.is_empty() { return [] }
+  tx.all<GroupRow>("select * from {viewer.groups()} where work = {work} and area = any({areas})")
 }

@@ -5,7 +5,7 @@ import server/db { Tx }
 import ./access { Viewer, Writer }
 import ./catalog
 import ./claims
-import ./grouping { GroupKey }
+import ./groups { GroupRow }
 import ./line { Line, LineQuantity }
 import ./money { LineAmount, Usd }
 import ./names { Code, Description, Ref }
@@ -88,8 +88,17 @@ data LineRow is Row {
 // Returns the lines that both estimates have now.
 pub fn load(edit tx: Tx, viewer: Viewer) -> List<Line> { load_rows(edit tx, viewer.lines()) }
 
-pub fn load_group(edit tx: Tx, viewer: Viewer, key: GroupKey) -> List<Line> {
-  load_rows(edit tx, viewer.lines().where("area = {key.area} and work = {key.work}"))
+// A whole's group has the lines of its `parts` too, and a replaced group has none.
+pub fn load_group(edit tx: Tx, viewer: Viewer, group: GroupRow, parts: [Text]) -> List<Line> {
+  if group.standing.is_replaced { return [] }
+  lines = viewer.lines().where("work = {group.work}")
+
+  // Postgres may read all of the claim's lines to match a list, so other groups don't send one.
+  if parts.is_empty() {
+    return load_rows(edit tx, lines.where("area = {group.area}"))
+  }
+
+  load_rows(edit tx, lines.where("(area = {group.area} or area = any({parts}))"))
 }
 
 fn load_rows(edit tx: Tx, wanted: sql.Rows<access.Lines>) -> List<Line> {

@@ -5,6 +5,7 @@ import server/db { Tx }
 import server/http
 import server/verbs { Verbs }
 import ./access { Party, Viewer }
+import ./claims
 import ./groups { GroupRow }
 import ./line_rows
 import ./money { GroupAmount, Usd }
@@ -25,7 +26,8 @@ data NewAgreement is Row { claim_id: Int, group_id: Int, version: Int, amount: U
 fn make_offer(party: Party, edit tx: Tx, group_id: Int, offer: Offer) -> StandingView {
   writer = party.lock(edit tx)
   row = groups.find(edit tx, writer.viewer, group_id)
-  lines = line_rows.load_group(edit tx, writer.viewer, row.key())
+  parts = claims.parts_of(edit tx, writer.viewer, row.area)
+  lines = line_rows.load_group(edit tx, writer.viewer, row, parts)
   var standing = row.standing
   standing.offer(writer.side, offer.version, offer.amount, lines) catch e {
     fail refusals.conflict(e)
@@ -42,7 +44,7 @@ fn make_offer(party: Party, edit tx: Tx, group_id: Int, offer: Offer) -> Standin
       amount,
     })
 
-    for part in groups.load_parts(edit tx, writer.viewer, row.key()) {
+    for part in groups.load_in(edit tx, writer.viewer, parts, row.work) {
       var superseded = part.standing
       superseded.supersede()
       tx.save(writer.groups(), part, GroupRow { ..part, standing: superseded })

@@ -10,6 +10,10 @@ pub fn bad_field(field: Str, take reason: error.Sentence) -> error.Error {
 
 pub fn conflict(refusal: Refusal) -> error.Error {
   match refusal {
+    :group_replaced => error.conflict(
+      "the group is replaced, by its whole's or by its parts'",
+      code: "group_replaced",
+    )
     :stale_version =>
       error.conflict("that isn't the group's current version", code: "stale_version")
     :already_agreed =>

@@ -6,12 +6,19 @@ import ./access { Writer }
 import ./asked
 import ./claims
 import ./comparison { Comparison }
-import ./grouping { Group, GroupKey, compare_group, key_of, lines_in }
+import ./gathering
+import ./grouping { Group, compare_group, lines_in }
 import ./groups { GroupRow, max_groups }
+import ./layout { GroupKey, Layout }
 import ./line { Line }
 import ./repeats { repeats_agreed_work }
 import ./standing { Standing }
 import ./wholes { Wholes }
+
+// All the lines of both estimates, before a submission or after it, and which groups they're in.
+data Grouped { lines: [Line], layout: Layout }
+
+spec fn Grouped.lines_in(self, key: GroupKey) -> [Line] { lines_in(@lines, @layout, key) }
 
 data Revision {
   rows: List<GroupRow>,         // What each stored group becomes, in the same order.
@@ -20,17 +27,28 @@ data Revision {
   reopened: List<Int>,
 }
 
-spec fn is_changed(row: GroupRow, before: [Line], after: [Line]) -> Bool {
-  asked.changes(lines_in(before, row.key()), lines_in(after, row.key()))
+// A replaced group stays so until it next gets lines.
+spec fn ends_replaced(row: GroupRow, after: Grouped) -> Bool {
+  after.layout.replaces(row.key())
+    or (row.standing.is_replaced and after.lines_in(row.key()).is_empty())
 }
 
-// Whether `now` is what a stored group has to become. A change to its own lines clears its offers,
-// and nothing else touches its standing.
-spec fn is_revised(now: GroupRow, row: GroupRow, before: [Line], after: [Line]) -> Bool {
+spec fn is_changed(row: GroupRow, before: Grouped, after: Grouped) -> Bool {
+  if row.standing.is_replaced or ends_replaced(row, after) {
+    row.standing.is_replaced != ends_replaced(row, after)
+  } else {
+    asked.changes(before.lines_in(row.key()), after.lines_in(row.key()))
+  }
+}
+
+// Whether `now` is what a stored group has to become. Being replaced, coming back or a change to
+// its own lines clears its offers, and nothing else touches its standing.
+spec fn is_revised(now: GroupRow, row: GroupRow, before: Grouped, after: Grouped) -> Bool {
   now.id == row.id
     and now.area == row.area
     and now.work == row.work
-    and now.comparison == compare_group(lines_in(after, row.key()))
+    and now.comparison == compare_group(after.lines_in(row.key()))
+    and now.standing.is_replaced == ends_replaced(row, after)
     and if is_changed(row, before, after) {
       now.standing.version > row.standing.version
         and now.standing.contractor_offer is none
@@ -44,46 +62,33 @@ spec fn is_revised(now: GroupRow, row: GroupRow, before: [Line], after: [Line]) 
     }
 }
 
-// `before` and `after` are all the lines of both estimates.
-fn revise(stored: [GroupRow], wholes: Wholes, before: [Line], after: [Line]) -> Revision {
-  claim fails == repeats_agreed_work(stored, wholes, before, after)
-  claim if succeeds {
-    result.rows.size == stored.size
-      and every at, row in stored { is_revised(result.rows[at], row, before, after) }
-  }
+fn revise_groups(stored: [GroupRow], before: Grouped, after: Grouped) -> Revision {
+  claim result.rows.size == stored.size
+    and every at, row in stored { is_revised(result.rows[at], row, before, after) }
 
   // Each line's group is either stored or added, and never both. An added one has just its lines.
-  claim if succeeds {
-    every line in after {
-      result.added.has(key_of(line)) != stored.any(row => row.key() == key_of(line))
-    }
+  claim every line in after.lines {
+    result.added.has(after.layout.group_of(line))
+      != stored.any(row => row.key() == after.layout.group_of(line))
   }
 
-  claim if succeeds {
-    every key, group in result.added {
-      not lines_in(after, key).is_empty()
-        and group.comparison == compare_group(lines_in(after, key))
-    }
+  claim every key, group in result.added {
+    not after.lines_in(key).is_empty() and group.comparison == compare_group(after.lines_in(key))
   }
 
   // What's reported is what happened.
-  claim if succeeds {
-    every id: Int {
-      result.unchanged.has(id)
-        == stored.any(row => row.id == id and not is_changed(row, before, after))
-    }
+  claim every id: Int {
+    result.unchanged.has(id)
+      == stored.any(row => row.id == id and not is_changed(row, before, after))
   }
 
-  claim if succeeds {
-    result.reopened
-      == stored
-        .filter(row => row.standing.agreed() is not none and is_changed(row, before, after))
-        .map(row => row.id)
-  }
+  claim result.reopened
+    == stored
+      .filter(row => row.standing.agreed() is not none and is_changed(row, before, after))
+      .map(row => row.id)
 
-  repeats.refuse(stored, wholes, before, after)
-  earlier = grouping.group(before)
-  var later = grouping.group(after)
+  earlier = grouping.group(before.lines, before.layout)
+  var later = grouping.group(after.lines, after.layout)
   var rows = List<GroupRow>(), unchanged = Set<Int>(), reopened = List<Int>()
   for at, row in stored {
     invariant rows.size == at
@@ -100,9 +105,16 @@ fn revise(stored: [GroupRow], wholes: Wholes, before: [Line], after: [Line]) -> 
 
     now: read Group? = later.get(row.key())
     var standing = row.standing
-    prove identical(earlier.get(row.key())?.lines else [], lines_in(before, row.key()))
-    prove identical(now?.lines else [], lines_in(after, row.key()))
-    standing.revise(earlier.get(row.key())?.lines else [], now?.lines else [])
+    prove identical(earlier.get(row.key())?.lines else [], before.lines_in(row.key()))
+    prove identical(now?.lines else [], after.lines_in(row.key()))
+    if after.layout.replaces(row.key()) {
+      standing.set_replaced(true)
+    } else if standing.is_replaced {
+      standing.set_replaced(now is none)
+    } else {
+      standing.revise(earlier.get(row.key())?.lines else [], now?.lines else [])
+    }
+
     if standing.version == row.standing.version {
       unchanged.add(row.id)
     } else if row.standing.agreed() is not none {
@@ -115,6 +127,18 @@ fn revise(stored: [GroupRow], wholes: Wholes, before: [Line], after: [Line]) -> 
   known = Set.of(stored.map(row => row.key()))
   later.retain((key, _) => not known.has(key))
   Revision { rows, added: later, unchanged, reopened }
+}
+
+// `before` and `after` are all the lines of both estimates.
+fn revise(stored: [GroupRow], wholes: Wholes, before: [Line], after: [Line]) -> Revision {
+  claim fails == repeats_agreed_work(stored, wholes, before, after)
+
+  repeats.refuse(stored, wholes, before, after)
+  revise_groups(
+    stored,
+    Grouped { lines: before, layout: gathering.stored_layout(stored, wholes) },
+    Grouped { lines: after, layout: gathering.next_layout(wholes, after) },
+  )
 }
 
 // The ids are in the order of `groups.load`.

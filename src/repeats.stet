@@ -1,7 +1,7 @@
 // Finds a line that would add agreed work a second time. Lines are counted area by area, and a line
 // on a whole counts as one in each of its parts.
-import ./grouping { GroupKey, key_of }
 import ./groups { GroupRow }
+import ./layout { GroupKey, key_of }
 import ./line { Line }
 import ./side { Side }
 import ./wholes { Wholes }

@@ -35,7 +35,7 @@ fn open_differences(supervisor: Staff<Text>, paging: Paging) -> Page<OpenDiffere
   rows: sql.Rows<OpenDifference> = """
     select g.*, g.id as group_id, c.number as claim_number
     from {access.all_groups(supervisor)} g join {access.all_claims(supervisor)} c on c.id = g.claim_id
-    where g.agreed is null
+    where g.agreed is null and not g.is_replaced
     """
   db.page<OpenDifference>(rows, "gap_size desc, group_id desc", paging.page())
 }

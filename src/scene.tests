@@ -226,3 +226,13 @@ pub const slope_lines: [Str] = [
   "N north roof-replacement 12 sq 500",
   "S south roof-replacement 12 sq 500",
 ]
+
+// The insurer's three lines for each slope come to $5,347.50.
+pub const by_slope: [Str] = [
+  "N1 north tear-off 11.5 sq 90",
+  "N2 north underlayment 11.5 sq 45",
+  "N3 north shingles 11.5 sq 330",
+  "S1 south tear-off 11.5 sq 90",
+  "S2 south underlayment 11.5 sq 45",
+  "S3 south shingles 11.5 sq 330",
+]

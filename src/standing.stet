@@ -8,8 +8,12 @@ import ./money { Usd }
 import ./side { Side }
 
 pub type Standing {
-  // It goes up whenever either side's estimate of the group changes.
+  // It goes up whenever either side's estimate of the group changes, or it's replaced.
   pub readonly version: Int = 1,
+
+  // A part's group gives way to its whole's when their work is gathered, and the whole's in a
+  // split.
+  pub readonly is_replaced: Bool = false,
 
   // Each side's latest offer for the whole group, at this version.
   pub readonly contractor_offer: Usd? = none,
@@ -26,11 +30,12 @@ pub Standing is Row
 
 pub fn Standing.new() -> Standing {
   claim result.contractor_offer is none and result.insurer_offer is none and result.invoiced == 0
+  claim not result.is_replaced
 
   Standing {}
 }
 
-pub type Refusal = stale_version | already_agreed | not_agreed | beyond_balance
+pub type Refusal = group_replaced | stale_version | already_agreed | not_agreed | beyond_balance
 
 pub fn Standing.offer_of(self, side: Side) -> Usd? {
   // The other claims go through this, so they'd all still hold if it mixed the sides up.
@@ -51,24 +56,30 @@ pub fn Standing.agreed(self) -> Usd? {
   if @contractor_offer == @insurer_offer { @contractor_offer } else { none }
 }
 
-pub type Status = open | agreed | reopened
+pub type Status = open | agreed | reopened | replaced
 pub Status is Json
 pub Status is Row
 
 pub fn Standing.status(self) -> Status {
+  claim (result is :replaced) == @is_replaced
   claim (result is :agreed)
-    == (@contractor_offer is some(amount) and @insurer_offer == some(amount))
-  claim (result is :reopened) == (result is not :agreed and @last_agreed is not none)
+    == (not @is_replaced and @contractor_offer is some(amount) and @insurer_offer == some(amount))
+  claim (result is :reopened) == (result is not :agreed | :replaced and @last_agreed is not none)
 
+  if @is_replaced { return :replaced }
   if @agreed() is not none { :agreed } else if @last_agreed is none { :open } else { :reopened }
 }
 
 // Records one side's offer. `version` is the one that the side was looking at, and `lines` are the
 // group's.
 pub fn Standing.offer(edit self, side: Side, version: Int, amount: Usd, lines: [Line]) {
-  claim succeeds == (version == old @version and ((old self).agreed() else amount) == amount)
+  claim if old @is_replaced { fails Refusal.group_replaced }
+  claim succeeds
+    == (not old @is_replaced
+      and version == old @version
+      and ((old self).agreed() else amount) == amount)
   claim if succeeds { @offer_of(side) == some(amount) } else { self == old self }
-  claim @version == old @version and @invoiced == old @invoiced
+  claim @version == old @version and @invoiced == old @invoiced and @is_replaced == old @is_replaced
 
   // Nobody makes an offer for the other side, or backs out of an agreement.
   claim every other: Side {
@@ -95,6 +106,7 @@ pub fn Standing.offer(edit self, side: Side, version: Int, amount: Usd, lines: [
   claim @last_agreed
     == if succeeds and @agreed() is not none { some(amount) } else { old @last_agreed }
 
+  if @is_replaced { fail Refusal.group_replaced }
   if version != @version { fail Refusal.stale_version }
   if @agreed() is some(agreed) and agreed != amount { fail Refusal.already_agreed }
   match side {
@@ -134,6 +146,7 @@ pub fn Standing.supersede(edit self) {
 pub fn Standing.revise(edit self, before: [Line], after: [Line]) {
   claim @agreed_tasks == old @agreed_tasks and @invoiced == old @invoiced
   claim @last_agreed == old @last_agreed and @is_superseded == old @is_superseded
+  claim @is_replaced == old @is_replaced
   claim if not asked.changes(before, after) {
     self == old self
   } else {
@@ -158,7 +171,17 @@ pub fn Standing.revise(edit self, before: [Line], after: [Line]) {
     }
   }
 
-  if list_the_same(before, after) { return }
+  if not list_the_same(before, after) { @begin_version() }
+}
+
+// Replaces the group, or brings it back. Either is a change, whatever its lines are.
+pub fn Standing.set_replaced(edit self, is_replaced: Bool) {
+  if is_replaced == @is_replaced { return }
+  @is_replaced = is_replaced
+  @begin_version()
+}
+
+fn Standing.begin_version(edit self) {
   @version += 1
   @contractor_offer = none
   @insurer_offer = none
@@ -171,8 +194,10 @@ pub fn Standing.balance(self) -> Usd? { (try @agreed()) - @invoiced }
 // Records an amount that's invoiced, or a credit if it's negative. Either has to move the balance
 // toward zero, and not past it.
 pub fn Standing.invoice(edit self, amount: Usd) {
+  claim if old @is_replaced { fails Refusal.group_replaced }
   claim succeeds
-    == ((old self).agreed() is some(agreed)
+    == (not old @is_replaced
+      and (old self).agreed() is some(agreed)
       and min(agreed, old @invoiced) <= old @invoiced + amount <= max(agreed, old @invoiced))
   claim self
     == if succeeds { Standing { ..old self, invoiced: old @invoiced + amount } } else { old self }
@@ -182,6 +207,7 @@ pub fn Standing.invoice(edit self, amount: Usd) {
     every side: Side { @offer_of(side) is some(offered) and @invoiced <= offered }
   }
 
+  if @is_replaced { fail Refusal.group_replaced }
   balance = @balance() else fail Refusal.not_agreed
   if amount < min(balance, 0) or amount > max(balance, 0) { fail Refusal.beyond_balance }
   @invoiced += amount

@@ -1,5 +1,6 @@
 // What a supplement does to the lines of a claim.
-import ./grouping { GroupKey, key_of, lines_in }
+import ./grouping { lines_in }
+import ./layout { GroupKey, Layout }
 import ./line { Line }
 import ./side { Side }
 
@@ -18,11 +19,15 @@ pub fn apply(lines: [Line], side: Side, listed: [Line], withdrawn: Set<Text>) ->
 
   claim result.size == listed.size + lines.count(each => stays(each, side, listed, withdrawn))
 
-  // A group that gets no line, and has none replaced or withdrawn, has just the lines that it had.
-  claim every key: GroupKey {
-    if lines_in(listed, key).is_empty()
-        and every each in lines { key_of(each) != key or stays(each, side, listed, withdrawn) } {
-      identical(lines_in(result, key), lines_in(lines, key))
+  // A group that gets no line, and has none replaced or withdrawn, has just the lines that it had,
+  // as long as the same work is gathered.
+  claim every layout: Layout {
+    every key: GroupKey {
+      if lines_in(listed, layout, key).is_empty() and every each in lines {
+        layout.group_of(each) != key or stays(each, side, listed, withdrawn)
+      } {
+        identical(lines_in(result, layout, key), lines_in(lines, layout, key))
+      }
     }
   }
 
@@ -31,12 +36,16 @@ pub fn apply(lines: [Line], side: Side, listed: [Line], withdrawn: Set<Text>) ->
     each => each.side != side or not (replaced.has(each.ref) or withdrawn.has(each.ref))
   )
   prove identical(kept, lines.filter(each => stays(each, side, listed, withdrawn)))
-  prove every key: GroupKey {
-    if every each in lines { key_of(each) != key or stays(each, side, listed, withdrawn) } {
-      identical(lines_in(kept, key), lines_in(lines, key))
+  prove every layout: Layout {
+    every key: GroupKey {
+      if every each in lines {
+        layout.group_of(each) != key or stays(each, side, listed, withdrawn)
+      } {
+        identical(lines_in(kept, layout, key), lines_in(lines, layout, key))
+      }
     }
   } by {
-    keeps_group(lines, side, listed, withdrawn, key)
+    keeps_group(lines, side, listed, withdrawn, layout, key)
   }
 
   kept + listed
@@ -52,11 +61,15 @@ proof fn keeps_group(
   side: Side,
   listed: [Line],
   withdrawn: Set<Text>,
+  layout: Layout,
   key: GroupKey,
 ) {
-  require every each in lines { key_of(each) != key or stays(each, side, listed, withdrawn) }
+  require every each in lines {
+    layout.group_of(each) != key or stays(each, side, listed, withdrawn)
+  }
+
   claim identical(
-    lines_in(lines.filter(each => stays(each, side, listed, withdrawn)), key),
-    lines_in(lines, key),
+    lines_in(lines.filter(each => stays(each, side, listed, withdrawn)), layout, key),
+    lines_in(lines, layout, key),
   )
 }

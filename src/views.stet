@@ -6,6 +6,7 @@ import server/http
 import server/verbs { Verbs }
 import ./access { Viewer }
 import ./catalog
+import ./claims
 import ./comparison { Comparison }
 import ./explanation
 import ./grouping
@@ -78,7 +79,7 @@ data Progress is Json {
 fn progress(standings: [Standing]) -> Progress {
   balances = standings.filter_map(standing => standing.balance())
   Progress {
-    open_groups: standings.count(standing => standing.agreed() is none),
+    open_groups: standings.count(standing => standing.status() is :open | :reopened),
     agreed: standings.filter_map(standing => standing.agreed()).sum(),
     invoiced: standings.sum(standing => standing.invoiced),
     uninvoiced: balances.filter(balance => balance > 0).sum(),
@@ -111,7 +112,8 @@ data GroupView is Json { summary: Flat<GroupSummary>, tasks: List<TaskView>, lin
 
 fn show_group(viewer: Viewer, edit tx: Tx, group_id: Int) -> GroupView {
   row = groups.find(edit tx, viewer, group_id)
-  lines = line_rows.load_group(edit tx, viewer, row.key())
+  parts = claims.parts_of(edit tx, viewer, row.area)
+  lines = line_rows.load_group(edit tx, viewer, row, parts)
   GroupView {
     summary: Flat(summary(row)),
     tasks: explain_tasks(edit tx, lines),

@@ -1,0 +1,123 @@
+import json
+import keys
+import server/scenarios { Reply }
+import ./scene {
+  Job, by_slope, offer_body, open_job, parts, roofed_areas, slope_lines, supervisor, whole_line,
+  with_server,
+}
+
+with scenarios, keys.Keys, KeyChecks = scene.server_keys()
+
+// The ids of the areas' groups for roofing, as a reply lists them.
+fn Job.ids(self, areas: [Str]) -> Text { json.encode(areas.map(area => @group(area).int_at("id"))) }
+
+fn expect_refused(reply: Reply, code: Str) {
+  expect reply.status() == 409 and reply.text_at("code") == code
+}
+
+fn Job.expect_replaced(self, area: Str) {
+  shown = @group(area)
+  expect shown.text_at("standing.status") == "replaced"
+  expect shown.int_at("lines.size") == 0 and shown.int_at("tasks.size") == 0
+  expect parts(shown, "comparison") == "0.00 = 0.00 + 0.00 + 0.00"
+  expect shown.json_at("standing.invoiced") == "0.00"
+}
+
+test "a whole roof is compared with its slopes, until it's swapped for them" {
+  with_server(() => {
+    job = open_job(areas: ["north", "south"])
+    _ = job.estimate(:insurer, by_slope + ["D north decking 64 sf 3"])
+    (slopes, decking) = (job.ids(["north", "south"]), job.group("north", "decking").body)
+    expect job.add_area("roof north south").status() == 201
+    gathering = job.estimate(:contractor, [whole_line])
+    expect gathering.json_at("changed_groups") == job.ids(["north", "roof", "south"])
+    roof = job.group("roof")
+    expect roof.int_at("lines.size") == 7
+    expect [0, 1, 6].map(at => roof.text_at("lines.{at}.area")) == ["roof", "north", "south"]
+    expect parts(roof, "comparison") == "1305.00 = 0.00 + 500.00 + 805.00"
+    for area in ["north", "south"] { job.expect_replaced(area) }
+    expect job.group("north", "decking").body == decking
+    expect job.comparison().int_at("progress.open_groups") == 2
+    report = supervisor().get("/reports/open-differences")
+    expect report.int_at("items.size") == 2
+    expect report.text_at("items.0.area") == "roof" and report.text_at("items.1.work") == "decking"
+    for version in 1..=3 {
+      offers = "{job.group_path("north")}/offers"
+      expect_refused(job.adjuster.post(offers, offer_body(version, 5000)), "group_replaced")
+    }
+
+    job.agree("roof", 11_000)
+    split = job.supplement(:contractor, 1, slope_lines, withdraw: ["W"])
+    expect split.json_at("reopened_groups") == job.ids(["roof"])
+    job.expect_replaced("roof")
+    expect job.ids(["north", "south"]) == slopes
+    for area in ["north", "south"] {
+      expect job.status(area) == "open" and job.group(area).int_at("standing.version") == 3
+      expect parts(job.group(area), "comparison") == "652.50 = 0.00 + 250.00 + 402.50"
+    }
+
+    more = job.supplement(:contractor, 2, ["X south shingles 1 sq 350"])
+    expect_refused(more, "repeats_agreed_work")
+  })
+}
+
+test "a lump sum for the roof differs only in price, and withdrawing it splits the group" {
+  with_server(() => {
+    job = open_job(areas: roofed_areas)
+    _ = job.estimate(:insurer, by_slope)
+    _ = job.estimate(:contractor, ["W roof roof-replacement 1 ls 12000"])
+    expect parts(job.group("roof"), "comparison") == "1305.00 = 0.00 + 0.00 + 1305.00"
+    expect job.supplement(:contractor, 1, [], withdraw: ["W"]).status() == 201
+    job.expect_replaced("roof")
+    for area in ["north", "south"] {
+      expect parts(job.group(area), "comparison") == "-5347.50 = -5347.50 + 0.00 + 0.00"
+    }
+  })
+}
+
+test "the insurer can gather rooms, and a room outside the whole stays agreed" {
+  with_server(() => {
+    job = open_job(areas: ["downstairs kitchen hall", "kitchen", "hall", "den"])
+    _ = job.estimate(:contractor, [
+      "1 kitchen paint 400 sf 1.20",
+      "2 hall paint 200 sf 1.20",
+      "3 den paint 300 sf 1.20",
+    ])
+    job.agree("den", 360, "painting")
+    _ = job.estimate(:insurer, ["1 downstairs paint 550 sf 1"])
+    expect parts(job.group("downstairs", "painting"), "comparison")
+      == "170.00 = 0.00 + 60.00 + 110.00"
+    expect job.status("den", "painting") == "agreed"
+  })
+}
+
+test "an empty group is replaced too, and comes back only with a line" {
+  with_server(() => {
+    job = open_job(areas: roofed_areas)
+    _ = job.estimate(:contractor, [slope_lines[0]])
+    _ = job.supplement(:contractor, 1, [], withdraw: ["N"])
+    job.agree("north", 0)
+    expect job.supplement(:contractor, 2, [whole_line]).json_at("reopened_groups")
+      == job.ids(["north"])
+    split = job.supplement(:contractor, 3, [], withdraw: ["W"])
+    expect split.json_at("changed_groups") == job.ids(["roof"])
+    for area in ["north", "roof"] { job.expect_replaced(area) }
+    expect job.comparison().int_at("groups.size") == 2
+
+    back = job.supplement(:contractor, 4, ["N north shingles 1 sq 0"])
+    expect back.json_at("changed_groups") == job.ids(["north"])
+      and back.json_at("reopened_groups") == "[]"
+    expect job.status("north") == "reopened"
+  })
+}
+
+test "work stays gathered while either side has a line on the whole" {
+  with_server(() => {
+    job = open_job(areas: roofed_areas)
+    _ = job.estimate(:insurer, [whole_line])
+    _ = job.estimate(:contractor, [whole_line])
+    job.agree("roof", 12_000)
+    swapped = job.supplement(:contractor, 1, slope_lines, withdraw: ["W"])
+    expect swapped.json_at("changed_groups") == "[]" and job.status("roof") == "agreed"
+  })
+}
