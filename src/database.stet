@@ -350,5 +350,35 @@ pub Migrations is db.Schema {
     ),
     db.step("validate_in_an_area", "alter table line validate constraint in_an_area"),
     db_rules.drop("group_matches_its_lines"),
+
+    // What's invoiced for a part moves to its whole's group, and the invoices' items stay as they
+    // are.
+    db.step("add_moved", "alter table comparison_group add moved usd not null default 0"),
+    db_rules.always(
+      "moves_add_up",
+      "claim",
+      """
+        not exists (
+          select 1 from comparison_group g where g.claim_id = claim.id
+          group by g.work having sum(g.moved) <> 0 or bool_or(g.is_replaced and g.invoiced <> 0))
+        """,
+    ),
+    db_rules.always(
+      "invoiced_matches_its_items_and_moves",
+      "comparison_group",
+      "invoiced = moved + (select coalesce(sum(amount), 0) from invoice_item where group_id = comparison_group.id)",
+    ),
+    db_rules.drop("invoiced_matches_its_items"),
+    db_rules.on_update(
+      "only_agreed_work_is_invoiced_anew",
+      "comparison_group",
+      """
+        case when new.moved = old.moved
+          then new.invoiced <= old.invoiced or new.invoiced <= new.agreed
+          else new.agreed is null and new.invoiced - old.invoiced = new.moved - old.moved
+        end
+        """,
+    ),
+    db_rules.drop("only_agreed_work_is_invoiced"),
   ]
 }

@@ -154,6 +154,25 @@ test "the database keeps a part's line in just one group, its own or its whole's
   })
 }
 
+test "the database lets what's invoiced move, but not grow, shrink or stay with a replaced group" {
+  with_server(() => {
+    job = scene.billed_slope()
+    _ = job.supplement(:contractor, 1, [scene.whole_line], withdraw: ["N"])
+    from_roof: Sql = "update comparison_group set invoiced = 5999, moved = 5999 where area = 'roof'"
+    to_north: Sql = "update comparison_group set invoiced = 1, moved = -5999 where area = 'north'"
+    expect_broken("moves_add_up", [from_roof])
+    expect_broken("moves_add_up", [from_roof, to_north])
+
+    _ = job.add_area("shed")
+    _ = job.supplement(:contractor, 2, ["S shed shingles 1 sq 300"])
+    job.agree("shed", 0)
+    expect_broken("only_agreed_work_is_invoiced", [
+      from_roof,
+      "update comparison_group set invoiced = 1, moved = 1 where area = 'shed'",
+    ])
+  })
+}
+
 test "the database keeps no token for the first supervisor, even one from before that rule" {
   steps_before_rule = 29
   inserts: [Sql] = ["update account set token_hash = sha256('an old token')"]

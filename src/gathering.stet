@@ -1,4 +1,4 @@
-// When a kind of work is gathered on a whole, and when it's split again.
+// When a kind of work is gathered on a whole or split again, and what becomes of its invoices.
 import ./groups { GroupRow }
 import ./layout { GroupKey, Layout, key_of }
 import ./line { Line }
@@ -16,11 +16,79 @@ pub fn stored_layout(stored: [GroupRow], wholes: Wholes) -> Layout {
   on_wholes(stored.filter(row => not row.standing.is_replaced).map(row => row.key()), wholes)
 }
 
-// A line on a whole gathers its work, and removing the last one splits it.
-pub fn next_layout(wholes: Wholes, after: [Line]) -> Layout {
-  on_wholes(after.map(line => key_of(line)), wholes)
+// A line on a whole gathers its work. Only removing the last one splits it, and not while anything
+// is invoiced for it, since that couldn't be shared out among the parts.
+pub fn next_layout(stored: [GroupRow], wholes: Wholes, before: [Line], after: [Line]) -> Layout {
+  claim result.wholes == wholes
+  claim every key: GroupKey {
+    result.gathered.has(key)
+      == (wholes.is_whole(key.area)
+        and (has_line(after, key) or any row in stored {
+          row.key() == key
+            and not row.standing.is_replaced
+            and (row.standing.invoiced > 0 or not has_line(before, key))
+        }))
+  }
+
+  // No split takes away a group that has been invoiced, which would let its work be billed again.
+  claim every row in stored {
+    if row.standing.invoiced > 0 and not row.standing.is_replaced and result.replaces(row.key()) {
+      result.group_for(row.key()) != row.key()
+    }
+  }
+
+  had_line = Set.of(before.map(line => key_of(line)))
+  staying = stored.filter(
+    row => not row.standing.is_replaced
+      and (row.standing.invoiced > 0 or not had_line.has(row.key()))
+  )
+  on_wholes(after.map(line => key_of(line)) + staying.map(row => row.key()), wholes)
+}
+
+spec fn has_line(lines: [Line], key: GroupKey) -> Bool {
+  any line in lines { line.area == key.area and line.task.work == key.work }
 }
 
 fn on_wholes(keys: [GroupKey], wholes: Wholes) -> Layout {
   Layout { wholes, gathered: Set.of(keys.filter(key => wholes.is_whole(key.area))) }
+}
+
+// Returns what each of a claim's groups becomes, in the same order, once a whole's group has all
+// that was invoiced for the work that it gathers.
+pub fn move_invoiced(stored: [GroupRow], layout: Layout) -> List<GroupRow> {
+  claim result.sum(row => row.standing.invoiced.units)
+    == stored.sum(row => row.standing.invoiced.units)
+
+  // A whole's group and its parts' have as much between them as they had, and the parts' have none.
+  claim every key: GroupKey {
+    cents_under(result, layout, key) == cents_under(stored, layout, key)
+  }
+
+  claim every row in result {
+    if layout.group_for(row.key()) != row.key() { row.standing.invoiced == 0 }
+  }
+
+  claim result.size == stored.size
+    and every at, row in stored { differs_by_a_move(result[at], row) }
+
+  var rows = copy stored
+  positions = Map.of_pairs(List.filled_by(stored.size, at => (stored[at].key(), at)))
+  for at, row in stored {
+    whole = layout.group_for(row.key())
+    if whole == row.key() { continue }
+    to = positions.get(whole) else panic("gathered work has a group")
+    amount = rows[at].standing.invoiced
+    rows[at].standing.move_invoiced(-amount)
+    rows[to].standing.move_invoiced(amount)
+  }
+
+  rows
+}
+
+spec fn cents_under(rows: [GroupRow], layout: Layout, key: GroupKey) -> Int {
+  rows.sum(row => if layout.group_for(row.key()) == key { row.standing.invoiced.units } else { 0 })
+}
+
+spec fn differs_by_a_move(now: GroupRow, row: GroupRow) -> Bool {
+  now == GroupRow { ..row, standing: now.standing } and now.standing.differs_by_a_move(row.standing)
 }

@@ -2,8 +2,8 @@ import json
 import keys
 import server/scenarios { Reply }
 import ./scene {
-  Job, by_slope, offer_body, open_job, parts, roofed_areas, slope_lines, supervisor, whole_line,
-  with_server,
+  Job, billed_slope, by_slope, offer_body, open_job, parts, roofed_areas, slope_lines, supervisor,
+  whole_line, with_server,
 }
 
 with scenarios, keys.Keys, KeyChecks = scene.server_keys()
@@ -119,5 +119,83 @@ test "work stays gathered while either side has a line on the whole" {
     job.agree("roof", 12_000)
     swapped = job.supplement(:contractor, 1, slope_lines, withdraw: ["W"])
     expect swapped.json_at("changed_groups") == "[]" and job.status("roof") == "agreed"
+  })
+}
+
+fn report(name: Str) -> Reply { supervisor().get("/reports/{name}") }
+
+test "what's invoiced for a slope counts for the whole roof, which then stays gathered" {
+  with_server(() => {
+    job = billed_slope()
+    expect_refused(job.supplement(:contractor, 1, [whole_line]), "repeats_agreed_work")
+    expect job.status("north") == "agreed"
+    gathering = job.supplement(:contractor, 1, [whole_line], withdraw: ["N"])
+    expect gathering.json_at("reopened_groups") == job.ids(["north"])
+    job.expect_replaced("north")
+    roof = job.group("roof")
+    expect roof.text_at("standing.status") == "open"
+      and roof.json_at("standing.invoiced") == "6000.00"
+    expect parts(roof, "comparison") == "6000.00 = 0.00 + 6000.00 + 0.00"
+    expect report("overbilled").int_at("items.size") == 0
+
+    job.agree("roof", 11_500)
+    expect report("uninvoiced").json_at("items.0.balance") == "5500.00"
+    expect_refused(job.invoice("I-2", [("roof", 5500.01)]), "beyond_balance")
+    expect job.invoice("I-2", [("roof", 5500)]).status() == 201
+    swapped = job.supplement(:contractor, 2, slope_lines, withdraw: ["W"])
+    expect swapped.json_at("changed_groups") == "[]" and job.status("roof") == "agreed"
+    expect job.group("roof").json_at("standing.invoiced") == "11500.00"
+
+    added = job.supplement(:insurer, 1, ["S south roof-replacement 11 sq 500"])
+    expect added.json_at("reopened_groups") == job.ids(["roof"])
+    expect parts(job.group("roof"), "comparison") == "500.00 = 0.00 + 500.00 + 0.00"
+  })
+}
+
+test "a slope's excess is reported and credited on the whole roof" {
+  with_server(() => {
+    job = billed_slope()
+    agreements = job.adjuster.get("{job.group_path("north")}/agreements").body
+    _ = job.supplement(:contractor, 1, ["W roof roof-replacement 10 sq 500"], withdraw: ["N"])
+    shown = report("overbilled")
+    expect shown.int_at("items.size") == 1 and shown.text_at("items.0.area") == "roof"
+    expect shown.json_at("items.0.invoiced") == "6000.00"
+      and shown.json_at("items.0.excess") == "1000.00"
+    expect shown.text_at("items.0.status") == "open"
+
+    job.agree("roof", 5000)
+    expect_refused(job.invoice("C-1", [("north", -1000)]), "group_replaced")
+    expect job.invoice("C-1", [("roof", -1000)]).status() == 201
+    expect report("overbilled").int_at("items.size") == 0
+    first = job.adjuster.get("{job.path}/invoices/1")
+    expect first.int_at("items.0.group_id") == job.group("north").int_at("id")
+    expect first.json_at("items.0.amount") == "6000.00"
+    expect job.adjuster.get("{job.group_path("north")}/agreements").body == agreements
+  })
+}
+
+test "a credit back to zero splits nothing, and a later split gives the slope nothing back" {
+  with_server(() => {
+    job = billed_slope()
+    _ = job.supplement(:contractor, 1, [whole_line], withdraw: ["N"])
+    _ = job.supplement(:contractor, 2, [], withdraw: ["W"])
+    job.agree("roof", 0)
+    expect job.invoice("C-1", [("roof", -6000)]).status() == 201
+    _ = job.supplement(:contractor, 3, ["D north decking 64 sf 3"])
+    expect job.status("roof") == "agreed"
+
+    _ = job.supplement(:contractor, 4, [whole_line])
+    _ = job.supplement(:contractor, 5, [], withdraw: ["W"])
+    job.expect_replaced("roof")
+    expect job.status("north") == "reopened"
+      and job.group("north").json_at("standing.invoiced") == "0.00"
+
+    // What's invoiced next moves too, when the roof's group comes back.
+    job.agree("north", 500)
+    expect job.invoice("I-2", [("north", 500)]).status() == 201
+    _ = job.supplement(:contractor, 6, [whole_line])
+    expect job.status("roof") == "reopened"
+      and job.group("roof").json_at("standing.invoiced") == "500.00"
+    expect job.comparison().json_at("progress.invoiced") == "500.00"
   })
 }

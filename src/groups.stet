@@ -26,7 +26,7 @@ pub fn GroupRow.key(self) -> GroupKey {
   GroupKey { area: @area, work: @work }
 }
 
-// How much of its claim's invoices the group justifies. What was invoiced for a reopened group
+// How much of its claim's invoices the group justifies. What's invoiced for one that isn't agreed
 // still counts, but only as far as the contractor still asks for it.
 pub fn GroupRow.supports(self) -> Usd {
   @standing.agreed() else min(@standing.invoiced, @comparison.contractor)

@@ -154,6 +154,63 @@ test "two invoices for different groups can't both use what the claim has left" 
   })
 }
 
+test "an invoice for a slope that races its gathering counts for the whole roof, or isn't taken" {
+  with_server(() => {
+    job = small_agreed_job()
+    _ = job.add_area("roof north south")
+    body = `{"number":"1","items":[{"group_id":1,"amount":2400}]}`
+    [invoice, supplement] = race(
+      () => job.contractor.post("{job.path}/invoices", body),
+      () => job.supplement(:insurer, 1, ["A1 roof shingles 8 sq 280"]),
+    ) else panic("there are two replies")
+
+    expect supplement.status() == 201
+    is_taken = invoice.status() == 201
+    expect is_taken or (invoice.status() == 409 and invoice.text_at("code") == "group_replaced")
+    job.agree("roof", 2400)
+    expect job.invoice("2", [("roof", 2400)]).status() == if is_taken { 409 } else { 201 }
+    expect job.comparison().json_at("progress.invoiced") == "2400.00"
+  })
+}
+
+test "an invoice for a whole roof that races its split keeps it gathered, or isn't taken" {
+  with_server(() => {
+    job = open_job(areas: scene.roofed_areas)
+    _ = job.estimate(:contractor, [scene.whole_line])
+    job.agree("roof", 12_000)
+    body = `{"number":"1","items":[{"group_id":1,"amount":2400}]}`
+    [invoice, supplement] = race(
+      () => job.contractor.post("{job.path}/invoices", body),
+      () => job.supplement(:contractor, 1, scene.slope_lines, withdraw: ["W"]),
+    ) else panic("there are two replies")
+
+    expect supplement.status() == 201
+    is_taken = invoice.status() == 201
+    expect is_taken or (invoice.status() == 409 and invoice.text_at("code") == "group_replaced")
+    expect job.status("roof") == if is_taken { "agreed" } else { "replaced" }
+    expect job.comparison().json_at("progress.invoiced")
+      == if is_taken { "2400.00" } else { "0.00" }
+  })
+}
+
+test "a whole's line can't slip in on top of a slope as that's being agreed" {
+  with_server(() => {
+    job = small_job()
+    _ = job.add_area("roof north south")
+    _ = job.offer_2400(:contractor)
+    [offer, supplement] = race(
+      () => job.offer_2400(:insurer),
+      () => job.supplement(:contractor, 1, [scene.whole_line]),
+    ) else panic("there are two replies")
+
+    if offer.status() == 200 {
+      expect supplement.text_at("code") == "repeats_agreed_work" and job.status("north") == "agreed"
+    } else {
+      expect offer.text_at("code") == "group_replaced" and supplement.status() == 201
+    }
+  })
+}
+
 test "two wholes can't both take one part" {
   with_server(() => {
     job = open_job()

@@ -55,6 +55,7 @@ spec fn is_revised(now: GroupRow, row: GroupRow, before: Grouped, after: Grouped
         and now.standing.insurer_offer is none
         and now.standing.last_agreed == row.standing.last_agreed
         and now.standing.invoiced == row.standing.invoiced
+        and now.standing.moved == row.standing.moved
         and now.standing.agreed_tasks == row.standing.agreed_tasks
         and now.standing.is_superseded == row.standing.is_superseded
     } else {
@@ -137,7 +138,7 @@ fn revise(stored: [GroupRow], wholes: Wholes, before: [Line], after: [Line]) -> 
   revise_groups(
     stored,
     Grouped { lines: before, layout: gathering.stored_layout(stored, wholes) },
-    Grouped { lines: after, layout: gathering.next_layout(wholes, after) },
+    Grouped { lines: after, layout: gathering.next_layout(stored, wholes, before, after) },
   )
 }
 
@@ -147,7 +148,8 @@ pub data Regrouped { totals: Comparison, changed: List<Int>, reopened: List<Int>
 // Brings the claim's groups up to date with a change to its lines.
 pub fn regroup(edit tx: Tx, writer: Writer, before: [Line], after: [Line]) -> Regrouped {
   stored = groups.load(edit tx, writer.viewer)
-  revision = revise(stored, claims.load_wholes(edit tx, writer.viewer), before, after)
+  wholes = claims.load_wholes(edit tx, writer.viewer)
+  revision = revise(stored, wholes, before, after)
   if stored.size + revision.added.size > max_groups {
     fail error.conflict("a claim can have {max_groups} groups", code: "too_many_groups")
   }
@@ -155,6 +157,11 @@ pub fn regroup(edit tx: Tx, writer: Writer, before: [Line], after: [Line]) -> Re
   for at, row in stored { tx.save(writer.groups(), row, revision.rows[at]) }
   add(edit tx, writer, revision.added)
   saved = groups.load(edit tx, writer.viewer)
+
+  // This comes last, since a whole's group may only just have been added.
+  moved = gathering.move_invoiced(saved, gathering.stored_layout(saved, wholes))
+  for at, row in saved { tx.save(writer.groups(), row, moved[at]) }
+
   changed = saved.map(row => row.id).filter(id => not revision.unchanged.has(id))
   Regrouped { totals: groups.totals(saved), changed, reopened: revision.reopened }
 }

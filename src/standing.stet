@@ -24,6 +24,9 @@ pub type Standing {
   pub readonly is_superseded: Bool = false,  // Whether its whole has been agreed since then.
   pub readonly last_agreed: Usd? = none,  // This stays when the group is reopened, as a record.
   pub readonly invoiced: Usd = 0,  // All that has been invoiced, at any version, less credits.
+
+  // How much of that came from its parts' groups. It's negative for what went to its whole's.
+  pub readonly moved: Usd = 0,
 }
 
 pub Standing is Row
@@ -187,8 +190,20 @@ fn Standing.begin_version(edit self) {
   @insurer_offer = none
 }
 
+// Takes over an amount that was invoiced for another group, or gives one up if it's negative.
+pub fn Standing.move_invoiced(edit self, amount: Usd) {
+  @invoiced += amount
+  @moved += amount
+}
+
+// Whether only what's invoiced differs, and all of that difference is recorded as moved.
+pub spec fn Standing.differs_by_a_move(self, earlier: Standing) -> Bool {
+  self == Standing { ..earlier, invoiced: @invoiced, moved: @moved }
+    and @invoiced.units - earlier.invoiced.units == @moved.units - earlier.moved.units
+}
+
 // What's agreed and not yet invoiced. It's negative if a credit is due, because the group was
-// reopened and then agreed for less than had been invoiced.
+// agreed for less than had already been invoiced.
 pub fn Standing.balance(self) -> Usd? { (try @agreed()) - @invoiced }
 
 // Records an amount that's invoiced, or a credit if it's negative. Either has to move the balance
