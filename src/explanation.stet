@@ -1,7 +1,9 @@
 // Says in words why two estimates differ on a basic task.
 import ./comparison { Tally }
 import ./grouping { Listing }
+import ./line { Line }
 import ./money { Usd }
+import ./side { Side }
 import ./units { Measured, Unit }
 
 // Returns a sentence for each kind of difference that there is. `unit` is the task's base unit.
@@ -33,6 +35,42 @@ pub fn explain(listing: Listing, unit: Unit) -> List<Text> {
 
   if compared.price == 0 { return [] }
   [prices(whole_price(ours, unit), whole_price(theirs, unit), compared.price, compared.gap.units)]
+}
+
+// The areas in which each side lists one basic task.
+pub data Places { contractor: Set<Text> = Set(), insurer: Set<Text> = Set() }
+
+// Returns them by the code of each basic task.
+pub fn places_of(lines: [Line]) -> Map<Text, Places> {
+  var places = Map<Text, Places>()
+  for line in lines {
+    for part in line.task.parts {
+      edit found = places.get_or_insert(part.task, Places {})
+      match line.side {
+        :contractor => found.contractor.add(line.area)
+        :insurer => found.insurer.add(line.area)
+      }
+    }
+  }
+
+  places
+}
+
+// Names the parts of a whole that only one side lists a task for, if both sides list it at all. The
+// totals hide those, since their money counts as quantity or price.
+pub fn name_parts(places: Places, whole: Str, parts: [Text]) -> List<Text> {
+  if places.contractor.is_empty() or places.insurer.is_empty() { return [] }
+  only_by(:contractor, places.contractor, places.insurer, whole, parts)
+    + only_by(:insurer, places.insurer, places.contractor, whole, parts)
+}
+
+// A line on the whole is for every part.
+fn only_by(side: Side, own: Set<Text>, others: Set<Text>, whole: Str, parts: [Text]) -> List<Text> {
+  if others.has(whole) { return [] }
+  is_everywhere = own.has(whole)
+  alone = parts.filter(part => (is_everywhere or own.has(part)) and not others.has(part))
+  if alone.is_empty() { return [] }
+  ["Parts: only the {side.name} lists it for {alone.join(", ")}."]
 }
 
 fn prices(asked: Str, allowed: Str, difference: Usd, lead: Int) -> Text {

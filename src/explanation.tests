@@ -164,3 +164,41 @@ test "each difference is explained, in words that are true of the lines" (
 
   expect sentences == shingles(measured(ours + theirs))
 }
+
+const slopes: List<Text> = ["north", "south", "west"]
+
+fn parts_named(lines: [Line]) -> List<Text> {
+  name_parts(places_of(lines)["shingles"], "roof", slopes)
+}
+
+test "each side's own parts are named, even if the totals are equal" {
+  expect parts_named([
+    priced(:contractor, :roof, 6, :sq, 500, "west"),
+    priced(:contractor, :shingles, 6, :sq, 350, "north"),
+    priced(:insurer, :shingles, 12, :sq, 350, "south"),
+    priced(:insurer, :tear_off, 12, :sq, 100, "roof"),
+  ])
+    == [
+      "Parts: only the contractor lists it for north, west.",
+      "Parts: only the insurer lists it for south.",
+    ]
+}
+
+type Place = north | south | west | roof
+
+test "a part is named exactly when both sides list the task, and only one of them for that part" (
+  listed: List<(Side, Place, Sample)>,
+) {
+  lines = listed.map(((side, place, sample)) => priced(side, sample, 1, :sq, 1, place.name))
+  with_task = listed.filter(each => each.2 is :roof | :shingles)
+  if with_task.is_empty() { return }
+  sentences = parts_named(lines)
+  for side in Side.all {
+    for slope in slopes {
+      here = with_task.filter(each => each.1 is :roof or each.1.name == slope)
+      is_alone = not here.is_empty() and here.all(each => each.0 == side)
+      expect sentences.any(sentence => sentence.contains(side.name) and sentence.contains(slope))
+        == (is_alone and with_task.any(each => each.0 != side))
+    }
+  }
+}

@@ -137,6 +137,12 @@ test "what's invoiced for a slope counts for the whole roof, which then stays ga
       and roof.json_at("standing.invoiced") == "6000.00"
     expect parts(roof, "comparison") == "6000.00 = 0.00 + 6000.00 + 0.00"
     expect report("overbilled").int_at("items.size") == 0
+    expect roof.int_at("tasks.size") == 3
+    for at in 0..3 {
+      expect roof.text_at("tasks.{at}.explanation.1")
+        == "Parts: only the contractor lists it for south."
+      expect not roof.json_at("tasks.{at}.explanation").contains("north")
+    }
 
     job.agree("roof", 11_500)
     expect report("uninvoiced").json_at("items.0.balance") == "5500.00"

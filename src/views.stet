@@ -116,26 +116,33 @@ fn show_group(viewer: Viewer, edit tx: Tx, group_id: Int) -> GroupView {
   lines = line_rows.load_group(edit tx, viewer, row, parts)
   GroupView {
     summary: Flat(summary(row)),
-    tasks: explain_tasks(edit tx, lines),
+    tasks: explain_tasks(edit tx, lines, row.area, parts),
     lines: lines.map(shown => {
       LineView { side: shown.side, sent: Flat(SentLine.of(shown)), amount: shown.amount() }
     }),
   }
 }
 
-fn explain_tasks(edit tx: Tx, lines: [Line]) -> List<TaskView> {
+// `parts` are those of the group's area, if it's a whole.
+fn explain_tasks(edit tx: Tx, lines: [Line], area: Str, parts: [Text]) -> List<TaskView> {
   listings = grouping.listings_of(lines)
+  places = if parts.is_empty() { Map() } else { explanation.places_of(lines) }
   tasks = catalog.find(edit tx, listings.keys())
   listings.map((code, listing) => {
     task = tasks.get(code) else panic("a bundle's parts are in the catalog")
     unit = units.base_unit(task.dimension)
+    var sentences = explanation.explain(listing, unit)
+    if places.get(code) is some(found) {
+      sentences.append(explanation.name_parts(found, area, parts))
+    }
+
     TaskView {
       task: code,
       unit,
       contractor_quantity: listing.contractor?.quantity,
       insurer_quantity: listing.insurer?.quantity,
       comparison: listing.compare(),
-      explanation: explanation.explain(listing, unit),
+      explanation: sentences,
     }
   })
 }
