@@ -60,7 +60,7 @@ fn line_of(item: Item) -> Line {
   Line {
     side: if item.who is :contractor { :contractor } else { :insurer },
     ref: item.ref,
-    area: item.slope.name,
+    area: item.area.name,
     task: Frozen.of(Task {
       code: item.task.code,
       name: "A task",
@@ -85,7 +85,7 @@ test "each group's figures are the plain model's" (drafts: List<(Who, Draft)>) {
   groups = group(lines_of(items), Layout {})
   expect groups.values().sum(found => found.lines.size) == items.size
   for key, found in groups {
-    own = items.filter(item => item.slope.name == key.area and item.task.work == key.work)
+    own = items.filter(item => item.area.name == key.area and item.task.work == key.work)
     expect json.encode(found.comparison) == json.encode(figures(own))
   }
 }

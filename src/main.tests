@@ -5,14 +5,14 @@ import keys
 import server/scenarios { Reply, kill, start }
 import ./money { Usd }
 import ./plain_claim { Agreement, Deal, Model, OpenDifference, Overbilled, Summary, Uninvoiced }
-import ./plain_lines { Dollars, Draft, Few, Item, Who, figures }
+import ./plain_lines { Dollars, Draft, Few, Item, Who }
 import ./scene { Job, offer_body, open_job, supervisor, with_server }
 import ./side { Side }
 
 with scenarios, keys.Keys, KeyChecks = scene.server_keys()
 
 // A line is named by its ref, and a group by its position among those that there are.
-type Pick = Int where 0 <= it <= 5
+type Pick = Int where 0 <= it <= 8
 type Edit = list(Few, Draft) | restate(Few) | rename(Few, Few) | move(Few) | withdraw(Few)
 type Edits = List<Edit> where it.size <= 3
 
@@ -48,7 +48,7 @@ fn side_of(who: Who) -> Side {
 
 fn words(item: Item) -> Text {
   amounts = "{Dollars.units(item.hundredths)} {item.unit} {Dollars.units(item.cents_each)}"
-  "{item.ref} {item.slope.name} {item.task.code} {amounts}"
+  "{item.ref} {item.area.name} {item.task.code} {amounts}"
 }
 
 fn outcome(reply: Reply) -> Text {
@@ -75,12 +75,16 @@ fn Pair.submit(edit self, who: Who, edits: [Edit]) {
         withdrawn.push("{ref}")
       }
       :move(ref) => if @model.find(who, "{ref}") is some(item) {
-        listed.push(Item { ..item, slope: if item.slope is :north { :south } else { :north } })
+        listed.push(Item { ..item, area: if item.area is :north { :south } else { :north } })
       }
       :withdraw(ref) => if @model.submissions[Int(who)] > 0 { withdrawn.push("{ref}") }
     }
   }
 
+  @send(who, listed, withdrawn)
+}
+
+fn Pair.send(edit self, who: Who, listed: [Item], withdrawn: [Text]) {
   (number, lines) = (@model.submissions[Int(who)], listed.map(item => words(item)))
   reply = if number == 0 {
     @job.estimate(side_of(who), lines.map(each => each[..]))
@@ -97,9 +101,7 @@ fn Pair.submit(edit self, who: Who, edits: [Edit]) {
   expect outcome(reply) == @model.submit(who, listed, withdrawn)
   if reply.status() != 201 { return }
   for edit deal in @model.deals {
-    if deal.id == 0 {
-      deal.id = @job.group(deal.slope.name, deal.work).int_at("id")
-    }
+    if deal.id == 0 { deal.id = @job.group(deal.area.name, deal.work).int_at("id") }
   }
 
   changed = @model.deals.filter(
@@ -109,7 +111,7 @@ fn Pair.submit(edit self, who: Who, edits: [Edit]) {
     changed.filter(deal => before.any(was => was.id == deal.id and was.agreed() is not none))
   expect read<List<Int>>(reply, "changed_groups") == changed.map(deal => deal.id)
   expect read<List<Int>>(reply, "reopened_groups") == reopened.map(deal => deal.id)
-  expect reply.json_at("totals") == json.encode(figures(@model.items))
+  expect reply.json_at("totals") == json.encode(@model.totals())
   for deal in @model.deals { @expect_lines(deal) }
 }
 
@@ -191,10 +193,54 @@ fn Pair.take_step(edit self, step: Step) {
   }
 }
 
+// What can be done once the claim has a whole roof.
+type RoofStep =
+  | usual(Step)
+  | list_on_roof(Who, Few, Draft)
+  | roof_on_top(Who, Few)
+  | swap_for_roof(Who, Few)  // That line moves to the roof, and the side's others for its work go.
+  | swap_for_slopes(Who)
+  | clear_roof(Who)
+  | agree_on_each(Offer)
+  | invoice_each(Portion)
+
+fn Pair.take_roof_step(edit self, step: RoofStep) {
+  match step {
+    :usual(usual) => @take_step(usual)
+    :list_on_roof(who, ref, draft) =>
+      @send(who, [Item { ..draft.item(who, "{ref}"), area: :roof }], [])
+    :roof_on_top(who, ref) => @send(who, [Item { ..roof.item(who, "{ref}"), area: :roof }], [])
+    :swap_for_roof(who, ref) => {
+      item = @model.find(who, "{ref}") else roof.item(who, "{ref}")
+      others = @model.items.filter(
+        each => each.who == who and each.task.work == item.task.work and each.ref != item.ref
+      )
+      @send(who, [Item { ..item, area: :roof }], others.map(each => each.ref))
+    }
+    :swap_for_slopes(who) => {
+      halves = @on_roof(who).flat_map(item => halve(item))
+      @send(who, halves, [])
+    }
+    :clear_roof(who) => @send(who, [], @on_roof(who).map(item => item.ref))
+    :agree_on_each(offer) => @take_step(:agree_on_all(offer))
+    :invoice_each(portion) => for at in 0..@model.deals.size { @invoice([(at, portion)]) }
+  }
+}
+
+fn Pair.on_roof(self, who: Who) -> List<Item> {
+  @model.items.filter(item => item.who == who and item.area is :roof)
+}
+
+// The two lines often come to the same totals as the one did.
+fn halve(item: Item) -> List<Item> {
+  half = Item { ..item, hundredths: (item.hundredths + 1) / 2 }
+  [Item { ..half, area: :north }, Item { ..half, area: :south, ref: "{item.ref}s" }]
+}
+
 fn Pair.expect_comparison(self) {
   shown = @job.comparison()
   expect read<List<Summary>>(shown, "groups") == @model.deals.map(deal => @model.summary(deal))
-  expect shown.json_at("totals") == json.encode(figures(@model.items))
+  expect shown.json_at("totals") == json.encode(@model.totals())
   expect shown.json_at("progress") == json.encode(@model.progress())
 }
 
@@ -231,7 +277,7 @@ fn begin(name: Str, first: Who) -> Pair {
   pair
 }
 
-fn compare_with_model(first: Who, steps: [Step]) {
+fn compare_with_model(first: Who, steps: [Step], roof_steps: [RoofStep] = []) {
   with_server(() => {
     // The steps mustn't touch this other claim, which has the same areas and refs, and a row in
     // each report. Its excess mustn't hold up their invoices.
@@ -243,6 +289,13 @@ fn compare_with_model(first: Who, steps: [Step]) {
     var pair = begin("gulf", first)
     for step in steps {
       pair.take_step(step)
+      pair.expect_comparison()
+      expect_reports([other.model, pair.model])
+    }
+
+    if not roof_steps.is_empty() { expect pair.job.add_area("roof north south").status() == 201 }
+    for step in roof_steps {
+      pair.take_roof_step(step)
       pair.expect_comparison()
       expect_reports([other.model, pair.model])
     }
@@ -320,4 +373,29 @@ test "the server agrees with a plain model when a credit falls due" {
     :agree(0, :nothing),
     :invoice(0, :all),
   ])
+}
+
+type FewSteps = List<Step> where it.size <= 6
+type RoofSteps = List<RoofStep> where 20 <= it.size <= 40
+
+test "the server agrees with a plain model as work is gathered and split" (
+  first: Who,
+  steps: FewSteps,
+  roof_steps: RoofSteps,
+) {
+  set_time_limit(10m)
+  compare_with_model(first, steps, roof_steps)
+}
+
+// Once it's invoiced, generated steps seldom get a whole's group back to zero, so these do that
+// first.
+test "the server agrees with a plain model after a whole is credited in full" (
+  is_cleared_first: Bool,
+  roof_steps: RoofSteps,
+) {
+  set_time_limit(10m)
+  var begun: List<RoofStep> = [:swap_for_roof(:contractor, 1)]
+  if is_cleared_first { begun.push(:swap_for_slopes(:contractor)) }
+  begun.append([:agree_on_each(:nothing), :invoice_each(:all)])
+  compare_with_model(:contractor, [:agree_on_all(:middle), :invoice(0, :all)], begun + roof_steps)
 }

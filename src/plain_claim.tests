@@ -1,16 +1,16 @@
 // A plain model of one claim, written from NOTES.md and README.md. It calls none of the program's
 // code. Each action returns "ok", the code of a conflict, or the field at fault in a bad request.
 import json { Json }
-import ./plain_lines { Dollars, Figures, Item, Slope, Who, asked, basic_tasks, figures, is_change }
+import ./plain_lines { Area, Dollars, Figures, Item, Who, asked, basic_tasks, figures, is_change }
 
 pub data Deal {
   id: Int = 0,  // The server chooses this.
-  slope: Slope,
+  area: Area,
   work: Text,
   version: Int = 1,
   offers: [Dollars?; 2] = [none, none],
   last_agreed: Dollars? = none,
-  covered: List<Int> = [],
+  is_replaced: Bool = false,
   invoiced: Dollars = 0,
   agreements: List<Agreement> = [],
 }
@@ -24,8 +24,16 @@ pub fn Deal.agreed(self) -> Dollars? {
 pub fn Deal.balance(self) -> Dollars? { (try @agreed()) - @invoiced }
 
 pub fn Deal.own(self, items: [Item]) -> List<Item> {
-  items.filter(item => item.slope == @slope and item.task.work == @work)
+  if @is_replaced { return [] }
+  items.filter(item => (item.area == @area or @area is :roof) and item.task.work == @work)
 }
+
+fn Deal.begin_version(edit self) {
+  @version += 1
+  @offers = [none, none]
+}
+
+const slopes: [Area] = [:north, :south]
 
 pub fn Deal.supports(self, items: [Item]) -> Dollars {
   @agreed() else min(@invoiced, figures(@own(items)).contractor)
@@ -36,7 +44,11 @@ pub data Model {
   items: List<Item> = [],
   deals: List<Deal> = [],  // By area, and then by work.
   submissions: [Int; 2] = [0, 0],
+  gathered: List<Text> = [],  // The kinds of work that are compared on the whole roof.
+  covered: Map<(Area, Text), List<Int>> = Map(),  // The agreed tasks, by slope and work.
 }
+
+pub fn Model.totals(self) -> Figures { plain_lines.total(@deals.map(deal => deal.own(@items))) }
 
 pub fn Model.find(self, who: Who, ref: Str) -> Item? {
   @items.first_where(item => item.who == who and item.ref == ref)
@@ -53,41 +65,82 @@ pub fn Model.submit(edit self, who: Who, listed: [Item], withdrawn: [Text]) -> T
   }
 
   after = @items.filter(item => item.who != who or not (refs + withdrawn).has(item.ref)) + listed
-  for deal in @deals {
-    for task in deal.covered {
-      (was, now) = (asked(deal.own(@items), who, task), asked(deal.own(after), who, task))
+  for (slope, _), tasks in @covered {
+    was_here = @items.filter(item => item.area == slope or item.area is :roof)
+    now_here = after.filter(item => item.area == slope or item.area is :roof)
+    for task in tasks {
+      (was, now) = (asked(was_here, who, task), asked(now_here, who, task))
       if now.lines > 1 and now.lines > was.lines { return "repeats_agreed_work" }
     }
   }
 
-  for edit deal in @deals {
-    if not is_change(deal.own(@items), deal.own(after)) { continue }
-    deal.version += 1
-    deal.offers = [none, none]
+  earlier = copy @deals
+  for work in ["roofing", "cleanup", "drying"] {
+    was_on_roof = @items.any(item => item.area is :roof and item.task.work == work)
+    is_on_roof = after.any(item => item.area is :roof and item.task.work == work)
+    if is_on_roof and not @gathered.has(work) { @gather(work) }
+    if was_on_roof and not is_on_roof { @split(work) }
   }
 
-  for item in listed {
-    if @deals.all(deal => deal.own([item]).is_empty()) {
-      @deals.push(Deal { slope: item.slope, work: item.task.work })
+  for item in after {
+    area: Area = if @gathered.has(item.task.work) { :roof } else { item.area }
+    @deals[@deal_at(area, item.task.work)].is_replaced = false
+  }
+
+  for at, was in earlier {
+    edit deal = @deals[at]
+    if deal.is_replaced != was.is_replaced or is_change(was.own(@items), deal.own(after)) {
+      deal.begin_version()
     }
   }
 
-  @deals.sort_by(deal => (Int(deal.slope), deal.work[..]))
+  @deals.sort_by(deal => (Int(deal.area), deal.work[..]))
   @items = after
   @submissions[Int(who)] += 1
   "ok"
 }
 
+// Returns the position of a group, which is added at the end if it's new.
+fn Model.deal_at(edit self, area: Area, work: Str) -> Int {
+  if @deals.find_where(deal => deal.area == area and deal.work == work) is some(at) { return at }
+  @deals.push(Deal { area, work })
+  @deals.size - 1
+}
+
+fn Model.gather(edit self, work: Str) {
+  @gathered.push(work)
+  var moved: Dollars = 0
+  for edit deal in @deals {
+    if deal.work != work or deal.area is :roof { continue }
+    deal.is_replaced = true
+    moved += replace(edit deal.invoiced, 0)
+  }
+
+  at = @deal_at(:roof, work)
+  @deals[at].invoiced += moved
+}
+
+fn Model.split(edit self, work: Str) {
+  at = @deal_at(:roof, work)
+  if @deals[at].invoiced > 0 { return }
+  @deals[at].is_replaced = true
+  @gathered.retain(each => each != work)
+}
+
 pub fn Model.offer(edit self, who: Who, at: Int, version: Int, amount: Dollars) -> Text {
   own = @deals[at].own(@items)
   edit deal = @deals[at]
+  if deal.is_replaced { return "group_replaced" }
   if version != deal.version { return "stale_version" }
   if deal.agreed() is some(agreed) and agreed != amount { return "already_agreed" }
   deal.offers[Int(who)] = amount
   if deal.agreed() is not none {
     deal.last_agreed = amount
     deal.agreements.push_unique(Agreement { version, amount })
-    deal.covered = [0, 1, 2, 3, 4].filter(task => own.any(item => item.task.percents[task] > 0))
+    tasks = [0, 1, 2, 3, 4].filter(task => own.any(item => item.task.percents[task] > 0))
+    for slope in slopes {
+      if deal.area == slope or deal.area is :roof { @covered[(slope, deal.work)] = tasks }
+    }
   }
 
   "ok"
@@ -102,6 +155,7 @@ pub fn Model.room(self) -> Dollars {
 pub fn Model.invoice(edit self, items: [(Int, Dollars)]) -> Text {
   for index, (at, amount) in items {
     if items[..index].any(earlier => earlier.0 == at) { return "items[{index}].group_id" }
+    if @deals[at].is_replaced { return "group_replaced" }
     agreed = @deals[at].agreed() else return "not_agreed"
     after = @deals[at].invoiced + amount
     if (amount > 0 and after > agreed) or (amount < 0 and after < agreed) {
@@ -130,7 +184,9 @@ pub data Standing is Json {
 
 pub fn Deal.standing(self) -> Standing {
   Standing {
-    status: if @agreed() is not none {
+    status: if @is_replaced {
+      "replaced"
+    } else if @agreed() is not none {
       "agreed"
     } else if @last_agreed is none {
       "open"
@@ -158,7 +214,7 @@ pub data Summary is Json {
 pub fn Model.summary(self, deal: Deal) -> Summary {
   Summary {
     id: deal.id,
-    area: deal.slope.name,
+    area: deal.area.name,
     work: deal.work,
     comparison: figures(deal.own(@items)),
     standing: deal.standing(),
@@ -181,7 +237,7 @@ pub fn Model.progress(self) -> Progress {
       progress.agreed += agreed
       progress.uninvoiced += max(agreed - deal.invoiced, 0)
       progress.credit_due += max(deal.invoiced - agreed, 0)
-    } else {
+    } else if not deal.is_replaced {
       progress.open_groups += 1
     }
   }
@@ -201,17 +257,17 @@ pub data OpenDifference is Json {
   last_agreed: Dollars?,
 }
 
-// Every group that isn't agreed, with the largest gap first, and then the newest.
+// Every group that's open or reopened, with the largest gap first, and then the newest.
 pub fn open_differences(claims: [Model]) -> List<OpenDifference> {
   var rows = List<OpenDifference>()
   for model in claims {
     for deal in model.deals {
-      if deal.agreed() is not none { continue }
+      if deal.agreed() is not none or deal.is_replaced { continue }
       comparison = figures(deal.own(model.items))
       rows.push(OpenDifference {
         claim_number: model.number,
         group_id: deal.id,
-        area: deal.slope.name,
+        area: deal.area.name,
         work: deal.work,
         gap_size: comparison.gap.abs(),
         comparison,
@@ -245,7 +301,7 @@ pub fn uninvoiced(claims: [Model]) -> List<Uninvoiced> {
       rows.push(Uninvoiced {
         claim_number: model.number,
         group_id: deal.id,
-        area: deal.slope.name,
+        area: deal.area.name,
         work: deal.work,
         agreed,
         invoiced: deal.invoiced,
@@ -277,7 +333,7 @@ pub fn overbilled(claims: [Model]) -> List<Overbilled> {
       rows.push(Overbilled {
         claim_number: model.number,
         group_id: deal.id,
-        area: deal.slope.name,
+        area: deal.area.name,
         work: deal.work,
         status: deal.standing().status,
         invoiced: deal.invoiced,

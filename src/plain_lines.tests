@@ -6,6 +6,7 @@ pub type Dollars = Decimal(2)
 pub type Who = contractor | insurer
 pub type Few = Int where 1 <= it <= 3
 pub type Slope = north | south
+pub type Area = north | roof | south  // The roof is a whole, which covers both slopes.
 
 // The second of its units is the base unit, and `percents` is each basic task's share of its price.
 pub table Priced | code: Str          | work: Str | units: Str      | percents: [Int; 5] {
@@ -29,7 +30,7 @@ table size_of(unit: Str) -> Int {
 pub data Item {
   who: Who,
   ref: Text,
-  slope: Slope,
+  area: Area,
   task: Priced,
   hundredths: Int,
   unit: Text,
@@ -47,7 +48,7 @@ pub fn Draft.item(self, who: Who, ref: Str) -> Item {
   Item {
     who,
     ref,
-    slope: @slope,
+    area: if @slope is :north { :north } else { :south },
     task: @task,
     hundredths: [100, 200, 25, 1233, 900, 10_000, 1, 2700][@quantity],
     unit: @task.units.words().list()[@unit],
@@ -124,10 +125,13 @@ pub data Figures is Json {
   price: Dollars = 0,
 }
 
-// Compares the lines of a group, or of a whole claim.
-pub fn figures(items: [Item]) -> Figures {
+// Compares the lines of a group.
+pub fn figures(items: [Item]) -> Figures { total([copy items]) }
+
+// Compares each group's lines, and adds up the results.
+pub fn total(groups: [List<Item>]) -> Figures {
   var sum = Figures {}
-  for item in items {
+  for item in groups.flat_map(items => items) {
     match item.who {
       :contractor => sum.contractor += Dollars.units(item.cents())
       :insurer => sum.insurer += Dollars.units(item.cents())
@@ -135,8 +139,7 @@ pub fn figures(items: [Item]) -> Figures {
   }
 
   sum.gap = sum.contractor - sum.insurer
-  for slope in Slope.all {
-    here = items.filter(item => item.slope == slope)
+  for here in groups {
     for task in 0..basic_tasks.size {
       (ours, theirs) = (asked(here, :contractor, task), asked(here, :insurer, task))
       measured = Dollars.units(ours.cents - theirs.cents)
