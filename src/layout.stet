@@ -34,5 +34,12 @@ pub fn Layout.group_of(self, line: Line) -> GroupKey { @group_for(key_of(line)) 
 
 // Whether the group has given way, as a part's does to its whole's, or a whole's to its parts'.
 pub fn Layout.replaces(self, key: GroupKey) -> Bool {
+  claim result
+    == if @wholes.whole_of.get(key.area) is some(area) {
+      @gathered.has(GroupKey { area, work: key.work })
+    } else {
+      @wholes.is_whole(key.area) and not @gathered.has(key)
+    }
+
   @group_for(key) != key or (@wholes.is_whole(key.area) and not @gathered.has(key))
 }

@@ -134,6 +134,16 @@ fn revise_groups(stored: [GroupRow], before: Grouped, after: Grouped) -> Revisio
 fn revise(stored: [GroupRow], wholes: Wholes, before: [Line], after: [Line]) -> Revision {
   claim fails == repeats_agreed_work(stored, wholes, before, after)
 
+  // No line is lost in a group that's replaced.
+  claim if succeeds {
+    every row in result.rows {
+      every line in after {
+        not row.standing.is_replaced
+          or gathering.next_layout(stored, wholes, before, after).group_of(line) != row.key()
+      }
+    }
+  }
+
   repeats.refuse(stored, wholes, before, after)
   revise_groups(
     stored,

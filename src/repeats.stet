@@ -90,6 +90,41 @@ spec fn times_on(lines: [Line], key: GroupKey, side: Side, task: Str) -> Int {
   )
 }
 
+// A side that has a line for work that's agreed on a part can't add one for it on the whole. Nor
+// can it add one on a part that's covered by the whole's agreement, on top of its line on the
+// whole.
+pub proof fn agreed_work_is_not_added_again(
+  stored: [GroupRow],
+  wholes: Wholes,
+  before: [Line],
+  agreed: GroupRow,
+  had: Line,
+  extra: Line,
+  task: Text,
+) {
+  require stored.has(agreed)
+    and agreed.standing.agreed_tasks.has(task)
+    and not agreed.standing.is_superseded
+  require before.has(had) and had.area == agreed.area
+  require had.task.work == agreed.work and had.lists(had.side, task)
+  require extra.task.work == agreed.work and extra.lists(had.side, task)
+  claim if wholes.whole_of.get(had.area) == some(Text(extra.area)) {
+    repeats_agreed_work(stored, wholes, before, before + [extra])
+  }
+
+  claim if wholes.whole_of.get(extra.area) == some(Text(had.area)) and every row in stored {
+    row.area != extra.area or row.standing.last_agreed is none or row.standing.is_superseded
+  } {
+    repeats_agreed_work(stored, wholes, before, before + [extra])
+  } by {
+    key = GroupKey { area: extra.area, work: agreed.work }
+    prove is_in_force(agreed, extra.area, stored, wholes)
+    prove times_listed(before, wholes, key, had.side, task) >= 1
+    prove gains(agreed.standing.agreed_tasks, key, had.side, wholes, before, before + [extra])
+    prove repeats_for(agreed, had.side, stored, wholes, before, before + [extra])
+  }
+}
+
 // Fails if a side gains a line for an agreed task that it already lists, alone or in a bundle. More
 // of such work is asked for by revising its line, which the other side sees as a change.
 pub fn refuse(stored: [GroupRow], wholes: Wholes, before: [Line], after: [Line]) {
@@ -103,14 +138,27 @@ fn refuse_side(side: Side, stored: [GroupRow], wholes: Wholes, before: [Line], a
   claim fails == any row in stored { repeats_for(row, side, stored, wholes, before, after) }
 
   (had, has) = (count_listed(before, side), count_listed(after, side))
-  agreed_alone = Set.of(
-    stored
-      .filter(row => row.standing.last_agreed is not none and not row.standing.is_superseded)
-      .map(row => row.key())
-  )
-  for row in stored {
+  agreed_alone = agreed_alone_in(stored)
+  for at, row in stored {
+    invariant every done in stored[..at] {
+      not repeats_for(done, side, stored, wholes, before, after)
+    }
+
     if row.standing.agreed_tasks.is_empty() { continue }
-    for area in areas_in_force(row, wholes, agreed_alone) {
+    areas = areas_in_force(row, wholes, agreed_alone)
+    prove every area: Text { areas.has(area) == is_in_force(row, area, stored, wholes) }
+    for position, area in areas {
+      invariant every done in areas[..position] {
+        not gains(
+          row.standing.agreed_tasks,
+          GroupKey { area: done, work: row.work },
+          side,
+          wholes,
+          before,
+          after,
+        )
+      }
+
       key = GroupKey { area, work: row.work }
       task = first_gained(
         row.standing.agreed_tasks,
@@ -120,6 +168,13 @@ fn refuse_side(side: Side, stored: [GroupRow], wholes: Wholes, before: [Line], a
       fail RepeatedWork { ref: extra_ref(task, key, side, wholes, before, after) }
     }
   }
+}
+
+// The groups that have an agreement of their own, and none on their whole since.
+fn agreed_alone_in(stored: [GroupRow]) -> Set<GroupKey> {
+  agreed =
+    stored.filter(row => row.standing.last_agreed is not none and not row.standing.is_superseded)
+  Set.of(agreed.map(row => row.key()))
 }
 
 fn areas_in_force(row: GroupRow, wholes: Wholes, agreed_alone: Set<GroupKey>) -> List<Text> {
