@@ -20,7 +20,9 @@ import ./units { Measured, Unit }
 
 pub fn add_routes(edit router: http.Router<Text>) {
   router.query("GET /claims/:claim_id/comparison", show_comparison)
-  router.with(http.Options { cpu: 2s }, large => {
+
+  // A whole's explanations can name hundreds of parts for each of thousands of tasks.
+  router.with(http.Options { cpu: 2s, memory: 1 << 30 }, large => {
     large.query("GET /claims/:claim_id/groups/:group_id", show_group)
   })
 }

@@ -75,10 +75,13 @@ def check_totals(totals, ours, theirs):
 
 
 class Claim:
-    def __init__(self, number):
+    def __init__(self, number, has_whole=False):
+        """Its whole, if it has one, is area 0, and covers all the others."""
         contractor_id, self.contractor = person("contractor")
         _, self.adjuster = person("adjuster")
         areas = [{"code": area_code(i), "name": "🌀" * 200} for i in range(AREAS)]
+        if has_whole:
+            areas[0]["covers"] = [area["code"] for area in areas[1:]]
         body = {"number": number, "address": "1 Gulf Road", "contractor_id": contractor_id, "areas": areas}
         self.path = f"/claims/{ok(self.adjuster, '/claims', body)['id']}"
 
