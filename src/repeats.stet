@@ -138,6 +138,8 @@ fn refuse_side(side: Side, stored: [GroupRow], wholes: Wholes, before: [Line], a
   claim fails == any row in stored { repeats_for(row, side, stored, wholes, before, after) }
 
   (had, has) = (count_listed(before, side), count_listed(after, side))
+  if had == has { return }  // This is usual, and saves looking at each part of each agreed whole.
+
   agreed_alone = agreed_alone_in(stored)
   for at, row in stored {
     invariant every done in stored[..at] {
