@@ -47,14 +47,18 @@ spec fn repeats_for(
 // part that hasn't been agreed by itself since.
 spec fn is_in_force(row: GroupRow, area: Text, stored: [GroupRow], wholes: Wholes) -> Bool {
   if any _, whole in wholes.whole_of { whole == row.area } {
-    wholes.whole_of.get(area) == some(row.area) and not any own in stored {
-      own.area == area
-        and own.work == row.work
-        and own.standing.last_agreed is not none
-        and not own.standing.is_superseded
-    }
+    wholes.whole_of.get(area) == some(row.area) and not is_agreed_alone(area, row.work, stored)
   } else {
     area == row.area and not row.standing.is_superseded
+  }
+}
+
+spec fn is_agreed_alone(area: Text, work: Text, stored: [GroupRow]) -> Bool {
+  any own in stored {
+    own.area == area
+      and own.work == work
+      and own.standing.last_agreed is not none
+      and not own.standing.is_superseded
   }
 }
 
@@ -174,12 +178,26 @@ fn refuse_side(side: Side, stored: [GroupRow], wholes: Wholes, before: [Line], a
 
 // The groups that have an agreement of their own, and none on their whole since.
 fn agreed_alone_in(stored: [GroupRow]) -> Set<GroupKey> {
+  claim every key: GroupKey {
+    result.has(key) == is_agreed_alone(key.area, key.work, stored)
+  }
+
   agreed =
     stored.filter(row => row.standing.last_agreed is not none and not row.standing.is_superseded)
   Set.of(agreed.map(row => row.key()))
 }
 
 fn areas_in_force(row: GroupRow, wholes: Wholes, agreed_alone: Set<GroupKey>) -> List<Text> {
+  claim every area: Text {
+    result.has(area)
+      == if wholes.is_whole(row.area) {
+        wholes.whole_of.get(area) == some(row.area)
+          and not agreed_alone.has(GroupKey { area, work: row.work })
+      } else {
+        area == row.area and not row.standing.is_superseded
+      }
+  }
+
   if wholes.is_whole(row.area) {
     return wholes.parts_of(row.area)
       .filter(area => not agreed_alone.has(GroupKey { area, work: row.work }))
