@@ -1,6 +1,6 @@
 # Two Storm Repair Estimates
 
-An HTTP service that aligns a contractor's repair estimate with the insurer's. It groups both sides' lines by room or roof slope and kind of work, and separates each gap into scope, quantity and price. The sides agree group by group, through any supplements. A supervisor sees the largest open differences, agreed work that isn't invoiced yet, and work that's overbilled. NOTES.md has the rules, and any open question.
+An HTTP service that aligns a contractor's repair estimate with the insurer's. It groups both sides' lines by kind of work and by room, roof slope or whole roof, and separates each gap into scope, quantity and price. The sides agree group by group, through any supplements. A supervisor sees the largest open differences, agreed work that isn't invoiced yet, and work that's overbilled. NOTES.md has the rules, and any open question.
 
 ## Running it
 `stet build` writes the program to tmp/main. It needs Postgres 14 or later, and makes its own tables. Several copies can share a database.
@@ -9,6 +9,8 @@ An HTTP service that aligns a contractor's repair estimate with the insurer's. I
     DATABASE_URL=postgres://user:password@localhost/estimates tmp/main
 
 It listens on 127.0.0.1:8080, unless HOST or PORT is set. To try it on a development database, run `kit/bin/with-database tmp/main` instead.
+
+A version from before wholes won't start on a database that this one has used. One that's still running goes on serving other claims, but stop it before anyone adds a whole.
 
 ## An example
 This starts from an empty database, in a shell that has ADMIN_TOKEN.
@@ -51,7 +53,7 @@ call $ADMIN_TOKEN /reports/uninvoiced
 ```
 
 ## How estimates are compared
-Each line names one of the claim's *areas* and a *task* from the catalog. A task is basic, such as `tear-off`, or a bundle, such as `roof-replacement`, whose price is divided among basic tasks by percentages. Every task has a kind of *work*, such as `roofing`. A *group* is all the lines for one kind of work in one area, and is compared one basic task at a time:
+Each line names one of the claim's *areas* and a *task* from the catalog. A task is basic, such as `tear-off`, or a bundle, such as `roof-replacement`, whose price is divided among basic tasks by percentages. Every task has a kind of *work*, such as `roofing`. A *group* is all the lines for one kind of work in one area, or in a whole and its parts, and is compared one basic task at a time:
 
 - **Scope** is the amount of a task that only one side lists.
 - **Price** is the difference in unit prices, on the quantity that both sides list.
@@ -62,6 +64,16 @@ Where both sides have measured lines for a task, those are compared by themselve
 A group that an earlier version stored may count as price what's now quantity, if it has a lump sum beside measured lines. It keeps that split, in its claim's totals and in the report of open differences too, until the claim's next submission, which corrects it without reopening it. Its `tasks` show the new split at once, and past submissions keep the totals that they had.
 
 Amounts are in dollars, and a difference is positive if the contractor is higher. The units are `sf`, `sy` and `sq` for area, `lf` for length, `cf` and `cy` for volume, `ea` for a count, `hr` and `day` for time, and `ls` for a lump sum.
+
+## Wholes and their parts
+An area with `covers`, such as `{"code": "roof", "name": "Roof", "covers": ["north", "south"]}`, is a *whole*, and the two or more areas that it lists are its *parts*. A part can't be a whole, or belong to two. Adding a whole changes no group.
+
+- **Gathering.** When either side lists a kind of work on a whole, all its lines, on the whole and on the parts, are in the whole's group, which goes by its totals. Each line keeps its own area. The parts' groups for that work become `replaced`, and what's invoiced for them moves for good to the whole's group. Past invoices and agreements read as before.
+- **Splitting.** A submission that removes the last line for that work from the whole sends each line to its own area's group, and the whole's group becomes `replaced`. But if that group's `invoiced` is above zero, the work stays gathered.
+- **A replaced group** gets a new version and loses its offers. It stays in the comparison with no lines and nothing invoiced, is in no report, and isn't among the `open_groups`. An offer or an invoice item for it is refused (409 `group_replaced`). When it next gets lines it keeps its id, and is `reopened` if it was ever agreed, or else `open`.
+- **Repeats** are counted area by area, with a line on a whole as one line in each part. An agreement on a whole's group covers its tasks in each part, in place of any earlier one there. So a side may swap its slopes for the whole roof, or the other way round, but can't add one on top of the other once that work is agreed.
+
+There's a limit to comparing totals. If both sides list a task, but only one lists it for some part, **that money counts as quantity or price, and not as scope.** The task's explanation names each such part, as in "Parts: only the contractor lists it for south." A line on the whole is for every part.
 
 ## What may be invoiced
 A group can be invoiced while it's agreed, up to its agreed amount. The claim as a whole has a limit too, which counts what was invoiced for work that has since been moved or withdrawn.
@@ -79,7 +91,7 @@ Send a token as `Authorization: Bearer …`. A claim is seen by its two sides an
 | `POST /tasks` | supervisor | `code`, `name`, `work`, `dimension`, and for a bundle `parts`, each with a `task` and a `percent` |
 | `POST /claims` | adjuster | `number`, `address`, `contractor_id`, `areas` |
 | `GET /claims`, `GET /claims/:id` | who sees it | The claims, or one with its areas |
-| `POST /claims/:id/areas` | either side | `code`, `name` |
+| `POST /claims/:id/areas` | either side | `code`, `name`, and for a whole `covers`. A new claim's `areas` have the same fields |
 | `POST /claims/:id/estimate` | either side, once | `lines`, each with `ref`, `area`, `task`, `quantity`, `unit`, `unit_price` and an optional `description` |
 | `POST /claims/:id/supplements` | either side | Its next `number`, `lines`, and refs to `withdraw`. A line replaces the side's line with the same `ref`, and lines that aren't named stay |
 | `GET /claims/:id/submissions`, `…/:id` | who sees it | The gap after each estimate and supplement, or the lines that one changed |
@@ -89,7 +101,7 @@ Send a token as `Authorization: Bearer …`. A claim is seen by its two sides an
 | `GET /claims/:id/groups/:id/agreements` | who sees it | What was agreed at each version |
 | `POST /claims/:id/invoices` | contractor | `number`, and `items`, each with a `group_id` and an `amount`, which is negative for a credit |
 | `GET /claims/:id/invoices`, `…/:id` | who sees it | The invoices, or one with its items |
-| `GET /reports/open-differences` | supervisor | Groups that aren't agreed, largest gap first |
+| `GET /reports/open-differences` | supervisor | Groups that are open or reopened, largest gap first |
 | `GET /reports/uninvoiced` | supervisor | Agreed groups, largest balance first |
 | `GET /reports/overbilled` | supervisor | Groups that have an excess, largest first, and newest first among equals |
 | `GET /healthz` | anyone | Whether the server is ready |
@@ -108,35 +120,42 @@ Lines:
 - Each part of a bundle gets the line's whole measurement, and its percentage of the amount to within a cent. The parts add up to the line. Which parts get the spare cents is only tested.
 
 Groups:
-- Grouping puts each line in the group for its area and work, and in no other. A group's figures come from its own lines alone.
+- Grouping puts each line in the group for its area and work, or in its whole's if that work is gathered, and in no other. A group's figures come from its own lines alone.
 - Scope, quantity and price add up to the gap, to the cent, for each task and group. Over all the groups, they add up to the difference between the two sides' lines.
 - A task that only one side lists is all scope, and nothing else is. There's no difference in quantity if the measured quantities are equal, or a side has only lump sums. Otherwise the difference in price is that of the measured lines' two average prices on the quantity that both sides list, to within half a cent and a millionth of a dollar, plus that of the lump sums. It's just that of the lump sums if those prices are equal.
 
 Supplements:
-- A supplement keeps the other side's lines and those that it doesn't name, and doesn't keep a line beside its replacement. A group that it neither adds to nor takes from has just the lines that it had.
-- A stored group loses its offers and gets a new version exactly when a side gains or loses one of its basic tasks, or its measured quantity, measured amount or total of lump sums for one changes. So no agreement outlasts a change in a task's measured quantity, whatever lump sums stand beside it. Any other group's standing stays as it was. The groups that are reported as reopened are exactly those that were agreed and are changed.
+- A supplement keeps the other side's lines and those that it doesn't name, and doesn't keep a line beside its replacement. A group that it neither adds to nor takes from has just the lines that it had, unless its work is gathered or split.
+- A stored group loses its offers and gets a new version exactly when it's replaced or comes back, or a side gains or loses one of its basic tasks, or its measured quantity, measured amount or total of lump sums for one changes. So no agreement outlasts a change in a task's measured quantity, whatever lump sums stand beside it. Any other group's standing stays as it was, apart from invoiced amounts that move to a whole. The groups that are reported as reopened are exactly those that were agreed and are changed.
 - Each stored group gets the figures of the lines that it now has. A group is added exactly where a line has no stored one.
-- A submission is refused as a repeat exactly when a side would end up with more lines for a group's agreed task than it had, and more than one. That only counts lines in one group, so a larger quantity, or the same work in another area, isn't a repeat.
+- A submission is refused as a repeat exactly when a side would end up with more lines for an agreed task in an area than it had, and more than one, counting a whole's line in each part. So a side can't just add a line on the whole for work that it lists and is agreed on a part, or the other way round. That only counts lines, so a larger quantity, or the same work in an unrelated area, isn't a repeat. Recording that a whole's agreement takes the place of its parts' earlier ones is only tested.
+
+Wholes:
+- After a submission, work is gathered exactly when its whole has a line for it, or it was gathered and isn't split. It's split only by losing its last line on the whole while nothing is invoiced for the whole's group.
+- A stored group ends up replaced exactly when it's a part's and its work is gathered, it's a whole's and its work isn't, or it was replaced and still has no lines. No line is in a replaced one, and it refuses every offer and invoice item as `group_replaced`.
+- Moving what's invoiced leaves a gathered part's group with nothing, and a whole and its parts with as much between them as they had. It doesn't change the claim's invoiced total.
 
 Agreements and invoices:
-- A group is agreed exactly when both sides' offers are equal. An offer for another version is refused, and no offer changes the other side's or undoes an agreement. Any other offer is taken.
+- A group that isn't replaced is agreed exactly when both sides' offers are equal. An offer for another version or a replaced group is refused, and no offer changes the other side's or undoes an agreement. Any other offer is taken.
 - An agreement covers the tasks that either side lists in the group, and no others.
-- A group takes an invoice's amount exactly when it's agreed and the amount moves its balance toward zero, and not past it. So no invoice takes a group's total up past what both sides have offered. What's already invoiced can still be more than a later agreement.
+- A group takes an invoice's amount exactly when it's agreed, isn't replaced, and the amount moves its balance toward zero, and not past it. So no invoice takes a group's total up past what both sides have offered. What's already invoiced can still be more than a later agreement.
 - An invoice that's taken moves its claim's total by just the sum of its items, and never raises it past what the groups support. Only one that would is refused as overbilled, and the amount in that refusal is how far past it would go. A later supplement or agreement can still leave the total above what's supported.
 
 The proofs stop at the database and at HTTP. They don't show that a route loads the right rows for those functions, passes them the caller's side, saves their answers or sends them.
 
 ### Checked by the database on every write
-- Each line has its one group, and a group's figures add up and match its lines' totals.
+- Each line has its one group, and a group's figures add up and match its lines' totals. A replaced group has no lines, figures, offers or invoiced amount.
+- A part has one whole, and isn't a whole itself.
 - Only a new version reopens a group, and a new version has no offers.
-- An invoice's total and a group's invoiced amount match their items, and what's invoiced doesn't rise past the agreement.
+- An invoice's total matches its items. A group's invoiced amount matches its items and what was moved to or from it, and no invoice raises it past the agreement.
+- What's moved between a claim's groups adds up to nothing, for each kind of work.
 - No invoice raises its claim's total past what the groups support.
-- No invoice, agreement, area or task is changed or deleted, and no group is deleted.
+- No invoice, agreement, area, part or task is changed or deleted, and no group is deleted.
 - Account 1 has no token besides ADMIN_TOKEN.
 
 ### Only tested
-- **The routes.** src/main.tests runs generated estimates, supplements, offers, invoices and crashes on the server and on a plain model. It compares the refusals, each group's lines, figures and standing, `changed_groups`, `reopened_groups`, a claim's `progress` and the three reports. The model has cents, one bundle, lump sums, areas, volumes and times, and a side with no estimate yet.
+- **The routes.** src/main.tests runs generated estimates, supplements, offers, invoices and crashes on the server and on a plain model. It compares the refusals, each group's lines, figures and standing, `changed_groups`, `reopened_groups`, a claim's `progress` and the three reports. The model has cents, one bundle, lump sums, areas, volumes and times, a side with no estimate yet, and a whole roof whose work is gathered and split.
 - **Who may see and do what.** src/access.tests tries each route as another claim's people. src/privacy.tests checks that what they're sent doesn't depend on a claim, apart from its number being taken and the counting of ids. It doesn't compare timing. src/accounts.tests checks that only an account's newest token signs in.
-- **Races and retries.** src/races.tests races a supplement against an invoice, an agreement and the other side's supplement, in about ten orders each. It races an invoice against a supplement or an invoice for another group of its claim. It also races each write that can only be made once with itself. Other tests race offers and invoices, and retry an invoice after a crash or a lost reply.
-- **The explanations.** src/explanation.tests checks their words against generated lines.
-- **The rest,** by examples: the checks on what's sent, the catalog and the history. test/largest.py runs the largest claims through two copies of the built server, with a catalog of 4,000 basic tasks and 4,000 bundles. Nothing limits the catalog, and a group that covers more basic tasks than that isn't tested.
+- **Races and retries.** src/races.tests races a supplement against an invoice, an agreement and the other side's supplement, in about ten orders each. It races an invoice against a supplement or an invoice for another group of its claim. It races an invoice against a gathering and a split, a whole's line against a part's agreement, and two wholes for one part. It also races each write that can only be made once with itself. Other tests race offers and invoices, and retry an invoice after a crash or a lost reply.
+- **The explanations.** src/explanation.tests checks their words, and the parts that they name, against generated lines.
+- **The rest,** by examples: the checks on what's sent, including `covers`, the catalog and the history. test/largest.py runs the largest claims through two copies of the built server, with a catalog of 4,000 basic tasks and 4,000 bundles. test/largest_wholes.py does the same for a whole with 499 parts, whose explanations can make a reply of over 100 MB. Nothing limits the catalog, and a group that covers more basic tasks than that isn't tested.
