@@ -134,6 +134,15 @@ fn revise_groups(stored: [GroupRow], before: Grouped, after: Grouped) -> Revisio
 fn revise(stored: [GroupRow], wholes: Wholes, before: [Line], after: [Line]) -> Revision {
   claim fails == repeats_agreed_work(stored, wholes, before, after)
 
+  // The groups are revised from the layout that's stored to the one that the submission leaves.
+  claim if succeeds {
+    result == revise_groups(
+      stored,
+      Grouped { lines: before, layout: gathering.stored_layout(stored, wholes) },
+      Grouped { lines: after, layout: gathering.next_layout(stored, wholes, before, after) },
+    )
+  }
+
   // No line is lost in a group that's replaced.
   claim if succeeds {
     every row in result.rows {
