@@ -1,7 +1,8 @@
 # Notes
 
 ## Open questions
-1. **Should work split once its whole's group is credited back to zero?** It doesn't. Only the submission that removes the whole's last line can split it, so work that stayed gathered then is still gathered after the credit. A side can split it by listing a line on the whole and withdrawing that. The other way is to split at the credit or the next submission, which would undo an agreement that no supplement had changed.
+1. **Should a credit be voided even if that bills more than is agreed?** It isn't. The ticket says that an invoice's groups needn't still be agreed, but voiding a credit raises what's invoiced, so rules 6 and 8 come first. It's only taken where a new invoice for that much would be: the group is agreed, has that balance, and the claim supports it. A reopened group's last agreement doesn't count.
+2. **Should an invoice be voided once it has been partly credited?** It isn't, if that would leave a group invoiced for less than nothing. Its credit usually can't be voided first either, because of question 1, so both stay until the sides agree on more. The other way is to void the two together, which one request can't ask for.
 
 ## Rules that must always hold
 1. Every line of either estimate is in exactly one comparison group.
@@ -9,17 +10,20 @@
 3. A group is agreed only when both sides have offered the same amount for it as it now stands.
 4. A supplement reopens the groups that it changes, and no others.
 5. A supplement never adds work that's already agreed a second time, even through a whole or a part.
-6. A group is never invoiced for more than both sides have agreed, counting all of its earlier invoices.
+6. A group is never invoiced for more than both sides have agreed, counting all of its earlier invoices that aren't void.
 7. Only a claim's contractor, its adjuster and supervisors see it, and each side speaks only for itself.
-8. No invoice raises a claim's total past what its groups support, even when it races a supplement.
+8. No invoice or void raises a claim's total past what its groups support, even when it races a supplement.
 9. A supplement that changes a measured quantity reopens its group, whatever lump sums stand beside it.
 10. Gathering and splitting never change a claim's invoiced total, and nothing invoiced for a part can be invoiced again for its whole, even in a race.
+11. A claim's invoiced total is always the sum of its invoices that aren't void.
+12. An invoice is voided at most once, even in a race.
 
 ## Other rules
 - The catalog gives each part of a bundle a percentage of its price, and every part covers the bundle's whole measurement. The built-in percentages are placeholders. They move money between scope, quantity and price, and never change a gap.
 - A line covers several slopes or rooms only by being on a whole. The same task in any other area is taken to be other work, even if the areas overlap.
 - An empty `covers` is refused, and a null one is taken as none. A claim shows a whole's parts in the order that they were sent, and no `covers` for another area.
 - Gathering makes no group for a part that had none, and doesn't change one that's already replaced. After a split, a part's group stays replaced until it has a line.
+- Only the submission that removes a whole's last line can split its work. So work that stayed gathered then is still gathered after a credit or a void brings it back to zero. A side can split it by listing a line on the whole and withdrawing that.
 - A gathered group goes by its totals, so moving a quantity between its parts, or between them and the whole, isn't a change.
 - A replaced group keeps its `last_agreed`, and counts toward the claim's 5,000 groups. When it gets lines again it's in `changed_groups`, but not in `reopened_groups`.
 - An explanation names parts by their codes, in its last sentences, with one for each side.
@@ -39,9 +43,11 @@
 - A side's first estimate changes groups as a supplement does. Until it comes, all of the other side's work is a difference in scope.
 - An offer needn't lie between the two estimates, and matching estimates still need both offers.
 - An agreement can't be withdrawn, except by a supplement that changes its group.
-- An agreement doesn't stand while its group is reopened. What was invoiced stays invoiced, and nothing more can be until both sides agree again. If they then agree on less than was invoiced, a credit is due.
+- An agreement doesn't stand while its group is reopened. What was invoiced stays invoiced unless it's voided, and nothing more can be until both sides agree again. If they then agree on less than was invoiced, a credit is due.
 - A group whose lines are all withdrawn stays, and is open until it's agreed, as at zero, unless gathering or a split replaces it.
-- An invoice can't be changed or deleted. A credit is only taken when one is due.
+- An invoice can't be changed or deleted, but the contractor can void all of it, once and for good. Its number stays taken. A credit is only taken when one is due.
+- A void takes each amount from the group that it now counts in, which is the whole's if it has moved there. Amounts that count in one group are added up before they're checked.
+- What moved to a whole stays there after a split, where credits have cancelled it. So neither that invoice nor those credits can be voided while the work is split, even if the part has been invoiced again. If a part's last amounts before it was gathered cancel each other out, they're taken not to have moved.
 - An invoice is only refused as `claim_overbilled` if there's no other reason to refuse it, and its number stays free.
 - The limit is on the claim's total, so agreed work that isn't invoiced yet can make up for another group's excess. It's then a later invoice that's refused.
 - The contractor alone can restore a reopened group's support, since that goes by its own estimate. After moving an invoiced $3,000 line, it can list the line on the old slope again, invoice the new slope, and withdraw the line once more. Then $6,000 is invoiced on a $3,000 estimate, and the report shows the excess.
