@@ -269,6 +269,17 @@ pub fn Contractor.invoice_items(self) -> sql.Writable<InvoiceItems, sql.Everyone
   InvoiceItems.rows().restrict_to("claim_id = {@party.viewer.claim_id}")
 }
 
+pub type Voids {}
+Voids is tables.Shared { name = "invoice_void" }
+
+pub fn Viewer.voids(self) -> sql.Rows<Voids> {
+  Voids.rows().where("claim_id = {@claim_id}").read_only()
+}
+
+pub fn Contractor.voids(self) -> sql.Writable<Voids, sql.Everyone> {
+  Voids.rows().restrict_to("claim_id = {@party.viewer.claim_id}")
+}
+
 // ## Reports
 
 pub fn all_claims(_: Staff<Text>) -> sql.Rows<Claims> { Claims.rows().read_only() }

@@ -380,5 +380,33 @@ pub Migrations is db.Schema {
         """,
     ),
     db_rules.drop("only_agreed_work_is_invoiced"),
+
+    // A void is a row of its own, so the invoice stays as it was. An older build would show it as
+    // still due, so it must not start.
+    db.step(
+      "create_invoice_void",
+      """
+        create table invoice_void (
+          invoice_id bigint not null references invoice,
+          claim_id bigint not null references claim,
+          reason text not null,
+          voided_at timestamptz not null default now(),
+          constraint voided_once primary key (invoice_id));
+        create index invoice_void_by_claim on invoice_void (claim_id)
+        """,
+    ).block_rollback(),
+    db_rules.on_update("void_is_final", "invoice_void", "false"),
+    db_rules.on_delete("void_is_kept", "invoice_void", "false"),
+    db_rules.always(
+      "invoiced_matches_its_items_not_void",
+      "comparison_group",
+      """
+        invoiced = moved + (
+          select coalesce(sum(i.amount), 0) from invoice_item i
+          where i.group_id = comparison_group.id
+            and not exists (select 1 from invoice_void v where v.invoice_id = i.invoice_id))
+        """,
+    ),
+    db_rules.drop("invoiced_matches_its_items_and_moves"),
   ]
 }

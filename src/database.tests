@@ -124,6 +124,23 @@ test "the database keeps invoices, agreements, groups, areas and tasks as they w
   })
 }
 
+test "the database keeps a void for good, and doesn't let its invoice count" {
+  with_server(() => {
+    _ = agreed_job().invoice("I-1", [("north", 50)])
+    add_void: Sql = "insert into invoice_void (invoice_id, claim_id, reason) values (1, 1, 'Typo')"
+    take_back: Sql = "update comparison_group set invoiced = 0"
+    expect_broken("invoiced_matches_its_items", [add_void])
+    expect_broken("invoiced_matches_its_items", [take_back])
+    expect refusal([add_void, take_back]) is none
+    expect_broken("voided_once", [add_void])
+    expect_broken("void_is_final", ["update invoice_void set reason = 'Other'"])
+    expect_broken("void_is_kept", [
+      "delete from invoice_void",
+      "update comparison_group set invoiced = 50 where area = 'north'",
+    ])
+  })
+}
+
 test "the database keeps each part in its one whole, and doesn't let it be a whole" {
   with_server(() => {
     _ = scene.open_job(areas: ["north", "south", "roof north south", "shed"])

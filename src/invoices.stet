@@ -6,6 +6,7 @@ import sql { Row }
 import server/db { Page, Tx }
 import server/http { Created }
 import server/owned
+import server/row_ids
 import server/verbs { Verbs }
 import ./access { Contractor, Viewer }
 import ./groups { GroupRow, max_groups }
@@ -25,7 +26,7 @@ pub fn add_routes(edit router: http.Router<Text>) {
 // A negative amount is a credit.
 type ItemAmount = Usd where it != 0 and -max_group_amount <= it <= max_group_amount
 
-data Item is Json, Row { group_id: Int, amount: ItemAmount }
+pub data Item is Json, Row { group_id: Int, amount: ItemAmount }
 data ItemRow is Row { claim_id: Int, invoice_id: Int, item: Item }
 
 type Items = List<Item> where 1 <= it.size <= max_groups
@@ -110,16 +111,35 @@ spec fn cents_supported(rows: [GroupRow]) -> Int {
   })
 }
 
-data Invoice is Json, Row { id: Int, number: Text, total: Usd, issued_at: Moment }
-data InvoiceView is Json { invoice: Flat<Invoice>, items: List<Item> }
-
-fn list_invoices(viewer: Viewer, edit tx: Tx, paging: owned.Wanted<100>) -> Page<Invoice> {
-  tx.page<Invoice>(viewer.invoices(), "id", paging.page())
+// Only a void one has the last two.
+pub data Invoice is Json, Row {
+  id: Int,
+  number: Text,
+  total: Usd,
+  issued_at: Moment,
+  voided_at: Moment?,
+  void_reason: Text?,
 }
 
-fn show_invoice(viewer: Viewer, edit tx: Tx, invoice_id: Int) -> InvoiceView {
+pub data InvoiceView is Json { invoice: Flat<Invoice>, items: List<Item> }
+
+// An invoice is never deleted, so a retried void can always be shown its first reply.
+pub InvoiceView is row_ids.Searchable { skip invoice }
+
+fn with_voids(viewer: Viewer) -> sql.Rows<Invoice> {
+  """
+    select i.*, v.voided_at, v.reason as void_reason
+    from {viewer.invoices()} i left join {viewer.voids()} v on v.invoice_id = i.id
+    """
+}
+
+fn list_invoices(viewer: Viewer, edit tx: Tx, paging: owned.Wanted<100>) -> Page<Invoice> {
+  tx.page<Invoice>(with_voids(viewer), "id", paging.page())
+}
+
+pub fn show_invoice(viewer: Viewer, edit tx: Tx, invoice_id: Int) -> InvoiceView {
   InvoiceView {
-    invoice: Flat(error.found(tx.find<Invoice>(viewer.invoices(), invoice_id))),
+    invoice: Flat(error.found(tx.find<Invoice>(with_voids(viewer), invoice_id))),
     items: tx.all<Item>(
       "select * from {viewer.invoice_items()} where invoice_id = {invoice_id} order by group_id"
     ),

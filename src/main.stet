@@ -15,6 +15,7 @@ import ./database
 import ./history
 import ./reports
 import ./invoices
+import ./voids
 import ./offers
 import ./views
 import ./estimates
@@ -29,6 +30,7 @@ fn add_routes(edit router: http.Router<Text>) {
   views.add_routes(edit router)
   offers.add_routes(edit router)
   invoices.add_routes(edit router)
+  voids.add_routes(edit router)
   reports.add_routes(edit router)
   history.add_routes(edit router)
   router.health("/healthz", () => true)

@@ -8,6 +8,9 @@ pub type Name = Text where 1 <= it.char_count() <= 200
 pub type Ref = Text where 1 <= it.char_count() <= 60
 pub type Description = Text where it.char_count() <= 500
 
+// Postgres can't store a NUL, and its own refusal wouldn't name the field.
+pub type Reason = Text where 1 <= it.char_count() <= 500 and not it.has(0)
+
 fn is_code(text: Str) -> Bool {
   1 <= text.size <= 60 and text.bytes.all(byte => byte is 'a'..='z' | '0'..='9' | '-')
 }

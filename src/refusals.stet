@@ -1,7 +1,7 @@
 // The replies to requests that are refused.
 import error
 import ./money { Usd }
-import ./standing { Refusal }
+import ./standing { Refusal, VoidRefusal }
 
 // A 400 that names the field at fault, as the library's own do.
 pub fn bad_field(field: Str, take reason: error.Sentence) -> error.Error {
@@ -21,6 +21,25 @@ pub fn conflict(refusal: Refusal) -> error.Error {
     :not_agreed => error.conflict("is for a group that isn't agreed", code: "not_agreed")
     :beyond_balance =>
       error.conflict("must be between zero and the group's balance", code: "beyond_balance")
+  }
+}
+
+pub fn cannot_void(refusal: VoidRefusal, group_id: Int) -> error.Error {
+  match refusal {
+    :group_replaced => error.conflict(
+      "it counts in group {group_id}, which is replaced and has nothing invoiced",
+      code: "group_replaced",
+    )
+    :already_credited => error.conflict(
+      "credits would leave group {group_id} invoiced for less than nothing",
+      code: "already_credited",
+    )
+    :not_agreed =>
+      error.conflict("it credits group {group_id}, which isn't agreed", code: "not_agreed")
+    :beyond_balance => error.conflict(
+      "without its credit, group {group_id} would be invoiced for more than is agreed",
+      code: "beyond_balance",
+    )
   }
 }
 

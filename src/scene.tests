@@ -175,6 +175,13 @@ pub fn Job.invoice(self, number: Str, amounts: [(Str, Usd)]) -> Reply {
   )
 }
 
+pub fn void_body(reason: Str) -> Text { json.object().put("reason", reason).finish() }
+
+// An invoice's id counts up from 1, and a refused one may use one up.
+pub fn Job.void(self, id: Int, reason: Str = "Sent by mistake") -> Reply {
+  @contractor.post("{@path}/invoices/{id}/void", void_body(reason))
+}
+
 // Both sides list 10 squares at $300 on the north slope, agree on $3,000, and it's all invoiced.
 pub fn billed_job(name: Str = "gulf") -> Job {
   job = open_job(name)

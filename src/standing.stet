@@ -227,3 +227,18 @@ pub fn Standing.invoice(edit self, amount: Usd) {
   if amount < min(balance, 0) or amount > max(balance, 0) { fail Refusal.beyond_balance }
   @invoiced += amount
 }
+
+pub type VoidRefusal = group_replaced | already_credited | not_agreed | beyond_balance
+
+// Takes back what a void invoice counts for in the group. Taking back a credit raises what's
+// invoiced, so that needs an agreement with room for it, as an invoice does.
+pub fn Standing.void(edit self, amount: Usd) {
+  if @is_replaced { fail VoidRefusal.group_replaced }
+  if amount > @invoiced { fail VoidRefusal.already_credited }
+  if amount < 0 {
+    balance = @balance() else fail VoidRefusal.not_agreed
+    if -amount > balance { fail VoidRefusal.beyond_balance }
+  }
+
+  @invoiced -= amount
+}

@@ -1,0 +1,135 @@
+import keys
+import server/scenarios { Reply }
+import ./scene { Job, open_job, supervisor, void_body, with_server }
+import ./side { Side }
+
+with scenarios, keys.Keys, KeyChecks = scene.server_keys()
+
+// The north slope's roofing is agreed at $6,000, and its decking at $192.
+fn decked_job() -> Job {
+  job = open_job(areas: ["north", "south"])
+  for side in Side.all {
+    _ = job.estimate(side, ["N north roof-replacement 12 sq 500", "D north decking 64 sf 3"])
+  }
+
+  job.agree("north", 6000)
+  job.agree("north", 192, "decking")
+  job
+}
+
+fn Job.invoiced(self, area: Str, work: Str = "roofing") -> Text {
+  @group(area, work).json_at("standing.invoiced")
+}
+
+fn expect_refused(reply: Reply, code: Str) {
+  expect reply.status() == 409 and reply.text_at("code") == code
+}
+
+fn report(name: Str) -> Reply { supervisor().get("/reports/{name}") }
+
+test "a void invoice stays in the list, and its work can be invoiced again" {
+  with_server(() => {
+    job = decked_job()
+    unbilled = job.group("north")
+    _ = job.invoice("I-1", [("north", 5000)])
+    voided = job.void(1, "Typed 5,000 for 500")
+    expect voided.status() == 200 and voided.json_at("total") == "5000.00"
+    expect voided.json_at("items") == "[\{\"group_id\":{unbilled.int_at("id")},\"amount\":5000.00}]"
+    expect voided.text_at("void_reason") == "Typed 5,000 for 500"
+    expect voided.text_at("voided_at") >= voided.text_at("issued_at")
+    expect job.group("north").body == unbilled.body
+    expect report("uninvoiced").json_at("items.0.balance") == "6000.00"
+    expect job.comparison().json_at("progress")
+      == `{"open_groups":0,"agreed":6192.00,"invoiced":0.00,"uninvoiced":6192.00,"credit_due":0.00}`
+
+    expect_refused(job.invoice("I-1", [("north", 500)]), "invoice_exists")
+    second = job.invoice("I-2", [("north", 6000)]).int_at("id")
+    expect_refused(job.void(1, "Another reason"), "already_void")
+    expect job.invoiced("north") == "6000.00"
+    listed = job.adjuster.get("{job.path}/invoices")
+    expect listed.int_at("items.size") == 2
+    expect [0, 1].map(at => listed.text_at("items.{at}.number")) == ["I-1", "I-2"]
+    expect listed.text_at("items.0.void_reason") == "Typed 5,000 for 500"
+    expect listed.text_at("items.0.voided_at") == voided.text_at("voided_at")
+    expect not listed.json_at("items.1").contains("void")
+    expect job.adjuster.get("{job.path}/invoices/1").body == voided.body
+    expect not job.adjuster.get("{job.path}/invoices/{second}").body.contains("void")
+  })
+}
+
+test "all of an earlier invoice is voided, and a later one still counts" {
+  with_server(() => {
+    job = decked_job()
+    [roofing, decking] = ["roofing", "decking"].map(work => job.group("north", work).int_at("id"))
+      else panic("there are two groups")
+    items = "[\{\"group_id\":{roofing},\"amount\":2000},\{\"group_id\":{decking},\"amount\":192}]"
+    _ = job.contractor.post("{job.path}/invoices", "\{\"number\":\"I-1\",\"items\":{items}}")
+    _ = job.invoice("I-2", [("north", 3000)])
+    expect job.void(1).int_at("items.size") == 2
+    expect job.invoiced("north") == "3000.00" and job.invoiced("north", "decking") == "0.00"
+    expect job.group("north").json_at("standing.balance") == "3000.00"
+    expect job.group("north", "decking").json_at("standing.balance") == "192.00"
+    expect_refused(job.invoice("I-3", [("north", 3000.01)]), "beyond_balance")
+    expect job.invoice("I-3", [("north", 3000)]).status() == 201
+  })
+}
+
+test "voiding the invoice for a reopened group clears its excess" {
+  with_server(() => {
+    job = decked_job()
+    _ = job.invoice("I-1", [("north", 6000)])
+    for side in Side.all {
+      _ = job.supplement(side, 1, ["N south roof-replacement 12 sq 500"])
+    }
+
+    job.agree("south", 6000)
+    expect_refused(job.invoice("I-2", [("south", 6000)]), "claim_overbilled")
+    expect job.void(1).status() == 200
+    expect job.status("north") == "reopened" and job.invoiced("north") == "0.00"
+    expect report("overbilled").int_at("items.size") == 0
+    expect job.invoice("I-2", [("south", 6000)]).status() == 201
+  })
+}
+
+// I-1 is for $5,800, and the roofing is then agreed at $5,500.
+fn overpaid_job() -> Job {
+  job = decked_job()
+  _ = job.invoice("I-1", [("north", 5800)])
+  _ = job.supplement(:contractor, 1, ["N north roof-replacement 11 sq 500"])
+  job.agree("north", 5500)
+  job
+}
+
+test "a void clears a credit that was due" {
+  with_server(() => {
+    job = overpaid_job()
+    expect job.comparison().json_at("progress.credit_due") == "300.00"
+    expect job.void(1).status() == 200
+    expect job.comparison().json_at("progress.credit_due") == "0.00"
+    expect job.group("north").json_at("standing.balance") == "5500.00"
+  })
+}
+
+test "only a claim's contractor voids its invoice, with a reason of 1 to 500 characters" {
+  with_server(() => {
+    (job, other) = (decked_job(), open_job("bay"))
+    _ = job.invoice("I-1", [("north", 500)])
+    (path, body) = ("{job.path}/invoices/1/void", void_body("A mistake"))
+    expect job.adjuster.post(path, body).status() == 403
+    expect supervisor().post(path, body).status() == 403
+    expect other.contractor.post(path, body).status() == 404
+    contractor_id = job.adjuster.get(job.path).int_at("contractor_id")
+    second = job.adjuster.post("/claims", scene.claim_body("cove", contractor_id)).int_at("id")
+    expect job.contractor.post("/claims/{second}/invoices/1/void", body).status() == 404
+    expect job.void(2).status() == 404
+
+    bad_reasons: List<Text> = ["null", "5", `""`, `"a\u0000"`, "\"{"x".repeat(501)}\""]
+    for bad in bad_reasons.map(reason => "\{\"reason\":{reason}}") + [Text("\{}")] {
+      refusal = job.contractor.post(path, bad)
+      expect refusal.status() == 400 and refusal.text_at("field") == "reason"
+    }
+
+    expect job.invoiced("north") == "500.00"
+    expect job.void(1, "🌀".repeat(500)).text_at("void_reason") == "🌀".repeat(500)
+  })
+}
