@@ -141,6 +141,25 @@ test "the database keeps a void for good, and doesn't let its invoice count" {
   })
 }
 
+test "the database refuses to void a credit past its group's agreement, or its claim's support" {
+  with_server(() => {
+    job = scene.credited_job()
+    void_credit: [Sql] = [
+      "insert into invoice_void (invoice_id, claim_id, reason) values (2, 1, 'Typo')",
+      "update comparison_group set invoiced = 3000 where area = 'north'",
+    ]
+
+    _ = job.supplement(:contractor, 3, ["1 north shingles 10 sq 300"])
+    expect_broken("only_agreed_work_is_invoiced", void_credit)
+    job.agree("north", 3000)
+    _ = job.invoice("I-2", [("south", 2000)])
+    _ = job.supplement(:contractor, 4, ["2 south shingles 1 ls 1999.99"])
+    expect_broken("void_is_supported", void_credit)
+    job.agree("south", 2000)
+    expect refusal(void_credit) is none
+  })
+}
+
 test "the database keeps each part in its one whole, and doesn't let it be a whole" {
   with_server(() => {
     _ = scene.open_job(areas: ["north", "south", "roof north south", "shed"])

@@ -213,6 +213,15 @@ pub fn extended_job() -> Job {
   job
 }
 
+// The north slope is then agreed at $2,700, and invoice 2 credits the other $300.
+pub fn credited_job() -> Job {
+  job = extended_job()
+  expect job.supplement(:contractor, 2, ["1 north shingles 9 sq 300"]).status() == 201
+  job.agree("north", 2700)
+  expect job.invoice("C-1", [("north", -300)]).int_at("id") == 2
+  job
+}
+
 pub const roofed_areas: [Str] = ["north", "south", "roof north south"]
 
 // Both sides list a new roof on the north slope, agree on $6,000, and it's all invoiced.

@@ -8,6 +8,7 @@ import server/verbs { Verbs }
 import ./access { Contractor }
 import ./groups { GroupRow }
 import ./invoices { InvoiceView, Item }
+import ./money { Usd }
 import ./names { Reason }
 import ./refusals
 
@@ -50,5 +51,7 @@ fn take_back(stored: [GroupRow], items: [Item]) -> List<GroupRow> {
     rows[at].standing.void(item.amount) catch e { fail refusals.cannot_void(e, item.group_id) }
   }
 
+  by = rows.sum(row => row.standing.invoiced) - rows.sum(row => row.supports())
+  if by > 0 and items.sum(item => Usd(item.amount)) < 0 { fail refusals.overbilled(by) }
   rows
 }

@@ -1,6 +1,6 @@
 import keys
 import server/scenarios { Reply }
-import ./scene { Job, open_job, supervisor, void_body, with_server }
+import ./scene { Job, credited_job, open_job, supervisor, void_body, with_server }
 import ./side { Side }
 
 with scenarios, keys.Keys, KeyChecks = scene.server_keys()
@@ -91,18 +91,12 @@ test "voiding the invoice for a reopened group clears its excess" {
   })
 }
 
-// I-1 is for $5,800, and the roofing is then agreed at $5,500.
-fn overpaid_job() -> Job {
-  job = decked_job()
-  _ = job.invoice("I-1", [("north", 5800)])
-  _ = job.supplement(:contractor, 1, ["N north roof-replacement 11 sq 500"])
-  job.agree("north", 5500)
-  job
-}
-
 test "a void clears a credit that was due" {
   with_server(() => {
-    job = overpaid_job()
+    job = decked_job()
+    _ = job.invoice("I-1", [("north", 5800)])
+    _ = job.supplement(:contractor, 1, ["N north roof-replacement 11 sq 500"])
+    job.agree("north", 5500)
     expect job.comparison().json_at("progress.credit_due") == "300.00"
     expect job.void(1).status() == 200
     expect job.comparison().json_at("progress.credit_due") == "0.00"
@@ -131,5 +125,73 @@ test "only a claim's contractor voids its invoice, with a reason of 1 to 500 cha
 
     expect job.invoiced("north") == "500.00"
     expect job.void(1, "🌀".repeat(500)).text_at("void_reason") == "🌀".repeat(500)
+  })
+}
+
+// ## Credits
+
+fn Job.expect_stays(self, invoice_id: Int, code: Str) {
+  shown = [@comparison().body, @adjuster.get("{@path}/invoices").body]
+  expect_refused(@void(invoice_id), code)
+  expect [@comparison().body, @adjuster.get("{@path}/invoices").body] == shown
+}
+
+test "a credit is only voided within an agreement, and only then can its invoice be" {
+  with_server(() => {
+    job = credited_job()
+    job.expect_stays(1, "already_credited")
+    job.expect_stays(2, "beyond_balance")
+    _ = job.supplement(:contractor, 3, ["1 north shingles 11 sq 300"])
+    job.agree("north", 2999.99)
+    job.expect_stays(2, "beyond_balance")
+    _ = job.supplement(:contractor, 4, ["1 north shingles 10 sq 300"])
+    job.expect_stays(2, "not_agreed")
+    job.agree("north", 3000)
+    expect job.void(2).json_at("total") == "-300.00" and job.invoiced("north") == "3000.00"
+    expect job.void(1).status() == 200 and job.invoiced("north") == "0.00"
+  })
+}
+
+test "a credit isn't voided if the claim would then be overbilled" {
+  with_server(() => {
+    job = credited_job()
+    _ = job.supplement(:contractor, 3, ["1 north shingles 10 sq 300"])
+    job.agree("north", 3000)
+    _ = job.invoice("I-2", [("south", 2000)])
+    _ = job.supplement(:contractor, 4, ["2 south shingles 1 ls 1999.99"])
+    job.expect_stays(2, "claim_overbilled")
+    expect job.void(2).text_at("error").contains(" $0.01 ")
+    _ = job.supplement(:contractor, 5, ["2 south shingles 1 ls 2000"])
+    expect job.void(2).status() == 200
+  })
+}
+
+test "an invoice with a credit on it is voided whole, or not at all" {
+  with_server(() => {
+    job = scene.moved_job(Side.all)
+    job.agree("north", 0)
+    _ = job.invoice("I-2", [("south", 3000), ("north", -3000)])
+    job.expect_stays(2, "beyond_balance")
+    _ = job.supplement(:contractor, 2, ["1 north shingles 10 sq 300"])
+    job.agree("north", 3000)
+    expect job.void(2).status() == 200
+    expect job.invoiced("north") == "3000.00" and job.invoiced("south") == "0.00"
+  })
+}
+
+// Each reopened group supports only what's invoiced for it, so voiding that frees nothing.
+test "a void's own items don't support the claim afterward" {
+  with_server(() => {
+    job = scene.extended_job()
+    _ = job.supplement(:contractor, 2, ["1 north shingles 9 sq 300", "3 kitchen shingles 1 ls 50"])
+    job.agree("north", 2700)
+    job.agree("kitchen", 50)
+    _ = job.invoice("I-2", [("south", 100), ("north", -300)])
+    _ = job.invoice("I-3", [("kitchen", 50)])
+    revised: [Str] = ["1 north shingles 10 sq 300", "2 south shingles 11 sq 200"]
+    _ = job.supplement(:contractor, 3, revised, withdraw: ["3"])
+    job.agree("north", 3000)
+    job.expect_stays(2, "claim_overbilled")
+    expect job.void(3).status() == 200 and job.void(2).status() == 200
   })
 }
