@@ -419,5 +419,19 @@ pub Migrations is db.Schema {
           from comparison_group where claim_id = new.claim_id)
         """,
     ),
+
+    // A void also undoes its items' moves, and the whole's group may be agreed by then.
+    db_rules.on_update(
+      "only_agreed_work_is_invoiced_or_restored",
+      "comparison_group",
+      """
+        case when new.moved <> old.moved and new.agreed is null
+            and new.invoiced - old.invoiced = new.moved - old.moved then true
+          else (new.invoiced <= old.invoiced or new.invoiced <= new.agreed)
+            and (new.moved = old.moved or exists (select 1 from invoice_void where claim_id = new.claim_id))
+        end
+        """,
+    ),
+    db_rules.drop("only_agreed_work_is_invoiced_anew"),
   ]
 }

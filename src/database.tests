@@ -206,6 +206,14 @@ test "the database lets what's invoiced move, but not grow, shrink or stay with 
       from_roof,
       "update comparison_group set invoiced = 1, moved = 1 where area = 'shed'",
     ])
+
+    // Only a void takes from an agreed group what had moved there.
+    _ = job.supplement(:contractor, 3, ["S shed shingles 2 sq 300"])
+    job.agree("roof", 6000)
+    expect_broken("only_agreed_work_is_invoiced", [
+      from_roof,
+      "update comparison_group set invoiced = 1, moved = 1 where area = 'shed'",
+    ])
   })
 }
 
@@ -262,5 +270,39 @@ test "a group that was stored as all price gets its split at the next submission
     reply = job.supplement(:insurer, 1, ["2 kitchen paint 100 sf 1"])
     expect reply.json_at("changed_groups") == "[2]" and job.status("north") == "agreed"
     expect scene.parts(job.group("north"), "comparison") == "3050.00 = 0.00 + 3000.00 + 50.00"
+  })
+}
+
+// I-1 moved to the roof, where C-1 credited it. The work was split, and I-2 billed the slope again.
+const billed_after_split: Sql = """
+  with accounts as (
+    insert into account values (2, 'Cal', 'contractor', null), (3, 'Ann', 'adjuster', null)
+  ), claims as (
+    insert into claim (id, number, address, adjuster_id, contractor_id) values (1, 'HU-1', '', 3, 2)
+  ), areas as (
+    insert into area values (1, 'north', 'North'), (1, 'south', 'South'), (1, 'roof', 'Roof')
+  ), parts as (
+    insert into area_part values (1, 'roof', 'north', 0), (1, 'roof', 'south', 1)
+  ), groups as (
+    insert into comparison_group (id, claim_id, area, work, contractor, insurer, gap, scope,
+      quantity, price, contractor_offer, insurer_offer, last_agreed, invoiced, moved, is_replaced)
+    values (1, 1, 'north', 'roofing', 0, 0, 0, 0, 0, 0, 3000, 3000, 3000, 3000, -3000, false),
+      (2, 1, 'roof', 'roofing', 0, 0, 0, 0, 0, 0, null, null, 0, 0, 3000, true)
+  ), invoices as (
+    insert into invoice (id, claim_id, number, total)
+    values (1, 1, 'I-1', 3000), (2, 1, 'C-1', -3000), (3, 1, 'I-2', 3000)
+  )
+  insert into invoice_item values (1, 1, 1, 3000), (1, 2, 2, -3000), (1, 3, 1, 3000)
+  """
+
+test "invoices from before there were voids are taken back from where they count" {
+  steps_before_voids = 48
+  inserts = [billed_after_split]
+  test_db.run(main.main, Migrations.steps[..steps_before_voids], inserts: inserts, () => {
+    cal = scene.with_token("cal", scene.supervisor().post("/accounts/2/token", "").text_at("token"))
+    job = scene.Job { path: "/claims/1", contractor: cal, adjuster: scene.supervisor() }
+    expect job.void(1).text_at("code") == "group_replaced"
+    expect job.void(3).status() == 200
+    expect job.comparison().json_at("progress.invoiced") == "0.00"
   })
 }

@@ -230,15 +230,17 @@ pub fn Standing.invoice(edit self, amount: Usd) {
 
 pub type VoidRefusal = group_replaced | already_credited | not_agreed | beyond_balance
 
-// Takes back what a void invoice counts for in the group. Taking back a credit raises what's
-// invoiced, so that needs an agreement with room for it, as an invoice does.
-pub fn Standing.void(edit self, amount: Usd) {
-  if @is_replaced { fail VoidRefusal.group_replaced }
-  if amount > @invoiced { fail VoidRefusal.already_credited }
-  if amount < 0 {
+// Takes back a void invoice. `listed` is its amount for this group, and `counted` is how much of it
+// counts here. They differ by what has moved. Taking back a credit raises what's invoiced, so that
+// needs an agreement with room for it, as an invoice does.
+pub fn Standing.void(edit self, listed: Usd, counted: Usd) {
+  if counted != 0 and @is_replaced { fail VoidRefusal.group_replaced }
+  if counted > 0 and counted > @invoiced { fail VoidRefusal.already_credited }
+  if counted < 0 {
     balance = @balance() else fail VoidRefusal.not_agreed
-    if -amount > balance { fail VoidRefusal.beyond_balance }
+    if -counted > balance { fail VoidRefusal.beyond_balance }
   }
 
-  @invoiced -= amount
+  @invoiced -= counted
+  @moved -= counted - listed
 }

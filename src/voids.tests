@@ -1,6 +1,8 @@
 import keys
 import server/scenarios { Reply }
-import ./scene { Job, credited_job, open_job, supervisor, void_body, with_server }
+import ./scene {
+  Job, billed_slope, credited_job, open_job, supervisor, void_body, whole_line, with_server,
+}
 import ./side { Side }
 
 with scenarios, keys.Keys, KeyChecks = scene.server_keys()
@@ -193,5 +195,86 @@ test "a void's own items don't support the claim afterward" {
     job.agree("north", 3000)
     job.expect_stays(2, "claim_overbilled")
     expect job.void(3).status() == 200 and job.void(2).status() == 200
+  })
+}
+
+// ## Wholes
+
+// The north slope's invoice of $6,000 has moved to the whole roof.
+fn gathered_job() -> Job {
+  job = billed_slope()
+  expect job.supplement(:contractor, 1, [whole_line], withdraw: ["N"]).status() == 201
+  job
+}
+
+test "a slope's invoice is taken back from the whole roof that it moved to" {
+  is_agreed = each(true, false)
+  with_server(() => {
+    job = gathered_job()
+    if is_agreed { job.agree("roof", 11_500) }
+    (north, version) = (job.group("north"), job.group("roof").int_at("standing.version"))
+    expect job.void(1).int_at("items.0.group_id") == north.int_at("id")
+    expect job.group("north").body == north.body and job.invoiced("roof") == "0.00"
+    expect job.group("roof").int_at("standing.version") == version
+    job.agree("roof", 11_500)
+    expect_refused(job.invoice("I-2", [("roof", 11_500.01)]), "beyond_balance")
+    expect job.invoice("I-2", [("roof", 11_500)]).status() == 201
+  })
+}
+
+test "a void splits nothing, and after a later split the slope's new invoice is its own" {
+  with_server(() => {
+    job = gathered_job()
+    _ = job.supplement(:contractor, 2, [], withdraw: ["W"])
+    expect job.void(1).status() == 200
+    expect job.status("roof") == "open" and job.status("north") == "replaced"
+    _ = job.supplement(:contractor, 3, [whole_line])
+    _ = job.supplement(:contractor, 4, [], withdraw: ["W"])
+    job.agree("north", 6000)
+    _ = job.invoice("I-2", [("north", 6000)])
+    expect job.void(2).status() == 200 and job.invoiced("north") == "0.00"
+  })
+}
+
+test "an invoice that was credited on the whole isn't taken from its slope's later ones" {
+  with_server(() => {
+    job = gathered_job()
+    job.agree("roof", 0)
+    _ = job.invoice("C-1", [("roof", -6000)])
+    job.expect_stays(1, "already_credited")
+    _ = job.supplement(:contractor, 2, [], withdraw: ["W"])
+    job.agree("north", 12_000)
+    for number in ["I-2", "I-3"] { _ = job.invoice(number, [("north", 6000)]) }
+    for id in [1, 2] { job.expect_stays(id, "group_replaced") }
+    expect job.void(3).status() == 200 and job.invoiced("north") == "6000.00"
+
+    // Once the work is gathered again, they all count in one group.
+    _ = job.supplement(:contractor, 3, [whole_line])
+    job.agree("roof", 12_000)
+    for id in [2, 1, 4] { expect job.void(id).status() == 200 }
+    expect job.comparison().json_at("progress.invoiced") == "0.00"
+  })
+}
+
+test "an invoice's amounts for two slopes are added up in their whole" {
+  with_server(() => {
+    job = scene.moved_job(Side.all)
+    job.agree("north", 0)
+    _ = job.invoice("I-2", [("south", 3000), ("north", -3000)])
+    _ = job.add_area("roof north south")
+    _ = job.supplement(:contractor, 2, ["1 roof shingles 10 sq 300"])
+    expect job.void(2).status() == 200 and job.invoiced("roof") == "3000.00"
+    expect job.void(1).status() == 200 and job.invoiced("roof") == "0.00"
+  })
+}
+
+test "a slope's credit isn't voided until the whole roof is agreed" {
+  with_server(() => {
+    job = credited_job()
+    _ = job.add_area("roof north south")
+    _ = job.supplement(:contractor, 3, ["1 roof shingles 10 sq 300"], withdraw: ["2"])
+    job.expect_stays(2, "not_agreed")
+    job.agree("roof", 3000)
+    expect job.void(2).status() == 200 and job.invoiced("roof") == "3000.00"
   })
 }
