@@ -222,6 +222,45 @@ test "two wholes can't both take one part" {
   })
 }
 
+test "of two voids of one invoice, only one is taken" {
+  with_server(() => {
+    job = small_agreed_job()
+    for number in ["I-1", "I-2"] { _ = job.invoice(number, [("north", 1000)]) }
+    replies = race(() => job.void(1, "Reason 0"), () => job.void(1, "Reason 1"))
+    taken = replies.find_where(reply => reply.status() == 200) else panic("neither was taken")
+    refused = replies[1 - taken]
+    expect refused.status() == 409 and refused.text_at("code") == "already_void"
+    expect job.adjuster.get("{job.path}/invoices/1").text_at("void_reason") == "Reason {taken}"
+    expect job.group("north").json_at("standing.invoiced") == "1000.00"
+  })
+}
+
+test "a void that races its slope's gathering is taken, and leaves nothing on the whole roof" {
+  with_server(() => {
+    job = scene.billed_slope()
+    [void, supplement] = race(
+      () => job.void(1),
+      () => job.supplement(:contractor, 1, [scene.whole_line], withdraw: ["N"]),
+    ) else panic("there are two replies")
+
+    expect void.status() == 200 and supplement.status() == 201
+    expect job.comparison().json_at("progress.invoiced") == "0.00"
+  })
+}
+
+test "an invoice and the void of a credit can't both use a group's balance" {
+  with_server(() => {
+    job = scene.credited_job()
+    _ = job.supplement(:contractor, 3, ["1 north shingles 10 sq 300"])
+    job.agree("north", 3000)
+    body = `{"number":"I-2","items":[{"group_id":1,"amount":300}]}`
+    replies = race(() => job.void(2), () => job.contractor.post("{job.path}/invoices", body))
+    expect replies.map(reply => reply.status()) is [200, 409] | [409, 201]
+    expect replies.any(reply => reply.status() == 409 and reply.text_at("code") == "beyond_balance")
+    expect job.comparison().json_at("progress.invoiced") == "3000.00"
+  })
+}
+
 // Sends a write that can only be made once. It's refused in the same words in a race as afterward.
 fn race_with_itself(client: TestClient, path: Str, body: Str) {
   replies = race(() => client.post(path, body), () => client.post(path, body))

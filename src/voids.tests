@@ -130,6 +130,20 @@ test "only a claim's contractor voids its invoice, with a reason of 1 to 500 cha
   })
 }
 
+test "a void that's sent again after a crash or a lost reply gets the first reply" {
+  set_time_limit(120s)
+  with_server(() => {
+    job = scene.billed_job()
+    (path, body) = ("{job.path}/invoices/1/void", void_body("A mistake"))
+    retrying = job.contractor.with_header("idempotency-key", "first void")
+    _ = simulate(() => retrying.post(path, body))
+    again = retrying.post(path, body)
+    expect again.status() == 200 and again.body == job.adjuster.get("{job.path}/invoices/1").body
+    expect_refused(job.contractor.post(path, body), "already_void")
+    expect job.invoiced("north") == "0.00"
+  })
+}
+
 // ## Credits
 
 fn Job.expect_stays(self, invoice_id: Int, code: Str) {
