@@ -2,7 +2,7 @@
 // that the server shows after each.
 import json { Json }
 import keys
-import server/scenarios { Reply, kill, start }
+import server/scenarios { Reply, TestClient, kill, start }
 import ./money { Usd }
 import ./plain_claim { Agreement, Deal, Model, OpenDifference, Overbilled, Summary, Uninvoiced }
 import ./plain_lines { Dollars, Draft, Few, Item, Who }
@@ -37,10 +37,11 @@ type Step =
   | agree_on_all(Offer)
   | invoice(Pick, Portion)
   | invoice_several(Pick, Portion, Bills)
+  | void(Pick)  // Invoices are picked from the newest back.
   | crash
 
 // One claim, on the server and in the model.
-data Pair { job: Job, model: Model, invoices: Int = 0 }
+data Pair { job: Job, model: Model, invoice_ids: List<Int> = [] }
 
 fn side_of(who: Who) -> Side {
   if who is :contractor { :contractor } else { :insurer }
@@ -166,12 +167,18 @@ fn Pair.invoice(edit self, bills: [(Pick, Portion)]) {
   })
 
   billed = items.map(((at, amount)) => Billed { group_id: @model.deals[at].id, amount })
-  body = json.object().put("number", "{@invoices}").put("items", billed).finish()
+  body = json.object().put("number", "{@invoice_ids.size}").put("items", billed).finish()
   reply = @job.contractor.post("{@job.path}/invoices", body)
   expect outcome(reply) == @model.invoice(items)
   if reply.status() != 201 { return }
   expect read<Dollars>(reply, "total") == billed.sum(item => item.amount)
-  @invoices += 1
+  @invoice_ids.push(reply.int_at("id"))
+}
+
+fn Pair.void(edit self, pick: Int) {
+  if @invoice_ids.is_empty() { return }
+  at = @invoice_ids.size - 1 - pick % @invoice_ids.size
+  expect outcome(@job.void(@invoice_ids[at])) == @model.void(at)
 }
 
 fn Pair.take_step(edit self, step: Step) {
@@ -186,6 +193,7 @@ fn Pair.take_step(edit self, step: Step) {
     }
     :invoice(pick, portion) => @invoice([(pick, portion)])
     :invoice_several(pick, portion, more) => @invoice([(pick, portion)] + more)
+    :void(pick) => @void(pick)
     :crash => {
       kill()
       start([])
@@ -203,6 +211,7 @@ type RoofStep =
   | clear_roof(Who)
   | agree_on_each(Offer)
   | invoice_each(Portion)
+  | void(Pick)
 
 fn Pair.take_roof_step(edit self, step: RoofStep) {
   match step {
@@ -224,6 +233,7 @@ fn Pair.take_roof_step(edit self, step: RoofStep) {
     :clear_roof(who) => @send(who, [], @on_roof(who).map(item => item.ref))
     :agree_on_each(offer) => @take_step(:agree_on_all(offer))
     :invoice_each(portion) => for at in 0..@model.deals.size { @invoice([(at, portion)]) }
+    :void(pick) => @void(pick)
   }
 }
 
@@ -244,23 +254,31 @@ fn Pair.expect_comparison(self) {
   expect shown.json_at("progress") == json.encode(@model.progress())
 }
 
+data Issued is Json { id: Int, total: Dollars, void_reason: Text? }
+
 fn Pair.expect_records(self) {
-  expect @job.adjuster.get("{@job.path}/invoices").int_at("items.size") == @invoices
+  issued = read_all<Issued>(@job.adjuster, "{@job.path}/invoices")
+  expect issued.map(each => each.id) == @invoice_ids
+  expect issued.map(each => each.void_reason is not none) == @model.is_void
+  expect issued.filter(each => each.void_reason is none).sum(each => each.total)
+    == read<Dollars>(@job.comparison(), "progress.invoiced")
   for deal in @model.deals {
     shown = @job.contractor.get("{@job.path}/groups/{deal.id}/agreements")
     expect read<List<Agreement>>(shown, "items") == deal.agreements
   }
 }
 
-// Reads a whole report in small pages, so that some of them end between equal amounts.
-fn report<T: Json + Owned>(name: Str) -> List<T> {
+// Reads a whole list in small pages, so that some of them end between equal amounts.
+fn read_all<T: Json + Owned>(client: TestClient, path: Str) -> List<T> {
   var rows = List<T>(), after = ""
   loop {
-    page = supervisor().get("/reports/{name}?limit=4&after={after}")
+    page = client.get("{path}?limit=4&after={after}")
     rows.append(read<List<T>>(page, "items"))
     after = json.parse(page.body).at("next").opt_text() else return rows
   }
 }
+
+fn report<T: Json + Owned>(name: Str) -> List<T> { read_all<T>(supervisor(), "/reports/{name}") }
 
 fn expect_reports(claims: [Model]) {
   expect report<OpenDifference>("open-differences") == plain_claim.open_differences(claims)
@@ -398,4 +416,40 @@ test "the server agrees with a plain model after a whole is credited in full" (
   if is_cleared_first { begun.push(:swap_for_slopes(:contractor)) }
   begun.append([:agree_on_each(:nothing), :invoice_each(:all)])
   compare_with_model(:contractor, [:agree_on_all(:middle), :invoice(0, :all)], begun + roof_steps)
+}
+
+type Picks = List<Pick> where 4 <= it.size <= 8
+
+// Generated steps seldom void an invoice in work that has been credited, gathered and split. These
+// do, before it's gathered again and after.
+test "the server agrees with a plain model when invoices are voided after a split" (
+  is_credited_first: Bool,
+  offer: Offer,
+  portion: Portion,
+  picks: Picks,
+  later_picks: Picks,
+) {
+  set_time_limit(10m)
+  var steps: List<Step> = [:agree_on_all(:middle), :invoice_several(0, :all, [(1, :half)])]
+  if is_credited_first {
+    steps.append([
+      :submit(:contractor, [fate_of_roof(:grown)]),
+      :agree(0, offer),
+      :invoice(0, :all),
+    ])
+  }
+
+  var roof_steps: List<RoofStep> = [
+    :swap_for_roof(:contractor, 1),
+    :agree_on_each(:nothing),
+    :invoice_each(:all),
+    :swap_for_slopes(:contractor),
+    :agree_on_each(:high),
+    :invoice_each(portion),
+    :invoice_each(:half),
+  ]
+  for pick in picks { roof_steps.push(:void(pick)) }
+  roof_steps.append([:swap_for_roof(:contractor, 1), :agree_on_each(offer)])
+  for pick in later_picks { roof_steps.push(:void(pick)) }
+  compare_with_model(:contractor, steps, roof_steps)
 }

@@ -39,6 +39,9 @@ pub fn Deal.supports(self, items: [Item]) -> Dollars {
   @agreed() else min(@invoiced, figures(@own(items)).contractor)
 }
 
+// One amount on an invoice, which is known by its position.
+pub data Charge { invoice: Int, area: Area, work: Text, amount: Dollars, has_moved: Bool = false }
+
 pub data Model {
   number: Text,
   items: List<Item> = [],
@@ -46,6 +49,8 @@ pub data Model {
   submissions: [Int; 2] = [0, 0],
   gathered: List<Text> = [],  // The kinds of work that are compared on the whole roof.
   covered: Map<(Area, Text), List<Int>> = Map(),  // The agreed tasks, by slope and work.
+  is_void: List<Bool> = [],  // For each invoice.
+  charges: List<Charge> = [],  // Those that aren't void, oldest first.
 }
 
 pub fn Model.totals(self) -> Figures { plain_lines.total(@deals.map(deal => deal.own(@items))) }
@@ -118,6 +123,9 @@ fn Model.gather(edit self, work: Str) {
 
   at = @deal_at(:roof, work)
   @deals[at].invoiced += moved
+  for edit charge in @charges {
+    if charge.work == work and charge.area is not :roof { charge.has_moved = true }
+  }
 }
 
 fn Model.split(edit self, work: Str) {
@@ -165,7 +173,59 @@ pub fn Model.invoice(edit self, items: [(Int, Dollars)]) -> Text {
 
   total = items.sum(item => item.1)
   if total > 0 and total > @room() { return "claim_overbilled" }
-  for (at, amount) in items { @deals[at].invoiced += amount }
+  for (at, amount) in items {
+    @deals[at].invoiced += amount
+    @charges.push(Charge { invoice: @is_void.size, area: @deals[at].area, work: @deals[at].work, amount })
+  }
+
+  @is_void.push(false)
+  "ok"
+}
+
+// In work that's split, a slope's last moved charges are its own again if they cancel out.
+fn Model.hand_back(edit self) {
+  for at in 0..@charges.size {
+    if not @charges[at].has_moved or @gathered.has(@charges[at].work) { continue }
+    run = moved_from(at, @charges)
+    if run.sum(each => @charges[each].amount) != 0 { continue }
+    for each in run { @charges[each].has_moved = false }
+  }
+}
+
+// The positions of the charge at `start`, and of the later ones that moved from the same group.
+fn moved_from(start: Int, charges: [Charge]) -> List<Int> {
+  first = charges[start]
+  List.filled_by(charges.size - start, at => start + at).filter(
+    at => charges[at].has_moved and charges[at].area == first.area and charges[at].work == first.work
+  )
+}
+
+// Adds up each group's charges afresh without the invoice, and sees whether that can stand.
+pub fn Model.void(edit self, invoice: Int) -> Text {
+  if @is_void[invoice] { return "already_void" }
+  @hand_back()
+  var after = copy self
+  after.is_void[invoice] = true
+  after.charges.retain(charge => charge.invoice != invoice)
+  for at, was in @deals {
+    invoiced = after.charges
+      .filter(each => each.work == was.work and was.area == if each.has_moved { :roof } else { each.area })
+      .sum(each => each.amount)
+    if was.is_replaced and invoiced != 0 { return "group_replaced" }
+    if invoiced < 0 { return "already_credited" }
+    if invoiced > was.invoiced {
+      agreed = was.agreed() else return "not_agreed"
+      if invoiced > agreed { return "beyond_balance" }
+    }
+
+    after.deals[at].invoiced = invoiced
+  }
+
+  if after.progress().invoiced > @progress().invoiced and after.room() < 0 {
+    return "claim_overbilled"
+  }
+
+  self = after
   "ok"
 }
 
