@@ -409,17 +409,6 @@ pub Migrations is db.Schema {
     ),
     db_rules.drop("invoiced_matches_its_items_and_moves"),
 
-    // Voiding a credit raises the claim's total, as an invoice does.
-    db_rules.on_insert(
-      "void_is_supported",
-      "invoice_void",
-      """
-        (select total from invoice where id = new.invoice_id) >= 0 or (
-          select sum(invoiced) <= sum(coalesce(agreed, least(invoiced, contractor)))
-          from comparison_group where claim_id = new.claim_id)
-        """,
-    ),
-
     // A void also undoes its items' moves, and the whole's group may be agreed by then.
     db_rules.on_update(
       "only_agreed_work_is_invoiced_or_restored",

@@ -141,7 +141,7 @@ test "the database keeps a void for good, and doesn't let its invoice count" {
   })
 }
 
-test "the database refuses to void a credit past its group's agreement, or its claim's support" {
+test "the database refuses to void a credit past its group's agreement" {
   with_server(() => {
     job = scene.credited_job()
     void_credit: [Sql] = [
@@ -152,10 +152,6 @@ test "the database refuses to void a credit past its group's agreement, or its c
     _ = job.supplement(:contractor, 3, ["1 north shingles 10 sq 300"])
     expect_broken("only_agreed_work_is_invoiced", void_credit)
     job.agree("north", 3000)
-    _ = job.invoice("I-2", [("south", 2000)])
-    _ = job.supplement(:contractor, 4, ["2 south shingles 1 ls 1999.99"])
-    expect_broken("void_is_supported", void_credit)
-    job.agree("south", 2000)
     expect refusal(void_credit) is none
   })
 }
