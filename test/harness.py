@@ -13,11 +13,13 @@ PORTS = [int(os.environ["PORT"]), int(os.environ["PORT"]) + 1]
 LINES, AREAS, GROUPS = 2000, 500, 5000
 
 
-def call(token, path, body=None, copy=0):
+def call(token, path, body=None, copy=0, key=None):
     """Sends a GET, or a POST if there's a body. Returns the status and the reply's JSON."""
     # A Decimal goes as a float, which prints the same, since none here has over 15 digits.
     data = None if body is None else json.dumps(body, default=float, ensure_ascii=False).encode()
     headers = {"Authorization": f"Bearer {token}", "Content-Type": "application/json"}
+    if key:
+        headers["Idempotency-Key"] = key
     request = urllib.request.Request(f"http://127.0.0.1:{PORTS[copy]}{path}", data, headers)
     started = time.monotonic()
     try:

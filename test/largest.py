@@ -80,7 +80,8 @@ def many_groups():
         list(pool.map(lambda group: claim.agree(group, 10), groups))
     assert len(ok(ADMIN, "/reports/uninvoiced")["items"]) == 100
     items = [{"group_id": group["id"], "amount": 10} for group in groups]
-    assert ok(claim.contractor, f"{claim.path}/invoices", {"number": "all", "items": items})["total"] == 10 * GROUPS
+    invoice = ok(claim.contractor, f"{claim.path}/invoices", {"number": "all", "items": items})
+    assert invoice["total"] == 10 * GROUPS
     assert ok(ADMIN, f"{claim.path}/comparison")["progress"]["uninvoiced"] == 0
 
     # The contractor withdraws every line but one, which is agreed again for more.
@@ -91,6 +92,12 @@ def many_groups():
     more = {"number": "more", "items": [{"group_id": kept["id"], "amount": 10}]}
     assert refusal(claim.contractor, f"{claim.path}/invoices", more) == "claim_overbilled"
     assert [row["excess"] for row in report("overbilled")] == [10] * (LINES - 1)
+
+    # The invoice for every group is voided, and a retry at the other copy gets the same reply.
+    void = f"{claim.path}/invoices/{invoice['id']}/void"
+    first, again = [call(claim.contractor, void, {"reason": "🌀" * 500}, copy, key="void") for copy in (0, 1)]
+    assert first == again and first[0] == 200 and len(first[1]["items"]) == GROUPS
+    assert ok(ADMIN, f"{claim.path}/comparison")["progress"]["invoiced"] == 0 and report("overbilled") == []
 
 
 def many_claims_at_once():

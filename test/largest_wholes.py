@@ -33,7 +33,7 @@ def many_groups_gathered():
     with ThreadPoolExecutor(4) as pool:
         list(pool.map(lambda group: claim.agree(group, 10), billed))
     items = [{"group_id": group["id"], "amount": 10} for group in billed]
-    ok(claim.contractor, f"{claim.path}/invoices", {"number": "all", "items": items})
+    invoice = ok(claim.contractor, f"{claim.path}/invoices", {"number": "all", "items": items})
 
     supplements = f"{claim.path}/supplements"
     whole = [line(LINES + i, 0, task, 1, "ls", 1) for i, task in enumerate(tasks)]
@@ -49,6 +49,10 @@ def many_groups_gathered():
     check_totals(split["totals"], lines(tasks[:4]), lines(tasks[4:]))
     progress = ok(ADMIN, f"{claim.path}/comparison")["progress"]
     assert (progress["open_groups"], progress["invoiced"]) == (len(groups) - len(billed) + 1, 10 * len(billed))
+
+    # Every item of the invoice has moved to the whole.
+    ok(claim.contractor, f"{claim.path}/invoices/{invoice['id']}/void", {"reason": "A mistake"})
+    assert ok(ADMIN, f"{claim.path}/comparison")["progress"]["invoiced"] == 0
 
 
 run(many_groups_gathered, fill_catalog, one_huge_whole)
