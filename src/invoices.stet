@@ -57,7 +57,7 @@ fn add_invoice(contractor: Contractor, edit tx: Tx, new: NewInvoice) -> Created<
   Created(added)
 }
 
-data Overbilled { by: Usd }
+pub data Overbilled { by: Usd }
 
 // Returns what each of a claim's groups becomes, in the same order, once the items are invoiced.
 fn bill(stored: [GroupRow], items: [Item]) -> List<GroupRow> {
@@ -99,9 +99,9 @@ fn bill(stored: [GroupRow], items: [Item]) -> List<GroupRow> {
 }
 
 spec fn cents_billed(items: [Item]) -> Int { items.sum(item => item.amount.units) }
-spec fn cents_invoiced(rows: [GroupRow]) -> Int { rows.sum(row => row.standing.invoiced.units) }
+pub spec fn cents_invoiced(rows: [GroupRow]) -> Int { rows.sum(row => row.standing.invoiced.units) }
 
-spec fn cents_supported(rows: [GroupRow]) -> Int {
+pub spec fn cents_supported(rows: [GroupRow]) -> Int {
   rows.sum(row => {
     if row.standing.contractor_offer is some(offer) and row.standing.insurer_offer == some(offer) {
       offer.units

@@ -175,7 +175,12 @@ pub fn Model.invoice(edit self, items: [(Int, Dollars)]) -> Text {
   if total > 0 and total > @room() { return "claim_overbilled" }
   for (at, amount) in items {
     @deals[at].invoiced += amount
-    @charges.push(Charge { invoice: @is_void.size, area: @deals[at].area, work: @deals[at].work, amount })
+    @charges.push(Charge {
+      invoice: @is_void.size,
+      area: @deals[at].area,
+      work: @deals[at].work,
+      amount,
+    })
   }
 
   @is_void.push(false)
@@ -195,9 +200,13 @@ fn Model.hand_back(edit self) {
 // The positions of the charge at `start`, and of the later ones that moved from the same group.
 fn moved_from(start: Int, charges: [Charge]) -> List<Int> {
   first = charges[start]
-  List.filled_by(charges.size - start, at => start + at).filter(
-    at => charges[at].has_moved and charges[at].area == first.area and charges[at].work == first.work
-  )
+  List
+    .filled_by(charges.size - start, at => start + at)
+    .filter(
+      at => charges[at].has_moved
+        and charges[at].area == first.area
+        and charges[at].work == first.work
+    )
 }
 
 // Adds up each group's charges afresh without the invoice, and sees whether that can stand.
@@ -209,7 +218,9 @@ pub fn Model.void(edit self, invoice: Int) -> Text {
   after.charges.retain(charge => charge.invoice != invoice)
   for at, was in @deals {
     invoiced = after.charges
-      .filter(each => each.work == was.work and was.area == if each.has_moved { :roof } else { each.area })
+      .filter(
+        each => each.work == was.work and was.area == if each.has_moved { :roof } else { each.area }
+      )
       .sum(each => each.amount)
     if was.is_replaced and invoiced != 0 { return "group_replaced" }
     if invoiced < 0 { return "already_credited" }

@@ -234,6 +234,16 @@ pub type VoidRefusal = group_replaced | already_credited | not_agreed | beyond_b
 // counts here. They differ by what has moved. Taking back a credit raises what's invoiced, so that
 // needs an agreement with room for it, as an invoice does.
 pub fn Standing.void(edit self, listed: Usd, counted: Usd) {
+  claim succeeds == (old self).can_give_back(counted.units)
+  claim if succeeds { @has_given_back(old self, listed.units, counted.units) }
+
+  // Nobody is charged more than both sides have offered, or less than nothing.
+  claim if @invoiced > old @invoiced {
+    every side: Side { @offer_of(side) is some(offered) and @invoiced <= offered }
+  }
+
+  claim if @invoiced < old @invoiced { @invoiced >= 0 }
+
   if counted != 0 and @is_replaced { fail VoidRefusal.group_replaced }
   if counted > 0 and counted > @invoiced { fail VoidRefusal.already_credited }
   if counted < 0 {
@@ -243,4 +253,20 @@ pub fn Standing.void(edit self, listed: Usd, counted: Usd) {
 
   @invoiced -= counted
   @moved -= counted - listed
+}
+
+pub spec fn Standing.can_give_back(self, cents: Int) -> Bool {
+  if cents == 0 { return true }
+  if @is_replaced { return false }
+  if cents > 0 { return cents <= @invoiced.units }
+  @contractor_offer is some(offer)
+    and @insurer_offer == some(offer)
+    and @invoiced.units - cents <= offer.units
+}
+
+// Whether only what's invoiced and what has moved differ, by a void's amounts in cents.
+pub spec fn Standing.has_given_back(self, earlier: Standing, listed: Int, counted: Int) -> Bool {
+  self == Standing { ..earlier, invoiced: @invoiced, moved: @moved }
+    and @invoiced.units == earlier.invoiced.units - counted
+    and @moved.units == earlier.moved.units - (counted - listed)
 }

@@ -9,11 +9,12 @@ import ./access { Contractor, Viewer }
 import ./claims
 import ./gathering
 import ./groups { GroupRow }
-import ./invoices { InvoiceView, Item }
+import ./invoices { InvoiceView, Item, Overbilled, cents_invoiced, cents_supported }
 import ./layout { GroupKey, Layout }
 import ./money { Usd }
 import ./names { Reason }
 import ./refusals
+import ./standing { VoidRefusal }
 
 pub fn add_routes(edit router: http.Router<Text>) {
   router.with(http.Options { cpu: 2s }, large => {
@@ -35,7 +36,13 @@ fn void_invoice(contractor: Contractor, edit tx: Tx, invoice_id: Int, new: NewVo
   stored = groups.load(edit tx, viewer)
   layout = gathering.stored_layout(stored, claims.load_wholes(edit tx, viewer))
   moved = moved_since(edit tx, viewer, invoice_id)
-  voided = take_back(stored, place(stored, layout, moved, sent.items))
+  voided = take_back(stored, place(stored, layout, moved, sent.items)) catch e {
+    fail match e {
+      Refused(group) => refusals.cannot_void(group.why, group.id)
+      Overbilled(excess) => refusals.overbilled(excess.by)
+    }
+  }
+
   for at, group in stored { tx.save(writer.groups(), group, voided[at]) }
 
   tx.insert(contractor.voids(), VoidRow {
@@ -65,6 +72,14 @@ data Placed { amount: Usd, listed_at: Int, counted_at: Int }
 
 // A part's item counts in its whole's group while the work is gathered, and for good if it moved.
 fn place(stored: [GroupRow], layout: Layout, moved: Set<Int>, items: [Item]) -> List<Placed> {
+  claim result.size == items.size and every at, item in items {
+    result[at].amount == item.amount
+      and 0 <= result[at].listed_at < stored.size
+      and 0 <= result[at].counted_at < stored.size
+      and stored[result[at].listed_at].id == item.group_id
+      and counts_in(stored[result[at].counted_at], stored[result[at].listed_at], layout, moved)
+  }
+
   by_id = Map.of_pairs(List.filled_by(stored.size, at => (stored[at].id, at)))
   by_key = Map.of_pairs(List.filled_by(stored.size, at => (stored[at].key(), at)))
   items.map(item => {
@@ -79,20 +94,98 @@ fn place(stored: [GroupRow], layout: Layout, moved: Set<Int>, items: [Item]) -> 
   })
 }
 
+spec fn counts_in(row: GroupRow, listed: GroupRow, layout: Layout, moved: Set<Int>) -> Bool {
+  row.work == listed.work
+    and if layout.wholes.whole_of.get(listed.area) is some(whole)
+        and (moved.has(listed.id)
+          or layout.gathered.has(GroupKey { area: whole, work: listed.work })) {
+            row.area == whole
+          } else {
+            row.area == listed.area
+          }
+}
+
+data Refused { id: Int, why: VoidRefusal }
+
 // Returns what each of a claim's groups becomes, in the same order, once the items don't count.
 fn take_back(stored: [GroupRow], items: [Placed]) -> List<GroupRow> {
+  claim if succeeds {
+    cents_invoiced(result) == cents_invoiced(stored) - cents_voided(items)
+  }
+
+  // Each group gives back what counts in it, and nothing else about it changes.
+  claim if succeeds {
+    result.size == stored.size and every at, row in stored { is_voided(result[at], row, items, at) }
+  }
+
+  // It's refused just if a group can't do that, or the claim would be overbilled by it.
+  claim (fails Refused)
+    == any at, row in stored { not row.standing.can_give_back(cents_counted(items, at)) }
+  claim if fails Overbilled(e) {
+    cents_voided(items) < 0
+      and e.by > 0
+      and e.by.units
+        == cents_invoiced(stored) - cents_voided(items) - cents_supported_without(stored, items)
+  }
+
+  // No void raises the claim's total past what its groups then support.
+  claim if succeeds and cents_invoiced(result) > cents_invoiced(stored) {
+    cents_invoiced(result) <= cents_supported(result)
+  }
+
   var listed = List.filled(stored.size, Usd(0)), counted = List.filled(stored.size, Usd(0))
-  for item in items {
+  for done, item in items {
+    invariant listed.size == stored.size and counted.size == stored.size
+    invariant counted.sum(amount => amount.units) == cents_voided(items[..done])
+    invariant every at in 0..stored.size {
+      listed[at].units == cents_listed(items[..done], at)
+        and counted[at].units == cents_counted(items[..done], at)
+    }
+
     listed[item.listed_at] += item.amount
     counted[item.counted_at] += item.amount
   }
 
   var rows = copy stored
   for at, row in stored {
-    rows[at].standing.void(listed[at], counted[at]) catch e { fail refusals.cannot_void(e, row.id) }
+    invariant rows.size == stored.size
+    invariant cents_invoiced(rows)
+      == cents_invoiced(stored) - counted[..at].sum(amount => amount.units)
+    invariant every later in at..stored.size { rows[later] == stored[later] }
+    invariant every done in 0..at {
+      is_voided(rows[done], stored[done], items, done)
+        and stored[done].standing.can_give_back(cents_counted(items, done))
+    }
+
+    rows[at].standing.void(listed[at], counted[at]) catch e { fail Refused { id: row.id, why: e } }
   }
 
   by = rows.sum(row => row.standing.invoiced) - rows.sum(row => row.supports())
-  if by > 0 and items.sum(item => item.amount) < 0 { fail refusals.overbilled(by) }
+  if by > 0 and items.sum(item => item.amount) < 0 { fail Overbilled { by } }
   rows
+}
+
+spec fn cents_voided(items: [Placed]) -> Int { items.sum(item => item.amount.units) }
+
+spec fn cents_listed(items: [Placed], at: Int) -> Int {
+  items.sum(item => if item.listed_at == at { item.amount.units } else { 0 })
+}
+
+spec fn cents_counted(items: [Placed], at: Int) -> Int {
+  items.sum(item => if item.counted_at == at { item.amount.units } else { 0 })
+}
+
+spec fn is_voided(now: GroupRow, row: GroupRow, items: [Placed], at: Int) -> Bool {
+  now == GroupRow { ..row, standing: now.standing }
+    and now.standing.has_given_back(row.standing, cents_listed(items, at), cents_counted(items, at))
+}
+
+spec fn cents_supported_without(stored: [GroupRow], items: [Placed]) -> Int {
+  range_list(0, stored.size).sum(at => {
+    row = stored[at]
+    row.standing.agreed()?.units else min(
+      row.standing.invoiced.units - cents_counted(items, at),
+      row.comparison.contractor.units,
+    )
+  })
 }
