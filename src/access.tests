@@ -24,7 +24,7 @@ fn set_up_claim(name: Str) -> Customer {
   _ = job.supplement(:contractor, 1, ["C4 attic insulation 100 sf 2"], withdraw: ["C3"])
   invoice = job.invoice("{name}-1", [("north", 100)]).int_at("id")
   _ = job.adjuster.get("{job.path}/invoices/{invoice}")
-  _ = job.void(job.invoice("{name}-2", [("north", 200)]).int_at("id"), "{name} typed it twice")
+  _ = job.void(invoice, "{name} sent it by mistake")
   submission = job.adjuster.get("{job.path}/submissions").int_at("items.0.id")
   _ = job.adjuster.get("{job.path}/submissions/{submission}")
   _ = job.adjuster.get("{job.group_path("north")}/agreements")
