@@ -10,7 +10,7 @@ An HTTP service that aligns a contractor's repair estimate with the insurer's. I
 
 It listens on 127.0.0.1:8080, unless HOST or PORT is set. To try it on a development database, run `kit/bin/with-database tmp/main` instead.
 
-A version from before wholes won't start on a database that this one has used. One that's still running goes on serving other claims, but stop it before anyone adds a whole.
+An earlier version won't start on a database that this one has used. One that's still running goes on serving, but shows a void invoice as if it still counted, so stop it before anyone voids one. If it's from before wholes, stop it before anyone adds one of those too.
 
 ## An example
 This starts from an empty database, in a shell that has ADMIN_TOKEN.
@@ -69,7 +69,7 @@ Amounts are in dollars, and a difference is positive if the contractor is higher
 An area with `covers`, such as `{"code": "roof", "name": "Roof", "covers": ["north", "south"]}`, is a *whole*, and the two or more areas that it lists are its *parts*. A part can't be a whole, or belong to two. Adding a whole changes no group.
 
 - **Gathering.** When either side lists a kind of work on a whole, all its lines, on the whole and on the parts, are in the whole's group, which goes by its totals. Each line keeps its own area. The parts' groups for that work become `replaced`, and what's invoiced for them moves for good to the whole's group. Past invoices and agreements read as before.
-- **Splitting.** A submission that removes the last line for that work from the whole sends each line to its own area's group, and the whole's group becomes `replaced`. But if that group's `invoiced` is above zero, the work stays gathered.
+- **Splitting.** A submission that removes the last line for that work from the whole sends each line to its own area's group, and the whole's group becomes `replaced`. But if that group's `invoiced` is above zero, the work stays gathered. Only a submission splits work, so a later credit or void doesn't.
 - **A replaced group** gets a new version and loses its offers. It stays in the comparison with no lines and nothing invoiced, is in no report, and isn't among the `open_groups`. An offer or an invoice item for it is refused (409 `group_replaced`). When it next gets lines it keeps its id, and is `reopened` if it was ever agreed, or else `open`.
 - **Repeats** are counted area by area, with a line on a whole as one line in each part. An agreement on a whole's group covers its tasks in each part, in place of any earlier one there. So a side may swap its slopes for the whole roof, or the other way round, but can't add one on top of the other once that work is agreed.
 
@@ -79,6 +79,19 @@ There's a limit to comparing totals. If both sides list a task, but only one lis
 A group can be invoiced while it's agreed, up to its agreed amount. The claim as a whole has a limit too, which counts what was invoiced for work that has since been moved or withdrawn.
 
 An agreed group *supports* its agreed amount. Any other supports the lesser of what's invoiced for it and what the contractor's estimate now asks for it. A group's *excess* is what's invoiced for it beyond what it supports. An invoice whose total is above zero is refused (409 `claim_overbilled`) if the claim's invoices, less credits, would then come to more than all its groups support. To clear an excess, the sides agree on that group and the contractor credits it, which can be on the same invoice as the new work.
+
+## Voiding an invoice
+The contractor can void any of the claim's invoices, once and for good. None of its amounts counts any longer, so that work can be invoiced again, and no group's lines, version, offers or status change. An amount that has moved to a whole is taken from the whole's group. The invoice keeps its place, number, total and items, and also shows `voided_at` and `void_reason`.
+
+A void is refused with 409, and changes nothing, in these cases:
+
+| Code | Why |
+|-|-|
+| `already_void` | The invoice is void |
+| `already_credited` | A group would be left invoiced for less than nothing, because of credits |
+| `not_agreed`, `beyond_balance` | It takes back a credit, and the group isn't agreed, or would be invoiced for more than is agreed |
+| `claim_overbilled` | The invoice's total is below zero, and without it the claim's invoices would come to more than its groups support |
+| `group_replaced` | An amount counts in a replaced group, as when it was credited on a whole whose work was then split |
 
 ## Routes
 Send a token as `Authorization: Bearer …`. A claim is seen by its two sides and by supervisors.
@@ -100,6 +113,7 @@ Send a token as `Authorization: Bearer …`. A claim is seen by its two sides an
 | `POST /claims/:id/groups/:id/offers` | either side | The group's current `version`, and an `amount` for all of it. Two equal offers make an agreement, which replaces any earlier one |
 | `GET /claims/:id/groups/:id/agreements` | who sees it | What was agreed at each version |
 | `POST /claims/:id/invoices` | contractor | `number`, and `items`, each with a `group_id` and an `amount`, which is negative for a credit |
+| `POST /claims/:id/invoices/:id/void` | contractor | A `reason` of 1 to 500 characters. The reply is the invoice with its items |
 | `GET /claims/:id/invoices`, `…/:id` | who sees it | The invoices, or one with its items |
 | `GET /reports/open-differences` | supervisor | Groups that are open or reopened, largest gap first |
 | `GET /reports/uninvoiced` | supervisor | Agreed groups, largest balance first |
@@ -141,21 +155,28 @@ Agreements and invoices:
 - A group takes an invoice's amount exactly when it's agreed, isn't replaced, and the amount moves its balance toward zero, and not past it. So no invoice takes a group's total up past what both sides have offered. What's already invoiced can still be more than a later agreement.
 - An invoice that's taken moves its claim's total by just the sum of its items, and never raises it past what the groups support. Only one that would is refused as overbilled, and the amount in that refusal is how far past it would go. A later supplement or agreement can still leave the total above what's supported.
 
+Voids:
+- A part's item is taken from its whole's group if the work is gathered, or the item was found to have moved. Any other is taken from its own group. Finding which items moved before a split is only tested.
+- A void that's taken lowers its claim's total by just the sum of its items, and each group's by those that count in it. No group's figures, version, offers or status change.
+- It never takes a group's total below zero or up past what both sides have offered, and never raises the claim's past what the groups then support.
+- A void is refused only for one of those, or because it would change what's invoiced for a replaced group. Refusing a second void is only tested, and checked by the database.
+
 The proofs stop at the database and at HTTP. They don't show that a route loads the right rows for those functions, passes them the caller's side, saves their answers or sends them.
 
 ### Checked by the database on every write
 - Each line has its one group, and a group's figures add up and match its lines' totals. A replaced group has no lines, figures, offers or invoiced amount.
 - A part has one whole, and isn't a whole itself.
 - Only a new version reopens a group, and a new version has no offers.
-- An invoice's total matches its items. A group's invoiced amount matches its items and what was moved to or from it, and no invoice raises it past the agreement.
+- An invoice's total matches its items. A group's invoiced amount matches its items that aren't void and what was moved to or from it, and no invoice raises it past the agreement.
+- An invoice has at most one void.
 - What's moved between a claim's groups adds up to nothing, for each kind of work.
 - No invoice raises its claim's total past what the groups support.
-- No invoice, agreement, area, part or task is changed or deleted, and no group is deleted.
+- No invoice, void, agreement, area, part or task is changed or deleted, and no group is deleted.
 - Account 1 has no token besides ADMIN_TOKEN.
 
 ### Only tested
-- **The routes.** src/main.tests runs generated estimates, supplements, offers, invoices and crashes on the server and on a plain model. It compares the refusals, each group's lines, figures and standing, `changed_groups`, `reopened_groups`, a claim's `progress` and the three reports. The model has cents, one bundle, lump sums, areas, volumes and times, a side with no estimate yet, and a whole roof whose work is gathered and split.
+- **The routes.** src/main.tests runs generated estimates, supplements, offers, invoices, voids and crashes on the server and on a plain model. It compares the refusals, each group's lines, figures and standing, `changed_groups`, `reopened_groups`, a claim's `progress` and the three reports, and checks that the invoices that aren't void add up to the claim's total. The model has cents, one bundle, lump sums, areas, volumes and times, a side with no estimate yet, and a whole roof whose work is gathered and split.
 - **Who may see and do what.** src/access.tests tries each route as another claim's people. src/privacy.tests checks that what they're sent doesn't depend on a claim, apart from its number being taken and the counting of ids. It doesn't compare timing. src/accounts.tests checks that only an account's newest token signs in.
-- **Races and retries.** src/races.tests races a supplement against an invoice, an agreement and the other side's supplement, in about ten orders each. It races an invoice against a supplement or an invoice for another group of its claim. It races an invoice against a gathering and a split, a whole's line against a part's agreement, and two wholes for one part. It also races each write that can only be made once with itself. Other tests race offers and invoices, and retry an invoice after a crash or a lost reply.
+- **Races and retries.** src/races.tests races a supplement against an invoice, an agreement and the other side's supplement, in about ten orders each. It races an invoice against a supplement or an invoice for another group of its claim. It races an invoice against a gathering and a split, a whole's line against a part's agreement, and two wholes for one part. It races a void against another, a gathering and an invoice. It also races each write that can only be made once with itself. Other tests race offers and invoices, and retry an invoice or a void after a crash or a lost reply.
 - **The explanations.** src/explanation.tests checks their words, and the parts that they name, against generated lines.
 - **The rest,** by examples: the checks on what's sent, including `covers`, the catalog and the history. test/largest.py runs the largest claims through two copies of the built server, with a catalog of 4,000 basic tasks and 4,000 bundles. test/largest_wholes.py does the same for a whole with 499 parts, whose explanations can make a reply of over 100 MB. Nothing limits the catalog, and a group that covers more basic tasks than that isn't tested.
