@@ -126,7 +126,7 @@ A claim may have 500 areas and 5,000 groups. Each side may have 2,000 lines and 
 
 ## What's proved, and what's only tested
 ### Proved
-The proofs are about the functions that decide these things, for every call that returns.
+The proofs are about the functions that decide these things, for every call that returns. They stop at the database and at HTTP. So they don't show that a route loads the right rows for those functions, passes them the caller's side, saves their answers or sends them.
 
 Lines:
 - Each unit has its usual size, such as 27 cubic feet to a cubic yard and 24 hours to a day, and fits only its own dimension. A lump sum fits any.
@@ -134,34 +134,38 @@ Lines:
 - Each part of a bundle gets the line's whole measurement, and its percentage of the amount to within a cent. The parts add up to the line. Which parts get the spare cents is only tested.
 
 Groups:
-- Grouping puts each line in the group for its area and work, or in its whole's if that work is gathered, and in no other. A group's figures come from its own lines alone.
+- Each line is in just one group: the one for its area and work, or its whole's if that work is gathered. A group's figures come from its own lines alone.
 - Scope, quantity and price add up to the gap, to the cent, for each task and group. Over all the groups, they add up to the difference between the two sides' lines.
-- A task that only one side lists is all scope, and nothing else is. There's no difference in quantity if the measured quantities are equal, or a side has only lump sums. Otherwise the difference in price is that of the measured lines' two average prices on the quantity that both sides list, to within half a cent and a millionth of a dollar, plus that of the lump sums. It's just that of the lump sums if those prices are equal.
+- A task that only one side lists is all scope, and nothing else is.
+- A task that both sides list is all price if their measured quantities are equal, or if a side has only lump sums.
+- If they measure different quantities, price is the difference in their average unit prices on the smaller quantity, plus the difference in their lump sums. That's right to within half a cent and a millionth of a dollar, and exact if the unit prices are equal.
 
 Supplements:
-- A supplement keeps the other side's lines and those that it doesn't name, and doesn't keep a line beside its replacement. A group that it neither adds to nor takes from has just the lines that it had, unless its work is gathered or split.
-- A stored group loses its offers and gets a new version exactly when it's replaced or comes back, or a side gains or loses one of its basic tasks, or its measured quantity, measured amount or total of lump sums for one changes. So no agreement outlasts a change in a task's measured quantity, whatever lump sums stand beside it. Any other group's standing stays as it was, apart from invoiced amounts that move to a whole. The groups that are reported as reopened are exactly those that were agreed and are changed.
-- Each stored group gets the figures of the lines that it now has. A group is added exactly where a line has no stored one.
-- A submission is refused as a repeat exactly when a side would end up with more lines for an agreed task in an area than it had, and more than one, counting a whole's line in each part. So a side can't just add a line on the whole for work that it lists and is agreed on a part, or the other way round. That only counts lines, so a larger quantity, or the same work in an unrelated area, isn't a repeat. Recording that a whole's agreement takes the place of its parts' earlier ones is only tested.
+- A supplement keeps the other side's lines and those that it doesn't name, and doesn't keep a line beside its replacement. A group that it neither adds to nor takes from keeps the same lines, unless its work is gathered or split.
+- A group changes exactly when it's replaced or comes back, when a side gains or loses a basic task in it, or when a side's measured quantity, measured amount or total of lump sums for a task changes. These are totals over the group, so moving a quantity between the parts of a gathered whole isn't a change.
+- A group that changes loses its offers and gets a new version. So no agreement outlasts a change in a task's total measured quantity, whatever lump sums stand beside it. Every other group keeps its version, offers and status.
+- The groups that are reported as reopened are exactly those that were agreed and have changed.
+- Each group gets the figures of the lines that it now has. A group is added only for a line that has none.
+- A submission is refused as a repeat exactly when it would leave a side with two or more lines for an agreed task in an area, and with more than it had. A line on a whole counts in each part, so a side can't add one on top of its agreed line on a part, or the other way round. Only lines are counted, so a larger quantity, or the same work in an unrelated area, isn't a repeat. Recording that a whole's agreement takes the place of its parts' earlier ones is only tested.
 
 Wholes:
-- After a submission, work is gathered exactly when its whole has a line for it, or it was gathered and isn't split. It's split only by losing its last line on the whole while nothing is invoiced for the whole's group.
-- A stored group ends up replaced exactly when it's a part's and its work is gathered, it's a whole's and its work isn't, or it was replaced and still has no lines. No line is in a replaced one, and it refuses every offer and invoice item as `group_replaced`.
-- Moving what's invoiced leaves a gathered part's group with nothing, and a whole and its parts with as much between them as they had. It doesn't change the claim's invoiced total.
+- Work is gathered once its whole has a line for it. It stays gathered until a submission removes the whole's last such line while nothing is invoiced for the whole's group, and that splits it.
+- A part's group is replaced while its work is gathered, and after that until it has a line. A whole's group is replaced while its work is split. No other group is replaced.
+- A replaced group has no lines, and refuses every offer and invoice item as `group_replaced`.
+- Gathering moves all that's invoiced for a part to its whole's group. The whole and its parts have as much between them as before, and so does the claim.
 
 Agreements and invoices:
-- A group that isn't replaced is agreed exactly when both sides' offers are equal. An offer for another version or a replaced group is refused, and no offer changes the other side's or undoes an agreement. Any other offer is taken.
+- A group that isn't replaced is agreed exactly when both sides' offers are equal.
+- An offer is refused only if it's for another version, is for a replaced group, or differs from the agreed amount. Those are always refused, and no offer changes the other side's.
 - An agreement covers the tasks that either side lists in the group, and no others.
-- A group takes an invoice's amount exactly when it's agreed, isn't replaced, and the amount moves its balance toward zero, and not past it. So no invoice takes a group's total up past what both sides have offered. What's already invoiced can still be more than a later agreement.
-- An invoice that's taken moves its claim's total by just the sum of its items, and never raises it past what the groups support. Only one that would is refused as overbilled, and the amount in that refusal is how far past it would go. A later supplement or agreement can still leave the total above what's supported.
+- A group takes an amount from an invoice exactly when it's agreed, isn't replaced, and the amount moves its balance toward zero, and not past it. So it never takes one that raises its total past the agreement, though a later agreement can be for less than is already invoiced. That each item of an invoice goes to the group that it names, and is put to this rule, is only tested, and checked by the database.
+- An invoice that's taken changes its claim's total by just the sum of its items, and never raises it past what the groups support. Only one that would is refused as overbilled, and the refusal says by how much. A later supplement or agreement can still leave the total above what's supported.
 
 Voids:
-- A part's item is taken from its whole's group if the work is gathered, or the item was found to have moved. Any other is taken from its own group. Finding which items moved before a split is only tested.
-- A void that's taken lowers its claim's total by just the sum of its items, and each group's by those that count in it. No group's figures, version, offers or status change.
-- It never takes a group's total below zero or up past what both sides have offered, and never raises the claim's past what the groups then support.
-- A void is refused only for one of those, or because it would change what's invoiced for a replaced group. Refusing a second void is only tested, and checked by the database.
-
-The proofs stop at the database and at HTTP. They don't show that a route loads the right rows for those functions, passes them the caller's side, saves their answers or sends them.
+- A void takes a part's item from the whole's group if the work is gathered, or if the item was found to have moved there before a split. It takes any other item from its own group. Finding the items that moved is only tested, and misses a part's last amounts before it was gathered if they cancel each other out.
+- A void that's taken removes just the sum of its items from the claim's total, and from each group's just the items that count there. No group's figures, version, offers or status change.
+- A void never takes a group's total below zero, or changes a replaced group's. It only raises a group's total, by taking back a credit, if the group is agreed and the total stays within the agreement. It never raises the claim's total past what the groups then support.
+- A void is refused only if it would break one of those rules, or the invoice is already void. Refusing a second void is only tested, and checked by the database.
 
 ### Checked by the database on every write
 - Each line has its one group, and a group's figures add up and match its lines' totals. A replaced group has no lines, figures, offers or invoiced amount.
