@@ -1,6 +1,6 @@
 import keys
 import server/scenarios
-import ./scene { agreed_job, billed_job, estimated_job, open_job, supervisor, with_server }
+import ./scene { agreed_job, billed_job, estimated_job, excesses, open_job, supervisor, with_server }
 import ./side { Side }
 
 with scenarios, keys.Keys, KeyChecks = scene.server_keys()
@@ -48,16 +48,6 @@ test "agreed work is listed until it's invoiced or reopened" {
     expect report("uninvoiced", "balance") == ["gulf south 2400.00"]
     _ = job.supplement(:contractor, 1, ["C2 south shingles 9 sq 300"])
     expect report("uninvoiced", "balance").is_empty()
-  })
-}
-
-// Each row of the report on overbilling, as its area, status, invoiced amount and excess.
-fn excesses() -> List<Text> {
-  page = supervisor().get("/reports/overbilled")
-  List.filled_by(page.int_at("items.size"), at => {
-    texts = ["area", "status"].map(name => page.text_at("items.{at}.{name}"))
-    amounts = ["invoiced", "excess"].map(name => page.json_at("items.{at}.{name}"))
-    (texts + amounts).join(" ")
   })
 }
 

@@ -236,6 +236,17 @@ pub fn billed_slope() -> Job {
   job
 }
 
+// Both sides list 12 squares of shingles on the north slope, and agree on $6,000.
+pub fn shingled_slope() -> Job {
+  job = open_job(areas: roofed_areas)
+  for side in Side.all {
+    expect job.estimate(side, ["N north shingles 12 sq 500"]).status() == 201
+  }
+
+  job.agree("north", 6000)
+  job
+}
+
 pub const whole_line: Str = "W roof roof-replacement 24 sq 500"
 
 pub const slope_lines: [Str] = [
@@ -252,3 +263,13 @@ pub const by_slope: [Str] = [
   "S2 south underlayment 11.5 sq 45",
   "S3 south shingles 11.5 sq 330",
 ]
+
+// Each row of the report on overbilling, as its area, status, invoiced amount and excess.
+pub fn excesses() -> List<Text> {
+  page = supervisor().get("/reports/overbilled")
+  List.filled_by(page.int_at("items.size"), at => {
+    texts = ["area", "status"].map(name => page.text_at("items.{at}.{name}"))
+    amounts = ["invoiced", "excess"].map(name => page.json_at("items.{at}.{name}"))
+    (texts + amounts).join(" ")
+  })
+}
