@@ -85,7 +85,15 @@ fn Pair.submit(edit self, who: Who, edits: [Edit]) {
   @send(who, listed, withdrawn)
 }
 
+// The claim's total excess, as the server reports it.
+fn Pair.excess(self) -> Dollars {
+  report<Overbilled>("overbilled")
+    .filter(row => row.claim_number == @model.number)
+    .sum(row => row.excess)
+}
+
 fn Pair.send(edit self, who: Who, listed: [Item], withdrawn: [Text]) {
+  excess = @excess()
   (number, lines) = (@model.submissions[Int(who)], listed.map(item => words(item)))
   reply = if number == 0 {
     @job.estimate(side_of(who), lines.map(each => each[..]))
@@ -97,6 +105,9 @@ fn Pair.send(edit self, who: Who, listed: [Item], withdrawn: [Text]) {
       withdrawn.map(ref => ref[..]),
     )
   }
+
+  // Whatever the model says, no submission takes overbilling off the report.
+  expect @excess() >= excess
 
   before = copy @model.deals
   expect outcome(reply) == @model.submit(who, listed, withdrawn)
@@ -416,6 +427,26 @@ test "the server agrees with a plain model after a whole is credited in full" (
   if is_cleared_first { begun.push(:swap_for_slopes(:contractor)) }
   begun.append([:agree_on_each(:nothing), :invoice_each(:all)])
   compare_with_model(:contractor, [:agree_on_all(:middle), :invoice(0, :all)], begun + roof_steps)
+}
+
+// Generated steps seldom leave both slopes overbilled, so these begin that way.
+test "the server agrees with a plain model once a claim is overbilled" (
+  fate: Fate,
+  agreed_again: Offer?,
+  roof_steps: RoofSteps,
+) {
+  set_time_limit(10m)
+  var steps: List<Step> = [
+    :agree_on_all(:high),
+    :invoice_several(0, :half, [(1, :all)]),
+    :invoice(0, :all),
+    :submit(:contractor, [
+      fate_of_roof(fate),
+      :list(2, Draft { ..roof, slope: :south, task: :covering, quantity: 0 }),
+    ]),
+  ]
+  if agreed_again is some(offer) { steps.push(:agree_on_all(offer)) }
+  compare_with_model(:contractor, steps, roof_steps)
 }
 
 type Picks = List<Pick> where 4 <= it.size <= 8

@@ -12,6 +12,7 @@ pub data Deal {
   last_agreed: Dollars? = none,
   is_replaced: Bool = false,
   invoiced: Dollars = 0,
+  unagreed_excess: Dollars = 0,
   agreements: List<Agreement> = [],
 }
 
@@ -35,9 +36,8 @@ fn Deal.begin_version(edit self) {
 
 const slopes: [Area] = [:north, :south]
 
-pub fn Deal.supports(self, items: [Item]) -> Dollars {
-  @agreed() else min(@invoiced, figures(@own(items)).contractor)
-}
+fn Deal.supports(self) -> Dollars { @agreed() else (@invoiced - @unagreed_excess) }
+fn Deal.excess(self) -> Dollars { max(@invoiced - @supports(), 0) }
 
 // One amount on an invoice, which is known by its position.
 pub data Charge { invoice: Int, area: Area, work: Text, amount: Dollars, has_moved: Bool = false }
@@ -79,6 +79,7 @@ pub fn Model.submit(edit self, who: Who, listed: [Item], withdrawn: [Text]) -> T
     }
   }
 
+  for edit deal in @deals { deal.unagreed_excess = deal.excess() }
   earlier = copy @deals
   for work in ["roofing", "cleanup", "drying"] {
     was_on_roof = @items.any(item => item.area is :roof and item.task.work == work)
@@ -99,6 +100,11 @@ pub fn Model.submit(edit self, who: Who, listed: [Item], withdrawn: [Text]) -> T
     }
   }
 
+  for edit deal in @deals {
+    unasked = deal.invoiced - figures(deal.own(after)).contractor
+    deal.unagreed_excess = max(deal.unagreed_excess, unasked)
+  }
+
   @deals.sort_by(deal => (Int(deal.area), deal.work[..]))
   @items = after
   @submissions[Int(who)] += 1
@@ -114,15 +120,17 @@ fn Model.deal_at(edit self, area: Area, work: Str) -> Int {
 
 fn Model.gather(edit self, work: Str) {
   @gathered.push(work)
-  var moved: Dollars = 0
+  var moved: Dollars = 0, excess: Dollars = 0
   for edit deal in @deals {
     if deal.work != work or deal.area is :roof { continue }
     deal.is_replaced = true
     moved += replace(edit deal.invoiced, 0)
+    excess += replace(edit deal.unagreed_excess, 0)
   }
 
   at = @deal_at(:roof, work)
   @deals[at].invoiced += moved
+  @deals[at].unagreed_excess += excess
   for edit charge in @charges {
     if charge.work == work and charge.area is not :roof { charge.has_moved = true }
   }
@@ -156,7 +164,7 @@ pub fn Model.offer(edit self, who: Who, at: Int, version: Int, amount: Dollars) 
 
 // How much more the claim can be invoiced for. It's negative if that's already too much.
 pub fn Model.room(self) -> Dollars {
-  @deals.sum(deal => deal.supports(@items)) - @deals.sum(deal => deal.invoiced)
+  @deals.sum(deal => deal.supports()) - @deals.sum(deal => deal.invoiced)
 }
 
 // Each item is a position in `deals`, and an amount that isn't zero.
@@ -230,6 +238,7 @@ pub fn Model.void(edit self, invoice: Int) -> Text {
     }
 
     after.deals[at].invoiced = invoiced
+    after.deals[at].unagreed_excess = max(was.excess() - (was.invoiced - invoiced), 0)
   }
 
   if after.progress().invoiced > @progress().invoiced and after.room() < 0 {
@@ -399,8 +408,8 @@ pub fn overbilled(claims: [Model]) -> List<Overbilled> {
   var rows = List<Overbilled>()
   for model in claims {
     for deal in model.deals {
-      excess = deal.invoiced - deal.supports(model.items)
-      if excess <= 0 { continue }
+      excess = deal.excess()
+      if excess == 0 { continue }
       rows.push(Overbilled {
         claim_number: model.number,
         group_id: deal.id,
