@@ -1,4 +1,5 @@
-// What a submission does to a claim's stored groups. `revise` decides, and `regroup` saves that.
+// What a submission does to a claim's stored groups. `revise` and `settle` decide, and `regroup`
+// saves that.
 import error
 import sql { Row }
 import server/db { Tx }
@@ -161,6 +162,20 @@ fn revise(stored: [GroupRow], wholes: Wholes, before: [Line], after: [Line]) -> 
   )
 }
 
+// Returns all of the claim's groups, once what's invoiced has followed its work. The stored ones
+// come first, in the same order, and the rest have no id yet.
+fn settle(revision: Revision, wholes: Wholes) -> List<GroupRow> {
+  rows = revision.rows + revision.added.map((key, group) => GroupRow {
+    id: 0,
+    area: key.area,
+    work: key.work,
+    comparison: group.comparison,
+    standing: Standing.new(),
+  })
+
+  gathering.move_invoiced(rows, gathering.stored_layout(rows, wholes))
+}
+
 // The ids are in the order of `groups.load`.
 pub data Regrouped { totals: Comparison, changed: List<Int>, reopened: List<Int> }
 
@@ -173,14 +188,11 @@ pub fn regroup(edit tx: Tx, writer: Writer, before: [Line], after: [Line]) -> Re
     fail error.conflict("a claim can have {max_groups} groups", code: "too_many_groups")
   }
 
-  for at, row in stored { tx.save(writer.groups(), row, revision.rows[at]) }
-  add(edit tx, writer, revision.added)
+  rows = settle(revision, wholes)
+  for at, row in stored { tx.save(writer.groups(), row, rows[at]) }
+  add(edit tx, writer, rows[stored.size..])
+
   saved = groups.load(edit tx, writer.viewer)
-
-  // This comes last, since a whole's group may only just have been added.
-  moved = gathering.move_invoiced(saved, gathering.stored_layout(saved, wholes))
-  for at, row in saved { tx.save(writer.groups(), row, moved[at]) }
-
   changed = saved.map(row => row.id).filter(id => not revision.unchanged.has(id))
   Regrouped { totals: groups.totals(saved), changed, reopened: revision.reopened }
 }
@@ -193,13 +205,13 @@ data NewGroup is Row {
   standing: Standing,
 }
 
-fn add(edit tx: Tx, writer: Writer, new: Map<GroupKey, Group>) {
-  rows = new.map((key, group) => NewGroup {
+fn add(edit tx: Tx, writer: Writer, new: [GroupRow]) {
+  rows = new.map(row => NewGroup {
     claim_id: writer.viewer.claim_id,
-    area: key.area,
-    work: key.work,
-    comparison: group.comparison,
-    standing: Standing.new(),
+    area: row.area,
+    work: row.work,
+    comparison: row.comparison,
+    standing: row.standing,
   })
 
   _ = tx.insert_all(writer.groups(), rows)

@@ -1,6 +1,8 @@
 import keys
 import server/scenarios
-import ./scene { agreed_job, billed_job, estimated_job, excesses, open_job, supervisor, with_server }
+import ./scene {
+  agreed_job, billed_job, estimated_job, excesses, open_job, supervisor, with_server,
+}
 import ./side { Side }
 
 with scenarios, keys.Keys, KeyChecks = scene.server_keys()
