@@ -17,6 +17,7 @@
 10. Gathering and splitting never change a claim's invoiced total, and nothing invoiced for a part can be invoiced again for its whole, even in a race.
 11. A claim's invoiced total is always the sum of its invoices that aren't void.
 12. An invoice is voided at most once, even in a race.
+13. No estimate or supplement lowers a claim's total excess.
 
 ## Other rules
 - The catalog gives each part of a bundle a percentage of its price, and every part covers the bundle's whole measurement. The built-in percentages are placeholders. They move money between scope, quantity and price, and never change a gap.
@@ -51,7 +52,7 @@
 - What moved to a whole stays there after a split, where credits have cancelled it. So neither that invoice nor those credits can be voided while the work is split, even if the part has been invoiced again. If a part's last amounts before it was gathered cancel each other out, they're taken not to have moved.
 - An invoice is only refused as `claim_overbilled` if there's no other reason to refuse it, and its number stays free.
 - The limit is on the claim's total, so agreed work that isn't invoiced yet can make up for another group's excess. It's then a later invoice that's refused.
-- The contractor alone can restore a reopened group's support, since that goes by its own estimate. After moving an invoiced $3,000 line, it can list the line on the old slope again, invoice the new slope, and withdraw the line once more. Then $6,000 is invoiced on a $3,000 estimate, and the report shows the excess.
+- Gathering adds up the excesses that the parts had before that submission. One part's balance doesn't make up for another's excess, and the whole's is greater if the contractor asks for less than that leaves.
 - Supplements and offers are never refused because of an excess, so they can leave a claim invoiced for more than its groups support.
 - A task can't be changed or deleted, and nor can an area.
 - The report of open differences has every group that's open or reopened, newest first among equal gaps. The report of uninvoiced work leaves out reopened groups, and credits that are due. The report of overbilling goes by each group's own excess, even if the claim's other groups make up for it.

@@ -10,7 +10,7 @@ An HTTP service that aligns a contractor's repair estimate with the insurer's. I
 
 It listens on 127.0.0.1:8080, unless HOST or PORT is set. To try it on a development database, run `kit/bin/with-database tmp/main` instead.
 
-An earlier version won't start on a database that this one has used. One that's still running goes on serving, but shows a void invoice as if it still counted, so stop it before anyone voids one. If it's from before wholes, stop it before anyone adds one of those too.
+An earlier version won't start on a database that this one has used. Stop any that's still running before you start this one. It would go on serving by its own rules, and fail with 500 where the database now refuses them. A stored group starts with the excess that it had.
 
 ## An example
 This starts from an empty database, in a shell that has ADMIN_TOKEN.
@@ -78,7 +78,15 @@ There's a limit to comparing totals. If both sides list a task, but only one lis
 ## What may be invoiced
 A group can be invoiced while it's agreed, up to its agreed amount. The claim as a whole has a limit too, which counts what was invoiced for work that has since been moved or withdrawn.
 
-An agreed group *supports* its agreed amount. Any other supports the lesser of what's invoiced for it and what the contractor's estimate now asks for it. A group's *excess* is what's invoiced for it beyond what it supports. An invoice whose total is above zero is refused (409 `claim_overbilled`) if the claim's invoices, less credits, would then come to more than all its groups support. To clear an excess, the sides agree on that group and the contractor credits it, which can be on the same invoice as the new work.
+An agreed group *supports* its agreed amount, and its *excess* is what's invoiced for it beyond that. Any other group supports what's invoiced for it less its excess, which no estimate or supplement lowers, even one that only corrects a slip:
+
+- After a submission, its excess is the greater of what it was before, and what's invoiced beyond what the contractor's estimate now asks for the group.
+- Gathering hands the whole's group its parts' excesses, added up.
+- A void lowers its excess by what it takes from the group, down to zero.
+
+An invoice whose total is above zero is refused (409 `claim_overbilled`) if the claim's invoices, less credits, would then come to more than all its groups support. To clear an excess, the contractor voids an invoice, or the sides agree on that group. If they agree on less than is invoiced, the contractor credits the rest, which can be on the same invoice as the new work. A claim's `credit_due` counts only agreed groups.
+
+There's a limit to this. **A contractor who never stops listing one slope while another is agreed may invoice both,** since it may be doing both. If the work had only moved, no excess shows until it withdraws the first line, or the sides agree on less there.
 
 ## Voiding an invoice
 The contractor can void any of the claim's invoices, once and for good. None of its amounts counts any longer, so that work can be invoiced again, and no group's lines, version, offers or status change. An amount that has moved to a whole is taken from the whole's group. The invoice keeps its place, number, total and items, and also shows `voided_at` and `void_reason`.
@@ -175,11 +183,12 @@ Voids:
 - An invoice has at most one void.
 - What's moved between a claim's groups adds up to nothing, for each kind of work.
 - No invoice raises its claim's total past what the groups support.
+- A new version doesn't lower a group's excess, unless the group is replaced.
 - No invoice, void, agreement, area, part or task is changed or deleted, and no group is deleted.
 - Account 1 has no token besides ADMIN_TOKEN.
 
 ### Only tested
-- **The routes.** src/main.tests runs generated estimates, supplements, offers, invoices, voids and crashes on the server and on a plain model. It compares the refusals, each group's lines, figures and standing, `changed_groups`, `reopened_groups`, a claim's `progress` and the three reports, and checks that the invoices that aren't void add up to the claim's total. The model has cents, one bundle, lump sums, areas, volumes and times, a side with no estimate yet, and a whole roof whose work is gathered and split.
+- **The routes.** src/main.tests runs generated estimates, supplements, offers, invoices, voids and crashes on the server and on a plain model. It compares the refusals, each group's lines, figures and standing, `changed_groups`, `reopened_groups`, a claim's `progress` and the three reports, and checks that the invoices that aren't void add up to the claim's total, and that no submission lowers its reported excess. The model has cents, one bundle, lump sums, areas, volumes and times, a side with no estimate yet, and a whole roof whose work is gathered and split.
 - **Who may see and do what.** src/access.tests tries each route as another claim's people. src/privacy.tests checks that what they're sent doesn't depend on a claim, apart from its number being taken and the counting of ids. It doesn't compare timing. src/accounts.tests checks that only an account's newest token signs in.
 - **Races and retries.** src/races.tests races a supplement against an invoice, an agreement and the other side's supplement, in about ten orders each. It races an invoice against a supplement or an invoice for another group of its claim. It races an invoice against a gathering and a split, a whole's line against a part's agreement, and two wholes for one part. It races a void against another, a gathering and an invoice. It also races each write that can only be made once with itself. Other tests race offers and invoices, and retry an invoice or a void after a crash or a lost reply.
 - **The explanations.** src/explanation.tests checks their words, and the parts that they name, against generated lines.

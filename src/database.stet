@@ -422,5 +422,45 @@ pub Migrations is db.Schema {
         """,
     ),
     db_rules.drop("only_agreed_work_is_invoiced_anew"),
+
+    // A stored group carries nothing yet, so it has the excess that it had. An older build would
+    // let a supplement clear one, so it must not start.
+    db.step(
+      "add_carried_excess",
+      """
+        alter table comparison_group
+          add carried_excess usd not null default 0,
+          add constraint excess_was_invoiced
+            check (agreed is not null or carried_excess between 0 and invoiced)
+        """,
+    ).block_rollback(),
+    db_rules.on_update(
+      "no_revision_lowers_an_excess",
+      "comparison_group",
+      """
+        new.version = old.version or new.is_replaced
+          or greatest(new.carried_excess, new.invoiced - new.contractor)
+            >= old.invoiced - coalesce(old.agreed, least(old.invoiced - old.carried_excess, old.contractor))
+        """,
+    ),
+    db_rules.on_insert(
+      "invoice_is_supported_less_excess",
+      "invoice",
+      """
+        new.total <= 0 or (
+          select sum(invoiced) <= sum(coalesce(agreed, least(invoiced - carried_excess, contractor)))
+          from comparison_group where claim_id = new.claim_id)
+        """,
+    ),
+    db_rules.drop("invoice_is_supported"),
+    db.step(
+      "index_carried_excess",
+      """
+        create index concurrently if not exists overbilled_by_carried_excess
+        on comparison_group ((invoiced - coalesce(agreed, least(invoiced - carried_excess, contractor))), id)
+        where invoiced > coalesce(agreed, least(invoiced - carried_excess, contractor))
+        """,
+    ),
+    db.step("drop_index_excess", "drop index concurrently if exists overbilled_by_excess"),
   ]
 }

@@ -88,7 +88,26 @@ test "the database refuses an invoice that takes a claim past what its groups su
     job.agree("north", 2950)
     expect_broken("invoice_is_supported", bill_south)
     _ = job.supplement(:contractor, 3, ["1 north shingles 1 ls 2950.01"])
+    expect_broken("invoice_is_supported", bill_south)
+    job.agree("north", 2950.01)
     expect refusal(bill_south) is none
+  })
+}
+
+test "the database doesn't let a new version lower an excess, or one be more than is invoiced" {
+  with_server(() => {
+    job = scene.billed_job()
+    _ = job.supplement(:insurer, 1, ["1 north shingles 9 sq 300"])
+    job.agree("north", 2700)
+    reopen: Sql =
+      "update comparison_group set version = 9, contractor_offer = null, insurer_offer = null"
+    expect_broken("no_revision_lowers_an_excess", [reopen])
+    _ = job.supplement(:insurer, 2, ["1 north shingles 8 sq 300"])
+    expect_broken("no_revision_lowers_an_excess", [
+      "update comparison_group set version = 9, carried_excess = 299.99",
+    ])
+    expect_broken("excess_was_invoiced", ["update comparison_group set carried_excess = 3000.01"])
+    expect refusal([reopen]) is none
   })
 }
 
@@ -223,6 +242,12 @@ test "the database keeps no token for the first supervisor, even one from before
   })
 }
 
+// The claim in a test's `inserts`, whose contractor is account 2.
+fn stored_job() -> scene.Job {
+  cal = scene.with_token("cal", scene.supervisor().post("/accounts/2/token", "").text_at("token"))
+  scene.Job { path: "/claims/1", contractor: cal, adjuster: scene.supervisor() }
+}
+
 // The north slope's line has moved to the south one, and both were invoiced.
 const billed_twice: Sql = """
   with accounts as (
@@ -237,9 +262,9 @@ const billed_twice: Sql = """
     values (1, 1, 'north', 'roofing', 0, 0, 0, 0, 0, 0, null, null, 3000, 3000),
       (2, 1, 'south', 'roofing', 3000, 0, 3000, 3000, 0, 0, 3000, 3000, 3000, 3000)
   ), submissions as (
-    insert into submission values (1, 1, 'contractor', 0, now(), 3000, 0, 3000, 3000, 0, 0, array[2], array[1])
+    insert into submission values (default, 1, 'contractor', 0, now(), 3000, 0, 3000, 3000, 0, 0, array[2], array[1])
   ), lines as (
-    insert into line values (1, 1, 'contractor', '1', 'south', 'roofing', 'shingles', 10, 'sq', 300, '', 3000, 0)
+    insert into line values (default, 1, 'contractor', '1', 'south', 'roofing', 'shingles', 10, 'sq', 300, '', 3000, 0)
   ), invoices as (
     insert into invoice (id, claim_id, number, total) values (1, 1, 'I-1', 3000), (2, 1, 'I-2', 3000)
   )
@@ -252,6 +277,9 @@ test "a claim that was overbilled before that was refused still opens, and is re
     report = scene.supervisor().get("/reports/overbilled")
     expect report.int_at("items.size") == 1 and report.text_at("items.0.area") == "north"
     expect report.json_at("items.0.excess") == "3000.00"
+
+    expect stored_job().supplement(:contractor, 1, ["2 north shingles 10 sq 300"]).status() == 201
+    expect scene.excesses() == ["north reopened 3000.00 3000.00"]
   })
 }
 
@@ -295,8 +323,7 @@ test "invoices from before there were voids are taken back from where they count
   steps_before_voids = 48
   inserts = [billed_after_split]
   test_db.run(main.main, Migrations.steps[..steps_before_voids], inserts: inserts, () => {
-    cal = scene.with_token("cal", scene.supervisor().post("/accounts/2/token", "").text_at("token"))
-    job = scene.Job { path: "/claims/1", contractor: cal, adjuster: scene.supervisor() }
+    job = stored_job()
     expect job.void(1).text_at("code") == "group_replaced"
     expect job.void(3).status() == 200
     expect job.comparison().json_at("progress.invoiced") == "0.00"

@@ -1,5 +1,6 @@
 import keys
 import server/scenarios
+import ./money { Usd }
 import ./scene { Job, excesses, shingled_slope, with_server }
 import ./side { Side }
 
@@ -76,5 +77,32 @@ test "asking for more, and then for the whole roof, makes no excess" {
     expect excesses().is_empty()
     job.revise(:contractor, 2, "N roof shingles 24 sq 500")
     expect excesses().is_empty()
+  })
+}
+
+test "each slope's excess goes to the whole roof, even if another has room for it" {
+  south_agreed: Usd = each(1000, 9000)
+  with_server(() => {
+    job = billed_in_full()
+    job.revise(:contractor, 1, "S south shingles 12 sq 500")
+    job.agree("south", 6000)
+    _ = job.invoice("I-2", [("south", 1500)])
+    _ = job.supplement(:contractor, 2, ["N north shingles 10 sq 500", "S south shingles 9 sq 500"])
+    job.agree("south", south_agreed)
+    _ = job.supplement(:contractor, 3, ["N roof shingles 40 sq 500"], withdraw: ["S"])
+    expect excesses() == ["roof open 7500.00 {if south_agreed == 1000 { 1500 } else { 1000 }}.00"]
+    expect job.void(1).status() == 200 and excesses().is_empty()
+  })
+}
+
+test "a contractor who never stops listing one slope may invoice the other too" {
+  with_server(() => {
+    job = billed_in_full()
+    job.revise(:insurer, 1, "N south shingles 12 sq 500")
+    job.revise(:contractor, 1, "S south shingles 12 sq 500")
+    job.agree("south", 6000)
+    expect job.invoice("I-2", [("south", 6000)]).status() == 201
+    expect job.supplement(:contractor, 2, [], withdraw: ["N"]).status() == 201
+    expect excesses() == ["north reopened 6000.00 6000.00"]
   })
 }

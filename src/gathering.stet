@@ -54,7 +54,7 @@ fn on_wholes(keys: [GroupKey], wholes: Wholes) -> Layout {
 }
 
 // Returns what each of a claim's groups becomes, in the same order, once a whole's group has all
-// that was invoiced for the work that it gathers.
+// that was invoiced for the work that it gathers, and the excess that its parts carry.
 pub fn move_invoiced(stored: [GroupRow], layout: Layout) -> List<GroupRow> {
   claim result.sum(row => row.standing.invoiced.units)
     == stored.sum(row => row.standing.invoiced.units)
@@ -77,9 +77,9 @@ pub fn move_invoiced(stored: [GroupRow], layout: Layout) -> List<GroupRow> {
     whole = layout.group_for(row.key())
     if whole == row.key() { continue }
     to = positions.get(whole) else panic("gathered work has a group")
-    amount = rows[at].standing.invoiced
-    rows[at].standing.move_invoiced(-amount)
-    rows[to].standing.move_invoiced(amount)
+    (amount, excess) = (rows[at].standing.invoiced, rows[at].standing.carried_excess)
+    rows[at].standing.move_invoiced(-amount, -excess)
+    rows[to].standing.move_invoiced(amount, excess)
   }
 
   rows

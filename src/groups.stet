@@ -27,10 +27,13 @@ pub fn GroupRow.key(self) -> GroupKey {
 }
 
 // How much of its claim's invoices the group justifies. What's invoiced for one that isn't agreed
-// still counts, but only as far as the contractor still asks for it.
+// still counts, but only as far as the contractor asks for it, and not if it was already an excess.
 pub fn GroupRow.supports(self) -> Usd {
-  @standing.agreed() else min(@standing.invoiced, @comparison.contractor)
+  @standing.agreed() else min(@standing.invoiced - @standing.carried_excess, @comparison.contractor)
 }
+
+// What's invoiced for the group beyond what it supports.
+pub fn GroupRow.excess(self) -> Usd { max(@standing.invoiced - @supports(), 0) }
 
 pub fn load(edit tx: Tx, viewer: Viewer) -> List<GroupRow> {
   tx.all<GroupRow>("select * from {viewer.groups()} order by area, work")

@@ -106,7 +106,10 @@ pub spec fn cents_supported(rows: [GroupRow]) -> Int {
     if row.standing.contractor_offer is some(offer) and row.standing.insurer_offer == some(offer) {
       offer.units
     } else {
-      min(row.standing.invoiced.units, row.comparison.contractor.units)
+      min(
+        row.standing.invoiced.units - row.standing.carried_excess.units,
+        row.comparison.contractor.units,
+      )
     }
   })
 }

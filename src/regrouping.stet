@@ -43,13 +43,16 @@ spec fn is_changed(row: GroupRow, before: Grouped, after: Grouped) -> Bool {
 }
 
 // Whether `now` is what a stored group has to become. Being replaced, coming back or a change to
-// its own lines clears its offers, and nothing else touches its standing.
+// its own lines clears its offers. Unless it's still agreed it carries the excess that it had, and
+// nothing else touches its standing.
 spec fn is_revised(now: GroupRow, row: GroupRow, before: Grouped, after: Grouped) -> Bool {
   now.id == row.id
     and now.area == row.area
     and now.work == row.work
     and now.comparison == compare_group(after.lines_in(row.key()))
     and now.standing.is_replaced == ends_replaced(row, after)
+    and now.standing.carried_excess
+      == if now.standing.agreed() is none { row.excess() } else { row.standing.carried_excess }
     and if is_changed(row, before, after) {
       now.standing.version > row.standing.version
         and now.standing.contractor_offer is none
@@ -60,7 +63,7 @@ spec fn is_revised(now: GroupRow, row: GroupRow, before: Grouped, after: Grouped
         and now.standing.agreed_tasks == row.standing.agreed_tasks
         and now.standing.is_superseded == row.standing.is_superseded
     } else {
-      now.standing == row.standing
+      now.standing.differs_by_its_excess(row.standing)
     }
 }
 
@@ -117,6 +120,7 @@ fn revise_groups(stored: [GroupRow], before: Grouped, after: Grouped) -> Revisio
       standing.revise(earlier.get(row.key())?.lines else [], now?.lines else [])
     }
 
+    standing.carry(row.excess())
     if standing.version == row.standing.version {
       unchanged.add(row.id)
     } else if row.standing.agreed() is not none {

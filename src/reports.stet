@@ -74,15 +74,15 @@ data Overbilled is Json, Row {
 }
 
 // A whole's group can have an excess before it's ever agreed. The excess and the condition have to
-// be written as they are in the index overbilled_by_excess, or that isn't used.
+// be written as they are in the index overbilled_by_carried_excess, or that isn't used.
 fn overbilled(supervisor: Staff<Text>, paging: Paging) -> Page<Overbilled> {
   rows: sql.Rows<Overbilled> = """
     select g.*, g.id as group_id, c.number as claim_number, c.contractor_id,
       case when g.agreed is not null then 'agreed'
         when g.last_agreed is null then 'open' else 'reopened' end as status,
-      g.invoiced - coalesce(g.agreed, g.contractor) as excess
+      g.invoiced - coalesce(g.agreed, least(g.invoiced - g.carried_excess, g.contractor)) as excess
     from {access.all_groups(supervisor)} g join {access.all_claims(supervisor)} c on c.id = g.claim_id
-    where g.invoiced > coalesce(g.agreed, g.contractor)
+    where g.invoiced > coalesce(g.agreed, least(g.invoiced - g.carried_excess, g.contractor))
     """
   db.page<Overbilled>(rows, "excess desc, group_id desc", paging.page())
 }

@@ -66,7 +66,7 @@ test "invoiced work that has moved is listed as an excess until it's credited" {
   })
 }
 
-test "a reopened group has an excess only while the contractor asks for less than was invoiced" {
+test "a reopened group has an excess once the contractor asks for less than was invoiced" {
   with_server(() => {
     job = scene.extended_job()
     _ = job.supplement(:contractor, 2, ["1 north shingles 10 sq 295"])
@@ -74,6 +74,8 @@ test "a reopened group has an excess only while the contractor asks for less tha
     expect excesses() == ["north reopened 3000.00 50.00"]
     _ = job.supplement(:contractor, 3, ["1 north shingles 11 sq 300"])
     _ = job.supplement(:insurer, 1, [], withdraw: ["1"])
+    expect excesses() == ["north reopened 3000.00 50.00"]
+    job.agree("north", 3000)
     expect job.invoice("I-3", [("south", 50)]).status() == 201
     expect excesses().is_empty()
   })

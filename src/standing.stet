@@ -27,13 +27,17 @@ pub type Standing {
 
   // How much of that came from its parts' groups. It's negative for what went to its whole's.
   pub readonly moved: Usd = 0,
+
+  // The least that its excess can be until it's agreed, whatever the contractor now asks. It's what
+  // the group, or its parts, had before the claim's last submission, less what has been voided.
+  pub readonly carried_excess: Usd = 0,
 }
 
 pub Standing is Row
 
 pub fn Standing.new() -> Standing {
   claim result.contractor_offer is none and result.insurer_offer is none and result.invoiced == 0
-  claim not result.is_replaced
+  claim not result.is_replaced and result.carried_excess == 0
 
   Standing {}
 }
@@ -109,6 +113,9 @@ pub fn Standing.offer(edit self, side: Side, version: Int, amount: Usd, lines: [
   claim @last_agreed
     == if succeeds and @agreed() is not none { some(amount) } else { old @last_agreed }
 
+  // One side's offer clears no excess.
+  claim if @agreed() is none { @carried_excess == old @carried_excess }
+
   if @is_replaced { fail Refusal.group_replaced }
   if version != @version { fail Refusal.stale_version }
   if @agreed() is some(agreed) and agreed != amount { fail Refusal.already_agreed }
@@ -121,6 +128,7 @@ pub fn Standing.offer(edit self, side: Side, version: Int, amount: Usd, lines: [
   @last_agreed = amount
   @agreed_tasks = tasks_in(lines)
   @is_superseded = false
+  @carried_excess = 0
 }
 
 fn tasks_in(lines: [Line]) -> List<Text> {
@@ -190,15 +198,30 @@ fn Standing.begin_version(edit self) {
   @insurer_offer = none
 }
 
-// Takes over an amount that was invoiced for another group, or gives one up if it's negative.
-pub fn Standing.move_invoiced(edit self, amount: Usd) {
-  @invoiced += amount
-  @moved += amount
+// Keeps the excess that the group had before a submission. An agreed one goes by its agreement.
+pub fn Standing.carry(edit self, excess: Usd) {
+  if @agreed() is none { @carried_excess = excess }
 }
 
-// Whether only what's invoiced differs, and all of that difference is recorded as moved.
+pub spec fn Standing.differs_by_its_excess(self, earlier: Standing) -> Bool {
+  self == Standing { ..earlier, carried_excess: @carried_excess }
+}
+
+// Takes over an amount that was invoiced for another group, and the part of it that's an excess. It
+// gives them up if they're negative.
+pub fn Standing.move_invoiced(edit self, amount: Usd, excess: Usd) {
+  require @agreed() is none or (amount == 0 and excess == 0)
+
+  @invoiced += amount
+  @moved += amount
+  @carried_excess += excess
+}
+
+// Whether only what's invoiced and its excess differ, and the change in what's invoiced is all
+// recorded as moved.
 pub spec fn Standing.differs_by_a_move(self, earlier: Standing) -> Bool {
-  self == Standing { ..earlier, invoiced: @invoiced, moved: @moved }
+  self
+      == Standing { ..earlier, invoiced: @invoiced, moved: @moved, carried_excess: @carried_excess }
     and @invoiced.units - earlier.invoiced.units == @moved.units - earlier.moved.units
 }
 
@@ -253,6 +276,7 @@ pub fn Standing.void(edit self, listed: Usd, counted: Usd) {
 
   @invoiced -= counted
   @moved -= counted - listed
+  if @agreed() is none { @carried_excess = max(@carried_excess - counted, 0) }
 }
 
 pub spec fn Standing.can_give_back(self, cents: Int) -> Bool {
@@ -264,9 +288,16 @@ pub spec fn Standing.can_give_back(self, cents: Int) -> Bool {
     and @invoiced.units - cents <= offer.units
 }
 
-// Whether only what's invoiced and what has moved differ, by a void's amounts in cents.
+// Whether only what's invoiced, what has moved and the excess differ, by a void's amounts in cents.
 pub spec fn Standing.has_given_back(self, earlier: Standing, listed: Int, counted: Int) -> Bool {
-  self == Standing { ..earlier, invoiced: @invoiced, moved: @moved }
+  self
+      == Standing { ..earlier, invoiced: @invoiced, moved: @moved, carried_excess: @carried_excess }
     and @invoiced.units == earlier.invoiced.units - counted
     and @moved.units == earlier.moved.units - (counted - listed)
+    and @carried_excess.units
+      == if earlier.agreed() is none {
+        max(earlier.carried_excess.units - counted, 0)
+      } else {
+        earlier.carried_excess.units
+      }
 }

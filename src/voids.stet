@@ -184,7 +184,8 @@ spec fn cents_supported_without(stored: [GroupRow], items: [Placed]) -> Int {
   range_list(0, stored.size).sum(at => {
     row = stored[at]
     row.standing.agreed()?.units else min(
-      row.standing.invoiced.units - cents_counted(items, at),
+      row.standing.invoiced.units
+        - max(cents_counted(items, at), row.standing.carried_excess.units),
       row.comparison.contractor.units,
     )
   })

@@ -178,6 +178,8 @@ test "a credit isn't voided if the claim would then be overbilled" {
     job.expect_stays(2, "claim_overbilled")
     expect job.void(2).text_at("error").contains(" $0.01 ")
     _ = job.supplement(:contractor, 5, ["2 south shingles 1 ls 2000"])
+    job.expect_stays(2, "claim_overbilled")
+    job.agree("south", 2000)
     expect job.void(2).status() == 200
   })
 }
