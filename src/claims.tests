@@ -119,3 +119,45 @@ test "adding a whole changes no group" {
     expect job.comparison().body == before
   })
 }
+
+test "a new area can be a part of one of the claim's wholes, unless it's a whole itself" {
+  with_server(() => {
+    (job, other) = (open_job(areas: roofed), open_job("bay", ["a", "b", "yard a b"]))
+    (areas, before) = ("{job.path}/areas", job.adjuster.get(job.path).body)
+    not_wholes: [Str] = ["north", "porch", "nowhere", "barn", "yard", "Roof", ""]
+    both = [`["porch","shed"]`, "[]"].map(
+      covers => "\{\"code\":\"barn\",\"name\":\"Barn\",\"part_of\":\"roof\",\"covers\":{covers}}"
+    )
+    refusals = not_wholes.map(whole => job.add_part(:insurer, "barn", whole))
+      + both.map(body => job.adjuster.post(areas, body))
+    for refusal in refusals {
+      expect refusal.status() == 400 and refusal.text_at("field") == "part_of"
+    }
+
+    expect job.add_part(:insurer, "porch").text_at("code") == "area_exists"
+    expect job.adjuster.get(job.path).body == before
+    expect other.add_part(:insurer, "barn", "yard").status() == 201
+
+    for body in [
+      `{"code":"east","name":"East","part_of":"roof","covers":null}`,
+      `{"code":"barn","name":"Barn","part_of":null}`,
+      `{"code":"yard","name":"Yard","part_of":null,"covers":["barn","shed"]}`,
+    ] {
+      expect job.adjuster.post(areas, body).status() == 201
+    }
+
+    shown = job.adjuster.get(job.path)
+    expect shown.json_at("areas.1") == `{"code":"east","name":"East"}`
+    expect shown.json_at("areas.4.covers") == `["south","north","east"]`
+    expect job.add_area("back east porch").text_at("field") == "covers"
+  })
+}
+
+test "a new claim's areas can't have part_of" {
+  with_server(() => {
+    (ann, cal) = (add_person("ann", :adjuster), add_person("cal", :contractor))
+    body = claim_body("HU-1", cal.id, roofed).replace(`"shed",`, `"shed","part_of":"roof",`)
+    refusal = ann.client.post("/claims", body)
+    expect refusal.status() == 400 and refusal.text_at("field") == "areas[4].part_of"
+  })
+}

@@ -70,3 +70,40 @@ test "in each part, only the latest agreement says what's covered" {
     expect_repeat(job.supplement(:contractor, 4, ["6 south shingles 1 sq 300"]))
   })
 }
+
+test "a slope that's found late is compared with its roof, and can't go on top of it" {
+  with_server(() => {
+    job = open_job(areas: roofed_areas)
+    _ = job.estimate(:contractor, ["W roof shingles 30 sq 500"])
+    expect job.add_part(:insurer, "east").status() == 201
+    expect job.adjuster.get(job.path).json_at("areas.2.covers") == `["north","south","east"]`
+    _ = job.estimate(:insurer, [
+      "N north shingles 10 sq 500",
+      "S south shingles 10 sq 500",
+      "E east shingles 10 sq 500",
+    ])
+    job.expect_matching_roof("15000.00")
+    job.agree("roof", 15_000)
+    expect_repeat(job.supplement(:contractor, 1, ["E east shingles 10 sq 500"]))
+
+    // This one is found after the roof is agreed.
+    agreed = job.comparison().body
+    expect job.add_part(:contractor, "porch").status() == 201
+    expect job.comparison().body == agreed
+    expect_repeat(job.supplement(:contractor, 1, ["P porch shingles 3 sq 500"]))
+    expect job.supplement(:contractor, 1, ["W roof shingles 33 sq 500"]).status() == 201
+    expect job.status("roof") == "reopened"
+    expect job.supplement(:insurer, 1, ["P porch shingles 3 sq 500"]).status() == 201
+    job.expect_matching_roof("16500.00")
+  })
+}
+
+fn Job.expect_matching_roof(self, amount: Str) {
+  shown = @comparison()
+  expect shown.int_at("groups.size") == 1 and shown.text_at("groups.0.area") == "roof"
+  for side in ["contractor", "insurer"] {
+    expect shown.json_at("groups.0.comparison.{side}") == amount
+  }
+
+  expect scene.parts(shown, "groups.0.comparison") == "0.00 = 0.00 + 0.00 + 0.00"
+}

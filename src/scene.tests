@@ -72,6 +72,11 @@ pub fn Job.add_area(self, words: Str) -> Reply {
   @contractor.post("{@path}/areas", json.encode(area_of(words, @path)))
 }
 
+pub fn Job.add_part(self, side: Side, code: Str, whole: Str = "roof") -> Reply {
+  area = json.object().put("code", code).put("name", "The {code} of {@path}").put("part_of", whole)
+  @client(side).post("{@path}/areas", area.finish())
+}
+
 // Makes a line's JSON from words such as "A1 north shingles 12 sq 300".
 fn line_json(words: Str) -> Text {
   [ref, area, task, quantity, unit, price] = words.words().list() else panic("a line has six words")
