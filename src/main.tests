@@ -41,7 +41,7 @@ type Step =
   | crash
 
 // One claim, on the server and in the model.
-data Pair { job: Job, model: Model, invoice_ids: List<Int> = [] }
+data Pair { job: Job, model: Model, invoice_ids: List<Int> = [], has_south: Bool = true }
 
 fn side_of(who: Who) -> Side {
   if who is :contractor { :contractor } else { :insurer }
@@ -93,6 +93,7 @@ fn Pair.excess(self) -> Dollars {
 }
 
 fn Pair.send(edit self, who: Who, listed: [Item], withdrawn: [Text]) {
+  if not @has_south and listed.any(item => item.area is :south) { return }
   excess = @excess()
   (number, lines) = (@model.submissions[Int(who)], listed.map(item => words(item)))
   reply = if number == 0 {
@@ -248,6 +249,15 @@ fn Pair.take_roof_step(edit self, step: RoofStep) {
   }
 }
 
+// `others` are the server's other claims.
+fn Pair.take_roof_steps(edit self, steps: [RoofStep], others: [Model]) {
+  for step in steps {
+    @take_roof_step(step)
+    @expect_comparison()
+    expect_reports(others + [@model])
+  }
+}
+
 fn Pair.on_roof(self, who: Who) -> List<Item> {
   @model.items.filter(item => item.who == who and item.area is :roof)
 }
@@ -323,11 +333,7 @@ fn compare_with_model(first: Who, steps: [Step], roof_steps: [RoofStep] = []) {
     }
 
     if not roof_steps.is_empty() { expect pair.job.add_area("roof north south").status() == 201 }
-    for step in roof_steps {
-      pair.take_roof_step(step)
-      pair.expect_comparison()
-      expect_reports([other.model, pair.model])
-    }
+    pair.take_roof_steps(roof_steps, [other.model])
 
     for each in [other, pair] {
       each.expect_comparison()
@@ -447,6 +453,35 @@ test "the server agrees with a plain model once a claim is overbilled" (
   ]
   if agreed_again is some(offer) { steps.push(:agree_on_all(offer)) }
   compare_with_model(:contractor, steps, roof_steps)
+}
+
+type EarlySteps = List<RoofStep> where it.size <= 12
+
+// The model has always had both slopes in its roof, and the server has to give the same answers.
+test "the server agrees with a plain model when a slope joins its roof late" (
+  who: Who,
+  is_roof_agreed: Bool,
+  early_steps: EarlySteps,
+  later_steps: RoofSteps,
+) {
+  set_time_limit(10m)
+  with_server(() => {
+    job = open_job("gulf", ["north", "porch", "roof north porch"])
+    var pair = Pair { job, model: Model { number: "gulf" }, has_south: false }
+    pair.submit(who, [:list(1, roof)])
+    if is_roof_agreed {
+      pair.take_roof_steps([:swap_for_roof(who, 1), :agree_on_each(:high)], [])
+    }
+
+    pair.take_roof_steps(early_steps, [])
+
+    expect pair.job.add_part(side_of(who), "south").status() == 201
+    pair.has_south = true
+    pair.expect_comparison()
+    pair.take_roof_steps([:usual(:list(who, 2, Draft { ..roof, slope: :south }))], [])
+    pair.take_roof_steps(later_steps, [])
+    pair.expect_records()
+  })
 }
 
 type Picks = List<Pick> where 4 <= it.size <= 8
