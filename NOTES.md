@@ -9,7 +9,7 @@
 2. The scope, quantity and price differences add up to the gap between the estimates, to the cent.
 3. A group is agreed only when both sides have offered the same amount for it as it now stands.
 4. A supplement reopens the groups that it changes, and no others.
-5. A supplement never adds work that's already agreed a second time, even through a whole or a part.
+5. A supplement never adds work that's already agreed a second time, even through a whole or a part, whenever that part was added.
 6. A group is never invoiced for more than both sides have agreed, counting all of its earlier invoices that aren't void.
 7. Only a claim's contractor, its adjuster and supervisors see it, and each side speaks only for itself.
 8. No invoice or void raises a claim's total past what its groups support, even when it races a supplement.
@@ -22,7 +22,7 @@
 ## Other rules
 - The catalog gives each part of a bundle a percentage of its price, and every part covers the bundle's whole measurement. The built-in percentages are placeholders. They move money between scope, quantity and price, and never change a gap.
 - A line covers several slopes or rooms only by being on a whole. The same task in any other area is taken to be other work, even if the areas overlap.
-- An empty `covers` is refused, and a null one is taken as none. A claim shows a whole's parts in the order that they were sent, and no `covers` for another area.
+- An empty `covers` is refused, and a null one is taken as none, as a null `part_of` is. A new claim's `areas` refuse even a null `part_of`. A claim shows a whole's parts in the order that they were sent, no `covers` for another area, and no `part_of`.
 - Gathering makes no group for a part that had none, and doesn't change one that's already replaced. After a split, a part's group stays replaced until it has a line.
 - Only the submission that removes a whole's last line can split its work. So work that stayed gathered then is still gathered after a credit or a void brings it back to zero. A side can split it by listing a line on the whole and withdrawing that.
 - A gathered group goes by its totals, so moving a quantity between its parts, or between them and the whole, isn't a change.

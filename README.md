@@ -68,6 +68,8 @@ Amounts are in dollars, and a difference is positive if the contractor is higher
 ## Wholes and their parts
 An area with `covers`, such as `{"code": "roof", "name": "Roof", "covers": ["north", "south"]}`, is a *whole*, and the two or more areas that it lists are its *parts*. A part can't be a whole, or belong to two. Adding a whole changes no group.
 
+An area that's added later can name one of the claim's wholes as its `part_of`, as in `{"code": "east", "name": "East slope", "part_of": "roof"}`. It comes last in that whole's `covers`, and counts as if it had always been a part, for repeats too. Adding it changes no group. It's refused with 400 if `part_of` isn't a whole of the claim, or the area also has `covers`. **An area that already exists can't join an existing whole,** so give `part_of` when you add it.
+
 - **Gathering.** When either side lists a kind of work on a whole, all its lines, on the whole and on the parts, are in the whole's group, which goes by its totals. Each line keeps its own area. The parts' groups for that work become `replaced`, and what's invoiced for them moves for good to the whole's group. Past invoices and agreements read as before.
 - **Splitting.** A submission that removes the last line for that work from the whole sends each line to its own area's group, and the whole's group becomes `replaced`. But if that group's `invoiced` is above zero, the work stays gathered. Only a submission splits work, so a later credit or void doesn't.
 - **A replaced group** gets a new version and loses its offers. It stays in the comparison with no lines and nothing invoiced, is in no report, and isn't among the `open_groups`. An offer or an invoice item for it is refused (409 `group_replaced`). When it next gets lines it keeps its id, and is `reopened` if it was ever agreed, or else `open`.
@@ -112,7 +114,7 @@ Send a token as `Authorization: Bearer …`. A claim is seen by its two sides an
 | `POST /tasks` | supervisor | `code`, `name`, `work`, `dimension`, and for a bundle `parts`, each with a `task` and a `percent` |
 | `POST /claims` | adjuster | `number`, `address`, `contractor_id`, `areas` |
 | `GET /claims`, `GET /claims/:id` | who sees it | The claims, or one with its areas |
-| `POST /claims/:id/areas` | either side | `code`, `name`, and for a whole `covers`. A new claim's `areas` have the same fields |
+| `POST /claims/:id/areas` | either side | `code`, `name`, and for a whole `covers`, or for a new part `part_of`. A new claim's `areas` have the same fields, apart from `part_of` |
 | `POST /claims/:id/estimate` | either side, once | `lines`, each with `ref`, `area`, `task`, `quantity`, `unit`, `unit_price` and an optional `description` |
 | `POST /claims/:id/supplements` | either side | Its next `number`, `lines`, and refs to `withdraw`. A line replaces the side's line with the same `ref`, and lines that aren't named stay |
 | `GET /claims/:id/submissions`, `…/:id` | who sees it | The gap after each estimate and supplement, or the lines that one changed |
@@ -188,8 +190,8 @@ Voids:
 - Account 1 has no token besides ADMIN_TOKEN.
 
 ### Only tested
-- **The routes.** src/main.tests runs generated estimates, supplements, offers, invoices, voids and crashes on the server and on a plain model. It compares the refusals, each group's lines, figures and standing, `changed_groups`, `reopened_groups`, a claim's `progress` and the three reports, and checks that the invoices that aren't void add up to the claim's total, and that no submission lowers its reported excess. The model has cents, one bundle, lump sums, areas, volumes and times, a side with no estimate yet, and a whole roof whose work is gathered and split.
+- **The routes.** src/main.tests runs generated estimates, supplements, offers, invoices, voids and crashes on the server and on a plain model. It compares the refusals, each group's lines, figures and standing, `changed_groups`, `reopened_groups`, a claim's `progress` and the three reports, and checks that the invoices that aren't void add up to the claim's total, and that no submission lowers its reported excess. The model has cents, one bundle, lump sums, areas, volumes and times, a side with no estimate yet, and a whole roof whose work is gathered and split, and which a slope may join late.
 - **Who may see and do what.** src/access.tests tries each route as another claim's people. src/privacy.tests checks that what they're sent doesn't depend on a claim, apart from its number being taken and the counting of ids. It doesn't compare timing. src/accounts.tests checks that only an account's newest token signs in.
-- **Races and retries.** src/races.tests races a supplement against an invoice, an agreement and the other side's supplement, in about ten orders each. It races an invoice against a supplement or an invoice for another group of its claim. It races an invoice against a gathering and a split, a whole's line against a part's agreement, and two wholes for one part. It races a void against another, a gathering and an invoice. It also races each write that can only be made once with itself. Other tests race offers and invoices, and retry an invoice or a void after a crash or a lost reply.
+- **Races and retries.** src/races.tests races a supplement against an invoice, an agreement and the other side's supplement, in about ten orders each. It races an invoice against a supplement or an invoice for another group of its claim. It races an invoice against a gathering and a split, a whole's line against a part's agreement, two wholes for one part, and two new parts for one whole. It races a void against another, a gathering and an invoice. It also races each write that can only be made once with itself. Other tests race offers and invoices, and retry an invoice or a void after a crash or a lost reply.
 - **The explanations.** src/explanation.tests checks their words, and the parts that they name, against generated lines.
-- **The rest,** by examples: the checks on what's sent, including `covers`, the catalog and the history. test/largest.py runs the largest claims through two copies of the built server, with a catalog of 4,000 basic tasks and 4,000 bundles. test/largest_wholes.py does the same for a whole with 499 parts, whose explanations can make a reply of over 100 MB. Nothing limits the catalog, and a group that covers more basic tasks than that isn't tested.
+- **The rest,** by examples: the checks on what's sent, including `covers` and `part_of`, the catalog and the history. test/largest.py runs the largest claims through two copies of the built server, with a catalog of 4,000 basic tasks and 4,000 bundles. test/largest_wholes.py does the same for a whole with 499 parts, whose explanations can make a reply of over 100 MB. Nothing limits the catalog, and a group that covers more basic tasks than that isn't tested.

@@ -15,6 +15,7 @@ const overlay: Str = """
 fn set_up_claim(name: Str) -> Customer {
   job = estimated_job(name, ["north", "south", "kitchen", "roof north south", "porch", "shed"])
   _ = job.add_area("yard porch shed")
+  _ = job.add_part(:insurer, "east")
   job.agree("north", 5500)
   _ = job.offer(:contractor, "south", 2400)
   _ = job.contractor.post(

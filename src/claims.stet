@@ -125,9 +125,23 @@ pub fn parts_of(edit tx: Tx, viewer: Viewer, area: Str) -> List<Text> {
   tx.all<Text>("select part from {viewer.area_parts()} where whole = {area} order by position")
 }
 
+// `part_of` is the code of a whole that the claim already has.
+data NewArea is Json { area: format.Flat<Area>, part_of: Text? = none }
+
+// Returns the row that makes a new area the whole's last part.
+fn Area.join(self, whole: Str, wholes: Wholes, claim_id: Int) -> PartRow {
+  if @covers is not none {
+    fail bad_field("part_of", "can't be given for an area that has covers")
+  }
+
+  if not wholes.is_whole(whole) { fail bad_field("part_of", "must be a whole of the claim") }
+  PartRow { claim_id, whole, part: @code, position: wholes.parts_of(whole).size }
+}
+
 // Either side may add one, as when hidden damage turns up in the attic.
-fn add_area(party: Party, edit tx: Tx, new: Area) -> http.Response {
+fn add_area(party: Party, edit tx: Tx, sent: NewArea) -> http.Response {
   writer = party.lock(edit tx)
+  (new, claim_id) = (sent.area.value, writer.viewer.claim_id)
   codes = area_codes(edit tx, writer.viewer)
   if codes.has(new.code) {
     fail error.conflict("the claim already has that area", code: "area_exists")
@@ -138,15 +152,12 @@ fn add_area(party: Party, edit tx: Tx, new: Area) -> http.Response {
   }
 
   wholes = load_wholes(edit tx, writer.viewer)
+  var part_rows = new.part_rows(claim_id)
+  if sent.part_of is some(whole) { part_rows.push(new.join(whole, wholes, claim_id)) }
   var free = codes.difference(Set.of(wholes.whole_of.keys() + wholes.whole_of.values()))
   new.take_parts(edit free, "covers")
 
-  tx.insert(writer.areas(), AreaRow {
-    claim_id: writer.viewer.claim_id,
-    code: new.code,
-    name: new.name,
-  })
-
-  _ = tx.insert_all(writer.area_parts(), new.part_rows(writer.viewer.claim_id))
+  tx.insert(writer.areas(), AreaRow { claim_id, code: new.code, name: new.name })
+  _ = tx.insert_all(writer.area_parts(), part_rows)
   http.empty(201)
 }

@@ -222,6 +222,16 @@ test "two wholes can't both take one part" {
   })
 }
 
+test "two slopes that join one roof at the same time both get a place in it" {
+  with_server(() => {
+    job = open_job(areas: scene.roofed_areas)
+    replies = race(() => job.add_part(:contractor, "east"), () => job.add_part(:insurer, "west"))
+    expect replies.all(reply => reply.status() == 201)
+    expect job.adjuster.get(job.path).json_at("areas.2.covers") is `["north","south","east","west"]`
+      | `["north","south","west","east"]`
+  })
+}
+
 test "of two voids of one invoice, only one is taken" {
   with_server(() => {
     job = small_agreed_job()
