@@ -272,6 +272,27 @@ test "an invoice that was credited on the whole isn't taken from its slope's lat
   })
 }
 
+test "a slope's amounts stay with the whole after a split, even those that cancel out" {
+  with_server(() => {
+    job = scene.shingled_slope()
+    for number in ["I-1", "I-2"] { _ = job.invoice(number, [("north", 3000)]) }
+    _ = job.supplement(:contractor, 1, ["N north shingles 6 sq 500"])
+    job.agree("north", 3000)
+    _ = job.invoice("C-1", [("north", -3000)])
+    _ = job.supplement(:contractor, 2, ["N roof shingles 24 sq 500"])
+    job.agree("roof", 0)
+    _ = job.invoice("C-2", [("roof", -3000)])
+    _ = job.supplement(:contractor, 3, ["N north shingles 12 sq 500"])
+    job.agree("north", 6000)
+    expect job.invoice("I-3", [("north", 6000)]).int_at("id") == 5
+
+    for id in 1..=4 { job.expect_stays(id, "group_replaced") }
+    expect job.invoiced("north") == "6000.00"
+    expect job.void(5).status() == 200 and job.invoiced("north") == "0.00"
+    expect job.comparison().json_at("progress.invoiced") == "0.00"
+  })
+}
+
 test "an invoice's amounts for two slopes are added up in their whole" {
   with_server(() => {
     job = scene.moved_job(Side.all)
