@@ -519,3 +519,34 @@ test "the server agrees with a plain model when invoices are voided after a spli
   for pick in later_picks { roof_steps.push(:void(pick)) }
   compare_with_model(:contractor, steps, roof_steps)
 }
+
+type Offers = List<Offer> where 3 <= it.size <= 6
+
+// The north slope is agreed at each offer in turn, and invoiced or credited to match. So its
+// amounts cancel out whenever an offer comes again. Every invoice is then voided, from the oldest
+// on.
+test "the server agrees with a plain model whatever was invoiced before a split" (
+  offers: Offers,
+  portion: Portion,
+) {
+  set_time_limit(10m)
+  var steps = List<Step>()
+  for at, offer in offers {
+    steps.append([
+      :list(:contractor, 1, Draft { ..roof, quantity: at % 2 }),
+      :agree_on_all(offer),
+      :invoice(0, :all),
+    ])
+  }
+
+  var roof_steps: List<RoofStep> = [
+    :swap_for_roof(:contractor, 1),
+    :agree_on_each(:nothing),
+    :invoice_each(:all),
+    :swap_for_slopes(:contractor),
+    :agree_on_each(:high),
+    :invoice_each(portion),
+  ]
+  for pick in reverse 0..=8 { roof_steps.push(:void(pick)) }
+  compare_with_model(:contractor, steps, roof_steps)
+}

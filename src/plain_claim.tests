@@ -195,32 +195,9 @@ pub fn Model.invoice(edit self, items: [(Int, Dollars)]) -> Text {
   "ok"
 }
 
-// In work that's split, a slope's last moved charges are its own again if they cancel out.
-fn Model.hand_back(edit self) {
-  for at in 0..@charges.size {
-    if not @charges[at].has_moved or @gathered.has(@charges[at].work) { continue }
-    run = moved_from(at, @charges)
-    if run.sum(each => @charges[each].amount) != 0 { continue }
-    for each in run { @charges[each].has_moved = false }
-  }
-}
-
-// The positions of the charge at `start`, and of the later ones that moved from the same group.
-fn moved_from(start: Int, charges: [Charge]) -> List<Int> {
-  first = charges[start]
-  List
-    .filled_by(charges.size - start, at => start + at)
-    .filter(
-      at => charges[at].has_moved
-        and charges[at].area == first.area
-        and charges[at].work == first.work
-    )
-}
-
 // Adds up each group's charges afresh without the invoice, and sees whether that can stand.
 pub fn Model.void(edit self, invoice: Int) -> Text {
   if @is_void[invoice] { return "already_void" }
-  @hand_back()
   var after = copy self
   after.is_void[invoice] = true
   after.charges.retain(charge => charge.invoice != invoice)
