@@ -18,6 +18,7 @@
 11. A claim's invoiced total is always the sum of its invoices that aren't void.
 12. An invoice is voided at most once, even in a race.
 13. No estimate or supplement lowers a claim's total excess.
+14. A void takes money only from the group that its items count in.
 
 ## Other rules
 - The catalog gives each part of a bundle a percentage of its price, and every part covers the bundle's whole measurement. The built-in percentages are placeholders. They move money between scope, quantity and price, and never change a gap.
@@ -49,7 +50,7 @@
 - An invoice can't be changed or deleted, but the contractor can void all of it, once and for good. Its number stays taken. A credit is only taken when one is due.
 - A void's reason is kept as it's sent, even if it's only spaces. One with a NUL character is refused.
 - A void takes each amount from the group that it now counts in, which is the whole's if it has moved there. Amounts that count in one group are added up before they're checked.
-- What moved to a whole stays there after a split, where credits have cancelled it. So neither that invoice nor those credits can be voided while the work is split, even if the part has been invoiced again. If a part's last amounts before it was gathered cancel each other out, they're taken not to have moved.
+- What moved to a whole stays there after a split, where credits have cancelled it. So neither that invoice nor those credits can be voided while the work is split, even if the part has been invoiced again.
 - An invoice is only refused as `claim_overbilled` if there's no other reason to refuse it, and its number stays free.
 - The limit is on the claim's total, so agreed work that isn't invoiced yet can make up for another group's excess. It's then a later invoice that's refused.
 - Gathering adds up the excesses that the parts had before that submission. One part's balance doesn't make up for another's excess, and the whole's is greater if the contractor asks for less than that leaves.

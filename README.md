@@ -91,7 +91,7 @@ An invoice whose total is above zero is refused (409 `claim_overbilled`) if the 
 There's a limit to this. **A contractor who never stops listing one slope while another is agreed may invoice both,** since it may be doing both. If the work had only moved, no excess shows until it withdraws the first line, or the sides agree on less there.
 
 ## Voiding an invoice
-The contractor can void any of the claim's invoices, once and for good. None of its amounts counts any longer, so that work can be invoiced again, and no group's lines, version, offers or status change. An amount that has moved to a whole is taken from the whole's group. The invoice keeps its place, number, total and items, and also shows `voided_at` and `void_reason`.
+The contractor can void any of the claim's invoices, once and for good. None of its amounts counts any longer, so that work can be invoiced again, and no group's lines, version, offers or status change. Everything that was invoiced for a part before its work was gathered counts in the whole's group for good, even amounts that cancel out, and is taken from there. The invoice keeps its place, number, total and items, and also shows `voided_at` and `void_reason`.
 
 A void is refused with 409, and changes nothing, in these cases:
 
@@ -102,6 +102,8 @@ A void is refused with 409, and changes nothing, in these cases:
 | `not_agreed`, `beyond_balance` | It takes back a credit, and the group isn't agreed, or would be invoiced for more than is agreed |
 | `claim_overbilled` | The invoice's total is below zero, and without it the claim's invoices would come to more than its groups support |
 | `group_replaced` | An amount counts in a replaced group, as when it was credited on a whole whose work was then split |
+
+There's a limit for **work that an earlier version gathered and split,** if the part had lines again before this version first ran. If that part's last amounts before it was gathered cancel each other out, they count as its own, so voiding one changes what's invoiced for the part. That ends if the work is gathered again.
 
 ## Routes
 Send a token as `Authorization: Bearer …`. A claim is seen by its two sides and by supervisors.
@@ -172,7 +174,7 @@ Agreements and invoices:
 - An invoice that's taken changes its claim's total by just the sum of its items, and never raises it past what the groups support. Only one that would is refused as overbilled, and the refusal says by how much. A later supplement or agreement can still leave the total above what's supported.
 
 Voids:
-- A void takes a part's item from the whole's group if the work is gathered, or if the item was found to have moved there before a split. It takes any other item from its own group. Finding the items that moved is only tested, and misses a part's last amounts before it was gathered if they cancel each other out.
+- Gathering marks a part with the claim's newest invoice, and no other submission changes that mark. A void takes the part's items up to that invoice from the whole's group, and any other item from its own group. That invoices' ids go up in the order that they're taken, and the marks on work that an earlier version gathered, are only tested.
 - A void that's taken removes just the sum of its items from the claim's total, and from each group's just the items that count there. No group's figures, version, offers or status change.
 - A void never takes a group's total below zero, or changes a replaced group's. It only raises a group's total, by taking back a credit, if the group is agreed and the total stays within the agreement. It never raises the claim's total past what the groups then support.
 - A void is refused only if it would break one of those rules, or the invoice is already void. Refusing a second void is only tested, and checked by the database.

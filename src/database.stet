@@ -462,5 +462,29 @@ pub Migrations is db.Schema {
         """,
     ),
     db.step("drop_index_excess", "drop index concurrently if exists overbilled_by_excess"),
+
+    // All of a replaced part's items have moved. For a part that has come back, nothing says when
+    // it was gathered, so this takes the fewest of its earliest items that come to what it has
+    // moved.
+    db.step(
+      "add_moved_through",
+      "alter table comparison_group add moved_through bigint not null default 0",
+    ).block_rollback(),
+    db.step(
+      "fill_moved_through",
+      """
+        update comparison_group g set moved_through = coalesce((
+          select case when g.is_replaced then max(invoice_id)
+            else min(invoice_id) filter (where so_far = -g.moved) end
+          from (
+            select i.invoice_id, sum(i.amount) over (order by i.invoice_id) as so_far
+            from invoice_item i
+            where i.group_id = g.id
+              and not exists (select 1 from invoice_void v where v.invoice_id = i.invoice_id)) items), 0)
+        where (g.is_replaced or g.moved <> 0)
+          and (g.claim_id, g.area) in (select claim_id, part from area_part)
+          and g.id in (select group_id from invoice_item)
+        """,
+    ),
   ]
 }

@@ -242,10 +242,13 @@ test "the database keeps no token for the first supervisor, even one from before
   })
 }
 
-// The claim in a test's `inserts`, whose contractor is account 2.
+// The claim in a test's `inserts`, whose contractor is account 2 and whose adjuster is 3.
 fn stored_job() -> scene.Job {
-  cal = scene.with_token("cal", scene.supervisor().post("/accounts/2/token", "").text_at("token"))
-  scene.Job { path: "/claims/1", contractor: cal, adjuster: scene.supervisor() }
+  scene.Job { path: "/claims/1", contractor: signed_in("cal", 2), adjuster: signed_in("ann", 3) }
+}
+
+fn signed_in(name: Str, id: Int) -> scenarios.TestClient {
+  scene.with_token(name, scene.supervisor().post("/accounts/{id}/token", "").text_at("token"))
 }
 
 // The north slope's line has moved to the south one, and both were invoiced.
@@ -326,6 +329,49 @@ test "invoices from before there were voids are taken back from where they count
     job = stored_job()
     expect job.void(1).text_at("code") == "group_replaced"
     expect job.void(3).status() == 200
+    expect job.comparison().json_at("progress.invoiced") == "0.00"
+  })
+}
+
+// Each slope has invoices 1 and 2, and invoice 3 credits the second. Invoice 4 credits the rest on
+// the roof. The work was then split, and invoice 5 billed the north slope, while the south one
+// stayed replaced.
+const cancelled_before_split: Sql = """
+  with accounts as (
+    insert into account values (2, 'Cal', 'contractor', null), (3, 'Ann', 'adjuster', null)
+  ), claims as (
+    insert into claim (id, number, address, adjuster_id, contractor_id) values (1, 'HU-1', '', 3, 2)
+  ), areas as (
+    insert into area values (1, 'north', 'North'), (1, 'south', 'South'), (1, 'roof', 'Roof')
+  ), parts as (
+    insert into area_part values (1, 'roof', 'north', 0), (1, 'roof', 'south', 1)
+  ), groups as (
+    insert into comparison_group (id, claim_id, area, work, contractor, insurer, gap, scope,
+      quantity, price, contractor_offer, insurer_offer, last_agreed, invoiced, moved, is_replaced)
+    values (1, 1, 'north', 'roofing', 0, 0, 0, 0, 0, 0, 600, 600, 600, 600, -300, false),
+      (2, 1, 'south', 'roofing', 0, 0, 0, 0, 0, 0, null, null, 100, 0, -100, true),
+      (3, 1, 'roof', 'roofing', 0, 0, 0, 0, 0, 0, null, null, 0, 0, 400, true)
+  ), invoices as (
+    insert into invoice (claim_id, number, total)
+    values (1, 'I-1', 400), (1, 'I-2', 400), (1, 'C-1', -400), (1, 'C-2', -400), (1, 'I-3', 600)
+  )
+  insert into invoice_item values (1, 1, 1, 300), (1, 2, 1, 300), (1, 3, 1, -300),
+    (1, 1, 2, 100), (1, 2, 2, 100), (1, 3, 2, -100), (1, 4, 3, -400), (1, 5, 1, 600)
+  """
+
+test "stored work that was gathered is marked as moved, as far as its amounts show" {
+  steps_before_marks = 55
+  inserts = [cancelled_before_split]
+  test_db.run(main.main, Migrations.steps[..steps_before_marks], inserts: inserts, () => {
+    marks = test_db.rows("select moved_through from comparison_group order by id")
+    expect marks.map(row => row[0] else "null") == ["1", "3", "0"]
+    job = stored_job()
+    for id in [1, 2] { expect job.void(id).text_at("code") == "group_replaced" }
+
+    // Gathering it again moves all the rest.
+    _ = job.estimate(:contractor, ["W roof shingles 2 sq 500"])
+    job.agree("roof", 1000)
+    for id in [2, 3, 5, 4, 1] { expect job.void(id).status() == 200 }
     expect job.comparison().json_at("progress.invoiced") == "0.00"
   })
 }

@@ -114,6 +114,11 @@ pub spec fn cents_supported(rows: [GroupRow]) -> Int {
   })
 }
 
+// Returns the id of the claim's newest invoice, or 0 if it has none.
+pub fn last_id(edit tx: Tx, viewer: Viewer) -> Int {
+  tx.one<Int>("select id from {viewer.invoices()} order by id desc limit 1") else 0
+}
+
 // Only a void one has the last two.
 pub data Invoice is Json, Row {
   id: Int,

@@ -10,6 +10,7 @@ import ./comparison { Comparison }
 import ./gathering
 import ./grouping { Group, compare_group, lines_in }
 import ./groups { GroupRow, max_groups }
+import ./invoices
 import ./layout { GroupKey, Layout }
 import ./line { Line }
 import ./repeats { repeats_agreed_work }
@@ -67,9 +68,24 @@ spec fn is_revised(now: GroupRow, row: GroupRow, before: Grouped, after: Grouped
     }
 }
 
-fn revise_groups(stored: [GroupRow], before: Grouped, after: Grouped) -> Revision {
+spec fn moved_through(row: GroupRow, after: Grouped, last_invoice: Int) -> Int {
+  is_gathered = not row.standing.is_replaced and after.layout.group_for(row.key()) != row.key()
+  if is_gathered { last_invoice } else { row.standing.moved_through }
+}
+
+fn revise_groups(
+  stored: [GroupRow],
+  before: Grouped,
+  after: Grouped,
+  last_invoice: Int,
+) -> Revision {
   claim result.rows.size == stored.size
     and every at, row in stored { is_revised(result.rows[at], row, before, after) }
+
+  // All that a part was invoiced before it's gathered is marked as moved, and nothing else is.
+  claim every at, row in stored {
+    result.rows[at].standing.moved_through == moved_through(row, after, last_invoice)
+  }
 
   // Each line's group is either stored or added, and never both. An added one has just its lines.
   claim every line in after.lines {
@@ -98,6 +114,10 @@ fn revise_groups(stored: [GroupRow], before: Grouped, after: Grouped) -> Revisio
   for at, row in stored {
     invariant rows.size == at
     invariant every done in 0..at { is_revised(rows[done], stored[done], before, after) }
+    invariant every done in 0..at {
+      rows[done].standing.moved_through == moved_through(stored[done], after, last_invoice)
+    }
+
     invariant every id: Int {
       unchanged.has(id)
         == stored[..at].any(done => done.id == id and not is_changed(done, before, after))
@@ -112,7 +132,9 @@ fn revise_groups(stored: [GroupRow], before: Grouped, after: Grouped) -> Revisio
     var standing = row.standing
     prove identical(earlier.get(row.key())?.lines else [], before.lines_in(row.key()))
     prove identical(now?.lines else [], after.lines_in(row.key()))
-    if after.layout.replaces(row.key()) {
+    if after.layout.group_for(row.key()) != row.key() {
+      standing.gather(last_invoice)
+    } else if after.layout.replaces(row.key()) {
       standing.set_replaced(true)
     } else if standing.is_replaced {
       standing.set_replaced(now is none)
@@ -136,7 +158,13 @@ fn revise_groups(stored: [GroupRow], before: Grouped, after: Grouped) -> Revisio
 }
 
 // `before` and `after` are all the lines of both estimates.
-fn revise(stored: [GroupRow], wholes: Wholes, before: [Line], after: [Line]) -> Revision {
+fn revise(
+  stored: [GroupRow],
+  wholes: Wholes,
+  before: [Line],
+  after: [Line],
+  last_invoice: Int,
+) -> Revision {
   claim fails == repeats_agreed_work(stored, wholes, before, after)
 
   // The groups are revised from the layout that's stored to the one that the submission leaves.
@@ -145,6 +173,7 @@ fn revise(stored: [GroupRow], wholes: Wholes, before: [Line], after: [Line]) -> 
       stored,
       Grouped { lines: before, layout: gathering.stored_layout(stored, wholes) },
       Grouped { lines: after, layout: gathering.next_layout(stored, wholes, before, after) },
+      last_invoice,
     )
   }
 
@@ -163,6 +192,7 @@ fn revise(stored: [GroupRow], wholes: Wholes, before: [Line], after: [Line]) -> 
     stored,
     Grouped { lines: before, layout: gathering.stored_layout(stored, wholes) },
     Grouped { lines: after, layout: gathering.next_layout(stored, wholes, before, after) },
+    last_invoice,
   )
 }
 
@@ -187,7 +217,7 @@ pub data Regrouped { totals: Comparison, changed: List<Int>, reopened: List<Int>
 pub fn regroup(edit tx: Tx, writer: Writer, before: [Line], after: [Line]) -> Regrouped {
   stored = groups.load(edit tx, writer.viewer)
   wholes = claims.load_wholes(edit tx, writer.viewer)
-  revision = revise(stored, wholes, before, after)
+  revision = revise(stored, wholes, before, after, invoices.last_id(edit tx, writer.viewer))
   if stored.size + revision.added.size > max_groups {
     fail error.conflict("a claim can have {max_groups} groups", code: "too_many_groups")
   }

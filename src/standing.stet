@@ -28,6 +28,10 @@ pub type Standing {
   // How much of that came from its parts' groups. It's negative for what went to its whole's.
   pub readonly moved: Usd = 0,
 
+  // A part's items on the invoices up to this id count in its whole's group, for good. A claim's
+  // invoices take turns, so their ids go up in the order that they're taken.
+  pub readonly moved_through: Int = 0,
+
   // The least that its excess can be until it's agreed, whatever the contractor now asks. It's what
   // the group, or its parts, had before the claim's last submission, less what has been voided.
   pub readonly carried_excess: Usd = 0,
@@ -87,6 +91,7 @@ pub fn Standing.offer(edit self, side: Side, version: Int, amount: Usd, lines: [
       and ((old self).agreed() else amount) == amount)
   claim if succeeds { @offer_of(side) == some(amount) } else { self == old self }
   claim @version == old @version and @invoiced == old @invoiced and @is_replaced == old @is_replaced
+  claim @moved == old @moved and @moved_through == old @moved_through
 
   // Nobody makes an offer for the other side, or backs out of an agreement.
   claim every other: Side {
@@ -157,7 +162,7 @@ pub fn Standing.supersede(edit self) {
 pub fn Standing.revise(edit self, before: [Line], after: [Line]) {
   claim @agreed_tasks == old @agreed_tasks and @invoiced == old @invoiced
   claim @last_agreed == old @last_agreed and @is_superseded == old @is_superseded
-  claim @is_replaced == old @is_replaced
+  claim @is_replaced == old @is_replaced and @moved_through == old @moved_through
   claim if not asked.changes(before, after) {
     self == old self
   } else {
@@ -190,6 +195,12 @@ pub fn Standing.set_replaced(edit self, is_replaced: Bool) {
   if is_replaced == @is_replaced { return }
   @is_replaced = is_replaced
   @begin_version()
+}
+
+// Replaces a part's group by its whole's. `last_invoice` is the id of the claim's newest invoice.
+pub fn Standing.gather(edit self, last_invoice: Int) {
+  if not @is_replaced { @moved_through = last_invoice }
+  @set_replaced(true)
 }
 
 fn Standing.begin_version(edit self) {

@@ -5,16 +5,16 @@ import sql { Row }
 import server/db { Tx }
 import server/http
 import server/verbs { Verbs }
-import ./access { Contractor, Viewer }
+import ./access { Contractor }
 import ./claims
-import ./gathering
 import ./groups { GroupRow }
 import ./invoices { InvoiceView, Item, Overbilled, cents_invoiced, cents_supported }
-import ./layout { GroupKey, Layout }
+import ./layout { GroupKey }
 import ./money { Usd }
 import ./names { Reason }
 import ./refusals
 import ./standing { VoidRefusal }
+import ./wholes { Wholes }
 
 pub fn add_routes(edit router: http.Router<Text>) {
   router.with(http.Options { cpu: 2s }, large => {
@@ -34,9 +34,8 @@ fn void_invoice(contractor: Contractor, edit tx: Tx, invoice_id: Int, new: NewVo
   }
 
   stored = groups.load(edit tx, viewer)
-  layout = gathering.stored_layout(stored, claims.load_wholes(edit tx, viewer))
-  moved = moved_since(edit tx, viewer, invoice_id)
-  voided = take_back(stored, place(stored, layout, moved, sent.items)) catch e {
+  placed = place(stored, claims.load_wholes(edit tx, viewer), invoice_id, sent.items)
+  voided = take_back(stored, placed) catch e {
     fail match e {
       Refused(group) => refusals.cannot_void(group.why, group.id)
       Overbilled(excess) => refusals.overbilled(excess.by)
@@ -54,38 +53,26 @@ fn void_invoice(contractor: Contractor, edit tx: Tx, invoice_id: Int, new: NewVo
   invoices.show_invoice(viewer, edit tx, invoice_id)
 }
 
-// Gathering moves all that a part has, so what it has moved is the sum of its earliest items that
-// aren't void. This returns the groups whose items from before an invoice never come to that sum.
-// If such a group is a part's, that invoice's item is among those that moved.
-fn moved_since(edit tx: Tx, viewer: Viewer, invoice_id: Int) -> Set<Int> {
-  Set.of(tx.all<Int>("""
-    select g.id from {viewer.groups()} g
-    where g.moved <> 0 and -g.moved not in (
-      select sum(i.amount) over (order by i.invoice_id) from {viewer.invoice_items()} i
-      where i.group_id = g.id and i.invoice_id < {invoice_id}
-        and not exists (select 1 from {viewer.voids()} v where v.invoice_id = i.invoice_id))
-    """))
-}
-
 // An item, with the positions of the group that it was for and of the one that it now counts in.
 data Placed { amount: Usd, listed_at: Int, counted_at: Int }
 
-// A part's item counts in its whole's group while the work is gathered, and for good if it moved.
-fn place(stored: [GroupRow], layout: Layout, moved: Set<Int>, items: [Item]) -> List<Placed> {
+// A part's item counts in its whole's group if it was invoiced before the work was last gathered.
+fn place(stored: [GroupRow], wholes: Wholes, invoice_id: Int, items: [Item]) -> List<Placed> {
   claim result.size == items.size and every at, item in items {
     result[at].amount == item.amount
       and 0 <= result[at].listed_at < stored.size
       and 0 <= result[at].counted_at < stored.size
       and stored[result[at].listed_at].id == item.group_id
-      and counts_in(stored[result[at].counted_at], stored[result[at].listed_at], layout, moved)
+      and counts_in(stored[result[at].counted_at], stored[result[at].listed_at], wholes, invoice_id)
   }
 
   by_id = Map.of_pairs(List.filled_by(stored.size, at => (stored[at].id, at)))
   by_key = Map.of_pairs(List.filled_by(stored.size, at => (stored[at].key(), at)))
   items.map(item => {
     listed_at = by_id.get(item.group_id) else panic("an invoice is for its claim's groups")
-    var key = layout.group_for(stored[listed_at].key())
-    if moved.has(item.group_id) and layout.wholes.whole_of.get(key.area) is some(area) {
+    var key = stored[listed_at].key()
+    if invoice_id <= stored[listed_at].standing.moved_through
+        and wholes.whole_of.get(key.area) is some(area) {
       key = GroupKey { area, work: key.work }
     }
 
@@ -94,15 +81,14 @@ fn place(stored: [GroupRow], layout: Layout, moved: Set<Int>, items: [Item]) -> 
   })
 }
 
-spec fn counts_in(row: GroupRow, listed: GroupRow, layout: Layout, moved: Set<Int>) -> Bool {
+spec fn counts_in(row: GroupRow, listed: GroupRow, wholes: Wholes, invoice_id: Int) -> Bool {
   row.work == listed.work
-    and if layout.wholes.whole_of.get(listed.area) is some(whole)
-        and (moved.has(listed.id)
-          or layout.gathered.has(GroupKey { area: whole, work: listed.work })) {
-            row.area == whole
-          } else {
-            row.area == listed.area
-          }
+    and if wholes.whole_of.get(listed.area) is some(whole)
+        and invoice_id <= listed.standing.moved_through {
+          row.area == whole
+        } else {
+          row.area == listed.area
+        }
 }
 
 data Refused { id: Int, why: VoidRefusal }
