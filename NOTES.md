@@ -48,7 +48,7 @@
 - An agreement doesn't stand while its group is reopened. What was invoiced stays invoiced unless it's voided, and nothing more can be until both sides agree again. If they then agree on less than was invoiced, a credit is due.
 - A group whose lines are all withdrawn stays, and is open until it's agreed, as at zero, unless gathering or a split replaces it.
 - An invoice can't be changed or deleted, but the contractor can void all of it, once and for good. Its number stays taken. A credit is only taken when one is due.
-- A void's reason is kept as it's sent, even if it's only spaces. One with a NUL character is refused.
+- A void's reason is kept as it's sent, even if it's only spaces.
 - A void takes each amount from the group that it now counts in, which is the whole's if it has moved there. Amounts that count in one group are added up before they're checked.
 - What moved to a whole stays there after a split, where credits have cancelled it. So neither that invoice nor those credits can be voided while the work is split, even if the part has been invoiced again.
 - An invoice is only refused as `claim_overbilled` if there's no other reason to refuse it, and its number stays free.

@@ -132,7 +132,7 @@ Send a token as `Authorization: Bearer …`. A claim is seen by its two sides an
 | `GET /reports/overbilled` | supervisor | Groups that have an excess, largest first, and newest first among equals |
 | `GET /healthz` | anyone | Whether the server is ready |
 
-A list that has a `next` goes on at `?after=` that value. A write may have an `Idempotency-Key` header, so that a retry gets the first reply. A refusal has an `error`, and often a `code` or the `field` at fault.
+A list that has a `next` goes on at `?after=` that value. A write may have an `Idempotency-Key` header, so that a retry gets the first reply. A refusal has an `error`, and often a `code` or the `field` at fault. Text with a NUL character gets 400 and its `field`.
 
 A claim may have 500 areas and 5,000 groups. Each side may have 2,000 lines and 500 supplements. A line may have a quantity of up to 1,000,000, with two decimal places, and an amount of up to $100,000,000. An estimate or a supplement may be 8 MB of JSON.
 
@@ -196,4 +196,4 @@ Voids:
 - **Who may see and do what.** src/access.tests tries each route as another claim's people. src/privacy.tests checks that what they're sent doesn't depend on a claim, apart from its number being taken and the counting of ids. It doesn't compare timing. src/accounts.tests checks that only an account's newest token signs in.
 - **Races and retries.** src/races.tests races a supplement against an invoice, an agreement and the other side's supplement, in about ten orders each. It races an invoice against a supplement or an invoice for another group of its claim. It races an invoice against a gathering and a split, a whole's line against a part's agreement, two wholes for one part, and two new parts for one whole. It races a void against another, a gathering and an invoice. It also races each write that can only be made once with itself. Other tests race offers and invoices, and retry an invoice or a void after a crash or a lost reply.
 - **The explanations.** src/explanation.tests checks their words, and the parts that they name, against generated lines.
-- **The rest,** by examples: the checks on what's sent, including `covers` and `part_of`, the catalog and the history. test/largest.py runs the largest claims through two copies of the built server, with a catalog of 4,000 basic tasks and 4,000 bundles. test/largest_wholes.py does the same for a whole with 499 parts, whose explanations can make a reply of over 100 MB. Nothing limits the catalog, and a group that covers more basic tasks than that isn't tested.
+- **The rest,** by examples: the checks on what's sent, including `covers`, `part_of` and a NUL in each text, the catalog and the history. test/largest.py runs the largest claims through two copies of the built server, with a catalog of 4,000 basic tasks and 4,000 bundles. test/largest_wholes.py does the same for a whole with 499 parts, whose explanations can make a reply of over 100 MB. Nothing limits the catalog, and a group that covers more basic tasks than that isn't tested.

@@ -4,12 +4,13 @@
 // and "attic " can't become two rooms.
 pub type Code = Text where is_code(it), "must be 1 to 60 of a-z, 0-9 and -"
 
-pub type Name = Text where 1 <= it.char_count() <= 200
-pub type Ref = Text where 1 <= it.char_count() <= 60
-pub type Description = Text where it.char_count() <= 500
-
 // Postgres can't store a NUL, and its own refusal wouldn't name the field.
-pub type Reason = Text where 1 <= it.char_count() <= 500 and not it.has(0)
+pub type Storable = Text where not it.has(0), "can't have a NUL character"
+
+pub type Name = Storable where 1 <= it.char_count() <= 200
+pub type Ref = Storable where 1 <= it.char_count() <= 60
+pub type Description = Storable where it.char_count() <= 500
+pub type Reason = Storable where 1 <= it.char_count() <= 500
 
 fn is_code(text: Str) -> Bool {
   1 <= text.size <= 60 and text.bytes.all(byte => byte is 'a'..='z' | '0'..='9' | '-')
