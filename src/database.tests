@@ -232,6 +232,48 @@ test "the database lets what's invoiced move, but not grow, shrink or stay with 
   })
 }
 
+// Invoice 1 billed the north slope $3,000, 2 credited it $300, 3 billed the south one $500, and 4
+// is void. They've moved to the roof. Invoice 5 billed $100 each for a shed and for a whole yard.
+fn roof_with_a_void() -> scene.Job {
+  job = scene.credited_job()
+  for number in ["I-2", "I-3"] { _ = job.invoice(number, [("south", 500)]) }
+  expect job.void(4).status() == 200
+  for words in ["roof north south", "shed", "porch", "yard porch kitchen"] {
+    _ = job.add_area(words)
+  }
+
+  lines = ["1 roof shingles 20 sq 300", "3 shed shingles 1 sq 300", "4 yard shingles 1 sq 300"]
+  _ = job.supplement(:contractor, 3, lines, withdraw: ["2"])
+  for area in ["shed", "yard"] { job.agree(area, 300) }
+  expect job.invoice("I-4", [("shed", 100), ("yard", 100)]).status() == 201
+  job
+}
+
+test "a claim's void doesn't let money move to or from an agreed group" {
+  with_server(() => {
+    roof_with_a_void().agree("roof", 6000)
+    expect_broken("moves_add_up", [
+      "update comparison_group set invoiced = 3199, moved = 3199 where area = 'roof'",
+      "update comparison_group set invoiced = 101, moved = 1 where area = 'shed'",
+    ])
+  })
+}
+
+test "the database doesn't take a voided credit on a whole that isn't agreed for a move" {
+  with_server(() => {
+    job = roof_with_a_void()
+    void_credit: [Sql] = [
+      "insert into invoice_void (invoice_id, claim_id, reason) values (2, 1, 'Typo')",
+      "update comparison_group set moved = -3000 where area = 'north'",
+      "update comparison_group set invoiced = 3500, moved = 3500 where area = 'roof'",
+    ]
+
+    expect_broken("only_agreed_work_is_invoiced", void_credit)
+    job.agree("roof", 3500)
+    expect refusal(void_credit) is none
+  })
+}
+
 test "the database keeps no token for the first supervisor, even one from before that rule" {
   steps_before_rule = 29
   inserts: [Sql] = ["update account set token_hash = sha256('an old token')"]
