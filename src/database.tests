@@ -3,6 +3,7 @@ import keys
 import server/scenarios
 import server/test_db
 import ./main
+import ./money { Usd }
 import ./scene { agreed_job, with_server }
 
 with scenarios, keys.Keys, KeyChecks = scene.server_keys()
@@ -271,6 +272,52 @@ test "the database doesn't take a voided credit on a whole that isn't agreed for
     expect_broken("only_agreed_work_is_invoiced", void_credit)
     job.agree("roof", 3500)
     expect refusal(void_credit) is none
+  })
+}
+
+fn move_in(area: Str, amount: Usd) -> Sql {
+  "update comparison_group set invoiced = invoiced + {amount}, moved = moved + {amount} where area = {area}"
+}
+
+// What a void of a slope's item writes, once that has moved to the roof.
+fn void_moved(invoice_id: Int, slope: Str, amount: Usd) -> List<Sql> {
+  [
+    "insert into invoice_void (invoice_id, claim_id, reason) values ({invoice_id}, 1, 'Typo')",
+    "update comparison_group set moved = moved + {amount} where area = {slope}",
+    move_in("roof", -amount),
+  ]
+}
+
+const rules_on_moves: [Str] = [
+  "moves_add_up", "only_agreed_work_is_invoiced", "invoiced_matches_its_items", "invoiced_check",
+]
+
+test "with a void or without one, the database lets nothing else move" {
+  (is_roof_agreed, are_others_agreed, voided) = (each(true, false), each(true, false), each(0..=3))
+  with_server(() => {
+    job = roof_with_a_void()
+    if is_roof_agreed { job.agree("roof", 6000) }
+    if not are_others_agreed {
+      _ = job.supplement(:contractor, 4, ["3 shed shingles 2 sq 300", "4 yard shingles 2 sq 300"])
+    }
+
+    void: List<Sql> = match voided {
+      1 => void_moved(1, "north", 3000)
+      2 => void_moved(2, "north", -300)
+      3 => void_moved(3, "south", 500)
+      else => []
+    }
+
+    areas: [Str] = ["north", "south", "roof", "shed", "yard"]
+    for from in areas {
+      for to in areas.filter(area => area != from) {
+        why = refusal(void + [move_in(from, -1), move_in(to, 1)]) else "it was accepted"
+        expect rules_on_moves.any(rule => why.contains(rule))
+      }
+    }
+
+    // Only voiding the credit needs an agreement.
+    expect (refusal(void) is none) == (voided != 2 or is_roof_agreed)
   })
 }
 
