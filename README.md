@@ -183,9 +183,9 @@ Voids:
 - Each line has its one group, and a group's figures add up and match its lines' totals. A replaced group has no lines, figures, offers or invoiced amount.
 - A part has one whole, and isn't a whole itself.
 - Only a new version reopens a group, and a new version has no offers.
-- An invoice's total matches its items. A group's invoiced amount matches its items that aren't void and what was moved to or from it, and no invoice raises it past the agreement.
+- An invoice's total matches its items. A group's invoiced amount matches its items that aren't void and what was moved to or from it, and no invoice or void raises it unless the group is agreed, or past the agreement.
 - An invoice has at most one void.
-- What's moved between a claim's groups adds up to nothing, for each kind of work.
+- A part has moved exactly its items up to its mark that aren't void, and its own whole's group has what it moved. A mark only changes as a group is replaced or comes back, when it isn't agreed. So only a void of a moved item changes what has moved to or from an agreed group.
 - No invoice raises its claim's total past what the groups support.
 - A new version doesn't lower a group's excess, unless the group is replaced.
 - No invoice, void, agreement, area, part or task is changed or deleted, and no group is deleted.

@@ -486,5 +486,56 @@ pub Migrations is db.Schema {
           and g.id in (select group_id from invoice_item)
         """,
     ),
+
+    // Together, these let money move only by a gathering or a void. A part has moved just its
+    // marked items that aren't void, and its own whole has what it moved. A mark only changes as
+    // the group is replaced, and any other write needs an agreement to raise what's invoiced.
+    db_rules.always(
+      "invoiced_matches_its_items_and_mark",
+      "comparison_group",
+      """
+        exists (
+          select 1 from invoice_item i
+          where i.group_id = comparison_group.id
+            and not exists (select 1 from invoice_void v where v.invoice_id = i.invoice_id)
+          having comparison_group.invoiced = comparison_group.moved + coalesce(sum(i.amount), 0)
+            and (comparison_group.moved_through = 0 or comparison_group.invoiced
+              = coalesce(sum(i.amount) filter (where i.invoice_id > comparison_group.moved_through), 0)))
+        """,
+    ),
+    db_rules.drop("invoiced_matches_its_items_not_void"),
+    db_rules.always(
+      "moves_add_up_in_each_whole",
+      "claim",
+      """
+        not exists (
+          select 1 from comparison_group g cross join lateral (
+            select max(a.whole) as whole from area_part a
+            where a.claim_id = claim.id and a.part = g.area) p
+          where g.claim_id = claim.id and (g.moved <> 0 or (g.is_replaced and g.invoiced <> 0))
+          group by coalesce(p.whole, g.area), g.work
+          having sum(g.moved) <> 0 or bool_or(g.is_replaced and g.invoiced <> 0)
+            or bool_or(p.whole is not null and g.moved_through = 0))
+        """,
+    ),
+    db_rules.drop("moves_add_up"),
+    db_rules.on_update(
+      "only_agreed_work_is_invoiced_or_gathered",
+      "comparison_group",
+      """
+        case when new.is_replaced = old.is_replaced
+          then new.moved_through = old.moved_through
+            and (new.invoiced <= old.invoiced or new.invoiced <= new.agreed)
+          else new.moved_through >= old.moved_through and new.agreed is null
+            and new.invoiced - old.invoiced = new.moved - old.moved
+        end
+        """,
+    ),
+    db_rules.drop("only_agreed_work_is_invoiced_or_restored"),
+    db_rules.on_insert(
+      "gathered_work_is_not_agreed",
+      "comparison_group",
+      "new.moved = 0 or new.agreed is null",
+    ),
   ]
 }

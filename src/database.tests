@@ -213,12 +213,12 @@ test "the database lets what's invoiced move, but not grow, shrink or stay with 
     from_roof: Sql = "update comparison_group set invoiced = 5999, moved = 5999 where area = 'roof'"
     to_north: Sql = "update comparison_group set invoiced = 1, moved = -5999 where area = 'north'"
     expect_broken("moves_add_up", [from_roof])
-    expect_broken("moves_add_up", [from_roof, to_north])
+    expect_broken("invoiced_matches_its_items", [from_roof, to_north])
 
     _ = job.add_area("shed")
     _ = job.supplement(:contractor, 2, ["S shed shingles 1 sq 300"])
     job.agree("shed", 0)
-    expect_broken("only_agreed_work_is_invoiced", [
+    expect_broken("moves_add_up", [
       from_roof,
       "update comparison_group set invoiced = 1, moved = 1 where area = 'shed'",
     ])
@@ -226,7 +226,7 @@ test "the database lets what's invoiced move, but not grow, shrink or stay with 
     // Only a void takes from an agreed group what had moved there.
     _ = job.supplement(:contractor, 3, ["S shed shingles 2 sq 300"])
     job.agree("roof", 6000)
-    expect_broken("only_agreed_work_is_invoiced", [
+    expect_broken("moves_add_up", [
       from_roof,
       "update comparison_group set invoiced = 1, moved = 1 where area = 'shed'",
     ])
@@ -318,6 +318,53 @@ test "with a void or without one, the database lets nothing else move" {
 
     // Only voiding the credit needs an agreement.
     expect (refusal(void) is none) == (voided != 2 or is_roof_agreed)
+  })
+}
+
+test "the database only takes a void from where its items count" {
+  with_server(() => {
+    job = scene.billed_slope()
+    _ = job.supplement(:contractor, 1, [scene.whole_line], withdraw: ["N"])
+    job.agree("roof", 0)
+    _ = job.invoice("C-1", [("roof", -6000)])
+    _ = job.supplement(:contractor, 2, [], withdraw: ["W"])
+    job.agree("north", 6000)
+    _ = job.invoice("I-2", [("north", 6000)])
+    from_north: [Sql] = [
+      "insert into invoice_void (invoice_id, claim_id, reason) values (1, 1, 'Typo')",
+      "update comparison_group set invoiced = 0 where area = 'north'",
+    ]
+
+    expect_broken("invoiced_matches_its_items", from_north)
+    expect_broken("only_agreed_work_is_invoiced", [
+      "update comparison_group set moved_through = 2 where area = 'north'",
+    ])
+  })
+}
+
+// Gathers the billed north slope, and moves `amount` of its $6,000 to the roof's new group.
+fn gather_north(amount: Usd, mark: Int, agreed: Usd?) -> List<Sql> {
+  [
+    """
+      update comparison_group set is_replaced = true, version = 9, contractor = 0, insurer = 0,
+        contractor_offer = null, insurer_offer = null,
+        invoiced = invoiced - {amount}, moved = {-amount}, moved_through = {mark}
+      """,
+    """
+      insert into comparison_group (claim_id, area, work, contractor, insurer, gap, scope, quantity,
+        price, contractor_offer, insurer_offer, invoiced, moved)
+      values (1, 'roof', 'roofing', 6000, 6000, 0, 0, 0, 0, {agreed}, {agreed}, {amount}, {amount})
+      """,
+  ]
+}
+
+test "the database has a gathering move all that's invoiced, marked, to a group that isn't agreed" {
+  with_server(() => {
+    _ = scene.billed_slope()
+    expect_broken("moves_add_up", gather_north(0, 0, none))
+    expect_broken("moves_add_up", gather_north(6000, 0, none))
+    expect_broken("gathered_work_is_not_agreed", gather_north(6000, 1, 6000))
+    expect refusal(gather_north(6000, 1, none)) is none
   })
 }
 
