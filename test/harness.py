@@ -78,14 +78,17 @@ def check_totals(totals, ours, theirs):
 
 class Claim:
     def __init__(self, number, has_whole=False):
-        """Its whole, if it has one, is area 0, and covers all the others."""
+        """Its whole, if it has one, is area 0, and covers all the others. The last joins it late."""
         contractor_id, self.contractor = person("contractor")
         _, self.adjuster = person("adjuster")
         areas = [{"code": area_code(i), "name": "🌀" * 200} for i in range(AREAS)]
         if has_whole:
+            late = {**areas.pop(), "part_of": areas[0]["code"]}
             areas[0]["covers"] = [area["code"] for area in areas[1:]]
         body = {"number": number, "address": "1 Gulf Road", "contractor_id": contractor_id, "areas": areas}
         self.path = f"/claims/{ok(self.adjuster, '/claims', body)['id']}"
+        if has_whole:
+            ok(self.adjuster, f"{self.path}/areas", late)
 
     def estimate(self, ours, theirs):
         ok(self.contractor, f"{self.path}/estimate", {"lines": ours})

@@ -93,6 +93,10 @@ def many_groups():
     assert refusal(claim.contractor, f"{claim.path}/invoices", more) == "claim_overbilled"
     assert [row["excess"] for row in report("overbilled")] == [10] * (LINES - 1)
 
+    # Listing those lines again clears nothing.
+    ok(claim.contractor, supplements, {"number": 3, "lines": ours[1:]})
+    assert [row["excess"] for row in report("overbilled")] == [10] * (LINES - 1)
+
     # The invoice for every group is voided, and a retry at the other copy gets the same reply.
     void = f"{claim.path}/invoices/{invoice['id']}/void"
     first, again = [call(claim.contractor, void, {"reason": "🌀" * 500}, copy, key="void") for copy in (0, 1)]
