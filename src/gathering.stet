@@ -65,8 +65,17 @@ pub fn move_invoiced(stored: [GroupRow], layout: Layout) -> List<GroupRow> {
   }
 
   claim every row in result {
-    if layout.group_for(row.key()) != row.key() { row.standing.invoiced == 0 }
+    if layout.group_for(row.key()) != row.key() {
+      row.standing.invoiced == 0 and row.standing.carried_excess == 0
+    }
   }
+
+  // The same goes for the excess that they carry, so the claim loses none.
+  claim every key: GroupKey {
+    cents_carried_under(result, layout, key) == cents_carried_under(stored, layout, key)
+  }
+
+  claim groups.cents_of_least_excess(result) == groups.cents_of_least_excess(stored)
 
   claim result.size == stored.size
     and every at, row in stored { differs_by_a_move(result[at], row) }
@@ -87,6 +96,14 @@ pub fn move_invoiced(stored: [GroupRow], layout: Layout) -> List<GroupRow> {
 
 spec fn cents_under(rows: [GroupRow], layout: Layout, key: GroupKey) -> Int {
   rows.sum(row => if layout.group_for(row.key()) == key { row.standing.invoiced.units } else { 0 })
+}
+
+spec fn cents_carried_under(rows: [GroupRow], layout: Layout, key: GroupKey) -> Int {
+  rows.sum(row => if layout.group_for(row.key()) == key {
+    row.standing.carried_excess.units
+  } else {
+    0
+  })
 }
 
 spec fn differs_by_a_move(now: GroupRow, row: GroupRow) -> Bool {

@@ -33,7 +33,22 @@ pub fn GroupRow.supports(self) -> Usd {
 }
 
 // What's invoiced for the group beyond what it supports.
-pub fn GroupRow.excess(self) -> Usd { max(@standing.invoiced - @supports(), 0) }
+pub fn GroupRow.excess(self) -> Usd {
+  claim result.units == @cents_excess()
+
+  max(@standing.invoiced - @supports(), 0)
+}
+
+pub spec fn GroupRow.cents_excess(self) -> Int {
+  if @standing.agreed() is not none { return @standing.cents_of_least_excess() }
+  unasked = @standing.invoiced.units - @comparison.contractor.units
+  max(@standing.carried_excess.units, max(unasked, 0))
+}
+
+// The excess that some groups have, whatever the contractor asks for them.
+pub spec fn cents_of_least_excess(rows: [GroupRow]) -> Int {
+  rows.sum(row => row.standing.cents_of_least_excess())
+}
 
 pub fn load(edit tx: Tx, viewer: Viewer) -> List<GroupRow> {
   tx.all<GroupRow>("select * from {viewer.groups()} order by area, work")

@@ -1,5 +1,4 @@
-// What a submission does to a claim's stored groups. `revise` and `settle` decide, and `regroup`
-// saves that.
+// What a submission does to a claim's stored groups. `settle` decides, and `regroup` saves that.
 import error
 import sql { Row }
 import server/db { Tx }
@@ -82,6 +81,9 @@ fn revise_groups(
   claim result.rows.size == stored.size
     and every at, row in stored { is_revised(result.rows[at], row, before, after) }
 
+  // The groups keep the excess that they had, whatever the contractor now asks for them.
+  claim groups.cents_of_least_excess(result.rows) == stored.sum(row => row.cents_excess())
+
   // All that a part was invoiced before it's gathered is marked as moved, and nothing else is.
   claim every at, row in stored {
     result.rows[at].standing.moved_through == moved_through(row, after, last_invoice)
@@ -118,6 +120,7 @@ fn revise_groups(
       rows[done].standing.moved_through == moved_through(stored[done], after, last_invoice)
     }
 
+    invariant groups.cents_of_least_excess(rows) == stored[..at].sum(done => done.cents_excess())
     invariant every id: Int {
       unchanged.has(id)
         == stored[..at].any(done => done.id == id and not is_changed(done, before, after))
@@ -196,9 +199,24 @@ fn revise(
   )
 }
 
-// Returns all of the claim's groups, once what's invoiced has followed its work. The stored ones
-// come first, in the same order, and the rest have no id yet.
-fn settle(revision: Revision, wholes: Wholes) -> List<GroupRow> {
+// `rows` is all of the claim's groups. The stored ones come first, in the same order, and the rest
+// have no id yet.
+data Settled { rows: List<GroupRow>, unchanged: Set<Int>, reopened: List<Int> }
+
+// Revises the groups, and has what's invoiced follow its work.
+fn settle(
+  stored: [GroupRow],
+  wholes: Wholes,
+  before: [Line],
+  after: [Line],
+  last_invoice: Int,
+) -> Settled {
+  // Neither side can take overbilling off a claim by itself, whatever it lists or withdraws.
+  claim if succeeds {
+    result.rows.sum(row => row.cents_excess()) >= stored.sum(row => row.cents_excess())
+  }
+
+  revision = revise(stored, wholes, before, after, last_invoice)
   rows = revision.rows + revision.added.map((key, group) => GroupRow {
     id: 0,
     area: key.area,
@@ -207,7 +225,11 @@ fn settle(revision: Revision, wholes: Wholes) -> List<GroupRow> {
     standing: Standing.new(),
   })
 
-  gathering.move_invoiced(rows, gathering.stored_layout(rows, wholes))
+  Settled {
+    rows: gathering.move_invoiced(rows, gathering.stored_layout(rows, wholes)),
+    unchanged: revision.unchanged,
+    reopened: revision.reopened,
+  }
 }
 
 // The ids are in the order of `groups.load`.
@@ -217,18 +239,17 @@ pub data Regrouped { totals: Comparison, changed: List<Int>, reopened: List<Int>
 pub fn regroup(edit tx: Tx, writer: Writer, before: [Line], after: [Line]) -> Regrouped {
   stored = groups.load(edit tx, writer.viewer)
   wholes = claims.load_wholes(edit tx, writer.viewer)
-  revision = revise(stored, wholes, before, after, invoices.last_id(edit tx, writer.viewer))
-  if stored.size + revision.added.size > max_groups {
+  settled = settle(stored, wholes, before, after, invoices.last_id(edit tx, writer.viewer))
+  if settled.rows.size > max_groups {
     fail error.conflict("a claim can have {max_groups} groups", code: "too_many_groups")
   }
 
-  rows = settle(revision, wholes)
-  for at, row in stored { tx.save(writer.groups(), row, rows[at]) }
-  add(edit tx, writer, rows[stored.size..])
+  for at, row in stored { tx.save(writer.groups(), row, settled.rows[at]) }
+  add(edit tx, writer, settled.rows[stored.size..])
 
   saved = groups.load(edit tx, writer.viewer)
-  changed = saved.map(row => row.id).filter(id => not revision.unchanged.has(id))
-  Regrouped { totals: groups.totals(saved), changed, reopened: revision.reopened }
+  changed = saved.map(row => row.id).filter(id => not settled.unchanged.has(id))
+  Regrouped { totals: groups.totals(saved), changed, reopened: settled.reopened }
 }
 
 data NewGroup is Row {

@@ -214,6 +214,14 @@ pub fn Standing.carry(edit self, excess: Usd) {
   if @agreed() is none { @carried_excess = excess }
 }
 
+pub spec fn Standing.cents_of_least_excess(self) -> Int {
+  if @agreed() is some(agreed) {
+    max(@invoiced.units - agreed.units, 0)
+  } else {
+    @carried_excess.units
+  }
+}
+
 pub spec fn Standing.differs_by_its_excess(self, earlier: Standing) -> Bool {
   self == Standing { ..earlier, carried_excess: @carried_excess }
 }

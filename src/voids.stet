@@ -104,6 +104,14 @@ fn take_back(stored: [GroupRow], items: [Placed]) -> List<GroupRow> {
     result.size == stored.size and every at, row in stored { is_voided(result[at], row, items, at) }
   }
 
+  // A group that isn't agreed loses as much excess as it gives back, down to zero.
+  claim if succeeds {
+    every at, row in stored {
+      row.standing.agreed() is not none
+        or result[at].cents_excess() == max(row.cents_excess() - cents_counted(items, at), 0)
+    }
+  }
+
   // It's refused just if a group can't do that, or the claim would be overbilled by it.
   claim (fails Refused)
     == any at, row in stored { not row.standing.can_give_back(cents_counted(items, at)) }
