@@ -1,9 +1,5 @@
 # Notes
 
-## Open questions
-1. **Should a credit be voided even if that bills more than is agreed?** It isn't. The ticket says that an invoice's groups needn't still be agreed, but voiding a credit raises what's invoiced, so rules 6 and 8 come first. It's only taken where a new invoice for that much would be: the group is agreed, has that balance, and the claim supports it. A reopened group's last agreement doesn't count.
-2. **Should an invoice be voided once it has been partly credited?** It isn't, if that would leave a group invoiced for less than nothing. Its credit usually can't be voided first either, because of question 1, so both stay until the sides agree on more. The other way is to void the two together, which one request can't ask for.
-
 ## Rules that must always hold
 1. Every line of either estimate is in exactly one comparison group.
 2. The scope, quantity and price differences add up to the gap between the estimates, to the cent.
@@ -43,11 +39,13 @@
 - A group changes when a side's measured quantity, its measured amount or the total of its lump sums for a basic task does, or a side gains or loses one, even if it's free. A new ref, description or unit alone isn't a change, and nor is a new price that comes to the same cents, though that can move a cent between quantity and price. Nor is a lump sum of $0 for a task that the side already lists.
 - A change also clears the offers on a group that wasn't agreed yet.
 - A side's first estimate changes groups as a supplement does. Until it comes, all of the other side's work is a difference in scope.
-- An offer needn't lie between the two estimates, and matching estimates still need both offers.
+- An offer needn't lie between the two estimates, and no report flags an agreement that's above both. Matching estimates still need both offers.
 - An agreement can't be withdrawn, except by a supplement that changes its group.
 - An agreement doesn't stand while its group is reopened. What was invoiced stays invoiced unless it's voided, and nothing more can be until both sides agree again. If they then agree on less than was invoiced, a credit is due.
 - A group whose lines are all withdrawn stays, and is open until it's agreed, as at zero, unless gathering or a split replaces it.
 - An invoice can't be changed or deleted, but the contractor can void all of it, once and for good. Its number stays taken. A credit is only taken when one is due.
+- Voiding a credit raises what's invoiced, so it's only taken where a new invoice for that much would be: the group is agreed, has that balance, and the claim supports it. A reopened group's last agreement doesn't count. That goes for an invoice that credits moved work and bills its new area too.
+- An invoice that has been partly credited isn't voided if that would leave a group invoiced for less than nothing. Its credit usually can't be voided first either, so both stay until the sides agree on more. One request can't void the two together.
 - A void's reason is kept as it's sent, even if it's only spaces.
 - A void takes each amount from the group that it now counts in, which is the whole's if it has moved there. Amounts that count in one group are added up before they're checked.
 - What moved to a whole stays there after a split, where credits have cancelled it. So neither that invoice nor those credits can be voided while the work is split, even if the part has been invoiced again.
@@ -56,7 +54,7 @@
 - Gathering adds up the excesses that the parts had before that submission. One part's balance doesn't make up for another's excess, and the whole's is greater if the contractor asks for less than that leaves.
 - Supplements and offers are never refused because of an excess, so they can leave a claim invoiced for more than its groups support.
 - A task can't be changed or deleted, and nor can an area.
-- The report of open differences has every group that's open or reopened, newest first among equal gaps. The report of uninvoiced work leaves out reopened groups, and credits that are due. The report of overbilling goes by each group's own excess, even if the claim's other groups make up for it.
+- The report of open differences has every group that's open or reopened, newest first among equal gaps. The report of uninvoiced work leaves out reopened groups, even if a line of one cent reopened them, and credits that are due. The report of overbilling goes by each group's own excess, even if the claim's other groups make up for it.
 - There are no taxes, overhead and profit, depreciation or deductibles. A supervisor can add a task for a charge that should be compared.
 - A claim can't be handed to another adjuster or contractor. A supervisor can only replace an account's token.
 - A supervisor can't act for a side with their own token. But they hand out every token, so they have to be trusted.

@@ -1,6 +1,6 @@
 # Two Storm Repair Estimates
 
-An HTTP service that aligns a contractor's repair estimate with the insurer's. It groups both sides' lines by kind of work and by room, roof slope or whole roof, and separates each gap into scope, quantity and price. The sides agree group by group, through any supplements. A supervisor sees the largest open differences, agreed work that isn't invoiced yet, and work that's overbilled. NOTES.md has the rules, and any open question.
+An HTTP service that aligns a contractor's repair estimate with the insurer's. It groups both sides' lines by kind of work and by room, roof slope or whole roof, and separates each gap into scope, quantity and price. The sides agree group by group, through any supplements. A supervisor sees the largest open differences, agreed work that isn't invoiced yet, and work that's overbilled. NOTES.md has the other rules and limits.
 
 ## Running it
 `stet build` writes the program to tmp/main. It needs Postgres 14 or later, and makes its own tables. Several copies can share a database.
@@ -166,6 +166,12 @@ Wholes:
 - A replaced group has no lines, and refuses every offer and invoice item as `group_replaced`.
 - Gathering moves all that's invoiced for a part to its whole's group. The whole and its parts have as much between them as before, and so does the claim.
 
+Excesses:
+- No submission lowers a claim's total excess. That relies on nothing moving to or from an agreed group, which is checked on every call.
+- A submission leaves each group that isn't agreed with the excess that it had, or with what's invoiced beyond the contractor's estimate if that's more. Gathering hands what the parts had to their whole's group, added up.
+- An offer changes no excess unless it makes an agreement. A void lowers the excess of a group that isn't agreed by just what it takes from that group, down to zero.
+- The report of overbilling works out each excess again in SQL, which is only tested.
+
 Agreements and invoices:
 - A group that isn't replaced is agreed exactly when both sides' offers are equal.
 - An offer is refused only if it's for another version, is for a replaced group, or differs from the agreed amount. Those are always refused, and no offer changes the other side's.
@@ -195,5 +201,6 @@ Voids:
 - **The routes.** src/main.tests runs generated estimates, supplements, offers, invoices, voids and crashes on the server and on a plain model. It compares the refusals, each group's lines, figures and standing, `changed_groups`, `reopened_groups`, a claim's `progress` and the three reports, and checks that the invoices that aren't void add up to the claim's total, and that no submission lowers its reported excess. The model has cents, one bundle, lump sums, areas, volumes and times, a side with no estimate yet, and a whole roof whose work is gathered and split, and which a slope may join late.
 - **Who may see and do what.** src/access.tests tries each route as another claim's people. src/privacy.tests checks that what they're sent doesn't depend on a claim, apart from its number being taken and the counting of ids. It doesn't compare timing. src/accounts.tests checks that only an account's newest token signs in.
 - **Races and retries.** src/races.tests races a supplement against an invoice, an agreement and the other side's supplement, in about ten orders each. It races an invoice against a supplement or an invoice for another group of its claim. It races an invoice against a gathering and a split, a whole's line against a part's agreement, two wholes for one part, and two new parts for one whole. It races a void against another, a gathering and an invoice. It also races each write that can only be made once with itself. Other tests race offers and invoices, and retry an invoice or a void after a crash or a lost reply.
+- **The database's own rules.** src/database.tests sends writes that break them, including a move between each pair of five groups, with a void and without.
 - **The explanations.** src/explanation.tests checks their words, and the parts that they name, against generated lines.
-- **The rest,** by examples: the checks on what's sent, including `covers`, `part_of` and a NUL in each text, the catalog and the history. test/largest.py runs the largest claims through two copies of the built server, with a catalog of 4,000 basic tasks and 4,000 bundles. test/largest_wholes.py does the same for a whole with 499 parts, whose explanations can make a reply of over 100 MB. Nothing limits the catalog, and a group that covers more basic tasks than that isn't tested.
+- **The rest,** by examples: the checks on what's sent, including `covers`, `part_of` and a NUL in each text, the catalog and the history. test/largest.py runs the largest claims through two copies of the built server, with a catalog of 4,000 basic tasks and 4,000 bundles. test/largest_wholes.py does the same for a whole with 499 parts, whose explanations can make a reply of over 100 MB. Nothing limits the catalog, and a group that covers more basic tasks than that isn't tested. With 40,000 in one agreed group, a supplement can run out of CPU time and get 500.
