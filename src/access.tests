@@ -3,7 +3,8 @@ import server/access_test { Customer }
 import server/request_search
 import server/scenarios
 import server/test_db
-import ./scene { estimated_job, with_server }
+import ./jobs { estimated_job }
+import ./scene { with_server }
 
 with scenarios, keys.Keys, KeyChecks = scene.server_keys()
 

@@ -1,5 +1,6 @@
 import keys
 import server/scenarios
+import ./jobs { billed_for }
 import ./scene { add_person, claim_body, open_job, supervisor, with_server }
 
 with scenarios, keys.Keys, KeyChecks = scene.server_keys()
@@ -113,7 +114,7 @@ test "a new claim's wholes are held to the same rule, wherever they are in its l
 
 test "adding a whole changes no group" {
   with_server(() => {
-    job = scene.billed_job()
+    job = billed_for(:shingles_3000)
     before = job.comparison().body
     expect job.add_area("roof north south").status() == 201
     expect job.comparison().body == before

@@ -2,9 +2,10 @@
 import keys
 import server/scenarios
 import server/test_db
+import ./jobs { agreed_job, billed_for, credited_job, extended_job, roofed_areas, whole_line }
 import ./main
 import ./money { Usd }
-import ./scene { agreed_job, with_server }
+import ./scene { with_server }
 
 with scenarios, keys.Keys, KeyChecks = scene.server_keys()
 
@@ -83,7 +84,7 @@ const bill_south: [Sql] = [
 
 test "the database refuses an invoice that takes a claim past what its groups support" {
   with_server(() => {
-    job = scene.extended_job()
+    job = extended_job()
     _ = job.supplement(:contractor, 2, ["1 north shingles 10 sq 295"])
     expect_broken("invoice_is_supported", bill_south)
     job.agree("north", 2950)
@@ -97,7 +98,7 @@ test "the database refuses an invoice that takes a claim past what its groups su
 
 test "the database doesn't let a new version lower an excess, or one be more than is invoiced" {
   with_server(() => {
-    job = scene.billed_job()
+    job = billed_for(:shingles_3000)
     _ = job.supplement(:insurer, 1, ["1 north shingles 9 sq 300"])
     job.agree("north", 2700)
     reopen: Sql =
@@ -163,7 +164,7 @@ test "the database keeps a void for good, and doesn't let its invoice count" {
 
 test "the database refuses to void a credit past its group's agreement" {
   with_server(() => {
-    job = scene.credited_job()
+    job = credited_job()
     void_credit: [Sql] = [
       "insert into invoice_void (invoice_id, claim_id, reason) values (2, 1, 'Typo')",
       "update comparison_group set invoiced = 3000 where area = 'north'",
@@ -189,7 +190,7 @@ test "the database keeps each part in its one whole, and doesn't let it be a who
 
 test "the database keeps a part's line in just one group, its own or its whole's" {
   with_server(() => {
-    job = scene.open_job(areas: scene.roofed_areas)
+    job = scene.open_job(areas: roofed_areas)
     _ = job.estimate(:insurer, ["1 north shingles 1 sq 0"])
     _ = job.estimate(:contractor, ["1 roof shingles 2 sq 0", "2 south shingles 1 sq 0"])
     expect_broken("lines_match_one_group", [
@@ -208,8 +209,8 @@ test "the database keeps a part's line in just one group, its own or its whole's
 
 test "the database lets what's invoiced move, but not grow, shrink or stay with a replaced group" {
   with_server(() => {
-    job = scene.billed_slope()
-    _ = job.supplement(:contractor, 1, [scene.whole_line], withdraw: ["N"])
+    job = billed_for(:new_roof_6000, roofed_areas)
+    _ = job.supplement(:contractor, 1, [whole_line], withdraw: ["N"])
     from_roof: Sql = "update comparison_group set invoiced = 5999, moved = 5999 where area = 'roof'"
     to_north: Sql = "update comparison_group set invoiced = 1, moved = -5999 where area = 'north'"
     expect_broken("moves_add_up", [from_roof])
@@ -236,7 +237,7 @@ test "the database lets what's invoiced move, but not grow, shrink or stay with 
 // Invoice 1 billed the north slope $3,000, 2 credited it $300, 3 billed the south one $500, and 4
 // is void. They've moved to the roof. Invoice 5 billed $100 each for a shed and for a whole yard.
 fn roof_with_a_void() -> scene.Job {
-  job = scene.credited_job()
+  job = credited_job()
   for number in ["I-2", "I-3"] { _ = job.invoice(number, [("south", 500)]) }
   expect job.void(4).status() == 200
   for words in ["roof north south", "shed", "porch", "yard porch kitchen"] {
@@ -323,8 +324,8 @@ test "with a void or without one, the database lets nothing else move" {
 
 test "the database only takes a void from where its items count" {
   with_server(() => {
-    job = scene.billed_slope()
-    _ = job.supplement(:contractor, 1, [scene.whole_line], withdraw: ["N"])
+    job = billed_for(:new_roof_6000, roofed_areas)
+    _ = job.supplement(:contractor, 1, [whole_line], withdraw: ["N"])
     job.agree("roof", 0)
     _ = job.invoice("C-1", [("roof", -6000)])
     _ = job.supplement(:contractor, 2, [], withdraw: ["W"])
@@ -360,7 +361,7 @@ fn gather_north(amount: Usd, mark: Int, agreed: Usd?) -> List<Sql> {
 
 test "the database has a gathering move all that's invoiced, marked, to a group that isn't agreed" {
   with_server(() => {
-    _ = scene.billed_slope()
+    _ = billed_for(:new_roof_6000, roofed_areas)
     expect_broken("moves_add_up", gather_north(0, 0, none))
     expect_broken("moves_add_up", gather_north(6000, 0, none))
     expect_broken("gathered_work_is_not_agreed", gather_north(6000, 1, 6000))

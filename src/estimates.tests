@@ -1,7 +1,8 @@
 import keys
 import tasks
 import server/scenarios
-import ./scene { agreed_job, estimated_job, offer_body, open_job, parts, supervisor, with_server }
+import ./jobs { agreed_job, estimated_job }
+import ./scene { offer_body, open_job, parts, supervisor, with_server }
 
 with scenarios, keys.Keys, KeyChecks = scene.server_keys()
 

@@ -1,7 +1,8 @@
 import keys
 import server/scenarios
+import ./jobs { agreed_on, billed_for, roofed_areas }
 import ./money { Usd }
-import ./scene { Job, excesses, shingled_slope, with_server }
+import ./scene { Job, excesses, with_server }
 import ./side { Side }
 
 with scenarios, keys.Keys, KeyChecks = scene.server_keys()
@@ -12,15 +13,9 @@ fn Job.revise(self, side: Side, number: Int, line: Str) {
 
 fn Job.credit_due(self) -> Text { @comparison().json_at("progress.credit_due") }
 
-fn billed_in_full() -> Job {
-  job = shingled_slope()
-  expect job.invoice("I-1", [("north", 6000)]).status() == 201
-  job
-}
-
 test "listing moved work on its old slope again doesn't let it be invoiced twice" {
   with_server(() => {
-    job = billed_in_full()
+    job = billed_for(:shingles_6000, roofed_areas)
     for side in Side.all { job.revise(side, 1, "N south shingles 12 sq 500") }
     job.agree("south", 6000)
     job.revise(:contractor, 2, "M north shingles 12 sq 500")
@@ -36,7 +31,7 @@ test "listing moved work on its old slope again doesn't let it be invoiced twice
 
 test "a credit that was due stays an excess when its group is reopened, and can only grow" {
   with_server(() => {
-    job = billed_in_full()
+    job = billed_for(:shingles_6000, roofed_areas)
     job.revise(:insurer, 1, "N north shingles 6 sq 500")
     job.agree("north", 3000)
     job.revise(:contractor, 1, "T north tear-off 1 ls 0")
@@ -55,7 +50,7 @@ test "a credit that was due stays an excess when its group is reopened, and can 
 
 test "a slope's excess goes to the whole roof, until a void or an agreement lowers it" {
   with_server(() => {
-    job = shingled_slope()
+    job = agreed_on(:shingles_6000, roofed_areas)
     _ = job.invoice("I-1", [("north", 1000)])
     _ = job.invoice("I-2", [("north", 5000)])
     job.revise(:insurer, 1, "N north shingles 6 sq 500")
@@ -72,7 +67,7 @@ test "a slope's excess goes to the whole roof, until a void or an agreement lowe
 
 test "asking for more, and then for the whole roof, makes no excess" {
   with_server(() => {
-    job = billed_in_full()
+    job = billed_for(:shingles_6000, roofed_areas)
     job.revise(:contractor, 1, "N north shingles 14 sq 500")
     expect excesses().is_empty()
     job.revise(:contractor, 2, "N roof shingles 24 sq 500")
@@ -83,7 +78,7 @@ test "asking for more, and then for the whole roof, makes no excess" {
 test "each slope's excess goes to the whole roof, even if another has room for it" {
   south_agreed: Usd = each(1000, 9000)
   with_server(() => {
-    job = billed_in_full()
+    job = billed_for(:shingles_6000, roofed_areas)
     job.revise(:contractor, 1, "S south shingles 12 sq 500")
     job.agree("south", 6000)
     _ = job.invoice("I-2", [("south", 1500)])
@@ -97,7 +92,7 @@ test "each slope's excess goes to the whole roof, even if another has room for i
 
 test "a contractor who never stops listing one slope may invoice the other too" {
   with_server(() => {
-    job = billed_in_full()
+    job = billed_for(:shingles_6000, roofed_areas)
     job.revise(:insurer, 1, "N south shingles 12 sq 500")
     job.revise(:contractor, 1, "S south shingles 12 sq 500")
     job.agree("south", 6000)

@@ -1,10 +1,8 @@
 import json
 import keys
 import server/scenarios { Reply }
-import ./scene {
-  Job, billed_slope, by_slope, offer_body, open_job, parts, roofed_areas, slope_lines, supervisor,
-  whole_line, with_server,
-}
+import ./jobs { billed_for, by_slope, roofed_areas, slope_lines, whole_line }
+import ./scene { Job, offer_body, open_job, parts, supervisor, with_server }
 
 with scenarios, keys.Keys, KeyChecks = scene.server_keys()
 
@@ -126,7 +124,7 @@ fn report(name: Str) -> Reply { supervisor().get("/reports/{name}") }
 
 test "what's invoiced for a slope counts for the whole roof, which then stays gathered" {
   with_server(() => {
-    job = billed_slope()
+    job = billed_for(:new_roof_6000, roofed_areas)
     expect_refused(job.supplement(:contractor, 1, [whole_line]), "repeats_agreed_work")
     expect job.status("north") == "agreed"
     gathering = job.supplement(:contractor, 1, [whole_line], withdraw: ["N"])
@@ -160,7 +158,7 @@ test "what's invoiced for a slope counts for the whole roof, which then stays ga
 
 test "a slope's excess is reported and credited on the whole roof" {
   with_server(() => {
-    job = billed_slope()
+    job = billed_for(:new_roof_6000, roofed_areas)
     agreements = job.adjuster.get("{job.group_path("north")}/agreements").body
     _ = job.supplement(:contractor, 1, ["W roof roof-replacement 10 sq 500"], withdraw: ["N"])
     shown = report("overbilled")
@@ -182,7 +180,7 @@ test "a slope's excess is reported and credited on the whole roof" {
 
 test "a credit back to zero splits nothing, and a later split gives the slope nothing back" {
   with_server(() => {
-    job = billed_slope()
+    job = billed_for(:new_roof_6000, roofed_areas)
     _ = job.supplement(:contractor, 1, [whole_line], withdraw: ["N"])
     _ = job.supplement(:contractor, 2, [], withdraw: ["W"])
     job.agree("roof", 0)

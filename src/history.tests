@@ -1,6 +1,7 @@
 import keys
 import server/scenarios
-import ./scene { agreed_job, parts, with_server }
+import ./jobs { agreed_job }
+import ./scene { parts, with_server }
 
 with scenarios, keys.Keys, KeyChecks = scene.server_keys()
 

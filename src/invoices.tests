@@ -1,7 +1,8 @@
 import keys
 import tasks
 import server/scenarios { Reply }
-import ./scene { agreed_job, estimated_job, extended_job, moved_job, supervisor, with_server }
+import ./jobs { agreed_job, estimated_job, extended_job, moved_job }
+import ./scene { supervisor, with_server }
 import ./side { Side }
 
 with scenarios, keys.Keys, KeyChecks = scene.server_keys()

@@ -1,5 +1,6 @@
 import keys
 import server/scenarios { Reply, TestClient }
+import ./jobs { agreed_on, roofed_areas }
 import ./scene { Job, claim_body, supervisor, with_server }
 
 with scenarios, keys.Keys, KeyChecks = scene.server_keys()
@@ -16,7 +17,7 @@ fn Job.shown(self) -> List<Text> {
 
 test "text with a NUL is refused, and the reply says where it is" {
   with_server(() => {
-    job = scene.shingled_slope()
+    job = agreed_on(:shingles_6000, roofed_areas)
     before = job.shown()
     expect_bad_field(job.supplement(:contractor, 1, ["S\0 south shingles 1 sq 1"]), "lines[0].ref")
     lines = """

@@ -1,7 +1,8 @@
 import keys
 import tasks
 import server/scenarios
-import ./scene { estimated_job, offer_body, open_job, supervisor, with_server }
+import ./jobs { estimated_job }
+import ./scene { offer_body, open_job, supervisor, with_server }
 
 with scenarios, keys.Keys, KeyChecks = scene.server_keys()
 

@@ -3,6 +3,7 @@
 import keys
 import tasks
 import server/scenarios { Reply, TestClient }
+import ./jobs { billed_for, credited_job, extended_job, roofed_areas, slope_lines, whole_line }
 import ./scene { Job, offer_body, open_job, parts, with_server }
 import ./side { Side }
 
@@ -54,7 +55,7 @@ test "an invoice that races a supplement is taken before its group reopens, or n
 // The invoice is for group 2, and the supplement takes $50 off the invoiced group 1.
 test "an invoice that races a supplement to another group is taken before it, or not at all" {
   with_server(() => {
-    job = scene.extended_job()
+    job = extended_job()
     body = `{"number":"I-2","items":[{"group_id":2,"amount":2000}]}`
     [invoice, after_supplement] = race(
       () => job.contractor.post("{job.path}/invoices", body),
@@ -138,7 +139,7 @@ test "a second line for a task can't slip in as that task is being agreed" {
 
 test "two invoices for different groups can't both use what the claim has left" {
   with_server(() => {
-    job = scene.extended_job()
+    job = extended_job()
     _ = job.supplement(:contractor, 2, ["1 kitchen shingles 10 sq 300"])
     job.agree("kitchen", 3000)
     replies = race(
@@ -175,13 +176,13 @@ test "an invoice for a slope that races its gathering counts for the whole roof,
 
 test "an invoice for a whole roof that races its split keeps it gathered, or isn't taken" {
   with_server(() => {
-    job = open_job(areas: scene.roofed_areas)
-    _ = job.estimate(:contractor, [scene.whole_line])
+    job = open_job(areas: roofed_areas)
+    _ = job.estimate(:contractor, [whole_line])
     job.agree("roof", 12_000)
     body = `{"number":"1","items":[{"group_id":1,"amount":2400}]}`
     [invoice, supplement] = race(
       () => job.contractor.post("{job.path}/invoices", body),
-      () => job.supplement(:contractor, 1, scene.slope_lines, withdraw: ["W"]),
+      () => job.supplement(:contractor, 1, slope_lines, withdraw: ["W"]),
     ) else panic("there are two replies")
 
     expect supplement.status() == 201
@@ -200,7 +201,7 @@ test "a whole's line can't slip in on top of a slope as that's being agreed" {
     _ = job.offer_2400(:contractor)
     [offer, supplement] = race(
       () => job.offer_2400(:insurer),
-      () => job.supplement(:contractor, 1, [scene.whole_line]),
+      () => job.supplement(:contractor, 1, [whole_line]),
     ) else panic("there are two replies")
 
     if offer.status() == 200 {
@@ -224,7 +225,7 @@ test "two wholes can't both take one part" {
 
 test "two slopes that join one roof at the same time both get a place in it" {
   with_server(() => {
-    job = open_job(areas: scene.roofed_areas)
+    job = open_job(areas: roofed_areas)
     replies = race(() => job.add_part(:contractor, "east"), () => job.add_part(:insurer, "west"))
     expect replies.all(reply => reply.status() == 201)
     expect job.adjuster.get(job.path).json_at("areas.2.covers") is `["north","south","east","west"]`
@@ -247,10 +248,10 @@ test "of two voids of one invoice, only one is taken" {
 
 test "a void that races its slope's gathering is taken, and leaves nothing on the whole roof" {
   with_server(() => {
-    job = scene.billed_slope()
+    job = billed_for(:new_roof_6000, roofed_areas)
     [void, supplement] = race(
       () => job.void(1),
-      () => job.supplement(:contractor, 1, [scene.whole_line], withdraw: ["N"]),
+      () => job.supplement(:contractor, 1, [whole_line], withdraw: ["N"]),
     ) else panic("there are two replies")
 
     expect void.status() == 200 and supplement.status() == 201
@@ -260,7 +261,7 @@ test "a void that races its slope's gathering is taken, and leaves nothing on th
 
 test "an invoice and the void of a credit can't both use a group's balance" {
   with_server(() => {
-    job = scene.credited_job()
+    job = credited_job()
     _ = job.supplement(:contractor, 3, ["1 north shingles 10 sq 300"])
     job.agree("north", 3000)
     body = `{"number":"I-2","items":[{"group_id":1,"amount":300}]}`

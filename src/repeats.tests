@@ -1,6 +1,7 @@
 import keys
 import server/scenarios { Reply }
-import ./scene { Job, billed_slope, open_job, roofed_areas, slope_lines, whole_line, with_server }
+import ./jobs { billed_for, roofed_areas, slope_lines, whole_line }
+import ./scene { Job, open_job, with_server }
 
 with scenarios, keys.Keys, KeyChecks = scene.server_keys()
 
@@ -18,7 +19,7 @@ fn agreed_roof() -> Job {
 
 test "a whole roof can take an agreed slope's place, but can't go on top of it" {
   with_server(() => {
-    job = billed_slope()
+    job = billed_for(:new_roof_6000, roofed_areas)
     expect_repeat(job.supplement(:contractor, 1, [whole_line, "S south shingles 1 sq 1"]))
     expect job.status("north") == "agreed"
     expect job.supplement(:contractor, 1, [whole_line], withdraw: ["N"]).status() == 201

@@ -1,8 +1,7 @@
 import keys
 import server/scenarios
-import ./scene {
-  agreed_job, billed_job, estimated_job, excesses, open_job, supervisor, with_server,
-}
+import ./jobs { agreed_job, billed_for, estimated_job, extended_job, moved_job }
+import ./scene { excesses, open_job, supervisor, with_server }
 import ./side { Side }
 
 with scenarios, keys.Keys, KeyChecks = scene.server_keys()
@@ -56,7 +55,7 @@ test "agreed work is listed until it's invoiced or reopened" {
 test "invoiced work that has moved is listed as an excess until it's credited" {
   movers: List<Side> = if each(true, false) { [:contractor, :insurer] } else { [:contractor] }
   with_server(() => {
-    job = scene.moved_job(movers)
+    job = moved_job(movers)
     expect supervisor().get("/reports/overbilled").json_at("items")
       == `[{"claim_id":1,"claim_number":"gulf","contractor_id":2,"group_id":1,"area":"north","work":"roofing","status":"reopened","invoiced":3000.00,"excess":3000.00}]`
     job.agree("north", 0)
@@ -68,7 +67,7 @@ test "invoiced work that has moved is listed as an excess until it's credited" {
 
 test "a reopened group has an excess once the contractor asks for less than was invoiced" {
   with_server(() => {
-    job = scene.extended_job()
+    job = extended_job()
     _ = job.supplement(:contractor, 2, ["1 north shingles 10 sq 295"])
     expect job.invoice("I-2", [("south", 1950)]).status() == 201
     expect excesses() == ["north reopened 3000.00 50.00"]
@@ -83,7 +82,7 @@ test "a reopened group has an excess once the contractor asks for less than was 
 
 test "a credit that's due is listed as an excess, which falls as it's credited" {
   with_server(() => {
-    job = billed_job()
+    job = billed_for(:shingles_3000)
     _ = job.supplement(:contractor, 1, ["1 north shingles 1 sq 300"])
     job.agree("north", 300)
     expect excesses() == ["north agreed 3000.00 2700.00"]
@@ -95,7 +94,8 @@ test "a credit that's due is listed as an excess, which falls as it's credited" 
 test "excesses are listed largest first, and then newest first" {
   with_server(() => {
     for (name, squares) in [("gulf", 8), ("bay", 9), ("cape", 1), ("dune", 8), ("reef", 10)] {
-      _ = billed_job(name).supplement(:contractor, 1, ["1 north shingles {squares} sq 300"])
+      _ = billed_for(:shingles_3000, name: name)
+        .supplement(:contractor, 1, ["1 north shingles {squares} sq 300"])
     }
 
     expect report("overbilled", "excess")

@@ -1,5 +1,5 @@
-// Helpers for the tests that run the real server beside an empty database, on a simulated network
-// and clock.
+// The client for the tests that run the real server beside an empty database, on a simulated
+// network and clock. jobs.tests has the claims that many of them start from.
 import json { Json }
 import keys { FakeKeys }
 import server/db { Schema }
@@ -50,7 +50,7 @@ fn area_of(words: Str, claim_number: Str) -> Area {
 
 data Area is Json { code: Text, name: Text, covers: List<Text>? }
 
-const usual_areas: [Str] = ["north", "south", "kitchen"]
+pub const usual_areas: [Str] = ["north", "south", "kitchen"]
 
 pub fn claim_body(number: Str, contractor_id: Int, areas: [Str] = usual_areas) -> Text {
   json.object()
@@ -126,22 +126,6 @@ pub fn Job.group(self, area: Str, work: Str = "roofing") -> Reply {
   @adjuster.get(@group_path(area, work))
 }
 
-// Each side prices the north slope its own way, and only the contractor has the kitchen.
-pub fn estimated_job(name: Str = "gulf", areas: [Str] = usual_areas) -> Job {
-  job = open_job(name, areas)
-  expect job.estimate(:contractor, [
-    "C1 north roof-replacement 12 sq 500",
-    "C2 south shingles 8 sq 300",
-    "C3 kitchen paint 400 sf 1.25",
-  ]).status() == 201
-  expect job.estimate(:insurer, [
-    "A1 north tear-off 1100 sf 0.90",
-    "A2 north shingles 11 sq 320",
-    "A3 south shingles 800 sf 3.10",
-  ]).status() == 201
-  job
-}
-
 pub fn offer_body(version: Int, amount: Usd) -> Text {
   json.object().put("version", version).put("amount", amount).finish()
 }
@@ -162,13 +146,6 @@ pub fn Job.status(self, area: Str, work: Str = "roofing") -> Text {
   @group(area, work).text_at("standing.status")
 }
 
-pub fn agreed_job() -> Job {
-  job = estimated_job()
-  job.agree("north", 5500)
-  job.agree("south", 2400)
-  job
-}
-
 data Item is Json { group_id: Int, amount: Usd }
 
 // Invoices the roofing of some areas.
@@ -186,88 +163,6 @@ pub fn void_body(reason: Str) -> Text { json.object().put("reason", reason).fini
 pub fn Job.void(self, id: Int, reason: Str = "Sent by mistake") -> Reply {
   @contractor.post("{@path}/invoices/{id}/void", void_body(reason))
 }
-
-// Both sides list 10 squares at $300 on the north slope, agree on $3,000, and it's all invoiced.
-pub fn billed_job(name: Str = "gulf") -> Job {
-  job = open_job(name)
-  for side in Side.all {
-    expect job.estimate(side, ["1 north shingles 10 sq 300"]).status() == 201
-  }
-
-  job.agree("north", 3000)
-  expect job.invoice("I-1", [("north", 3000)]).status() == 201
-  job
-}
-
-// These sides then move their line to the south slope, and $3,000 is agreed there.
-pub fn moved_job(movers: [Side]) -> Job {
-  job = billed_job()
-  for side in movers {
-    expect job.supplement(side, 1, ["1 south shingles 10 sq 300"]).status() == 201
-  }
-
-  job.agree("south", 3000)
-  job
-}
-
-// The north slope is billed, and $2,000 is agreed for more work on the south one.
-pub fn extended_job() -> Job {
-  job = billed_job()
-  expect job.supplement(:contractor, 1, ["2 south shingles 10 sq 200"]).status() == 201
-  job.agree("south", 2000)
-  job
-}
-
-// The north slope is then agreed at $2,700, and invoice 2 credits the other $300.
-pub fn credited_job() -> Job {
-  job = extended_job()
-  expect job.supplement(:contractor, 2, ["1 north shingles 9 sq 300"]).status() == 201
-  job.agree("north", 2700)
-  expect job.invoice("C-1", [("north", -300)]).int_at("id") == 2
-  job
-}
-
-pub const roofed_areas: [Str] = ["north", "south", "roof north south"]
-
-// Both sides list a new roof on the north slope, agree on $6,000, and it's all invoiced.
-pub fn billed_slope() -> Job {
-  job = open_job(areas: roofed_areas)
-  for side in Side.all {
-    expect job.estimate(side, ["N north roof-replacement 12 sq 500"]).status() == 201
-  }
-
-  job.agree("north", 6000)
-  expect job.invoice("I-1", [("north", 6000)]).status() == 201
-  job
-}
-
-// Both sides list 12 squares of shingles on the north slope, and agree on $6,000.
-pub fn shingled_slope() -> Job {
-  job = open_job(areas: roofed_areas)
-  for side in Side.all {
-    expect job.estimate(side, ["N north shingles 12 sq 500"]).status() == 201
-  }
-
-  job.agree("north", 6000)
-  job
-}
-
-pub const whole_line: Str = "W roof roof-replacement 24 sq 500"
-
-pub const slope_lines: [Str] = [
-  "N north roof-replacement 12 sq 500",
-  "S south roof-replacement 12 sq 500",
-]
-
-// The insurer's three lines for each slope come to $5,347.50.
-pub const by_slope: [Str] = [
-  "N1 north tear-off 11.5 sq 90",
-  "N2 north underlayment 11.5 sq 45",
-  "N3 north shingles 11.5 sq 330",
-  "S1 south tear-off 11.5 sq 90",
-  "S2 south underlayment 11.5 sq 45",
-  "S3 south shingles 11.5 sq 330",
-]
 
 // Each row of the report on overbilling, as its area, status, invoiced amount and excess.
 pub fn excesses() -> List<Text> {

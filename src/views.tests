@@ -1,6 +1,7 @@
 import keys
 import server/scenarios
-import ./scene { estimated_job, open_job, parts, supervisor, with_server }
+import ./jobs { estimated_job }
+import ./scene { open_job, parts, supervisor, with_server }
 
 with scenarios, keys.Keys, KeyChecks = scene.server_keys()
 

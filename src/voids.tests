@@ -1,8 +1,9 @@
 import keys
 import server/scenarios { Reply }
-import ./scene {
-  Job, billed_slope, credited_job, open_job, supervisor, void_body, whole_line, with_server,
+import ./jobs {
+  agreed_on, billed_for, credited_job, extended_job, moved_job, roofed_areas, whole_line,
 }
+import ./scene { Job, open_job, supervisor, void_body, with_server }
 import ./side { Side }
 
 with scenarios, keys.Keys, KeyChecks = scene.server_keys()
@@ -133,7 +134,7 @@ test "only a claim's contractor voids its invoice, with a reason of 1 to 500 cha
 test "a void that's sent again after a crash or a lost reply gets the first reply" {
   set_time_limit(120s)
   with_server(() => {
-    job = scene.billed_job()
+    job = billed_for(:shingles_3000)
     (path, body) = ("{job.path}/invoices/1/void", void_body("A mistake"))
     retrying = job.contractor.with_header("idempotency-key", "first void")
     _ = simulate(() => retrying.post(path, body))
@@ -186,7 +187,7 @@ test "a credit isn't voided if the claim would then be overbilled" {
 
 test "an invoice with a credit on it is voided whole, or not at all" {
   with_server(() => {
-    job = scene.moved_job(Side.all)
+    job = moved_job(Side.all)
     job.agree("north", 0)
     _ = job.invoice("I-2", [("south", 3000), ("north", -3000)])
     job.expect_stays(2, "beyond_balance")
@@ -200,7 +201,7 @@ test "an invoice with a credit on it is voided whole, or not at all" {
 // Each reopened group supports only what's invoiced for it, so voiding that frees nothing.
 test "a void's own items don't support the claim afterward" {
   with_server(() => {
-    job = scene.extended_job()
+    job = extended_job()
     _ = job.supplement(:contractor, 2, ["1 north shingles 9 sq 300", "3 kitchen shingles 1 ls 50"])
     job.agree("north", 2700)
     job.agree("kitchen", 50)
@@ -218,7 +219,7 @@ test "a void's own items don't support the claim afterward" {
 
 // The north slope's invoice of $6,000 has moved to the whole roof.
 fn gathered_job() -> Job {
-  job = billed_slope()
+  job = billed_for(:new_roof_6000, roofed_areas)
   expect job.supplement(:contractor, 1, [whole_line], withdraw: ["N"]).status() == 201
   job
 }
@@ -274,7 +275,7 @@ test "an invoice that was credited on the whole isn't taken from its slope's lat
 
 test "a slope's amounts stay with the whole after a split, even those that cancel out" {
   with_server(() => {
-    job = scene.shingled_slope()
+    job = agreed_on(:shingles_6000, roofed_areas)
     for number in ["I-1", "I-2"] { _ = job.invoice(number, [("north", 3000)]) }
     _ = job.supplement(:contractor, 1, ["N north shingles 6 sq 500"])
     job.agree("north", 3000)
@@ -295,7 +296,7 @@ test "a slope's amounts stay with the whole after a split, even those that cance
 
 test "an invoice's amounts for two slopes are added up in their whole" {
   with_server(() => {
-    job = scene.moved_job(Side.all)
+    job = moved_job(Side.all)
     job.agree("north", 0)
     _ = job.invoice("I-2", [("south", 3000), ("north", -3000)])
     _ = job.add_area("roof north south")
