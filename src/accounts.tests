@@ -1,6 +1,6 @@
 import keys
 import server/scenarios { anonymous, start }
-import ./scene { add_person, supervisor, with_server, with_token }
+import ./scene { add_person, expect_refused, supervisor, with_server, with_token }
 
 with scenarios, Keys, keys.KeyChecks = scene.server_keys()
 
@@ -30,7 +30,7 @@ test "the first supervisor's token isn't replaced by a request" {
   with_server(() => {
     for client in [supervisor(), add_person("sue", :supervisor).client] {
       refusal = client.post("/accounts/1/token", "")
-      expect refusal.status() == 409 and refusal.text_at("code") == "token_is_a_setting"
+      expect_refused(refusal, "token_is_a_setting")
     }
   })
 }

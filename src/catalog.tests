@@ -1,7 +1,7 @@
 import keys
 import tasks
 import server/scenarios { Reply, anonymous }
-import ./scene { add_person, supervisor, with_server }
+import ./scene { add_person, expect_bad_field, supervisor, with_server }
 
 with scenarios, keys.Keys, KeyChecks = scene.server_keys()
 
@@ -43,7 +43,7 @@ test "a bundle is made of basic tasks of its own work, whose shares add up" {
     expect add_bundle([]).status() == 400
     for other in ["shingles", "decking", "jack", "roof-replacement", "overlay", "unknown"] {
       refusal = add_bundle([("shingles", 90), (other, 10)])
-      expect refusal.status() == 400 and refusal.text_at("field") == "parts[1].task"
+      expect_bad_field(refusal, "parts[1].task")
     }
 
     expect add_bundle([("shingles", 90), ("underlayment", 10)]).status() == 201

@@ -1,7 +1,7 @@
 import keys
 import server/scenarios
 import ./jobs { billed_for }
-import ./scene { add_person, claim_body, open_job, supervisor, with_server }
+import ./scene { add_person, claim_body, expect_bad_field, open_job, supervisor, with_server }
 
 with scenarios, keys.Keys, KeyChecks = scene.server_keys()
 
@@ -86,7 +86,7 @@ test "a whole that's added covers two or more areas, which are neither wholes no
     before = job.adjuster.get(job.path).body
     empty = job.adjuster.post("{job.path}/areas", `{"code":"yard","name":"Yard","covers":[]}`)
     for refusal in bad_wholes.map(words => job.add_area(words)) + [empty] {
-      expect refusal.status() == 400 and refusal.text_at("field") == "covers"
+      expect_bad_field(refusal, "covers")
     }
 
     expect job.adjuster.get(job.path).body == before
@@ -103,7 +103,7 @@ test "a new claim's wholes are held to the same rule, wherever they are in its l
     (ann, cal) = (add_person("ann", :adjuster), add_person("cal", :contractor))
     for words in bad_wholes {
       refusal = ann.client.post("/claims", claim_body("HU-1", cal.id, roofed + [words]))
-      expect refusal.status() == 400 and refusal.text_at("field") == "areas[5].covers"
+      expect_bad_field(refusal, "areas[5].covers")
     }
 
     nested = claim_body("HU-1", cal.id, ["yard porch roof"] + roofed)
@@ -131,9 +131,7 @@ test "a new area can be a part of one of the claim's wholes, unless it's a whole
     )
     refusals = not_wholes.map(whole => job.add_part(:insurer, "barn", whole))
       + both.map(body => job.adjuster.post(areas, body))
-    for refusal in refusals {
-      expect refusal.status() == 400 and refusal.text_at("field") == "part_of"
-    }
+    for refusal in refusals { expect_bad_field(refusal, "part_of") }
 
     expect job.add_part(:insurer, "porch").text_at("code") == "area_exists"
     expect job.adjuster.get(job.path).body == before
@@ -159,6 +157,6 @@ test "a new claim's areas can't have part_of" {
     (ann, cal) = (add_person("ann", :adjuster), add_person("cal", :contractor))
     body = claim_body("HU-1", cal.id, roofed).replace(`"shed",`, `"shed","part_of":"roof",`)
     refusal = ann.client.post("/claims", body)
-    expect refusal.status() == 400 and refusal.text_at("field") == "areas[4].part_of"
+    expect_bad_field(refusal, "areas[4].part_of")
   })
 }

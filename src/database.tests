@@ -5,7 +5,7 @@ import server/test_db
 import ./jobs { agreed_job, billed_for, credited_job, extended_job, roofed_areas, whole_line }
 import ./main
 import ./money { Usd }
-import ./scene { with_server }
+import ./scene { report, with_server }
 
 with scenarios, keys.Keys, KeyChecks = scene.server_keys()
 
@@ -414,9 +414,9 @@ const billed_twice: Sql = """
 test "a claim that was overbilled before that was refused still opens, and is reported" {
   steps_before_rule = 30
   test_db.run(main.main, Migrations.steps[..steps_before_rule], inserts: [billed_twice], () => {
-    report = scene.supervisor().get("/reports/overbilled")
-    expect report.int_at("items.size") == 1 and report.text_at("items.0.area") == "north"
-    expect report.json_at("items.0.excess") == "3000.00"
+    listed = report("overbilled")
+    expect listed.int_at("items.size") == 1 and listed.text_at("items.0.area") == "north"
+    expect listed.json_at("items.0.excess") == "3000.00"
 
     expect stored_job().supplement(:contractor, 1, ["2 north shingles 10 sq 300"]).status() == 201
     expect scene.excesses() == ["north reopened 3000.00 3000.00"]

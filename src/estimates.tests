@@ -2,7 +2,9 @@ import keys
 import tasks
 import server/scenarios
 import ./jobs { agreed_job, estimated_job }
-import ./scene { offer_body, open_job, parts, supervisor, with_server }
+import ./scene {
+  expect_bad_field, expect_repeat, offer_body, open_job, parts, supervisor, with_server,
+}
 
 with scenarios, keys.Keys, KeyChecks = scene.server_keys()
 
@@ -33,7 +35,7 @@ test "an estimate with a bad line is refused whole, and the field is named" {
       ("2 north shingles 1000000 sq 100.01", "unit_price"),
     ] {
       refusal = job.estimate(:contractor, ["1 north shingles 1 sq 1", words])
-      expect refusal.status() == 400 and refusal.text_at("field") == "lines[1].{field}"
+      expect_bad_field(refusal, "lines[1].{field}")
     }
 
     expect job.estimate(:contractor, []).json_at("totals.contractor") == "0.00"
@@ -153,9 +155,7 @@ test "a supplement can't add agreed work again, under a new ref or inside a bund
       (:contractor, "C3 north tear-off 12 sq 100"),
       (:insurer, "A9 north roof-replacement 11 sq 450"),
     ] {
-      refusal = job.supplement(side, 1, ["N1 kitchen carpet 20 sy 40", words])
-      expect refusal.status() == 409 and refusal.text_at("code") == "repeats_agreed_work"
-      expect refusal.text_at("field") == "lines[1]"
+      expect_repeat(job.supplement(side, 1, ["N1 kitchen carpet 20 sy 40", words]), "lines[1]")
     }
 
     expect job.comparison().body == before
@@ -213,7 +213,7 @@ test "a task is priced only in the units of its own dimension, or as a lump sum"
           expect reply.status() == 201
           number += 1
         } else {
-          expect reply.status() == 400 and reply.text_at("field") == "lines[0].unit"
+          expect_bad_field(reply, "lines[0].unit")
         }
       }
     }

@@ -2,7 +2,7 @@ import keys
 import server/scenarios
 import ./jobs { agreed_on, billed_for, roofed_areas }
 import ./money { Usd }
-import ./scene { Job, excesses, with_server }
+import ./scene { Job, excesses, expect_refused, with_server }
 import ./side { Side }
 
 with scenarios, keys.Keys, KeyChecks = scene.server_keys()
@@ -20,7 +20,7 @@ test "listing moved work on its old slope again doesn't let it be invoiced twice
     job.agree("south", 6000)
     job.revise(:contractor, 2, "M north shingles 12 sq 500")
     refusal = job.invoice("I-2", [("south", 6000)])
-    expect refusal.status() == 409 and refusal.text_at("code") == "claim_overbilled"
+    expect_refused(refusal, "claim_overbilled")
     expect excesses() == ["north reopened 6000.00 6000.00"]
 
     job.agree("north", 6000)

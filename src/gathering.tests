@@ -2,16 +2,12 @@ import json
 import keys
 import server/scenarios { Reply }
 import ./jobs { billed_for, by_slope, roofed_areas, slope_lines, whole_line }
-import ./scene { Job, offer_body, open_job, parts, supervisor, with_server }
+import ./scene { Job, expect_refused, offer_body, open_job, parts, report, with_server }
 
 with scenarios, keys.Keys, KeyChecks = scene.server_keys()
 
 // The ids of the areas' groups for roofing, as a reply lists them.
 fn Job.ids(self, areas: [Str]) -> Text { json.encode(areas.map(area => @group(area).int_at("id"))) }
-
-fn expect_refused(reply: Reply, code: Str) {
-  expect reply.status() == 409 and reply.text_at("code") == code
-}
 
 fn Job.expect_replaced(self, area: Str) {
   shown = @group(area)
@@ -36,9 +32,9 @@ test "a whole roof is compared with its slopes, until it's swapped for them" {
     for area in ["north", "south"] { job.expect_replaced(area) }
     expect job.group("north", "decking").body == decking
     expect job.comparison().int_at("progress.open_groups") == 2
-    report = supervisor().get("/reports/open-differences")
-    expect report.int_at("items.size") == 2
-    expect report.text_at("items.0.area") == "roof" and report.text_at("items.1.work") == "decking"
+    listed = report("open-differences")
+    expect listed.int_at("items.size") == 2
+    expect listed.text_at("items.0.area") == "roof" and listed.text_at("items.1.work") == "decking"
     for version in 1..=3 {
       offers = "{job.group_path("north")}/offers"
       expect_refused(job.adjuster.post(offers, offer_body(version, 5000)), "group_replaced")
@@ -120,8 +116,6 @@ test "work stays gathered while either side has a line on the whole" {
   })
 }
 
-fn report(name: Str) -> Reply { supervisor().get("/reports/{name}") }
-
 test "what's invoiced for a slope counts for the whole roof, which then stays gathered" {
   with_server(() => {
     job = billed_for(:new_roof_6000, roofed_areas)
@@ -148,7 +142,7 @@ test "what's invoiced for a slope counts for the whole roof, which then stays ga
     expect job.invoice("I-2", [("roof", 5500)]).status() == 201
     swapped = job.supplement(:contractor, 2, slope_lines, withdraw: ["W"])
     expect swapped.json_at("changed_groups") == "[]" and job.status("roof") == "agreed"
-    expect job.group("roof").json_at("standing.invoiced") == "11500.00"
+    expect job.invoiced("roof") == "11500.00"
 
     added = job.supplement(:insurer, 1, ["S south roof-replacement 11 sq 500"])
     expect added.json_at("reopened_groups") == job.ids(["roof"])
@@ -191,15 +185,13 @@ test "a credit back to zero splits nothing, and a later split gives the slope no
     _ = job.supplement(:contractor, 4, [whole_line])
     _ = job.supplement(:contractor, 5, [], withdraw: ["W"])
     job.expect_replaced("roof")
-    expect job.status("north") == "reopened"
-      and job.group("north").json_at("standing.invoiced") == "0.00"
+    expect job.status("north") == "reopened" and job.invoiced("north") == "0.00"
 
     // What's invoiced next moves too, when the roof's group comes back.
     job.agree("north", 500)
     expect job.invoice("I-2", [("north", 500)]).status() == 201
     _ = job.supplement(:contractor, 6, [whole_line])
-    expect job.status("roof") == "reopened"
-      and job.group("roof").json_at("standing.invoiced") == "500.00"
+    expect job.status("roof") == "reopened" and job.invoiced("roof") == "500.00"
     expect job.comparison().json_at("progress.invoiced") == "500.00"
   })
 }

@@ -2,7 +2,7 @@ import keys
 import tasks
 import server/scenarios { Reply }
 import ./jobs { agreed_job, estimated_job, extended_job, moved_job }
-import ./scene { supervisor, with_server }
+import ./scene { expect_overbilled, report, supervisor, with_server }
 import ./side { Side }
 
 with scenarios, keys.Keys, KeyChecks = scene.server_keys()
@@ -97,11 +97,6 @@ test "an invoice that's sent again after a crash or a lost reply is recorded onc
   })
 }
 
-fn expect_overbilled(reply: Reply, by: Str) {
-  expect reply.status() == 409 and reply.text_at("code") == "claim_overbilled"
-  expect reply.text_at("error").contains(" {by} ")
-}
-
 test "invoiced work that's moved to another area isn't invoiced again" {
   movers: List<Side> = if each(true, false) { [:contractor, :insurer] } else { [:contractor] }
   with_server(() => {
@@ -141,7 +136,7 @@ test "a reopened group that now asks for more holds nothing back" {
     job = extended_job()
     expect job.supplement(:contractor, 2, ["1 north shingles 11 sq 300"]).status() == 201
     expect job.invoice("I-2", [("south", 2000)]).status() == 201
-    expect supervisor().get("/reports/overbilled").int_at("items.size") == 0
+    expect report("overbilled").int_at("items.size") == 0
   })
 }
 

@@ -6,7 +6,7 @@ import server/scenarios { Reply, TestClient, kill, start }
 import ./money { Usd }
 import ./plain_claim { Agreement, Deal, Model, OpenDifference, Overbilled, Summary, Uninvoiced }
 import ./plain_lines { Dollars, Draft, Few, Item, Who }
-import ./scene { Job, offer_body, open_job, supervisor, with_server }
+import ./scene { Job, offer_body, open_job, read, read_all, supervisor, with_server }
 import ./side { Side }
 
 with scenarios, keys.Keys, KeyChecks = scene.server_keys()
@@ -61,10 +61,6 @@ fn outcome(reply: Reply) -> Text {
   }
 }
 
-fn read<T: Json + Owned>(reply: Reply, path: Str) -> T {
-  json.try_decode<T>(reply.json_at(path)) else panic("the reply has another shape")
-}
-
 fn Pair.submit(edit self, who: Who, edits: [Edit]) {
   var listed = List<Item>(), withdrawn = List<Text>()
   for each in edits {
@@ -87,7 +83,7 @@ fn Pair.submit(edit self, who: Who, edits: [Edit]) {
 
 // The claim's total excess, as the server reports it.
 fn Pair.excess(self) -> Dollars {
-  report<Overbilled>("overbilled")
+  read_all<Overbilled>(supervisor(), "/reports/overbilled")
     .filter(row => row.claim_number == @model.number)
     .sum(row => row.excess)
 }
@@ -289,22 +285,11 @@ fn Pair.expect_records(self) {
   }
 }
 
-// Reads a whole list in small pages, so that some of them end between equal amounts.
-fn read_all<T: Json + Owned>(client: TestClient, path: Str) -> List<T> {
-  var rows = List<T>(), after = ""
-  loop {
-    page = client.get("{path}?limit=4&after={after}")
-    rows.append(read<List<T>>(page, "items"))
-    after = json.parse(page.body).at("next").opt_text() else return rows
-  }
-}
-
-fn report<T: Json + Owned>(name: Str) -> List<T> { read_all<T>(supervisor(), "/reports/{name}") }
-
 fn expect_reports(claims: [Model]) {
-  expect report<OpenDifference>("open-differences") == plain_claim.open_differences(claims)
-  expect report<Uninvoiced>("uninvoiced") == plain_claim.uninvoiced(claims)
-  expect report<Overbilled>("overbilled") == plain_claim.overbilled(claims)
+  expect read_all<OpenDifference>(supervisor(), "/reports/open-differences")
+    == plain_claim.open_differences(claims)
+  expect read_all<Uninvoiced>(supervisor(), "/reports/uninvoiced") == plain_claim.uninvoiced(claims)
+  expect read_all<Overbilled>(supervisor(), "/reports/overbilled") == plain_claim.overbilled(claims)
 }
 
 const roof = Draft { slope: :north, task: :roof, quantity: 3, unit: 0, price: 2 }

@@ -1,13 +1,9 @@
 import keys
 import server/scenarios { Reply, TestClient }
 import ./jobs { agreed_on, roofed_areas }
-import ./scene { Job, claim_body, supervisor, with_server }
+import ./scene { Job, claim_body, expect_bad_field, supervisor, with_server }
 
 with scenarios, keys.Keys, KeyChecks = scene.server_keys()
-
-fn expect_bad_field(reply: Reply, field: Str) {
-  expect reply.status() == 400 and reply.text_at("field") == field
-}
 
 // All that the writes in these tests could change.
 fn Job.shown(self) -> List<Text> {

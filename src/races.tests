@@ -4,7 +4,7 @@ import keys
 import tasks
 import server/scenarios { Reply, TestClient }
 import ./jobs { billed_for, credited_job, extended_job, roofed_areas, slope_lines, whole_line }
-import ./scene { Job, offer_body, open_job, parts, with_server }
+import ./scene { Job, expect_refused, offer_body, open_job, parts, with_server }
 import ./side { Side }
 
 with scenarios, keys.Keys, KeyChecks = scene.server_keys()
@@ -149,8 +149,8 @@ test "two invoices for different groups can't both use what the claim has left" 
 
     [taken, refused] =
       replies.sorted_by(reply => reply.status()) else panic("there are two replies")
-    expect taken.status() == 201 and refused.status() == 409
-    expect refused.text_at("code") == "claim_overbilled"
+    expect taken.status() == 201
+    expect_refused(refused, "claim_overbilled")
     expect job.comparison().json_at("progress.invoiced") == "5000.00"
   })
 }
@@ -240,9 +240,9 @@ test "of two voids of one invoice, only one is taken" {
     replies = race(() => job.void(1, "Reason 0"), () => job.void(1, "Reason 1"))
     taken = replies.find_where(reply => reply.status() == 200) else panic("neither was taken")
     refused = replies[1 - taken]
-    expect refused.status() == 409 and refused.text_at("code") == "already_void"
+    expect_refused(refused, "already_void")
     expect job.adjuster.get("{job.path}/invoices/1").text_at("void_reason") == "Reason {taken}"
-    expect job.group("north").json_at("standing.invoiced") == "1000.00"
+    expect job.invoiced("north") == "1000.00"
   })
 }
 

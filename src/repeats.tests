@@ -1,14 +1,9 @@
 import keys
 import server/scenarios { Reply }
 import ./jobs { billed_for, roofed_areas, slope_lines, whole_line }
-import ./scene { Job, open_job, with_server }
+import ./scene { Job, expect_repeat, open_job, with_server }
 
 with scenarios, keys.Keys, KeyChecks = scene.server_keys()
-
-fn expect_repeat(reply: Reply, field: Str = "lines[0]") {
-  expect reply.status() == 409 and reply.text_at("code") == "repeats_agreed_work"
-  expect reply.text_at("field") == field
-}
 
 fn agreed_roof() -> Job {
   job = open_job(areas: roofed_areas)

@@ -1,30 +1,26 @@
 import keys
 import server/scenarios
 import ./jobs { agreed_job, billed_for, estimated_job, extended_job, moved_job }
-import ./scene { excesses, open_job, supervisor, with_server }
+import ./scene { excesses, open_job, pages, report, supervisor, with_server }
 import ./side { Side }
 
 with scenarios, keys.Keys, KeyChecks = scene.server_keys()
 
 // Reads a report two rows at a time, and returns each row's claim, area and amount.
-fn report(name: Str, amount: Str) -> List<Text> {
-  var rows = List<Text>(), after = ""
-  loop {
-    page = supervisor().get("/reports/{name}?limit=2&after={after}")
-    for at in 0..page.int_at("items.size") {
+fn ranking(name: Str, amount: Str) -> List<Text> {
+  pages(supervisor(), "/reports/{name}", size: 2).flat_map(page => {
+    List.filled_by(page.int_at("items.size"), at => {
       place = "{page.text_at("items.{at}.claim_number")} {page.text_at("items.{at}.area")}"
-      rows.push("{place} {page.json_at("items.{at}.{amount}")}")
-    }
-
-    after = json.parse(page.body).at("next").opt_text() else return rows
-  }
+      "{place} {page.json_at("items.{at}.{amount}")}"
+    })
+  })
 }
 
 test "open differences are listed largest first, whichever side is higher" {
   with_server(() => {
     (job, other) = (estimated_job("gulf"), open_job("bay"))
     _ = other.estimate(:insurer, ["1 south shingles 3 sq 300", "2 kitchen paint 500 sf 1"])
-    expect report("open-differences", "comparison.gap") == [
+    expect ranking("open-differences", "comparison.gap") == [
       "gulf north 1490.00",
       "bay south -900.00",
       "bay kitchen -500.00",
@@ -33,22 +29,22 @@ test "open differences are listed largest first, whichever side is higher" {
     ]
 
     job.agree("north", 5500)
-    expect report("open-differences", "comparison.gap")[0] == "bay south -900.00"
+    expect ranking("open-differences", "comparison.gap")[0] == "bay south -900.00"
     _ = job.supplement(:contractor, 1, ["C1 north roof-replacement 13 sq 500"])
-    expect report("open-differences", "comparison.gap")[0] == "gulf north 1990.00"
+    expect ranking("open-differences", "comparison.gap")[0] == "gulf north 1990.00"
   })
 }
 
 test "agreed work is listed until it's invoiced or reopened" {
   with_server(() => {
     job = agreed_job()
-    expect report("uninvoiced", "balance") == ["gulf north 5500.00", "gulf south 2400.00"]
+    expect ranking("uninvoiced", "balance") == ["gulf north 5500.00", "gulf south 2400.00"]
     _ = job.invoice("I-1", [("north", 5000)])
-    expect report("uninvoiced", "balance") == ["gulf south 2400.00", "gulf north 500.00"]
+    expect ranking("uninvoiced", "balance") == ["gulf south 2400.00", "gulf north 500.00"]
     _ = job.invoice("I-2", [("north", 500)])
-    expect report("uninvoiced", "balance") == ["gulf south 2400.00"]
+    expect ranking("uninvoiced", "balance") == ["gulf south 2400.00"]
     _ = job.supplement(:contractor, 1, ["C2 south shingles 9 sq 300"])
-    expect report("uninvoiced", "balance").is_empty()
+    expect ranking("uninvoiced", "balance").is_empty()
   })
 }
 
@@ -56,7 +52,7 @@ test "invoiced work that has moved is listed as an excess until it's credited" {
   movers: List<Side> = if each(true, false) { [:contractor, :insurer] } else { [:contractor] }
   with_server(() => {
     job = moved_job(movers)
-    expect supervisor().get("/reports/overbilled").json_at("items")
+    expect report("overbilled").json_at("items")
       == `[{"claim_id":1,"claim_number":"gulf","contractor_id":2,"group_id":1,"area":"north","work":"roofing","status":"reopened","invoiced":3000.00,"excess":3000.00}]`
     job.agree("north", 0)
     expect excesses() == ["north agreed 3000.00 3000.00"]
@@ -98,7 +94,7 @@ test "excesses are listed largest first, and then newest first" {
         .supplement(:contractor, 1, ["1 north shingles {squares} sq 300"])
     }
 
-    expect report("overbilled", "excess")
+    expect ranking("overbilled", "excess")
       == ["cape north 2700.00", "dune north 600.00", "gulf north 600.00", "bay north 300.00"]
   })
 }

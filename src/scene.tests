@@ -11,6 +11,8 @@ import ./main
 import ./money { Usd }
 import ./side { Side }
 
+// ## The server and its accounts
+
 pub const admin_token: Str = "the admin's token for tests"
 
 // The test database accepts any client, so its password is empty.
@@ -34,6 +36,8 @@ pub fn add_person(name: Str, role: Role) -> Person {
   token = supervisor().post("/accounts/{id}/token", "").text_at("token")
   Person { id, client: with_token(name, token) }
 }
+
+// ## Claims and their areas
 
 // A claim and its two sides. It usually has two roof slopes and a kitchen.
 pub data Job { path: Text, contractor: TestClient, adjuster: TestClient }
@@ -77,6 +81,8 @@ pub fn Job.add_part(self, side: Side, code: Str, whole: Str = "roof") -> Reply {
   @client(side).post("{@path}/areas", area.finish())
 }
 
+// ## Estimates and their groups
+
 // Makes a line's JSON from words such as "A1 north shingles 12 sq 300".
 fn line_json(words: Str) -> Text {
   [ref, area, task, quantity, unit, price] = words.words().list() else panic("a line has six words")
@@ -103,18 +109,11 @@ pub fn Job.supplement(self, side: Side, number: Int, lines: [Str], withdraw: [St
   @client(side).post("{@path}/supplements", rest + ",\"lines\":{lines_json(lines)}}")
 }
 
-// A comparison in a reply, as "gap = scope + quantity + price".
-pub fn parts(reply: Reply, path: Str) -> Text {
-  at = ["gap", "scope", "quantity", "price"].map(name => reply.json_at("{path}.{name}"))
-  "{at[0]} = {at[1]} + {at[2]} + {at[3]}"
-}
-
 pub fn Job.comparison(self) -> Reply { @adjuster.get("{@path}/comparison") }
 
 // The path of the group for this area and work.
 pub fn Job.group_path(self, area: Str, work: Str = "roofing") -> Text {
-  listed =
-    json.try_decode<List<Listed>>(@comparison().json_at("groups")) else panic("those aren't groups")
+  listed = read<List<Listed>>(@comparison(), "groups")
   found = listed.first_where(each => each.area == area and each.work == work)
     else panic("there's no such group")
   "{@path}/groups/{found.id}"
@@ -125,6 +124,16 @@ data Listed is Json { id: Int, area: Text, work: Text }
 pub fn Job.group(self, area: Str, work: Str = "roofing") -> Reply {
   @adjuster.get(@group_path(area, work))
 }
+
+pub fn Job.status(self, area: Str, work: Str = "roofing") -> Text {
+  @group(area, work).text_at("standing.status")
+}
+
+pub fn Job.invoiced(self, area: Str, work: Str = "roofing") -> Text {
+  @group(area, work).json_at("standing.invoiced")
+}
+
+// ## Offers
 
 pub fn offer_body(version: Int, amount: Usd) -> Text {
   json.object().put("version", version).put("amount", amount).finish()
@@ -142,9 +151,7 @@ pub fn Job.agree(self, area: Str, amount: Usd, work: Str = "roofing") {
   expect @offer(:insurer, area, amount, work).text_at("status") == "agreed"
 }
 
-pub fn Job.status(self, area: Str, work: Str = "roofing") -> Text {
-  @group(area, work).text_at("standing.status")
-}
+// ## Invoices
 
 data Item is Json { group_id: Int, amount: Usd }
 
@@ -164,9 +171,59 @@ pub fn Job.void(self, id: Int, reason: Str = "Sent by mistake") -> Reply {
   @contractor.post("{@path}/invoices/{id}/void", void_body(reason))
 }
 
+// ## Replies
+
+pub fn read<T: Json + Owned>(reply: Reply, path: Str) -> T {
+  json.try_decode<T>(reply.json_at(path)) else panic("the reply has another shape")
+}
+
+// A comparison in a reply, as "gap = scope + quantity + price".
+pub fn parts(reply: Reply, path: Str) -> Text {
+  at = ["gap", "scope", "quantity", "price"].map(name => reply.json_at("{path}.{name}"))
+  "{at[0]} = {at[1]} + {at[2]} + {at[3]}"
+}
+
+pub fn expect_bad_field(reply: Reply, field: Str) {
+  expect reply.status() == 400 and reply.text_at("field") == field
+}
+
+pub fn expect_refused(reply: Reply, code: Str) {
+  expect reply.status() == 409 and reply.text_at("code") == code
+}
+
+pub fn expect_repeat(reply: Reply, field: Str = "lines[0]") {
+  expect_refused(reply, "repeats_agreed_work")
+  expect reply.text_at("field") == field
+}
+
+pub fn expect_overbilled(reply: Reply, by: Str) {
+  expect_refused(reply, "claim_overbilled")
+  expect reply.text_at("error").contains(" {by} ")
+}
+
+// ## Lists and reports
+
+// Returns every page of a list.
+pub fn pages(client: TestClient, path: Str, size: Int) -> List<Reply> {
+  var found = List<Reply>(), after = ""
+  loop {
+    page = client.get("{path}?limit={size}&after={after}")
+    found.push(page)
+    after = json.parse(page.body).at("next").opt_text() else return found
+  }
+}
+
+// Reads a whole list in small pages, so that some of them end between equal amounts.
+pub fn read_all<T: Json + Owned>(client: TestClient, path: Str) -> List<T> {
+  pages(client, path, size: 4).flat_map(page => read<List<T>>(page, "items"))
+}
+
+// Returns the first page of a supervisor's report.
+pub fn report(name: Str) -> Reply { supervisor().get("/reports/{name}") }
+
 // Each row of the report on overbilling, as its area, status, invoiced amount and excess.
 pub fn excesses() -> List<Text> {
-  page = supervisor().get("/reports/overbilled")
+  page = report("overbilled")
   List.filled_by(page.int_at("items.size"), at => {
     texts = ["area", "status"].map(name => page.text_at("items.{at}.{name}"))
     amounts = ["invoiced", "excess"].map(name => page.json_at("items.{at}.{name}"))

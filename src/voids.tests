@@ -3,7 +3,9 @@ import server/scenarios { Reply }
 import ./jobs {
   agreed_on, billed_for, credited_job, extended_job, moved_job, roofed_areas, whole_line,
 }
-import ./scene { Job, open_job, supervisor, void_body, with_server }
+import ./scene {
+  Job, expect_bad_field, expect_refused, open_job, report, supervisor, void_body, with_server,
+}
 import ./side { Side }
 
 with scenarios, keys.Keys, KeyChecks = scene.server_keys()
@@ -19,16 +21,6 @@ fn decked_job() -> Job {
   job.agree("north", 192, "decking")
   job
 }
-
-fn Job.invoiced(self, area: Str, work: Str = "roofing") -> Text {
-  @group(area, work).json_at("standing.invoiced")
-}
-
-fn expect_refused(reply: Reply, code: Str) {
-  expect reply.status() == 409 and reply.text_at("code") == code
-}
-
-fn report(name: Str) -> Reply { supervisor().get("/reports/{name}") }
 
 test "a void invoice stays in the list, and its work can be invoiced again" {
   with_server(() => {
@@ -123,7 +115,7 @@ test "only a claim's contractor voids its invoice, with a reason of 1 to 500 cha
     bad_reasons: List<Text> = ["null", "5", `""`, `"a\u0000"`, "\"{"x".repeat(501)}\""]
     for bad in bad_reasons.map(reason => "\{\"reason\":{reason}}") + [Text("\{}")] {
       refusal = job.contractor.post(path, bad)
-      expect refusal.status() == 400 and refusal.text_at("field") == "reason"
+      expect_bad_field(refusal, "reason")
     }
 
     expect job.invoiced("north") == "500.00"
