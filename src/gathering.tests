@@ -7,7 +7,7 @@ import ./scene { Job, expect_refused, offer_body, open_job, parts, report, with_
 with scenarios, keys.Keys, KeyChecks = scene.server_keys()
 
 // The ids of the areas' groups for roofing, as a reply lists them.
-fn Job.ids(self, areas: [Str]) -> Text { json.encode(areas.map(area => @group(area).int_at("id"))) }
+fn Job.ids(self, areas: [Str]) -> Text { json.encode(areas.map(area => @group_id(area))) }
 
 fn Job.expect_replaced(self, area: Str) {
   shown = @group(area)

@@ -2,7 +2,7 @@ import keys
 import tasks
 import server/scenarios { Reply }
 import ./jobs { agreed_job, estimated_job, extended_job, moved_job }
-import ./scene { expect_overbilled, report, supervisor, with_server }
+import ./scene { expect_overbilled, invoice_body, report, supervisor, with_server }
 import ./side { Side }
 
 with scenarios, keys.Keys, KeyChecks = scene.server_keys()
@@ -41,7 +41,7 @@ test "an invoice with a bad item is refused whole" {
 test "only a claim's contractor invoices, and only that claim's groups" {
   with_server(() => {
     (job, other) = (agreed_job(), estimated_job("bay"))
-    body = `{"number":"1","items":[{"amount":1,"group_id":` + "{job.group("north").int_at("id")}}]}"
+    body = invoice_body("1", [(job.group_id("north"), 1)])
     expect job.adjuster.post("{job.path}/invoices", body).status() == 403
     expect supervisor().post("{job.path}/invoices", body).status() == 403
     expect other.contractor.post("{job.path}/invoices", body).status() == 404
@@ -88,8 +88,7 @@ test "an invoice that's sent again after a crash or a lost reply is recorded onc
   set_time_limit(120s)
   with_server(() => {
     job = agreed_job()
-    body =
-      `{"number":"1","items":[{"amount":100,"group_id":` + "{job.group("north").int_at("id")}}]}"
+    body = invoice_body("1", [(job.group_id("north"), 100)])
     retrying = job.contractor.with_header("idempotency-key", "first invoice")
     _ = simulate(() => retrying.post("{job.path}/invoices", body))
     expect retrying.post("{job.path}/invoices", body).status() == 201

@@ -110,7 +110,7 @@ fn Pair.send(edit self, who: Who, listed: [Item], withdrawn: [Text]) {
   expect outcome(reply) == @model.submit(who, listed, withdrawn)
   if reply.status() != 201 { return }
   for edit deal in @model.deals {
-    if deal.id == 0 { deal.id = @job.group(deal.area.name, deal.work).int_at("id") }
+    if deal.id == 0 { deal.id = @job.group_id(deal.area.name, deal.work) }
   }
 
   changed = @model.deals.filter(
@@ -166,20 +166,17 @@ fn amount_of(portion: Portion, deal: Deal, room: Dollars) -> Dollars {
   Dollars.units(if cents == 0 { cent } else { cents })
 }
 
-data Billed is Json { group_id: Int, amount: Dollars }
-
 fn Pair.invoice(edit self, bills: [(Pick, Portion)]) {
   items = bills.map(((pick, portion)) => {
     at = pick % @model.deals.size
     (at, amount_of(portion, @model.deals[at], @model.room()))
   })
 
-  billed = items.map(((at, amount)) => Billed { group_id: @model.deals[at].id, amount })
-  body = json.object().put("number", "{@invoice_ids.size}").put("items", billed).finish()
-  reply = @job.contractor.post("{@job.path}/invoices", body)
+  billed = items.map(((at, amount)) => (@model.deals[at].id, Usd.units(amount.units)))
+  reply = @job.invoice_by_id("{@invoice_ids.size}", billed)
   expect outcome(reply) == @model.invoice(items)
   if reply.status() != 201 { return }
-  expect read<Dollars>(reply, "total") == billed.sum(item => item.amount)
+  expect read<Dollars>(reply, "total") == items.sum(((_, amount)) => amount)
   @invoice_ids.push(reply.int_at("id"))
 }
 

@@ -16,12 +16,8 @@ test "text with a NUL is refused, and the reply says where it is" {
     job = agreed_on(:shingles_6000, roofed_areas)
     before = job.shown()
     expect_bad_field(job.supplement(:contractor, 1, ["S\0 south shingles 1 sq 1"]), "lines[0].ref")
-    lines = """
-      \{"number":1,"lines":[
-        \{"ref":"1","area":"south","task":"shingles","quantity":1,"unit":"sq","unit_price":1},
-        \{"ref":"2","area":"south","task":"paint","quantity":1,"unit":"sf","unit_price":1,"description":"a\\u0000"}]}
-      """
-    expect_bad_field(job.contractor.post("{job.path}/supplements", lines), "lines[1].description")
+    lines: [Str] = ["1 south shingles 1 sq 1", "2 south paint 1 sf 1 a\0"]
+    expect_bad_field(job.supplement(:contractor, 1, lines), "lines[1].description")
     expect_bad_field(job.invoice("I\0", [("north", 1)]), "number")
     expect_bad_field(
       job.adjuster.post("/claims", claim_body("HU\0", 2, []).replace(`12 HU\u0000`, "12")),

@@ -14,8 +14,7 @@ fn Job.settle(self, group_id: Int, line: Str, amount: Usd, invoice: Str) -> Repl
     expect client.post("{@path}/groups/{group_id}/offers", offer_body(1, amount)).status() == 200
   }
 
-  items = "[\{\"group_id\":{group_id},\"amount\":{amount.div(2, :floor)}}]"
-  reply = @contractor.post("{@path}/invoices", "\{\"number\":\"{invoice}\",\"items\":{items}}")
+  reply = @invoice_by_id(invoice, [(group_id, amount.div(2, :floor))])
   expect reply.status() == 201
   reply
 }

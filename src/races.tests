@@ -4,7 +4,7 @@ import keys
 import tasks
 import server/scenarios { Reply, TestClient }
 import ./jobs { billed_for, credited_job, extended_job, roofed_areas, slope_lines, whole_line }
-import ./scene { Job, expect_refused, offer_body, open_job, parts, with_server }
+import ./scene { Job, expect_refused, invoice_body, offer_body, open_job, parts, with_server }
 import ./side { Side }
 
 with scenarios, keys.Keys, KeyChecks = scene.server_keys()
@@ -35,9 +35,8 @@ fn small_agreed_job() -> Job {
 test "an invoice that races a supplement is taken before its group reopens, or not at all" {
   with_server(() => {
     job = small_agreed_job()
-    body = `{"number":"1","items":[{"group_id":1,"amount":2400}]}`
     [invoice, supplement] = race(
-      () => job.contractor.post("{job.path}/invoices", body),
+      () => job.invoice_by_id("1", [(1, 2400)]),
       () => job.supplement(:insurer, 1, ["A1 north shingles 7 sq 280"]),
     ) else panic("there are two replies")
 
@@ -56,9 +55,8 @@ test "an invoice that races a supplement is taken before its group reopens, or n
 test "an invoice that races a supplement to another group is taken before it, or not at all" {
   with_server(() => {
     job = extended_job()
-    body = `{"number":"I-2","items":[{"group_id":2,"amount":2000}]}`
     [invoice, after_supplement] = race(
-      () => job.contractor.post("{job.path}/invoices", body),
+      () => job.invoice_by_id("I-2", [(2, 2000)]),
       () => {
         expect job.supplement(:contractor, 2, ["1 north shingles 10 sq 295"]).status() == 201
         job.comparison()
@@ -159,9 +157,8 @@ test "an invoice for a slope that races its gathering counts for the whole roof,
   with_server(() => {
     job = small_agreed_job()
     _ = job.add_area("roof north south")
-    body = `{"number":"1","items":[{"group_id":1,"amount":2400}]}`
     [invoice, supplement] = race(
-      () => job.contractor.post("{job.path}/invoices", body),
+      () => job.invoice_by_id("1", [(1, 2400)]),
       () => job.supplement(:insurer, 1, ["A1 roof shingles 8 sq 280"]),
     ) else panic("there are two replies")
 
@@ -179,9 +176,8 @@ test "an invoice for a whole roof that races its split keeps it gathered, or isn
     job = open_job(areas: roofed_areas)
     _ = job.estimate(:contractor, [whole_line])
     job.agree("roof", 12_000)
-    body = `{"number":"1","items":[{"group_id":1,"amount":2400}]}`
     [invoice, supplement] = race(
-      () => job.contractor.post("{job.path}/invoices", body),
+      () => job.invoice_by_id("1", [(1, 2400)]),
       () => job.supplement(:contractor, 1, slope_lines, withdraw: ["W"]),
     ) else panic("there are two replies")
 
@@ -264,8 +260,7 @@ test "an invoice and the void of a credit can't both use a group's balance" {
     job = credited_job()
     _ = job.supplement(:contractor, 3, ["1 north shingles 10 sq 300"])
     job.agree("north", 3000)
-    body = `{"number":"I-2","items":[{"group_id":1,"amount":300}]}`
-    replies = race(() => job.void(2), () => job.contractor.post("{job.path}/invoices", body))
+    replies = race(() => job.void(2), () => job.invoice_by_id("I-2", [(1, 300)]))
     expect replies.map(reply => reply.status()) is [200, 409] | [409, 201]
     expect replies.any(reply => reply.status() == 409 and reply.text_at("code") == "beyond_balance")
     expect job.comparison().json_at("progress.invoiced") == "3000.00"
@@ -303,6 +298,6 @@ test "a supplement races with itself" {
 }
 
 test "an invoice races with itself" {
-  body = `{"number":"1","items":[{"group_id":1,"amount":1}]}`
+  body = invoice_body("1", [(1, 1)])
   with_server(() => race_with_itself(small_agreed_job().contractor, "/claims/1/invoices", body))
 }

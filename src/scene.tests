@@ -83,15 +83,35 @@ pub fn Job.add_part(self, side: Side, code: Str, whole: Str = "roof") -> Reply {
 
 // ## Estimates and their groups
 
-// Makes a line's JSON from words such as "A1 north shingles 12 sq 300".
-fn line_json(words: Str) -> Text {
-  [ref, area, task, quantity, unit, price] = words.words().list() else panic("a line has six words")
-  texts =
-    json.object().put("ref", ref).put("area", area).put("task", task).put("unit", unit).finish()
-  texts.trim_suffix("}") + ",\"quantity\":{quantity},\"unit_price\":{price}}"
+// Its numbers are sent as they're written, so that a test can send ones that the server refuses.
+data SentLine is Json {
+  ref: Text,
+  area: Text,
+  task: Text,
+  quantity: json.RawJson,
+  unit: Text,
+  unit_price: json.RawJson,
+  description: Text?,
 }
 
-fn lines_json(lines: [Str]) -> Text { "[" + lines.map(words => line_json(words)).join(",") + "]" }
+fn number_of(word: Str) -> json.RawJson {
+  json.try_decode<json.RawJson>(word) else panic("that isn't a number")
+}
+
+// A line is given as words such as "A1 north shingles 12 sq 300". A seventh is its description.
+fn line_of(text: Str) -> SentLine {
+  words = text.words().list()
+  [ref, area, task, quantity, unit, price, ..] = words else panic("a line has six words")
+  SentLine {
+    ref,
+    area,
+    task,
+    quantity: number_of(quantity),
+    unit,
+    unit_price: number_of(price),
+    description: words.get(6),
+  }
+}
 
 pub fn Job.client(self, side: Side) -> TestClient {
   match side {
@@ -101,25 +121,32 @@ pub fn Job.client(self, side: Side) -> TestClient {
 }
 
 pub fn Job.estimate(self, side: Side, lines: [Str]) -> Reply {
-  @client(side).post("{@path}/estimate", "\{\"lines\":{lines_json(lines)}}")
+  body = json.object().put("lines", lines.map(text => line_of(text)))
+  @client(side).post("{@path}/estimate", body.finish())
 }
 
 pub fn Job.supplement(self, side: Side, number: Int, lines: [Str], withdraw: [Str] = []) -> Reply {
-  rest = json.object().put("number", number).put("withdraw", withdraw).finish().trim_suffix("}")
-  @client(side).post("{@path}/supplements", rest + ",\"lines\":{lines_json(lines)}}")
+  body = json.object()
+    .put("number", number)
+    .put("withdraw", withdraw)
+    .put("lines", lines.map(text => line_of(text)))
+  @client(side).post("{@path}/supplements", body.finish())
 }
 
 pub fn Job.comparison(self) -> Reply { @adjuster.get("{@path}/comparison") }
 
-// The path of the group for this area and work.
-pub fn Job.group_path(self, area: Str, work: Str = "roofing") -> Text {
+data Listed is Json { id: Int, area: Text, work: Text }
+
+pub fn Job.group_id(self, area: Str, work: Str = "roofing") -> Int {
   listed = read<List<Listed>>(@comparison(), "groups")
   found = listed.first_where(each => each.area == area and each.work == work)
     else panic("there's no such group")
-  "{@path}/groups/{found.id}"
+  found.id
 }
 
-data Listed is Json { id: Int, area: Text, work: Text }
+pub fn Job.group_path(self, area: Str, work: Str = "roofing") -> Text {
+  "{@path}/groups/{@group_id(area, work)}"
+}
 
 pub fn Job.group(self, area: Str, work: Str = "roofing") -> Reply {
   @adjuster.get(@group_path(area, work))
@@ -155,13 +182,25 @@ pub fn Job.agree(self, area: Str, amount: Usd, work: Str = "roofing") {
 
 data Item is Json { group_id: Int, amount: Usd }
 
-// Invoices the roofing of some areas.
-pub fn Job.invoice(self, number: Str, amounts: [(Str, Usd)]) -> Reply {
-  items = amounts.map(((area, amount)) => Item { group_id: @group(area).int_at("id"), amount })
-  @contractor.post(
-    "{@path}/invoices",
-    json.object().put("number", number).put("items", items).finish(),
-  )
+// Each item is a group's id and an amount.
+pub fn invoice_body(number: Str, items: [(Int, Usd)]) -> Text {
+  json.object()
+    .put("number", number)
+    .put("items", items.map(((group_id, amount)) => Item { group_id, amount }))
+    .finish()
+}
+
+// This sends one request, so it suits a race.
+pub fn Job.invoice_by_id(self, number: Str, items: [(Int, Usd)]) -> Reply {
+  @contractor.post("{@path}/invoices", invoice_body(number, items))
+}
+
+// A group is given as its area, and then its work if that isn't roofing, as in "north decking".
+pub fn Job.invoice(self, number: Str, items: [(Str, Usd)]) -> Reply {
+  @invoice_by_id(number, items.map(((group, amount)) => {
+    (area, work) = group.cut(' ')
+    (@group_id(area, work else "roofing"), amount)
+  }))
 }
 
 pub fn void_body(reason: Str) -> Text { json.object().put("reason", reason).finish() }

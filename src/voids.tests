@@ -1,8 +1,10 @@
+import json
 import keys
 import server/scenarios { Reply }
 import ./jobs {
   agreed_on, billed_for, credited_job, extended_job, moved_job, roofed_areas, whole_line,
 }
+import ./money { Usd }
 import ./scene {
   Job, expect_bad_field, expect_refused, open_job, report, supervisor, void_body, with_server,
 }
@@ -29,7 +31,8 @@ test "a void invoice stays in the list, and its work can be invoiced again" {
     _ = job.invoice("I-1", [("north", 5000)])
     voided = job.void(1, "Typed 5,000 for 500")
     expect voided.status() == 200 and voided.json_at("total") == "5000.00"
-    expect voided.json_at("items") == "[\{\"group_id\":{unbilled.int_at("id")},\"amount\":5000.00}]"
+    item = json.object().put("group_id", unbilled.int_at("id")).put("amount", Usd(5000))
+    expect voided.json_at("items") == "[{item.finish()}]"
     expect voided.text_at("void_reason") == "Typed 5,000 for 500"
     expect voided.text_at("voided_at") >= voided.text_at("issued_at")
     expect job.group("north").body == unbilled.body
@@ -55,10 +58,7 @@ test "a void invoice stays in the list, and its work can be invoiced again" {
 test "all of an earlier invoice is voided, and a later one still counts" {
   with_server(() => {
     job = decked_job()
-    [roofing, decking] = ["roofing", "decking"].map(work => job.group("north", work).int_at("id"))
-      else panic("there are two groups")
-    items = "[\{\"group_id\":{roofing},\"amount\":2000},\{\"group_id\":{decking},\"amount\":192}]"
-    _ = job.contractor.post("{job.path}/invoices", "\{\"number\":\"I-1\",\"items\":{items}}")
+    _ = job.invoice("I-1", [("north", 2000), ("north decking", 192)])
     _ = job.invoice("I-2", [("north", 3000)])
     expect job.void(1).int_at("items.size") == 2
     expect job.invoiced("north") == "3000.00" and job.invoiced("north", "decking") == "0.00"
@@ -112,11 +112,12 @@ test "only a claim's contractor voids its invoice, with a reason of 1 to 500 cha
     expect job.contractor.post("/claims/{second}/invoices/1/void", body).status() == 404
     expect job.void(2).status() == 404
 
-    bad_reasons: List<Text> = ["null", "5", `""`, `"a\u0000"`, "\"{"x".repeat(501)}\""]
-    for bad in bad_reasons.map(reason => "\{\"reason\":{reason}}") + [Text("\{}")] {
-      refusal = job.contractor.post(path, bad)
-      expect_bad_field(refusal, "reason")
+    for bad in [`{"reason":null}`, `{"reason":5}`, `{}`] {
+      expect_bad_field(job.contractor.post(path, bad), "reason")
     }
+
+    bad_reasons: List<Text> = ["", "a\0", "x".repeat(501)]
+    for reason in bad_reasons { expect_bad_field(job.void(1, reason), "reason") }
 
     expect job.invoiced("north") == "500.00"
     expect job.void(1, "🌀".repeat(500)).text_at("void_reason") == "🌀".repeat(500)
