@@ -101,3 +101,20 @@ test "a contractor who never stops listing one slope may invoice the other too" 
     expect excesses() == ["north reopened 6000.00 6000.00"]
   })
 }
+
+test "an excess outlasts a corrected slip and one side's offer, but not an agreement" {
+  with_server(() => {
+    job = billed_for(:shingles_6000, roofed_areas)
+    job.revise(:contractor, 1, "N north shingles 8 sq 500")
+    job.revise(:contractor, 2, "N north shingles 12 sq 500")
+    expect excesses() == ["north reopened 6000.00 2000.00"]
+    expect job.offer(:contractor, "north", 6000).status() == 200
+    expect excesses() == ["north reopened 6000.00 2000.00"]
+    expect job.offer(:insurer, "north", 6000).status() == 200
+    expect excesses().is_empty()
+
+    job.revise(:contractor, 3, "N north shingles 14 sq 500")
+    expect job.status("north") == "reopened" and job.invoiced("north") == "6000.00"
+    expect excesses().is_empty()
+  })
+}

@@ -2,7 +2,7 @@ import json
 import keys
 import server/scenarios { Reply }
 import ./jobs { billed_for, by_slope, roofed_areas, slope_lines, whole_line }
-import ./scene { Job, expect_refused, offer_body, open_job, parts, report, with_server }
+import ./scene { Job, expect_refused, offer_body, open_job, parts, read, report, with_server }
 
 with scenarios, keys.Keys, KeyChecks = scene.server_keys()
 
@@ -193,5 +193,43 @@ test "a credit back to zero splits nothing, and a later split gives the slope no
     _ = job.supplement(:contractor, 6, [whole_line])
     expect job.status("roof") == "reopened" and job.invoiced("roof") == "500.00"
     expect job.comparison().json_at("progress.invoiced") == "500.00"
+  })
+}
+
+test "one supplement splits one kind of work and gathers another" {
+  with_server(() => {
+    job = open_job(areas: roofed_areas)
+    _ = job.estimate(:contractor, ["S roof shingles 24 sq 500", "D north decking 100 sf 3"])
+    job.agree("roof", 12_000)
+    job.agree("north", 300, "decking")
+    expect job.invoice("I-1", [("north decking", 300)]).status() == 201
+
+    moved: [Str] = ["S north shingles 12 sq 500", "D roof decking 200 sf 3"]
+    reply = job.supplement(:contractor, 1, moved)
+    (north_decking, north_roofing) = (job.group_id("north", "decking"), job.group_id("north"))
+    (roof_decking, roof_roofing) = (job.group_id("roof", "decking"), job.group_id("roof"))
+    expect read<List<Int>>(reply, "changed_groups")
+      == [north_decking, north_roofing, roof_decking, roof_roofing]
+    expect read<List<Int>>(reply, "reopened_groups") == [north_decking, roof_roofing]
+    expect job.status("north", "decking") == "replaced" and job.status("roof") == "replaced"
+    expect job.status("north") == "open" and job.invoiced("north") == "0.00"
+    expect job.status("roof", "decking") == "open" and job.invoiced("roof", "decking") == "300.00"
+  })
+}
+
+test "slopes that join a gathered roof change no figure, and its explanation names them in order" {
+  with_server(() => {
+    job = open_job(areas: roofed_areas)
+    _ = job.estimate(:contractor, ["W roof shingles 30 sq 500"])
+    _ = job.estimate(:insurer, ["N north shingles 10 sq 500", "S south shingles 10 sq 500"])
+    before = job.comparison()
+    expect before.json_at("totals.quantity") == "5000.00"
+    sentences = read<List<Text>>(job.group("roof"), "tasks.0.explanation")
+    expect sentences.size == 1
+
+    for code in ["west", "east"] { expect job.add_part(:insurer, code).status() == 201 }
+    expect job.comparison().body == before.body
+    expect read<List<Text>>(job.group("roof"), "tasks.0.explanation")
+      == [sentences[0], "Parts: only the contractor lists it for west, east."]
   })
 }

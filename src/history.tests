@@ -1,6 +1,6 @@
 import keys
 import server/scenarios
-import ./jobs { agreed_job }
+import ./jobs { agreed_job, agreed_on, roofed_areas }
 import ./scene { parts, with_server }
 
 with scenarios, keys.Keys, KeyChecks = scene.server_keys()
@@ -22,5 +22,21 @@ test "the history shows the gap after each submission, and the lines that it cha
     expect last.int_at("added.size") == 1 and last.json_at("added.0.amount") == "2700.00"
     expect last.int_at("removed.size") == 2 and last.json_at("removed.0.amount") == "2400.00"
     expect last.text_at("removed.1.ref") == "C3"
+  })
+}
+
+test "a new description is in the history, though it changes no group" {
+  with_server(() => {
+    job = agreed_on(:shingles_6000, roofed_areas)
+    before = job.comparison().body
+    reply = job.supplement(:contractor, 1, ["N north shingles 12 sq 500 Architectural"])
+    expect reply.json_at("changed_groups") == "[]" and job.comparison().body == before
+
+    id = job.adjuster.get("{job.path}/submissions").int_at("items.2.id")
+    shown = job.adjuster.get("{job.path}/submissions/{id}")
+    for (list, description) in [("added", "Architectural"), ("removed", "")] {
+      expect shown.int_at("{list}.size") == 1 and shown.text_at("{list}.0.ref") == "N"
+      expect shown.text_at("{list}.0.description") == description
+    }
   })
 }

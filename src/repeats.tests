@@ -103,3 +103,18 @@ fn Job.expect_matching_roof(self, amount: Str) {
 
   expect scene.parts(shown, "groups.0.comparison") == "0.00 = 0.00 + 0.00 + 0.00"
 }
+
+test "a roof's agreement covers a slope that joins it after the work is split" {
+  with_server(() => {
+    job = open_job(areas: roofed_areas)
+    _ = job.estimate(:contractor, ["1 roof shingles 24 sq 500"])
+    job.agree("roof", 12_000)
+    _ = job.supplement(:contractor, 1, ["1 north shingles 12 sq 500"])
+    expect job.add_part(:insurer, "east").status() == 201
+
+    twice: [Str] = ["2 east shingles 3 sq 500", "3 east shingles 3 sq 500"]
+    expect_repeat(job.supplement(:contractor, 2, twice), "lines[1]")
+    expect job.supplement(:contractor, 2, ["2 east shingles 6 sq 500"]).status() == 201
+    expect ["east", "north", "roof"].map(area => job.status(area)) == ["open", "open", "replaced"]
+  })
+}

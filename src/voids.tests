@@ -6,7 +6,8 @@ import ./jobs {
 }
 import ./money { Usd }
 import ./scene {
-  Job, expect_bad_field, expect_refused, open_job, report, supervisor, void_body, with_server,
+  Job, excesses, expect_bad_field, expect_refused, open_job, report, supervisor, void_body,
+  with_server,
 }
 import ./side { Side }
 
@@ -307,5 +308,37 @@ test "a slope's credit isn't voided until the whole roof is agreed" {
     job.expect_stays(2, "not_agreed")
     job.agree("roof", 3000)
     expect job.void(2).status() == 200 and job.invoiced("roof") == "3000.00"
+  })
+}
+
+test "one invoice is taken back from the two wholes that it moved to" {
+  with_server(() => {
+    job = agreed_on(:shingles_6000, roofed_areas + ["front", "back", "garage front back"])
+    _ = job.supplement(:contractor, 1, ["F front shingles 4 sq 500"])
+    job.agree("front", 2000)
+    expect job.invoice("I-1", [("north", 6000), ("front", 2000)]).status() == 201
+    _ = job.supplement(:contractor, 2, ["N roof shingles 24 sq 500", "F garage shingles 3 sq 500"])
+    for area in ["north", "front"] { expect job.status(area) == "replaced" }
+    expect job.status("roof") == "open" and job.invoiced("roof") == "6000.00"
+    expect job.status("garage") == "open" and job.invoiced("garage") == "2000.00"
+    expect excesses() == ["garage open 2000.00 500.00"]
+
+    expect job.void(1).status() == 200
+    for area in ["roof", "garage"] { expect job.invoiced(area) == "0.00" }
+    expect excesses().is_empty()
+  })
+}
+
+test "an invoice that's voided before its slope is gathered stays void, and doesn't move" {
+  with_server(() => {
+    job = agreed_on(:shingles_6000, roofed_areas)
+    _ = job.invoice("I-1", [("north", 2000)])
+    _ = job.invoice("I-2", [("north", 3000)])
+    expect job.void(1, "   ").text_at("void_reason") == "   "
+    _ = job.supplement(:contractor, 1, ["N roof shingles 24 sq 500"])
+    expect job.invoiced("roof") == "3000.00"
+    job.expect_stays(1, "already_void")
+    expect job.void(2).status() == 200
+    expect job.status("roof") == "open" and job.invoiced("roof") == "0.00"
   })
 }
