@@ -1,15 +1,77 @@
-// The tables, and the rules that the database itself keeps.
+// The tables, and the rules that the database itself keeps. `Rule` lists the rules that are in
+// force today, and `Migrations` is their history, which also has those that have been dropped.
 import sql
 import server/db
 import server/db_rules
 import server/idempotency_sql
+
+// Each case is a rule's or a constraint's name, so search the migrations for it to see its SQL.
+// database.tests checks that these are just the ones that a new database has, apart from the keys
+// and checks that Postgres names itself.
+pub type Rule =
+  // ## Accounts and areas
+  | admin_has_no_stored_token  // Only ADMIN_TOKEN signs in account 1, so changing that ends it.
+  | in_one_whole               // A part has one whole.
+  | part_is_no_whole           // Wholes aren't nested.
+
+  // ## Lines and groups
+  | in_an_area               // A line is in one of its claim's areas.
+  | lines_match_one_group    // Each line has one group, whose totals are those of its lines.
+  | gap_adds_up              // A group's scope, quantity and price add up to its gap.
+  | replaced_is_blank        // A replaced group has no figures and no offers.
+  | only_a_revision_reopens  // Only a new version changes a group's totals or its agreement.
+
+  // ## Invoices and voids
+  | invoice_adds_up                   // An invoice's total is the sum of its items.
+  | invoice_is_supported_less_excess  // None raises its claim's total past what the groups support.
+  | voided_once                       // An invoice has at most one void.
+
+  // ## What's invoiced for a group
+  // These four let money move between groups only by a gathering or a void.
+
+  // It's the group's items that aren't void, plus what has `moved`. A part has moved just those up
+  // to its `moved_through`, which is this name's "mark". The rule has one lock for all claims.
+  | invoiced_matches_its_items_and_mark
+
+  // A whole's group has just what its own parts moved, and a replaced group keeps nothing.
+  | moves_add_up_in_each_whole
+
+  // It only rises within an agreement, or by a move as the group is replaced or comes back. Only
+  // then can `moved_through` change.
+  | only_agreed_work_is_invoiced_or_gathered
+
+  // A new group that money has moved to isn't agreed.
+  | gathered_work_is_not_agreed
+
+  // ## Excesses
+  | no_revision_lowers_an_excess  // A new version keeps a group's excess, unless it's replaced.
+  | excess_was_invoiced           // Unless it's agreed, a group carries no more than is invoiced.
+
+  // ## Records
+  // A row that's final can't be changed, and one that's kept can't be deleted.
+  | task_is_final
+  | task_is_kept
+  | area_is_final
+  | area_is_kept
+  | part_is_final
+  | part_is_kept
+  | group_is_kept
+  | agreement_is_final
+  | agreement_is_kept
+  | invoice_is_final
+  | invoice_is_kept
+  | invoice_item_is_final
+  | invoice_item_is_kept
+  | void_is_final
+  | void_is_kept
 
 const first_tasks: Sql = embed "first_tasks.sql"
 
 pub type Migrations {}
 
 // At startup the server runs any of these that it hasn't run before. To change a table, add a step
-// at the end, and never edit one that has run.
+// at the end, and never edit one that has run. To change a rule, add another and drop it, and bring
+// `Rule` up to date.
 pub Migrations is db.Schema {
   steps = [
     // Another app has another id, so neither starts on the other's database. Only change it if you
@@ -159,6 +221,8 @@ pub Migrations is db.Schema {
         create index line_by_group on line (claim_id, area, work) where removed_in is null
         """,
     ),
+
+    // This is dropped below. Today lines_match_one_group does its job.
     db_rules.always(
       "group_matches_its_lines",
       "comparison_group",
@@ -171,6 +235,7 @@ pub Migrations is db.Schema {
             and comparison_group.insurer = coalesce(sum(amount) filter (where side = 'insurer'), 0))
         """,
     ),
+
     db.step(
       "add_agreed_tasks",
       "alter table comparison_group add agreed_tasks text[] not null default array[]::text[]",
@@ -195,16 +260,21 @@ pub Migrations is db.Schema {
         create index invoice_item_by_group on invoice_item (group_id)
         """,
     ),
+
+    // This is dropped below. Today invoiced_matches_its_items_and_mark does its job.
     db_rules.always(
       "invoiced_matches_its_items",
       "comparison_group",
       "invoiced = (select coalesce(sum(amount), 0) from invoice_item where group_id = comparison_group.id)",
     ),
+
+    // This is dropped below. Today only_agreed_work_is_invoiced_or_gathered does its job.
     db_rules.on_update(
       "only_agreed_work_is_invoiced",
       "comparison_group",
       "new.invoiced <= old.invoiced or new.invoiced <= new.agreed",
     ),
+
     db.step(
       "index_reports",
       """
@@ -250,7 +320,7 @@ pub Migrations is db.Schema {
         """,
     ),
 
-    // This is only asked of a new invoice, since a supplement or an offer may leave less support.
+    // This is dropped below. Today invoice_is_supported_less_excess does its job.
     db_rules.on_insert(
       "invoice_is_supported",
       "invoice",
@@ -261,7 +331,7 @@ pub Migrations is db.Schema {
         """,
     ),
 
-    // A generated column would rewrite the table, which an older copy may still be using.
+    // This is dropped below. Today overbilled_by_carried_excess does its job.
     db.step(
       "index_excess",
       """
@@ -312,7 +382,7 @@ pub Migrations is db.Schema {
         """,
     ),
 
-    // A line's group is now its whole's, if that has one that isn't replaced, and otherwise its own
+    // A line's group is its whole's, if that has one that isn't replaced, and otherwise its own
     // area's. A foreign key can't say that. This sets a claim's lines against its groups in one
     // pass, since each mention of a table in a rule slows every write to it.
     db_rules.always(
@@ -354,6 +424,8 @@ pub Migrations is db.Schema {
     // What's invoiced for a part moves to its whole's group, and the invoices' items stay as they
     // are.
     db.step("add_moved", "alter table comparison_group add moved usd not null default 0"),
+
+    // This is dropped below. Today moves_add_up_in_each_whole does its job.
     db_rules.always(
       "moves_add_up",
       "claim",
@@ -363,12 +435,17 @@ pub Migrations is db.Schema {
           group by g.work having sum(g.moved) <> 0 or bool_or(g.is_replaced and g.invoiced <> 0))
         """,
     ),
+
+    // This is dropped below. Today invoiced_matches_its_items_and_mark does its job.
     db_rules.always(
       "invoiced_matches_its_items_and_moves",
       "comparison_group",
       "invoiced = moved + (select coalesce(sum(amount), 0) from invoice_item where group_id = comparison_group.id)",
     ),
+
     db_rules.drop("invoiced_matches_its_items"),
+
+    // This is dropped below. Today only_agreed_work_is_invoiced_or_gathered does its job.
     db_rules.on_update(
       "only_agreed_work_is_invoiced_anew",
       "comparison_group",
@@ -379,6 +456,7 @@ pub Migrations is db.Schema {
         end
         """,
     ),
+
     db_rules.drop("only_agreed_work_is_invoiced"),
 
     // A void is a row of its own, so the invoice stays as it was. An older build would show it as
@@ -397,6 +475,8 @@ pub Migrations is db.Schema {
     ).block_rollback(),
     db_rules.on_update("void_is_final", "invoice_void", "false"),
     db_rules.on_delete("void_is_kept", "invoice_void", "false"),
+
+    // This is dropped below. Today invoiced_matches_its_items_and_mark does its job.
     db_rules.always(
       "invoiced_matches_its_items_not_void",
       "comparison_group",
@@ -407,9 +487,10 @@ pub Migrations is db.Schema {
             and not exists (select 1 from invoice_void v where v.invoice_id = i.invoice_id))
         """,
     ),
+
     db_rules.drop("invoiced_matches_its_items_and_moves"),
 
-    // A void also undoes its items' moves, and the whole's group may be agreed by then.
+    // This is dropped below. Today only_agreed_work_is_invoiced_or_gathered does its job.
     db_rules.on_update(
       "only_agreed_work_is_invoiced_or_restored",
       "comparison_group",
@@ -421,6 +502,7 @@ pub Migrations is db.Schema {
         end
         """,
     ),
+
     db_rules.drop("only_agreed_work_is_invoiced_anew"),
 
     // A stored group carries nothing yet, so it has the excess that it had. An older build would
@@ -443,6 +525,8 @@ pub Migrations is db.Schema {
             >= old.invoiced - coalesce(old.agreed, least(old.invoiced - old.carried_excess, old.contractor))
         """,
     ),
+
+    // This is only asked of a new invoice, since a supplement or an offer may leave less support.
     db_rules.on_insert(
       "invoice_is_supported_less_excess",
       "invoice",
@@ -453,6 +537,8 @@ pub Migrations is db.Schema {
         """,
     ),
     db_rules.drop("invoice_is_supported"),
+
+    // A generated column would rewrite the table, which an older copy may still be using.
     db.step(
       "index_carried_excess",
       """
@@ -487,9 +573,7 @@ pub Migrations is db.Schema {
         """,
     ),
 
-    // Together, these let money move only by a gathering or a void. A part has moved just its
-    // marked items that aren't void, and its own whole has what it moved. A mark only changes as
-    // the group is replaced, and any other write needs an agreement to raise what's invoiced.
+    // From here on, money moves between groups only by a gathering or a void.
     db_rules.always(
       "invoiced_matches_its_items_and_mark",
       "comparison_group",
