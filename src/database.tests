@@ -1,12 +1,12 @@
 // No route should be able to break these rules, so the statements go straight to the database.
+// upgrades.tests has the tests of the migrations.
 import keys
 import server/scenarios
 import server/test_db
-import ./jobs { agreed_job, billed_for, credited_job, extended_job, roofed_areas, whole_line }
-import ./main
-import ./money { Usd }
 import ./direct_sql { expect_broken, mentions, refusal }
-import ./scene { report, with_server }
+import ./jobs { agreed_job, billed_for, credited_job, extended_job, roofed_areas, whole_line }
+import ./money { Usd }
+import ./scene { Job, open_job, with_server }
 
 with scenarios, keys.Keys, KeyChecks = scene.server_keys()
 
@@ -181,7 +181,7 @@ test "the database refuses to void a credit past its group's agreement" {
 
 test "the database keeps each part in its one whole, and doesn't let it be a whole" {
   with_server(() => {
-    _ = scene.open_job(areas: ["north", "south", "roof north south", "shed"])
+    _ = open_job(areas: ["north", "south", "roof north south", "shed"])
     expect_broken(:in_one_whole, ["insert into area_part values (1, 'shed', 'north', 0)"])
     expect_broken(:part_is_no_whole, ["insert into area_part values (1, 'shed', 'roof', 0)"])
     expect_broken(:part_is_no_whole, ["insert into area_part values (1, 'north', 'shed', 0)"])
@@ -192,7 +192,7 @@ test "the database keeps each part in its one whole, and doesn't let it be a who
 
 test "the database keeps a part's line in just one group, its own or its whole's" {
   with_server(() => {
-    job = scene.open_job(areas: roofed_areas)
+    job = open_job(areas: roofed_areas)
     _ = job.estimate(:insurer, ["1 north shingles 1 sq 0"])
     _ = job.estimate(:contractor, ["1 roof shingles 2 sq 0", "2 south shingles 1 sq 0"])
     expect_broken(:lines_match_one_group, [
@@ -238,7 +238,7 @@ test "the database lets what's invoiced move, but not grow, shrink or stay with 
 
 // Invoice 1 billed the north slope $3,000, 2 credited it $300, 3 billed the south one $500, and 4
 // is void. They've moved to the roof. Invoice 5 billed $100 each for a shed and for a whole yard.
-fn roof_with_a_void() -> scene.Job {
+fn roof_with_a_void() -> Job {
   job = credited_job()
   for number in ["I-2", "I-3"] { _ = job.invoice(number, [("south", 500)]) }
   expect job.void(4).status() == 200
@@ -372,149 +372,5 @@ test "the database has a gathering move all that's invoiced, marked, to a group 
     expect_broken(:moves_add_up_in_each_whole, gather_north(6000, 0, none))
     expect_broken(:gathered_work_is_not_agreed, gather_north(6000, 1, 6000))
     expect refusal(gather_north(6000, 1, none)) is none
-  })
-}
-
-test "the database keeps no token for the first supervisor, even one from before that rule" {
-  steps_before_rule = 29
-  inserts: [Sql] = ["update account set token_hash = sha256('an old token')"]
-  test_db.run(main.main, Migrations.steps[..steps_before_rule], inserts: inserts, () => {
-    expect scene.with_token("admin", "an old token").get("/claims").status() == 401
-    expect scene.supervisor().get("/claims").status() == 200
-    expect_broken(:admin_has_no_stored_token, inserts)
-  })
-}
-
-// The claim in a test's `inserts`, whose contractor is account 2 and whose adjuster is 3.
-fn stored_job() -> scene.Job {
-  scene.Job { path: "/claims/1", contractor: signed_in("cal", 2), adjuster: signed_in("ann", 3) }
-}
-
-fn signed_in(name: Str, id: Int) -> scenarios.TestClient {
-  scene.with_token(name, scene.supervisor().post("/accounts/{id}/token", "").text_at("token"))
-}
-
-// The north slope's line has moved to the south one, and both were invoiced.
-const billed_twice: Sql = """
-  with accounts as (
-    insert into account (id, name, role) values (2, 'Cal', 'contractor'), (3, 'Ann', 'adjuster')
-  ), claims as (
-    insert into claim (id, number, address, adjuster_id, contractor_id) values (1, 'HU-1', '', 3, 2)
-  ), areas as (
-    insert into area values (1, 'north', 'North'), (1, 'south', 'South')
-  ), groups as (
-    insert into comparison_group (id, claim_id, area, work, contractor, insurer, gap, scope,
-      quantity, price, contractor_offer, insurer_offer, last_agreed, invoiced)
-    values (1, 1, 'north', 'roofing', 0, 0, 0, 0, 0, 0, null, null, 3000, 3000),
-      (2, 1, 'south', 'roofing', 3000, 0, 3000, 3000, 0, 0, 3000, 3000, 3000, 3000)
-  ), submissions as (
-    insert into submission values (default, 1, 'contractor', 0, now(), 3000, 0, 3000, 3000, 0, 0, array[2], array[1])
-  ), lines as (
-    insert into line values (default, 1, 'contractor', '1', 'south', 'roofing', 'shingles', 10, 'sq', 300, '', 3000, 0)
-  ), invoices as (
-    insert into invoice (id, claim_id, number, total) values (1, 1, 'I-1', 3000), (2, 1, 'I-2', 3000)
-  )
-  insert into invoice_item values (1, 1, 1, 3000), (1, 2, 2, 3000)
-  """
-
-test "a claim that was overbilled before that was refused still opens, and is reported" {
-  steps_before_rule = 30
-  test_db.run(main.main, Migrations.steps[..steps_before_rule], inserts: [billed_twice], () => {
-    listed = report("overbilled")
-    expect listed.int_at("items.size") == 1 and listed.text_at("items.0.area") == "north"
-    expect listed.json_at("items.0.excess") == "3000.00"
-
-    expect stored_job().supplement(:contractor, 1, ["2 north shingles 10 sq 300"]).status() == 201
-    expect scene.excesses() == ["north reopened 3000.00 3000.00"]
-  })
-}
-
-test "a group that was stored as all price gets its split at the next submission, and stays agreed" {
-  with_server(() => {
-    job = scene.open_job()
-    _ = job.estimate(:contractor, ["1 north shingles 20 sq 300", "2 north shingles 1 ls 50"])
-    _ = job.estimate(:insurer, ["1 north shingles 10 sq 300"])
-    job.agree("north", 4500)
-    expect refusal(["update comparison_group set quantity = 0, price = 3050"]) is none
-
-    reply = job.supplement(:insurer, 1, ["2 kitchen paint 100 sf 1"])
-    expect reply.json_at("changed_groups") == "[2]" and job.status("north") == "agreed"
-    expect scene.parts(job.group("north"), "comparison") == "3050.00 = 0.00 + 3000.00 + 50.00"
-  })
-}
-
-// I-1 moved to the roof, where C-1 credited it. The work was split, and I-2 billed the slope again.
-const billed_after_split: Sql = """
-  with accounts as (
-    insert into account values (2, 'Cal', 'contractor', null), (3, 'Ann', 'adjuster', null)
-  ), claims as (
-    insert into claim (id, number, address, adjuster_id, contractor_id) values (1, 'HU-1', '', 3, 2)
-  ), areas as (
-    insert into area values (1, 'north', 'North'), (1, 'south', 'South'), (1, 'roof', 'Roof')
-  ), parts as (
-    insert into area_part values (1, 'roof', 'north', 0), (1, 'roof', 'south', 1)
-  ), groups as (
-    insert into comparison_group (id, claim_id, area, work, contractor, insurer, gap, scope,
-      quantity, price, contractor_offer, insurer_offer, last_agreed, invoiced, moved, is_replaced)
-    values (1, 1, 'north', 'roofing', 0, 0, 0, 0, 0, 0, 3000, 3000, 3000, 3000, -3000, false),
-      (2, 1, 'roof', 'roofing', 0, 0, 0, 0, 0, 0, null, null, 0, 0, 3000, true)
-  ), invoices as (
-    insert into invoice (id, claim_id, number, total)
-    values (1, 1, 'I-1', 3000), (2, 1, 'C-1', -3000), (3, 1, 'I-2', 3000)
-  )
-  insert into invoice_item values (1, 1, 1, 3000), (1, 2, 2, -3000), (1, 3, 1, 3000)
-  """
-
-test "invoices from before there were voids are taken back from where they count" {
-  steps_before_voids = 48
-  inserts = [billed_after_split]
-  test_db.run(main.main, Migrations.steps[..steps_before_voids], inserts: inserts, () => {
-    job = stored_job()
-    expect job.void(1).text_at("code") == "group_replaced"
-    expect job.void(3).status() == 200
-    expect job.comparison().json_at("progress.invoiced") == "0.00"
-  })
-}
-
-// Each slope has invoices 1 and 2, and invoice 3 credits the second. Invoice 4 credits the rest on
-// the roof. The work was then split, and invoice 5 billed the north slope, while the south one
-// stayed replaced.
-const cancelled_before_split: Sql = """
-  with accounts as (
-    insert into account values (2, 'Cal', 'contractor', null), (3, 'Ann', 'adjuster', null)
-  ), claims as (
-    insert into claim (id, number, address, adjuster_id, contractor_id) values (1, 'HU-1', '', 3, 2)
-  ), areas as (
-    insert into area values (1, 'north', 'North'), (1, 'south', 'South'), (1, 'roof', 'Roof')
-  ), parts as (
-    insert into area_part values (1, 'roof', 'north', 0), (1, 'roof', 'south', 1)
-  ), groups as (
-    insert into comparison_group (id, claim_id, area, work, contractor, insurer, gap, scope,
-      quantity, price, contractor_offer, insurer_offer, last_agreed, invoiced, moved, is_replaced)
-    values (1, 1, 'north', 'roofing', 0, 0, 0, 0, 0, 0, 600, 600, 600, 600, -300, false),
-      (2, 1, 'south', 'roofing', 0, 0, 0, 0, 0, 0, null, null, 100, 0, -100, true),
-      (3, 1, 'roof', 'roofing', 0, 0, 0, 0, 0, 0, null, null, 0, 0, 400, true)
-  ), invoices as (
-    insert into invoice (claim_id, number, total)
-    values (1, 'I-1', 400), (1, 'I-2', 400), (1, 'C-1', -400), (1, 'C-2', -400), (1, 'I-3', 600)
-  )
-  insert into invoice_item values (1, 1, 1, 300), (1, 2, 1, 300), (1, 3, 1, -300),
-    (1, 1, 2, 100), (1, 2, 2, 100), (1, 3, 2, -100), (1, 4, 3, -400), (1, 5, 1, 600)
-  """
-
-test "stored work that was gathered is marked as moved, as far as its amounts show" {
-  steps_before_marks = 55
-  inserts = [cancelled_before_split]
-  test_db.run(main.main, Migrations.steps[..steps_before_marks], inserts: inserts, () => {
-    marks = test_db.rows("select moved_through from comparison_group order by id")
-    expect marks.map(row => row[0] else "null") == ["1", "3", "0"]
-    job = stored_job()
-    for id in [1, 2] { expect job.void(id).text_at("code") == "group_replaced" }
-
-    // Gathering it again moves all the rest.
-    _ = job.estimate(:contractor, ["W roof shingles 2 sq 500"])
-    job.agree("roof", 1000)
-    for id in [2, 3, 5, 4, 1] { expect job.void(id).status() == 200 }
-    expect job.comparison().json_at("progress.invoiced") == "0.00"
   })
 }
