@@ -3,8 +3,8 @@ import json { Json }
 import sql { Row }
 import server/db { Tx }
 import ./access { Viewer, Writer }
+import ./areas
 import ./catalog
-import ./claims
 import ./groups { GroupRow }
 import ./line { Line, LineQuantity }
 import ./money { LineAmount, Usd }
@@ -26,13 +26,13 @@ pub data SentLine is Json, Row {
 
 // Checks each line against the catalog and the claim's areas.
 pub fn read_sent(edit tx: Tx, writer: Writer, sent: [SentLine]) -> List<Line> {
-  areas = claims.area_codes(edit tx, writer.viewer)
+  area_codes = areas.load_codes(edit tx, writer.viewer)
   tasks = catalog.find(edit tx, sent.map(given => given.task))
   var lines = List<Line>(), refs = Set<Text>()
   for at, given in sent {
     if refs.has(given.ref) { fail bad_field("lines[{at}].ref", "is listed twice") }
     refs.add(given.ref)
-    if not areas.has(given.area) {
+    if not area_codes.has(given.area) {
       fail bad_field("lines[{at}].area", "isn't an area of the claim")
     }
 

@@ -20,12 +20,14 @@ import ./offers
 import ./views
 import ./estimates
 import ./claims
+import ./areas
 import ./catalog
 
 fn add_routes(edit router: http.Router<Text>) {
   accounts.add_routes(edit router)
   catalog.add_routes(edit router)
   claims.add_routes(edit router)
+  areas.add_routes(edit router)
   estimates.add_routes(edit router)
   views.add_routes(edit router)
   offers.add_routes(edit router)

@@ -5,7 +5,7 @@ import server/db { Tx }
 import server/http
 import server/verbs { Verbs }
 import ./access { Party, Viewer }
-import ./claims
+import ./areas
 import ./groups { GroupRow }
 import ./line_rows
 import ./money { GroupAmount, Usd }
@@ -26,7 +26,7 @@ data NewAgreement is Row { claim_id: Int, group_id: Int, version: Int, amount: U
 fn make_offer(party: Party, edit tx: Tx, group_id: Int, offer: Offer) -> StandingView {
   writer = party.lock(edit tx)
   row = groups.find(edit tx, writer.viewer, group_id)
-  parts = claims.parts_of(edit tx, writer.viewer, row.area)
+  parts = areas.load_parts(edit tx, writer.viewer, row.area)
   lines = line_rows.load_group(edit tx, writer.viewer, row, parts)
   var standing = row.standing
   standing.offer(writer.side, offer.version, offer.amount, lines) catch e {

@@ -3,8 +3,8 @@ import error
 import sql { Row }
 import server/db { Tx }
 import ./access { Writer }
+import ./areas
 import ./asked
-import ./claims
 import ./comparison { Comparison }
 import ./gathering
 import ./grouping { Group, compare_group, lines_in }
@@ -238,7 +238,7 @@ pub data Regrouped { totals: Comparison, changed: List<Int>, reopened: List<Int>
 // Brings the claim's groups up to date with a change to its lines.
 pub fn regroup(edit tx: Tx, writer: Writer, before: [Line], after: [Line]) -> Regrouped {
   stored = groups.load(edit tx, writer.viewer)
-  wholes = claims.load_wholes(edit tx, writer.viewer)
+  wholes = areas.load_wholes(edit tx, writer.viewer)
   settled = settle(stored, wholes, before, after, invoices.last_id(edit tx, writer.viewer))
   if settled.rows.size > max_groups {
     fail error.conflict("a claim can have {max_groups} groups", code: "too_many_groups")

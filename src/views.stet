@@ -5,8 +5,8 @@ import server/db { Tx }
 import server/http
 import server/verbs { Verbs }
 import ./access { Viewer }
+import ./areas
 import ./catalog
-import ./claims
 import ./comparison { Comparison }
 import ./explanation
 import ./grouping
@@ -114,7 +114,7 @@ data GroupView is Json { summary: Flat<GroupSummary>, tasks: List<TaskView>, lin
 
 fn show_group(viewer: Viewer, edit tx: Tx, group_id: Int) -> GroupView {
   row = groups.find(edit tx, viewer, group_id)
-  parts = claims.parts_of(edit tx, viewer, row.area)
+  parts = areas.load_parts(edit tx, viewer, row.area)
   lines = line_rows.load_group(edit tx, viewer, row, parts)
   GroupView {
     summary: Flat(summary(row)),

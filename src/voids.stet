@@ -6,7 +6,7 @@ import server/db { Tx }
 import server/http
 import server/verbs { Verbs }
 import ./access { Contractor }
-import ./claims
+import ./areas
 import ./groups { GroupRow }
 import ./invoices { InvoiceView, Item, Overbilled, cents_invoiced, cents_supported }
 import ./layout { GroupKey }
@@ -34,7 +34,7 @@ fn void_invoice(contractor: Contractor, edit tx: Tx, invoice_id: Int, new: NewVo
   }
 
   stored = groups.load(edit tx, viewer)
-  placed = place(stored, claims.load_wholes(edit tx, viewer), invoice_id, sent.items)
+  placed = place(stored, areas.load_wholes(edit tx, viewer), invoice_id, sent.items)
   voided = take_back(stored, placed) catch e {
     fail match e {
       Refused(group) => refusals.cannot_void(group.why, group.id)

@@ -1,6 +1,7 @@
 // A whole is an area that covers others, its parts, as a roof does its slopes.
 
-// One claim's wholes, by the code of each part. No part is itself a whole.
+// One claim's wholes, by the code of each part. No part is itself a whole. The map's order matters:
+// it has each whole's parts in the order of that whole's `covers`.
 pub data Wholes { whole_of: Map<Text, Text> = Map() }
   where whole_of.all((_, whole) => not whole_of.has(whole))
 
@@ -10,7 +11,8 @@ pub fn Wholes.is_whole(self, area: Str) -> Bool {
   @whole_of.any((_, whole) => whole == area)
 }
 
-// Only a whole has any.
+// Returns the area's parts in the order of the map, which is that of its `covers`. An area that
+// isn't a whole has none.
 pub fn Wholes.parts_of(self, area: Str) -> List<Text> {
   claim every part: Text {
     result.has(part) == (@whole_of.get(part) is some(whole) and whole == area)
