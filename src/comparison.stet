@@ -48,7 +48,7 @@ pub fn total(parts: [Comparison]) -> Comparison {
   sum
 }
 
-// All that one side lists for one basic task in one area.
+// All that one side lists for one basic task in one group, which may cover a whole and its parts.
 pub data Tally {
   quantity: Measured?,  // There's none if it's all lump sums.
   exact: Exact,         // What that quantity costs, before any rounding.

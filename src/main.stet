@@ -53,7 +53,9 @@ fn main() {
   // Check the settings first, since a migration can't be undone.
   http_config.validate(host)
 
-  // Each write locks its claim (see access.stet), so work on one claim never holds up another.
+  // Each write locks its claim (see access.stet), so read committed is enough. Claims can still
+  // hold each other up as they commit, since the rule invoiced_matches_its_items_and_mark has one
+  // lock for all of them. A write takes that if it adds a group, or invoices, voids or moves money.
   var opened = db.open_from_settings(db.all_read_committed())
   opened.migrate<database.Migrations>()
 
