@@ -81,7 +81,7 @@ pub fn move_invoiced(stored: [GroupRow], layout: Layout) -> List<GroupRow> {
     and every at, row in stored { differs_by_a_move(result[at], row) }
 
   var rows = copy stored
-  positions = Map.of_pairs(List.filled_by(stored.size, at => (stored[at].key(), at)))
+  positions = groups.positions(stored, row => row.key())
   for at, row in stored {
     whole = layout.group_for(row.key())
     if whole == row.key() { continue }

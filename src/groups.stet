@@ -3,7 +3,7 @@
 import error
 import sql { Row }
 import server/db { Tx }
-import ./access { Viewer }
+import ./access { Viewer, Writer }
 import ./comparison { Comparison }
 import ./layout { GroupKey }
 import ./money { Usd }
@@ -50,6 +50,13 @@ pub spec fn cents_of_least_excess(rows: [GroupRow]) -> Int {
   rows.sum(row => row.standing.cents_of_least_excess())
 }
 
+pub fn totals(rows: [GroupRow]) -> Comparison { comparison.total(rows.map(row => row.comparison)) }
+
+// Returns the position of each row in the list, by its id or its key.
+pub fn positions<K: Key + Owned>(rows: [GroupRow], by: pure fn(GroupRow) -> K) -> Map<K, Int> {
+  Map.of_pairs(List.filled_by(rows.size, at => (by(rows[at]), at)))
+}
+
 pub fn load(edit tx: Tx, viewer: Viewer) -> List<GroupRow> {
   tx.all<GroupRow>("select * from {viewer.groups()} order by area, work")
 }
@@ -58,10 +65,14 @@ pub fn find(edit tx: Tx, viewer: Viewer, id: Int) -> GroupRow {
   error.found(tx.find<GroupRow>(viewer.groups(), id))
 }
 
-pub fn totals(rows: [GroupRow]) -> Comparison { comparison.total(rows.map(row => row.comparison)) }
-
 // Returns the groups that these areas have for a kind of work.
 pub fn load_in(edit tx: Tx, viewer: Viewer, areas: [Text], work: Str) -> List<GroupRow> {
   if areas.is_empty() { return [] }
   tx.all<GroupRow>("select * from {viewer.groups()} where work = {work} and area = any({areas})")
+}
+
+// `next` has what each of the stored groups becomes, in the same order. Only the changes are
+// written.
+pub fn save(edit tx: Tx, writer: Writer, stored: [GroupRow], next: [GroupRow]) {
+  for at, row in stored { tx.save(writer.groups(), row, next[at]) }
 }

@@ -50,7 +50,7 @@ fn add_invoice(contractor: Contractor, edit tx: Tx, new: NewInvoice) -> Created<
 
   stored = groups.load(edit tx, writer.viewer)
   billed = bill(stored, new.items) catch Overbilled(e) { fail refusals.overbilled(e.by) }
-  for at, group in stored { tx.save(writer.groups(), group, billed[at]) }
+  groups.save(edit tx, writer, stored, billed)
 
   rows = new.items.map(item => ItemRow { claim_id, invoice_id: added.id, item })
   _ = tx.insert_all(contractor.invoice_items(), rows)
@@ -84,7 +84,7 @@ fn bill(stored: [GroupRow], items: [Item]) -> List<GroupRow> {
   }
 
   var rows = copy stored
-  var unbilled = Map.of_pairs(List.filled_by(stored.size, at => (stored[at].id, at)))
+  var unbilled = groups.positions(stored, row => row.id)
   for at, item in items {
     position = unbilled.swap_remove(item.group_id)
       else fail bad_field("items[{at}].group_id", "must be a group of the claim, listed once")

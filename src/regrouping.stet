@@ -244,7 +244,7 @@ pub fn regroup(edit tx: Tx, writer: Writer, before: [Line], after: [Line]) -> Re
     fail error.conflict("a claim can have {max_groups} groups", code: "too_many_groups")
   }
 
-  for at, row in stored { tx.save(writer.groups(), row, settled.rows[at]) }
+  groups.save(edit tx, writer, stored, settled.rows[..stored.size])
   add(edit tx, writer, settled.rows[stored.size..])
 
   saved = groups.load(edit tx, writer.viewer)

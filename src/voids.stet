@@ -42,8 +42,7 @@ fn void_invoice(contractor: Contractor, edit tx: Tx, invoice_id: Int, new: NewVo
     }
   }
 
-  for at, group in stored { tx.save(writer.groups(), group, voided[at]) }
-
+  groups.save(edit tx, writer, stored, voided)
   tx.insert(contractor.voids(), VoidRow {
     claim_id: viewer.claim_id,
     invoice_id,
@@ -66,8 +65,8 @@ fn place(stored: [GroupRow], wholes: Wholes, invoice_id: Int, items: [Item]) -> 
       and counts_in(stored[result[at].counted_at], stored[result[at].listed_at], wholes, invoice_id)
   }
 
-  by_id = Map.of_pairs(List.filled_by(stored.size, at => (stored[at].id, at)))
-  by_key = Map.of_pairs(List.filled_by(stored.size, at => (stored[at].key(), at)))
+  by_id = groups.positions(stored, row => row.id)
+  by_key = groups.positions(stored, row => row.key())
   items.map(item => {
     listed_at = by_id.get(item.group_id) else panic("an invoice is for its claim's groups")
     var key = stored[listed_at].key()
