@@ -1,4 +1,5 @@
 // When a kind of work is gathered on a whole or split again, and what becomes of its invoices.
+import ./billing { cents_carried, cents_invoiced }
 import ./groups { GroupRow }
 import ./layout { GroupKey, Layout, key_of }
 import ./line { Line }
@@ -26,13 +27,13 @@ pub fn next_layout(stored: [GroupRow], wholes: Wholes, before: [Line], after: [L
         and (has_line(after, key) or any row in stored {
           row.key() == key
             and not row.standing.is_replaced
-            and (row.standing.invoiced > 0 or not has_line(before, key))
+            and (row.billing.invoiced > 0 or not has_line(before, key))
         }))
   }
 
   // No split takes away a group that has been invoiced, which would let its work be billed again.
   claim every row in stored {
-    if row.standing.invoiced > 0 and not row.standing.is_replaced and result.replaces(row.key()) {
+    if row.billing.invoiced > 0 and not row.standing.is_replaced and result.replaces(row.key()) {
       result.group_for(row.key()) != row.key()
     }
   }
@@ -40,7 +41,7 @@ pub fn next_layout(stored: [GroupRow], wholes: Wholes, before: [Line], after: [L
   had_line = Set.of(before.map(line => key_of(line)))
   staying = stored.filter(
     row => not row.standing.is_replaced
-      and (row.standing.invoiced > 0 or not had_line.has(row.key()))
+      and (row.billing.invoiced > 0 or not had_line.has(row.key()))
   )
   on_wholes(after.map(line => key_of(line)) + staying.map(row => row.key()), wholes)
 }
@@ -56,8 +57,7 @@ fn on_wholes(keys: [GroupKey], wholes: Wholes) -> Layout {
 // Returns what each of a claim's groups becomes, in the same order, once a whole's group has all
 // that was invoiced for the work that it gathers, and the excess that its parts carry.
 pub fn move_invoiced(stored: [GroupRow], layout: Layout) -> List<GroupRow> {
-  claim result.sum(row => row.standing.invoiced.units)
-    == stored.sum(row => row.standing.invoiced.units)
+  claim cents_invoiced(result) == cents_invoiced(stored)
 
   // A whole's group and its parts' have as much between them as they had, and the parts' have none.
   claim every key: GroupKey {
@@ -66,7 +66,7 @@ pub fn move_invoiced(stored: [GroupRow], layout: Layout) -> List<GroupRow> {
 
   claim every row in result {
     if layout.group_for(row.key()) != row.key() {
-      row.standing.invoiced == 0 and row.standing.carried_excess == 0
+      row.billing.invoiced == 0 and row.billing.carried_excess == 0
     }
   }
 
@@ -75,7 +75,7 @@ pub fn move_invoiced(stored: [GroupRow], layout: Layout) -> List<GroupRow> {
     cents_carried_under(result, layout, key) == cents_carried_under(stored, layout, key)
   }
 
-  claim groups.cents_of_least_excess(result) == groups.cents_of_least_excess(stored)
+  claim result.sum(row => cents_carried(row)) == stored.sum(row => cents_carried(row))
 
   claim result.size == stored.size
     and every at, row in stored { differs_by_a_move(result[at], row) }
@@ -86,26 +86,26 @@ pub fn move_invoiced(stored: [GroupRow], layout: Layout) -> List<GroupRow> {
     whole = layout.group_for(row.key())
     if whole == row.key() { continue }
     to = positions.get(whole) else panic("gathered work has a group")
-    (amount, excess) = (rows[at].standing.invoiced, rows[at].standing.carried_excess)
-    rows[at].standing.move_invoiced(-amount, -excess)
-    rows[to].standing.move_invoiced(amount, excess)
+    (amount, excess) = (rows[at].billing.invoiced, rows[at].billing.carried_excess)
+    rows[at].billing.move(row.standing, -amount, -excess)
+    rows[to].billing.move(stored[to].standing, amount, excess)
   }
 
   rows
 }
 
 spec fn cents_under(rows: [GroupRow], layout: Layout, key: GroupKey) -> Int {
-  rows.sum(row => if layout.group_for(row.key()) == key { row.standing.invoiced.units } else { 0 })
+  rows.sum(row => if layout.group_for(row.key()) == key { row.billing.invoiced.units } else { 0 })
 }
 
 spec fn cents_carried_under(rows: [GroupRow], layout: Layout, key: GroupKey) -> Int {
   rows.sum(row => if layout.group_for(row.key()) == key {
-    row.standing.carried_excess.units
+    row.billing.carried_excess.units
   } else {
     0
   })
 }
 
 spec fn differs_by_a_move(now: GroupRow, row: GroupRow) -> Bool {
-  now == GroupRow { ..row, standing: now.standing } and now.standing.differs_by_a_move(row.standing)
+  now == GroupRow { ..row, billing: now.billing } and now.billing.differs_by_a_move(row.billing)
 }

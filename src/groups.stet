@@ -4,9 +4,9 @@ import error
 import sql { Row }
 import server/db { Tx }
 import ./access { Viewer, Writer }
+import ./billing { Billing }
 import ./comparison { Comparison }
 import ./layout { GroupKey }
-import ./money { Usd }
 import ./standing { Standing }
 
 pub const max_groups = 5000
@@ -17,6 +17,7 @@ pub data GroupRow is Row {
   work: Text,
   comparison: Comparison,
   standing: Standing,
+  billing: Billing,
 }
 
 pub fn GroupRow.key(self) -> GroupKey {
@@ -24,30 +25,6 @@ pub fn GroupRow.key(self) -> GroupKey {
   claim result.area == @area and result.work == @work
 
   GroupKey { area: @area, work: @work }
-}
-
-// How much of its claim's invoices the group justifies. What's invoiced for one that isn't agreed
-// still counts, but only as far as the contractor asks for it, and not if it was already an excess.
-pub fn GroupRow.supports(self) -> Usd {
-  @standing.agreed() else min(@standing.invoiced - @standing.carried_excess, @comparison.contractor)
-}
-
-// What's invoiced for the group beyond what it supports.
-pub fn GroupRow.excess(self) -> Usd {
-  claim result.units == @cents_excess()
-
-  max(@standing.invoiced - @supports(), 0)
-}
-
-pub spec fn GroupRow.cents_excess(self) -> Int {
-  if @standing.agreed() is not none { return @standing.cents_of_least_excess() }
-  unasked = @standing.invoiced.units - @comparison.contractor.units
-  max(@standing.carried_excess.units, max(unasked, 0))
-}
-
-// The excess that some groups have, whatever the contractor asks for them.
-pub spec fn cents_of_least_excess(rows: [GroupRow]) -> Int {
-  rows.sum(row => row.standing.cents_of_least_excess())
 }
 
 pub fn totals(rows: [GroupRow]) -> Comparison { comparison.total(rows.map(row => row.comparison)) }

@@ -9,6 +9,7 @@ import server/owned
 import server/row_ids
 import server/verbs { Verbs }
 import ./access { Contractor, Viewer }
+import ./billing { Overbilled, cents_invoiced, cents_supported }
 import ./groups { GroupRow, max_groups }
 import ./money { Usd, max_group_amount }
 import ./names { Ref }
@@ -57,8 +58,6 @@ fn add_invoice(contractor: Contractor, edit tx: Tx, new: NewInvoice) -> Created<
   Created(added)
 }
 
-pub data Overbilled { by: Usd }
-
 // Returns what each of a claim's groups becomes, in the same order, once the items are invoiced.
 fn bill(stored: [GroupRow], items: [Item]) -> List<GroupRow> {
   claim if succeeds {
@@ -88,31 +87,16 @@ fn bill(stored: [GroupRow], items: [Item]) -> List<GroupRow> {
   for at, item in items {
     position = unbilled.swap_remove(item.group_id)
       else fail bad_field("items[{at}].group_id", "must be a group of the claim, listed once")
-    rows[position].standing.invoice(item.amount) catch e {
-      fail error.with_field(refusals.conflict(e), "items[{at}]")
+    rows[position].billing.invoice(stored[position].standing, item.amount) catch e {
+      fail error.with_field(refusals.cannot_invoice(e), "items[{at}]")
     }
   }
 
-  by = rows.sum(row => row.standing.invoiced) - stored.sum(row => row.supports())
-  if by > 0 and items.sum(item => Usd(item.amount)) > 0 { fail Overbilled { by } }
+  billing.refuse_overbilling(stored, rows)
   rows
 }
 
 spec fn cents_billed(items: [Item]) -> Int { items.sum(item => item.amount.units) }
-pub spec fn cents_invoiced(rows: [GroupRow]) -> Int { rows.sum(row => row.standing.invoiced.units) }
-
-pub spec fn cents_supported(rows: [GroupRow]) -> Int {
-  rows.sum(row => {
-    if row.standing.contractor_offer is some(offer) and row.standing.insurer_offer == some(offer) {
-      offer.units
-    } else {
-      min(
-        row.standing.invoiced.units - row.standing.carried_excess.units,
-        row.comparison.contractor.units,
-      )
-    }
-  })
-}
 
 // Returns the id of the claim's newest invoice, or 0 if it has none.
 pub fn last_id(edit tx: Tx, viewer: Viewer) -> Int {

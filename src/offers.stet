@@ -7,9 +7,11 @@ import server/verbs { Verbs }
 import ./access { Party, Viewer }
 import ./areas
 import ./groups { GroupRow }
+import ./line { Line }
 import ./line_rows
 import ./money { GroupAmount, Usd }
 import ./refusals
+import ./side { Side }
 import ./views { StandingView }
 
 pub fn add_routes(edit router: http.Router<Text>) {
@@ -28,14 +30,10 @@ fn make_offer(party: Party, edit tx: Tx, group_id: Int, offer: Offer) -> Standin
   row = groups.find(edit tx, writer.viewer, group_id)
   parts = areas.load_parts(edit tx, writer.viewer, row.area)
   lines = line_rows.load_group(edit tx, writer.viewer, row, parts)
-  var standing = row.standing
-  standing.offer(writer.side, offer.version, offer.amount, lines) catch e {
-    fail refusals.conflict(e)
-  }
+  offered = with_offer(row, writer.side, offer, lines) catch e { fail refusals.cannot_offer(e) }
+  tx.save(writer.groups(), row, offered)
 
-  tx.save(writer.groups(), row, GroupRow { ..row, standing })
-
-  if row.standing.agreed() is none and standing.agreed() is some(amount) {
+  if row.standing.agreed() is none and offered.standing.agreed() is some(amount) {
     claim_id = writer.viewer.claim_id
     tx.insert(writer.agreements(), NewAgreement {
       claim_id,
@@ -51,7 +49,19 @@ fn make_offer(party: Party, edit tx: Tx, group_id: Int, offer: Offer) -> Standin
     }
   }
 
-  StandingView.of(standing)
+  StandingView.of(offered)
+}
+
+// Returns what the group becomes. `lines` are its own.
+fn with_offer(row: GroupRow, side: Side, offer: Offer, lines: [Line]) -> GroupRow {
+  // No offer changes what's invoiced, and one side's alone clears no excess.
+  claim if succeeds { result.billing.differs_by_its_excess(row.billing) }
+  claim if succeeds and result.standing.agreed() is none { result.billing == row.billing }
+
+  var next = copy row
+  next.standing.offer(side, offer.version, offer.amount, lines)
+  next.billing.drop_excess_if_agreed(next.standing)
+  next
 }
 
 data Agreement is Json, Row { version: Int, amount: Usd, agreed_at: Moment }

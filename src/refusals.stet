@@ -1,23 +1,31 @@
 // The replies to requests that are refused.
 import error
+import ./billing { ItemRefusal, VoidRefusal }
 import ./money { Usd }
-import ./standing { Refusal, VoidRefusal }
+import ./standing { OfferRefusal }
 
 // A 400 that names the field at fault, as the library's own do.
 pub fn bad_field(field: Str, take reason: error.Sentence) -> error.Error {
   error.with_field(error.bad_request(reason), field)
 }
 
-pub fn conflict(refusal: Refusal) -> error.Error {
+fn group_replaced() -> error.Error {
+  error.conflict("the group is replaced, by its whole's or by its parts'", code: "group_replaced")
+}
+
+pub fn cannot_offer(refusal: OfferRefusal) -> error.Error {
   match refusal {
-    :group_replaced => error.conflict(
-      "the group is replaced, by its whole's or by its parts'",
-      code: "group_replaced",
-    )
+    :group_replaced => group_replaced()
     :stale_version =>
       error.conflict("that isn't the group's current version", code: "stale_version")
     :already_agreed =>
       error.conflict("the group is agreed, until a supplement changes it", code: "already_agreed")
+  }
+}
+
+pub fn cannot_invoice(refusal: ItemRefusal) -> error.Error {
+  match refusal {
+    :group_replaced => group_replaced()
     :not_agreed => error.conflict("is for a group that isn't agreed", code: "not_agreed")
     :beyond_balance =>
       error.conflict("must be between zero and the group's balance", code: "beyond_balance")

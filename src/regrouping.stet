@@ -5,6 +5,7 @@ import server/db { Tx }
 import ./access { Writer }
 import ./areas
 import ./asked
+import ./billing { Billing, cents_carried, cents_excess, excess_of }
 import ./comparison { Comparison }
 import ./gathering
 import ./grouping { Group, compare_group, lines_in }
@@ -51,25 +52,25 @@ spec fn is_revised(now: GroupRow, row: GroupRow, before: Grouped, after: Grouped
     and now.work == row.work
     and now.comparison == compare_group(after.lines_in(row.key()))
     and now.standing.is_replaced == ends_replaced(row, after)
-    and now.standing.carried_excess
-      == if now.standing.agreed() is none { row.excess() } else { row.standing.carried_excess }
+    and now.billing.carried_excess
+      == if now.standing.agreed() is none { excess_of(row) } else { row.billing.carried_excess }
+    and now.billing.invoiced == row.billing.invoiced
+    and now.billing.moved == row.billing.moved
     and if is_changed(row, before, after) {
       now.standing.version > row.standing.version
         and now.standing.contractor_offer is none
         and now.standing.insurer_offer is none
         and now.standing.last_agreed == row.standing.last_agreed
-        and now.standing.invoiced == row.standing.invoiced
-        and now.standing.moved == row.standing.moved
         and now.standing.agreed_tasks == row.standing.agreed_tasks
         and now.standing.is_superseded == row.standing.is_superseded
     } else {
-      now.standing.differs_by_its_excess(row.standing)
+      now.standing == row.standing and now.billing.differs_by_its_excess(row.billing)
     }
 }
 
 spec fn moved_through(row: GroupRow, after: Grouped, last_invoice: Int) -> Int {
   is_gathered = not row.standing.is_replaced and after.layout.group_for(row.key()) != row.key()
-  if is_gathered { last_invoice } else { row.standing.moved_through }
+  if is_gathered { last_invoice } else { row.billing.moved_through }
 }
 
 fn revise_groups(
@@ -82,11 +83,11 @@ fn revise_groups(
     and every at, row in stored { is_revised(result.rows[at], row, before, after) }
 
   // The groups keep the excess that they had, whatever the contractor now asks for them.
-  claim groups.cents_of_least_excess(result.rows) == stored.sum(row => row.cents_excess())
+  claim result.rows.sum(row => cents_carried(row)) == stored.sum(row => cents_excess(row))
 
   // All that a part was invoiced before it's gathered is marked as moved, and nothing else is.
   claim every at, row in stored {
-    result.rows[at].standing.moved_through == moved_through(row, after, last_invoice)
+    result.rows[at].billing.moved_through == moved_through(row, after, last_invoice)
   }
 
   // Each line's group is either stored or added, and never both. An added one has just its lines.
@@ -117,10 +118,10 @@ fn revise_groups(
     invariant rows.size == at
     invariant every done in 0..at { is_revised(rows[done], stored[done], before, after) }
     invariant every done in 0..at {
-      rows[done].standing.moved_through == moved_through(stored[done], after, last_invoice)
+      rows[done].billing.moved_through == moved_through(stored[done], after, last_invoice)
     }
 
-    invariant groups.cents_of_least_excess(rows) == stored[..at].sum(done => done.cents_excess())
+    invariant rows.sum(row => cents_carried(row)) == stored[..at].sum(done => cents_excess(done))
     invariant every id: Int {
       unchanged.has(id)
         == stored[..at].any(done => done.id == id and not is_changed(done, before, after))
@@ -132,11 +133,12 @@ fn revise_groups(
         .map(done => done.id)
 
     now: read Group? = later.get(row.key())
-    var standing = row.standing
+    var standing = row.standing, billed = row.billing
     prove identical(earlier.get(row.key())?.lines else [], before.lines_in(row.key()))
     prove identical(now?.lines else [], after.lines_in(row.key()))
     if after.layout.group_for(row.key()) != row.key() {
-      standing.gather(last_invoice)
+      if not standing.is_replaced { billed.set_moved_through(last_invoice) }
+      standing.set_replaced(true)
     } else if after.layout.replaces(row.key()) {
       standing.set_replaced(true)
     } else if standing.is_replaced {
@@ -145,14 +147,19 @@ fn revise_groups(
       standing.revise(earlier.get(row.key())?.lines else [], now?.lines else [])
     }
 
-    standing.carry(row.excess())
+    billed.carry_excess(standing, excess_of(row))
     if standing.version == row.standing.version {
       unchanged.add(row.id)
     } else if row.standing.agreed() is not none {
       reopened.push(row.id)
     }
 
-    rows.push(GroupRow { ..row, comparison: now?.comparison else compare_group([]), standing })
+    rows.push(GroupRow {
+      ..row,
+      comparison: now?.comparison else compare_group([]),
+      standing,
+      billing: billed,
+    })
   }
 
   known = Set.of(stored.map(row => row.key()))
@@ -213,7 +220,7 @@ fn settle(
 ) -> Settled {
   // Neither side can take overbilling off a claim by itself, whatever it lists or withdraws.
   claim if succeeds {
-    result.rows.sum(row => row.cents_excess()) >= stored.sum(row => row.cents_excess())
+    result.rows.sum(row => cents_excess(row)) >= stored.sum(row => cents_excess(row))
   }
 
   revision = revise(stored, wholes, before, after, last_invoice)
@@ -223,6 +230,7 @@ fn settle(
     work: key.work,
     comparison: group.comparison,
     standing: Standing.new(),
+    billing: Billing.new(),
   })
 
   Settled {
@@ -258,6 +266,7 @@ data NewGroup is Row {
   work: Text,
   comparison: Comparison,
   standing: Standing,
+  billing: Billing,
 }
 
 fn add(edit tx: Tx, writer: Writer, new: [GroupRow]) {
@@ -267,6 +276,7 @@ fn add(edit tx: Tx, writer: Writer, new: [GroupRow]) {
     work: row.work,
     comparison: row.comparison,
     standing: row.standing,
+    billing: row.billing,
   })
 
   _ = tx.insert_all(writer.groups(), rows)

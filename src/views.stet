@@ -15,7 +15,7 @@ import ./line { Line }
 import ./line_rows { SentLine }
 import ./money { Usd }
 import ./side { Side }
-import ./standing { Standing, Status }
+import ./standing { Status }
 import ./units { Measured, Unit }
 
 pub fn add_routes(edit router: http.Router<Text>) {
@@ -38,7 +38,8 @@ pub data StandingView is Json {
   balance: Usd?,
 }
 
-pub fn StandingView.of(standing: Standing) -> StandingView {
+pub fn StandingView.of(row: GroupRow) -> StandingView {
+  standing = row.standing
   StandingView {
     status: standing.status(),
     version: standing.version,
@@ -46,8 +47,8 @@ pub fn StandingView.of(standing: Standing) -> StandingView {
     insurer_offer: standing.insurer_offer,
     agreed: standing.agreed(),
     last_agreed: standing.last_agreed,
-    invoiced: standing.invoiced,
-    balance: standing.balance(),
+    invoiced: row.billing.invoiced,
+    balance: row.billing.balance(standing),
   }
 }
 
@@ -65,7 +66,7 @@ fn summary(row: GroupRow) -> GroupSummary {
     area: row.area,
     work: row.work,
     comparison: row.comparison,
-    standing: StandingView.of(row.standing),
+    standing: StandingView.of(row),
   }
 }
 
@@ -78,12 +79,12 @@ data Progress is Json {
   credit_due: Usd,
 }
 
-fn progress(standings: [Standing]) -> Progress {
-  balances = standings.filter_map(standing => standing.balance())
+fn progress(rows: [GroupRow]) -> Progress {
+  balances = rows.filter_map(row => row.billing.balance(row.standing))
   Progress {
-    open_groups: standings.count(standing => standing.status() is :open | :reopened),
-    agreed: standings.filter_map(standing => standing.agreed()).sum(),
-    invoiced: standings.sum(standing => standing.invoiced),
+    open_groups: rows.count(row => row.standing.status() is :open | :reopened),
+    agreed: rows.filter_map(row => row.standing.agreed()).sum(),
+    invoiced: rows.sum(row => row.billing.invoiced),
     uninvoiced: balances.filter(balance => balance > 0).sum(),
     credit_due: -balances.filter(balance => balance < 0).sum(),
   }
@@ -95,7 +96,7 @@ fn show_comparison(viewer: Viewer, edit tx: Tx) -> ComparisonView {
   rows = groups.load(edit tx, viewer)
   ComparisonView {
     totals: groups.totals(rows),
-    progress: progress(rows.map(row => row.standing)),
+    progress: progress(rows),
     groups: rows.map(row => summary(row)),
   }
 }

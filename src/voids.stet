@@ -7,13 +7,13 @@ import server/http
 import server/verbs { Verbs }
 import ./access { Contractor }
 import ./areas
+import ./billing { Overbilled, VoidRefusal, cents_excess, cents_invoiced, cents_supported }
 import ./groups { GroupRow }
-import ./invoices { InvoiceView, Item, Overbilled, cents_invoiced, cents_supported }
+import ./invoices { InvoiceView, Item }
 import ./layout { GroupKey }
 import ./money { Usd }
 import ./names { Reason }
 import ./refusals
-import ./standing { VoidRefusal }
 import ./wholes { Wholes }
 
 pub fn add_routes(edit router: http.Router<Text>) {
@@ -70,7 +70,7 @@ fn place(stored: [GroupRow], wholes: Wholes, invoice_id: Int, items: [Item]) -> 
   items.map(item => {
     listed_at = by_id.get(item.group_id) else panic("an invoice is for its claim's groups")
     var key = stored[listed_at].key()
-    if invoice_id <= stored[listed_at].standing.moved_through
+    if invoice_id <= stored[listed_at].billing.moved_through
         and wholes.whole_of.get(key.area) is some(area) {
       key = GroupKey { area, work: key.work }
     }
@@ -83,7 +83,7 @@ fn place(stored: [GroupRow], wholes: Wholes, invoice_id: Int, items: [Item]) -> 
 spec fn counts_in(row: GroupRow, listed: GroupRow, wholes: Wholes, invoice_id: Int) -> Bool {
   row.work == listed.work
     and if wholes.whole_of.get(listed.area) is some(whole)
-        and invoice_id <= listed.standing.moved_through {
+        and invoice_id <= listed.billing.moved_through {
           row.area == whole
         } else {
           row.area == listed.area
@@ -107,13 +107,15 @@ fn take_back(stored: [GroupRow], items: [Placed]) -> List<GroupRow> {
   claim if succeeds {
     every at, row in stored {
       row.standing.agreed() is not none
-        or result[at].cents_excess() == max(row.cents_excess() - cents_counted(items, at), 0)
+        or cents_excess(result[at]) == max(cents_excess(row) - cents_counted(items, at), 0)
     }
   }
 
   // It's refused just if a group can't do that, or the claim would be overbilled by it.
-  claim (fails Refused)
-    == any at, row in stored { not row.standing.can_give_back(cents_counted(items, at)) }
+  claim (fails Refused) == any at, row in stored {
+    not row.billing.can_give_back(row.standing, cents_counted(items, at))
+  }
+
   claim if fails Overbilled(e) {
     cents_voided(items) < 0
       and e.by > 0
@@ -147,14 +149,15 @@ fn take_back(stored: [GroupRow], items: [Placed]) -> List<GroupRow> {
     invariant every later in at..stored.size { rows[later] == stored[later] }
     invariant every done in 0..at {
       is_voided(rows[done], stored[done], items, done)
-        and stored[done].standing.can_give_back(cents_counted(items, done))
+        and stored[done].billing.can_give_back(stored[done].standing, cents_counted(items, done))
     }
 
-    rows[at].standing.void(listed[at], counted[at]) catch e { fail Refused { id: row.id, why: e } }
+    rows[at].billing.void(row.standing, listed[at], counted[at]) catch e {
+      fail Refused { id: row.id, why: e }
+    }
   }
 
-  by = rows.sum(row => row.standing.invoiced) - rows.sum(row => row.supports())
-  if by > 0 and items.sum(item => item.amount) < 0 { fail Overbilled { by } }
+  billing.refuse_overbilling(stored, rows)
   rows
 }
 
@@ -169,16 +172,20 @@ spec fn cents_counted(items: [Placed], at: Int) -> Int {
 }
 
 spec fn is_voided(now: GroupRow, row: GroupRow, items: [Placed], at: Int) -> Bool {
-  now == GroupRow { ..row, standing: now.standing }
-    and now.standing.has_given_back(row.standing, cents_listed(items, at), cents_counted(items, at))
+  now == GroupRow { ..row, billing: now.billing }
+    and now.billing.has_given_back(
+      row.billing,
+      row.standing,
+      cents_listed(items, at),
+      cents_counted(items, at),
+    )
 }
 
 spec fn cents_supported_without(stored: [GroupRow], items: [Placed]) -> Int {
   range_list(0, stored.size).sum(at => {
     row = stored[at]
     row.standing.agreed()?.units else min(
-      row.standing.invoiced.units
-        - max(cents_counted(items, at), row.standing.carried_excess.units),
+      row.billing.invoiced.units - max(cents_counted(items, at), row.billing.carried_excess.units),
       row.comparison.contractor.units,
     )
   })
