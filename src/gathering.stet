@@ -55,13 +55,14 @@ fn on_wholes(keys: [GroupKey], wholes: Wholes) -> Layout {
 }
 
 // Returns what each of a claim's groups becomes, in the same order, once a whole's group has all
-// that was invoiced for the work that it gathers, and the excess that its parts carry.
-pub fn move_invoiced(stored: [GroupRow], layout: Layout) -> List<GroupRow> {
-  claim cents_invoiced(result) == cents_invoiced(stored)
+// that was invoiced for the work that it gathers, and the excess that its parts carry. `updated`
+// has to have that group already, even if it isn't saved yet.
+pub fn move_invoiced(updated: [GroupRow], layout: Layout) -> List<GroupRow> {
+  claim cents_invoiced(result) == cents_invoiced(updated)
 
   // A whole's group and its parts' have as much between them as they had, and the parts' have none.
   claim every key: GroupKey {
-    cents_under(result, layout, key) == cents_under(stored, layout, key)
+    cents_under(result, layout, key) == cents_under(updated, layout, key)
   }
 
   claim every row in result {
@@ -72,23 +73,23 @@ pub fn move_invoiced(stored: [GroupRow], layout: Layout) -> List<GroupRow> {
 
   // The same goes for the excess that they carry, so the claim loses none.
   claim every key: GroupKey {
-    cents_carried_under(result, layout, key) == cents_carried_under(stored, layout, key)
+    cents_carried_under(result, layout, key) == cents_carried_under(updated, layout, key)
   }
 
-  claim result.sum(row => cents_carried(row)) == stored.sum(row => cents_carried(row))
+  claim result.sum(row => cents_carried(row)) == updated.sum(row => cents_carried(row))
 
-  claim result.size == stored.size
-    and every at, row in stored { differs_by_a_move(result[at], row) }
+  claim result.size == updated.size
+    and every at, row in updated { differs_by_a_move(result[at], row) }
 
-  var rows = copy stored
-  positions = groups.positions(stored, row => row.key())
-  for at, row in stored {
+  var rows = copy updated
+  positions = groups.positions(updated, row => row.key())
+  for at, row in updated {
     whole = layout.group_for(row.key())
     if whole == row.key() { continue }
     to = positions.get(whole) else panic("gathered work has a group")
     (amount, excess) = (rows[at].billing.invoiced, rows[at].billing.carried_excess)
     rows[at].billing.move(row.standing, -amount, -excess)
-    rows[to].billing.move(stored[to].standing, amount, excess)
+    rows[to].billing.move(updated[to].standing, amount, excess)
   }
 
   rows

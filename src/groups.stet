@@ -20,6 +20,20 @@ pub data GroupRow is Row {
   billing: Billing,
 }
 
+// The database gives a group its id. A new whole's group has to be inserted with the money that
+// moves to it, so it needs a row before then. No stored group has the id 0, and `add` doesn't write
+// it.
+pub fn GroupRow.unsaved(key: GroupKey, comparison: Comparison) -> GroupRow {
+  GroupRow {
+    id: 0,
+    area: key.area,
+    work: key.work,
+    comparison,
+    standing: Standing.new(),
+    billing: Billing.new(),
+  }
+}
+
 pub fn GroupRow.key(self) -> GroupKey {
   // The claims in regrouping.stet find a row's lines by this, as the code does.
   claim result.area == @area and result.work == @work
@@ -52,4 +66,26 @@ pub fn load_in(edit tx: Tx, viewer: Viewer, areas: [Text], work: Str) -> List<Gr
 // written.
 pub fn save(edit tx: Tx, writer: Writer, stored: [GroupRow], next: [GroupRow]) {
   for at, row in stored { tx.save(writer.groups(), row, next[at]) }
+}
+
+data NewGroup is Row {
+  claim_id: Int,
+  area: Text,
+  work: Text,
+  comparison: Comparison,
+  standing: Standing,
+  billing: Billing,
+}
+
+pub fn add(edit tx: Tx, writer: Writer, unsaved: [GroupRow]) {
+  rows = unsaved.map(row => NewGroup {
+    claim_id: writer.viewer.claim_id,
+    area: row.area,
+    work: row.work,
+    comparison: row.comparison,
+    standing: row.standing,
+    billing: row.billing,
+  })
+
+  _ = tx.insert_all(writer.groups(), rows)
 }

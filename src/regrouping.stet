@@ -1,11 +1,11 @@
-// What a submission does to a claim's stored groups. `settle` decides, and `regroup` saves that.
+// What a submission does to a claim's groups. `regroup` loads and saves them, and `next_groups`
+// lists the steps that decide what they become.
 import error
-import sql { Row }
 import server/db { Tx }
 import ./access { Writer }
 import ./areas
 import ./asked
-import ./billing { Billing, cents_carried, cents_excess, excess_of }
+import ./billing { cents_carried, cents_excess, excess_of }
 import ./comparison { Comparison }
 import ./gathering
 import ./grouping { Group, compare_group, lines_in }
@@ -14,20 +14,167 @@ import ./invoices
 import ./layout { GroupKey, Layout }
 import ./line { Line }
 import ./repeats { repeats_agreed_work }
-import ./standing { Standing }
 import ./wholes { Wholes }
 
-// All the lines of both estimates, before a submission or after it, and which groups they're in.
-data Grouped { lines: [Line], layout: Layout }
+// The ids are in the order of `groups.load`.
+pub data Regrouped { totals: Comparison, changed: List<Int>, reopened: List<Int> }
+
+// Brings the claim's groups up to date. `before` and `after` are all the lines of both estimates.
+pub fn regroup(edit tx: Tx, writer: Writer, before: [Line], after: [Line]) -> Regrouped {
+  stored = groups.load(edit tx, writer.viewer)
+  wholes = areas.load_wholes(edit tx, writer.viewer)
+  next = next_groups(stored, wholes, before, after, invoices.last_id(edit tx, writer.viewer))
+  if next.size > max_groups {
+    fail error.conflict("a claim can have {max_groups} groups", code: "too_many_groups")
+  }
+
+  groups.save(edit tx, writer, stored, next[..stored.size])
+  groups.add(edit tx, writer, next[stored.size..])
+
+  // They're read again for the new groups' ids.
+  saved = groups.load(edit tx, writer.viewer)
+  unchanged = unchanged_ids(stored, next)
+  Regrouped {
+    totals: groups.totals(saved),
+    changed: saved.map(row => row.id).filter(id => not unchanged.has(id)),
+    reopened: reopened_ids(stored, next),
+  }
+}
+
+// Returns all of the claim's groups after a submission: the stored ones, in the same order, and
+// then the new ones. `last_invoice` is the id of the claim's newest invoice.
+fn next_groups(
+  stored: [GroupRow],
+  wholes: Wholes,
+  before: [Line],
+  after: [Line],
+  last_invoice: Int,
+) -> List<GroupRow> {
+  claim fails == repeats_agreed_work(stored, wholes, before, after)
+
+  // The groups go from the layout that's stored to the one that the submission leaves.
+  spec from = Grouped.of(before, gathering.stored_layout(stored, wholes))
+  spec to = Grouped.of(after, gathering.next_layout(stored, wholes, before, after))
+  claim if succeeds {
+    result == gathering.move_invoiced(
+      update_stored(stored, from, to, last_invoice) + new_groups(stored, to),
+      to.layout,
+    )
+  }
+
+  // No line is lost in a group that's replaced.
+  claim if succeeds {
+    every row in result {
+      every line in after {
+        not row.standing.is_replaced or to.layout.group_of(line) != row.key()
+      }
+    }
+  }
+
+  // Neither side can take overbilling off a claim by itself, whatever it lists or withdraws.
+  claim if succeeds {
+    result.sum(row => cents_excess(row)) >= stored.sum(row => cents_excess(row))
+  }
+
+  // Just the groups that change get a new version, which is what `regroup` reports them by.
+  claim if succeeds {
+    result.size >= stored.size and every at, row in stored {
+      has_new_version(result[at], row) == is_changed(row, from, to)
+    }
+  }
+
+  // 1. Refuse a line that adds agreed work again.
+  repeats.refuse(stored, wholes, before, after)
+
+  // 2. Decide which work is gathered or split, and so which group each line is in.
+  was = Grouped.of(before, gathering.stored_layout(stored, wholes))
+  now = Grouped.of(after, gathering.next_layout(stored, wholes, before, after))
+
+  prove identical(was, from) and identical(now, to)
+  prove every line in after { not now.layout.replaces(now.layout.group_of(line)) }
+
+  // 3. Bring each stored group up to date by itself, and add the groups that are missing.
+  rows = update_stored(stored, was, now, last_invoice) + new_groups(stored, now)
+
+  // 4. Move money from gathered parts to their wholes. This comes last because it needs step 3,
+  // which adds the whole's group, ends a part's agreement and records the excess that the part had.
+  next = gathering.move_invoiced(rows, now.layout)
+  prove every row in rows {
+    not row.standing.is_replaced or now.lines_in(row.key()).is_empty()
+  }
+
+  prove every row in next {
+    not row.standing.is_replaced or now.lines_in(row.key()).is_empty()
+  }
+
+  prove every row in next { cents_excess(row) >= cents_carried(row) }
+  prove next.sum(row => cents_excess(row)) >= next.sum(row => cents_carried(row))
+  prove rows.sum(row => cents_carried(row)) == stored.sum(row => cents_excess(row))
+  next
+}
+
+// All the lines of both estimates, before a submission or after it, sorted into their groups.
+type Grouped { lines: [Line], layout: Layout, groups: Map<GroupKey, Group> }
+  claim every line in @lines { @groups.has(@layout.group_of(line)) }
+  claim every key, group in @groups {
+    identical(group.lines, lines_in(@lines, @layout, key))
+      and not group.lines.is_empty()
+      and group.comparison == compare_group(group.lines)
+  }
+
+fn Grouped.of(lines: [Line], layout: Layout) -> Grouped {
+  Grouped { lines, layout, groups: grouping.group(lines, layout) }
+}
+
+// ## The stored groups
+
+fn update_stored(
+  stored: [GroupRow],
+  before: Grouped,
+  after: Grouped,
+  last_invoice: Int,
+) -> List<GroupRow> {
+  claim result.size == stored.size
+    and every at, row in stored { is_updated(result[at], row, before, after, last_invoice) }
+
+  // The groups keep the excess that they had, whatever the contractor now asks for them.
+  claim result.sum(row => cents_carried(row)) == stored.sum(row => cents_excess(row))
+
+  stored.map(row => update_one(row, before, after, last_invoice))
+}
+
+// Gives a group the figures of the lines that it now has, and a new version if it has changed.
+fn update_one(row: GroupRow, before: Grouped, after: Grouped, last_invoice: Int) -> GroupRow {
+  claim is_updated(result, row, before, after, last_invoice)
+  claim cents_carried(result) == cents_excess(row)
+
+  key = row.key()
+  now: read Group? = after.groups.get(key)
+  var next = GroupRow { ..row, comparison: now?.comparison else compare_group([]) }
+  prove identical(before.groups.get(key)?.lines else [], before.lines_in(key))
+  prove identical(now?.lines else [], after.lines_in(key))
+  if after.layout.replaces(key) {
+    next.standing.set_replaced(true)
+  } else if row.standing.is_replaced {
+    next.standing.set_replaced(now is none)
+  } else {
+    next.standing.begin_version_if_changed(
+      before.groups.get(key)?.lines else [],
+      now?.lines else [],
+    )
+  }
+
+  // Only this step can tell a part that's being gathered from one that already was.
+  if not row.standing.is_replaced and after.layout.group_for(key) != key {
+    next.billing.set_moved_through(last_invoice)
+  }
+
+  // The excess is the stored row's, from before its figures changed or its agreement ended.
+  next.billing.carry_excess(next.standing, excess_of(row))
+  next
+}
 
 spec fn Grouped.lines_in(self, key: GroupKey) -> [Line] { lines_in(@lines, @layout, key) }
-
-data Revision {
-  rows: List<GroupRow>,         // What each stored group becomes, in the same order.
-  added: Map<GroupKey, Group>,  // The groups that weren't stored.
-  unchanged: Set<Int>,
-  reopened: List<Int>,
-}
 
 // A replaced group stays so until it next gets lines.
 spec fn ends_replaced(row: GroupRow, after: Grouped) -> Bool {
@@ -43,19 +190,32 @@ spec fn is_changed(row: GroupRow, before: Grouped, after: Grouped) -> Bool {
   }
 }
 
-// Whether `now` is what a stored group has to become. Being replaced, coming back or a change to
-// its own lines clears its offers. Unless it's still agreed it carries the excess that it had, and
-// nothing else touches its standing.
-spec fn is_revised(now: GroupRow, row: GroupRow, before: Grouped, after: Grouped) -> Bool {
+// All that a part was invoiced before it's gathered counts as moved, and nothing else does.
+spec fn moved_through(row: GroupRow, after: Grouped, last_invoice: Int) -> Int {
+  is_gathered = not row.standing.is_replaced and after.layout.group_for(row.key()) != row.key()
+  if is_gathered { last_invoice } else { row.billing.moved_through }
+}
+
+// Whether `now` is what a stored group has to become, before any money moves. Being replaced,
+// coming back or a change to its own lines clears its offers. Unless it's still agreed it carries
+// the excess that it had, and nothing else touches its standing.
+spec fn is_updated(
+  now: GroupRow,
+  row: GroupRow,
+  before: Grouped,
+  after: Grouped,
+  last_invoice: Int,
+) -> Bool {
   now.id == row.id
     and now.area == row.area
     and now.work == row.work
     and now.comparison == compare_group(after.lines_in(row.key()))
     and now.standing.is_replaced == ends_replaced(row, after)
-    and now.billing.carried_excess
-      == if now.standing.agreed() is none { excess_of(row) } else { row.billing.carried_excess }
     and now.billing.invoiced == row.billing.invoiced
     and now.billing.moved == row.billing.moved
+    and now.billing.moved_through == moved_through(row, after, last_invoice)
+    and now.billing.carried_excess
+      == if now.standing.agreed() is none { excess_of(row) } else { row.billing.carried_excess }
     and if is_changed(row, before, after) {
       now.standing.version > row.standing.version
         and now.standing.contractor_offer is none
@@ -64,220 +224,69 @@ spec fn is_revised(now: GroupRow, row: GroupRow, before: Grouped, after: Grouped
         and now.standing.agreed_tasks == row.standing.agreed_tasks
         and now.standing.is_superseded == row.standing.is_superseded
     } else {
-      now.standing == row.standing and now.billing.differs_by_its_excess(row.billing)
+      now.standing == row.standing
     }
 }
 
-spec fn moved_through(row: GroupRow, after: Grouped, last_invoice: Int) -> Int {
-  is_gathered = not row.standing.is_replaced and after.layout.group_for(row.key()) != row.key()
-  if is_gathered { last_invoice } else { row.billing.moved_through }
-}
+// ## The new groups
 
-fn revise_groups(
-  stored: [GroupRow],
-  before: Grouped,
-  after: Grouped,
-  last_invoice: Int,
-) -> Revision {
-  claim result.rows.size == stored.size
-    and every at, row in stored { is_revised(result.rows[at], row, before, after) }
-
-  // The groups keep the excess that they had, whatever the contractor now asks for them.
-  claim result.rows.sum(row => cents_carried(row)) == stored.sum(row => cents_excess(row))
-
-  // All that a part was invoiced before it's gathered is marked as moved, and nothing else is.
-  claim every at, row in stored {
-    result.rows[at].billing.moved_through == moved_through(row, after, last_invoice)
-  }
-
+fn new_groups(stored: [GroupRow], after: Grouped) -> List<GroupRow> {
   // Each line's group is either stored or added, and never both. An added one has just its lines.
   claim every line in after.lines {
-    result.added.has(after.layout.group_of(line))
+    result.any(row => row.key() == after.layout.group_of(line))
       != stored.any(row => row.key() == after.layout.group_of(line))
   }
 
-  claim every key, group in result.added {
-    not after.lines_in(key).is_empty() and group.comparison == compare_group(after.lines_in(key))
+  claim every row in result {
+    not after.lines_in(row.key()).is_empty()
+      and row.comparison == compare_group(after.lines_in(row.key()))
   }
 
-  // What's reported is what happened.
-  claim every id: Int {
-    result.unchanged.has(id)
-      == stored.any(row => row.id == id and not is_changed(row, before, after))
-  }
+  claim every row in result { not row.standing.is_replaced and cents_carried(row) == 0 }
 
-  claim result.reopened
-    == stored
-      .filter(row => row.standing.agreed() is not none and is_changed(row, before, after))
-      .map(row => row.id)
-
-  earlier = grouping.group(before.lines, before.layout)
-  var later = grouping.group(after.lines, after.layout)
-  var rows = List<GroupRow>(), unchanged = Set<Int>(), reopened = List<Int>()
-  for at, row in stored {
-    invariant rows.size == at
-    invariant every done in 0..at { is_revised(rows[done], stored[done], before, after) }
-    invariant every done in 0..at {
-      rows[done].billing.moved_through == moved_through(stored[done], after, last_invoice)
-    }
-
-    invariant rows.sum(row => cents_carried(row)) == stored[..at].sum(done => cents_excess(done))
-    invariant every id: Int {
-      unchanged.has(id)
-        == stored[..at].any(done => done.id == id and not is_changed(done, before, after))
-    }
-
-    invariant reopened
-      == stored[..at]
-        .filter(done => done.standing.agreed() is not none and is_changed(done, before, after))
-        .map(done => done.id)
-
-    now: read Group? = later.get(row.key())
-    var standing = row.standing, billed = row.billing
-    prove identical(earlier.get(row.key())?.lines else [], before.lines_in(row.key()))
-    prove identical(now?.lines else [], after.lines_in(row.key()))
-    if after.layout.group_for(row.key()) != row.key() {
-      if not standing.is_replaced { billed.set_moved_through(last_invoice) }
-      standing.set_replaced(true)
-    } else if after.layout.replaces(row.key()) {
-      standing.set_replaced(true)
-    } else if standing.is_replaced {
-      standing.set_replaced(now is none)
-    } else {
-      standing.revise(earlier.get(row.key())?.lines else [], now?.lines else [])
-    }
-
-    billed.carry_excess(standing, excess_of(row))
-    if standing.version == row.standing.version {
-      unchanged.add(row.id)
-    } else if row.standing.agreed() is not none {
-      reopened.push(row.id)
-    }
-
-    rows.push(GroupRow {
-      ..row,
-      comparison: now?.comparison else compare_group([]),
-      standing,
-      billing: billed,
-    })
+  // None is added twice.
+  claim every at, row in result {
+    every earlier in result[..at] { earlier.key() != row.key() }
   }
 
   known = Set.of(stored.map(row => row.key()))
-  later.retain((key, _) => not known.has(key))
-  Revision { rows, added: later, unchanged, reopened }
+  missing = after.groups.keys().filter(key => not known.has(key))
+  missing.map(key => GroupRow.unsaved(key, after.groups[key].comparison))
 }
 
-// `before` and `after` are all the lines of both estimates.
-fn revise(
-  stored: [GroupRow],
-  wholes: Wholes,
-  before: [Line],
-  after: [Line],
-  last_invoice: Int,
-) -> Revision {
-  claim fails == repeats_agreed_work(stored, wholes, before, after)
+// ## What's reported
 
-  // The groups are revised from the layout that's stored to the one that the submission leaves.
-  claim if succeeds {
-    result == revise_groups(
-      stored,
-      Grouped { lines: before, layout: gathering.stored_layout(stored, wholes) },
-      Grouped { lines: after, layout: gathering.next_layout(stored, wholes, before, after) },
-      last_invoice,
-    )
+// In both of these, `next` begins with what each of the stored groups becomes.
+fn unchanged_ids(stored: [GroupRow], next: [GroupRow]) -> Set<Int> {
+  claim every id: Int {
+    result.has(id) == any at, row in stored { row.id == id and not has_new_version(next[at], row) }
   }
 
-  // No line is lost in a group that's replaced.
-  claim if succeeds {
-    every row in result.rows {
-      every line in after {
-        not row.standing.is_replaced
-          or gathering.next_layout(stored, wholes, before, after).group_of(line) != row.key()
-      }
-    }
+  var ids = Set<Int>()
+  for at, row in stored {
+    if next[at].standing.version == row.standing.version { ids.add(row.id) }
   }
 
-  repeats.refuse(stored, wholes, before, after)
-  revise_groups(
-    stored,
-    Grouped { lines: before, layout: gathering.stored_layout(stored, wholes) },
-    Grouped { lines: after, layout: gathering.next_layout(stored, wholes, before, after) },
-    last_invoice,
-  )
+  ids
 }
 
-// `rows` is all of the claim's groups. The stored ones come first, in the same order, and the rest
-// have no id yet.
-data Settled { rows: List<GroupRow>, unchanged: Set<Int>, reopened: List<Int> }
+fn reopened_ids(stored: [GroupRow], next: [GroupRow]) -> List<Int> {
+  claim result
+    == range_list(0, stored.size)
+      .filter(
+        at => stored[at].standing.agreed() is not none and has_new_version(next[at], stored[at])
+      )
+      .map(at => stored[at].id)
 
-// Revises the groups, and has what's invoiced follow its work.
-fn settle(
-  stored: [GroupRow],
-  wholes: Wholes,
-  before: [Line],
-  after: [Line],
-  last_invoice: Int,
-) -> Settled {
-  // Neither side can take overbilling off a claim by itself, whatever it lists or withdraws.
-  claim if succeeds {
-    result.rows.sum(row => cents_excess(row)) >= stored.sum(row => cents_excess(row))
+  var ids = List<Int>()
+  for at, row in stored {
+    if row.standing.agreed() is none { continue }
+    if next[at].standing.version != row.standing.version { ids.push(row.id) }
   }
 
-  revision = revise(stored, wholes, before, after, last_invoice)
-  rows = revision.rows + revision.added.map((key, group) => GroupRow {
-    id: 0,
-    area: key.area,
-    work: key.work,
-    comparison: group.comparison,
-    standing: Standing.new(),
-    billing: Billing.new(),
-  })
-
-  Settled {
-    rows: gathering.move_invoiced(rows, gathering.stored_layout(rows, wholes)),
-    unchanged: revision.unchanged,
-    reopened: revision.reopened,
-  }
+  ids
 }
 
-// The ids are in the order of `groups.load`.
-pub data Regrouped { totals: Comparison, changed: List<Int>, reopened: List<Int> }
-
-// Brings the claim's groups up to date with a change to its lines.
-pub fn regroup(edit tx: Tx, writer: Writer, before: [Line], after: [Line]) -> Regrouped {
-  stored = groups.load(edit tx, writer.viewer)
-  wholes = areas.load_wholes(edit tx, writer.viewer)
-  settled = settle(stored, wholes, before, after, invoices.last_id(edit tx, writer.viewer))
-  if settled.rows.size > max_groups {
-    fail error.conflict("a claim can have {max_groups} groups", code: "too_many_groups")
-  }
-
-  groups.save(edit tx, writer, stored, settled.rows[..stored.size])
-  add(edit tx, writer, settled.rows[stored.size..])
-
-  saved = groups.load(edit tx, writer.viewer)
-  changed = saved.map(row => row.id).filter(id => not settled.unchanged.has(id))
-  Regrouped { totals: groups.totals(saved), changed, reopened: settled.reopened }
-}
-
-data NewGroup is Row {
-  claim_id: Int,
-  area: Text,
-  work: Text,
-  comparison: Comparison,
-  standing: Standing,
-  billing: Billing,
-}
-
-fn add(edit tx: Tx, writer: Writer, new: [GroupRow]) {
-  rows = new.map(row => NewGroup {
-    claim_id: writer.viewer.claim_id,
-    area: row.area,
-    work: row.work,
-    comparison: row.comparison,
-    standing: row.standing,
-    billing: row.billing,
-  })
-
-  _ = tx.insert_all(writer.groups(), rows)
+spec fn has_new_version(now: GroupRow, row: GroupRow) -> Bool {
+  now.standing.version != row.standing.version
 }

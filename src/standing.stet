@@ -143,7 +143,7 @@ pub fn Standing.supersede(edit self) {
 
 // Takes account of a submission, given the group's lines before it and after it. The group only
 // changes if some task's quantity, amount or lump sums do, so rewording a line doesn't reopen it.
-pub fn Standing.revise(edit self, before: [Line], after: [Line]) {
+pub fn Standing.begin_version_if_changed(edit self, before: [Line], after: [Line]) {
   claim @agreed_tasks == old @agreed_tasks and @is_replaced == old @is_replaced
   claim @last_agreed == old @last_agreed and @is_superseded == old @is_superseded
   claim if not asked.changes(before, after) {
