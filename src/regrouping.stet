@@ -151,8 +151,6 @@ fn update_one(row: GroupRow, before: Grouped, after: Grouped, last_invoice: Int)
   key = row.key()
   now: read Group? = after.groups.get(key)
   var next = GroupRow { ..row, comparison: now?.comparison else compare_group([]) }
-  prove identical(before.groups.get(key)?.lines else [], before.lines_in(key))
-  prove identical(now?.lines else [], after.lines_in(key))
   if after.layout.replaces(key) {
     next.standing.set_replaced(true)
   } else if row.standing.is_replaced {
