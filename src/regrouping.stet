@@ -55,12 +55,8 @@ fn next_groups(
   // The groups go from the layout that's stored to the one that the submission leaves.
   spec from = Grouped.of(before, gathering.stored_layout(stored, wholes))
   spec to = Grouped.of(after, gathering.next_layout(stored, wholes, before, after))
-  claim if succeeds {
-    result == gathering.move_invoiced(
-      update_stored(stored, from, to, last_invoice) + new_groups(stored, to),
-      to.layout,
-    )
-  }
+  spec updated = update_stored(stored, from, to, last_invoice) + new_groups(stored, to)
+  claim if succeeds { result == gathering.move_invoiced(updated, to.layout) }
 
   // No line is lost in a group that's replaced.
   claim if succeeds {
@@ -69,11 +65,22 @@ fn next_groups(
         not row.standing.is_replaced or to.layout.group_of(line) != row.key()
       }
     }
+  } by {
+    prove not to.layout.replaces(to.layout.group_of(line))
+    prove every each in updated {
+      not each.standing.is_replaced or to.lines_in(each.key()).is_empty()
+    }
+
+    prove not row.standing.is_replaced or to.lines_in(row.key()).is_empty()
   }
 
   // Neither side can take overbilling off a claim by itself, whatever it lists or withdraws.
   claim if succeeds {
     result.sum(row => cents_excess(row)) >= stored.sum(row => cents_excess(row))
+  } by {
+    prove every row in result { cents_excess(row) >= cents_carried(row) }
+    prove result.sum(row => cents_excess(row)) >= result.sum(row => cents_carried(row))
+    prove updated.sum(row => cents_carried(row)) == stored.sum(row => cents_excess(row))
   }
 
   // Just the groups that change get a new version, which is what `regroup` reports them by.
@@ -90,27 +97,12 @@ fn next_groups(
   was = Grouped.of(before, gathering.stored_layout(stored, wholes))
   now = Grouped.of(after, gathering.next_layout(stored, wholes, before, after))
 
-  prove identical(was, from) and identical(now, to)
-  prove every line in after { not now.layout.replaces(now.layout.group_of(line)) }
-
   // 3. Bring each stored group up to date by itself, and add the groups that are missing.
   rows = update_stored(stored, was, now, last_invoice) + new_groups(stored, now)
 
   // 4. Move money from gathered parts to their wholes. This comes last because it needs step 3,
   // which adds the whole's group, ends a part's agreement and records the excess that the part had.
-  next = gathering.move_invoiced(rows, now.layout)
-  prove every row in rows {
-    not row.standing.is_replaced or now.lines_in(row.key()).is_empty()
-  }
-
-  prove every row in next {
-    not row.standing.is_replaced or now.lines_in(row.key()).is_empty()
-  }
-
-  prove every row in next { cents_excess(row) >= cents_carried(row) }
-  prove next.sum(row => cents_excess(row)) >= next.sum(row => cents_carried(row))
-  prove rows.sum(row => cents_carried(row)) == stored.sum(row => cents_excess(row))
-  next
+  gathering.move_invoiced(rows, now.layout)
 }
 
 // All the lines of both estimates, before a submission or after it, sorted into their groups.
@@ -240,6 +232,7 @@ fn new_groups(stored: [GroupRow], after: Grouped) -> List<GroupRow> {
       and row.comparison == compare_group(after.lines_in(row.key()))
   }
 
+  // It isn't replaced, and carries no excess until its parts' money moves to it.
   claim every row in result { not row.standing.is_replaced and cents_carried(row) == 0 }
 
   // None is added twice.
