@@ -365,7 +365,7 @@ fn gather_north(amount: Usd, moved_through: Int, agreed: Usd?) -> List<Sql> {
   ]
 }
 
-test "the database has a gathering move all that's invoiced, marked, to a group that isn't agreed" {
+test "the database has a gathering set moved_through, and move it all to a group that isn't agreed" {
   with_server(() => {
     _ = billed_for(:new_roof_6000, roofed_areas)
     expect_broken(:moves_add_up_in_each_whole, gather_north(0, 0, none))

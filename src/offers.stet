@@ -55,6 +55,7 @@ fn make_offer(party: Party, edit tx: Tx, group_id: Int, offer: Offer) -> Standin
 // Returns what the group becomes. `lines` are its own.
 fn with_offer(row: GroupRow, side: Side, offer: Offer, lines: [Line]) -> GroupRow {
   // No offer changes what's invoiced, and one side's alone clears no excess.
+  claim if succeeds { result.comparison == row.comparison }
   claim if succeeds { result.billing.differs_by_its_excess(row.billing) }
   claim if succeeds and result.standing.agreed() is none { result.billing == row.billing }
 

@@ -152,7 +152,7 @@ const cancelled_before_split: Sql = """
     (1, 1, 2, 100), (1, 2, 2, 100), (1, 3, 2, -100), (1, 4, 3, -400), (1, 5, 1, 600)
   """
 
-test "stored work that was gathered is marked as moved, as far as its amounts show" {
+test "stored work that was gathered gets its moved_through, as far as its amounts show" {
   with_upgraded_server(before_carried_excess, cancelled_before_split, () => {
     filled = test_db.rows("select moved_through from comparison_group order by id")
     expect filled.map(row => row[0] else "null") == ["1", "3", "0"]
