@@ -1,6 +1,8 @@
 # Two Storm Repair Estimates
 
-An HTTP service that aligns a contractor's repair estimate with the insurer's. It groups both sides' lines by kind of work and by room, roof slope or whole roof, and separates each gap into scope, quantity and price. The sides agree group by group, through any supplements. A supervisor sees the largest open differences, agreed work that isn't invoiced yet, and work that's overbilled. NOTES.md has the other rules and limits.
+After a storm, a contractor and an insurer's adjuster each estimate the same repair, in different lines and units. This HTTP service lines the two estimates up and explains why they differ. The two sides then agree on the work piece by piece, and the contractor invoices what's agreed. A supervisor sees the largest open differences, agreed work that isn't invoiced yet, and work that's overbilled.
+
+Each repair is a *claim*. Each of its two *sides* sends one *estimate*, which is a list of priced *lines*, and can change it later by sending *supplements*. The service puts both sides' lines into *groups*, one for each kind of work in each room or roof slope. A group's *gap* is the difference between the two sides' amounts. It's separated into *scope*, which only one side lists, *quantity*, which they measure differently, and *price*.
 
 ## Running it
 `stet build` writes the program to tmp/main. It needs Postgres 14 or later, and makes its own tables. Several copies can share a database.
@@ -8,16 +10,20 @@ An HTTP service that aligns a contractor's repair estimate with the insurer's. I
     export ADMIN_TOKEN=$(openssl rand -hex 16)   # the first supervisor's token
     DATABASE_URL=postgres://user:password@localhost/estimates tmp/main
 
-It listens on 127.0.0.1:8080, unless HOST or PORT is set. To try it on a development database, run `kit/bin/with-database tmp/main` instead.
-
-An earlier version won't start on a database that this one has used. Stop any that's still running before you start this one. It would go on serving by its own rules, and fail with 500 where the database now refuses them. A stored group starts with the excess that it had.
+It listens on 127.0.0.1:8080, unless HOST or PORT is set. If the database is already in use, read [Upgrading](#upgrading) first.
 
 ## An example
-This starts from an empty database, in a shell that has ADMIN_TOKEN.
+Run this in bash, from the project's folder, with DATABASE_URL unset. It starts the server on an empty development database, takes one claim from its estimates to an invoice, and stops the server.
 
 ```sh
+stet build
+export ADMIN_TOKEN=$(openssl rand -hex 16)
+DATA=$(mktemp -d) kit/bin/with-database tmp/main > server.log 2>&1 &
+curl -s --retry 30 --retry-delay 1 --retry-connrefused "127.0.0.1:${PORT:-8080}/healthz"; echo
+
 call() { curl -s "127.0.0.1:${PORT:-8080}$2" -H "Authorization: Bearer $1" ${3:+--json "$3"}; echo; }
 
+# The supervisor adds the two sides, and the adjuster opens a claim.
 call $ADMIN_TOKEN /accounts '{"name": "Cal", "role": "contractor"}'
 call $ADMIN_TOKEN /accounts '{"name": "Ann", "role": "adjuster"}'
 CAL=$(call $ADMIN_TOKEN /accounts/2/token '{}' | cut -d'"' -f4)
@@ -50,60 +56,17 @@ call $CAL /claims/1/supplements '{"number": 2, "lines": [
 
 call $ADMIN_TOKEN /reports/open-differences
 call $ADMIN_TOKEN /reports/uninvoiced
+kill $!
 ```
 
-## How estimates are compared
-Each line names one of the claim's *areas* and a *task* from the catalog. A task is basic, such as `tear-off`, or a bundle, such as `roof-replacement`, whose price is divided among basic tasks by percentages. Every task has a kind of *work*, such as `roofing`. A *group* is all the lines for one kind of work in one area, or in a whole and its parts, and is compared one basic task at a time:
-
-- **Scope** is the amount of a task that only one side lists.
-- **Price** is the difference in unit prices, on the quantity that both sides list.
-- **Quantity** is the rest: the extra measurement, at the price of the side that lists it.
-
-Where both sides have measured lines for a task, those are compared by themselves, and the difference between the sides' lump sums is added to price. A bundle's lump sum counts in its parts. Where a side has only lump sums for the task, it's all price.
-
-A group that an earlier version stored may count as price what's now quantity, if it has a lump sum beside measured lines. It keeps that split, in its claim's totals and in the report of open differences too, until the claim's next submission, which corrects it without reopening it. Its `tasks` show the new split at once, and past submissions keep the totals that they had.
-
-Amounts are in dollars, and a difference is positive if the contractor is higher. The units are `sf`, `sy` and `sq` for area, `lf` for length, `cf` and `cy` for volume, `ea` for a count, `hr` and `day` for time, and `ls` for a lump sum.
-
-## Wholes and their parts
-An area with `covers`, such as `{"code": "roof", "name": "Roof", "covers": ["north", "south"]}`, is a *whole*, and the two or more areas that it lists are its *parts*. A part can't be a whole, or belong to two. Adding a whole changes no group.
-
-An area that's added later can name one of the claim's wholes as its `part_of`, as in `{"code": "east", "name": "East slope", "part_of": "roof"}`. It comes last in that whole's `covers`, and counts as if it had always been a part, for repeats too. Adding it changes no group. It's refused with 400 if `part_of` isn't a whole of the claim, or the area also has `covers`. **An area that already exists can't join an existing whole,** so give `part_of` when you add it.
-
-- **Gathering.** When either side lists a kind of work on a whole, all its lines, on the whole and on the parts, are in the whole's group, which goes by its totals. Each line keeps its own area. The parts' groups for that work become `replaced`, and what's invoiced for them moves for good to the whole's group. Past invoices and agreements read as before.
-- **Splitting.** A submission that removes the last line for that work from the whole sends each line to its own area's group, and the whole's group becomes `replaced`. But if that group's `invoiced` is above zero, the work stays gathered. Only a submission splits work, so a later credit or void doesn't.
-- **A replaced group** gets a new version and loses its offers. It stays in the comparison with no lines and nothing invoiced, is in no report, and isn't among the `open_groups`. An offer or an invoice item for it is refused (409 `group_replaced`). When it next gets lines it keeps its id, and is `reopened` if it was ever agreed, or else `open`.
-- **Repeats** are counted area by area, with a line on a whole as one line in each part. An agreement on a whole's group covers its tasks in each part, in place of any earlier one there. So a side may swap its slopes for the whole roof, or the other way round, but can't add one on top of the other once that work is agreed.
-
-There's a limit to comparing totals. If both sides list a task, but only one lists it for some part, **that money counts as quantity or price, and not as scope.** The task's explanation names each such part, as in "Parts: only the contractor lists it for south." A line on the whole is for every part.
-
-## What may be invoiced
-A group can be invoiced while it's agreed, up to its agreed amount. The claim as a whole has a limit too, which counts what was invoiced for work that has since been moved or withdrawn.
-
-An agreed group *supports* its agreed amount, and its *excess* is what's invoiced for it beyond that. Any other group supports what's invoiced for it less its excess, which no estimate or supplement lowers, even one that only corrects a slip:
-
-- After a submission, its excess is the greater of what it was before, and what's invoiced beyond what the contractor's estimate now asks for the group.
-- Gathering hands the whole's group its parts' excesses, added up.
-- A void lowers its excess by what it takes from the group, down to zero.
-
-An invoice whose total is above zero is refused (409 `claim_overbilled`) if the claim's invoices, less credits, would then come to more than all its groups support. To clear an excess, the contractor voids an invoice, or the sides agree on that group. If they agree on less than is invoiced, the contractor credits the rest, which can be on the same invoice as the new work. A claim's `credit_due` counts only agreed groups.
-
-There's a limit to this. **A contractor who never stops listing one slope while another is agreed may invoice both,** since it may be doing both. If the work had only moved, no excess shows until it withdraws the first line, or the sides agree on less there.
-
-## Voiding an invoice
-The contractor can void any of the claim's invoices, once and for good. None of its amounts counts any longer, so that work can be invoiced again, and no group's lines, version, offers or status change. Everything that was invoiced for a part before its work was gathered counts in the whole's group for good, even amounts that cancel out, and is taken from there. The invoice keeps its place, number, total and items, and also shows `voided_at` and `void_reason`.
-
-A void is refused with 409, and changes nothing, in these cases:
-
-| Code | Why |
-|-|-|
-| `already_void` | The invoice is void |
-| `already_credited` | A group would be left invoiced for less than nothing, because of credits |
-| `not_agreed`, `beyond_balance` | It takes back a credit, and the group isn't agreed, or would be invoiced for more than is agreed |
-| `claim_overbilled` | The invoice's total is below zero, and without it the claim's invoices would come to more than its groups support |
-| `group_replaced` | An amount counts in a replaced group, as when it was credited on a whole whose work was then split |
-
-There's a limit for **work that an earlier version gathered and split,** if the part had lines again before this version first ran. If that part's last amounts before it was gathered cancel each other out, they count as its own, so voiding one changes what's invoiced for the part. That ends if the work is gathered again.
+## More terms
+- An *area* is one of a claim's rooms or roof slopes. A *whole* is an area that covers others, as a roof does its slopes, and those are its *parts*.
+- A *task* is an entry in the catalog. It's *basic*, such as `tear-off`, or a *bundle*, such as `roof-replacement`, whose price is divided among basic tasks by percentages. Every task has a kind of *work*, such as `roofing`.
+- A *submission* is an estimate or a supplement.
+- An *offer* is the amount that one side proposes for all of a group. It's for one *version* of the group, and each change to the group begins a new version.
+- A group is `open` until both sides offer the same amount, which makes it `agreed`. It's `reopened` if it changes after that. A part's group is `replaced` when it gives way to its whole's, and a whole's when it gives way to its parts'.
+- An invoice has an *item* for each group that it bills, and a negative item is a *credit*. An agreed group's *balance* is what's agreed less what's invoiced. To *void* an invoice is to cancel all of it.
+- A group *supports* the amount that may stay invoiced for it, and its *excess* is what's invoiced beyond that. [What may be invoiced](#what-may-be-invoiced) says how they're worked out.
 
 ## Routes
 Send a token as `Authorization: Bearer …`. A claim is seen by its two sides and by supervisors.
@@ -136,7 +99,91 @@ A list that has a `next` goes on at `?after=` that value. A write may have an `I
 
 A claim may have 500 areas and 5,000 groups. Each side may have 2,000 lines and 500 supplements. A line may have a quantity of up to 1,000,000, with two decimal places, and an amount of up to $100,000,000. An estimate or a supplement may be 8 MB of JSON.
 
+The explanations for a whole with 499 parts can make a reply of over 100 MB. Nothing limits the catalog, but a group that covers more than 4,000 basic tasks isn't tested. With 40,000 in one agreed group, a supplement can run out of CPU time and get 500.
+
+The sections below give the main rules, and NOTES.md has the rest.
+
+## How estimates are compared
+Each line names one of the claim's areas and a task. A group has all the lines for one kind of work in one area, or in a whole and its parts, and is compared one basic task at a time:
+
+- **Scope** is the amount of a task that only one side lists.
+- **Price** is the difference in unit prices, on the quantity that both sides list.
+- **Quantity** is the rest: the extra measurement, at the price of the side that lists it.
+
+Where both sides have measured lines for a task, those are compared by themselves, and the difference between the sides' lump sums is added to price. A bundle's lump sum counts in its parts. Where a side has only lump sums for the task, it's all price.
+
+Amounts are in dollars, and a difference is positive if the contractor is higher. The units are `sf`, `sy` and `sq` for area, `lf` for length, `cf` and `cy` for volume, `ea` for a count, `hr` and `day` for time, and `ls` for a lump sum.
+
+## Supplements and agreements
+A group changes when a side gains or loses a basic task in it, or when a side's measured quantity, measured amount or total of lump sums for one changes. Being replaced is a change too, and so is coming back. The group then gets a new version and loses its offers. That's the only way to end an agreement. What was invoiced stays invoiced, and nothing more can be until the sides agree again.
+
+A side may have several lines for one task in an area, until that task is agreed there. After that it can't gain one, unless it had none, even while the group is reopened or replaced. Such a line is a *repeat*, and is refused (409 `repeats_agreed_work`). To ask for more of that work, the side revises its line.
+
+There's a limit to this: **a repeat is found only by counting lines.** So a side may double an agreed line's quantity, or swap a small line for a copy of a large one, which reopens the group. And if a group is agreed before a side has listed one of its tasks, that side can list it as one line but not as two, even in its first estimate.
+
+## Wholes and their parts
+An area with `covers`, such as `{"code": "roof", "name": "Roof", "covers": ["north", "south"]}`, is a whole, and the two or more areas that it lists are its parts. A part can't be a whole, or belong to two. Adding a whole changes no group.
+
+An area that's added later can name one of the claim's wholes as its `part_of`, as in `{"code": "east", "name": "East slope", "part_of": "roof"}`. It comes last in that whole's `covers`, and counts as if it had always been a part, for repeats too. Adding it changes no group. It's refused with 400 if `part_of` isn't a whole of the claim, or the area also has `covers`. **An area that already exists can't join an existing whole,** so give `part_of` when you add it.
+
+- **Gathering.** When either side lists a kind of work on a whole, all its lines, on the whole and on the parts, are in the whole's group, which goes by its totals. Each line keeps its own area. The parts' groups for that work become `replaced`, and what's invoiced for them moves for good to the whole's group. Past invoices and agreements read as before.
+- **Splitting.** A submission that removes the last line for that work from the whole sends each line to its own area's group, and the whole's group becomes `replaced`. But if that group's `invoiced` is above zero, the work stays gathered. A later credit or void doesn't split it, though a side can then do so by listing a line on the whole and withdrawing it.
+- **A replaced group** gets a new version and loses its offers. It stays in the comparison with no lines and nothing invoiced, is in no report, and isn't among the `open_groups`. An offer or an invoice item for it is refused (409 `group_replaced`). When it next gets lines it keeps its id, and is `reopened` if it was ever agreed, or else `open`.
+- **Repeats** are counted area by area, with a line on a whole as one line in each part. An agreement on a whole's group covers its tasks in each part, in place of any earlier one there. So a side may swap its slopes for the whole roof, or the other way round, but can't add one on top of the other once that work is agreed.
+
+Gathering has two limits:
+
+- **Even a line of $0 on a whole ends its parts' agreements for that work.** If any of it is invoiced, withdrawing that line doesn't separate them again.
+- If both sides list a task, but only one lists it for some part, **that money counts as quantity or price, and not as scope.** The task's explanation names each such part, as in "Parts: only the contractor lists it for south." A line on the whole is for every part.
+
+## What may be invoiced
+A group can be invoiced while it's agreed, up to its agreed amount. If the sides agree on less than is already invoiced, a credit is due, and that's the only time that one is taken. The claim as a whole has a limit too, which counts what was invoiced for work that has since been moved or withdrawn.
+
+An agreed group supports its agreed amount. Any other group supports what's invoiced for it less its excess, which no submission lowers, even one that only corrects a slip:
+
+- After a submission, its excess is the greater of what it was before, and what's invoiced beyond what the contractor's estimate now asks for the group.
+- Gathering hands the whole's group its parts' excesses, added up. One part's balance doesn't make up for another's excess.
+- A void lowers its excess by what it takes from the group, down to zero.
+
+An invoice whose total is above zero is refused (409 `claim_overbilled`) if the claim's invoices, less credits, would then come to more than all its groups support. An excess never gets a submission or an offer refused. To clear one, the contractor voids an invoice, or the sides agree on that group. If they agree on less than is invoiced, the contractor credits the rest, which can be on the same invoice as the new work.
+
+These rules have two limits:
+
+- **A contractor who never stops listing one slope while another is agreed may invoice both,** since it may be doing both. If the work had only moved, no excess shows until it withdraws the first line, or the sides agree on less there.
+- A claim's `credit_due` counts only agreed groups. So reopening a group, even by a line of $0, takes its credit out of that figure, though it stays in the report of overbilling.
+
+## Voiding an invoice
+The contractor can void any of the claim's invoices, once and for good. None of its amounts counts any longer, so that work can be invoiced again, and no group's lines, version, offers or status change. The invoice keeps its place, number, total and items, and also shows `voided_at` and `void_reason`. No other invoice can have its number.
+
+When a part's work is gathered, the service records the id of the claim's newest invoice as that part's `moved_through`. The part's items on that invoice and earlier ones count in the whole's group for good, even amounts that cancel out, and a void takes them from there.
+
+A void is refused with 409, and changes nothing, in these cases:
+
+| Code | Why |
+|-|-|
+| `already_void` | The invoice is void |
+| `already_credited` | A group would be left invoiced for less than nothing, because of credits |
+| `not_agreed`, `beyond_balance` | It takes back a credit, and the group isn't agreed, or would be invoiced for more than is agreed |
+| `claim_overbilled` | The invoice's total is below zero, and without it the claim's invoices would come to more than its groups support |
+| `group_replaced` | An amount counts in a replaced group, as when it was credited on a whole whose work was then split |
+
+So **a credit can leave a mistaken invoice impossible to void:**
+
+- A partly credited invoice and its credit usually both stay until the sides agree on more, and one request can't void the two together. The same goes for an invoice that credits moved work and bills its new area.
+- If an invoice moved to a whole and was credited there, neither it nor that credit can be voided while the work is split, even if the part has been invoiced again.
+
+## Upgrading
+The server upgrades its database as it starts, and an earlier version that lacks any of its migrations won't start on it afterward. Stop any such version before you start this one. It would go on serving by its own rules, and fail with 500 where the database now refuses them.
+
+Three things apply to claims that an earlier version stored:
+
+- Each group starts with the excess that it had.
+- A group that has a lump sum beside measured lines may count as price what's now quantity. It keeps those figures, in its claim's totals and in the report of open differences too, until the claim's next submission, which corrects them without reopening it. Its `tasks` show the new figures at once, and past submissions keep the totals that they had.
+- There's a limit for **work that was gathered and split before parts had a `moved_through`,** if the part had lines again before the upgrade. If that part's last amounts before it was gathered cancel each other out, they count as its own, so voiding one changes what's invoiced for the part. That ends if the work is gathered again.
+
 ## What's proved, and what's only tested
+`stet prove` runs the proofs, and `stet test --scripts` runs the tests.
+
 ### Proved
 The proofs are about the functions that decide these things, for every call that returns. They stop at the database and at HTTP. So they don't show that a route loads the right rows for those functions, passes them the caller's side, saves their answers or sends them.
 
@@ -180,18 +227,20 @@ Agreements and invoices:
 - An invoice that's taken changes its claim's total by just the sum of its items, and never raises it past what the groups support. Only one that would is refused as overbilled, and the refusal says by how much. A later supplement or agreement can still leave the total above what's supported.
 
 Voids:
-- Gathering marks a part with the claim's newest invoice, and no other submission changes that mark. A void takes the part's items up to that invoice from the whole's group, and any other item from its own group. That invoices' ids go up in the order that they're taken, and the marks on work that an earlier version gathered, are only tested.
+- Gathering sets a part's `moved_through` to the claim's newest invoice, and no other submission changes it. A void takes the part's items up to that invoice from the whole's group, and any other item from its own group. That invoices' ids go up in the order that they're taken is only tested.
 - A void that's taken removes just the sum of its items from the claim's total, and from each group's just the items that count there. No group's figures, version, offers or status change.
 - A void never takes a group's total below zero, or changes a replaced group's. It only raises a group's total, by taking back a credit, if the group is agreed and the total stays within the agreement. It never raises the claim's total past what the groups then support.
 - A void is refused only if it would break one of those rules, or the invoice is already void. Refusing a second void is only tested, and checked by the database.
 
 ### Checked by the database on every write
+`Rule`, at the top of src/database.stet, names each of these rules.
+
 - Each line has its one group, and a group's figures add up and match its lines' totals. A replaced group has no lines, figures, offers or invoiced amount.
 - A part has one whole, and isn't a whole itself.
 - Only a new version reopens a group, and a new version has no offers.
 - An invoice's total matches its items. A group's invoiced amount matches its items that aren't void and what was moved to or from it, and no invoice or void raises it unless the group is agreed, or past the agreement.
 - An invoice has at most one void.
-- A part has moved exactly its items up to its mark that aren't void, and its own whole's group has what it moved. A mark only changes as a group is replaced or comes back, when it isn't agreed. So only a void of a moved item changes what has moved to or from an agreed group.
+- A part has moved exactly its items up to its `moved_through` that aren't void, and its own whole's group has what it moved. `moved_through` only changes as a group is replaced or comes back, when it isn't agreed. So only a void of a moved item changes what has moved to or from an agreed group.
 - No invoice raises its claim's total past what the groups support.
 - A new version doesn't lower a group's excess, unless the group is replaced.
 - No invoice, void, agreement, area, part or task is changed or deleted, and no group is deleted.
@@ -201,6 +250,7 @@ Voids:
 - **The routes.** src/main.tests runs generated estimates, supplements, offers, invoices, voids and crashes on the server and on a plain model. It compares the refusals, each group's lines, figures and standing, `changed_groups`, `reopened_groups`, a claim's `progress` and the three reports, and checks that the invoices that aren't void add up to the claim's total, and that no submission lowers its reported excess. The model has cents, one bundle, lump sums, areas, volumes and times, a side with no estimate yet, and a whole roof whose work is gathered and split, and which a slope may join late.
 - **Who may see and do what.** src/access.tests tries each route as another claim's people. src/privacy.tests checks that what they're sent doesn't depend on a claim, apart from its number being taken and the counting of ids. It doesn't compare timing. src/accounts.tests checks that only an account's newest token signs in.
 - **Races and retries.** src/races.tests races a supplement against an invoice, an agreement and the other side's supplement, in about ten orders each. It races an invoice against a supplement or an invoice for another group of its claim. It races an invoice against a gathering and a split, a whole's line against a part's agreement, two wholes for one part, and two new parts for one whole. It races a void against another, a gathering and an invoice. It also races each write that can only be made once with itself. Other tests race offers and invoices, and retry an invoice or a void after a crash or a lost reply.
-- **The database's own rules.** src/database.tests sends writes that break them, including a move between each pair of five groups, with a void and without.
+- **The database's own rules.** src/database.tests sends writes that break them, including a move between each pair of five groups, with a void and without. It also checks that `Rule` lists just the rules that are in force.
+- **Upgrades.** src/upgrades.tests starts the server on stored rows, and checks what the migrations make of them, including each part's `moved_through`.
 - **The explanations.** src/explanation.tests checks their words, and the parts that they name, against generated lines.
-- **The rest,** by examples: the checks on what's sent, including `covers`, `part_of` and a NUL in each text, the catalog and the history. test/largest.py runs the largest claims through two copies of the built server, with a catalog of 4,000 basic tasks and 4,000 bundles. test/largest_wholes.py does the same for a whole with 499 parts, whose explanations can make a reply of over 100 MB. Nothing limits the catalog, and a group that covers more basic tasks than that isn't tested. With 40,000 in one agreed group, a supplement can run out of CPU time and get 500.
+- **The rest.** Examples test the catalog, the history and the checks on what's sent, including `covers`, `part_of` and a NUL in each text. test/largest.py runs the largest claims through two copies of the built server, with a catalog of 4,000 basic tasks and 4,000 bundles. test/largest_wholes.py does the same for a whole with 499 parts.
