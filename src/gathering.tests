@@ -1,6 +1,6 @@
 import json
 import keys
-import server/scenarios { Reply }
+import server/scenarios
 import ./jobs { billed_for, by_slope, roofed_areas, slope_lines, whole_line }
 import ./scene { Job, expect_refused, offer_body, open_job, parts, read, report, with_server }
 

@@ -1,6 +1,6 @@
 import keys
 import tasks
-import server/scenarios { Reply }
+import server/scenarios
 import ./jobs { agreed_job, estimated_job, extended_job, moved_job }
 import ./scene { expect_overbilled, invoice_body, report, supervisor, with_server }
 import ./side { Side }

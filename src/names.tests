@@ -1,5 +1,5 @@
 import keys
-import server/scenarios { Reply, TestClient }
+import server/scenarios { TestClient }
 import ./jobs { agreed_on, roofed_areas }
 import ./scene { Job, claim_body, expect_bad_field, supervisor, with_server }
 

@@ -1,5 +1,5 @@
 import keys
-import server/scenarios { Reply }
+import server/scenarios
 import ./jobs { billed_for, roofed_areas, slope_lines, whole_line }
 import ./scene { Job, expect_repeat, open_job, with_server }
 

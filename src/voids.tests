@@ -1,6 +1,6 @@
 import json
 import keys
-import server/scenarios { Reply }
+import server/scenarios
 import ./jobs {
   agreed_on, billed_for, credited_job, extended_job, moved_job, roofed_areas, whole_line,
 }
